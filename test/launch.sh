@@ -1,0 +1,34 @@
+#!/bin/sh
+# A launched command keeps its streams, arguments, signals and exit status.
+set -eu
+. "$(dirname "$0")/helpers.sh"
+
+check_command_is_undisturbed() {
+  same "$(echo in | wmtf run sh -c 'cat; echo err >&2' 2> err)" in
+  same "$(cat err)" err
+  same "$(wmtf run sh -c 'echo extra >&7' 7>&1)" extra
+  same "$(wmtf run printf '%s|' --help '' -- "$(printf '\377')")" "$(printf '%s||--|\377|' --help)"
+  same "$(code_of wmtf run sh -c 'exit 42')" 42
+
+  # The command is the very process that the shell started, so a signal reaches it and ends it.
+  "$PROGRAM" run sh -c 'echo $$ > pid; kill -TERM $$' &
+  started=$!
+  wait "$started" 2> /dev/null && fail "the signal didn't end it" || same $? 143
+  same "$(cat pid)" "$started"
+}
+
+check_command_is_undisturbed
+
+# It inherits what it would from the shell.
+inherited='grep -E "^(SigBlk|SigIgn|NoNewPrivs|Seccomp|Umask)" /proc/self/status; ulimit -n
+  ls /proc/self/fd; env | grep -v -e ^_= -e ^WMTF_RUN= | sort'
+same "$(wmtf run sh -c "$inherited")" "$(sh -c "$inherited")"
+same "$(trap '' INT HUP PIPE; wmtf run sh -c "$inherited")" \
+  "$(trap '' INT HUP PIPE; sh -c "$inherited")"
+
+# A command that can't be started ends as it would in a shell.
+same "$(code_of wmtf run no-such-command)" 127
+echo 'echo "plain $1"' > script
+same "$(code_of wmtf run ./script)" 126
+chmod +x script
+same "$(wmtf run ./script text)" "plain text"
