@@ -1,0 +1,75 @@
+// Decides which runs could have made one version of a file. The system reports that a file was
+// written, but not by whom, so this weighs who was running against who was seen holding it.
+import ./history { RunId }
+import ./observations { Holder }
+
+pub type Authorship {
+  pub readonly running: List<RunId> = [],     // These were running at some write.
+  pub readonly throughout: List<RunId> = [],  // These were running at every write.
+  pub readonly witnesses: List<Holder> = [],
+  pub readonly has_second_writer: Bool = false,
+}
+
+pub fn Authorship.nobody() -> Authorship { Authorship {} }
+
+pub fn Authorship.of_first_write(active: [RunId]) -> Authorship {
+  // Until someone is seen, the candidates are exactly the runs that overlap the write.
+  claim every run: RunId { result.candidates().has(run) == active.has(run) }
+
+  Authorship { running: copy active, throughout: copy active }
+}
+
+pub fn Authorship.add_write(edit self, active: [RunId]) {
+  claim every run: RunId {
+    @running.has(run) == ((old @running).has(run) or active.has(run))
+  }
+
+  // If nobody who was seen with the file is running, every run that overlaps the write is named.
+  claim if not active.any(run => @was_seen(run)) {
+    every run in active { @candidates().has(run) }
+  }
+
+  @running.extend(active.filter(run => not @running.has(run)))
+  @throughout.retain(run => active.has(run))
+}
+
+// Returns false if that tells us nothing new. Holding a file doesn't make a run its author unless
+// the run overlapped a write, or a shell opened the file for it.
+pub fn Authorship.add_witness(edit self, holder: Holder) -> Bool {
+  if @was_seen(holder.run) { return false }
+  if holder.is_inherited {
+    // The shell creates or empties the file just before the run begins.
+    @running.push_unique(holder.run)
+    @throughout.push_unique(holder.run)
+  }
+
+  if not @running.has(holder.run) { return false }
+  @witnesses.push(holder)
+  true
+}
+
+// Notes a sign that the file was opened for writing more than once.
+pub fn Authorship.contest(edit self) {
+  claim every run in @running { @candidates().has(run) }
+
+  @has_second_writer = true
+}
+
+pub fn Authorship.was_seen(self, run: RunId) -> Bool {
+  @witnesses.any(witness => witness.run == run)
+}
+
+// Whether a run that was seen with the file could have made every write to it.
+pub fn Authorship.is_witnessed(self) -> Bool { @throughout.any(run => @was_seen(run)) }
+
+pub fn Authorship.candidates(self) -> List<RunId> {
+  claim every run in result { @running.has(run) }
+
+  // An overlapping run is only left out in favor of one that was seen, and was there throughout.
+  claim every run in @running {
+    result.has(run) or (not @was_seen(run) and not @has_second_writer and @is_witnessed())
+  }
+
+  is_settled = @is_witnessed() and not @has_second_writer
+  @running.filter(run => not is_settled or @was_seen(run))
+}

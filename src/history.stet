@@ -1,0 +1,159 @@
+// Joins observations into a history of file versions and of the runs that could have made them.
+import ./authorship { Authorship }
+import ./observations { Holder, Launch, Observation }
+
+pub type RunId = index of History.runs
+pub type VersionId = index of History.versions
+
+pub data Run { launch: Launch, began: Moment, ended: Moment? = none }
+
+// What a file held from one burst of writing to the next. It follows the file through renames.
+pub data Version {
+  path: Text,  // The last name that it had.
+  began: Moment,
+  authorship: Authorship,
+  overwrote: VersionId? = none,  // What the same file held before, if it was changed in place.
+  renames: List<Rename> = [],
+}
+
+pub data Rename { from: Text, to: Text, at: Moment }
+
+// The versions that a path has had, oldest first. If the path exists, it has the last of them.
+pub data Name { versions: List<VersionId> = [], exists: Bool = false }
+
+pub type History {
+  pub readonly runs: List<Run> = [],
+  pub readonly versions: List<Version> = [],
+  pub readonly names: Map<Text, Name> = Map(),
+  pub readonly active: List<RunId> = [],
+  unclosed: Set<VersionId> = Set(),
+  holders: Map<VersionId, List<Holder>> = Map(),  // Who has each one's file open for writing.
+}
+
+pub fn History.new() -> History { History {} }
+
+// The version that's at a path now.
+pub fn History.current(self, path: Str) -> VersionId? {
+  name = try @names.get(path)
+  if name.exists { name.versions.last() } else { none }
+}
+
+// The version that's at a path now, or else the one that was there last.
+pub fn History.latest(self, path: Str) -> VersionId? { (try @names.get(path)).versions.last() }
+
+pub fn History.is_current(self, id: VersionId) -> Bool { @current(@versions[id].path) == id }
+pub fn History.makers(self, id: VersionId) -> List<RunId> { @versions[id].authorship.candidates() }
+
+// Returns false if the observation changed nothing, so that it needn't be kept.
+pub fn History.apply(edit self, at: Moment, observation: Observation) -> Bool {
+  match observation {
+    :run_began(launch) => @begin_run(at, launch)
+    :run_ended(run) => @end_run(at, run)
+    :written(path) => return @write(at, path)
+    :closed(path) => return @close(path)
+    :moved(from, to) => return @move(at, from, to)
+    :removed(path) => return @remove(path)
+    :held_for_writing(path, holder) => return @hold_for_writing(path, holder)
+  }
+
+  true
+}
+
+fn History.begin_run(edit self, at: Moment, launch: Launch) {
+  @runs.push(Run { launch, began: at })
+  @active.push(RunId.at(@runs, @runs.size - 1))
+}
+
+fn History.end_run(edit self, at: Moment, run: RunId) {
+  @runs[run].ended = at
+  @active.retain(other => other != run)
+  for _, edit holders in @holders { holders.retain(holder => holder.run != run) }
+}
+
+fn History.write(edit self, at: Moment, path: Str) -> Bool {
+  before = @current(path)
+  holders = if before is some(id) { @holders.swap_remove(id) else [] } else { [] }
+  var id = if before is some(id) and @write_continues(id) {
+    @versions[id].authorship.add_write(@active)
+    id
+  } else {
+    authorship = Authorship.of_first_write(@active)
+    @add_version(Version { path, began: at, authorship, overwrote: before })
+  }
+
+  for holder in holders { _ = @versions[id].authorship.add_witness(holder) }
+  if not holders.is_empty() { @holders[id] = holders }
+  @unclosed.add(id)
+  true
+}
+
+// Whether another write belongs to the same version. One does until the file is closed. So that a
+// loop of appends is one version, it also does if the new version would be explained just the same.
+fn History.write_continues(self, id: VersionId) -> Bool {
+  authorship = @versions[id].authorship
+  @unclosed.has(id)
+    or (@active.size == 1 and authorship.running == @active and authorship.witnesses.is_empty())
+}
+
+fn History.close(edit self, path: Str) -> Bool {
+  id = @current(path) else return false
+  was_held = @holders.swap_remove(id) is not none
+  @unclosed.swap_remove(id) or @contest(id) or was_held
+}
+
+fn History.hold_for_writing(edit self, path: Str, holder: Holder) -> Bool {
+  id = @current(path) else return false
+  edit holders = @holders.get_or_insert(id, [])
+  if holders.any(other => other.run == holder.run) { return false }
+  holders.push(holder)
+  _ = if @unclosed.has(id) { @versions[id].authorship.add_witness(holder) } else { @contest(id) }
+  true
+}
+
+// A closed version turns out to be open still, so the close may have been someone else's, along
+// with the writes. That's only possible while the run that was seen with it is going.
+fn History.contest(edit self, id: VersionId) -> Bool {
+  edit authorship = @versions[id].authorship
+  if authorship.has_second_writer or not @active.any(run => authorship.was_seen(run)) {
+    return false
+  }
+
+  authorship.contest()
+  true
+}
+
+fn History.move(edit self, at: Moment, from: Str, to: Str) -> Bool {
+  id = @current(from) else return false
+  @names[from].exists = false
+  @versions[id].renames.push(Rename { from, to, at })
+  @versions[id].path = to
+  @place(id)
+  true
+}
+
+fn History.remove(edit self, path: Str) -> Bool {
+  id = @current(path) else return false
+  @forget_writers(id)
+  @names[path].exists = false
+  true
+}
+
+fn History.add_version(edit self, take version: Version) -> VersionId {
+  @versions.push(version)
+  id = VersionId.at(@versions, @versions.size - 1)
+  @place(id)
+  id
+}
+
+// Makes a version the current one at its path.
+fn History.place(edit self, id: VersionId) {
+  if @current(@versions[id].path) is some(displaced) { @forget_writers(displaced) }
+  edit name = @names.get_or_insert(@versions[id].path, Name {})
+  if name.versions.last() != id { name.versions.push(id) }
+  name.exists = true
+}
+
+fn History.forget_writers(edit self, id: VersionId) {
+  @unclosed.swap_remove(id)
+  @holders.swap_remove(id)
+}

@@ -1,0 +1,104 @@
+import ./stories { Story }
+
+test "a quick write is put down to every run that overlaps it, and to no other" {
+  var story = Story {}
+  story.end(story.begin("earlier"))
+  story.save("by-hand")
+  first = story.begin("first")
+  story.save("one")
+  second = story.begin("second")
+  story.save("either")
+  story.end(first)
+  story.save("two")
+  expect story.makers("by-hand").is_empty()
+  expect story.makers("one") == [first]
+  expect story.makers("either") == [first, second]
+  expect story.makers("two") == [second]
+}
+
+test "a run that was seen writing is preferred to one that only overlapped" {
+  var story = Story {}
+  _ = story.begin("bystander")
+  writer = story.begin("writer")
+  story.save_slowly(writer, "out")
+  expect story.makers("out") == [writer]
+}
+
+test "a sign of a second writer brings the overlapping runs back" {
+  var story = Story {}
+  quick = story.begin("quick")
+  slow = story.begin("slow")
+  story.save_slowly(slow, "out")
+  if each(false, true) { story.hold(slow, "out") } else { story.note(:closed("out")) }
+  expect story.makers("out") == [quick, slow]
+}
+
+test "a witness doesn't explain writes from before it began, or after it ended" {
+  var story = Story {}
+  other = story.begin("other")
+  story.note(:written("early"))
+  seen = story.begin("seen")
+  story.save_slowly(seen, "early")
+  story.note(:written("late"))
+  story.hold(seen, "late")
+  story.end(seen)
+  story.save("late")
+  expect story.makers("early") == [other, seen] and story.makers("late") == [other, seen]
+}
+
+test "a file that the shell opened for a run is that run's" {
+  var story = Story {}
+  _ = story.begin("bystander")
+  story.note(:written("out"))
+  run = story.begin("sort")
+  story.note(:held_for_writing("out", Holder { run, process: "sort", is_inherited: true }))
+  story.save("out")
+  expect story.makers("out") == [run] and story.history.versions.size == 1
+}
+
+test "holding a file open counts only once it's written" {
+  var story = Story {}
+  story.save("data")
+  _ = story.begin("bystander")
+  run = story.begin("update")
+  story.hold(run, "data")
+  expect story.makers("data").is_empty()
+  story.save("data")
+  expect story.makers("data") == [run]
+}
+
+test "a version follows its file through renames, and an overwrite replaces it" {
+  var story = Story {}
+  story.save("out")
+  run = story.begin("make")
+  story.note(:written("tmp"))
+  story.hold(run, "tmp")
+  made = story.version("tmp")
+  story.note(:moved("tmp", "out"))
+  story.save("out")
+  story.end(run)
+  expect story.version("out") == made and story.history.current("tmp") is none
+  expect story.makers("out") == [run]
+
+  story.save("out")
+  expect story.makers("out").is_empty() and not story.history.is_current(made)
+  expect story.history.versions[story.version("out")].overwrote == made
+}
+
+test "a new file at a removed one's name has nothing to do with it" {
+  var story = Story {}
+  run = story.begin("make")
+  story.note(:written("out"))
+  story.hold(run, "out")
+  story.note(:removed("out"))
+  story.save("out")
+  version = story.history.versions[story.version("out")]
+  expect version.overwrote is none and version.authorship.witnesses.is_empty()
+}
+
+test "a lone run's repeated saves are one version" {
+  var story = Story {}
+  _ = story.begin("loop")
+  for _ in 0..5 { story.save("log") }
+  expect story.history.versions.size == 1
+}

@@ -1,0 +1,22 @@
+// What the recorder has noticed. These are the only facts that it keeps, and the history is worked
+// out from them. Every path is absolute and has no links in it.
+import ./history { RunId }
+
+pub type Observation =
+  | run_began(Launch)
+  | run_ended(RunId)
+  | written(Text)  // The file was created, or written to.
+  | closed(Text)   // Someone who had the file open for writing closed it.
+  | moved(from: Text, to: Text)
+  | removed(Text)
+  | held_for_writing(Text, Holder)
+
+// A command that was started through the recorder.
+pub data Launch { command: List<Text>, folder: Text }
+
+// A process of a run that had a file open.
+pub data Holder {
+  run: RunId,
+  process: Text,
+  is_inherited: Bool = false,  // The run began with the file open, as after `> file`.
+}

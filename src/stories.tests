@@ -1,0 +1,39 @@
+// Builds a history in the words of a story, for the tests of every module.
+import ./history { History, RunId, VersionId }
+import ./observations { Holder, Launch, Observation }
+
+pub data Story { history: History = History.new() }
+
+pub fn Story.note(edit self, observation: Observation) {
+  _ = @history.apply(Moment.epoch(), observation)
+}
+
+pub fn Story.begin(edit self, command: Str) -> RunId {
+  @note(:run_began(Launch { command: command.split(' ').map(word => Text(word)), folder: "/p" }))
+  @history.active.last() else panic("a run has just begun")
+}
+
+pub fn Story.end(edit self, run: RunId) { @note(:run_ended(run)) }
+
+// A write that's too quick to be sampled.
+pub fn Story.save(edit self, path: Str) {
+  @note(:written(path))
+  @note(:closed(path))
+}
+
+pub fn Story.hold(edit self, run: RunId, path: Str) {
+  @note(:held_for_writing(path, Holder { run, process: "tool" }))
+}
+
+// A write during which a sample finds the file open.
+pub fn Story.save_slowly(edit self, run: RunId, path: Str) {
+  @note(:written(path))
+  @hold(run, path)
+  @save(path)
+}
+
+pub fn Story.version(self, path: Str) -> VersionId {
+  @history.current(path) else panic("the story has no such file")
+}
+
+pub fn Story.makers(self, path: Str) -> List<RunId> { @history.makers(@version(path)) }
