@@ -1,9 +1,11 @@
 // Joins observations into a history of file versions and of the runs that could have made them.
 import ./authorship { Authorship }
-import ./observations { Holder, Launch, Observation }
+import ./observations { GapCause, Holder, Launch, Observation }
+import ./stamps { Stamp }
 
 pub type RunId = index of History.runs
 pub type VersionId = index of History.versions
+pub type GapId = index of History.gaps
 
 pub data Run { launch: Launch, began: Moment, ended: Moment? = none }
 
@@ -11,10 +13,20 @@ pub data Run { launch: Launch, began: Moment, ended: Moment? = none }
 pub data Version {
   path: Text,  // The last name that it had.
   began: Moment,
-  authorship: Authorship,
+  origin: Origin = :written,
+  authorship: Authorship = Authorship.nobody(),
+  stamp: Stamp? = none,
   overwrote: VersionId? = none,  // What the same file held before, if it was changed in place.
   renames: List<Rename> = [],
 }
+
+pub type Origin =
+  | written
+  | already_there  // It's older than the watch on its folder.
+  | gap(GapId)
+
+// A stretch of time in which changes may have gone unobserved.
+pub data Gap { cause: GapCause, began: Moment?, ended: Moment, running: List<RunId> }
 
 pub data Rename { from: Text, to: Text, at: Moment }
 
@@ -22,12 +34,16 @@ pub data Rename { from: Text, to: Text, at: Moment }
 pub data Name { versions: List<VersionId> = [], exists: Bool = false }
 
 pub type History {
+  pub readonly folders: List<Text> = [],
+  pub readonly gaps: List<Gap> = [],
   pub readonly runs: List<Run> = [],
   pub readonly versions: List<Version> = [],
   pub readonly names: Map<Text, Name> = Map(),
   pub readonly active: List<RunId> = [],
   unclosed: Set<VersionId> = Set(),
   holders: Map<VersionId, List<Holder>> = Map(),  // Who has each one's file open for writing.
+  last_change: Moment? = none,
+  was_stopped: Bool = false,
 }
 
 pub fn History.new() -> History { History {} }
@@ -42,11 +58,28 @@ pub fn History.current(self, path: Str) -> VersionId? {
 pub fn History.latest(self, path: Str) -> VersionId? { (try @names.get(path)).versions.last() }
 
 pub fn History.is_current(self, id: VersionId) -> Bool { @current(@versions[id].path) == id }
+pub fn History.is_unclosed(self, id: VersionId) -> Bool { @unclosed.has(id) }
 pub fn History.makers(self, id: VersionId) -> List<RunId> { @versions[id].authorship.candidates() }
 
 // Returns false if the observation changed nothing, so that it needn't be kept.
 pub fn History.apply(edit self, at: Moment, observation: Observation) -> Bool {
+  is_news = @change(at, observation)
+  if is_news { @last_change = at }
+  is_news
+}
+
+fn History.change(edit self, at: Moment, observation: Observation) -> Bool {
   match observation {
+    :recorder_started => {
+      if not @folders.is_empty() {
+        @add_gap(at, if @was_stopped { :stopped } else { :crashed })
+      }
+
+      @was_stopped = false
+    }
+    :recorder_stopped => @was_stopped = true
+    :folder_added(folder) => @folders.push_unique(folder)
+    :folder_dropped(folder) => @folders.retain(other => other != folder)
     :run_began(launch) => @begin_run(at, launch)
     :run_ended(run) => @end_run(at, run)
     :written(path) => return @write(at, path)
@@ -54,6 +87,9 @@ pub fn History.apply(edit self, at: Moment, observation: Observation) -> Bool {
     :moved(from, to) => return @move(at, from, to)
     :removed(path) => return @remove(path)
     :held_for_writing(path, holder) => return @hold_for_writing(path, holder)
+    :stamped(path, stamp) => return @set_stamp(path, stamp)
+    :gap(cause) => @add_gap(at, cause)
+    :found(path, stamp) => return @find(at, path, stamp)
   }
 
   true
@@ -75,6 +111,7 @@ fn History.write(edit self, at: Moment, path: Str) -> Bool {
   holders = if before is some(id) { @holders.swap_remove(id) else [] } else { [] }
   var id = if before is some(id) and @write_continues(id) {
     @versions[id].authorship.add_write(@active)
+    @versions[id].stamp = none
     id
   } else {
     authorship = Authorship.of_first_write(@active)
@@ -135,6 +172,45 @@ fn History.remove(edit self, path: Str) -> Bool {
   id = @current(path) else return false
   @forget_writers(id)
   @names[path].exists = false
+  true
+}
+
+fn History.set_stamp(edit self, path: Str, stamp: Stamp) -> Bool {
+  id = @current(path) else return false
+  replace(edit @versions[id].stamp, stamp) != stamp
+}
+
+// Whether a gap hides everything that happens, and not just one folder or one file.
+fn is_blackout(cause: GapCause) -> Bool { cause is :crashed | :stopped | :events_lost }
+
+fn History.add_gap(edit self, at: Moment, cause: GapCause) {
+  began = if is_blackout(cause) { @last_change } else { none }
+  @gaps.push(Gap { cause, began, ended: at, running: @active })
+  if is_blackout(cause) {
+    // Any file may have been closed since, and opened by someone else.
+    @unclosed.clear()
+    @holders.clear()
+  }
+}
+
+fn History.find(edit self, at: Moment, path: Str, stamp: Stamp) -> Bool {
+  // The file keeps an old explanation only if it has the very stamp that was recorded with it.
+  claim @current(path) is some(id)
+    and if Int(id) < (old @versions).size {
+      (old @versions)[Int(id)].stamp == stamp
+    } else {
+      @makers(id).is_empty() and @versions[id].origin != :written
+    }
+
+  known = @latest(path)
+  if known is some(id) and @versions[id].path == path and @versions[id].stamp == stamp {
+    return not replace(edit @names[path].exists, true)
+  }
+
+  gap = GapId.at(@gaps, @gaps.size - 1)
+  is_first_look = known is none and @gaps[gap].cause is :not_watched(_)
+  origin: Origin = if is_first_look { :already_there } else { :gap(gap) }
+  _ = @add_version(Version { path, began: at, origin })
   true
 }
 

@@ -1,4 +1,4 @@
-import ./stories { Story }
+import ./stories { Story, stamp_after }
 
 test "a quick write is put down to every run that overlaps it, and to no other" {
   var story = Story {}
@@ -101,4 +101,57 @@ test "a lone run's repeated saves are one version" {
   _ = story.begin("loop")
   for _ in 0..5 { story.save("log") }
   expect story.history.versions.size == 1
+}
+
+test "only a file with its recorded stamp keeps its explanation through a gap" {
+  var story = Story {}
+  run = story.begin("make")
+  for path in ["same", "changed", "unstamped", "written-since"] { story.save(path) }
+  for path in ["same", "changed", "written-since"] { story.note(:stamped(path, stamp_after(1))) }
+  story.save("written-since")
+  story.note(:gap(each(GapCause.crashed, :stopped, :events_lost)))
+  for path in ["same", "unstamped", "written-since"] { story.note(:found(path, stamp_after(1))) }
+  for path in ["changed", "new"] { story.note(:found(path, stamp_after(2))) }
+
+  expect story.makers("same") == [run]
+  for path in ["changed", "unstamped", "written-since", "new"] {
+    expect story.makers(path).is_empty()
+    expect story.history.versions[story.version(path)].origin is :gap(_)
+  }
+}
+
+test "a write after a gap doesn't continue a version from before it" {
+  var story = Story {}
+  run = story.begin("make")
+  story.note(:written("out"))
+  story.hold(run, "out")
+  other = story.begin("other")
+  story.note(:gap(:events_lost))
+  story.save("out")
+  expect story.makers("out") == [run, other]
+}
+
+test "a restart is a gap, and a crash is told from a stop" {
+  var story = Story {}
+  story.note(:recorder_started)
+  story.note(:folder_added("/p"))
+  story.note(:recorder_stopped)
+  story.note(:recorder_started)
+  story.note(:recorder_started)
+  expect story.history.gaps.map(gap => gap.cause) == [:stopped, :crashed]
+}
+
+test "a file that comes back untouched, as on a disk that was unplugged, has its old explanation" {
+  var story = Story {}
+  story.note(:gap(:not_watched("/p")))
+  story.note(:found("source", stamp_after(1)))
+  expect story.history.versions[story.version("source")].origin == :already_there
+
+  run = story.begin("make")
+  story.save("out")
+  story.note(:stamped("out", stamp_after(1)))
+  story.note(:removed("out"))
+  story.note(:gap(:unreachable("/p")))
+  story.note(:found("out", stamp_after(1)))
+  expect story.makers("out") == [run]
 }

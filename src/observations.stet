@@ -1,8 +1,13 @@
 // What the recorder has noticed. These are the only facts that it keeps, and the history is worked
 // out from them. Every path is absolute and has no links in it.
 import ./history { RunId }
+import ./stamps { Stamp }
 
 pub type Observation =
+  | recorder_started
+  | recorder_stopped
+  | folder_added(Text)
+  | folder_dropped(Text)
   | run_began(Launch)
   | run_ended(RunId)
   | written(Text)  // The file was created, or written to.
@@ -10,6 +15,18 @@ pub type Observation =
   | moved(from: Text, to: Text)
   | removed(Text)
   | held_for_writing(Text, Holder)
+  | stamped(Text, Stamp)  // Every change to the file so far is on record, and it looks like this.
+  | gap(GapCause)
+  | found(Text, Stamp)  // The file looked like this at the end of the latest gap.
+
+// Why changes may have gone unobserved.
+pub type GapCause =
+  | crashed
+  | stopped
+  | events_lost
+  | not_watched(folder: Text)
+  | unreachable(folder: Text)
+  | unreported
 
 // A command that was started through the recorder.
 pub data Launch { command: List<Text>, folder: Text }

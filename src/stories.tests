@@ -1,8 +1,16 @@
 // Builds a history in the words of a story, for the tests of every module.
+import system { FileTime }
+import ./stamps { Stamp }
 import ./history { History, RunId, VersionId }
 import ./observations { Holder, Launch, Observation }
 
 pub data Story { history: History = History.new() }
+
+// A file's stamp after a number of changes that kept its size and its time of modification.
+pub fn stamp_after(changes: Int) -> Stamp {
+  modified = FileTime.from_seconds(0)
+  Stamp { inode: 1, size: 10, modified, changed: FileTime.from_seconds(changes) }
+}
 
 pub fn Story.note(edit self, observation: Observation) {
   _ = @history.apply(Moment.epoch(), observation)
