@@ -1,22 +1,45 @@
 // Joins observations into a history of file versions and of the runs that could have made them.
 import ./authorship { Authorship }
-import ./observations { GapCause, Holder, Launch, Observation }
+import ./observations { GapCause, Holder, Launch, Observation, ReadEvidence }
 import ./stamps { Stamp }
 
 pub type RunId = index of History.runs
 pub type VersionId = index of History.versions
 pub type GapId = index of History.gaps
 
-pub data Run { launch: Launch, began: Moment, ended: Moment? = none }
+// Counts batches of observations. The order of events comes from this, since the date can jump.
+pub type Tick = Int
+
+pub data Run {
+  launch: Launch,
+  began: Moment,
+  ended: Moment? = none,
+  reads: List<Read> = [],  // In the order that they were first seen.
+  first_blackout: GapId? = none,
+  session: Int,  // How often the recorder had started. After a reboot, pipes reuse their inodes.
+}
+
+pub data Read {
+  version: VersionId,
+  path: Text,  // The name that it had then.
+  evidence: ReadEvidence,
+  process: Text,
+  first: Tick,
+  last: Tick,
+  was_gone_at_end: Bool = false,  // When the run ended, the path no longer had this version.
+}
 
 // What a file held from one burst of writing to the next. It follows the file through renames.
 pub data Version {
   path: Text,  // The last name that it had.
   began: Moment,
+  last_write: Tick,
   origin: Origin = :written,
   authorship: Authorship = Authorship.nobody(),
   stamp: Stamp? = none,
   overwrote: VersionId? = none,  // What the same file held before, if it was changed in place.
+  is_appended: Bool = false,
+  was_read: Bool = false,
   renames: List<Rename> = [],
 }
 
@@ -26,7 +49,7 @@ pub type Origin =
   | gap(GapId)
 
 // A stretch of time in which changes may have gone unobserved.
-pub data Gap { cause: GapCause, began: Moment?, ended: Moment, running: List<RunId> }
+pub data Gap { cause: GapCause, began: Moment?, ended: Moment, tick: Tick, running: List<RunId> }
 
 pub data Rename { from: Text, to: Text, at: Moment }
 
@@ -42,6 +65,11 @@ pub type History {
   pub readonly active: List<RunId> = [],
   unclosed: Set<VersionId> = Set(),
   holders: Map<VersionId, List<Holder>> = Map(),  // Who has each one's file open for writing.
+  read_positions: Map<RunId, Map<VersionId, Size>> = Map(),  // For each active run's `reads`.
+  pipe_writers: Map<(Int, Int), List<RunId>> = Map(),  // By session and pipe.
+  session: Int = 0,
+  tick: Tick = 0,
+  last_activity: Tick = 0,  // When a run last began, ended or read.
   last_change: Moment? = none,
   was_stopped: Bool = false,
 }
@@ -61,6 +89,14 @@ pub fn History.is_current(self, id: VersionId) -> Bool { @current(@versions[id].
 pub fn History.is_unclosed(self, id: VersionId) -> Bool { @unclosed.has(id) }
 pub fn History.makers(self, id: VersionId) -> List<RunId> { @versions[id].authorship.candidates() }
 
+// The runs whose output was piped to this one.
+pub fn History.feeders(self, id: RunId) -> List<RunId> {
+  pipe = @runs[id].launch.input_pipe else return []
+  copy (@pipe_writers.get((@runs[id].session, pipe)) else return [])
+}
+
+pub fn History.end_batch(edit self) { @tick += 1 }
+
 // Returns false if the observation changed nothing, so that it needn't be kept.
 pub fn History.apply(edit self, at: Moment, observation: Observation) -> Bool {
   is_news = @change(at, observation)
@@ -76,6 +112,7 @@ fn History.change(edit self, at: Moment, observation: Observation) -> Bool {
       }
 
       @was_stopped = false
+      @session += 1
     }
     :recorder_stopped => @was_stopped = true
     :folder_added(folder) => @folders.push_unique(folder)
@@ -87,6 +124,7 @@ fn History.change(edit self, at: Moment, observation: Observation) -> Bool {
     :moved(from, to) => return @move(at, from, to)
     :removed(path) => return @remove(path)
     :held_for_writing(path, holder) => return @hold_for_writing(path, holder)
+    :read(path, holder, evidence) => return @add_read(path, holder, evidence)
     :stamped(path, stamp) => return @set_stamp(path, stamp)
     :gap(cause) => @add_gap(at, cause)
     :found(path, stamp) => return @find(at, path, stamp)
@@ -96,29 +134,68 @@ fn History.change(edit self, at: Moment, observation: Observation) -> Bool {
 }
 
 fn History.begin_run(edit self, at: Moment, launch: Launch) {
-  @runs.push(Run { launch, began: at })
-  @active.push(RunId.at(@runs, @runs.size - 1))
+  @runs.push(Run { launch, began: at, session: @session })
+  run = RunId.at(@runs, @runs.size - 1)
+  @active.push(run)
+  @last_activity = @tick
+  if launch.output_pipe is some(pipe) {
+    @pipe_writers.get_or_insert((@session, pipe), []).push(run)
+  }
 }
 
 fn History.end_run(edit self, at: Moment, run: RunId) {
   @runs[run].ended = at
   @active.retain(other => other != run)
   for _, edit holders in @holders { holders.retain(holder => holder.run != run) }
+  @last_activity = @tick
+  @read_positions.swap_remove(run)
+  for position in 0..@runs[run].reads.size {
+    read = @runs[run].reads[position]
+    is_gone = @current(read.path) != read.version
+    @runs[run].reads[position].was_gone_at_end = is_gone
+  }
+}
+
+fn History.add_read(edit self, path: Str, holder: Holder, evidence: ReadEvidence) -> Bool {
+  version = @current(path) else return false
+  edit reads = @runs[holder.run].reads
+  edit positions = @read_positions.get_or_insert(holder.run, Map())
+  if positions.get(version) is some(position) {
+    edit read = reads[position]
+    is_stronger = read.evidence is :named and evidence is :open
+    if not is_stronger and read.last >= @versions[version].last_write { return false }
+    if is_stronger { (read.evidence, read.process) = (evidence, holder.process) }
+    read.last = @tick
+  } else {
+    positions[version] = reads.size
+    reads.push(Read { version, path, evidence, process: holder.process, first: @tick, last: @tick })
+  }
+
+  @versions[version].was_read = true
+  @last_activity = @tick
+  true
 }
 
 fn History.write(edit self, at: Moment, path: Str) -> Bool {
   before = @current(path)
+
+  // A long write is many events, of which only those that come after some run's activity matter.
+  if before is some(id) and @unclosed.has(id) and @versions[id].last_write > @last_activity {
+    return false
+  }
+
   holders = if before is some(id) { @holders.swap_remove(id) else [] } else { [] }
   var id = if before is some(id) and @write_continues(id) {
     @versions[id].authorship.add_write(@active)
     @versions[id].stamp = none
+    @versions[id].last_write = @tick
     id
   } else {
     authorship = Authorship.of_first_write(@active)
-    @add_version(Version { path, began: at, authorship, overwrote: before })
+    @add_version(Version { path, began: at, last_write: @tick, authorship, overwrote: before })
   }
 
-  for holder in holders { _ = @versions[id].authorship.add_witness(holder) }
+  for holder in holders { @versions[id].add_witness(holder) }
   if not holders.is_empty() { @holders[id] = holders }
   @unclosed.add(id)
   true
@@ -127,9 +204,12 @@ fn History.write(edit self, at: Moment, path: Str) -> Bool {
 // Whether another write belongs to the same version. One does until the file is closed. So that a
 // loop of appends is one version, it also does if the new version would be explained just the same.
 fn History.write_continues(self, id: VersionId) -> Bool {
-  authorship = @versions[id].authorship
-  @unclosed.has(id)
-    or (@active.size == 1 and authorship.running == @active and authorship.witnesses.is_empty())
+  if @unclosed.has(id) { return true }
+  Version { authorship, was_read, .. } = @versions[id]
+  @active.size == 1
+    and authorship.running == @active
+    and authorship.witnesses.is_empty()
+    and not was_read
 }
 
 fn History.close(edit self, path: Str) -> Bool {
@@ -143,8 +223,12 @@ fn History.hold_for_writing(edit self, path: Str, holder: Holder) -> Bool {
   edit holders = @holders.get_or_insert(id, [])
   if holders.any(other => other.run == holder.run) { return false }
   holders.push(holder)
-  _ = if @unclosed.has(id) { @versions[id].authorship.add_witness(holder) } else { @contest(id) }
+  if @unclosed.has(id) { @versions[id].add_witness(holder) } else { _ = @contest(id) }
   true
+}
+
+fn Version.add_witness(edit self, holder: Holder) {
+  if @authorship.add_witness(holder) and holder.appends { @is_appended = true }
 }
 
 // A closed version turns out to be open still, so the close may have been someone else's, along
@@ -185,11 +269,15 @@ fn is_blackout(cause: GapCause) -> Bool { cause is :crashed | :stopped | :events
 
 fn History.add_gap(edit self, at: Moment, cause: GapCause) {
   began = if is_blackout(cause) { @last_change } else { none }
-  @gaps.push(Gap { cause, began, ended: at, running: @active })
+  @gaps.push(Gap { cause, began, ended: at, tick: @tick, running: @active })
   if is_blackout(cause) {
     // Any file may have been closed since, and opened by someone else.
     @unclosed.clear()
     @holders.clear()
+    gap = GapId.at(@gaps, @gaps.size - 1)
+    for run in @active {
+      @runs[run].first_blackout = @runs[run].first_blackout else gap
+    }
   }
 }
 
@@ -210,7 +298,7 @@ fn History.find(edit self, at: Moment, path: Str, stamp: Stamp) -> Bool {
   gap = GapId.at(@gaps, @gaps.size - 1)
   is_first_look = known is none and @gaps[gap].cause is :not_watched(_)
   origin: Origin = if is_first_look { :already_there } else { :gap(gap) }
-  _ = @add_version(Version { path, began: at, origin })
+  _ = @add_version(Version { path, began: at, last_write: @tick, origin })
   true
 }
 

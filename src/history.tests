@@ -1,3 +1,4 @@
+import ./observations { ReadEvidence }
 import ./stories { Story, stamp_after }
 
 test "a quick write is put down to every run that overlaps it, and to no other" {
@@ -154,4 +155,50 @@ test "a file that comes back untouched, as on a disk that was unplugged, has its
   story.note(:gap(:unreachable("/p")))
   story.note(:found("out", stamp_after(1)))
   expect story.makers("out") == [run]
+}
+
+test "a run reads each version once, with the best evidence for it" {
+  var story = Story {}
+  story.save("data")
+  first = story.version("data")
+  run = story.begin("plot data")
+  for evidence in [ReadEvidence.named, :open, :named, :open] { story.read(run, "data", evidence) }
+  story.save("data")
+  story.read(run, "data", :named)
+  story.end(run)
+  expect story.history.runs[run].reads.map(
+    read => (read.version, read.evidence, read.was_gone_at_end)
+  ) == [(first, :open, true), (story.version("data"), :named, false)]
+}
+
+test "a save after a read is a new version" {
+  var story = Story {}
+  run = story.begin("loop")
+  for _ in 0..3 {
+    story.save("scratch")
+    story.read(run, "scratch")
+  }
+
+  expect story.history.versions.size == 3
+}
+
+test "a long write is only news after a run has done something" {
+  var story = Story {}
+  _ = story.begin("logger")
+  story.note(:written("log"))
+  expect not story.history.apply(Moment.epoch(), :written("log"))
+  other = story.begin("other")
+  expect story.history.apply(Moment.epoch(), :written("log"))
+  expect story.makers("log").has(other)
+}
+
+test "runs are joined by a pipe in either order, but not across a restart" {
+  var story = Story {}
+  middle = story.begin("sort", input_pipe: 1, output_pipe: 2)
+  first = story.begin("cat", output_pipe: 1)
+  last = story.begin("uniq", input_pipe: 2)
+  story.note(:recorder_started)
+  later = story.begin("wc", input_pipe: 2)
+  expect story.history.feeders(middle) == [first] and story.history.feeders(last) == [middle]
+  expect story.history.feeders(later).is_empty()
 }

@@ -15,6 +15,7 @@ pub type Observation =
   | moved(from: Text, to: Text)
   | removed(Text)
   | held_for_writing(Text, Holder)
+  | read(Text, Holder, ReadEvidence)
   | stamped(Text, Stamp)  // Every change to the file so far is on record, and it looks like this.
   | gap(GapCause)
   | found(Text, Stamp)  // The file looked like this at the end of the latest gap.
@@ -29,11 +30,21 @@ pub type GapCause =
   | unreported
 
 // A command that was started through the recorder.
-pub data Launch { command: List<Text>, folder: Text }
+pub data Launch {
+  command: List<Text>,
+  folder: Text,
+  input_pipe: Int? = none,  // A pipe is known by its inode.
+  output_pipe: Int? = none,
+  is_late: Bool = false,  // The command was already going when the recorder heard of it.
+}
+
+// A sample either finds a file open, or finds its name on a process's command line.
+pub type ReadEvidence = open | named
 
 // A process of a run that had a file open.
 pub data Holder {
   run: RunId,
   process: Text,
   is_inherited: Bool = false,  // The run began with the file open, as after `> file`.
+  appends: Bool = false,
 }

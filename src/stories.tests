@@ -2,7 +2,7 @@
 import system { FileTime }
 import ./stamps { Stamp }
 import ./history { History, RunId, VersionId }
-import ./observations { Holder, Launch, Observation }
+import ./observations { Holder, Launch, Observation, ReadEvidence }
 
 pub data Story { history: History = History.new() }
 
@@ -14,10 +14,17 @@ pub fn stamp_after(changes: Int) -> Stamp {
 
 pub fn Story.note(edit self, observation: Observation) {
   _ = @history.apply(Moment.epoch(), observation)
+  @history.end_batch()
 }
 
-pub fn Story.begin(edit self, command: Str) -> RunId {
-  @note(:run_began(Launch { command: command.split(' ').map(word => Text(word)), folder: "/p" }))
+pub fn Story.begin(
+  edit self,
+  command: Str,
+  input_pipe: Int? = none,
+  output_pipe: Int? = none,
+) -> RunId {
+  words = command.split(' ').map(word => Text(word))
+  @note(:run_began(Launch { command: words, folder: "/p", input_pipe, output_pipe }))
   @history.active.last() else panic("a run has just begun")
 }
 
@@ -38,6 +45,10 @@ pub fn Story.save_slowly(edit self, run: RunId, path: Str) {
   @note(:written(path))
   @hold(run, path)
   @save(path)
+}
+
+pub fn Story.read(edit self, run: RunId, path: Str, evidence: ReadEvidence = :open) {
+  @note(:read(path, Holder { run, process: "tool" }, evidence))
 }
 
 pub fn Story.version(self, path: Str) -> VersionId {
