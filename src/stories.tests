@@ -56,3 +56,20 @@ pub fn Story.version(self, path: Str) -> VersionId {
 }
 
 pub fn Story.makers(self, path: Str) -> List<RunId> { @history.makers(@version(path)) }
+
+// A whole run, in which every read and the write are sampled.
+pub fn Story.derive(edit self, inputs: [Str], output: Str) -> ignorable RunId {
+  run = @begin("make {output}")
+  for input in inputs { @read(run, input) }
+  @save_slowly(run, output)
+  @end(run)
+  run
+}
+
+// Files that were there when the watch began.
+pub fn Story.with_sources(paths: [Str]) -> Story {
+  var story = Story {}
+  story.note(:gap(:not_watched("/p")))
+  for path in paths { story.note(:found(path, stamp_after(0))) }
+  story
+}

@@ -1,0 +1,109 @@
+import ./observations { Holder }
+import ./stories { Story, stamp_after }
+
+fn ancestors(story: Story, path: Str) -> List<Text> {
+  lineage = Ancestry.of(story.history).lineage(story.version(path))
+  lineage.versions[1..].map(id => story.history.versions[id].path)
+}
+
+fn doubts(story: Story, path: Str) -> List<Doubt> {
+  Ancestry.of(story.history).lineage(story.version(path)).doubts.keys()
+}
+
+test "an ancestry goes back through every step, and has no doubts if all was seen" {
+  var story = Story.with_sources(["station", "style", "unrelated"])
+  story.derive(["station"], "clean")
+  story.derive(["clean", "style"], "chart")
+  expect ancestors(story, "chart") == ["clean", "style", "station"]
+  expect doubts(story, "chart").is_empty()
+}
+
+test "what a run reads later isn't an input to what it has finished" {
+  var story = Story.with_sources(["a", "b"])
+  run = story.begin("make")
+  story.read(run, "a")
+  story.save_slowly(run, "first")
+  story.read(run, "b")
+  story.save_slowly(run, "second")
+  expect ancestors(story, "first") == ["a"] and ancestors(story, "second") == ["b", "a"]
+}
+
+test "a file with several candidates has all their inputs, and passes its doubt on" {
+  var story = Story.with_sources(["a", "b"])
+  (one, two) = (story.begin("one"), story.begin("two"))
+  story.read(one, "a")
+  story.read(two, "b")
+  story.save("either")
+  for run in [one, two] { story.end(run) }
+  story.derive(["either"], "table")
+  story.derive(["table"], "chart")
+  expect ancestors(story, "chart") == ["table", "either", "b", "a"]
+  expect doubts(story, "chart") == [:several_makers(story.version("either"))]
+}
+
+test "a gap cuts an ancestry off, and casts doubt on what's derived from either side of it" {
+  var story = Story.with_sources(["station"])
+  story.derive(["station"], "clean")
+  run = story.begin("long")
+  story.save_slowly(run, "before")
+  story.note(:gap(:events_lost))
+  story.note(:found("clean", stamp_after(1)))
+  story.read(run, "clean")
+  story.save_slowly(run, "after")
+  expect doubts(story, "before").is_empty() and ancestors(story, "after") == ["clean"]
+  expect doubts(story, "after") is [:interrupted(_, _), :changed_in_gap(_, _)]
+}
+
+test "a name on the command line is a doubtful input, unless a rerun overwrote that file" {
+  var story = Story.with_sources(["station"])
+  for command in ["python3 plot.py", "python3 plot.py --color red"] {
+    run = story.begin(command)
+    for path in ["station", "chart"] { story.read(run, path, :named) }
+    story.save("chart")
+    story.end(run)
+    expect ancestors(story, "chart") == ["station"]
+    expect doubts(story, "chart")
+      == [:unseen_write(story.version("chart")), :unseen_read(run, story.version("station"))]
+  }
+
+  edit_in_place = story.begin("sed -i s/a/b/ chart")
+  story.read(edit_in_place, "chart", :named)
+  story.save("chart")
+  expect ancestors(story, "chart") == ["chart", "station"]
+}
+
+test "appending keeps the earlier contents' ancestry, and overwriting doesn't" {
+  var story = Story.with_sources(["station"])
+  story.derive(["station"], "log")
+  run = story.begin("note")
+  appends = each(true, false)
+  story.note(:held_for_writing("log", Holder { run, process: "note", appends }))
+  story.save("log")
+  story.save_slowly(run, "other")
+  expect ancestors(story, "log").has("station") == appends
+  expect ancestors(story, "other").is_empty()
+}
+
+test "a run's inputs go down a pipe to the next run" {
+  var story = Story.with_sources(["station"])
+  first = story.begin("cat", output_pipe: 1)
+  _ = story.begin("sort", input_pipe: 1, output_pipe: 2)
+  last = story.begin("uniq", input_pipe: 2)
+  story.read(first, "station")
+  story.save_slowly(last, "out")
+  expect ancestors(story, "out") == ["station"] and story.makers("out") == [last]
+}
+
+test "runs that read each other's open files make a cycle, which ends" {
+  var story = Story {}
+  (one, two) = (story.begin("one"), story.begin("two"))
+  for (run, path) in [(one, "a"), (two, "b")] {
+    story.note(:written(path))
+    story.hold(run, path)
+  }
+
+  story.read(one, "b")
+  story.read(two, "a")
+  for path in ["a", "b"] { story.save(path) }
+  expect ancestors(story, "a") == ["b"] and ancestors(story, "b") == ["a"]
+}
