@@ -8,15 +8,11 @@ pub table Confidence | rank: Int {
   seen               | 2
 }
 
-pub fn Confidence.at_most(self, limit: Confidence) -> Confidence {
-  if @rank < limit.rank { self } else { limit }
-}
+pub data Input { read: Read, confidence: Confidence, changes: List<Change> = [] }
 
-pub data Input { read: Read, confidence: Confidence, change: Change? }
-
-// What has happened to an input since it was read. `successor` is none if the same version was
-// written to again.
-pub data Change { successor: VersionId?, confidence: Confidence }
+// What has happened to an input since it was read. `successor` is the version that took its place
+// at `path`, or none if the same version was written to again.
+pub data Change { path: Text, successor: VersionId?, confidence: Confidence }
 
 pub fn inputs_of(history: History, run: RunId) -> List<Input> {
   history.runs[run].reads.filter_map(read => judge(history, run, read))
@@ -24,34 +20,35 @@ pub fn inputs_of(history: History, run: RunId) -> List<Input> {
 
 // Returns none if the file was on the command line because it was an output.
 fn judge(history: History, run: RunId, read: Read) -> Input? {
-  confidence: Confidence = if read.evidence is :open { :seen } else { :probable }
-  readers_own = history.makers(read.version)
-  is_own_work = readers_own == [run]
+  version = history.versions[read.version]
+  makers = history.makers(read.version)
+  var input = Input { read, confidence: if read.evidence is :open { :seen } else { :probable } }
+  if version.last_write > read.last and makers != [run] {
+    input.changes.push(Change { path: version.path, successor: none, confidence: :probable })
+  }
 
-  // A scratch file's name may be used again, by this run or another, with no effect on a result.
-  is_scratch = is_own_work and read.was_gone_at_end
-  successor = (if is_scratch { none } else { successor_at(history, read.path, read.version) })
-    else successor_after_rename(history, read) else {
-      has_grown = history.versions[read.version].last_write > read.last and not is_own_work
-      change = if has_grown { Change { successor: none, confidence: :probable } } else { none }
-      return Input { read, confidence, change }
+  // If it has been renamed since, it can be replaced under either name.
+  var paths: List<Str> = [read.path]
+  paths.push_unique(version.path)
+  for path in paths {
+    // A scratch file's name may be used again, by this run or another, with no effect on a result.
+    may_be_scratch = read.was_gone_at_end and makers.has(run) and path == read.path
+    successor = successor_at(history, path, read.version) else continue
+    if is_replaced_by_own_output(history, run, read.version, successor) {
+      if read.evidence is :named and path == version.path { return none }
+      continue
     }
 
-  if is_replaced_by_own_output(history, run, read.version, successor) {
-    return if read.evidence is :named { none } else { Input { read, confidence, change: none } }
+    if may_be_scratch and makers == [run] { continue }
+
+    // Either the run wrote the file itself, or someone changed it while the run was going.
+    may_be_output = history.makers(successor).has(run)
+    if may_be_output and read.evidence is :named { input.confidence = :possible }
+    confidence: Confidence = if may_be_output or may_be_scratch { :possible } else { :seen }
+    input.changes.push(Change { path, successor, confidence })
   }
 
-  // Either the run wrote the file itself, or someone changed it while the run was going.
-  may_be_output = history.makers(successor).has(run)
-  may_be_scratch = read.was_gone_at_end and readers_own.has(run)
-  Input {
-    read,
-    confidence: if may_be_output and read.evidence is :named { :possible } else { confidence },
-    change: Change {
-      successor,
-      confidence: if may_be_output or may_be_scratch { :possible } else { :seen },
-    },
-  }
+  input
 }
 
 // The version that took this one's place at a path. Removing an input doesn't replace it.
@@ -59,11 +56,6 @@ fn successor_at(history: History, path: Str, version: VersionId) -> VersionId? {
   versions = history.names[path].versions
   position = versions.find_last_where(other => other == version) else panic("it was at that path")
   versions.get(position + 1)
-}
-
-fn successor_after_rename(history: History, read: Read) -> VersionId? {
-  path = history.versions[read.version].path
-  if path == read.path { none } else { successor_at(history, path, read.version) }
 }
 
 // Timing alone isn't enough, since it would hide a correction that's made during a long run.

@@ -1,0 +1,248 @@
+import ./history
+import ./stories { Story, stamp_after }
+
+// The findings about the files that exist, such as "chart: seen from station".
+fn summary(story: Story) -> List<Text> {
+  findings(Ancestry.of(story.history))
+    .filter_map((id, finding) => {
+      if not story.history.is_current(id) { return none }
+      path = story.history.versions[id].path
+      match finding {
+        :stale(confidence, change) => "{path}: {confidence} from {change.path}"
+        :unknown(_) => "{path}: unknown"
+      }
+    })
+    .sorted()
+}
+
+fn rainfall() -> Story {
+  var story = Story.with_sources(["station", "other"])
+  story.derive(["station"], "clean")
+  story.derive(["clean"], "chart")
+  story.derive(["other"], "map")
+  story
+}
+
+test "a correction makes its descendants stale, until each is made again" {
+  var story = rainfall()
+  expect summary(story).is_empty()
+  story.save("station")
+  expect summary(story) == ["chart: seen from station", "clean: seen from station"]
+  story.derive(["station"], "clean")
+  expect summary(story) == ["chart: seen from clean"]
+  story.derive(["clean"], "chart")
+  expect summary(story).is_empty()
+}
+
+table Correction {
+  renamed_over
+  moved_to_backup
+  removed_first
+  renamed_first
+  in_a_gap
+}
+
+test "a correction counts however it's saved" {
+  var story = rainfall()
+  correction = each(Correction.all)
+  match correction {
+    :renamed_over => {
+      story.save("temporary")
+      story.note(:moved("temporary", "station"))
+    }
+    :moved_to_backup => {
+      story.note(:moved("station", "station~"))
+      story.save("station")
+    }
+    :removed_first => {
+      story.note(:removed("station"))
+      story.save("station")
+    }
+    :renamed_first => {
+      story.note(:moved("station", "renamed"))
+      story.save("renamed")
+    }
+    :in_a_gap => {
+      story.note(:gap(:crashed))
+      story.note(:found("station", stamp_after(1)))
+    }
+  }
+
+  changed = if correction is :renamed_first { "renamed" } else { "station" }
+  expect summary(story) == ["chart: seen from {changed}", "clean: seen from {changed}"]
+}
+
+test "a result that took its input's name goes stale when that input is corrected" {
+  var story = Story.with_sources(["data"])
+  run = story.begin("tidy")
+  story.read(run, "data")
+  story.note(:moved("data", "data.raw"))
+  story.save_slowly(run, "data")
+  story.end(run)
+  expect summary(story).is_empty()
+  story.save("data.raw")
+  expect summary(story) == ["data: seen from data.raw"]
+}
+
+test "renaming or removing an input isn't a correction" {
+  var story = rainfall()
+  story.note(:moved("station", "archive"))
+  story.note(:removed("clean"))
+  expect summary(story).is_empty()
+}
+
+test "a result is only as surely stale as its weakest link" {
+  var story = rainfall()
+  run = story.begin("quick")
+  story.read(run, "chart")
+  story.save("thumbnail")
+  other = story.begin("other")
+  story.save("either")
+  for going in [run, other] { story.end(going) }
+  story.save("station")
+  expect summary(story)[2..]
+    == ["either: possible from station", "thumbnail: probable from station"]
+}
+
+test "a correction during the run that named the file isn't taken for that run's output" {
+  var story = Story {}
+  story.derive([], "station")
+  run = story.begin("plot station")
+  story.read(run, "station", :named)
+  story.save("station")
+  story.save_slowly(run, "chart")
+  expect summary(story) == ["chart: possible from station"]
+}
+
+test "scratch files and updates in place leave nothing stale" {
+  var story = Story.with_sources(["state"])
+  for outputs in [["one", "two"], ["three", "four"]] {
+    run = story.begin("loop")
+    story.read(run, "state")
+    for output in outputs {
+      story.save("scratch")
+      story.read(run, "scratch")
+      story.save(output)
+    }
+
+    story.note(:removed("scratch"))
+    story.save_slowly(run, "state")
+    story.end(run)
+  }
+
+  expect summary(story).is_empty()
+}
+
+test "an input that's still being written goes out of date" {
+  var story = Story {}
+  story.note(:written("gauge"))
+  story.derive(["gauge"], "chart")
+  expect summary(story).is_empty()
+  story.note(:written("gauge"))
+  expect summary(story) == ["chart: probable from gauge"]
+}
+
+test "a result that changed in a gap can't be called fresh, and nor can what's made from it" {
+  var story = rainfall()
+  story.note(:gap(:crashed))
+  story.note(:found("map", stamp_after(1)))
+  story.derive(["map"], "poster")
+  expect summary(story) == ["map: unknown", "poster: unknown"]
+}
+
+// The rest plays random stories in a world that knows what really happened.
+
+table File {
+  a
+  b
+  c
+  d
+}
+
+type Slot = Int where 0 <= it < 3
+
+type Step =
+  | toggle(Slot)  // Begins or ends one of three runs.
+  | read(Slot, File)
+  | write(Slot, File, is_sampled: Bool)
+  | write_in_gap(Slot, File)
+  | edit_by_hand(File)
+  | rename(File, File)
+
+data Contents { id: Int, author: history.RunId?, sources: Set<Int>, is_from_gap: Bool = false }
+data Process { run: history.RunId, sources: Set<Int> = Set() }
+
+data World {
+  story: Story = Story {},
+  files: Map<File, Contents> = Map(),
+  processes: Map<Slot, Process> = Map(),
+  writes: Int = 0,
+}
+
+fn World.put(edit self, file: File, writer: Process?, is_from_gap: Bool = false) {
+  @writes += 1
+  sources = writer?.sources else Set<Int>()
+  @files[file] = Contents { id: @writes, author: writer?.run, sources, is_from_gap }
+}
+
+fn World.play(edit self, step: Step) {
+  match step {
+    :toggle(slot) => match @processes.swap_remove(slot) {
+      some(process) => @story.end(process.run)
+      none => @processes[slot] = Process { run: @story.begin("tool {slot}") }
+    }
+    :read(slot, file) => {
+      contents = @files.get(file) else return
+      edit process = @processes.get(slot) else return
+      process.sources.add(contents.id)
+      process.sources.add_all(contents.sources)
+      @story.read(process.run, file.name)
+    }
+    :write(slot, file, is_sampled) => {
+      process = @processes.get(slot) else return
+      if is_sampled { @story.save_slowly(process.run, file.name) } else { @story.save(file.name) }
+      @put(file, process)
+    }
+    :write_in_gap(slot, file) => {
+      @put(file, @processes.get(slot), is_from_gap: true)
+      @story.note(:gap(:events_lost))
+      @story.note(:found(file.name, stamp_after(@writes)))
+    }
+    :edit_by_hand(file) => {
+      @story.save(file.name)
+      @put(file, none)
+    }
+    :rename(from, to) => if from != to {
+      @files[to] = @files.swap_remove(from) else return
+      @story.note(:moved(from.name, to.name))
+    }
+  }
+}
+
+test "the real author is always named, and a correction reaches all that really came from it" (
+  steps: List<Step>,
+  corrected: File,
+) {
+  var world = World {}
+  for step in [Step.edit_by_hand(:a), :edit_by_hand(:b), :toggle(0), :read(0, :a)] {
+    world.play(step)
+  }
+
+  for step in steps { world.play(step) }
+  for file, contents in world.files {
+    makers = world.story.makers(file.name)
+    if contents.is_from_gap {
+      expect makers.is_empty()
+    } else if contents.author is some(author) {
+      expect makers.has(author)
+    }
+  }
+
+  for slot in world.processes.keys() { world.play(:toggle(slot)) }
+  source = (world.files.get(corrected) else return).id
+  world.play(:edit_by_hand(corrected))
+  found = findings(Ancestry.of(world.story.history))
+  for file, contents in world.files {
+    if contents.sources.has(source) { expect found.has(world.story.version(file.name)) }
+  }
+}
