@@ -1,4 +1,5 @@
 // Joins observations into a history of file versions and of the runs that could have made them.
+import bytes { Bytes }
 import ./authorship { Authorship }
 import ./observations { GapCause, Holder, Launch, Observation, ReadEvidence }
 import ./stamps { Stamp }
@@ -6,6 +7,8 @@ import ./stamps { Stamp }
 pub type RunId = index of History.runs
 pub type VersionId = index of History.versions
 pub type GapId = index of History.gaps
+
+pub RunId is Bytes
 
 // Counts batches of observations. The order of events comes from this, since the date can jump.
 pub type Tick = Int
