@@ -1,12 +1,13 @@
 import system { FakeDisk }
 import ./observations { Holder, Launch }
+import ./stories { no_leader }
 
 with Fs, Disk, FileInfo, FileControl = FakeDisk.new()
 
 // Saves a batch for each name, in which a run reads the name before and writes that one.
 fn record(edit journal: Journal, names: [Str]) {
   for position, name in names {
-    journal.note(:run_began(Launch { command: ["make", name], folder: "/p" }))
+    journal.note(:run_began(Launch { command: ["make", name], folder: "/p", leader: no_leader }))
     run = journal.history.active[0]
     if position > 0 {
       journal.note(:read(names[position - 1], Holder { run, process: "make" }, :open))

@@ -33,10 +33,14 @@ pub type GapCause =
 pub data Launch {
   command: List<Text>,
   folder: Text,
+  leader: Leader,
   input_pipe: Int? = none,  // A pipe is known by its inode.
   output_pipe: Int? = none,
   is_late: Bool = false,  // The command was already going when the recorder heard of it.
 }
+
+// A run's first process, and the token that marks its descendants.
+pub data Leader { pid: Int, start: Int, token: Text }
 
 // A sample either finds a file open, or finds its name on a process's command line.
 pub type ReadEvidence = open | named

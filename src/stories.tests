@@ -2,7 +2,9 @@
 import system { FileTime }
 import ./stamps { Stamp }
 import ./history { History, RunId, VersionId }
-import ./observations { Holder, Launch, Observation, ReadEvidence }
+import ./observations { Holder, Launch, Leader, Observation, ReadEvidence }
+
+pub const no_leader = Leader { pid: 0, start: 0, token: "" }
 
 pub data Story { history: History = History.new() }
 
@@ -24,7 +26,14 @@ pub fn Story.begin(
   output_pipe: Int? = none,
 ) -> RunId {
   words = command.split(' ').map(word => Text(word))
-  @note(:run_began(Launch { command: words, folder: "/p", input_pipe, output_pipe }))
+  @note(:run_began(Launch {
+    command: words,
+    folder: "/p",
+    leader: no_leader,
+    input_pipe,
+    output_pipe,
+  }))
+
   @history.active.last() else panic("a run has just begun")
 }
 

@@ -1,0 +1,106 @@
+// Reads /proc. A process can exit or hide itself at any moment, so each call may come back empty.
+import file_details
+import io
+import system
+import unix { Metadata }
+
+pub type Pid = Int
+
+// `start` is in clock ticks since boot, and tells a process from a later one with the same pid.
+pub data Status { name: Text, parent: Pid, start: Int }
+
+pub data OpenMode { reads: Bool, writes: Bool, appends: Bool }
+
+pub fn pids() -> List<Pid> { io.list_names("/proc").filter_map(name => name.to_int()) }
+
+// Returns none once the process has exited, even if its parent has yet to collect it.
+pub fn status(pid: Pid) -> Status? { parse_status(try read("/proc/{pid}/stat")) }
+
+pub fn command_line(pid: Pid) -> List<Text> { entries(read("/proc/{pid}/cmdline") else []) }
+
+// Each entry is NAME=VALUE. There are none for a moment while a process starts a new program.
+pub fn environment(pid: Pid) -> List<Text> { entries(read("/proc/{pid}/environ") else []) }
+
+pub fn descriptors(pid: Pid) -> List<Int> {
+  names = io.list_names("/proc/{pid}/fd") catch e {
+    if is_our_fault(e) { fail e } else { [] }
+  }
+
+  names.filter_map(name => name.to_int())
+}
+
+pub fn opened_file(pid: Pid, descriptor: Int) -> Metadata? {
+  look_up("/proc/{pid}/fd/{descriptor}")
+}
+
+// Returns none if the descriptor no longer has that inode.
+pub fn open_mode(pid: Pid, descriptor: Int, inode: Int) -> OpenMode? {
+  parse_open_mode(try read("/proc/{pid}/fdinfo/{descriptor}"), inode)
+}
+
+// The file that a name means to that process.
+pub fn named_file(pid: Pid, name: Str) -> Metadata? {
+  look_up(if name.starts_with("/") { name } else { "/proc/{pid}/cwd/{name}" })
+}
+
+fn look_up(path: Str) -> Metadata? {
+  file_details.metadata(system.any_path(path), follow: true) catch e {
+    if is_our_fault(e) { fail e } else { none }
+  }
+}
+
+fn read(path: Path) -> List<u8>? {
+  io.read(path) catch e {
+    if is_our_fault(e) { fail e } else { return none }
+  }
+}
+
+// These say nothing about the process, so they mustn't be taken for its exit.
+fn is_our_fault(failure: io.Error) -> Bool { failure.reason is :too_many | :canceled }
+
+fn entries(block: [u8]) -> List<Text> {
+  block.split(0).filter(entry => not entry.is_empty()).map(entry => system.decode_file_name(entry))
+}
+
+fn parse_status(line: [u8]) -> Status? {
+  // The name is in parentheses, and may contain any of its own.
+  (head, rest) = line.cut_last(')')
+  name = try head.cut('(').1
+  fields = (try rest).words().list()
+  (state, threads) = (try fields.get(0), try fields.get(17))
+
+  // A process whose first thread has exited is shown as a zombie while its others work on.
+  if state == "X".bytes or (state == "Z".bytes and threads == "1".bytes) { return none }
+  Status {
+    name: system.decode_file_name(name),
+    parent: try (try fields.get(1)).to_int(),
+    start: try (try fields.get(19)).to_int(),
+  }
+}
+
+const access_mask = 0o3
+const write_only = 0o1
+const read_write = 0o2
+const append_flag = 0o2000
+const path_only_flag = 0o10000000
+
+fn parse_open_mode(info: [u8], inode: Int) -> OpenMode? {
+  // Linux has only given the inode here since 5.14.
+  if field(info, "ino:") is some(number) and number.to_int() != inode { return none }
+  flags = try (try field(info, "flags:")).parse_digits(8)
+  if (flags & path_only_flag) != 0 { return none }
+  access = flags & access_mask
+  OpenMode {
+    reads: access != write_only,
+    writes: access == write_only or access == read_write,
+    appends: (flags & append_flag) != 0,
+  }
+}
+
+fn field(info: [u8], label: Str) -> [u8]? {
+  for line in info.split('\n') {
+    if line.strip_prefix(label) is some(value) { return value.trim() }
+  }
+
+  none
+}
