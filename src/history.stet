@@ -2,6 +2,7 @@
 import bytes { Bytes }
 import ./authorship { Authorship }
 import ./observations { GapCause, Holder, Launch, Observation, ReadEvidence }
+import ./paths
 import ./stamps { Stamp }
 
 pub type RunId = index of History.runs
@@ -9,6 +10,7 @@ pub type VersionId = index of History.versions
 pub type GapId = index of History.gaps
 
 pub RunId is Bytes
+pub VersionId is Bytes
 
 // Counts batches of observations. The order of events comes from this, since the date can jump.
 pub type Tick = Int
@@ -88,6 +90,15 @@ pub fn History.current(self, path: Str) -> VersionId? {
 // The version that's at a path now, or else the one that was there last.
 pub fn History.latest(self, path: Str) -> VersionId? { (try @names.get(path)).versions.last() }
 
+// The paths that exist now in a folder or below it.
+pub fn History.files_within(self, folder: Str) -> List<Text> {
+  @names.filter_map((path, name) => if name.exists and paths.is_within(path, folder) {
+    path
+  } else {
+    none
+  })
+}
+
 pub fn History.is_current(self, id: VersionId) -> Bool { @current(@versions[id].path) == id }
 pub fn History.is_unclosed(self, id: VersionId) -> Bool { @unclosed.has(id) }
 pub fn History.makers(self, id: VersionId) -> List<RunId> { @versions[id].authorship.candidates() }
@@ -126,6 +137,7 @@ fn History.change(edit self, at: Moment, observation: Observation) -> Bool {
     :closed(path) => return @close(path)
     :moved(from, to) => return @move(at, from, to)
     :removed(path) => return @remove(path)
+    :returned(id, path) => @rename(at, id, path)
     :held_for_writing(path, holder) => return @hold_for_writing(path, holder)
     :read(path, holder, evidence) => return @add_read(path, holder, evidence)
     :stamped(path, stamp) => return @set_stamp(path, stamp)
@@ -183,8 +195,8 @@ fn History.write(edit self, at: Moment, path: Str) -> Bool {
   before = @current(path)
 
   // A long write is many events, of which only those that come after some run's activity matter.
-  if before is some(id) and @unclosed.has(id) and @versions[id].last_write > @last_activity {
-    return false
+  if before is some(id) and @unclosed.has(id) and @versions[id].stamp is none {
+    if @versions[id].last_write > @last_activity { return false }
   }
 
   holders = if before is some(id) { @holders.swap_remove(id) else [] } else { [] }
@@ -249,10 +261,14 @@ fn History.contest(edit self, id: VersionId) -> Bool {
 fn History.move(edit self, at: Moment, from: Str, to: Str) -> Bool {
   id = @current(from) else return false
   @names[from].exists = false
-  @versions[id].renames.push(Rename { from, to, at })
-  @versions[id].path = to
-  @place(id)
+  @rename(at, id, to)
   true
+}
+
+fn History.rename(edit self, at: Moment, id: VersionId, to: Str) {
+  from = replace(edit @versions[id].path, to)
+  @versions[id].renames.push(Rename { from, to, at })
+  @place(id)
 }
 
 fn History.remove(edit self, path: Str) -> Bool {

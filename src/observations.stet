@@ -1,6 +1,6 @@
 // What the recorder has noticed. These are the only facts that it keeps, and the history is worked
 // out from them. Every path is absolute and has no links in it.
-import ./history { RunId }
+import ./history { RunId, VersionId }
 import ./stamps { Stamp }
 
 pub type Observation =
@@ -14,6 +14,7 @@ pub type Observation =
   | closed(Text)   // Someone who had the file open for writing closed it.
   | moved(from: Text, to: Text)
   | removed(Text)
+  | returned(VersionId, Text)  // A file that seemed to be removed was moved here.
   | held_for_writing(Text, Holder)
   | read(Text, Holder, ReadEvidence)
   | stamped(Text, Stamp)  // Every change to the file so far is on record, and it looks like this.

@@ -1,0 +1,375 @@
+// Keeps the journal in step with the files in the watched folders.
+//
+// The disk is always ahead of the events that have been read. So what a look at a file shows is
+// only recorded a round later, once it's certain that no event about that file was still on its
+// way.
+import file_details
+import io
+import system
+import unix { Change }
+import ./history { History, VersionId }
+import ./inodes { Inode, Inodes, Look }
+import ./journal { Journal }
+import ./observations { GapCause }
+import ./paths
+import ./watcher { Event, Watcher }
+
+// New folders are listed until no more appear, but a program that keeps making them isn't waited
+// for.
+const max_passes = 4
+
+pub type Files {
+  watcher: Watcher,
+  home: Text,  // The recorder's own folder, which is never watched.
+  pub readonly inodes: Inodes = Inodes.new(),
+  pub readonly unreachable: Set<Text> = Set(),  // Folders that should be watched, and can't be.
+  unexamined: Set<Text> = Set(),
+  unconfirmed: Map<Text, Look?> = Map(),  // Looks to record in the next round. None is for no file.
+  round: Round = Round {},
+}
+
+// What a round's events have left to do at its end.
+data Round {
+  written: Set<Text> = Set(),
+  new_folders: List<Text> = [],
+  arrivals: Set<Text> = Set(),
+  departures: Map<Inode, (VersionId, Look)> = Map(),
+}
+
+// Starts watching the journal's folders, and notes how they've changed since its latest gap began.
+pub fn Files.open(home: Str, marker: Path, edit journal: Journal) -> Files {
+  var files = Files { watcher: Watcher.open(marker), home }
+  files.survey_all(edit journal)
+  files
+}
+
+pub fn Files.wait(self) -> List<Change> { @watcher.wait() }
+pub fn Files.keep(edit self, take changes: List<Change>) { @watcher.keep(changes) }
+
+pub fn Files.is_settled(self) -> Bool {
+  not @watcher.has_unread() and @unexamined.is_empty() and @unconfirmed.is_empty()
+}
+
+pub fn Files.covers(self, history: History, path: Str) -> Bool {
+  history.folders.any(folder => paths.is_within(path, folder)) and not @is_excluded(path)
+}
+
+fn Files.is_excluded(self, path: Str) -> Bool {
+  paths.is_within(path, @home) or path.split('/').has(".git")
+}
+
+pub fn Files.add_folder(edit self, edit journal: Journal, folder: Str) {
+  if @covers(journal.history, folder) { return }
+  if @is_excluded(folder) { fail io.error(system.any_path(folder), :denied) }
+  @watcher.add(folder)
+  for inner in journal.history.folders.filter(other => paths.is_within(other, folder)) {
+    journal.note(:folder_dropped(inner))
+  }
+
+  journal.note(:folder_added(folder))
+  @survey(edit journal, folder, :not_watched(folder))
+}
+
+pub fn Files.drop_folder(edit self, edit journal: Journal, folder: Str) {
+  journal.note(:folder_dropped(folder))
+  @watcher.forget(folder)
+  @unreachable.retain(other => not paths.is_within(other, folder))
+  for path in journal.history.files_within(folder) { @remove(edit journal, path) }
+}
+
+pub fn Files.retry_unreachable(edit self, edit journal: Journal) {
+  for folder in @unreachable.keys() {
+    _ = @watch_and_list(folder) catch e {
+      if is_gone(journal.history, folder, e) { @unreachable.swap_remove(folder) }
+      continue
+    }
+
+    @unreachable.swap_remove(folder)
+    @survey(edit journal, folder, :unreachable(folder))
+  }
+}
+
+// Has a file looked at when this round ends. Some changes cause no event, such as one that's made
+// through a hard link in another folder.
+pub fn Files.examine(edit self, path: Str) {
+  @unconfirmed.swap_remove(path)
+  @unexamined.add(path)
+}
+
+// Begins a round by noting every event so far. Returns false if some were lost.
+pub fn Files.catch_up(edit self, edit journal: Journal) -> Bool {
+  for pass in 0..max_passes {
+    for event in @watcher.drain() {
+      @apply(edit journal, event)
+      if event is :lost { return false }
+    }
+
+    // The second half of a rename may come just after the first has been read.
+    may_be_half_done = pass == 0 and not @round.departures.is_empty()
+    if @round.new_folders.is_empty() and not may_be_half_done { break }
+    for folder in replace(edit @round.new_folders, []) {
+      for (path, _) in @explore(edit journal, folder) { @round.arrivals.add(path) }
+    }
+  }
+
+  true
+}
+
+// Ends a round. Until then, no inode has a new path except by a rename.
+pub fn Files.finish_round(edit self, edit journal: Journal) {
+  @confirm(edit journal)
+  for path in replace(edit @round.arrivals, Set()) { @place_arrival(edit journal, path) }
+  @round = Round {}
+
+  now = Clock.now()
+  for path in replace(edit @unexamined, Set()) { @hold(path, look_at(path), now) }
+}
+
+fn Files.apply(edit self, edit journal: Journal, event: Event) {
+  match event {
+    :created(path) => if journal.history.current(path) is none { @create(edit journal, path) }
+    :written(path) => if journal.history.current(path) is none {
+      @create(edit journal, path)
+    } else {
+      @write(edit journal, path)
+    }
+    :closed(path) => {
+      @check_for_write(edit journal, path)
+      journal.note(:closed(path))
+    }
+    :touched(path) => {
+      was_closed = journal.history.current(path) is some(id) and not journal.history.is_unclosed(id)
+      if @check_for_write(edit journal, path) and was_closed { journal.note(:closed(path)) }
+    }
+    :removed(path) => @remove(edit journal, path)
+    :moved(from, to) => if journal.history.current(from) is none {
+      @apply(edit journal, :arrived(to))
+    } else {
+      journal.note(:moved(from, to))
+      @inodes.rename(from, to)
+      if @round.written.swap_remove(from) { @round.written.add(to) }
+      for path in [from, to] { @examine(path) }
+    }
+    :arrived(path) => {
+      @remove(edit journal, path)
+      @round.arrivals.add(path)
+    }
+    :departed(path) => @depart(edit journal, path)
+    :folder_arrived(folder) => @round.new_folders.push(folder)
+    :folder_departed(folder) => for path in journal.history.files_within(folder) {
+      @depart(edit journal, path)
+    }
+    :folder_ended(folder) => {
+      // No parent's watch reports that a top folder has moved.
+      if journal.history.folders.has(folder) {
+        @watcher.forget(folder)
+        @apply(edit journal, :folder_departed(folder))
+      }
+
+      @round.new_folders.push(folder)  // Another folder may have taken its place.
+    }
+    :lost => {
+      journal.note(:gap(:events_lost))
+      @watcher.reset()
+      @survey_all(edit journal)
+    }
+  }
+}
+
+fn Files.create(edit self, edit journal: Journal, path: Str) {
+  // If it's gone already, it's taken for a file, since it may be one that has been renamed.
+  file = metadata(path)
+  if file is some(found) and found.kind != :file { return }
+  @write(edit journal, path)
+
+  // A link isn't opened.
+  if file is some(found) and found.links > 1 { journal.note(:closed(path)) }
+}
+
+fn Files.write(edit self, edit journal: Journal, path: Str) {
+  journal.note(:written(path))
+  @round.written.add(path)
+  @examine(path)
+}
+
+// Notes a write if the file has changed with no event to say so, as it does through a mapping.
+fn Files.check_for_write(edit self, edit journal: Journal, path: Str) -> ignorable Bool {
+  if @round.written.has(path) or journal.history.current(path) is none { return false }
+  @examine(path)
+  (some(before), some(now)) = (@inodes.look_at(path), look_at(path)) else return false
+  has_changed = before.inode == now.inode and not before.stamp.has_same_contents(now.stamp)
+  if has_changed { @write(edit journal, path) }
+  has_changed
+}
+
+fn Files.remove(edit self, edit journal: Journal, path: Str) {
+  journal.note(:removed(path))
+  _ = @inodes.remove(path)
+  @unconfirmed.swap_remove(path)
+  @unexamined.swap_remove(path)
+}
+
+// A file seems to leave if its folder is renamed, or it's moved to a folder that's too new to have
+// a watch. It's then recognized by its inode when it arrives.
+fn Files.depart(edit self, edit journal: Journal, path: Str) {
+  if (journal.history.current(path), @inodes.look_at(path)) is (some(id), some(look)) {
+    // The look is out of date after a write, and `place_arrival` then notes that write again.
+    @round.departures[look.inode] = (id, look)
+  }
+
+  @remove(edit journal, path)
+}
+
+fn Files.place_arrival(edit self, edit journal: Journal, path: Str) {
+  if journal.history.current(path) is not none { return }
+  look = look_at(path) else return
+  @examine(path)
+  if @round.departures.swap_remove(look.inode) is some((id, before)) {
+    journal.note(:returned(id, path))
+    if before.stamp.has_same_contents(look.stamp) { return }
+  }
+
+  journal.note(:written(path))
+  journal.note(:closed(path))
+}
+
+// Keeps a look for the next round, or has it taken again if the file has only just changed.
+fn Files.hold(edit self, path: Str, look: Look?, taken: Moment) {
+  match look {
+    some(found) => @inodes.put(path, found)
+    none => _ = @inodes.remove(path)
+  }
+
+  if look is some(found) and not found.stamp.is_reliable(taken) {
+    @unexamined.add(path)
+  } else {
+    @unconfirmed[path] = look
+  }
+}
+
+// Records the last round's looks, apart from those that an event has since withdrawn.
+fn Files.confirm(edit self, edit journal: Journal) {
+  var has_noted_gap = false
+  for path, look in replace(edit @unconfirmed, Map()) {
+    stamp = look?.stamp else {
+      journal.note(:removed(path))
+      continue
+    }
+
+    current = journal.history.current(path)
+    is_explained = current is some(id)
+      and (journal.history.versions[id].stamp?.has_same_contents(stamp) else true)
+    if is_explained {
+      // The stamp is all that's new.
+    } else if current is some(id) and journal.history.is_unclosed(id) {
+      journal.note(:written(path))
+    } else {
+      if not replace(edit has_noted_gap, true) { journal.note(:gap(:unreported)) }
+      journal.note(:found(path, stamp))
+    }
+
+    journal.note(:stamped(path, stamp))
+  }
+}
+
+// Compares all the folders with the history, after a gap that hid everything.
+fn Files.survey_all(edit self, edit journal: Journal) {
+  (@inodes, @round) = (Inodes.new(), Round {})
+  (@unreachable, @unexamined, @unconfirmed) = (Set(), Set(), Map())
+  now = Clock.now()
+  var blocked = List<Text>()
+  for folder in copy journal.history.folders {
+    for (path, look) in @list_tree(journal.history, folder, edit blocked) {
+      @find(edit journal, path, look, now)
+    }
+  }
+
+  for path in journal.history.files_within("/") {
+    if @inodes.look_at(path) is none { journal.note(:removed(path)) }
+  }
+
+  @note_blocked(edit journal, blocked)
+}
+
+// Adds the files of a folder that wasn't being watched.
+fn Files.survey(edit self, edit journal: Journal, folder: Str, cause: GapCause) {
+  now = Clock.now()
+  found = @explore(edit journal, folder)
+  journal.note(:gap(cause))
+  for (path, look) in found {
+    if journal.history.current(path) is none { @find(edit journal, path, look, now) }
+  }
+}
+
+fn Files.find(edit self, edit journal: Journal, path: Str, look: Look, taken: Moment) {
+  journal.note(:found(path, look.stamp))
+  id = journal.history.current(path) else panic("a file that's found has a version")
+  if journal.history.versions[id].stamp is none {
+    @hold(path, look, taken)
+  } else {
+    @inodes.put(path, look)
+  }
+}
+
+fn Files.explore(edit self, edit journal: Journal, top: Str) -> List<(Text, Look)> {
+  var blocked = List<Text>()
+  found = @list_tree(journal.history, top, edit blocked)
+  @note_blocked(edit journal, blocked)
+  found
+}
+
+fn Files.note_blocked(edit self, edit journal: Journal, blocked: [Text]) {
+  for folder in blocked {
+    if @unreachable.add(folder) { journal.note(:gap(:unreachable(folder))) }
+  }
+}
+
+// Watches a folder and all those below it, and returns their files.
+fn Files.list_tree(
+  edit self,
+  history: History,
+  top: Str,
+  edit blocked: List<Text>,
+) -> List<(Text, Look)> {
+  var found = List<(Text, Look)>(), waiting: List<Text> = [top]
+  while waiting.pop() is some(folder) {
+    if @is_excluded(folder) { continue }
+    names = @watch_and_list(folder) catch e {
+      if not is_gone(history, folder, e) { blocked.push(folder) }
+      continue
+    }
+
+    for name in names {
+      path = paths.join(folder, name)
+      file = metadata(path) else continue
+      if file.kind is :folder { waiting.push(path) }
+      if file.kind is :file { found.push((path, Look.of(file))) }
+    }
+  }
+
+  found
+}
+
+// The watch comes first, so that a file is either listed or reported.
+fn Files.watch_and_list(edit self, folder: Str) -> List<Text> {
+  path = system.any_path(folder)
+  if io.stat_no_follow(path)?.kind != :folder { fail io.error(path, :missing) }
+  @watcher.add(folder)
+  io.list_names(path)
+}
+
+// A top folder that's missing is still expected back.
+fn is_gone(history: History, folder: Str, failure: io.Error) -> Bool {
+  failure.reason is :missing | :not_folder and not history.folders.has(folder)
+}
+
+// Returns none unless there's a regular file there that this user can see.
+pub fn look_at(path: Str) -> Look? {
+  file = try metadata(path)
+  if file.kind is :file { Look.of(file) } else { none }
+}
+
+// A file that can't be examined can't be vouched for, so it counts as missing.
+fn metadata(path: Str) -> unix.Metadata? {
+  file_details.metadata(system.any_path(path), follow: false) catch _ { none }
+}

@@ -1,0 +1,218 @@
+import system { Disks, FakeDisk }
+import tasks
+import unix { FakeWatch, Watch }
+import ./history { RunId }
+import ./observations { Launch }
+import ./stories { no_leader }
+
+with Fs, Disk, Disks, FileInfo, FileControl = FakeDisk.new(), Watch = FakeWatch.new()
+
+type Rig { journal: Journal, files: Files }
+
+fn Rig.start() -> Rig {
+  for folder in ["/p/home", "/p/.git"] { io.make_folders(system.any_path(folder)) }
+  io.open_to_write("/p/home/marker").close()
+  var journal = Journal.open("/p/home/journal")
+  journal.note(:recorder_started)
+  var files = Files.open("/p/home", "/p/home/marker", edit journal)
+  files.add_folder(edit journal, "/p")
+  var rig = Rig { journal, files }
+  rig.settle()
+  rig
+}
+
+fn Rig.round(edit self) {
+  _ = @files.catch_up(edit @journal)
+  @files.finish_round(edit @journal)
+  @journal.save()
+}
+
+fn Rig.settle(edit self) {
+  for _ in 0..3 {
+    @round()
+    _ = tasks.sleep(3s)
+  }
+
+  expect @files.is_settled()
+}
+
+fn Rig.run<E>(edit self, work: fn() fails E) -> RunId {
+  @round()
+  @journal.note(:run_began(Launch { command: ["tool"], folder: "/p", leader: no_leader }))
+  run = @journal.history.active[0]
+  work()
+  @round()
+  @journal.note(:run_ended(run))
+  @settle()
+  run
+}
+
+fn Rig.version(self, path: Str) -> history.Version {
+  @journal.history.versions[@journal.history.current(path) else panic("{path} has no version")]
+}
+
+fn Rig.makers(self, path: Str) -> List<RunId> { @version(path).authorship.candidates() }
+fn Rig.paths(self) -> List<Text> { @journal.history.files_within("/").sorted() }
+
+fn overwrite(path: Path, text: Str) { io.open_to_write(path).write_at(0, text) }
+
+test "files are followed into new folders and through temporary names" {
+  var rig = Rig.start()
+  run = rig.run(() => {
+    io.make_folders("/p/a/b")
+    for path in ["/p/out", "/p/a/b/deep", "/p/.git/index"] { io.save(system.any_path(path), "x") }
+    file_details.make_symlink("/p/out", "/p/link")
+  })
+
+  expect rig.paths() == ["/p/a/b/deep", "/p/out"]
+  expect rig.makers("/p/out") == [run] and rig.makers("/p/a/b/deep") == [run]
+  expect rig.version("/p/out").renames.size == 1 and rig.journal.history.gaps.size == 1
+}
+
+test "a file keeps its explanation in a folder that's brand new, and then renamed" {
+  var rig = Rig.start()
+  run = rig.run(() => io.save("/p/out", "x"))
+  io.make_folders("/p/new")
+  io.rename("/p/out", "/p/new/out")
+  rig.settle()
+  io.rename("/p/new", "/p/renamed")
+  rig.settle()
+  expect rig.paths() == ["/p/renamed/out"] and rig.makers("/p/renamed/out") == [run]
+
+  io.rename("/p/renamed", "/p/again")
+  overwrite("/p/again/out", "y")  // The folder has no watch at this moment.
+  rig.settle()
+  expect rig.makers("/p/again/out").is_empty()
+}
+
+test "a restart keeps the explanation of an untouched file, and of no other" {
+  var first = Rig.start()
+  run = first.run(() => for name in ["same", "changed", "gone"] { io.save("/p/{name}", "x") })
+  before = first.version("/p/changed").stamp else panic("it has settled")
+  overwrite("/p/changed", "y")
+  file_details.set_times("/p/changed", before.modified, before.modified)
+  io.remove("/p/gone")
+
+  second = Rig.start()
+  expect second.paths() == ["/p/changed", "/p/same"] and second.makers("/p/same") == [run]
+  expect second.version("/p/changed").origin is :gap(_)
+}
+
+test "a look that's ahead of the events isn't recorded if those are then lost" {
+  var rig = Rig.start()
+  rig.journal.note(:run_began(Launch { command: ["tool"], folder: "/p", leader: no_leader }))
+  overwrite("/p/out", "x")
+  _ = rig.files.catch_up(edit rig.journal)
+  overwrite("/p/out", "y")
+  _ = tasks.sleep(3s)
+  rig.files.finish_round(edit rig.journal)
+  rig.journal.save()
+  if each(true, false) {
+    rig = Rig.start()
+  } else {
+    rig.files.keep([Change { id: -1, kind: :events_lost }])
+    rig.settle()
+  }
+
+  expect rig.makers("/p/out").is_empty() and rig.version("/p/out").origin is :gap(_)
+}
+
+test "a change with no event is a gap once it's looked for" {
+  var rig = Rig.start()
+  run = rig.run(() => io.save("/p/out", "x"))
+  file_details.chmod("/p/out", 0o600)
+  rig.settle()
+  expect rig.makers("/p/out") == [run]
+
+  Fs.files["/p/out"] = copy "longer".bytes
+  rig.files.examine("/p/out")
+  rig.settle()
+  expect rig.version("/p/out").origin is :gap(gap)
+    and rig.journal.history.gaps[gap].cause == :unreported
+}
+
+test "a top folder that goes away is picked up again" {
+  var rig = Rig.start()
+  io.make_folders("/q")
+  rig.files.add_folder(edit rig.journal, "/q")
+  run = rig.run(() => for name in ["same", "changed"] { io.save("/q/{name}", "x") })
+  io.rename("/q", "/away")
+  rig.settle()
+  expect rig.paths().is_empty() and rig.files.unreachable.keys() == ["/q"]
+
+  overwrite("/away/changed", "y")
+  io.rename("/away", "/q")
+  rig.files.retry_unreachable(edit rig.journal)
+  expect rig.makers("/q/same") == [run] and rig.version("/q/changed").origin is :gap(_)
+  expect rig.files.unreachable.is_empty()
+}
+
+table Name {
+  x
+  y
+}
+
+table Folder | path: Text {
+  top        | "/p"
+  one        | "/p/one"
+  two        | "/p/two"
+  outside    | "/outside"
+}
+
+type Step =
+  | write(Folder, Name)
+  | rename(Folder, Name, Folder, Name)
+  | remove(Folder, Name)
+  | rename_folder(Folder, Folder)
+  | round
+  | lose_events
+
+fn file(folder: Folder, name: Name) -> Path {
+  io.make_folders(system.any_path(folder.path))
+  system.any_path("{folder.path}/{name}")
+}
+
+test "whatever happens, the history ends up with the disk's files and their true authors" (
+  runs: List<List<Step>>,
+) {
+  var rig = Rig.start()
+  for steps in runs.first_items(3) {
+    rig.journal.note(:run_began(Launch { command: ["tool"], folder: "/p", leader: no_leader }))
+    run = rig.journal.history.active[0]
+    for step in steps {
+      match step {
+        // A file holds the number of the run that wrote it.
+        :write(folder, name) => overwrite(file(folder, name), "{Int(run)}")
+        :rename(folder, name, to, new_name) => if folder != :outside {
+          io.rename(
+            file(folder, name),
+            file(to, new_name),
+          ) catch io.Error { reason: :missing, .. } {}
+        }
+        :remove(folder, name) => io.remove(file(folder, name))
+        :rename_folder(from, to) => if from is :one | :two and to != :top {
+          io.rename(system.any_path(from.path), system.any_path(to.path)) catch io.Error {
+            reason: :missing | :not_empty | :exists,
+            ..,
+          } {}
+        }
+        :round => rig.round()
+        :lose_events => rig.files.keep([Change { id: -1, kind: :events_lost }])
+      }
+    }
+
+    rig.round()
+    rig.journal.note(:run_ended(run))
+    rig.settle()
+  }
+
+  on_disk = io.walk("/p", below => below != "home").filter(entry => entry.stat.kind is :file)
+  expect rig.paths() == on_disk.map(entry => "/p/{entry.name}").sorted()
+  for entry in on_disk {
+    version = rig.version("/p/{entry.name}")
+    author = io.read_text(entry.path).to_int()
+    expect version.origin is :gap(_)
+      or version.authorship.candidates().map(run => Int(run)) == [author else -1]
+    expect version.stamp == look_at("/p/{entry.name}")?.stamp
+  }
+}

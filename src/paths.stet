@@ -1,0 +1,16 @@
+// Absolute paths, as the history keeps them.
+
+pub fn join(folder: Str, name: Str) -> Text { "{folder.trim_suffix("/")}/{name}" }
+
+// The part of `path` that's below `folder`, or none if it isn't below it.
+pub fn below(path: Str, folder: Str) -> Str? {
+  (try path.strip_prefix(folder.trim_suffix("/"))).strip_prefix("/")
+}
+
+pub fn is_within(path: Str, folder: Str) -> Bool {
+  path == folder or below(path, folder) is not none
+}
+
+expect join("/", "a") == "/a" and join("/a", "b") == "/a/b"
+expect below("/a/b/c", "/a") == "b/c" and below("/a", "/") == "a"
+expect is_within("/a", "/a") and not is_within("/ab", "/a") and not is_within("/a", "/a/b")
