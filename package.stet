@@ -2,4 +2,8 @@ stet 55 sha384:26ddffcae810c9e652173bd82c143449b901fbec22662ef3d37be99e9c436ea6b
 
 // All that this program may access. If its code needs more, stet check says what to add.
 limits src/main.stet
+  may read anything
+  may edit $WMTF_HOME, $XDG_STATE_HOME/wmtf, $HOME/.local/state/wmtf
+  may listen on $WMTF_HOME, $XDG_STATE_HOME/wmtf, $HOME/.local/state/wmtf
+  may connect to $WMTF_HOME, $XDG_STATE_HOME/wmtf, $HOME/.local/state/wmtf
   may run anything

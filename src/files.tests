@@ -12,7 +12,7 @@ type Rig { journal: Journal, files: Files }
 fn Rig.start() -> Rig {
   for folder in ["/p/home", "/p/.git"] { io.make_folders(system.any_path(folder)) }
   io.open_to_write("/p/home/marker").close()
-  var journal = Journal.open("/p/home/journal")
+  var journal = Journal.open("/p/home")
   journal.note(:recorder_started)
   var files = Files.open("/p/home", "/p/home/marker", edit journal)
   files.add_folder(edit journal, "/p")

@@ -11,6 +11,8 @@ Batch is Bytes { is_saved = true }
 
 const header_size = 8
 
+pub fn path_in(folder: Path) -> Path { "{folder}/journal" }
+
 pub data FromNewerVersion {}
 
 FromNewerVersion is Shown {
@@ -66,12 +68,12 @@ pub type Journal {
 
 // Only one program may have it open. Anything after the last whole record is moved to a file beside
 // it, since damage in the middle would otherwise destroy all that follows.
-pub fn Journal.open(path: Path) -> Journal {
-  file = io.open_to_write(path)
+pub fn Journal.open(folder: Path) -> Journal {
+  file = io.open_to_write(path_in(folder))
   var replay = Replay.new()
   replay.read_on(file)
   if file.size() > replay.end {
-    aside: Path = "{path}.damaged-{Clock.now().ms()}"
+    aside: Path = "{folder}/journal.damaged-{Clock.now().ms()}"
     io.save_with(aside, add => file.read_with(at: replay.end, add))
     file.resize(replay.end)
     file.sync()

@@ -25,11 +25,11 @@ fn record(edit journal: Journal, names: [Str]) {
 }
 
 fn recorded_names() -> List<Text> {
-  Journal.open("journal").history.runs.map(run => run.launch.command[1])
+  Journal.open(".").history.runs.map(run => run.launch.command[1])
 }
 
 test "a replay gives the history that the daemon had, even if it's read in parts" {
-  var journal = Journal.open("journal"), replay = Replay.new()
+  var journal = Journal.open("."), replay = Replay.new()
   for names in [["a", "b"], ["c", "a"]] {
     record(edit journal, names)
     replay.read_on(io.open("journal"))
@@ -41,7 +41,7 @@ test "damage anywhere leaves the batches before it, and the rest is kept aside" 
   position: u16,
   flip: u8?,
 ) {
-  var journal = Journal.open("journal")
+  var journal = Journal.open(".")
   record(edit journal, ["a"])
   first_size = io.read("journal").size
   record(edit journal, ["b"])
@@ -50,7 +50,7 @@ test "damage anywhere leaves the batches before it, and the rest is kept aside" 
   if flip is some(bits) { damaged[at] ^= bits | 1 } else { damaged.truncate(at) }
   io.save("journal", damaged)
 
-  var reopened = Journal.open("journal")
+  var reopened = Journal.open(".")
   expect io.list_names(".").map(name => io.read("./{name}")).join([]) == damaged
   record(edit reopened, ["c"])
   names = recorded_names().join("")
@@ -62,7 +62,7 @@ test "a power cut at any point keeps what was synced, and leaves a journal that 
   Disk.power_loss_after = each(0..14)
   var is_synced = false
   {
-    var journal = Journal.open("journal")
+    var journal = Journal.open(".")
     record(edit journal, ["a"])
     journal.sync()
     is_synced = true
@@ -70,7 +70,7 @@ test "a power cut at any point keeps what was synced, and leaves a journal that 
   } catch _ {}
 
   Disk.restart(each(0..10))
-  var reopened = Journal.open("journal")
+  var reopened = Journal.open(".")
   record(edit reopened, ["c"])
   names = recorded_names().join("")
   expect names is "ac" | "abc" or (names == "c" and not is_synced)
@@ -80,6 +80,6 @@ test "a sound record that can't be understood is left alone" {
   size = u32(1).le_bytes()
   record = concat([size, checksum(size, [0xff]).le_bytes(), [0xff]])
   io.save("journal", record)
-  expect Journal.open("journal") fails FromNewerVersion {}
+  expect Journal.open(".") fails FromNewerVersion {}
   expect io.read("journal") == record
 }

@@ -1,0 +1,79 @@
+// Calls the daemon, and starts it if need be.
+import error
+import exec
+import json
+import net
+import streams
+import system
+import tasks
+import ./home { Home }
+import ./protocol { Condition, Reply, Request }
+
+const start_limit = 10s
+
+// Returns none if the daemon isn't running.
+pub fn connect(home: Home) -> net.Conn? {
+  connection = net.connect_at(home.socket()) catch _ { return none }
+  if protocol.trusted_peer(connection) is none {
+    fail error.other("another user is listening at {home.socket().display()}")
+  }
+
+  connection
+}
+
+// Starts the daemon as a child of this process, unless it's running.
+pub fn connect_or_start(home: Home) -> net.Conn {
+  deadline = Clock.monotonic() + start_limit
+  var daemon: exec.ChildId? = none
+  loop {
+    if connect(home) is some(connection) { return connection }
+    if daemon is some(child) and exec.Exec.has_ended(child) {
+      // If it found another daemon, that one may have been on its way out.
+      if exec.wait_for_end(child) != :exited(protocol.already_running) { fail failure(home) }
+      daemon = none
+    }
+
+    if daemon is none { daemon = spawn(home) }
+    if Clock.monotonic() > deadline or tasks.sleep(5ms) is not :woke { fail failure(home) }
+  }
+}
+
+fn spawn(home: Home) -> exec.ChildId {
+  options = exec.Start { group: :new_session, folder: "/", error: :file(home.log(), :append) }
+  match exec.start_detached("/proc/self/exe serve", options) {
+    :started(child) => child
+    :not_runnable => fail failure(home)
+    :failed(reason) => fail error.other("the recorder couldn't be started: {reason}")
+  }
+}
+
+fn failure(home: Home) -> error.Error {
+  error.other("the recorder isn't answering; see {home.log().display()}")
+}
+
+pub fn ask(home: Home, connection: net.Conn, request: Request) -> Condition {
+  var lines = streams.LineReader.new(system.no_limit)
+  has_reply = {
+    connection.add("{json.encode(request)}\n")
+    connection.next_line(edit lines)
+  } catch _ {
+    false
+  }
+
+  if not has_reply { fail failure(home) }
+  match json.decode<Reply>(lines.line()) {
+    :done(condition) => condition
+    :refused(why) => fail error.other(system.unquoted_line(why))
+  }
+}
+
+pub fn call(home: Home, request: Request) -> Condition {
+  ask(home, connect_or_start(home), request)
+}
+
+// Returns once the daemon has saved everything.
+pub fn stop(home: Home) {
+  connection = connect(home) else return
+  connection.add("{json.encode(Request.stop)}\n")
+  while (connection.next() catch _ { none }) is not none {}
+}

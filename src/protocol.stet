@@ -1,0 +1,28 @@
+// What's said on the daemon's socket: one request and one reply, each a line of JSON. Questions are
+// answered from the journal by whoever asks them, so that a long answer doesn't hold up sampling.
+import json { Json }
+import net
+import sockets { Sockets }
+import unix { Process }
+
+pub type Request =
+  | watch(folder: Text)
+  | unwatch(folder: Text)
+  | check(paths: List<Text>)  // Bring the journal up to date, and look at these files again.
+  | stop
+
+pub type Reply = done(Condition) | refused(why: Text)
+
+pub data Condition { pid: Int, unreachable: List<Text> }
+
+pub Request is Json
+pub Reply is Json
+
+// The exit code of a daemon that finds another one running.
+pub const already_running: u8 = 3
+
+// The process at the other end, or none if it's another user's.
+pub fn trusted_peer(connection: net.Conn) -> Int? {
+  :known(peer) = Sockets.peer_credentials(connection) else return none
+  if peer.user == Process.user() { peer.process } else { none }
+}
