@@ -1,0 +1,196 @@
+// The answers to the user's questions, as text.
+import printf
+import ./ancestry { Ancestry, Contribution }
+import ./history { GapId, RunId, Version, VersionId }
+import ./inputs { Confidence, Input }
+import ./paths
+import ./staleness
+import ./wording { Wording, number }
+
+// `why` shows this many doubts, and `trace` shows them all.
+const brief_doubts = 10
+
+pub type Depth = one_step | every_step
+
+pub fn explain(words: Wording, id: VersionId, depth: Depth) -> Text {
+  ancestry = Ancestry.of(words.history)
+  lineage = ancestry.lineage(id)
+  var page = Page { words, ancestry }
+  for version in if depth is :every_step { lineage.versions[..] } else { lineage.versions[..1] } {
+    page.add_version(version)
+    page.add(0, "")
+  }
+
+  if staleness.findings(ancestry).get(id) is some(finding) {
+    page.add(0, "{words.version(id)}: {words.finding(finding)}")
+  }
+
+  doubts = lineage.doubts.keys()
+  shown = if depth is :every_step { doubts.size } else { min(doubts.size, brief_doubts) }
+  page.add(0, if doubts.is_empty() { "No doubts are on record." } else { "Doubts:" })
+  for doubt in doubts[..shown] { page.add(1, words.doubt(doubt)) }
+  if shown < doubts.size {
+    page.add(1, "and {doubts.size - shown} more, which wmtf trace lists")
+  }
+
+  if not ancestry.contributions(id).is_empty() {
+    page.add(0, "Inputs are found by sampling, which can miss a quick read.")
+  }
+
+  take page.text
+}
+
+type Page {
+  words: read Wording,
+  ancestry: read Ancestry,
+  text: Text = "",
+  listed_inputs: Map<RunId, Size> = Map(),  // A run with many outputs has its inputs listed once.
+}
+
+fn Page.add(edit self, indent: Size, line: Str) { @text.add("{"  ".repeat(indent)}{line}\n") }
+
+fn Page.add_version(edit self, id: VersionId) {
+  words = @words
+  version = words.history.versions[id]
+  @add(0, "{words.version(id)} ({details(words, id)})")
+  for rename in version.renames {
+    @add(1, "renamed from {words.path(rename.from)} at {words.time(rename.at)}")
+  }
+
+  if version.overwrote is some(earlier) {
+    how = if version.is_appended { "appended to" } else { "written in place over" }
+    @add(1, "{how} #{number(Int(earlier))}")
+  }
+
+  makers = words.history.makers(id)
+  if makers.is_empty() { @add(1, origin(words, id)) }
+  if makers.size > 1 {
+    @add(1, "made by one or more of {makers.size} overlapping runs")
+  }
+
+  for part in @ancestry.contributions(id) { @add_contribution(id, part) }
+  for run in version.authorship.running {
+    if not makers.has(run) {
+      @add(1, "also going, but not seen with it: {words.run(run)}")
+    }
+  }
+}
+
+fn Page.add_contribution(edit self, id: VersionId, part: Contribution) {
+  words = @words
+  run = words.history.runs[part.run]
+  role = if part.is_piped { "piped from" } else { maker_label(part.confidence) }
+  @add(1, "{role} {words.run(part.run)}")
+  @add(2, "began {words.time(run.began)} in {words.path(run.launch.folder)}")
+  evidence = if part.is_piped {
+    "its output was the input of a run above"
+  } else {
+    write_evidence(words.history.versions[id], part.run)
+  }
+
+  @add(2, "evidence: {evidence}")
+  listed = min(@listed_inputs.get(part.run) else 0, part.count)
+  if listed > 0 {
+    @add(2, "read the first {listed} of its inputs, which are listed above")
+  }
+
+  for input in @ancestry.inputs[Int(part.run)][listed..part.count] {
+    @add_input(input, is_itself: input.read.version == id)
+  }
+
+  if listed < part.count { @listed_inputs[part.run] = part.count }
+}
+
+table maker_label(confidence: Confidence) -> Str {
+  :seen     => "made by"
+  :probable => "probably made by"
+  :possible => "candidate"
+}
+
+fn write_evidence(version: Version, run: RunId) -> Text {
+  witness = version.authorship.witnesses.first_where(holder => holder.run == run)
+    else return "it was going when the file was written, but wasn't seen with it"
+  if witness.is_inherited { return "it began with the file open for writing" }
+  "{printf.replace_control_chars(witness.process)} had the file open for writing"
+}
+
+fn Page.add_input(edit self, input: Input, is_itself: Bool) {
+  words = @words
+  process = printf.replace_control_chars(input.read.process)
+  file = "{words.path(input.read.path)} #{number(Int(input.read.version))}"
+  @add(2, match (input.read.evidence, is_itself) {
+    (_, true) => "also opened or named this file itself"
+    (:open, _) => "read {file}: {process} had it open"
+    (:named, _) => "may have read {file}: {process} had it on its command line"
+  })
+
+  if is_itself { return }
+  for change in input.changes { @add(3, "since then, {words.change(change)}") }
+}
+
+fn details(words: Wording, id: VersionId) -> Text {
+  version = words.history.versions[id]
+  var parts = List<Text>()
+  if version.stamp is some(stamp) { parts.push(stamp.size.with_noun("byte", "bytes")) }
+  parts.push(
+    "{if version.origin is :written { "written" } else { "found" }} {words.time(version.began)}"
+  )
+  if words.history.is_unclosed(id) { parts.push("may still be open") }
+  if not words.history.is_current(id) { parts.push("no longer there") }
+  parts.join(", ")
+}
+
+// What's known of where a version came from, in one line.
+fn origin(words: Wording, id: VersionId) -> Text {
+  match (words.history.versions[id].origin, words.history.makers(id)[..]) {
+    (:already_there, _) => "already there when the watch began"
+    (:gap(gap), _) => "unexplained, because of {words.gap(gap)}"
+    (:written, []) => "written outside any recorded run"
+    (:written, [run]) => {
+      is_seen = words.history.versions[id].authorship.is_witnessed()
+      "{maker_label(if is_seen { :seen } else { :probable })} {words.run(run)}"
+    }
+    (:written, runs) => "made by one or more of {words.runs(runs)}"
+  }
+}
+
+// The versions that a path has had, oldest first.
+pub fn versions(words: Wording, path: Str) -> Text {
+  words.history.names[path].versions
+    .map(id => "{words.version(id)} ({details(words, id)})\n  {origin(words, id)}\n")
+    .join("")
+}
+
+// The results that are stale or may be, at a path or below it.
+pub fn stale(words: Wording, within: Str) -> Text {
+  lines = staleness.findings(Ancestry.of(words.history)).filter_map((id, finding) => {
+    path = words.history.versions[id].path
+    if not words.history.is_current(id) or not paths.is_within(path, within) { return none }
+    "{words.path(path)}: {words.finding(finding)}\n"
+  })
+
+  if lines.is_empty() { "No result is known to be stale.\n" } else { lines.sorted().join("") }
+}
+
+// `daemon` is its pid, or none if it isn't running.
+pub fn status(words: Wording, daemon: Int?, unreachable: [Text]) -> Text {
+  history = words.history
+  var text = match daemon {
+    some(pid) => "The recorder is running, as process {pid}.\n"
+    none => "The recorder isn't running, so this time will be a gap.\n"
+  }
+
+  text.add("It has {history.versions.size.with_noun("version", "versions")} and ")
+  text.add("{history.runs.size.with_noun("run", "runs")} on record.\n")
+  var gaps = List<Text>()
+  for id: GapId, _ in history.gaps { gaps.push(words.gap(id)) }
+  text
+    + section("Watched folders", history.folders.map(folder => words.path(folder)))
+    + section("Folders that can't be watched", unreachable.map(folder => words.path(folder)))
+    + section("Runs that haven't been seen to end", history.active.map(run => words.run(run)))
+    + section("Gaps", gaps)
+}
+
+fn section(title: Str, lines: [Text]) -> Text {
+  if lines.is_empty() { "" } else { "{title}:\n" + lines.map(line => "  {line}\n").join("") }
+}

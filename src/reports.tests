@@ -1,0 +1,84 @@
+import zone { Zone }
+import ./stories { Story, stamp_after }
+
+fn Story.words(self) -> Wording {
+  Wording { history: @history, here: "/p", zone: Zone.new_utc() }
+}
+
+// Every story takes place at the same moment, which is shown as T.
+fn short(report: Str) -> Text { report.replace("1970-01-01 00:00:00 UTC", "T").trim_end() }
+
+fn rainfall() -> Story {
+  var story = Story.with_sources(["/p/station.csv"])
+  (clean, other) = (story.begin("clean station.csv"), story.begin("other"))
+  story.read(clean, "/p/station.csv", :named)
+  story.save("/p/clean.csv")
+  story.end(clean)
+  plot = story.begin("plot")
+  story.read(plot, "/p/clean.csv")
+  story.save_slowly(plot, "/p/tmp")
+  story.note(:moved("/p/tmp", "/p/out/chart.svg"))
+  for run in [plot, other] { story.end(run) }
+  story.note(:gap(:crashed))
+  story.note(:found("/p/station.csv", stamp_after(1)))
+  story
+}
+
+test "a trace has every step, with its evidence and its doubts" {
+  story = rainfall()
+  expect short(explain(story.words(), story.version("/p/out/chart.svg"), :every_step)) == """
+    out/chart.svg #3 (written T)
+      renamed from tmp at T
+      made by run 3: plot
+        began T in .
+        evidence: tool had the file open for writing
+        read clean.csv #2: tool had it open
+      also going, but not seen with it: run 2: other
+
+    clean.csv #2 (written T)
+      made by one or more of 2 overlapping runs
+      candidate run 1: clean station.csv
+        began T in .
+        evidence: it was going when the file was written, but wasn't seen with it
+        may have read station.csv #1: tool had it on its command line
+          since then, station.csv was replaced by #4
+      candidate run 2: other
+        began T in .
+        evidence: it was going when the file was written, but wasn't seen with it
+
+    station.csv #1 (found T, no longer there)
+      already there when the watch began
+
+    out/chart.svg #3: possibly stale, as station.csv was replaced by #4
+    Doubts:
+      clean.csv #2 could have been made by any of runs 1, 2
+      run 1 named station.csv #1, but wasn't seen reading it
+    Inputs are found by sampling, which can miss a quick read.
+    """
+}
+
+test "one step still has the doubts from further back" {
+  story = rainfall()
+  report = explain(story.words(), story.version("/p/out/chart.svg"), :one_step)
+  expect report.contains("any of runs 1, 2") and not report.contains("candidate")
+}
+
+test "a path's versions, and what's stale in a folder" {
+  story = rainfall()
+  expect short(versions(story.words(), "/p/station.csv")) == """
+    station.csv #1 (found T, no longer there)
+      already there when the watch began
+    station.csv #4 (found T)
+      unexplained, because of gap 2: the recorder crashed, between T and T
+    """
+  expect stale(story.words(), "/p/out")
+    == "out/chart.svg: possibly stale, as station.csv was replaced by #4\n"
+  expect stale(story.words(), "/q") == "No result is known to be stale.\n"
+}
+
+test "a name can't add a line to a report, or control the terminal" {
+  var story = Story {}
+  story.derive([], "/p/a\nb\u{1b}c")
+  report = explain(story.words(), story.version("/p/a\nb\u{1b}c"), :every_step)
+  expect not report.contains("\u{1b}") and not report.contains("\nb")
+}

@@ -1,0 +1,87 @@
+// How files, runs, times, gaps and doubts are named in every report.
+import printf
+import shlex
+import zone { Zone }
+import ./ancestry { Doubt }
+import ./history { GapId, History, RunId, VersionId }
+import ./inputs { Change, Confidence }
+import ./paths
+import ./staleness { Finding }
+
+// `here` is the working folder, which paths are shown relative to.
+pub data Wording { history: read History, here: Text, zone: Zone }
+
+// People count from 1.
+pub fn number(index: Int) -> Int { index + 1 }
+
+pub fn Wording.path(self, path: Str) -> Text {
+  printf.replace_control_chars(if path == @here { "." } else { paths.below(path, @here) else path })
+}
+
+pub fn Wording.version(self, id: VersionId) -> Text {
+  "{@path(@history.versions[id].path)} #{number(Int(id))}"
+}
+
+pub fn Wording.run(self, id: RunId) -> Text {
+  line = @history.runs[id].launch.command.map(word => shlex.quote(word)).join(" ")
+  "run {number(Int(id))}: {printf.replace_control_chars(line)}"
+}
+
+pub fn Wording.runs(self, ids: [RunId]) -> Text {
+  "{if ids.size == 1 { "run" } else { "runs" }} {ids.map(id => "{number(Int(id))}").join(", ")}"
+}
+
+pub fn Wording.time(self, moment: Moment) -> Text {
+  local = @zone.to_local(Moment.from_seconds(moment.seconds()))
+  "{local.date} {local.time} {@zone.offset_at(moment).name}"
+}
+
+pub fn Wording.gap(self, id: GapId) -> Text {
+  gap = @history.gaps[id]
+  cause = match gap.cause {
+    :crashed => "the recorder crashed"
+    :stopped => "the recorder was stopped"
+    :events_lost => "watch events were lost"
+    :not_watched(folder) => "{@path(folder)} wasn't watched"
+    :unreachable(folder) => "{@path(folder)} couldn't be watched"
+    :unreported => "a file changed with no watch event"
+  }
+
+  span = if gap.began is some(began) { "between {@time(began)} and" } else { "up to" }
+  going = if gap.running.is_empty() { "" } else { ", with {@runs(gap.running)} going" }
+  "gap {number(Int(id))}: {cause}, {span} {@time(gap.ended)}{going}"
+}
+
+pub fn Wording.doubt(self, doubt: Doubt) -> Text {
+  match doubt {
+    :several_makers(id) =>
+      "{@version(id)} could have been made by any of {@runs(@history.makers(id))}"
+    :unseen_write(id) =>
+      "{@version(id)} is put down to {@runs(@history.makers(id))} by timing alone"
+    :changed_in_gap(id, gap) => "{@version(id)} has no explanation, because of {@gap(gap)}"
+    :changed_outside_runs(id) => "{@version(id)} was written outside any recorded run"
+    :interrupted(run, gap) => "{@runs([run])} may have had other inputs, because of {@gap(gap)}"
+    :recorded_late(run) => "{@runs([run])} may have had other inputs, as its start was missed"
+    :unseen_read(run, id) => "{@runs([run])} named {@version(id)}, but wasn't seen reading it"
+  }
+}
+
+pub fn Wording.change(self, change: Change) -> Text {
+  match change.successor {
+    some(id) => "{@path(change.path)} was replaced by #{number(Int(id))}"
+    none => "{@path(change.path)} was written to again"
+  }
+}
+
+table staleness_label(confidence: Confidence) -> Str {
+  :seen     => "stale"
+  :probable => "probably stale"
+  :possible => "possibly stale"
+}
+
+pub fn Wording.finding(self, finding: Finding) -> Text {
+  match finding {
+    :stale(confidence, change) => "{staleness_label(confidence)}, as {@change(change)}"
+    :unknown(id) => "can't tell if it's stale, as {@version(id)} changed in a gap"
+  }
+}
