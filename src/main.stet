@@ -6,17 +6,28 @@ import ./client
 import ./daemon
 import ./home { Home }
 import ./launch
+import ./questions
 
 // Records which commands probably read and wrote each file, and traces a result's ancestry.
 type Action =
   | watch(folder: cli.File)  // watch a folder, and all below it
   | unwatch(folder: cli.File)  // stop watching a folder
   | run(program: cli.Setting, arguments: cli.Rest)  // run a command, and record what it does
+  | why(file: cli.File, Which)  // say what made a file
+  | trace(file: cli.File, Which)  // say what made it, what went into that, and so on
+  | history(file: cli.File)  // list the versions that a file has had
+  | stale(within: cli.File?)  // list the results whose inputs have changed
+  | status  // show the watched folders, the runs that are going, and the gaps
   | start  // start the recorder in the background
   | stop  // stop the recorder, until a command needs it again
   | serve  // be the recorder, in the foreground
 
+data Which {
+  version: Int?,  // an earlier version, by the number that history shows
+}
+
 Action is cli.Cli
+Which is cli.Cli { version as "--version N" }
 
 fn main() -> u8 {
   action = cli.read<Action>("wmtf") catch e { return cli.report(e) }
@@ -28,6 +39,13 @@ fn perform(action: Action) -> u8 {
     :watch(folder) => watch(Home.open(), folder.path())
     :unwatch(folder) => _ = client.call(Home.open(), :unwatch(locate(folder.text())))
     :run(program, arguments) => return launch.become(program.text(), arguments.texts())
+    :why(file, which) =>
+      print(questions.explain(Home.open(), locate(file.text()), which.version, :one_step))
+    :trace(file, which) =>
+      print(questions.explain(Home.open(), locate(file.text()), which.version, :every_step))
+    :history(file) => print(questions.versions(Home.open(), locate(file.text())))
+    :stale(within) => print(questions.stale(Home.open(), locate(within?.text() else "/")))
+    :status => print(questions.status(Home.open()))
     :start => _ = client.call(Home.open(), :check([]))
     :stop => client.stop(Home.open())
     :serve => {
@@ -38,6 +56,8 @@ fn perform(action: Action) -> u8 {
 
   0
 }
+
+fn print(report: Str) { io.with_stdout(add => add(report)) }
 
 fn watch(home: Home, folder: Path) {
   if io.stat(folder)?.kind != :folder { fail io.error(folder, :not_folder) }

@@ -15,7 +15,8 @@ pub data Wording { history: read History, here: Text, zone: Zone }
 pub fn number(index: Int) -> Int { index + 1 }
 
 pub fn Wording.path(self, path: Str) -> Text {
-  printf.replace_control_chars(if path == @here { "." } else { paths.below(path, @here) else path })
+  relative = if path == @here { "." } else { paths.below(path, @here) else path }
+  printf.replace_control_chars(if @here == "/" { path } else { relative })
 }
 
 pub fn Wording.version(self, id: VersionId) -> Text {

@@ -1,0 +1,96 @@
+// Answers a question from the journal, once the daemon has brought that up to date.
+import error
+import io
+import system
+import zone { Zone }
+import ./client
+import ./files
+import ./history { History, VersionId }
+import ./home { Home }
+import ./journal { Replay }
+import ./paths
+import ./reports { Depth }
+import ./wording { Wording, number }
+
+// `wanted` is the number of an earlier version of the file.
+pub fn explain(home: Home, path: Str, wanted: Int?, depth: Depth) -> Text {
+  replay = fresh_replay(home, [path])
+  ids = versions_at(replay.history, path)
+  id = match wanted {
+    some(n) => ids.first_where(id => number(Int(id)) == n)
+      else fail error.other("{path} has never had version {n}")
+    none => ids.last() else panic("a path on record has a version")
+  }
+
+  reports.explain(words(replay.history), id, depth)
+}
+
+pub fn versions(home: Home, path: Str) -> Text {
+  replay = fresh_replay(home, [path])
+  _ = versions_at(replay.history, path)
+  reports.versions(words(replay.history), path)
+}
+
+pub fn stale(home: Home, within: Str) -> Text {
+  replay = fresh_replay(home, [])
+  if not replay.history.folders.any(
+    top => paths.is_within(within, top) or paths.is_within(top, within)
+  ) {
+    fail error.other("no folder in {within} is watched")
+  }
+
+  reports.stale(words(replay.history), within)
+}
+
+// Unlike the other questions, this doesn't start the daemon.
+pub fn status(home: Home) -> Text {
+  condition = client.connect(home).map(connection => client.ask(home, connection, :check([])))
+  var replay = Replay.new()
+  read_on(home, edit replay) catch io.Error { reason: :missing, .. } {}
+  reports.status(words(replay.history), condition?.pid, condition?.unreachable else [])
+}
+
+fn versions_at(history: History, path: Str) -> [VersionId] {
+  if not history.folders.any(folder => paths.is_within(path, folder)) {
+    fail error.other("{path} isn't in a watched folder")
+  }
+
+  (history.names.get(path) else fail error.other("there's no record of a file at {path}")).versions
+}
+
+fn fresh_replay(home: Home, asked_about: [Text]) -> Replay {
+  for folder in client.call(home, :check(asked_about)).unreachable {
+    io.print_error("wmtf: {folder} can't be watched, so its files are left out")
+  }
+
+  var replay = Replay.new()
+  read_on(home, edit replay)
+  suspects = silently_changed(replay.history)
+  if not suspects.is_empty() {
+    _ = client.call(home, :check(suspects))
+    read_on(home, edit replay)
+  }
+
+  replay
+}
+
+fn read_on(home: Home, edit replay: Replay) {
+  replay.read_on(io.open(journal.path_in(home.folder)))
+}
+
+// The inputs and results that no longer look as they were recorded.
+fn silently_changed(history: History) -> List<Text> {
+  history.names.filter_map((path, _) => {
+    version = history.versions[try history.current(path)]
+    if not version.was_read and version.authorship.running.is_empty() { return none }
+    stamp = try version.stamp
+    if files.look_at(path)?.stamp.has_same_contents(stamp) == true { none } else { path }
+  })
+}
+
+fn words(history: History) -> Wording {
+  // Each time is shown with its zone, so UTC can stand in for a setting that isn't understood.
+  local_zone = zone.local(system.time_zone()) catch _ { Zone.new_utc() }
+  here = io.real_path(".") catch io.Error { reason: :missing, .. } { "/" }
+  Wording { history, here, zone: local_zone }
+}
