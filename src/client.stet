@@ -47,7 +47,7 @@ fn spawn(home: Home) -> exec.ChildId {
   }
 }
 
-fn failure(home: Home) -> error.Error {
+pub fn failure(home: Home) -> error.Error {
   error.other("the recorder isn't answering; see {home.log().display()}")
 }
 

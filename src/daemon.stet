@@ -9,7 +9,7 @@ import tasks
 import unix { Process }
 import ./home { Home }
 import ./protocol { Condition, Reply, Request }
-import ./recorder { Recorder, Refusal, round_interval }
+import ./recorder { Recorder, Refusal }
 
 // A sync can hold up sampling for a long time, so it waits until all has been quiet for this long.
 const sync_delay = 1s
@@ -73,7 +73,7 @@ fn Daemon.turn(edit self, listener: net.Conn, signals: sockets.SignalQueue) {
 
 fn Daemon.time_to_next_chore(self) -> Duration {
   if not @recorder.is_busy() and @recorder.is_synced() { return forever }
-  pause = if @recorder.is_busy() { round_interval } else { sync_delay }
+  pause = if @recorder.is_busy() { @recorder.pause } else { sync_delay }
   max(@last_round + pause - Clock.monotonic(), 0s)
 }
 
@@ -108,6 +108,7 @@ fn Daemon.answer(edit self, caller: Caller) -> Reply {
   }
 
   match request {
+    :begin(begin) => @recorder.begin(caller.pid, begin)
     :watch(folder) => @recorder.watch(folder)
     :unwatch(folder) => @recorder.unwatch(folder)
     :check(paths) => @recorder.check(paths)

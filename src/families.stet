@@ -5,7 +5,7 @@ import ./procfs { Pid, Status }
 
 // A run's processes inherit this variable. It identifies one whose parent exited before it was
 // seen.
-pub const token_variable: Literal = "WMTF_RUN"
+pub const token_variable: Setting = "WMTF_RUN"
 
 pub data Member { run: RunId, status: Status }
 

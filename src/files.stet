@@ -143,27 +143,22 @@ fn Files.apply(edit self, edit journal: Journal, event: Event) {
     }
     :removed(path) => @remove(edit journal, path)
     :moved(from, to) => if journal.history.current(from) is none {
-      @apply(edit journal, :arrived(to))
+      @arrive(edit journal, to)
     } else {
       journal.note(:moved(from, to))
       @inodes.rename(from, to)
       if @round.written.swap_remove(from) { @round.written.add(to) }
       for path in [from, to] { @examine(path) }
     }
-    :arrived(path) => {
-      @remove(edit journal, path)
-      @round.arrivals.add(path)
-    }
+    :arrived(path) => @arrive(edit journal, path)
     :departed(path) => @depart(edit journal, path)
     :folder_arrived(folder) => @round.new_folders.push(folder)
-    :folder_departed(folder) => for path in journal.history.files_within(folder) {
-      @depart(edit journal, path)
-    }
+    :folder_departed(folder) => @depart_all(edit journal, folder)
     :folder_ended(folder) => {
       // No parent's watch reports that a top folder has moved.
       if journal.history.folders.has(folder) {
         @watcher.forget(folder)
-        @apply(edit journal, :folder_departed(folder))
+        @depart_all(edit journal, folder)
       }
 
       @round.new_folders.push(folder)  // Another folder may have taken its place.
@@ -218,6 +213,15 @@ fn Files.depart(edit self, edit journal: Journal, path: Str) {
   }
 
   @remove(edit journal, path)
+}
+
+fn Files.depart_all(edit self, edit journal: Journal, folder: Str) {
+  for path in journal.history.files_within(folder) { @depart(edit journal, path) }
+}
+
+fn Files.arrive(edit self, edit journal: Journal, path: Str) {
+  @remove(edit journal, path)
+  @round.arrivals.add(path)
 }
 
 fn Files.place_arrival(edit self, edit journal: Journal, path: Str) {

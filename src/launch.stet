@@ -1,12 +1,56 @@
 // Starts the user's command. This process turns into the command, so that nothing stands between it
 // and its terminal, its signals or whoever waits for its exit status.
+import codec
 import exec
 import io
 import system
+import tasks
+import unix { Process, Terminal }
+import ./client
+import ./families
+import ./home { Home }
+import ./protocol { Begin }
+
+// A command waits this long for a recorder that's starting up or stuck.
+const patience = 5s
 
 // Returns only if the command can't be started, with the exit code that a shell would give.
-pub fn become(program: Str, arguments: [Text]) -> u8 {
-  options = exec.Start { passes_inherited_fds: true, settings: withheld_variables() }
+pub fn run(program: Str, arguments: [Text]) -> u8 {
+  // The command is started whether or not it could be announced.
+  claim become called
+
+  var command: List<Text> = [program]
+  command.extend(arguments)
+  token = codec.hex(Random.bytes(16))
+  tasks.isolated(() => tasks.limit_waits(patience, () => announce(command, token))) catch e {
+    // Only a person is told, since in a file or a pipe this would pass for the command's output.
+    if Terminal.is_terminal(:error) { io.print_error("wmtf: this run may not be recorded: {e}") }
+  }
+
+  become(program, arguments, token)
+}
+
+fn announce(command: [Text], token: Str) {
+  deadline = Process.read_clock(:since_boot) + tasks.deadline_left().micros() * 1000
+  home = Home.open()
+  connection = client.connect(home) else {
+    // The daemon mustn't be this process's own child, or a command that waits for all its children
+    // would never finish.
+    _ = exec.run("/proc/self/exe start")
+    client.connect(home) else fail client.failure(home)
+  }
+
+  _ = client.ask(home, connection, :begin(Begin {
+    command,
+    folder: io.real_path("."),
+    token,
+    deadline,
+  }))
+}
+
+fn become(program: Str, arguments: [Text], token: Str) -> u8 {
+  settings = withheld_variables() + [exec.any_env(families.token_variable, token)]
+  options = exec.Start { passes_inherited_fds: true, settings }
   var failure = exec.replace(exec.any_program(program, arguments), options)
   if failure is :invalid {
     // A shell runs a script that has no #! line itself.

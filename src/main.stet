@@ -38,7 +38,7 @@ fn perform(action: Action) -> u8 {
   match action {
     :watch(folder) => watch(Home.open(), folder.path())
     :unwatch(folder) => _ = client.call(Home.open(), :unwatch(locate(folder.text())))
-    :run(program, arguments) => return launch.become(program.text(), arguments.texts())
+    :run(program, arguments) => return launch.run(program.text(), arguments.texts())
     :why(file, which) =>
       print(questions.explain(Home.open(), locate(file.text()), which.version, :one_step))
     :trace(file, which) =>

@@ -6,10 +6,15 @@ import sockets { Sockets }
 import unix { Process }
 
 pub type Request =
+  | begin(Begin)  // The caller is about to become this command.
   | watch(folder: Text)
   | unwatch(folder: Text)
   | check(paths: List<Text>)  // Bring the journal up to date, and look at these files again.
   | stop
+
+// The caller starts the command anyway at `deadline`, which is in nanoseconds since boot.
+pub data Begin { command: CommandWords, folder: Text, token: Text, deadline: Int }
+pub type CommandWords = List<Text> where not it.is_empty()
 
 pub type Reply = done(Condition) | refused(why: Text)
 

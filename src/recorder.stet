@@ -1,17 +1,29 @@
 // Takes the rounds of observation that the daemon's loop asks for.
 import io
 import tasks
-import unix { Change }
+import unix { Change, Process }
 import ./files { Files }
 import ./home { Home }
 import ./journal { Journal }
+import ./observations { Launch, Leader }
+import ./procfs { Pid }
+import ./protocol { Begin }
+import ./sampler { Sample, Sampler }
 
-pub const round_interval = 5ms
+const round_interval = 5ms
+
+// With many processes, samples are spaced out so that they take no more than a fifth of the time.
+const rest_per_sample = 4
 
 // That's long enough for a file that has just changed to get a reliable stamp.
 const settling_rounds = 8
 
-pub type Recorder { journal: Journal, files: Files }
+pub type Recorder {
+  journal: Journal,
+  files: Files,
+  sampler: Sampler,
+  pub readonly pause: Duration = round_interval,  // How long to wait between rounds.
+}
 
 pub fn Recorder.open(home: Home) -> Recorder {
   io.open_to_write(home.marker()).close()
@@ -19,7 +31,9 @@ pub fn Recorder.open(home: Home) -> Recorder {
   journal.note(:recorder_started)
   files = Files.open(io.real_path(home.folder), home.marker(), edit journal)
   journal.save()
-  Recorder { journal, files }
+  var sampler = Sampler.new(Process.pid())
+  for run in journal.history.active { sampler.follow(run, journal.history.runs[run].launch) }
+  Recorder { journal, files, sampler }
 }
 
 pub fn Recorder.wait_for_changes(self) -> List<Change> { @files.wait() }
@@ -27,18 +41,69 @@ pub fn Recorder.keep(edit self, take changes: List<Change>) { @files.keep(change
 pub fn Recorder.unreachable(self) -> List<Text> { @files.unreachable.keys() }
 
 // Whether rounds are needed even if nothing more happens.
-pub fn Recorder.is_busy(self) -> Bool { not @files.is_settled() }
+pub fn Recorder.is_busy(self) -> Bool {
+  not @journal.history.active.is_empty() or not @files.is_settled()
+}
 
 pub fn Recorder.is_synced(self) -> Bool { @journal.is_synced }
 pub fn Recorder.sync(edit self) { @journal.sync() }
 
+// The sample is taken first, and the events are caught up with afterward. So a run ends only after
+// all its writes have been noted, and a read is never put down to a version that it came too late
+// for.
 pub fn Recorder.round(edit self) {
-  _ = @files.catch_up(edit @journal)
+  began = Clock.monotonic()
+  sample = @sampler.sample(@files.inodes)
+  @pause = max(round_interval, (Clock.monotonic() - began) * rest_per_sample)
+
+  @note_writers(sample)  // These come before the events, which may include the file's close.
+  if @files.catch_up(edit @journal) { @note_readers(sample) }
   @files.finish_round(edit @journal)
+  for run in sample.ended { @journal.note(:run_ended(run)) }
   @journal.save()
 }
 
+fn Recorder.note_writers(edit self, sample: Sample) {
+  for (inode, holder) in sample.writes {
+    for path in @files.inodes.paths_of(inode) { @journal.note(:held_for_writing(path, holder)) }
+  }
+}
+
+fn Recorder.note_readers(edit self, sample: Sample) {
+  for (inode, holder, evidence) in sample.reads {
+    for path in @files.inodes.paths_of(inode) { @journal.note(:read(path, holder, evidence)) }
+  }
+}
+
 pub data Refusal { why: Text }
+
+pub fn Recorder.begin(edit self, pid: Pid, request: Begin) {
+  // What has happened so far isn't this run's doing, and a run that has just ended doesn't overlap
+  // it.
+  @files.retry_unreachable(edit @journal)
+  @round()
+
+  status = procfs.status(pid) else fail Refusal { why: "the recorder can't see process {pid}" }
+  launch = Launch {
+    command: request.command,
+    folder: request.folder,
+    leader: Leader { pid, start: status.start, token: request.token },
+    input_pipe: sampler.pipe_at(pid, 0),
+    output_pipe: sampler.pipe_at(pid, 1),
+    is_late: Process.read_clock(:since_boot) > request.deadline,
+  }
+
+  @journal.note(:run_began(launch))
+  run = @journal.history.active.last() else panic("a run has just begun")
+  @sampler.follow(run, launch)
+  if not launch.is_late {
+    sample = @sampler.first_sample(run, launch, @files.inodes)
+    @note_writers(sample)
+    @note_readers(sample)
+  }
+
+  @journal.save()
+}
 
 pub fn Recorder.watch(edit self, folder: Str) {
   @round()

@@ -17,7 +17,29 @@ check_command_is_undisturbed() {
   same "$(cat pid)" "$started"
 }
 
+# The first run starts the recorder, which mustn't be left as the command's child.
+same "$(wmtf run sh -c 'exec grep -ls "^PPid:.$$\$" /proc/[0-9]*/status' || true)" ""
+contains "$(wmtf status)" "1 run on record"
 check_command_is_undisturbed
+
+# The same goes if recording fails: with no folder for it, or with a journal that can't be written.
+(WMTF_HOME=/dev/null/nowhere; check_command_is_undisturbed)
+(unset WMTF_HOME XDG_STATE_HOME HOME; check_command_is_undisturbed)
+crash
+mv "$WMTF_HOME/journal" journal
+mkdir "$WMTF_HOME/journal"
+check_command_is_undisturbed
+contains "$(wmtf stale 2>&1)" "isn't answering"
+rmdir "$WMTF_HOME/journal"
+
+# A command outlives the recorder, and doesn't wait long for one that's stuck.
+wmtf start
+same "$(wmtf run sh -c "kill -KILL $(daemon_pid); sleep 0.1; echo alive")" alive
+eventually is_stopped
+wmtf start
+kill -STOP "$(daemon_pid)"
+same "$(wmtf run echo unstuck 2>&1)" unstuck
+crash
 
 # It inherits what it would from the shell.
 inherited='grep -E "^(SigBlk|SigIgn|NoNewPrivs|Seccomp|Umask)" /proc/self/status; ulimit -n

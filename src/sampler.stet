@@ -1,0 +1,109 @@
+// Looks in /proc for the watched files that each run has open, or has on a command line.
+import ./families { Families, Member }
+import ./history { RunId }
+import ./inodes { Inode, Inodes }
+import ./observations { Holder, Launch, ReadEvidence }
+import ./procfs { Pid }
+
+pub data Sample {
+  writes: List<(Inode, Holder)> = [],
+  reads: List<(Inode, Holder, ReadEvidence)> = [],
+  ended: List<RunId> = [],
+}
+
+pub type Sampler { families: Families, command_lines: Map<Pid, List<Text>> = Map() }
+
+pub fn Sampler.new(own_pid: Pid) -> Sampler { Sampler { families: Families.new(own_pid) } }
+
+// Follows a run from now on. That may be one that began before the recorder was restarted.
+pub fn Sampler.follow(edit self, run: RunId, launch: Launch) { @families.add(run, launch.leader) }
+
+// The launcher is waiting for the recorder, so this sample misses nothing that the shell opened.
+pub fn Sampler.first_sample(edit self, run: RunId, launch: Launch, watched: Inodes) -> Sample {
+  pid = launch.leader.pid
+  program = launch.command.first() else panic("a command has a program")
+  holder = Holder {
+    run,
+    process: label(program.cut_last('/').1 else program, pid),
+    is_inherited: true,
+  }
+
+  var sample = Sample {}
+  sample.add_descriptors(pid, holder, watched)
+  sample.add_names(pid, holder, launch.command, watched)
+  @command_lines[pid] = procfs.command_line(pid)
+  sample
+}
+
+pub fn Sampler.sample(edit self, watched: Inodes) -> Sample {
+  var sample = Sample { ended: @families.refresh() }
+  var lines = Map<Pid, List<Text>>()
+  for pid, Member { run, status } in @families.members {
+    holder = Holder { run, process: label(status.name, pid) }
+    sample.add_descriptors(pid, holder, watched)
+
+    // Names count once, as a program starts. A child has its parent's line until it starts one.
+    line = procfs.command_line(pid)
+    if (@command_lines.get(pid) else @command_lines.get(status.parent)) != line {
+      sample.add_names(pid, holder, line, watched)
+    }
+
+    lines[pid] = line
+  }
+
+  @command_lines = lines
+  sample
+}
+
+fn label(name: Str, pid: Pid) -> Text { "{name} (pid {pid})" }
+
+fn Sample.add_descriptors(edit self, pid: Pid, holder: Holder, watched: Inodes) {
+  for descriptor in procfs.descriptors(pid) {
+    inode = Inode.of(procfs.opened_file(pid, descriptor) else continue)
+    if not watched.has(inode) { continue }
+    mode = procfs.open_mode(pid, descriptor, inode.number) else continue
+    if mode.writes {
+      @writes.push((inode, Holder { ..holder, appends: mode.appends }))
+    }
+
+    if mode.reads { @reads.push((inode, holder, :open)) }
+  }
+}
+
+fn Sample.add_names(edit self, pid: Pid, holder: Holder, line: [Text], watched: Inodes) {
+  for name in possible_names(line) {
+    inode = Inode.of(procfs.named_file(pid, name) else continue)
+    if watched.has(inode) { @reads.push((inode, holder, :named)) }
+  }
+}
+
+const separators = ascii_set(" \t\n;|&()<'\"`=,")
+
+// Each argument, and each word inside one, as in `--in=a.csv` or `sh -c 'sort a.csv'`. A word after
+// `>` is an output, and a program with no slash in its name comes from PATH.
+fn possible_names(line: [Text]) -> Set<Text> {
+  var names = Set<Text>()
+  for position, argument in line {
+    if position == 0 and not argument.contains("/") { continue }
+    names.add(argument)
+    var is_output = false
+    for word in argument.replace(">>", " ").replace(">", " > ").split_in(separators) {
+      if word.is_empty() { continue }
+      if not is_output and word != ">" { names.add(word) }
+      is_output = word == ">"
+    }
+  }
+
+  names
+}
+
+// The inode of the pipe that's a process's standard input or output, if it's a pipe.
+pub fn pipe_at(pid: Pid, descriptor: Int) -> Int? {
+  file = try procfs.opened_file(pid, descriptor)
+  if file.kind is :pipe { file.inode } else { none }
+}
+
+expect possible_names(["./plot", "a b", "--in=c"]).keys()
+  == ["./plot", "a b", "a", "b", "--in=c", "--in", "c"]
+
+expect possible_names(["sh", "sort<a >b;cat c>> d"]).keys()[1..] == ["sort", "a", "cat", "c", "d"]
