@@ -11,8 +11,64 @@ import ./protocol { Condition, Reply, Request }
 
 const start_limit = 10s
 
+// A daemon that's on its way out can still be connected to, and then never replies.
+const attempts = 3
+
+// Starts the daemon if need be, as a child of this process.
+pub fn call(home: Home, request: Request) -> Condition {
+  call_by(home, request, () => connect_or_start(home))
+}
+
+// Has another process start the daemon. If it were this one's child, a command that this process
+// turned into would never finish waiting for all its children.
+pub fn call_as_launcher(home: Home, request: Request) -> Condition {
+  call_by(home, request, () => connect(home) else {
+    _ = exec.run("/proc/self/exe start")
+    connect(home) else fail failure(home)
+  })
+}
+
 // Returns none if the daemon isn't running.
-pub fn connect(home: Home) -> net.Conn? {
+pub fn call_if_running(home: Home, request: Request) -> Condition? {
+  ask(try connect(home), request)
+}
+
+// Returns once the daemon has saved everything.
+pub fn stop(home: Home) {
+  connection = connect(home) else return
+  {
+    connection.add("{json.encode(Request.stop)}\n")
+    while connection.next() is not none {}
+  } catch _ {}  // It has exited already.
+}
+
+fn call_by<E>(home: Home, request: Request, reach: fn() -> net.Conn fails E) -> Condition {
+  for _ in 0..attempts {
+    if ask(reach(), request) is some(condition) { return condition }
+  }
+
+  fail failure(home)
+}
+
+// Returns none if there's no reply.
+fn ask(connection: net.Conn, request: Request) -> Condition? {
+  var lines = streams.LineReader.new(system.no_limit)
+  has_reply = {
+    connection.add("{json.encode(request)}\n")
+    connection.next_line(edit lines)
+  } catch _ {
+    false
+  }
+
+  if not has_reply { return none }
+  match json.decode<Reply>(lines.line()) {
+    :done(condition) => condition
+    :refused(why) => fail error.other(system.unquoted_line(why))
+  }
+}
+
+// Returns none if the daemon isn't running.
+fn connect(home: Home) -> net.Conn? {
   connection = net.connect_at(home.socket()) catch _ { return none }
   if protocol.trusted_peer(connection) is none {
     fail error.other("another user is listening at {home.socket().display()}")
@@ -21,8 +77,7 @@ pub fn connect(home: Home) -> net.Conn? {
   connection
 }
 
-// Starts the daemon as a child of this process, unless it's running.
-pub fn connect_or_start(home: Home) -> net.Conn {
+fn connect_or_start(home: Home) -> net.Conn {
   deadline = Clock.monotonic() + start_limit
   var daemon: exec.ChildId? = none
   loop {
@@ -47,33 +102,6 @@ fn spawn(home: Home) -> exec.ChildId {
   }
 }
 
-pub fn failure(home: Home) -> error.Error {
+fn failure(home: Home) -> error.Error {
   error.other("the recorder isn't answering; see {home.log().display()}")
-}
-
-pub fn ask(home: Home, connection: net.Conn, request: Request) -> Condition {
-  var lines = streams.LineReader.new(system.no_limit)
-  has_reply = {
-    connection.add("{json.encode(request)}\n")
-    connection.next_line(edit lines)
-  } catch _ {
-    false
-  }
-
-  if not has_reply { fail failure(home) }
-  match json.decode<Reply>(lines.line()) {
-    :done(condition) => condition
-    :refused(why) => fail error.other(system.unquoted_line(why))
-  }
-}
-
-pub fn call(home: Home, request: Request) -> Condition {
-  ask(home, connect_or_start(home), request)
-}
-
-// Returns once the daemon has saved everything.
-pub fn stop(home: Home) {
-  connection = connect(home) else return
-  connection.add("{json.encode(Request.stop)}\n")
-  while (connection.next() catch _ { none }) is not none {}
 }

@@ -32,20 +32,8 @@ pub fn run(program: Str, arguments: [Text]) -> u8 {
 
 fn announce(command: [Text], token: Str) {
   deadline = Process.read_clock(:since_boot) + tasks.deadline_left().micros() * 1000
-  home = Home.open()
-  connection = client.connect(home) else {
-    // The daemon mustn't be this process's own child, or a command that waits for all its children
-    // would never finish.
-    _ = exec.run("/proc/self/exe start")
-    client.connect(home) else fail client.failure(home)
-  }
-
-  _ = client.ask(home, connection, :begin(Begin {
-    command,
-    folder: io.real_path("."),
-    token,
-    deadline,
-  }))
+  request = Begin { command, folder: io.real_path("."), token, deadline }
+  _ = client.call_as_launcher(Home.open(), :begin(request))
 }
 
 fn become(program: Str, arguments: [Text], token: Str) -> u8 {

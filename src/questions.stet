@@ -44,7 +44,7 @@ pub fn stale(home: Home, within: Str) -> Text {
 
 // Unlike the other questions, this doesn't start the daemon.
 pub fn status(home: Home) -> Text {
-  condition = client.connect(home).map(connection => client.ask(home, connection, :check([])))
+  condition = client.call_if_running(home, :check([]))
   var replay = Replay.new()
   read_on(home, edit replay) catch io.Error { reason: :missing, .. } {}
   reports.status(words(replay.history), condition?.pid, condition?.unreachable else [])

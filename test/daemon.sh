@@ -23,6 +23,14 @@ wmtf stop
 eventually is_stopped
 wmtf stop
 
+# A run that comes right after a stop is recorded, even if the old daemon hasn't quite gone.
+for _ in $(seq 20); do
+  wmtf stop
+  wmtf run true
+done
+contains "$(wmtf status)" "20 runs on record"
+wmtf stop
+
 # The folder is remembered, and can be dropped even after it's gone.
 rmdir project
 wmtf unwatch project/

@@ -42,7 +42,10 @@ WMTF_HOME=$(mktemp -d /tmp/wmtf.XXXXXX)
 export WMTF_HOME
 daemon_pid() {
   inode=$(stat -c %i "$WMTF_HOME/lock" 2> /dev/null) || return 0
-  awk -v inode="$inode" '$2 == "FLOCK" && $6 ~ ":" inode "$" { print $5 }' /proc/locks
+  for holder in $(awk -v inode="$inode" '$6 ~ ":" inode "$" { print $5 }' /proc/locks); do
+    # Another disk may have a lock with the same inode.
+    if grep -qszxF "WMTF_HOME=$WMTF_HOME" "/proc/$holder/environ"; then echo "$holder"; fi
+  done
 }
 
 is_stopped() { [ -z "$(daemon_pid)" ]; }
@@ -52,5 +55,25 @@ crash() {
   eventually is_stopped
 }
 
-trap 'crash; rm -rf "$WMTF_HOME"' EXIT
+trap 'kill ${held:-} 2> /dev/null || true; crash; rm -rf "$WMTF_HOME"' EXIT
 trap 'exit 1' INT TERM HUP
+
+# Starts a run in the background that does nothing until `release NAME`, and then runs a shell line.
+# The line is kept off the command line, so that only its timing and descriptors are evidence.
+hold() {
+  mkfifo "$top/$1.go"
+  echo "$2" > "$top/$1.sh"
+  "$PROGRAM" run sh -c ': > "$0.began"; read _ < "$0.go"; . "$0.sh"' "$top/$1" &
+  echo $! > "$top/$1.pid"
+  held="${held:-} $!"
+  eventually test -e "$top/$1.began"
+}
+
+release() {
+  echo > "$top/$1.go"
+  wait "$(cat "$top/$1.pid")"
+  held=$(echo "$held " | sed "s/ $(cat "$top/$1.pid") / /")
+}
+
+# Returns once the recorder has taken a sample and caught up with every event.
+catch_up() { wmtf status > /dev/null; }

@@ -1,0 +1,54 @@
+#!/bin/sh
+# Runs that overlap, and runs whose processes outlive the command.
+set -eu
+. "$(dirname "$0")/helpers.sh"
+
+mkdir project
+cd project
+wmtf watch .
+
+# The recorder is paused for the write, so that no sample can catch it.
+hold idle true
+hold quick 'kill -STOP $(cat ../daemon); echo 1 > either; kill -CONT $(cat ../daemon)'
+daemon_pid > ../daemon
+release quick
+report=$(wmtf why either)
+contains "$report" "candidate run 1:"
+contains "$report" "candidate run 2:"
+
+# A run that's seen with a file is its maker, and it passes on the doubt about its input.
+hold slow 'exec 3> seen 4< either; "$PROGRAM" status > /dev/null; echo 1 >&3'
+release slow
+report=$(wmtf why seen)
+contains "$report" "  made by run 3:"
+contains "$report" "also going, but not seen with it: run 1:"
+contains "$report" "either #1 could have been made by any of runs 1, 2"
+release idle
+
+# Runs that follow one another don't overlap, however quickly they go.
+for n in 1 2 3 4 5 6 7 8; do wmtf run sh -c "echo 1 > file$n"; done
+for n in 1 2 3 4 5 6 7 8; do
+  contains "$(wmtf why "file$n")" "made by run $((n + 3)):"
+  lacks "$(wmtf why "file$n")" "also going"
+done
+
+# A process that's orphaned at once still belongs to its run.
+mkfifo ../orphan
+wmtf run sh -c '(timeout 60 sh -c "read _ < ../orphan; echo 1 > late" &)'
+contains "$(wmtf status)" "run 12:"
+echo > ../orphan
+has_ended() { ! wmtf status | grep -q "run 12:"; }
+eventually has_ended
+contains "$(wmtf why late)" "made by run 12:"
+
+# Of many runs at once, each file names the one that really made it.
+pids=
+for n in $(seq 20); do
+  "$PROGRAM" run sh -c "echo 1 > crowd$n" &
+  pids="$pids $!"
+done
+for pid in $pids; do wait "$pid"; done
+for n in $(seq 20); do
+  wmtf why "crowd$n" | grep -Eq "(made by|candidate) run [0-9]+: sh -c 'echo 1 > crowd$n'" \
+    || fail "crowd$n doesn't name its maker"
+done
