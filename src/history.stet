@@ -206,6 +206,7 @@ fn History.write(edit self, at: Moment, path: Str) -> Bool {
     @versions[id].last_write = @tick
     id
   } else {
+    if before is some(closed) { _ = @contest(closed) }
     authorship = Authorship.of_first_write(@active)
     @add_version(Version { path, began: at, last_write: @tick, authorship, overwrote: before })
   }
@@ -246,8 +247,8 @@ fn Version.add_witness(edit self, holder: Holder) {
   if @authorship.add_witness(holder) and holder.appends { @is_appended = true }
 }
 
-// A closed version turns out to be open still, so the close may have been someone else's, along
-// with the writes. That's only possible while the run that was seen with it is going.
+// A closed version's file turns out to be open still, so the close may have been someone else's,
+// along with the writes. That's only possible while the run that was seen with it is going.
 fn History.contest(edit self, id: VersionId) -> Bool {
   edit authorship = @versions[id].authorship
   if authorship.has_second_writer or not @active.any(run => authorship.was_seen(run)) {

@@ -30,8 +30,14 @@ test "a sign of a second writer brings the overlapping runs back" {
   quick = story.begin("quick")
   slow = story.begin("slow")
   story.save_slowly(slow, "out")
-  if each(false, true) { story.hold(slow, "out") } else { story.note(:closed("out")) }
-  expect story.makers("out") == [quick, slow]
+  version = story.version("out")
+  match each("still held", "closed again", "written again") {
+    "still held" => story.hold(slow, "out")
+    "closed again" => story.note(:closed("out"))
+    else => story.note(:written("out"))
+  }
+
+  expect story.history.makers(version) == [quick, slow]
 }
 
 test "a witness doesn't explain writes from before it began, or after it ended" {

@@ -41,6 +41,15 @@ has_ended() { ! wmtf status | grep -q "run 12:"; }
 eventually has_ended
 contains "$(wmtf why late)" "made by run 12:"
 
+# A quick append to a log that another run keeps writing isn't put down to that run alone.
+"$PROGRAM" run timeout 60 sh -c 'while [ ! -e ../enough ]; do echo 1; done' >> log &
+busy=$!
+eventually test -s log
+wmtf run sh -c 'f=lo; echo 2 >> ${f}g'
+: > ../enough
+wait "$busy"
+wmtf trace log | grep -Eq '(made by|candidate) run 14:' || fail "the log doesn't name run 14"
+
 # Of many runs at once, each file names the one that really made it.
 pids=
 for n in $(seq 20); do
