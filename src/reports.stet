@@ -1,11 +1,10 @@
 // The answers to the user's questions, as text.
-import printf
 import ./ancestry { Ancestry, Contribution }
 import ./history { GapId, RunId, Version, VersionId }
 import ./inputs { Confidence, Input }
 import ./paths
 import ./staleness
-import ./wording { Wording, number }
+import ./wording { Wording, number, printable }
 
 // `why` shows this many doubts, and `trace` shows them all.
 const brief_doubts = 10
@@ -111,12 +110,12 @@ fn write_evidence(version: Version, run: RunId) -> Text {
   witness = version.authorship.witnesses.first_where(holder => holder.run == run)
     else return "it was going when the file was written, but wasn't seen with it"
   if witness.is_inherited { return "it began with the file open for writing" }
-  "{printf.replace_control_chars(witness.process)} had the file open for writing"
+  "{printable(witness.process)} had the file open for writing"
 }
 
 fn Page.add_input(edit self, input: Input, is_itself: Bool) {
   words = @words
-  process = printf.replace_control_chars(input.read.process)
+  process = printable(input.read.process)
   file = "{words.path(input.read.path)} #{number(Int(input.read.version))}"
   @add(2, match (input.read.evidence, is_itself) {
     (_, true) => "also opened or named this file itself"

@@ -80,5 +80,5 @@ test "a name can't add a line to a report, or control the terminal" {
   var story = Story {}
   story.derive([], "/p/a\nb\u{1b}c")
   report = explain(story.words(), story.version("/p/a\nb\u{1b}c"), :every_step)
-  expect not report.contains("\u{1b}") and not report.contains("\nb")
+  expect not report.contains("\u{1b}") and report.starts_with(`a\nb`)
 }

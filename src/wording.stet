@@ -14,9 +14,12 @@ pub data Wording { history: read History, here: Text, zone: Zone }
 // People count from 1.
 pub fn number(index: Int) -> Int { index + 1 }
 
+// Keeps a name or a command to one line, and from controlling the terminal.
+pub fn printable(text: Str) -> Text { printf.replace_control_chars(text.replace("\n", `\n`)) }
+
 pub fn Wording.path(self, path: Str) -> Text {
   relative = if path == @here { "." } else { paths.below(path, @here) else path }
-  printf.replace_control_chars(if @here == "/" { path } else { relative })
+  printable(if @here == "/" { path } else { relative })
 }
 
 pub fn Wording.version(self, id: VersionId) -> Text {
@@ -25,7 +28,7 @@ pub fn Wording.version(self, id: VersionId) -> Text {
 
 pub fn Wording.run(self, id: RunId) -> Text {
   line = @history.runs[id].launch.command.map(word => shlex.quote(word)).join(" ")
-  "run {number(Int(id))}: {printf.replace_control_chars(line)}"
+  "run {number(Int(id))}: {printable(line)}"
 }
 
 pub fn Wording.runs(self, ids: [RunId]) -> Text {
