@@ -41,10 +41,12 @@ kill -STOP "$(daemon_pid)"
 same "$(wmtf run echo unstuck 2>&1)" unstuck
 crash
 
-# It inherits what it would from the shell.
+# It inherits what it would from the shell, whether or not the recorder had to be started for it.
 inherited='grep -E "^(SigBlk|SigIgn|NoNewPrivs|Seccomp|Umask)" /proc/self/status; ulimit -n
   ls /proc/self/fd; env | grep -v -e ^_= -e ^WMTF_RUN= | sort'
 same "$(wmtf run sh -c "$inherited")" "$(sh -c "$inherited")"
+same "$(wmtf run sh -c "$inherited")" "$(sh -c "$inherited")"
+wmtf stop
 same "$(trap '' INT HUP PIPE; wmtf run sh -c "$inherited")" \
   "$(trap '' INT HUP PIPE; sh -c "$inherited")"
 

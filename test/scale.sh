@@ -1,0 +1,27 @@
+#!/bin/sh
+# A large folder, a run with many inputs and outputs, and a long chain of steps.
+set -eu
+. "$(dirname "$0")/helpers.sh"
+
+mkdir project
+cd project
+mkdir stations charts
+for n in $(seq 20000); do echo 1 > "stations/$n"; done
+wmtf watch .
+
+# It pauses now and then, so that a slow machine's recorder doesn't lose events.
+wmtf run sh -c 'for n in $(seq 10000); do
+  echo 1 > charts/$n
+  case $n in *000) "$PROGRAM" status > /dev/null ;; esac
+done' sh $(seq -f stations/%g 2000)
+same "$(wmtf trace charts/77 | grep -c '^stations/')" 2000
+
+echo 1 > step0
+for n in $(seq 300); do "$PROGRAM" run cat < "step$((n - 1))" > "step$n"; done
+same "$(wmtf trace step300 | grep -c '^  made by run')" 300
+
+wmtf stop
+echo 2 > stations/2000
+echo 2 > step0
+same "$(wmtf stale charts | grep -c ': probably stale')" 10000
+same "$(wmtf stale | grep -c '^step.*: stale')" 300
