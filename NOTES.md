@@ -16,3 +16,35 @@
    many steps away it is.
 6. A file keeps its explanation when it's renamed, and loses it when it's overwritten.
 7. No run is named as a file's maker or reader without the evidence for that.
+
+## Other rules
+Launching:
+- A command waits up to 5 s for the recorder, and then starts anyway. One that can't be started exits
+  with 127 or 126, as in a shell. Other commands exit with 1 on a failure, and 2 for bad arguments.
+- The launcher turns into the command, so its exit status isn't recorded.
+- A command gets one more variable, `WMTF_RUN`. Stet's runtime also reopens a closed standard stream
+  on /dev/null, and stops ignoring SIGCHLD and SIGXFSZ if the caller did.
+- A run lasts until its last descendant exits, so one that leaves a server behind stays a candidate.
+- A run inside another overlaps it.
+
+Files:
+- Only regular files are recorded, outside `.git` and the recorder's own folder. A symbolic link stands
+  for its target, and repointing one isn't a change.
+- Contents aren't read. Saving the same bytes again, or `touch`, makes a new version. A rename or a
+  change of mode doesn't, unless it's in a gap.
+- A file that was written in the last 30 ms before a crash or lost events counts as changed in the gap.
+  That's 2 s on a disk that keeps whole seconds.
+- A change that causes no event, as from another machine, becomes a gap when a question finds it.
+- A file that's changed in place descends from its earlier version only if the run was seen appending
+  to it, reading it or naming it.
+- The journal is never trimmed. If it's damaged, the rest is moved to `journal.damaged-TIME`.
+
+Inputs and staleness:
+- A result's inputs are all that its run had read by the result's last write, and all that the runs
+  piped to it had.
+- A file on the command line isn't an input if the run was seen overwriting it, or overwrote it as a
+  rerun. That's a command with the same first two words, options aside, as the one that made the file.
+- Removing or renaming an input doesn't make a result stale, and nor does a run's reuse of its own
+  scratch file. Replacing an input does, under its old name or its new one.
+- A result that changed in a gap is listed by `stale` as "can't tell", with all that's made from it.
+- `stale` exits with 0 whatever it finds.
