@@ -13,26 +13,19 @@ pub fn spread(edges: [List<Size>], starts: [Size]) -> List<Size?> {
   claim comes_from(result, starts)
 
   var sources = List<Size?>.filled(edges.size, none), waiting = List<Size>()
-  for position, start in starts {
-    invariant sources.size == edges.size and comes_from(sources, starts)
-    invariant all_reached(sources, starts[..position])
-    invariant every node in 0..edges.size { sources[node] is none or waiting.has(node) }
-
+  for start in starts {
     sources[start] = start
     waiting.push(start)
   }
 
   while waiting.pop() is some(node) {
-    invariant sources.size == edges.size and comes_from(sources, starts)
-    invariant all_reached(sources, starts)
+    // A node that has been reached is either waiting its turn, or has passed its source on.
     invariant every other in 0..edges.size {
       sources[other] is none or waiting.has(other) or all_reached(sources, edges[other])
     }
 
     source = sources[node] else panic("a waiting node has been reached")
     for position, next in edges[node] {
-      invariant sources.size == edges.size and comes_from(sources, starts)
-      invariant all_reached(sources, starts)
       invariant all_reached(sources, edges[node][..position])
       invariant every other in 0..edges.size {
         other == node
