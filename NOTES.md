@@ -25,6 +25,7 @@ Launching:
 - A command gets one more variable, `WMTF_RUN`. Stet's runtime also reopens a closed standard stream
   on /dev/null, and stops ignoring SIGCHLD and SIGXFSZ if the caller did.
 - A run lasts until its last descendant exits, so one that leaves a server behind stays a candidate.
+- A run's end is noticed at the next sample, so it can be a candidate for a write a few ms after it.
 - A run inside another overlaps it.
 
 Files:

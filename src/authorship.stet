@@ -15,6 +15,7 @@ pub fn Authorship.nobody() -> Authorship { Authorship {} }
 pub fn Authorship.of_first_write(active: [RunId]) -> Authorship {
   // Until someone is seen, the candidates are exactly the runs that overlap the write.
   claim every run: RunId { result.candidates().has(run) == active.has(run) }
+  claim result.throughout == active
 
   Authorship { running: copy active, throughout: copy active }
 }
@@ -23,6 +24,8 @@ pub fn Authorship.add_write(edit self, active: [RunId]) {
   claim every run: RunId {
     @running.has(run) == ((old @running).has(run) or active.has(run))
   }
+
+  claim every run in @throughout { (old @throughout).has(run) and active.has(run) }
 
   // If nobody who was seen with the file is running, every run that overlaps the write is named.
   claim if not active.any(run => @was_seen(run)) {
@@ -36,6 +39,9 @@ pub fn Authorship.add_write(edit self, active: [RunId]) {
 // Returns false if that tells us nothing new. Holding a file doesn't make a run its author unless
 // the run overlapped a write, or a shell opened the file for it.
 pub fn Authorship.add_witness(edit self, holder: Holder) -> Bool {
+  claim every run in old @running { @running.has(run) }
+  claim holder.is_inherited or (@running == old @running and @throughout == old @throughout)
+
   if @was_seen(holder.run) { return false }
   if holder.is_inherited {
     // The shell creates or empties the file just before the run begins.
@@ -60,7 +66,11 @@ pub fn Authorship.was_seen(self, run: RunId) -> Bool {
 }
 
 // Whether a run that was seen with the file could have made every write to it.
-pub fn Authorship.is_witnessed(self) -> Bool { @throughout.any(run => @was_seen(run)) }
+pub fn Authorship.is_witnessed(self) -> Bool {
+  claim result == @witnesses.any(witness => @throughout.has(witness.run))
+
+  @throughout.any(run => @was_seen(run))
+}
 
 pub fn Authorship.candidates(self) -> List<RunId> {
   claim every run in result { @running.has(run) }
