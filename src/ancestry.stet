@@ -70,6 +70,7 @@ pub fn Ancestry.edges(self, least: Confidence) -> List<List<Size>> {
   for id: VersionId, version in @history.versions {
     var sources = List<Size>()
     if version.is_appended and version.overwrote is some(earlier) { sources.push(Int(earlier)) }
+    if @history.unexplained_base(id) is some(base) { sources.push(Int(base)) }
     for part in @contributions(id) {
       if part.count > 0 and part.confidence.rank >= least.rank {
         sources.push(@first_nodes[Int(part.run)] + part.count - 1)

@@ -54,6 +54,27 @@ test "a gap cuts an ancestry off, and casts doubt on what's derived from either 
   expect doubts(story, "after") is [:interrupted(_, _), :changed_in_gap(_, _)]
 }
 
+test "a run that writes on after a gap doesn't explain what changed in the gap" {
+  var story = Story {}
+  run = story.begin("long")
+  story.note(:written("out"))
+  story.hold(run, "out")
+  story.note(:gap(:stopped))
+  story.note(:found("out", stamp_after(1)))
+  unexplained = story.version("out")
+  for _ in 0..3 {
+    story.save_slowly(run, "out")
+    expect doubts(story, "out").any(doubt => doubt is :changed_in_gap(id, _) and id == unexplained)
+  }
+
+  story.derive(["out"], "chart")
+  expect doubts(story, "chart").any(doubt => doubt is :changed_in_gap(_, _))
+
+  // A run that began after the gap makes the file afresh.
+  story.derive([], "out")
+  expect ancestors(story, "out").is_empty()
+}
+
 test "a name on the command line is a doubtful input, unless a rerun overwrote that file" {
   var story = Story.with_sources(["station"])
   for command in ["python3 plot.py", "python3 plot.py --color red"] {

@@ -43,6 +43,7 @@ pub data Version {
   authorship: Authorship = Authorship.nobody(),
   stamp: Stamp? = none,
   overwrote: VersionId? = none,  // What the same file held before, if it was changed in place.
+  gap_base: VersionId? = none,   // It was found as this after a gap, and changed in place since.
   is_appended: Bool = false,
   was_read: Bool = false,
   renames: List<Rename> = [],
@@ -102,6 +103,15 @@ pub fn History.files_within(self, folder: Str) -> List<Text> {
 pub fn History.is_current(self, id: VersionId) -> Bool { @current(@versions[id].path) == id }
 pub fn History.is_unclosed(self, id: VersionId) -> Bool { @unclosed.has(id) }
 pub fn History.makers(self, id: VersionId) -> List<RunId> { @versions[id].authorship.candidates() }
+
+// The unexplained contents that a version was written on top of. A run that was going during the
+// gap may have had the file open all along, so what it writes afterward doesn't replace them.
+pub fn History.unexplained_base(self, id: VersionId) -> VersionId? {
+  base = try @versions[id].gap_base
+  :gap(gap) = @versions[base].origin else panic("a gap base comes from a gap")
+  spans_gap = @makers(id).any(run => @gaps[gap].running.has(run) or @runs[run].launch.is_late)
+  if spans_gap { base } else { none }
+}
 
 // The runs whose output was piped to this one.
 pub fn History.feeders(self, id: RunId) -> List<RunId> {
@@ -207,14 +217,24 @@ fn History.write(edit self, at: Moment, path: Str) -> Bool {
     id
   } else {
     if before is some(closed) { _ = @contest(closed) }
-    authorship = Authorship.of_first_write(@active)
-    @add_version(Version { path, began: at, last_write: @tick, authorship, overwrote: before })
+    @add_version(Version {
+      path,
+      began: at,
+      last_write: @tick,
+      authorship: Authorship.of_first_write(@active),
+      overwrote: before,
+      gap_base: if before is some(closed) { @gap_base_of(closed) } else { none },
+    })
   }
 
   for holder in holders { @versions[id].add_witness(holder) }
   if not holders.is_empty() { @holders[id] = holders }
   @unclosed.add(id)
   true
+}
+
+fn History.gap_base_of(self, id: VersionId) -> VersionId? {
+  if @versions[id].origin is :gap(_) { id } else { @versions[id].gap_base }
 }
 
 // Whether another write belongs to the same version. One does until the file is closed. So that a

@@ -61,6 +61,7 @@ fn Page.add_version(edit self, id: VersionId) {
     @add(1, "{how} #{number(Int(earlier))}")
   }
 
+  if gap_warning(words, id) is some(warning) { @add(1, warning) }
   makers = words.history.makers(id)
   if makers.is_empty() { @add(1, origin(words, id)) }
   if makers.size > 1 {
@@ -153,11 +154,20 @@ fn origin(words: Wording, id: VersionId) -> Text {
   }
 }
 
+fn gap_warning(words: Wording, id: VersionId) -> Text? {
+  base = try words.history.unexplained_base(id)
+  "partly unexplained, as it may still hold #{number(Int(base))}, which changed in a gap"
+}
+
 // The versions that a path has had, oldest first.
 pub fn versions(words: Wording, path: Str) -> Text {
-  words.history.names[path].versions
-    .map(id => "{words.version(id)} ({details(words, id)})\n  {origin(words, id)}\n")
-    .join("")
+  var text = ""
+  for id in words.history.names[path].versions {
+    text.add("{words.version(id)} ({details(words, id)})\n  {origin(words, id)}\n")
+    if gap_warning(words, id) is some(warning) { text.add("  {warning}\n") }
+  }
+
+  text
 }
 
 // The results that are stale or may be, at a path or below it.

@@ -87,7 +87,24 @@ contains "$report" "made by run"
 contains "$report" "may have had other inputs, because of gap"
 lacks "$(wmtf status)" "haven't been seen to end"
 
-# So is one that the recorder was too slow to hear of.
+# A run that has its output open through a gap doesn't explain what was added to it meanwhile.
+hold spanning 'echo b' > out
+wmtf stop
+echo "by hand" >> out
+wmtf start
+release spanning
+report=$(wmtf trace out)
+contains "$report" "partly unexplained"
+contains "$report" "has no explanation, because of gap"
+contains "$(wmtf history out | tail -n 1)" "partly unexplained"
+contains "$(wmtf stale)" "out: can't tell"
+
+# Its output is only emptied in the gap if it's the run itself that starts the recorder.
+wmtf stop
+"$PROGRAM" run echo a > out
+contains "$(wmtf trace out)" "No doubts are on record."
+
+# A run that the recorder was too slow to hear of may have read something first.
 kill -STOP "$(daemon_pid)"
 hold late 'echo 1 > unhurried'
 kill -CONT "$(daemon_pid)"
