@@ -5,6 +5,9 @@
   output. So it warns only when standard error is a terminal, and never into a file or a pipe.
 - **If one of several overlapping runs was seen writing a file, are the others still candidates?**
   They're named beside it, but become candidates only if there's a sign of a second writer.
+- **Did a command read the file that it names and overwrites?** If it's quick, `fix.py db` looks just
+  like `plot.py chart`. I go by whether it first overwrote another command's result. So a chart that a
+  second script takes over can stay "possibly stale" until it's removed and made again.
 
 ## Rules that must always hold
 1. My command's output, signals and exit status are what they'd be without the recorder, even when
@@ -45,8 +48,11 @@ Files:
 Inputs and staleness:
 - A result's inputs are all that its run had read by the result's last write, and all that the runs
   piped to it had.
-- A file on the command line isn't an input if the run was seen overwriting it, or overwrote it as a
-  rerun. That's a command with the same first two words, options aside, as the one that made the file.
+- A file that a run names and then replaces is a possible input, unless the run is a rerun. That's a
+  command with the same first two words, options aside, as the one that made the file. The earlier
+  contents are then left out, and a doubt says so.
+- But a command that has once reworked another run's result, as `fix.py db` does, is taken to read that
+  file at each rerun too.
 - Removing or renaming an input doesn't make a result stale, and nor does a run's reuse of its own
   scratch file. Replacing an input does, under its old name or its new one.
 - A result that changed in a gap is listed by `stale` as "can't tell", with all that's made from it.

@@ -1,6 +1,6 @@
 // Works out what went into each version, and the doubts about that.
 import ./history { GapId, History, RunId, VersionId }
-import ./inputs { Confidence, Input, inputs_of }
+import ./inputs { Confidence, Input, inputs_by_run }
 import ./spread { spread }
 
 // A run whose first `count` inputs may have gone into a version. Those are the ones that it had
@@ -15,6 +15,7 @@ pub type Doubt =
   | interrupted(RunId, GapId)
   | recorded_late(RunId)
   | unseen_read(RunId, VersionId)
+  | taken_for_output(RunId, VersionId)
 
 // A graph with a node for each version, and after those, a node for each input of each run. An
 // input's node leads to its version and to the run's input before it, so a run with many inputs and
@@ -26,12 +27,11 @@ pub type Ancestry {
 }
 
 pub fn Ancestry.of(history: History) -> Ancestry {
-  var inputs = List<List<Input>>(), first_nodes = List<Size>(), next_node = history.versions.size
-  for run: RunId, _ in history.runs {
+  inputs = inputs_by_run(history)
+  var first_nodes = List<Size>(), next_node = history.versions.size
+  for found in inputs {
     first_nodes.push(next_node)
-    found = inputs_of(history, run)
     next_node += found.size
-    inputs.push(found)
   }
 
   Ancestry { history, inputs, first_nodes }
@@ -84,7 +84,7 @@ pub fn Ancestry.edges(self, least: Confidence) -> List<List<Size>> {
     for position, input in inputs {
       var sources = List<Size>()
       if position > 0 { sources.push(edges.size - 1) }
-      if input.confidence.rank >= least.rank { sources.push(Int(input.read.version)) }
+      if input.counts(least) { sources.push(Int(input.read.version)) }
       edges.push(sources)
     }
   }
@@ -128,7 +128,9 @@ fn Ancestry.unseen_reads(self, start: VersionId, reached: [Size?]) -> List<Doubt
   for run: RunId, _ in @history.runs {
     for position, input in @inputs[Int(run)] {
       if reached[@first_nodes[Int(run)] + position] is none { break }
-      if input.read.evidence is :named and input.read.version != start {
+      if input.role is :output {
+        doubts.push(:taken_for_output(run, input.read.version))
+      } else if input.read.evidence is :named and input.read.version != start {
         doubts.push(:unseen_read(run, input.read.version))
       }
     }

@@ -78,13 +78,18 @@ test "a run that writes on after a gap doesn't explain what changed in the gap" 
 test "a name on the command line is a doubtful input, unless a rerun overwrote that file" {
   var story = Story.with_sources(["station"])
   for command in ["python3 plot.py", "python3 plot.py --color red"] {
+    earlier = story.history.current("chart")
     run = story.begin(command)
     for path in ["station", "chart"] { story.read(run, path, :named) }
     story.save("chart")
     story.end(run)
     expect ancestors(story, "chart") == ["station"]
-    expect doubts(story, "chart")
-      == [:unseen_write(story.version("chart")), :unseen_read(run, story.version("station"))]
+    var expected: List<Doubt> = [
+      :unseen_write(story.version("chart")),
+      :unseen_read(run, story.version("station")),
+    ]
+    if earlier is some(id) { expected.push(:taken_for_output(run, id)) }
+    expect doubts(story, "chart") == expected
   }
 
   edit_in_place = story.begin("sed -i s/a/b/ chart")

@@ -8,18 +8,45 @@ pub table Confidence | rank: Int {
   seen               | 2
 }
 
-pub data Input { read: Read, confidence: Confidence, changes: List<Change> = [] }
+pub data Input {
+  read: Read,
+  confidence: Confidence,
+  role: Role = :source,
+  changes: List<Change> = [],
+}
+
+pub type Role =
+  | source
+  | updated  // It was another run's result, which this run may have read and then replaced.
+  | output   // It's taken to have been named only so that it would be overwritten.
+
+// Whether it's a link in an ancestry, and can be trusted at least this far.
+pub fn Input.counts(self, least: Confidence) -> Bool {
+  @role != :output and @confidence.rank >= least.rank
+}
 
 // What has happened to an input since it was read. `successor` is the version that took its place
 // at `path`, or none if the same version was written to again.
 pub data Change { path: Text, successor: VersionId?, confidence: Confidence }
 
-pub fn inputs_of(history: History, run: RunId) -> List<Input> {
-  history.runs[run].reads.filter_map(read => judge(history, run, read))
+// The paths at which each run updated a file.
+type Updates = Set<(RunId, Text)>
+
+pub fn inputs_by_run(history: History) -> List<List<Input>> {
+  var by_run = List<List<Input>>(), updates = Updates()
+  for id: RunId, run in history.runs {
+    inputs = run.reads.map(read => judge(history, updates, id, read))
+    for input in inputs {
+      if input.role is :updated { updates.add((id, input.read.path)) }
+    }
+
+    by_run.push(inputs)
+  }
+
+  by_run
 }
 
-// Returns none if the file was on the command line because it was an output.
-fn judge(history: History, run: RunId, read: Read) -> Input? {
+fn judge(history: History, updates: Updates, run: RunId, read: Read) -> Input {
   version = history.versions[read.version]
   makers = history.makers(read.version)
   var input = Input { read, confidence: if read.evidence is :open { :seen } else { :probable } }
@@ -34,15 +61,31 @@ fn judge(history: History, run: RunId, read: Read) -> Input? {
     // A scratch file's name may be used again, by this run or another, with no effect on a result.
     may_be_scratch = read.was_gone_at_end and makers.has(run) and path == read.path
     successor = successor_at(history, path, read.version) else continue
-    if is_replaced_by_own_output(history, run, read.version, successor) {
-      if read.evidence is :named and path == version.path { return none }
+    originals = makers.filter(earlier => is_rerun(history, run, earlier))
+
+    // Either the run wrote the file itself, or someone changed it while the run was going. Timing
+    // alone doesn't settle that, since it would hide a correction that's made during a long run.
+    may_be_output = history.makers(successor).has(run)
+    is_output = may_be_output
+      and (history.versions[successor].authorship.was_seen(run) or not originals.is_empty())
+    if may_be_output and not makers.is_empty() and not makers.has(run) and path == version.path {
+      input.role = :updated
+    }
+
+    if is_output {
+      if read.evidence is :named and path == version.path {
+        input.confidence = :possible
+
+        // A rerun is taken to treat the file as the run before it did.
+        if not originals.is_empty() and not originals.any(earlier => updates.has((earlier, path))) {
+          input.role = :output
+        }
+      }
+
       continue
     }
 
     if may_be_scratch and makers == [run] { continue }
-
-    // Either the run wrote the file itself, or someone changed it while the run was going.
-    may_be_output = history.makers(successor).has(run)
     if may_be_output and read.evidence is :named { input.confidence = :possible }
     confidence: Confidence = if may_be_output or may_be_scratch { :possible } else { :seen }
     input.changes.push(Change { path, successor, confidence })
@@ -58,18 +101,9 @@ fn successor_at(history: History, path: Str, version: VersionId) -> VersionId? {
   versions.get(position + 1)
 }
 
-// Timing alone isn't enough, since it would hide a correction that's made during a long run.
-fn is_replaced_by_own_output(
-  history: History,
-  run: RunId,
-  replaced: VersionId,
-  successor: VersionId,
-) -> Bool {
-  if history.versions[successor].authorship.was_seen(run) { return true }
-  history.makers(successor).has(run) and history.makers(replaced).any(earlier => {
-    earlier != run
-      and tool_of(history.runs[earlier].launch.command) == tool_of(history.runs[run].launch.command)
-  })
+fn is_rerun(history: History, run: RunId, earlier: RunId) -> Bool {
+  earlier != run
+    and tool_of(history.runs[earlier].launch.command) == tool_of(history.runs[run].launch.command)
 }
 
 // The start of a command, such as `python3 plot.py`, by which a rerun is recognized even if its

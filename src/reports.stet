@@ -121,6 +121,8 @@ fn Page.add_input(edit self, input: Input, is_itself: Bool) {
   @add(2, match (input.read.evidence, is_itself) {
     (_, true) => "also opened or named this file itself"
     (:open, _) => "read {file}: {process} had it open"
+    (:named, _) if input.role is :output =>
+      "probably replaced {file} unread: {process} had it on its command line, as a rerun"
     (:named, _) => "may have read {file}: {process} had it on its command line"
   })
 

@@ -60,7 +60,7 @@ fn changes_to(inputs: [Input], least: Confidence) -> List<(Size, Change)> {
   var changes = List<(Size, Change)>()
   for position, input in inputs {
     for change in input.changes {
-      if input.confidence.rank >= least.rank and change.confidence.rank >= least.rank {
+      if input.counts(least) and change.confidence.rank >= least.rank {
         changes.push((position, change))
       }
     }

@@ -133,6 +133,36 @@ test "scratch files and updates in place leave nothing stale" {
   expect summary(story).is_empty()
 }
 
+test "a result stays tied to its input, however often it's quickly read and rewritten" {
+  var story = Story.with_sources(["raw"])
+  story.derive(["raw"], "db")
+  (is_sampled, saved_as) = (each(true, false), each("db", "temporary"))
+  for _ in 0..each(1..5) {
+    run = story.begin("python3 fix.py db")
+    story.read(run, "db", :named)
+    if is_sampled { story.save_slowly(run, saved_as) } else { story.save(saved_as) }
+    if saved_as != "db" { story.note(:moved(saved_as, "db")) }
+    story.end(run)
+  }
+
+  expect summary(story).is_empty()
+  story.save("raw")
+  expect summary(story) == ["db: possible from raw"]
+}
+
+test "a rerun that names its output makes it fresh, even if it was there before the watch" {
+  var story = Story.with_sources(["station", each("chart", "other")])
+  is_sampled = each(true, false)
+  for _ in 0..3 {
+    story.save("station")
+    run = story.begin("python3 plot.py station chart")
+    for path in ["station", "chart"] { story.read(run, path, :named) }
+    if is_sampled { story.save_slowly(run, "chart") } else { story.save("chart") }
+    story.end(run)
+    expect summary(story).is_empty()
+  }
+}
+
 test "an input that's still being written goes out of date" {
   var story = Story {}
   story.note(:written("gauge"))

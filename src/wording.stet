@@ -67,6 +67,8 @@ pub fn Wording.doubt(self, doubt: Doubt) -> Text {
     :interrupted(run, gap) => "{@runs([run])} may have had other inputs, because of {@gap(gap)}"
     :recorded_late(run) => "{@runs([run])} may have had other inputs, as its start was missed"
     :unseen_read(run, id) => "{@runs([run])} named {@version(id)}, but wasn't seen reading it"
+    :taken_for_output(run, id) =>
+      "{@runs([run])} may have read {@version(id)} before replacing it, but that isn't traced"
   }
 }
 

@@ -59,3 +59,12 @@ contains "$(wmtf why count)" "appended to #"
 same "$(wmtf stale)" "No result is known to be stale."
 echo 5 >> ../data/station.csv
 same "$(wmtf stale | cut -d: -f1 | xargs)" "chart.svg clean.csv copy.csv count"
+
+# A result that's quickly read and rewritten in place, again and again, still comes from its input.
+printf '2\n1\n' > raw.csv
+echo 'rows=$(cat "$1"); echo "$rows, fixed" > "$1"' > "$top/fix.sh"
+"$PROGRAM" run sort raw.csv > db
+for _ in 1 2 3; do wmtf run sh "$top/fix.sh" db; done
+echo 3 >> raw.csv
+contains "$(wmtf stale db)" "stale, as raw.csv was replaced"
+contains "$(wmtf trace db)" "read raw.csv #"
