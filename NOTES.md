@@ -40,7 +40,8 @@ Files:
   That's 2 s on a disk that keeps whole seconds.
 - A change that causes no event, as from another machine, becomes a gap when a question finds it.
 - A file that's changed in place descends from its earlier version only if the run was seen appending
-  to it, reading it or naming it.
+  to it, reading it or naming it. Otherwise a doubt says so, unless a shell's `>` opened it for the run.
+- An append is only a possible link if the file was opened more than once, as it may have been emptied.
 - If a file changes in a gap, and a run that was going then writes to it afterward, it stays partly
   unexplained. That's so even if the change in the gap was the run's own.
 - The journal is never trimmed. If it's damaged, the rest is moved to `journal.damaged-TIME`.

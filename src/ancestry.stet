@@ -12,6 +12,7 @@ pub type Doubt =
   | unseen_write(VersionId)
   | changed_in_gap(VersionId, GapId)
   | changed_outside_runs(VersionId)
+  | may_keep_contents(VersionId, of: VersionId)
   | interrupted(RunId, GapId)
   | recorded_late(RunId)
   | unseen_read(RunId, VersionId)
@@ -69,7 +70,13 @@ pub fn Ancestry.edges(self, least: Confidence) -> List<List<Size>> {
   var edges = List<List<Size>>()
   for id: VersionId, version in @history.versions {
     var sources = List<Size>()
-    if version.is_appended and version.overwrote is some(earlier) { sources.push(Int(earlier)) }
+    is_appended = if least is :possible {
+      version.is_appended
+    } else {
+      version.is_surely_appended()
+    }
+
+    if is_appended and version.overwrote is some(earlier) { sources.push(Int(earlier)) }
     if @history.unexplained_base(id) is some(base) { sources.push(Int(base)) }
     for part in @contributions(id) {
       if part.count > 0 and part.confidence.rank >= least.rank {
@@ -142,13 +149,24 @@ fn Ancestry.unseen_reads(self, start: VersionId, reached: [Size?]) -> List<Doubt
 // The doubts about how one version was made, leaving aside those about its inputs.
 fn Ancestry.own_doubts(self, id: VersionId) -> List<Doubt> {
   version = @history.versions[id]
+  makers = @history.makers(id)
   var doubts = List<Doubt>()
-  match (version.origin, @history.makers(id).size) {
+  match (version.origin, makers.size) {
     (:already_there, _) => {}
     (:gap(gap), _) => doubts.push(:changed_in_gap(id, gap))
     (:written, 0) => doubts.push(:changed_outside_runs(id))
     (:written, 1) => if not version.authorship.is_witnessed() { doubts.push(:unseen_write(id)) }
     (:written, _) => doubts.push(:several_makers(id))
+  }
+
+  // The system doesn't report whether a file was emptied, so only a shell's `>` is taken to do
+  // that.
+  if version.overwrote is some(earlier) and not version.is_appended {
+    is_redirected = version.authorship.witnesses.any(witness => witness.is_inherited)
+    is_input = makers.any(run => @history.versions[earlier].readers.has(run))
+    if not makers.is_empty() and not is_redirected and not is_input {
+      doubts.push(:may_keep_contents(id, earlier))
+    }
   }
 
   for part in @contributions(id) {

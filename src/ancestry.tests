@@ -110,6 +110,26 @@ test "appending keeps the earlier contents' ancestry, and overwriting doesn't" {
   expect ancestors(story, "other").is_empty()
 }
 
+test "a change in place that may have been a quick append or update has a doubt to say so" {
+  var story = Story.with_sources(["station"])
+  story.derive(["station"], "db")
+  earlier = story.version("db")
+  run = story.begin("update")
+  how = each("quick", "seen writing", "seen reading", "redirected")
+  if how == "seen reading" { story.read(run, "db") }
+  if how is "seen writing" | "redirected" {
+    holder = Holder { run, process: "update", is_inherited: how == "redirected" }
+    story.note(:held_for_writing("db", holder))
+  }
+
+  story.save("db")
+  story.end(run)
+  story.derive(["db"], "chart")
+  expect doubts(story, "chart").has(:may_keep_contents(story.version("db"), earlier))
+    == (how is "quick" | "seen writing")
+  expect ancestors(story, "chart").has("station") == (how == "seen reading")
+}
+
 test "a run's inputs go down a pipe to the next run" {
   var story = Story.with_sources(["station"])
   first = story.begin("cat", output_pipe: 1)

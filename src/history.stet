@@ -45,7 +45,8 @@ pub data Version {
   overwrote: VersionId? = none,  // What the same file held before, if it was changed in place.
   gap_base: VersionId? = none,   // It was found as this after a gap, and changed in place since.
   is_appended: Bool = false,
-  was_read: Bool = false,
+  was_reopened: Bool = false,  // It was closed, and then written to again.
+  readers: List<RunId> = [],
   renames: List<Rename> = [],
 }
 
@@ -194,9 +195,9 @@ fn History.add_read(edit self, path: Str, holder: Holder, evidence: ReadEvidence
   } else {
     positions[version] = reads.size
     reads.push(Read { version, path, evidence, process: holder.process, first: @tick, last: @tick })
+    @versions[version].readers.push(holder.run)
   }
 
-  @versions[version].was_read = true
   @last_activity = @tick
   true
 }
@@ -212,6 +213,7 @@ fn History.write(edit self, at: Moment, path: Str) -> Bool {
   holders = if before is some(id) { @holders.swap_remove(id) else [] } else { [] }
   var id = if before is some(id) and @write_continues(id) {
     @versions[id].authorship.add_write(@active)
+    if not @unclosed.has(id) { @versions[id].was_reopened = true }
     @versions[id].stamp = none
     @versions[id].last_write = @tick
     id
@@ -241,11 +243,11 @@ fn History.gap_base_of(self, id: VersionId) -> VersionId? {
 // loop of appends is one version, it also does if the new version would be explained just the same.
 fn History.write_continues(self, id: VersionId) -> Bool {
   if @unclosed.has(id) { return true }
-  Version { authorship, was_read, .. } = @versions[id]
+  Version { authorship, readers, .. } = @versions[id]
   @active.size == 1
     and authorship.running == @active
     and authorship.witnesses.is_empty()
-    and not was_read
+    and readers.is_empty()
 }
 
 fn History.close(edit self, path: Str) -> Bool {
@@ -261,6 +263,11 @@ fn History.hold_for_writing(edit self, path: Str, holder: Holder) -> Bool {
   holders.push(holder)
   if @unclosed.has(id) { @versions[id].add_witness(holder) } else { _ = @contest(id) }
   true
+}
+
+// If it was opened more than once, the time that wasn't seen may have emptied it.
+pub fn Version.is_surely_appended(self) -> Bool {
+  @is_appended and not @was_reopened and not @authorship.has_second_writer
 }
 
 fn Version.add_witness(edit self, holder: Holder) {

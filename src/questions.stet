@@ -82,7 +82,7 @@ fn read_on(home: Home, edit replay: Replay) {
 fn silently_changed(history: History) -> List<Text> {
   history.names.filter_map((path, _) => {
     version = history.versions[try history.current(path)]
-    if not version.was_read and version.authorship.running.is_empty() { return none }
+    if version.readers.is_empty() and version.authorship.running.is_empty() { return none }
     stamp = try version.stamp
     if files.look_at(path)?.stamp.has_same_contents(stamp) == true { none } else { path }
   })

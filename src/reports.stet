@@ -57,7 +57,12 @@ fn Page.add_version(edit self, id: VersionId) {
   }
 
   if version.overwrote is some(earlier) {
-    how = if version.is_appended { "appended to" } else { "written in place over" }
+    how = match (version.is_appended, version.is_surely_appended()) {
+      (_, true) => "appended to"
+      (true, _) => "appended to, or written in place over,"
+      else => "written in place over"
+    }
+
     @add(1, "{how} #{number(Int(earlier))}")
   }
 

@@ -1,4 +1,5 @@
 import ./history
+import ./observations { Holder }
 import ./stories { Story, stamp_after }
 
 // The findings about the files that exist, such as "chart: seen from station".
@@ -161,6 +162,22 @@ test "a rerun that names its output makes it fresh, even if it was there before 
     story.end(run)
     expect summary(story).is_empty()
   }
+}
+
+test "a file that may have been emptied before it was appended to isn't surely stale" {
+  var story = rainfall()
+  story.save("station")
+  run = story.begin("remake")
+  appender = Holder { run, process: "cat", appends: true }
+
+  // As in `echo header > clean; cat rows >> clean`. A sample can be noted before earlier events.
+  header = each("none", "before the sample", "after the sample")
+  if header == "after the sample" { story.note(:held_for_writing("clean", appender)) }
+  if header != "none" { story.save("clean") }
+  story.note(:held_for_writing("clean", appender))
+  story.save("clean")
+  expect summary(story)[1]
+    == "clean: {if header == "none" { "seen" } else { "possible" }} from station"
 }
 
 test "an input that's still being written goes out of date" {

@@ -64,6 +64,8 @@ pub fn Wording.doubt(self, doubt: Doubt) -> Text {
       "{@version(id)} is put down to {@runs(@history.makers(id))} by timing alone"
     :changed_in_gap(id, gap) => "{@version(id)} has no explanation, because of {@gap(gap)}"
     :changed_outside_runs(id) => "{@version(id)} was written outside any recorded run"
+    :may_keep_contents(id, earlier) =>
+      "{@version(id)} may still hold some of #{number(Int(earlier))}, but that isn't traced"
     :interrupted(run, gap) => "{@runs([run])} may have had other inputs, because of {@gap(gap)}"
     :recorded_late(run) => "{@runs([run])} may have had other inputs, as its start was missed"
     :unseen_read(run, id) => "{@runs([run])} named {@version(id)}, but wasn't seen reading it"
