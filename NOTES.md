@@ -55,6 +55,6 @@ Inputs and staleness:
 - But a command that has once reworked another run's result, as `fix.py db` does, is taken to read that
   file at each rerun too.
 - Removing or renaming an input doesn't make a result stale, and nor does a run's reuse of its own
-  scratch file. Replacing an input does, under its old name or its new one.
+  scratch file. Replacing an input does, under any name that it has had since it was read.
 - A result that changed in a gap is listed by `stale` as "can't tell", with all that's made from it.
 - `stale` exits with 0 whatever it finds.

@@ -26,7 +26,8 @@ pub data Run {
 
 pub data Read {
   version: VersionId,
-  path: Text,  // The name that it had then.
+  path: Text,             // The name that it had then.
+  earlier_renames: Size,  // How often the version had been renamed by then.
   evidence: ReadEvidence,
   process: Text,
   first: Tick,
@@ -194,7 +195,16 @@ fn History.add_read(edit self, path: Str, holder: Holder, evidence: ReadEvidence
     read.last = @tick
   } else {
     positions[version] = reads.size
-    reads.push(Read { version, path, evidence, process: holder.process, first: @tick, last: @tick })
+    reads.push(Read {
+      version,
+      path,
+      earlier_renames: @versions[version].renames.size,
+      evidence,
+      process: holder.process,
+      first: @tick,
+      last: @tick,
+    })
+
     @versions[version].readers.push(holder.run)
   }
 

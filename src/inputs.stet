@@ -54,9 +54,9 @@ fn judge(history: History, updates: Updates, run: RunId, read: Read) -> Input {
     input.changes.push(Change { path: version.path, successor: none, confidence: :probable })
   }
 
-  // If it has been renamed since, it can be replaced under either name.
+  // If it has been renamed since, it can be replaced under any of those names.
   var paths: List<Str> = [read.path]
-  paths.push_unique(version.path)
+  for rename in version.renames[read.earlier_renames..] { paths.push_unique(rename.to) }
   for path in paths {
     // A scratch file's name may be used again, by this run or another, with no effect on a result.
     may_be_scratch = read.was_gone_at_end and makers.has(run) and path == read.path

@@ -40,6 +40,7 @@ table Correction {
   moved_to_backup
   removed_first
   renamed_first
+  renamed_and_backed_up
   in_a_gap
 }
 
@@ -63,13 +64,23 @@ test "a correction counts however it's saved" {
       story.note(:moved("station", "renamed"))
       story.save("renamed")
     }
+    :renamed_and_backed_up => {
+      story.note(:moved("station", "renamed"))
+      story.note(:moved("renamed", "renamed~"))
+      story.save("renamed")
+    }
     :in_a_gap => {
       story.note(:gap(:crashed))
       story.note(:found("station", stamp_after(1)))
     }
   }
 
-  changed = if correction is :renamed_first { "renamed" } else { "station" }
+  changed = if correction is :renamed_first | :renamed_and_backed_up {
+    "renamed"
+  } else {
+    "station"
+  }
+
   expect summary(story) == ["chart: seen from {changed}", "clean: seen from {changed}"]
 }
 
