@@ -72,6 +72,10 @@ pub fn Files.add_folder(edit self, edit journal: Journal, folder: Str) {
 
 pub fn Files.drop_folder(edit self, edit journal: Journal, folder: Str) {
   journal.note(:folder_dropped(folder))
+  @stop_watching(edit journal, folder)
+}
+
+fn Files.stop_watching(edit self, edit journal: Journal, folder: Str) {
   @watcher.forget(folder)
   @unreachable.retain(other => not paths.is_within(other, folder))
   for path in journal.history.files_within(folder) { @remove(edit journal, path) }
@@ -122,7 +126,23 @@ pub fn Files.finish_round(edit self, edit journal: Journal) {
   @round = Round {}
 
   now = Clock.now()
-  for path in replace(edit @unexamined, Set()) { @hold(path, look_at(path), now) }
+  var denied = List<Text>()
+  for path in replace(edit @unexamined, Set()) {
+    look = look_at(path)
+    if look is none and is_denied(path) { denied.push(path) }
+    @hold(path, look, now)
+  }
+
+  for path in denied {
+    @give_up_on(edit journal, closed_folder_above(journal.history, path))
+  }
+}
+
+// A folder that can no longer be entered is a gap, and it's surveyed again once it can be.
+fn Files.give_up_on(edit self, edit journal: Journal, folder: Str) {
+  if @unreachable.has(folder) { return }
+  @stop_watching(edit journal, folder)
+  @note_blocked(edit journal, [folder])
 }
 
 fn Files.apply(edit self, edit journal: Journal, event: Event) {
@@ -358,6 +378,9 @@ fn Files.list_tree(
 fn Files.watch_and_list(edit self, folder: Str) -> List<Text> {
   path = system.any_path(folder)
   if io.stat_no_follow(path)?.kind != :folder { fail io.error(path, :missing) }
+
+  // A folder may give its names, and yet not let its files be examined.
+  if is_denied(paths.join(folder, "any name")) { fail io.error(path, :denied) }
   @watcher.add(folder)
   io.list_names(path)
 }
@@ -376,4 +399,22 @@ pub fn look_at(path: Str) -> Look? {
 // A file that can't be examined can't be vouched for, so it counts as missing.
 fn metadata(path: Str) -> unix.Metadata? {
   file_details.metadata(system.any_path(path), follow: false) catch _ { none }
+}
+
+fn is_denied(path: Str) -> Bool {
+  _ = file_details.metadata(system.any_path(path), follow: false) catch e {
+    return e.reason is :denied
+  }
+
+  false
+}
+
+// The outermost watched folder that keeps a path from being examined.
+fn closed_folder_above(history: History, path: Str) -> Text {
+  var folder = paths.parent(path)
+  while folder != "/" and is_denied(folder) and not history.folders.has(folder) {
+    folder = paths.parent(folder)
+  }
+
+  folder
 }

@@ -147,6 +147,49 @@ test "a top folder that goes away is picked up again" {
   expect rig.files.unreachable.is_empty()
 }
 
+test "a folder that can't be read is a gap, and its files are found again afterward" {
+  var rig = Rig.start()
+  io.make_folders("/p/shut/deep")
+  run = rig.run(() => for name in ["same", "changed"] { io.save("/p/shut/deep/{name}", "x") })
+  is_restarted = each(true, false)
+  file_details.chmod("/p/shut", if is_restarted { each(0, 0o400, 0o300) } else { each(0, 0o400) })
+  if is_restarted {
+    rig = Rig.start()
+  } else {
+    rig.files.examine("/p/shut/deep/same")
+    rig.settle()
+  }
+
+  rig.files.retry_unreachable(edit rig.journal)
+  expect rig.paths().is_empty() and rig.files.unreachable.keys() == ["/p/shut"]
+  expect rig.journal.history.gaps.count(gap => gap.cause == :unreachable("/p/shut")) == 1
+
+  file_details.chmod("/p/shut", 0o700)
+  overwrite("/p/shut/deep/changed", "y")
+  rig.files.retry_unreachable(edit rig.journal)
+  rig.settle()
+  expect rig.files.unreachable.is_empty() and rig.makers("/p/shut/deep/same") == [run]
+  expect rig.version("/p/shut/deep/changed").origin is :gap(gap)
+    and rig.journal.history.gaps[gap].cause == :unreachable("/p/shut")
+
+  next = rig.run(() => io.save("/p/shut/deep/new", "x"))
+  expect rig.makers("/p/shut/deep/new") == [next]
+}
+
+test "a folder that there's no watch left for is a gap" {
+  var rig = Rig.start()
+  Fs.max_watches = 2
+  _ = rig.run(() => {
+    io.make_folders("/p/extra")
+    io.save("/p/extra/out", "x")
+  })
+
+  expect rig.files.unreachable.keys() == ["/p/extra"]
+  Fs.max_watches = none
+  rig.files.retry_unreachable(edit rig.journal)
+  expect rig.version("/p/extra/out").origin is :gap(_)
+}
+
 table Name {
   x
   y

@@ -2,6 +2,11 @@
 
 pub fn join(folder: Str, name: Str) -> Text { "{folder.trim_suffix("/")}/{name}" }
 
+pub fn parent(path: Str) -> Str {
+  (folder, _) = path.cut_last('/')
+  if folder.is_empty() { "/" } else { folder }
+}
+
 // The part of `path` that's below `folder`, or none if it isn't below it.
 pub fn below(path: Str, folder: Str) -> Str? {
   (try path.strip_prefix(folder.trim_suffix("/"))).strip_prefix("/")
@@ -12,5 +17,6 @@ pub fn is_within(path: Str, folder: Str) -> Bool {
 }
 
 expect join("/", "a") == "/a" and join("/a", "b") == "/a/b"
+expect parent("/a/b") == "/a" and parent("/a") == "/"
 expect below("/a/b/c", "/a") == "b/c" and below("/a", "/") == "a"
 expect is_within("/a", "/a") and not is_within("/ab", "/a") and not is_within("/a", "/a/b")

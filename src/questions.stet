@@ -59,16 +59,17 @@ fn versions_at(history: History, path: Str) -> [VersionId] {
 }
 
 fn fresh_replay(home: Home, asked_about: [Text]) -> Replay {
-  for folder in client.call(home, :check(asked_about)).unreachable {
-    io.print_error("wmtf: {folder} can't be watched, so its files are left out")
-  }
-
+  var condition = client.call(home, :check(asked_about))
   var replay = Replay.new()
   read_on(home, edit replay)
   suspects = silently_changed(replay.history)
   if not suspects.is_empty() {
-    _ = client.call(home, :check(suspects))
+    condition = client.call(home, :check(suspects))
     read_on(home, edit replay)
+  }
+
+  for folder in condition.unreachable {
+    io.print_error("wmtf: {folder} can't be watched, so its files are left out")
   }
 
   replay

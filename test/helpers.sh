@@ -36,6 +36,14 @@ eventually() {
   fail "gave up waiting for: $*"
 }
 
+# Root may look at anything, so a script that sets needs_refusals starts again without that power.
+if [ -n "${needs_refusals:-}" ] && ! grep -q '^CapEff:.0*$' /proc/self/status; then
+  powerless="setpriv --bounding-set=-all --inh-caps=-all"
+  if $powerless grep -q '^CapEff:.0*$' /proc/self/status; then exec $powerless sh "$0"; fi
+  echo "it can't drop its capabilities" > "$SKIP_FILE"
+  exit 0
+fi
+
 # Each script has a recorder of its own. Its folder has a short name, since a socket's path has to.
 top=$(pwd -P)
 WMTF_HOME=$(mktemp -d /tmp/wmtf.XXXXXX)

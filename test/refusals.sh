@@ -1,0 +1,31 @@
+#!/bin/sh
+# What the system refuses the recorder is on record, and doesn't disturb a command.
+set -eu
+needs_refusals=yes
+. "$(dirname "$0")/helpers.sh"
+
+mkdir -p project/results
+cd project
+wmtf watch .
+
+# A folder is closed while it's watched, or while the recorder is stopped.
+for mode in 000 444; do
+  for action in start stop; do
+    echo 1 > station
+    for name in same changed; do "$PROGRAM" run cat < station > "results/$name"; done
+    wmtf "$action"
+    chmod "$mode" results
+    answer=$(wmtf stale 2>&1)
+    status=$(wmtf status)
+    code=$(code_of wmtf run sh -c 'exit 42' sh results/same)
+    chmod 755 results
+    contains "$answer" "results can't be watched, so its files are left out"
+    contains "$(echo "$status" | tail -n 1)" "results couldn't be watched"
+    same "$code" 42
+
+    echo 2 > results/changed
+    contains "$(wmtf why results/changed)" "unexplained, because of gap"
+    echo 2 > station
+    contains "$(wmtf stale)" "results/same: stale, as station was replaced"
+  done
+done
