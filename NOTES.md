@@ -29,6 +29,8 @@ Launching:
   on /dev/null, and stops ignoring SIGCHLD and SIGXFSZ if the caller did.
 - A run lasts until its last descendant exits, so one that leaves a server behind stays a candidate.
 - A run's end is noticed at the next sample, so it can be a candidate for a write a few ms after it.
+- If a sample can't see into one of a run's processes, what the run writes from then on has a doubt.
+  With the mount option hidepid, a child that's hidden before its first sample goes unnoticed.
 - A run inside another overlaps it.
 
 Files:

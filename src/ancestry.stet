@@ -15,6 +15,7 @@ pub type Doubt =
   | may_keep_contents(VersionId, of: VersionId)
   | interrupted(RunId, GapId)
   | recorded_late(RunId)
+  | hidden_process(RunId)
   | unseen_read(RunId, VersionId)
   | taken_for_output(RunId, VersionId)
 
@@ -57,8 +58,7 @@ pub fn Ancestry.contributions(self, id: VersionId) -> List<Contribution> {
     position += 1
   }
 
-  // A file that was opened just before the write may not have been sampled until just after it.
-  horizon = version.last_write + 1
+  horizon = version.horizon()
   List.filled_by(runs.size, at => {
     count = @inputs[Int(runs[at])].partition_point(input => input.read.first <= horizon)
     Contribution { run: runs[at], count, confidence, is_piped: at >= maker_count }
@@ -172,6 +172,10 @@ fn Ancestry.own_doubts(self, id: VersionId) -> List<Doubt> {
   for part in @contributions(id) {
     run = @history.runs[part.run]
     if run.launch.is_late { doubts.push(:recorded_late(part.run)) }
+    if run.first_hidden is some(tick) and tick <= version.horizon() {
+      doubts.push(:hidden_process(part.run))
+    }
+
     if run.first_blackout is some(gap) and @history.gaps[gap].tick <= version.last_write {
       doubts.push(:interrupted(part.run, gap))
     }

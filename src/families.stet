@@ -7,7 +7,7 @@ import ./procfs { Pid, Status }
 // seen.
 pub const token_variable: Setting = "WMTF_RUN"
 
-pub data Member { run: RunId, status: Status }
+pub data Member { run: RunId, status: Status, is_unlisted: Bool = false }
 
 pub type Families {
   pub readonly members: Map<Pid, Member> = Map(),
@@ -54,7 +54,9 @@ fn Families.scan(edit self) {
   var exited = List<Pid>()
   for pid, edit member in @members {
     if procfs.status(pid) is some(status) and status.start == member.status.start {
-      member.status = status
+      (member.status, member.is_unlisted) = (status, false)
+    } else if procfs.is_unlisted(pid) {
+      member.is_unlisted = true
     } else {
       exited.push(pid)
     }

@@ -1,8 +1,9 @@
 import io
 import system { FakeDisk }
+import unix { FakeProcess, Process }
 import ./stories { Story }
 
-with Fs, Disk, FileInfo, FileControl = FakeDisk.new()
+with Fs, Disk, FileInfo, FileControl = FakeDisk.new(), Process = FakeProcess.new()
 
 // A process's start is its pid, unless the pid has been used before.
 fn spawn(pid: Pid, parent: Pid, environment: Str = "A=1", start: Int? = none) {
@@ -59,4 +60,16 @@ test "a run inside a run has its own processes" {
   spawn(11, parent: 10)
   _ = families.refresh()
   expect families.pids_of(outer) == [9] and families.pids_of(inner) == [10, 11]
+}
+
+test "a process that /proc stops showing keeps its run going until it really exits" {
+  var story = Story {}, families = Families.new(own_pid: 3)
+  spawn(9, parent: 1)
+  Process.live_pids = [9]
+  run = families.launch(edit story, 9)
+  if each(true, false) { io.remove_tree("/proc/9") } else { Fs.denied = ["/proc/9/stat"] }
+  expect families.refresh().is_empty() and families.members[9].is_unlisted
+
+  Process.live_pids = []
+  expect families.refresh() == [run]
 }

@@ -21,6 +21,7 @@ pub data Run {
   ended: Moment? = none,
   reads: List<Read> = [],  // In the order that they were first seen.
   first_blackout: GapId? = none,
+  first_hidden: Tick? = none,  // When one of its processes first hid its files.
   session: Int,  // How often the recorder had started. After a reboot, pipes reuse their inodes.
 }
 
@@ -155,6 +156,10 @@ fn History.change(edit self, at: Moment, observation: Observation) -> Bool {
     :stamped(path, stamp) => return @set_stamp(path, stamp)
     :gap(cause) => @add_gap(at, cause)
     :found(path, stamp) => return @find(at, path, stamp)
+    :process_hidden(run) => {
+      if @runs[run].first_hidden is not none { return false }
+      @runs[run].first_hidden = @tick
+    }
   }
 
   true
@@ -274,6 +279,10 @@ fn History.hold_for_writing(edit self, path: Str, holder: Holder) -> Bool {
   if @unclosed.has(id) { @versions[id].add_witness(holder) } else { _ = @contest(id) }
   true
 }
+
+// The last batch whose samples bear on it. A file that was opened just before the write may not
+// have been sampled until just after it.
+pub fn Version.horizon(self) -> Tick { @last_write + 1 }
 
 // If it was opened more than once, the time that wasn't seen may have emptied it.
 pub fn Version.is_surely_appended(self) -> Bool {

@@ -2,7 +2,7 @@
 import file_details
 import io
 import system
-import unix { Metadata }
+import unix { Metadata, Process }
 
 pub type Pid = Int
 
@@ -16,17 +16,49 @@ pub fn pids() -> List<Pid> { io.list_names("/proc").filter_map(name => name.to_i
 // Returns none once the process has exited, even if its parent has yet to collect it.
 pub fn status(pid: Pid) -> Status? { parse_status(try read("/proc/{pid}/stat")) }
 
+// Whether a process is running although /proc won't show it, as with the mount option hidepid.
+pub fn is_unlisted(pid: Pid) -> Bool { read("/proc/{pid}/stat") is none and Process.is_alive(pid) }
+
 pub fn command_line(pid: Pid) -> List<Text> { entries(read("/proc/{pid}/cmdline") else []) }
 
 // Each entry is NAME=VALUE. There are none for a moment while a process starts a new program.
 pub fn environment(pid: Pid) -> List<Text> { entries(read("/proc/{pid}/environ") else []) }
 
-pub fn descriptors(pid: Pid) -> List<Int> {
+// A process hides its files if it's set-user-ID, or its program can't be read, or it asks to.
+pub data OpenFiles { by_descriptor: List<(Int, Metadata)>, are_hidden: Bool }
+
+pub fn open_files(pid: Pid) -> OpenFiles {
+  var by_descriptor = List<(Int, Metadata)>(), was_denied = false
   names = io.list_names("/proc/{pid}/fd") catch e {
-    if is_our_fault(e) { fail e } else { [] }
+    was_denied = is_denial(e)
+    []
   }
 
-  names.filter_map(name => name.to_int())
+  for descriptor in names.filter_map(name => name.to_int()) {
+    file = follow("/proc/{pid}/fd/{descriptor}") catch e {
+      if is_denial(e) { was_denied = true }
+      continue
+    }
+
+    by_descriptor.push((descriptor, file else continue))
+  }
+
+  OpenFiles { by_descriptor, are_hidden: was_denied and is_guarded(pid) }
+}
+
+// A descriptor is also denied if it's closed as it's looked up, so this tries a link that lasts.
+// That's denied for a process that's exiting too, but it has no command line by then.
+fn is_guarded(pid: Pid) -> Bool {
+  _ = follow("/proc/{pid}/root") catch e {
+    return is_denial(e) and not command_line(pid).is_empty()
+  }
+
+  false
+}
+
+fn is_denial(take failure: io.Error) -> Bool {
+  if is_our_fault(failure) { fail failure }
+  failure.reason is :denied
 }
 
 pub fn opened_file(pid: Pid, descriptor: Int) -> Metadata? {
@@ -43,8 +75,10 @@ pub fn named_file(pid: Pid, name: Str) -> Metadata? {
   look_up(if name.starts_with("/") { name } else { "/proc/{pid}/cwd/{name}" })
 }
 
+fn follow(path: Str) -> Metadata? { file_details.metadata(system.any_path(path), follow: true) }
+
 fn look_up(path: Str) -> Metadata? {
-  file_details.metadata(system.any_path(path), follow: true) catch e {
+  follow(path) catch e {
     if is_our_fault(e) { fail e } else { none }
   }
 }

@@ -56,6 +56,7 @@ pub fn Recorder.round(edit self) {
   sample = @sampler.sample(@files.inodes)
   @pause = max(round_interval, (Clock.monotonic() - began) * rest_per_sample)
 
+  for run in sample.hidden { @journal.note(:process_hidden(run)) }
   @note_writers(sample)  // These come before the events, which may include the file's close.
   if @files.catch_up(edit @journal) { @note_readers(sample) }
   @files.finish_round(edit @journal)

@@ -8,6 +8,7 @@ import ./procfs { Pid }
 pub data Sample {
   writes: List<(Inode, Holder)> = [],
   reads: List<(Inode, Holder, ReadEvidence)> = [],
+  hidden: List<RunId> = [],  // These have a process whose files can't be seen.
   ended: List<RunId> = [],
 }
 
@@ -38,7 +39,8 @@ pub fn Sampler.first_sample(edit self, run: RunId, launch: Launch, watched: Inod
 pub fn Sampler.sample(edit self, watched: Inodes) -> Sample {
   var sample = Sample { ended: @families.refresh() }
   var lines = Map<Pid, List<Text>>()
-  for pid, Member { run, status } in @families.members {
+  for pid, Member { run, status, is_unlisted } in @families.members {
+    if is_unlisted { sample.hidden.push(run) }
     holder = Holder { run, process: label(status.name, pid) }
     sample.add_descriptors(pid, holder, watched)
 
@@ -58,8 +60,10 @@ pub fn Sampler.sample(edit self, watched: Inodes) -> Sample {
 fn label(name: Str, pid: Pid) -> Text { "{name} (pid {pid})" }
 
 fn Sample.add_descriptors(edit self, pid: Pid, holder: Holder, watched: Inodes) {
-  for descriptor in procfs.descriptors(pid) {
-    inode = Inode.of(procfs.opened_file(pid, descriptor) else continue)
+  files = procfs.open_files(pid)
+  if files.are_hidden { @hidden.push(holder.run) }
+  for (descriptor, file) in files.by_descriptor {
+    inode = Inode.of(file)
     if not watched.has(inode) { continue }
     mode = procfs.open_mode(pid, descriptor, inode.number) else continue
     if mode.writes {

@@ -68,6 +68,8 @@ pub fn Wording.doubt(self, doubt: Doubt) -> Text {
       "{@version(id)} may still hold some of #{number(Int(earlier))}, but that isn't traced"
     :interrupted(run, gap) => "{@runs([run])} may have had other inputs, because of {@gap(gap)}"
     :recorded_late(run) => "{@runs([run])} may have had other inputs, as its start was missed"
+    :hidden_process(run) =>
+      "{@runs([run])} may have had other inputs, as one of its processes was hidden"
     :unseen_read(run, id) => "{@runs([run])} named {@version(id)}, but wasn't seen reading it"
     :taken_for_output(run, id) =>
       "{@runs([run])} may have read {@version(id)} before replacing it, but that isn't traced"

@@ -29,3 +29,16 @@ for mode in 000 444; do
     contains "$(wmtf stale)" "results/same: stale, as station was replaced"
   done
 done
+
+# The kernel hides the files of a program that can be run but not read.
+cp /bin/sh ../hidden-sh
+chmod 111 ../hidden-sh
+echo 'exec 3< station; "$PROGRAM" status > /dev/null; cat <&3; exit 42' > ../copy.sh
+"$PROGRAM" run ../hidden-sh ../copy.sh > secret && fail "it lost its status" || same $? 42
+same "$(cat secret)" 2
+"$PROGRAM" run cat < secret > derived
+contains "$(wmtf why derived)" "one of its processes was hidden"
+
+# A process that's exiting looks much the same for a moment, and mustn't raise that doubt.
+"$PROGRAM" run sh -c 'for _ in $(seq 1500); do /bin/echo 1; done' > busy
+contains "$(wmtf why busy)" "No doubts are on record."
