@@ -24,6 +24,8 @@
 Launching:
 - A command waits up to 5 s for the recorder, and then starts anyway. One that can't be started exits
   with 127 or 126, as in a shell. Other commands exit with 1 on a failure, and 2 for bad arguments.
+- If the recorder hears of a command too late, or can't see it, the time since its launch is a gap. Each
+  version that began in that time has a doubt that names the command.
 - The launcher turns into the command, so its exit status isn't recorded.
 - A command gets one more variable, `WMTF_RUN`. Stet's runtime also reopens a closed standard stream
   on /dev/null, and stops ignoring SIGCHLD and SIGXFSZ if the caller did.

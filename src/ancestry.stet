@@ -12,6 +12,7 @@ pub type Doubt =
   | unseen_write(VersionId)
   | changed_in_gap(VersionId, GapId)
   | changed_outside_runs(VersionId)
+  | missed_rival(VersionId, GapId)
   | may_keep_contents(VersionId, of: VersionId)
   | interrupted(RunId, GapId)
   | recorded_late(RunId)
@@ -158,6 +159,8 @@ fn Ancestry.own_doubts(self, id: VersionId) -> List<Doubt> {
     (:written, 1) => if not version.authorship.is_witnessed() { doubts.push(:unseen_write(id)) }
     (:written, _) => doubts.push(:several_makers(id))
   }
+
+  for gap in @history.missed_rivals(id) { doubts.push(:missed_rival(id, gap)) }
 
   // The system doesn't report whether a file was emptied, so only a shell's `>` is taken to do
   // that.

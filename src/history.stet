@@ -72,6 +72,7 @@ pub type History {
   pub readonly versions: List<Version> = [],
   pub readonly names: Map<Text, Name> = Map(),
   pub readonly active: List<RunId> = [],
+  missed_runs: List<GapId> = [],
   unclosed: Set<VersionId> = Set(),
   holders: Map<VersionId, List<Holder>> = Map(),  // Who has each one's file open for writing.
   read_positions: Map<RunId, Map<VersionId, Size>> = Map(),  // For each active run's `reads`.
@@ -114,6 +115,14 @@ pub fn History.unexplained_base(self, id: VersionId) -> VersionId? {
   :gap(gap) = @versions[base].origin else panic("a gap base comes from a gap")
   spans_gap = @makers(id).any(run => @gaps[gap].running.has(run) or @runs[run].launch.is_late)
   if spans_gap { base } else { none }
+}
+
+// The commands that were going unfollowed when a version was first written.
+pub fn History.missed_rivals(self, id: VersionId) -> List<GapId> {
+  Version { origin, began, .. } = @versions[id]
+  @missed_runs.filter(gap => {
+    origin is :written and @gaps[gap].began is some(since) and since <= began <= @gaps[gap].ended
+  })
 }
 
 // The runs whose output was piped to this one.
@@ -334,13 +343,15 @@ fn History.set_stamp(edit self, path: Str, stamp: Stamp) -> Bool {
 fn is_blackout(cause: GapCause) -> Bool { cause is :crashed | :stopped | :events_lost }
 
 fn History.add_gap(edit self, at: Moment, cause: GapCause) {
-  began = if is_blackout(cause) { @last_change } else { none }
+  var began = if is_blackout(cause) { @last_change } else { none }
+  if cause is :run_missed(_, since) { began = since }
   @gaps.push(Gap { cause, began, ended: at, tick: @tick, running: @active })
+  gap = GapId.at(@gaps, @gaps.size - 1)
+  if cause is :run_missed(_, _) { @missed_runs.push(gap) }
   if is_blackout(cause) {
     // Any file may have been closed since, and opened by someone else.
     @unclosed.clear()
     @holders.clear()
-    gap = GapId.at(@gaps, @gaps.size - 1)
     for run in @active {
       @runs[run].first_blackout = @runs[run].first_blackout else gap
     }

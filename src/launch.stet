@@ -9,10 +9,7 @@ import unix { Process, Terminal }
 import ./client
 import ./families
 import ./home { Home }
-import ./protocol { Begin }
-
-// A command waits this long for a recorder that's starting up or stuck.
-const patience = 5s
+import ./protocol { Begin, patience }
 
 // Returns only if the command can't be started, with the exit code that a shell would give.
 pub fn run(program: Str, arguments: [Text]) -> u8 {

@@ -12,6 +12,9 @@ pub type Request =
   | check(paths: List<Text>)  // Bring the journal up to date, and look at these files again.
   | stop
 
+// A command waits this long for a recorder that's starting up or stuck.
+pub const patience = 5s
+
 // The caller starts the command anyway at `deadline`, which is in nanoseconds since boot.
 pub data Begin { command: CommandWords, folder: Text, token: Text, deadline: Int }
 pub type CommandWords = List<Text> where not it.is_empty()

@@ -84,14 +84,22 @@ pub fn Recorder.begin(edit self, pid: Pid, request: Begin) {
   @files.retry_unreachable(edit @journal)
   @round()
 
-  status = procfs.status(pid) else fail Refusal { why: "the recorder can't see process {pid}" }
+  overdue = Process.read_clock(:since_boot) - request.deadline
+  seen = procfs.status(pid)
+  if overdue > 0 or seen is none {
+    launched = Clock.now() - Duration.from_ms(overdue.ceil_div(1_000_000)) - protocol.patience
+    @journal.note(:gap(:run_missed(request.command, launched)))
+    @journal.save()
+  }
+
+  status = seen else fail Refusal { why: "the recorder can't see process {pid}" }
   launch = Launch {
     command: request.command,
     folder: request.folder,
     leader: Leader { pid, start: status.start, token: request.token },
     input_pipe: sampler.pipe_at(pid, 0),
     output_pipe: sampler.pipe_at(pid, 1),
-    is_late: Process.read_clock(:since_boot) > request.deadline,
+    is_late: overdue > 0,
   }
 
   @journal.note(:run_began(launch))

@@ -27,8 +27,11 @@ pub fn Wording.version(self, id: VersionId) -> Text {
 }
 
 pub fn Wording.run(self, id: RunId) -> Text {
-  line = @history.runs[id].launch.command.map(word => shlex.quote(word)).join(" ")
-  "run {number(Int(id))}: {printable(line)}"
+  "run {number(Int(id))}: {command_line(@history.runs[id].launch.command)}"
+}
+
+fn command_line(command: [Text]) -> Text {
+  printable(command.map(word => shlex.quote(word)).join(" "))
 }
 
 pub fn Wording.runs(self, ids: [RunId]) -> Text {
@@ -49,6 +52,7 @@ pub fn Wording.gap(self, id: GapId) -> Text {
     :not_watched(folder) => "{@path(folder)} wasn't watched"
     :unreachable(folder) => "{@path(folder)} couldn't be watched"
     :unreported => "a file changed with no watch event"
+    :run_missed(command, _) => "a command went ahead unrecorded ({command_line(command)})"
   }
 
   span = if gap.began is some(began) { "between {@time(began)} and" } else { "up to" }
@@ -64,6 +68,7 @@ pub fn Wording.doubt(self, doubt: Doubt) -> Text {
       "{@version(id)} is put down to {@runs(@history.makers(id))} by timing alone"
     :changed_in_gap(id, gap) => "{@version(id)} has no explanation, because of {@gap(gap)}"
     :changed_outside_runs(id) => "{@version(id)} was written outside any recorded run"
+    :missed_rival(id, gap) => "{@version(id)} may have another maker, because of {@gap(gap)}"
     :may_keep_contents(id, earlier) =>
       "{@version(id)} may still hold some of #{number(Int(earlier))}, but that isn't traced"
     :interrupted(run, gap) => "{@runs([run])} may have had other inputs, because of {@gap(gap)}"

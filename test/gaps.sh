@@ -105,9 +105,20 @@ wmtf stop
 contains "$(wmtf trace out)" "No doubts are on record."
 
 # A run that the recorder was too slow to hear of may have read something first.
+# Another is over by then, and its file mustn't just be put down to a run that happened to be going.
+hold bystander true
 kill -STOP "$(daemon_pid)"
+"$PROGRAM" run touch unheard &
+unheard=$!
 hold late 'echo 1 > unhurried'
+wait "$unheard"
 kill -CONT "$(daemon_pid)"
 catch_up
 release late
 contains "$(wmtf why unhurried)" "its start was missed"
+release bystander
+report=$(wmtf why unheard)
+contains "$report" "may have another maker, because of gap"
+contains "$report" "went ahead unrecorded (touch unheard)"
+contains "$(wmtf status)" "went ahead unrecorded (touch unheard)"
+for name in out unhurried; do lacks "$(wmtf why "$name")" "another maker"; done
