@@ -36,7 +36,7 @@ fn Rig.settle(edit self) {
   expect @files.is_settled()
 }
 
-fn Rig.run<E>(edit self, work: fn() fails E) -> RunId {
+fn Rig.run(edit self, work: fn() fails io.Error) -> RunId {
   @round()
   @journal.note(:run_began(Launch { command: ["tool"], folder: "/p", leader: no_leader }))
   run = @journal.history.active[0]
@@ -188,6 +188,28 @@ test "a folder that there's no watch left for is a gap" {
   Fs.max_watches = none
   rig.files.retry_unreachable(edit rig.journal)
   expect rig.version("/p/extra/out").origin is :gap(_)
+}
+
+test "wherever the disk fills up, a file is explained truly or by a gap, and the gap is on record" {
+  var rig = Rig.start()
+  first = rig.run(() => for name in ["same", "changed"] { io.save("/p/{name}", "x") })
+  Fs.free_bytes = each(0..40) * 9
+  _ = rig.run(() => overwrite("/p/changed", "y")) catch io.Error { reason: :full, .. } {}
+
+  // The daemon has exited, and each command tries to start another.
+  for _ in 0..2 {
+    _ = Rig.start() catch io.Error { reason: :full, .. } {}
+  }
+
+  Fs.free_bytes = 1_000_000
+  after = Rig.start()
+  expect after.journal.history.gaps.last()?.cause == :crashed
+  expect after.makers("/p/same") == [first]
+  if after.version("/p/changed").origin is :gap(_) {
+    expect after.makers("/p/changed").is_empty()
+  } else {
+    expect after.makers("/p/changed").map(run => Int(run)) == [1]
+  }
 }
 
 table Name {

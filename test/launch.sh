@@ -32,6 +32,9 @@ check_command_is_undisturbed
 contains "$(wmtf stale 2>&1)" "isn't answering"
 rmdir "$WMTF_HOME/journal"
 
+# If it's the command that finds the disk full, it fails just as it would have.
+same "$(wmtf run cat err 2>&1 > /dev/full || echo $?)" "$(cat err 2>&1 > /dev/full || echo $?)"
+
 # A command outlives the recorder, and doesn't wait long for one that's stuck.
 wmtf start
 same "$(wmtf run sh -c "kill -KILL $(daemon_pid); sleep 0.1; echo alive")" alive

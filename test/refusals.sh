@@ -42,3 +42,20 @@ contains "$(wmtf why derived)" "one of its processes was hidden"
 # A process that's exiting looks much the same for a moment, and mustn't raise that doubt.
 "$PROGRAM" run sh -c 'for _ in $(seq 1500); do /bin/echo 1; done' > busy
 contains "$(wmtf why busy)" "No doubts are on record."
+
+# A limit on the size of files stands in for a full disk. It tears the journal's next record, and
+# then stops each recorder that a command starts.
+"$PROGRAM" run cat < station > before
+wmtf stop
+wmtf start
+room=$(($(stat -c %s "$WMTF_HOME/journal") + 5))
+prlimit --fsize="$room" --pid "$(daemon_pid)"
+for _ in 1 2; do
+  same "$(prlimit --fsize="$room" "$PROGRAM" run sh -c 'echo out; echo err >&2; echo 3 > busy; exit 42' \
+    2>&1 || echo $?)" "$(printf 'out\nerr\n42')"
+  eventually is_stopped
+done
+contains "$(wmtf why before)" "  made by run"
+report=$(wmtf why busy)
+contains "$report" "the recorder crashed"
+lacks "$report" "made by"
