@@ -1,5 +1,6 @@
 import ./observations { ReadEvidence }
 import ./stories { Story, stamp_after }
+import ./worlds { File, Step, World, busy_steps }
 
 test "a quick write is put down to every run that overlaps it, and to no other" {
   var story = Story {}
@@ -207,4 +208,36 @@ test "runs are joined by a pipe in either order, but not across a restart" {
   later = story.begin("wc", input_pipe: 2)
   expect story.history.feeders(middle) == [first] and story.history.feeders(last) == [middle]
   expect story.history.feeders(later).is_empty()
+}
+
+test "a file's real author is named through any renames, and no run is named without evidence" (
+  seed: u32,
+  steps: List<Step>,
+) {
+  world = World.after(busy_steps(seed) + steps)
+  history = world.story.history
+  for file in File.all { expect history.current(file.name) == world.files.get(file) }
+  for id, contents in world.contents {
+    (makers, authorship) = (history.makers(id), history.versions[id].authorship)
+    if contents.is_from_gap {
+      expect makers.is_empty() and history.versions[id].origin is :gap(_)
+    } else if contents.is_sampled and contents.author is some(author) {
+      expect makers.has(author) and authorship.witnesses.map(holder => holder.run) == [author]
+      expect makers == [author] or makers == contents.going
+
+      // Only a later write can raise the suspicion of a second writer.
+      expect makers == [author] or not history.is_current(id)
+    } else {
+      expect makers == contents.going and authorship.witnesses.is_empty()
+    }
+  }
+
+  for id: RunId, run in history.runs {
+    uses = world.uses.filter(used => used.run == id)
+    expect Set.of(run.reads.map(read => read.version)) == Set.of(uses.map(used => used.version))
+    for read in run.reads {
+      was_seen = uses.any(used => used.version == read.version and used.how is :seen)
+      expect (read.evidence is :open) == was_seen
+    }
+  }
 }

@@ -1,6 +1,6 @@
-import ./history
 import ./observations { Holder }
 import ./stories { Story, stamp_after }
+import ./worlds { File, Step, World, busy_steps }
 
 // The findings about the files that exist, such as "chart: seen from station".
 fn summary(story: Story) -> List<Text> {
@@ -208,99 +208,16 @@ test "a result that changed in a gap can't be called fresh, and nor can what's m
   expect summary(story) == ["map: unknown", "poster: unknown"]
 }
 
-// The rest plays random stories in a world that knows what really happened.
-
-table File {
-  a
-  b
-  c
-  d
-}
-
-type Slot = Int where 0 <= it < 3
-
-type Step =
-  | toggle(Slot)  // Begins or ends one of three runs.
-  | read(Slot, File)
-  | write(Slot, File, is_sampled: Bool)
-  | write_in_gap(Slot, File)
-  | edit_by_hand(File)
-  | rename(File, File)
-
-data Contents { id: Int, author: history.RunId?, sources: Set<Int>, is_from_gap: Bool = false }
-data Process { run: history.RunId, sources: Set<Int> = Set() }
-
-data World {
-  story: Story = Story {},
-  files: Map<File, Contents> = Map(),
-  processes: Map<Slot, Process> = Map(),
-  writes: Int = 0,
-}
-
-fn World.put(edit self, file: File, writer: Process?, is_from_gap: Bool = false) {
-  @writes += 1
-  sources = writer?.sources else Set<Int>()
-  @files[file] = Contents { id: @writes, author: writer?.run, sources, is_from_gap }
-}
-
-fn World.play(edit self, step: Step) {
-  match step {
-    :toggle(slot) => match @processes.swap_remove(slot) {
-      some(process) => @story.end(process.run)
-      none => @processes[slot] = Process { run: @story.begin("tool {slot}") }
-    }
-    :read(slot, file) => {
-      contents = @files.get(file) else return
-      edit process = @processes.get(slot) else return
-      process.sources.add(contents.id)
-      process.sources.add_all(contents.sources)
-      @story.read(process.run, file.name)
-    }
-    :write(slot, file, is_sampled) => {
-      process = @processes.get(slot) else return
-      if is_sampled { @story.save_slowly(process.run, file.name) } else { @story.save(file.name) }
-      @put(file, process)
-    }
-    :write_in_gap(slot, file) => {
-      @put(file, @processes.get(slot), is_from_gap: true)
-      @story.note(:gap(:events_lost))
-      @story.note(:found(file.name, stamp_after(@writes)))
-    }
-    :edit_by_hand(file) => {
-      @story.save(file.name)
-      @put(file, none)
-    }
-    :rename(from, to) => if from != to {
-      @files[to] = @files.swap_remove(from) else return
-      @story.note(:moved(from.name, to.name))
-    }
-  }
-}
-
-test "the real author is always named, and a correction reaches all that really came from it" (
-  steps: List<Step>,
-  corrected: File,
-) {
-  var world = World {}
-  for step in [Step.edit_by_hand(:a), :edit_by_hand(:b), :toggle(0), :read(0, :a)] {
-    world.play(step)
-  }
-
-  for step in steps { world.play(step) }
-  for file, contents in world.files {
-    makers = world.story.makers(file.name)
-    if contents.is_from_gap {
-      expect makers.is_empty()
-    } else if contents.author is some(author) {
-      expect makers.has(author)
-    }
-  }
-
-  for slot in world.processes.keys() { world.play(:toggle(slot)) }
-  source = (world.files.get(corrected) else return).id
+test "a correction reaches all that's known to come from it" (seed: u32, steps: List<Step>) {
+  var world = World.after(busy_steps(seed) + steps + [:end_all])
+  corrected = each(File.all)
+  source = world.files.get(corrected) else return
   world.play(:edit_by_hand(corrected))
-  found = findings(Ancestry.of(world.story.history))
-  for file, contents in world.files {
-    if contents.sources.has(source) { expect found.has(world.story.version(file.name)) }
+  ancestry = Ancestry.of(world.story.history)
+  found = findings(ancestry)
+  for _, id in world.files {
+    if world.known_ancestry(id).has(source) or ancestry.lineage(id).versions.has(source) {
+      expect found.get(id) is some(:stale(_, _))
+    }
   }
 }
