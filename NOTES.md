@@ -54,7 +54,7 @@ Files:
 
 Inputs and staleness:
 - A result's inputs are all that its run had read by the result's last write, and all that the runs
-  piped to it had.
+  piped to it had. One that it had only named by then counts as seen if it's seen reading it later.
 - A file that a run names and then replaces is a possible input, unless the run is a rerun. That's a
   command with the same first two words, options aside, as the one that made the file. The earlier
   contents are then left out, and a doubt says so.

@@ -1,5 +1,6 @@
 import ./observations { Holder }
 import ./stories { Story, stamp_after }
+import ./worlds { Step, World, busy_steps }
 
 fn ancestors(story: Story, path: Str) -> List<Text> {
   lineage = Ancestry.of(story.history).lineage(story.version(path))
@@ -152,4 +153,62 @@ test "runs that read each other's open files make a cycle, which ends" {
   story.read(two, "a")
   for path in ["a", "b"] { story.save(path) }
   expect ancestors(story, "a") == ["b"] and ancestors(story, "b") == ["a"]
+}
+
+test "an ancestry has all that was seen, nothing without evidence, and a doubt wherever it's cut" (
+  seed: u32,
+  steps: List<Step>,
+) {
+  world = World.after(busy_steps(seed) + steps)
+  ancestry = Ancestry.of(world.story.history)
+  for id, _ in world.contents {
+    lineage = ancestry.lineage(id)
+    expect Set.of(lineage.versions).has_all(Set.of(world.known_ancestry(id)))
+    expect Set.of(world.conceivable_ancestry(id)).has_all(Set.of(lineage.versions))
+    for ancestor in lineage.versions {
+      for source in world.contents[ancestor].sources {
+        expect lineage.versions.has(source) or lineage.doubts.any(doubt => {
+          doubt is :taken_for_output(_, cut) | :may_keep_contents(_, cut) and cut == source
+        })
+      }
+    }
+  }
+}
+
+// Which of the four doubts about its maker a version deserves, and which it has been given.
+fn World.deserved_doubts(self, id: VersionId) -> List<Str> {
+  contents = @contents[id]
+  if contents.is_from_gap { return ["gap"] }
+  if contents.going.is_empty() { return ["outside"] }
+  if @story.history.makers(id).size > 1 { return ["several"] }
+  if contents.is_sampled { [] } else { ["unseen"] }
+}
+
+fn Lineage.doubts_about(self, id: VersionId) -> List<Str> {
+  @doubts.filter_map(doubt => match doubt {
+    :changed_in_gap(about, _) if about == id => "gap"
+    :changed_outside_runs(about) if about == id => "outside"
+    :several_makers(about) if about == id => "several"
+    :unseen_write(about) if about == id => "unseen"
+    else => none
+  })
+}
+
+test "a result has every doubt that its ancestors deserve, and none about another file" (
+  seed: u32,
+  steps: List<Step>,
+) {
+  world = World.after(busy_steps(seed) + steps)
+  ancestry = Ancestry.of(world.story.history)
+  for _, id in world.files {
+    lineage = ancestry.lineage(id)
+    for other, _ in world.contents {
+      if lineage.versions.has(other) {
+        expect lineage.doubts_about(other) == world.deserved_doubts(other)
+        expect ancestry.lineage(other).doubts.difference(lineage.doubts).is_empty()
+      } else {
+        expect lineage.doubts_about(other).is_empty()
+      }
+    }
+  }
 }

@@ -51,15 +51,19 @@ fn judge(history: History, updates: Updates, run: RunId, read: Read) -> Input {
   makers = history.makers(read.version)
   var input = Input { read, confidence: if read.evidence is :open { :seen } else { :probable } }
   if version.last_write > read.last and makers != [run] {
-    input.changes.push(Change { path: version.path, successor: none, confidence: :probable })
+    // If the run is one of several candidates, the later write may well have been its own.
+    confidence: Confidence = if makers.has(run) { :possible } else { :probable }
+    input.changes.push(Change { path: version.path, successor: none, confidence })
   }
 
   // If it has been renamed since, it can be replaced under any of those names.
   var paths: List<Str> = [read.path]
-  for rename in version.renames[read.earlier_renames..] { paths.push_unique(rename.to) }
+  renames = version.renames[read.earlier_renames..]
+  for rename in renames { paths.push_unique(rename.to) }
   for path in paths {
     // A scratch file's name may be used again, by this run or another, with no effect on a result.
-    may_be_scratch = read.was_gone_at_end and makers.has(run) and path == read.path
+    may_be_scratch =
+      read.was_gone_at_end and makers.has(run) and not renames.any(rename => rename.to == path)
     successor = successor_at(history, path, read.version) else continue
     originals = makers.filter(earlier => is_rerun(history, run, earlier))
 

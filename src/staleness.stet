@@ -44,8 +44,10 @@ fn directly_stale(ancestry: Ancestry, least: Confidence) -> Map<Size, Finding> {
       for (position, change) in changes_by_run[Int(part.run)] {
         if position >= part.count { break }
 
-        // A file that's updated in place isn't out of date for having replaced its own input.
-        if change.successor == id { continue }
+        // A file that's updated in place isn't out of date for having replaced its own input, and
+        // one that was open for reading as it was made isn't its own input.
+        input = ancestry.inputs[Int(part.run)][position]
+        if change.successor == id or input.read.version == id { continue }
         found[Int(id)] = :stale(least, change)
         break
       }

@@ -1,6 +1,6 @@
 import ./observations { Holder }
 import ./stories { Story, stamp_after }
-import ./worlds { File, Step, World, busy_steps }
+import ./worlds { File, Step, Use, World, busy_steps }
 
 // The findings about the files that exist, such as "chart: seen from station".
 fn summary(story: Story) -> List<Text> {
@@ -94,6 +94,41 @@ test "a result that took its input's name goes stale when that input is correcte
   expect summary(story).is_empty()
   story.save("data.raw")
   expect summary(story) == ["data: seen from data.raw"]
+}
+
+test "a result that was open for reading as it was made isn't stale when its name is used again" {
+  var story = Story {}
+  run = story.begin("model")
+  story.note(:written("out"))
+  story.read(run, "out")
+  story.save_slowly(run, "out")
+  story.end(run)
+  story.note(:moved("out", "kept"))
+  story.derive([], "out")
+  expect summary(story).is_empty()
+}
+
+test "a later write that may have been the reader's own makes a result only possibly stale" {
+  var story = Story {}
+  (run, _) = (story.begin("model"), story.begin("bystander"))
+  story.note(:written("state"))
+  story.read(run, "state")
+  story.save("state")
+  story.save_slowly(run, "chart")
+  expect summary(story) == ["chart: possible from state"]
+}
+
+test "a file that's put back after its run has ended wasn't a scratch file" {
+  var story = Story {}
+  run = story.begin("make")
+  story.save_slowly(run, "table")
+  story.read(run, "table")
+  story.save_slowly(run, "chart")
+  story.note(:moved("table", "aside"))
+  story.end(run)
+  story.note(:moved("aside", "table"))
+  story.save("table")
+  expect summary(story) == ["chart: seen from table"]
 }
 
 test "renaming or removing an input isn't a correction" {
@@ -218,6 +253,44 @@ test "a correction reaches all that's known to come from it" (seed: u32, steps: 
   for _, id in world.files {
     if world.known_ancestry(id).has(source) or ancestry.lineage(id).versions.has(source) {
       expect found.get(id) is some(:stale(_, _))
+    }
+  }
+}
+
+// Whether something has taken an input's place, other than the result itself or a file that the
+// reader was seen writing.
+fn World.is_outdated(self, used: Use, result: VersionId) -> Bool {
+  used.successors.any(successor => {
+    contents = @contents[successor]
+    successor != result and not (contents.is_sampled and contents.author == used.run)
+  })
+}
+
+test "no result is called stale unless an input was replaced, or surely so unless that was seen" (
+  seed: u32,
+  steps: List<Step>,
+) {
+  world = World.after(busy_steps(seed) + steps)
+  for id, finding in findings(Ancestry.of(world.story.history)) {
+    match finding {
+      // Here a file is only written after it's read by its own maker, which may be in doubt.
+      :stale(confidence, Change { successor: none, .. }) => {
+        expect confidence is :possible
+        expect world.conceivable_ancestry(id).any(other => {
+          world.contents[other].is_sampled and world.story.history.makers(other).size > 1
+        })
+      }
+      :stale(confidence, change) => {
+        is_sure = confidence is :seen
+        expect world.conceivable_ancestry(id, is_sure).any(ancestor => {
+          world.uses_behind(ancestor, is_sure).any(used => {
+            world.is_outdated(used, ancestor)
+              and used.successors.any(next => next == change.successor)
+          })
+        })
+      }
+      :unknown(lost) =>
+        expect world.contents[lost].is_from_gap and world.conceivable_ancestry(id).has(lost)
     }
   }
 }

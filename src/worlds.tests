@@ -35,7 +35,8 @@ pub data Contents {
   seen_sources: Set<VersionId> = Set(),  // Those that the recorder saw being used.
   uses: List<Size> = [],                 // Every use so far by a run that could have fed it.
   bases: Set<VersionId> = Set(),         // Earlier contents that there's a sign of its keeping.
-  residue: VersionId? = none,            // Contents from a gap, which it was written over.
+  over: VersionId? = none,
+  residue: VersionId? = none,  // Contents from a gap, which it was written over.
 }
 
 // A run read or named a file. `successors` have since taken one of the names that it has had.
@@ -199,6 +200,7 @@ fn World.new_contents(self, over: VersionId?) -> Contents {
   going = @going()
   var contents = Contents {
     going,
+    over,
     residue: if over is some(id) { @contents[id].residue } else { none },
   }
 
@@ -219,6 +221,10 @@ fn World.put(edit self, file: File, take contents: Contents) {
     // Two saves may be one version, but only if nothing depends on the first.
     expect earlier.going.size == 1 and not earlier.is_sampled and not earlier.is_from_gap
     expect not @uses.any(used => used.version == version)
+
+    // If the second was seen to be an append, the first may have been one too.
+    if contents.bases.has(version) and earlier.over is some(base) { contents.bases.add(base) }
+    contents.over = earlier.over
   }
 
   @contents[version] = contents
@@ -241,10 +247,29 @@ pub fn World.known_ancestry(self, start: VersionId) -> List<VersionId> {
   closure(start, id => @contents[id].seen_sources.keys())
 }
 
-// A version, and all that there's any evidence of its coming from.
-pub fn World.conceivable_ancestry(self, start: VersionId) -> List<VersionId> {
+// The uses that may have gone into a version. For a sure one, its author was seen writing, and the
+// run that used the file was seen reading it at some time.
+pub fn World.uses_behind(self, id: VersionId, only_sure: Bool) -> List<Use> {
+  contents = @contents[id]
+  contents.uses.map(position => @uses[position]).filter(used => {
+    if not only_sure { return true }
+    contents.is_sampled
+      and contents.author is some(author)
+      and @feeds(used.run, author)
+      and @uses.any(
+        other => other.run == used.run and other.version == used.version and other.how is :seen
+      )
+  })
+}
+
+// A version, and all that there's evidence of its coming from.
+pub fn World.conceivable_ancestry(
+  self,
+  start: VersionId,
+  only_sure: Bool = false,
+) -> List<VersionId> {
   closure(start, id => {
-    @contents[id].uses.map(position => @uses[position].version) + @contents[id].bases.keys()
+    @uses_behind(id, only_sure).map(used => used.version) + @contents[id].bases.keys()
   })
 }
 
