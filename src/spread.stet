@@ -1,4 +1,5 @@
 // The one search that ancestry, doubt and staleness all travel by.
+part lemmas/spread
 
 // Returns, for each node, one of `starts` that leads to it, or none if none does. A node is a
 // position in `edges`, which lists the nodes that it leads to.
@@ -8,12 +9,23 @@ pub fn spread(edges: [List<Size>], starts: [Size]) -> List<Size?> {
   // Nothing is missed, however long the path and whatever cycles it has.
   claim all_reached(result, starts)
   claim every node in 0..edges.size { result[node] is none or all_reached(result, edges[node]) }
+  claim every start in starts {
+    every node in 0..edges.size {
+      if leads_to(edges, start, node) { result[node] is not none }
+    }
+  } by {
+    reaches_all_it_leads_to(edges, result, start)
+  }
 
-  // Nothing is reached without a start to blame.
+  // Nothing is reached without a start to blame, and that start really leads to it.
   claim comes_from(result, starts)
+  claim are_led_to(edges, result)
 
   var sources = List<Size?>.filled(edges.size, none), waiting = List<Size>()
   for start in starts {
+    invariant are_led_to(edges, sources)
+
+    proof leads_to_itself(edges, start)
     sources[start] = start
     waiting.push(start)
   }
@@ -23,6 +35,8 @@ pub fn spread(edges: [List<Size>], starts: [Size]) -> List<Size?> {
     invariant every other in 0..edges.size {
       sources[other] is none or waiting.has(other) or all_reached(sources, edges[other])
     }
+
+    invariant are_led_to(edges, sources)
 
     source = sources[node] else panic("a waiting node has been reached")
     for position, next in edges[node] {
@@ -34,7 +48,10 @@ pub fn spread(edges: [List<Size>], starts: [Size]) -> List<Size?> {
           or all_reached(sources, edges[other])
       }
 
+      invariant are_led_to(edges, sources)
+
       if sources[next] is none {
+        proof leads_on(edges, source, node, next)
         sources[next] = source
         waiting.push(next)
       }
@@ -54,12 +71,57 @@ spec fn comes_from(sources: [Size?], starts: [Size]) -> Bool {
   }
 }
 
+spec fn are_led_to(edges: [List<Size>], sources: [Size?]) -> Bool {
+  every node, source in sources {
+    if source is some(start) { leads_to(edges, start, node) }
+  }
+}
+
+pub spec data Steps { count: Int }
+
+pub spec fn leads_to(edges: [List<Size>], from: Size, to: Size) -> Bool {
+  opaque
+  any steps: Steps { leads_in(edges, from, to, steps.count) }
+}
+
+pub spec fn leads_in(edges: [List<Size>], from: Size, to: Size, steps: Int) -> Bool {
+  if steps <= 0 { return from == to }
+  any node: Size {
+    has_edge(edges, node, to) and leads_in(edges, from, node, steps - 1)
+  }
+}
+
+pub spec fn has_edge(edges: [List<Size>], from: Int, to: Int) -> Bool {
+  0 <= from < edges.size and edges[from].any(target => target == to)
+}
+
 // Returns the same graph with every edge turned around.
 pub fn reversed(edges: [List<Size>]) -> List<List<Size>> {
+  claim result.size == edges.size and are_opposite(edges, result)
+
   var turned = List.filled(edges.size, List<Size>())
   for node, targets in edges {
-    for target in targets { turned[target].push(node) }
+    invariant every from: Size, to: Size {
+      has_edge(turned, to, from) == (from < node and has_edge(edges, from, to))
+    }
+
+    for position, target in targets {
+      invariant every from: Size, to: Size {
+        has_edge(turned, to, from)
+          == if from == node {
+            targets[..position].has(to)
+          } else {
+            from < node and has_edge(edges, from, to)
+          }
+      }
+
+      turned[target].push(node)
+    }
   }
 
   turned
+}
+
+pub spec fn are_opposite(edges: [List<Size>], turned: [List<Size>]) -> Bool {
+  every from: Size, to: Size { has_edge(turned, to, from) == has_edge(edges, from, to) }
 }

@@ -1,0 +1,102 @@
+// Facts about paths in a graph.
+part of spread
+
+pub proof fn leads_to_itself(edges: [List<Size>], node: Size) {
+  claim leads_to(edges, node, node)
+
+  prove leads_in(edges, node, node, Steps { count: 0 }.count)
+}
+
+pub proof fn leads_on(edges: [List<Size>], from: Size, node: Size, next: Size) {
+  require leads_to(edges, from, node) and has_edge(edges, node, next)
+  claim leads_to(edges, from, next)
+
+  prove every steps: Steps {
+    if leads_in(edges, from, node, steps.count) {
+      leads_in(edges, from, next, Steps { count: max(steps.count, 0) + 1 }.count)
+    }
+  }
+}
+
+proof fn reaches_all_it_leads_to(edges: [List<Size>], sources: [Size?], start: Size) {
+  require sources.size == edges.size and all_reached(sources, [start])
+  require every node in 0..edges.size { sources[node] is none or all_reached(sources, edges[node]) }
+  claim every node in 0..edges.size {
+    if leads_to(edges, start, node) { sources[node] is not none }
+  }
+
+  prove every node: Size, steps: Steps {
+    if leads_in(edges, start, node, steps.count) { node < edges.size and sources[node] is not none }
+  } by {
+    reaches_in(edges, sources, start, node, steps.count)
+  }
+}
+
+proof fn reaches_in(edges: [List<Size>], sources: [Size?], start: Size, to: Size, steps: Int) {
+  require sources.size == edges.size and all_reached(sources, [start])
+  require every node in 0..edges.size { sources[node] is none or all_reached(sources, edges[node]) }
+  require leads_in(edges, start, to, steps)
+  claim to < edges.size and sources[to] is not none
+
+  if steps > 0 {
+    prove every node: Size {
+      if leads_in(edges, start, node, steps - 1) { node < edges.size and sources[node] is not none }
+    } by {
+      reaches_in(edges, sources, start, node, steps - 1)
+    }
+  }
+}
+
+pub proof fn paths_turn_around(edges: [List<Size>], turned: [List<Size>], from: Size, to: Size) {
+  require are_opposite(edges, turned)
+  claim leads_to(edges, from, to) == leads_to(turned, to, from)
+
+  prove every steps: Steps {
+    if leads_in(edges, from, to, steps.count) { leads_in(turned, to, from, steps.count) }
+  } by {
+    path_turns_around(edges, turned, from, to, steps.count)
+  }
+
+  prove every steps: Steps {
+    if leads_in(turned, to, from, steps.count) { leads_in(edges, from, to, steps.count) }
+  } by {
+    path_turns_around(turned, edges, to, from, steps.count)
+  }
+}
+
+proof fn path_turns_around(
+  edges: [List<Size>],
+  turned: [List<Size>],
+  from: Size,
+  to: Size,
+  steps: Int,
+) {
+  require are_opposite(edges, turned) and leads_in(edges, from, to, steps)
+  claim leads_in(turned, to, from, steps)
+
+  if steps > 0 {
+    prove every node: Size {
+      if has_edge(edges, node, to) and leads_in(edges, from, node, steps - 1) {
+        leads_in(turned, to, from, steps)
+      }
+    } by {
+      path_turns_around(edges, turned, from, node, steps - 1)
+      one_step_earlier(turned, to, node, from, steps - 1)
+    }
+  }
+}
+
+proof fn one_step_earlier(edges: [List<Size>], first: Size, from: Size, to: Size, steps: Int) {
+  require steps >= 0 and has_edge(edges, first, from) and leads_in(edges, from, to, steps)
+  claim leads_in(edges, first, to, steps + 1)
+
+  if steps > 0 {
+    prove every node: Size {
+      if leads_in(edges, from, node, steps - 1) { leads_in(edges, first, node, steps) }
+    } by {
+      one_step_earlier(edges, first, from, node, steps - 1)
+    }
+  } else {
+    prove leads_in(edges, first, first, 0)
+  }
+}
