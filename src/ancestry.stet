@@ -1,11 +1,10 @@
 // Works out what went into each version, and the doubts about that.
+part lemmas/ancestry
+
+import ./contributions { Contribution, contributions_to, is_within }
 import ./history { GapId, History, RunId, VersionId }
 import ./inputs { Confidence, Input, inputs_by_run }
-import ./spread { spread }
-
-// A run whose first `count` inputs may have gone into a version. Those are the ones that it had
-// read by the version's last write.
-pub data Contribution { run: RunId, count: Size, confidence: Confidence, is_piped: Bool }
+import ./spread { Steps, has_edge, leads_in, leads_on, leads_to, leads_to_itself, spread }
 
 pub type Doubt =
   | several_makers(VersionId)
@@ -25,79 +24,149 @@ pub type Doubt =
 // many outputs doesn't need an edge for every pair.
 pub type Ancestry {
   pub readonly history: read History,
-  pub readonly inputs: List<List<Input>>,  // By run.
-  first_nodes: List<Size>,                 // By run.
+  pub readonly inputs: List<List<Input>>,                // By run.
+  pub readonly contributions: List<List<Contribution>>,  // By version.
+  first_nodes: List<Size>,                               // By run, and then the number of nodes.
+}
+  claim @inputs.size == @history.runs.size and @contributions.size == @history.versions.size
+  claim are_numbered(@inputs, @first_nodes, from: @history.versions.size)
+  claim every parts in @contributions {
+    every part in parts { is_within(part, @inputs) }
+  }
+
+spec fn are_numbered(inputs: [List<Input>], first_nodes: [Size], from: Int) -> Bool {
+  first_nodes.size == inputs.size + 1
+    and first_nodes[0] == from
+    and (every first in first_nodes { first >= from })
+    and every run, found in inputs { first_nodes[run + 1] == first_nodes[run] + found.size }
 }
 
 pub fn Ancestry.of(history: History) -> Ancestry {
-  inputs = inputs_by_run(history)
-  var first_nodes = List<Size>(), next_node = history.versions.size
-  for found in inputs {
-    first_nodes.push(next_node)
-    next_node += found.size
+  claim identical(result.history, history) and identical(result.inputs, inputs_by_run(history))
+  claim every node, parts in result.contributions {
+    parts == contributions_to(history, result.inputs, history.versions[node])
   }
 
-  Ancestry { history, inputs, first_nodes }
+  inputs = inputs_by_run(history)
+  contributions = history.versions.map(version => contributions_to(history, inputs, version))
+  var first_nodes: List<Size> = [history.versions.size]
+  for run, found in inputs {
+    invariant are_numbered(inputs[..run], first_nodes, history.versions.size)
+
+    first_nodes.push(first_nodes[run] + found.size)
+  }
+
+  Ancestry { history, inputs, contributions, first_nodes }
 }
 
-// The runs that could have made a version, and then the runs that were piped to those.
-pub fn Ancestry.contributions(self, id: VersionId) -> List<Contribution> {
-  version = @history.versions[id]
-  var runs = version.authorship.candidates()
-  maker_count = runs.size
-  confidence: Confidence = if maker_count > 1 {
-    :possible
-  } else if version.authorship.is_witnessed() {
-    :seen
-  } else {
-    :probable
+// The earlier contents that a version still holds, as far as that can be trusted.
+fn Ancestry.kept_contents(self, node: Size, least: Confidence) -> List<Size> {
+  require node < @history.versions.size
+  claim every other: Size { result.has(other) == @keeps(node, other, least) }
+
+  version = @history.versions[node]
+  var kept = List<Size>()
+  if version.overwrote is some(earlier) and version.is_appended {
+    if least is :possible or version.is_surely_appended() { kept.push(Int(earlier)) }
   }
 
-  var position = 0
-  while position < runs.size {
-    for feeder in @history.feeders(runs[position]) { runs.push_unique(feeder) }
-    position += 1
-  }
+  if @history.unexplained_base(version) is some(base) { kept.push(Int(base)) }
+  kept
+}
 
-  horizon = version.horizon()
-  List.filled_by(runs.size, at => {
-    count = @inputs[Int(runs[at])].partition_point(input => input.read.first <= horizon)
-    Contribution { run: runs[at], count, confidence, is_piped: at >= maker_count }
-  })
+spec fn Ancestry.keeps(self, child: Size, parent: Size, least: Confidence) -> Bool {
+  version = @history.versions.get(child) else return false
+  is_appended = if least is :possible { version.is_appended } else { version.is_surely_appended() }
+  (is_appended and version.overwrote is some(earlier) and Int(earlier) == parent)
+    or (@history.unexplained_base(version) is some(base) and Int(base) == parent)
+}
+
+// Whether one version went straight into another, by a link that can be trusted at least this far.
+pub spec fn Ancestry.is_made_from(self, child: Size, parent: Size, least: Confidence) -> Bool {
+  child < @history.versions.size
+    and (@keeps(child, parent, least) or any part in @contributions[child] {
+      part.confidence.rank >= least.rank and any position in 0..part.count {
+        @inputs[Int(part.run)][position].counts(least)
+          and Int(@inputs[Int(part.run)][position].read.version) == parent
+      }
+    })
+}
+
+// The same, in any number of steps, including none.
+pub spec fn Ancestry.descends(self, child: Size, ancestor: Size, least: Confidence) -> Bool {
+  opaque
+  any steps: Steps { @descends_in(child, ancestor, least, steps.count) }
+}
+
+spec fn Ancestry.descends_in(
+  self,
+  child: Size,
+  ancestor: Size,
+  least: Confidence,
+  steps: Int,
+) -> Bool {
+  if steps <= 0 { return child == ancestor }
+  any between: Size {
+    @is_made_from(between, ancestor, least) and @descends_in(child, between, least, steps - 1)
+  }
 }
 
 // What each node was derived from, by the links that can be trusted at least this far.
 pub fn Ancestry.edges(self, least: Confidence) -> List<List<Size>> {
+  claim result.size >= @history.versions.size
+  claim @is_graph(result, least)
+
   var edges = List<List<Size>>()
-  for id: VersionId, version in @history.versions {
-    var sources = List<Size>()
-    is_appended = if least is :possible {
-      version.is_appended
-    } else {
-      version.is_surely_appended()
-    }
+  for node in 0..@contributions.size {
+    invariant edges.size == node
+    invariant every done in 0..node { @are_version_edges(edges[done], done, least) }
 
-    if is_appended and version.overwrote is some(earlier) { sources.push(Int(earlier)) }
-    if @history.unexplained_base(id) is some(base) { sources.push(Int(base)) }
-    for part in @contributions(id) {
-      if part.count > 0 and part.confidence.rank >= least.rank {
-        sources.push(@first_nodes[Int(part.run)] + part.count - 1)
-      }
-    }
-
-    edges.push(sources)
+    edges.push(@version_edges(node, least))
   }
 
-  for inputs in @inputs {
+  for run, inputs in @inputs {
+    invariant edges.size == @first_nodes[run]
+    invariant every node in 0..@contributions.size { @are_version_edges(edges[node], node, least) }
+    invariant every done in 0..run { @has_input_edges(edges, done, @inputs[done].size, least) }
+
     for position, input in inputs {
+      invariant edges.size == @first_nodes[run] + position
+      invariant every node in 0..@contributions.size {
+        @are_version_edges(edges[node], node, least)
+      }
+
+      invariant every done in 0..run { @has_input_edges(edges, done, @inputs[done].size, least) }
+      invariant @has_input_edges(edges, run, position, least)
+
       var sources = List<Size>()
       if position > 0 { sources.push(edges.size - 1) }
       if input.counts(least) { sources.push(Int(input.read.version)) }
+      prove @are_input_edges(sources, run, position, least)
       edges.push(sources)
     }
   }
 
   edges
+}
+
+fn Ancestry.version_edges(self, node: Size, least: Confidence) -> List<Size> {
+  require node < @history.versions.size
+  claim @are_version_edges(result, node, least)
+
+  var sources = @kept_contents(node, least)
+  for at, part in @contributions[node] {
+    invariant every to: Size {
+      sources.has(to)
+        == (@keeps(node, to, least)
+          or any done in @contributions[node][..at] { @enters_at(done, to, least) })
+    }
+
+    if part.count > 0 and part.confidence.rank >= least.rank {
+      sources.push(@first_nodes[Int(part.run)] + part.count - 1)
+    }
+  }
+
+  sources
 }
 
 pub data Lineage { versions: List<VersionId>, doubts: Set<Doubt> }
@@ -172,7 +241,7 @@ fn Ancestry.own_doubts(self, id: VersionId) -> List<Doubt> {
     }
   }
 
-  for part in @contributions(id) {
+  for part in @contributions[Int(id)] {
     run = @history.runs[part.run]
     if run.launch.is_late { doubts.push(:recorded_late(part.run)) }
     if run.first_hidden is some(tick) and tick <= version.horizon() {

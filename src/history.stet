@@ -110,10 +110,11 @@ pub fn History.makers(self, id: VersionId) -> List<RunId> { @versions[id].author
 
 // The unexplained contents that a version was written on top of. A run that was going during the
 // gap may have had the file open all along, so what it writes afterward doesn't replace them.
-pub fn History.unexplained_base(self, id: VersionId) -> VersionId? {
-  base = try @versions[id].gap_base
+pub fn History.unexplained_base(self, version: Version) -> VersionId? {
+  base = try version.gap_base
   :gap(gap) = @versions[base].origin else panic("a gap base comes from a gap")
-  spans_gap = @makers(id).any(run => @gaps[gap].running.has(run) or @runs[run].launch.is_late)
+  spans_gap = version.authorship.candidates()
+    .any(run => @gaps[gap].running.has(run) or @runs[run].launch.is_late)
   if spans_gap { base } else { none }
 }
 

@@ -1,5 +1,6 @@
 // The answers to the user's questions, as text.
-import ./ancestry { Ancestry, Contribution }
+import ./ancestry { Ancestry }
+import ./contributions { Contribution }
 import ./history { GapId, RunId, Version, VersionId }
 import ./inputs { Confidence, Input }
 import ./paths
@@ -32,7 +33,7 @@ pub fn explain(words: Wording, id: VersionId, depth: Depth) -> Text {
     page.add(1, "and {doubts.size - shown} more, which wmtf trace lists")
   }
 
-  if not ancestry.contributions(id).is_empty() {
+  if not ancestry.contributions[Int(id)].is_empty() {
     page.add(0, "Inputs are found by sampling, which can miss a quick read.")
   }
 
@@ -73,7 +74,7 @@ fn Page.add_version(edit self, id: VersionId) {
     @add(1, "made by one or more of {makers.size} overlapping runs")
   }
 
-  for part in @ancestry.contributions(id) { @add_contribution(id, part) }
+  for part in @ancestry.contributions[Int(id)] { @add_contribution(id, part) }
   for run in version.authorship.running {
     if not makers.has(run) {
       @add(1, "also going, but not seen with it: {words.run(run)}")
@@ -162,7 +163,7 @@ fn origin(words: Wording, id: VersionId) -> Text {
 }
 
 fn gap_warning(words: Wording, id: VersionId) -> Text? {
-  base = try words.history.unexplained_base(id)
+  base = try words.history.unexplained_base(words.history.versions[id])
   "partly unexplained, as it may still hold #{number(Int(base))}, which changed in a gap"
 }
 

@@ -39,7 +39,7 @@ fn directly_stale(ancestry: Ancestry, least: Confidence) -> Map<Size, Finding> {
   changes_by_run = ancestry.inputs.map(inputs => changes_to(inputs, least))
   var found = Map<Size, Finding>()
   for id: VersionId, _ in ancestry.history.versions {
-    for part in ancestry.contributions(id) {
+    for part in ancestry.contributions[Int(id)] {
       if part.confidence.rank < least.rank { continue }
       for (position, change) in changes_by_run[Int(part.run)] {
         if position >= part.count { break }
