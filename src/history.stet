@@ -83,6 +83,23 @@ pub type History {
   last_change: Moment? = none,
   was_stopped: Bool = false,
 }
+  // Whatever is observed later, a version that was only found never gets a maker.
+  claim every version in @versions {
+    version.origin is :written or version.authorship.running.is_empty()
+  }
+  claim every id in @unclosed {
+    Int(id) < @versions.size and @versions[id].origin is :written
+  }
+  claim every version in @versions {
+    if version.overwrote is some(id) { Int(id) < @versions.size }
+  }
+  claim every run in @runs { are_in_order(run.reads, @tick) }
+
+pub spec fn are_in_order(reads: [Read], now: Tick) -> Bool {
+  every later, read in reads {
+    read.first <= now and every earlier in 0..later { reads[earlier].first <= read.first }
+  }
+}
 
 pub fn History.new() -> History { History {} }
 
@@ -228,6 +245,30 @@ fn History.add_read(edit self, path: Str, holder: Holder, evidence: ReadEvidence
 }
 
 fn History.write(edit self, at: Moment, path: Str) -> Bool {
+  // A file that was closed gets a new version, which knows what it overwrote. The old one only goes
+  // on if it would be explained just the same, by the timing of a lone run, and nobody has read it.
+  claim @current(path) is some(id)
+    and Int(id) < @versions.size
+    and @versions[id].origin is :written
+    and if (old self).current(path) == id and Int(id) < (old @versions).size {
+      earlier = (old @versions)[Int(id)]
+      earlier.origin is :written
+        and ((old @unclosed).has(id)
+          or (@active.size == 1
+            and earlier.authorship.running == @active
+            and earlier.authorship.witnesses.is_empty()
+            and earlier.readers.is_empty()))
+    } else {
+      Int(id) == (old @versions).size and @versions[id].overwrote == (old self).current(path)
+    }
+
+  // What changed in a gap is remembered through every write that follows.
+  claim if (old self).current(path) is some(id) and (old @versions).get(Int(id)) is some(earlier) {
+    @current(path) is some(latest)
+      and @versions[latest].gap_base
+        == if earlier.origin is :gap(_) { id } else { earlier.gap_base }
+  }
+
   before = @current(path)
 
   // A long write is many events, of which only those that come after some run's activity matter.
@@ -316,6 +357,19 @@ fn History.contest(edit self, id: VersionId) -> Bool {
 }
 
 fn History.move(edit self, at: Moment, from: Str, to: Str) -> Bool {
+  // The version goes to the new name, and no other name is affected.
+  claim every path: Text {
+    @current(path)
+      == if (old self).current(from) is some(id) and (path == to or path == from) {
+        if path == to { id } else { none }
+      } else {
+        (old self).current(path)
+      }
+  }
+
+  claim @versions.size == (old @versions).size and keeps_explanations(old @versions, @versions)
+  claim @runs == old @runs
+
   id = @current(from) else return false
   @names[from].exists = false
   @rename(at, id, to)
@@ -323,9 +377,23 @@ fn History.move(edit self, at: Moment, from: Str, to: Str) -> Bool {
 }
 
 fn History.rename(edit self, at: Moment, id: VersionId, to: Str) {
+  claim every path: Text {
+    @current(path) == if path == to { id } else { (old self).current(path) }
+  }
+
+  claim @versions.size == (old @versions).size and keeps_explanations(old @versions, @versions)
+  claim @runs == old @runs
+
   from = replace(edit @versions[id].path, to)
   @versions[id].renames.push(Rename { from, to, at })
   @place(id)
+}
+
+// Whether the versions that there were are the same, apart from their names.
+spec fn keeps_explanations(before: [Version], after: [Version]) -> Bool {
+  before.size <= after.size and every at, version in before {
+    after[at] == Version { ..version, path: after[at].path, renames: after[at].renames }
+  }
 }
 
 fn History.remove(edit self, path: Str) -> Bool {
@@ -381,6 +449,9 @@ fn History.find(edit self, at: Moment, path: Str, stamp: Stamp) -> Bool {
 }
 
 fn History.add_version(edit self, take version: Version) -> VersionId {
+  proved require version.origin is :written or version.authorship.running.is_empty()
+  proved require if version.overwrote is some(id) { Int(id) < @versions.size }
+
   @versions.push(version)
   id = VersionId.at(@versions, @versions.size - 1)
   @place(id)
