@@ -1,4 +1,6 @@
 // Joins observations into a history of file versions and of the runs that could have made them.
+part terms/history
+
 import bytes { Bytes }
 import ./authorship { Authorship }
 import ./observations { GapCause, Holder, Launch, Observation, ReadEvidence }
@@ -95,11 +97,11 @@ pub type History {
   }
   claim every run in @runs { are_in_order(run.reads, @tick) }
 
-pub spec fn are_in_order(reads: [Read], now: Tick) -> Bool {
-  every later, read in reads {
-    read.first <= now and every earlier in 0..later { reads[earlier].first <= read.first }
+  // This is why `write` can skip an event if no run has done anything since the last.
+  claim every version in @versions { is_up_to_date(version, @active, @last_activity, @tick) }
+  claim every run, positions in @read_positions {
+    Int(run) < @runs.size and are_positions(positions, @runs[run].reads)
   }
-}
 
 pub fn History.new() -> History { History {} }
 
@@ -153,6 +155,18 @@ pub fn History.end_batch(edit self) { @tick += 1 }
 
 // Returns false if the observation changed nothing, so that it needn't be kept.
 pub fn History.apply(edit self, at: Moment, observation: Observation) -> Bool {
+  // Only a write or a sighting can name a maker, and only a read a reader. The claims of `write`,
+  // `hold_for_writing` and `add_read` say whom they name.
+  claim observation is :written(_) | :held_for_writing(_, _) or @has_no_new_maker(old self)
+  claim observation is :read(_, _, _) or @has_no_new_reader(old self)
+
+  // No gap is forgotten, and a restart is one.
+  claim (old @gaps).is_prefix_of(@gaps)
+  claim if observation is :gap(_)
+      or (observation is :recorder_started and not @folders.is_empty()) {
+    @gaps.size == (old @gaps).size + 1
+  }
+
   is_news = @change(at, observation)
   if is_news { @last_change = at }
   is_news
@@ -203,6 +217,8 @@ fn History.begin_run(edit self, at: Moment, launch: Launch) {
 }
 
 fn History.end_run(edit self, at: Moment, run: RunId) {
+  claim @has_no_new_maker(old self) and @has_no_new_reader(old self)
+
   @runs[run].ended = at
   @active.retain(other => other != run)
   for _, edit holders in @holders { holders.retain(holder => holder.run != run) }
@@ -216,6 +232,17 @@ fn History.end_run(edit self, at: Moment, run: RunId) {
 }
 
 fn History.add_read(edit self, path: Str, holder: Holder, evidence: ReadEvidence) -> Bool {
+  // The read is on record with this evidence or better, and no other is added.
+  claim if @current(path) is some(id) {
+    @has_read(holder.run, id, evidence) or @has_read(holder.run, id, :open)
+  }
+
+  claim every run: RunId, id: VersionId, kind: ReadEvidence {
+    if @has_read(run, id, kind) and not (old self).has_read(run, id, kind) {
+      run == holder.run and @current(path) == id and kind == evidence
+    }
+  }
+
   version = @current(path) else return false
   edit reads = @runs[holder.run].reads
   edit positions = @read_positions.get_or_insert(holder.run, Map())
@@ -269,6 +296,22 @@ fn History.write(edit self, at: Moment, path: Str) -> Bool {
         == if earlier.origin is :gap(_) { id } else { earlier.gap_base }
   }
 
+  // Every run that's going overlaps this write, and no other is named unless it held the file.
+  claim @current(path) is some(id) and every run in @active { @overlaps(id, run) }
+  claim every id: VersionId, run: RunId {
+    if @overlaps(id, run) != (old self).overlaps(id, run) {
+      @overlaps(id, run)
+        and @current(path) == id
+        and (@active.has(run) or (old self).holds(run, path))
+    }
+  }
+
+  claim every id: VersionId, run: RunId {
+    if @was_sighted(id, run) and not (old self).was_sighted(id, run) {
+      @current(path) == id and (old self).holds(run, path)
+    }
+  }
+
   before = @current(path)
 
   // A long write is many events, of which only those that come after some run's activity matter.
@@ -295,7 +338,7 @@ fn History.write(edit self, at: Moment, path: Str) -> Bool {
     })
   }
 
-  for holder in holders { @versions[id].add_witness(holder) }
+  @versions[id].add_witnesses(holders)
   if not holders.is_empty() { @holders[id] = holders }
   @unclosed.add(id)
   true
@@ -323,11 +366,22 @@ fn History.close(edit self, path: Str) -> Bool {
 }
 
 fn History.hold_for_writing(edit self, path: Str, holder: Holder) -> Bool {
+  // A sighting bears only on that run and that file.
+  claim every id: VersionId, run: RunId {
+    (run == holder.run and @current(path) == id)
+      or (@overlaps(id, run) == (old self).overlaps(id, run)
+        and @was_sighted(id, run) == (old self).was_sighted(id, run))
+  }
+
+  claim every id: VersionId, run: RunId {
+    if (old self).overlaps(id, run) { @overlaps(id, run) }
+  }
+
   id = @current(path) else return false
   edit holders = @holders.get_or_insert(id, [])
   if holders.any(other => other.run == holder.run) { return false }
   holders.push(holder)
-  if @unclosed.has(id) { @versions[id].add_witness(holder) } else { _ = @contest(id) }
+  if @unclosed.has(id) { @versions[id].add_witnesses([holder]) } else { _ = @contest(id) }
   true
 }
 
@@ -340,8 +394,15 @@ pub fn Version.is_surely_appended(self) -> Bool {
   @is_appended and not @was_reopened and not @authorship.has_second_writer
 }
 
-fn Version.add_witness(edit self, holder: Holder) {
-  if @authorship.add_witness(holder) and holder.appends { @is_appended = true }
+fn Version.add_witnesses(edit self, holders: [Holder]) {
+  claim self == Version { ..old self, authorship: @authorship, is_appended: @is_appended }
+  claim adds_only(holders, old @authorship, @authorship)
+
+  for holder in holders {
+    invariant adds_only(holders, old @authorship, @authorship)
+
+    if @authorship.add_witness(holder) and holder.appends { @is_appended = true }
+  }
 }
 
 // A closed version's file turns out to be open still, so the close may have been someone else's,
@@ -412,6 +473,9 @@ fn History.set_stamp(edit self, path: Str, stamp: Stamp) -> Bool {
 fn is_blackout(cause: GapCause) -> Bool { cause is :crashed | :stopped | :events_lost }
 
 fn History.add_gap(edit self, at: Moment, cause: GapCause) {
+  claim @has_no_new_maker(old self) and @has_no_new_reader(old self)
+  claim (old @gaps).is_prefix_of(@gaps) and @gaps.size == (old @gaps).size + 1
+
   var began = if is_blackout(cause) { @last_change } else { none }
   if cause is :run_missed(_, since) { began = since }
   @gaps.push(Gap { cause, began, ended: at, tick: @tick, running: @active })
@@ -451,6 +515,7 @@ fn History.find(edit self, at: Moment, path: Str, stamp: Stamp) -> Bool {
 fn History.add_version(edit self, take version: Version) -> VersionId {
   proved require version.origin is :written or version.authorship.running.is_empty()
   proved require if version.overwrote is some(id) { Int(id) < @versions.size }
+  proved require is_up_to_date(version, @active, @last_activity, @tick)
 
   @versions.push(version)
   id = VersionId.at(@versions, @versions.size - 1)
