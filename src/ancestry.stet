@@ -30,6 +30,9 @@ pub type Ancestry {
 }
   claim @inputs.size == @history.runs.size and @contributions.size == @history.versions.size
   claim are_numbered(@inputs, @first_nodes, from: @history.versions.size)
+  claim every inputs in @inputs {
+    every input in inputs { Int(input.read.version) < @history.versions.size }
+  }
   claim every parts in @contributions {
     every part in parts { is_within(part, @inputs) }
   }
@@ -84,12 +87,17 @@ spec fn Ancestry.keeps(self, child: Size, parent: Size, least: Confidence) -> Bo
 // Whether one version went straight into another, by a link that can be trusted at least this far.
 pub spec fn Ancestry.is_made_from(self, child: Size, parent: Size, least: Confidence) -> Bool {
   child < @history.versions.size
-    and (@keeps(child, parent, least) or any part in @contributions[child] {
-      part.confidence.rank >= least.rank and any position in 0..part.count {
-        @inputs[Int(part.run)][position].counts(least)
-          and Int(@inputs[Int(part.run)][position].read.version) == parent
-      }
-    })
+    and (@keeps(child, parent, least)
+      or any part in @contributions[child] { @brings(part, parent, least) })
+}
+
+spec fn Ancestry.brings(self, part: Contribution, version: Size, least: Confidence) -> Bool {
+  is_within(part, @inputs)
+    and part.confidence.rank >= least.rank
+    and any position in 0..part.count {
+      @inputs[Int(part.run)][position].counts(least)
+        and Int(@inputs[Int(part.run)][position].read.version) == version
+    }
 }
 
 // The same, in any number of steps, including none.

@@ -33,8 +33,15 @@ pub data Change { path: Text, successor: VersionId?, confidence: Confidence }
 type Updates = Set<(RunId, Text)>
 
 pub fn inputs_by_run(history: History) -> List<List<Input>> {
+  // No read is left out, and none is made up.
+  claim result.size == history.runs.size
+  claim every run, inputs in result { are_judged(history, history.runs[run].reads, inputs) }
+
   var by_run = List<List<Input>>(), updates = Updates()
   for id: RunId, run in history.runs {
+    invariant by_run.size == Int(id)
+    invariant every done, inputs in by_run { are_judged(history, history.runs[done].reads, inputs) }
+
     inputs = run.reads.map(read => judge(history, updates, id, read))
     for input in inputs {
       if input.role is :updated { updates.add((id, input.read.path)) }
@@ -46,7 +53,21 @@ pub fn inputs_by_run(history: History) -> List<List<Input>> {
   by_run
 }
 
+pub spec fn are_judged(history: History, reads: [Read], inputs: [Input]) -> Bool {
+  inputs.size == reads.size and every position, input in inputs {
+    input.read == reads[position] and is_fair(history, input)
+  }
+}
+
+// An input is a sure link just if it was seen open.
+spec fn is_fair(history: History, input: Input) -> Bool {
+  Int(input.read.version) < history.versions.size
+    and input.counts(:seen) == (input.read.evidence is :open)
+}
+
 fn judge(history: History, updates: Updates, run: RunId, read: Read) -> Input {
+  claim result.read == read and is_fair(history, result)
+
   version = history.versions[read.version]
   makers = history.makers(read.version)
   var input = Input { read, confidence: if read.evidence is :open { :seen } else { :probable } }

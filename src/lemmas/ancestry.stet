@@ -52,3 +52,224 @@ spec fn Ancestry.are_input_edges(
         or (input.counts(least) and to == Int(input.read.version)))
   }
 }
+
+pub proof fn paths_are_descent(
+  ancestry: Ancestry,
+  edges: [List<Size>],
+  least: Confidence,
+  child: Size,
+  ancestor: Size,
+) {
+  require ancestry.is_graph(edges, least)
+  require child < ancestry.history.versions.size and ancestor < ancestry.history.versions.size
+  claim leads_to(edges, child, ancestor) == ancestry.descends(child, ancestor, least)
+
+  prove every steps: Steps {
+    if ancestry.descends_in(child, ancestor, least, steps.count) {
+      leads_to(edges, child, ancestor)
+    }
+  } by {
+    descent_is_a_path(ancestry, edges, least, child, ancestor, steps.count)
+  }
+
+  prove every steps: Steps {
+    if leads_in(edges, child, ancestor, steps.count) { ancestry.descends(child, ancestor, least) }
+  } by {
+    path_is_descent(ancestry, edges, least, child, ancestor, steps.count)
+  }
+}
+
+proof fn descent_is_a_path(
+  ancestry: Ancestry,
+  edges: [List<Size>],
+  least: Confidence,
+  child: Size,
+  ancestor: Size,
+  steps: Int,
+) {
+  require ancestry.is_graph(edges, least) and ancestry.descends_in(child, ancestor, least, steps)
+  claim leads_to(edges, child, ancestor)
+
+  if steps <= 0 {
+    leads_to_itself(edges, child)
+  } else {
+    prove every between: Size {
+      if ancestry.is_made_from(between, ancestor, least)
+          and ancestry.descends_in(child, between, least, steps - 1) {
+        leads_to(edges, child, ancestor)
+      }
+    } by {
+      descent_is_a_path(ancestry, edges, least, child, between, steps - 1)
+      link_is_a_path(ancestry, edges, least, child, between, ancestor)
+    }
+  }
+}
+
+proof fn link_is_a_path(
+  ancestry: Ancestry,
+  edges: [List<Size>],
+  least: Confidence,
+  start: Size,
+  child: Size,
+  parent: Size,
+) {
+  require ancestry.is_graph(edges, least)
+  require leads_to(edges, start, child) and ancestry.is_made_from(child, parent, least)
+  claim leads_to(edges, start, parent)
+
+  prove ancestry.are_version_edges(edges[child], child, least)
+
+  if ancestry.keeps(child, parent, least) {
+    prove edges[child].has(parent)
+    leads_on(edges, start, child, parent)
+  } else {
+    prove every part in ancestry.contributions[child] {
+      if ancestry.brings(part, parent, least) { leads_to(edges, start, parent) }
+    } by {
+      last = ancestry.first_nodes[Int(part.run)] + part.count - 1
+      prove ancestry.enters_at(part, last, least)
+      prove edges[child].has(last)
+      leads_on(edges, start, child, last)
+      inputs_are_chained(ancestry, edges, least, start, part, parent)
+    }
+  }
+}
+
+proof fn inputs_are_chained(
+  ancestry: Ancestry,
+  edges: [List<Size>],
+  least: Confidence,
+  start: Size,
+  part: Contribution,
+  parent: Size,
+) {
+  require ancestry.is_graph(edges, least) and ancestry.brings(part, parent, least)
+  require leads_to(edges, start, ancestry.first_nodes[Int(part.run)] + part.count - 1)
+  claim leads_to(edges, start, parent)
+  decreases part.count
+
+  node = ancestry.first_nodes[Int(part.run)] + part.count - 1
+  input = ancestry.inputs[Int(part.run)][part.count - 1]
+  prove ancestry.are_input_edges(edges[node], Int(part.run), part.count - 1, least)
+  if input.counts(least) and Int(input.read.version) == parent {
+    prove edges[node].has(parent)
+    leads_on(edges, start, node, parent)
+  } else {
+    prove edges[node].has(node - 1)
+    leads_on(edges, start, node, node - 1)
+    inputs_are_chained(
+      ancestry,
+      edges,
+      least,
+      start,
+      Contribution { ..part, count: part.count - 1 },
+      parent,
+    )
+  }
+}
+
+// A node on a path from a version is an ancestor, or else an input that was contributed to one.
+spec fn Ancestry.is_behind(self, child: Size, node: Size, least: Confidence) -> Bool {
+  if node < @contributions.size { return @descends(child, node, least) }
+  any ancestor in 0..@contributions.size {
+    @descends(child, ancestor, least)
+      and any part in @contributions[ancestor] { @covers(part, node, least) }
+  }
+}
+
+spec fn Ancestry.covers(self, part: Contribution, node: Size, least: Confidence) -> Bool {
+  is_within(part, @inputs)
+    and part.confidence.rank >= least.rank
+    and 0 <= node - @first_nodes[Int(part.run)] < part.count
+}
+
+proof fn path_is_descent(
+  ancestry: Ancestry,
+  edges: [List<Size>],
+  least: Confidence,
+  child: Size,
+  to: Size,
+  steps: Int,
+) {
+  require ancestry.is_graph(edges, least) and child < ancestry.history.versions.size
+  require leads_in(edges, child, to, steps)
+  claim ancestry.is_behind(child, to, least)
+
+  if steps <= 0 {
+    descends_from_itself(ancestry, child, least)
+  } else {
+    prove every node: Size {
+      if has_edge(edges, node, to) and leads_in(edges, child, node, steps - 1) {
+        ancestry.is_behind(child, to, least)
+      }
+    } by {
+      path_is_descent(ancestry, edges, least, child, node, steps - 1)
+      edge_stays_behind(ancestry, edges, least, child, node, to)
+    }
+  }
+}
+
+proof fn edge_stays_behind(
+  ancestry: Ancestry,
+  edges: [List<Size>],
+  least: Confidence,
+  child: Size,
+  node: Size,
+  to: Size,
+) {
+  require ancestry.is_graph(edges, least)
+  require ancestry.is_behind(child, node, least) and has_edge(edges, node, to)
+  claim ancestry.is_behind(child, to, least)
+
+  prove edges[node].has(to)
+
+  if node < ancestry.contributions.size {
+    prove ancestry.are_version_edges(edges[node], node, least)
+    if ancestry.keeps(node, to, least) {
+      descends_further(ancestry, child, node, to, least)
+    } else {
+      prove any part in ancestry.contributions[node] { ancestry.covers(part, to, least) }
+    }
+  } else {
+    prove every ancestor in 0..ancestry.contributions.size {
+      every part in ancestry.contributions[ancestor] {
+        if ancestry.descends(child, ancestor, least) and ancestry.covers(part, node, least) {
+          ancestry.is_behind(child, to, least)
+        }
+      }
+    } by {
+      position = node - ancestry.first_nodes[Int(part.run)]
+      prove ancestry.are_input_edges(edges[node], Int(part.run), position, least)
+      if position > 0 and to == node - 1 {
+        prove ancestry.covers(part, to, least)
+      } else {
+        prove ancestry.brings(part, to, least)
+        descends_further(ancestry, child, ancestor, to, least)
+      }
+    }
+  }
+}
+
+pub proof fn descends_from_itself(ancestry: Ancestry, node: Size, least: Confidence) {
+  claim ancestry.descends(node, node, least)
+
+  prove ancestry.descends_in(node, node, least, Steps { count: 0 }.count)
+}
+
+proof fn descends_further(
+  ancestry: Ancestry,
+  child: Size,
+  ancestor: Size,
+  parent: Size,
+  least: Confidence,
+) {
+  require ancestry.descends(child, ancestor, least)
+    and ancestry.is_made_from(ancestor, parent, least)
+  claim ancestry.descends(child, parent, least)
+
+  prove every steps: Steps {
+    if ancestry.descends_in(child, ancestor, least, steps.count) {
+      ancestry.descends_in(child, parent, least, Steps { count: max(steps.count, 0) + 1 }.count)
+    }
+  }
+}
