@@ -182,19 +182,27 @@ pub data Lineage { versions: List<VersionId>, doubts: Set<Doubt> }
 // A version, then all that it may have been derived from, newest first, and the doubts about any of
 // them.
 pub fn Ancestry.lineage(self, start: VersionId) -> Lineage {
-  // A doubt about any ancestor is a doubt about the result.
+  require Int(start) < @history.versions.size
+
+  // It lists every ancestor, and nothing else.
+  claim result.versions.first() == start
+  claim every id: VersionId {
+    result.versions.has(id)
+      == (Int(id) < @history.versions.size and @descends(Int(start), Int(id), :possible))
+  }
+
+  // A doubt about any ancestor, or about what its makers read, is a doubt about the result.
   claim every id in result.versions {
     every doubt in @own_doubts(id) { result.doubts.has(doubt) }
   }
 
-  reached = spread(@edges(:possible), [Int(start)])
-  var versions: List<VersionId> = [start]
-  for node in reverse 0..@history.versions.size {
-    if reached[node] is not none and node != Int(start) {
-      versions.push(VersionId.at(@history.versions, node))
+  claim every id in result.versions {
+    every part in @contributions[Int(id)] {
+      @has_input_doubts(result.doubts, start, part.run, part.count)
     }
   }
 
+  versions = @ancestors(start)
   var doubts = Set<Doubt>()
   for position, id in versions {
     invariant every done in versions[..position] {
@@ -204,24 +212,122 @@ pub fn Ancestry.lineage(self, start: VersionId) -> Lineage {
     doubts.extend(@own_doubts(id))
   }
 
-  doubts.extend(@unseen_reads(start, reached))
+  spec own = doubts
+  counts = @inputs_used(versions)
+  for run: RunId, _ in @history.runs {
+    invariant every doubt in own { doubts.has(doubt) }
+    invariant every done: RunId {
+      if Int(done) < run { @has_input_doubts(doubts, start, done, counts[Int(done)]) }
+    }
+
+    @add_input_doubts(edit doubts, start, run, counts[Int(run)])
+  }
+
   Lineage { versions, doubts }
 }
 
-fn Ancestry.unseen_reads(self, start: VersionId, reached: [Size?]) -> List<Doubt> {
-  var doubts = List<Doubt>()
-  for run: RunId, _ in @history.runs {
-    for position, input in @inputs[Int(run)] {
-      if reached[@first_nodes[Int(run)] + position] is none { break }
-      if input.role is :output {
-        doubts.push(:taken_for_output(run, input.read.version))
-      } else if input.read.evidence is :named and input.read.version != start {
-        doubts.push(:unseen_read(run, input.read.version))
-      }
+fn Ancestry.ancestors(self, start: VersionId) -> List<VersionId> {
+  require Int(start) < @history.versions.size
+  claim result.first() == start
+  claim every id: VersionId {
+    result.has(id)
+      == (Int(id) < @history.versions.size and @descends(Int(start), Int(id), :possible))
+  }
+
+  edges = @edges(:possible)
+  reached = spread(edges, [Int(start)])
+  prove every node in 0..@history.versions.size {
+    (reached[node] is not none) == @descends(Int(start), node, :possible)
+  } by {
+    paths_are_descent(self, edges, :possible, Int(start), node)
+  }
+
+  var versions: List<VersionId> = [start]
+  for node in reverse 0..@history.versions.size {
+    invariant versions.first() == start
+    invariant every id: VersionId {
+      versions.has(id)
+        == (id == start
+          or (node <= Int(id) < @history.versions.size and reached[Int(id)] is not none))
+    }
+
+    if reached[node] is not none and node != Int(start) {
+      versions.push(VersionId.at(@history.versions, node))
     }
   }
 
-  doubts
+  versions
+}
+
+// How many of each run's inputs may have gone into any of these versions.
+fn Ancestry.inputs_used(self, versions: [VersionId]) -> List<Size> {
+  claim result.size == @inputs.size
+  claim every id in versions {
+    Int(id) < @contributions.size and are_counted(@contributions[Int(id)], result)
+  }
+
+  var counts = List<Size>.filled(@inputs.size, 0)
+  for position, id in versions {
+    invariant every done in versions[..position] {
+      Int(done) < @contributions.size and are_counted(@contributions[Int(done)], counts)
+    }
+
+    spec before = counts
+    for at, part in @contributions[Int(id)] {
+      invariant every run, count in before { count <= counts[run] }
+      invariant are_counted(@contributions[Int(id)][..at], counts)
+
+      counts[Int(part.run)] = max(counts[Int(part.run)], part.count)
+    }
+  }
+
+  counts
+}
+
+spec fn are_counted(parts: [Contribution], counts: [Size]) -> Bool {
+  every part in parts {
+    Int(part.run) < counts.size and part.count <= counts[Int(part.run)]
+  }
+}
+
+fn Ancestry.add_input_doubts(
+  self,
+  edit doubts: Set<Doubt>,
+  start: VersionId,
+  run: RunId,
+  count: Size,
+) {
+  claim every doubt in old doubts { doubts.has(doubt) }
+  claim @has_input_doubts(doubts, start, run, count)
+
+  for position, input in @inputs[Int(run)][..count] {
+    invariant @has_input_doubts(doubts, start, run, position)
+
+    if input.role is :output {
+      doubts.add(:taken_for_output(run, input.read.version))
+    } else if input.read.evidence is :named and input.read.version != start {
+      doubts.add(:unseen_read(run, input.read.version))
+    }
+  }
+}
+
+// Whether there's a doubt about each of a run's first inputs that wasn't seen, or isn't followed.
+spec fn Ancestry.has_input_doubts(
+  self,
+  doubts: Set<Doubt>,
+  start: VersionId,
+  run: RunId,
+  count: Size,
+) -> Bool {
+  inputs = @inputs.get(Int(run)) else return false
+  count <= inputs.size and every position in 0..count {
+    Input { read, role, .. } = inputs[position]
+    if role is :output {
+      doubts.has(:taken_for_output(run, read.version))
+    } else {
+      read.evidence is :open or read.version == start or doubts.has(:unseen_read(run, read.version))
+    }
+  }
 }
 
 // The doubts about how one version was made, leaving aside those about its inputs.
