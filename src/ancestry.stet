@@ -2,7 +2,7 @@
 part lemmas/ancestry
 
 import ./contributions { Contribution, contributions_to, is_within }
-import ./history { GapId, History, RunId, VersionId }
+import ./history { GapId, History, RunId, Version, VersionId }
 import ./inputs { Confidence, Input, inputs_by_run }
 import ./spread { Steps, has_edge, leads_in, leads_on, leads_to, leads_to_itself, spread }
 
@@ -332,6 +332,32 @@ spec fn Ancestry.has_input_doubts(
 
 // The doubts about how one version was made, leaving aside those about its inputs.
 fn Ancestry.own_doubts(self, id: VersionId) -> List<Doubt> {
+  require Int(id) < @history.versions.size
+  spec made = @history.versions[id]
+
+  // Unless it was there first, it's free of doubt only if it has one maker, which was seen with it.
+  claim if result.is_empty() and made.origin != :already_there {
+    @history.makers(id)[..] is [maker] and made.authorship.was_seen(maker)
+  }
+
+  claim result.has(:several_makers(id)) == (@history.makers(id).size > 1)
+  claim every gap: GapId {
+    result.has(:changed_in_gap(id, gap)) == (made.origin == :gap(gap))
+  }
+
+  claim every gap in @history.missed_rivals(id) { result.has(:missed_rival(id, gap)) }
+
+  // A change in place has a doubt, unless it's known what became of the earlier contents.
+  claim if made.overwrote is some(earlier) and not @history.makers(id).is_empty() {
+    result.has(:may_keep_contents(id, earlier))
+      or made.is_appended
+      or (any run in @history.makers(id) { @history.versions[earlier].readers.has(run) })
+      or any witness in made.authorship.witnesses { witness.is_inherited }
+  }
+
+  // So does each of its runs that wasn't followed all the way to its last write.
+  claim every part in @contributions[Int(id)] { @has_run_doubts(result, made, part.run) }
+
   version = @history.versions[id]
   makers = @history.makers(id)
   var doubts = List<Doubt>()
@@ -355,7 +381,17 @@ fn Ancestry.own_doubts(self, id: VersionId) -> List<Doubt> {
     }
   }
 
-  for part in @contributions[Int(id)] {
+  spec about_version = doubts
+  for position, part in @contributions[Int(id)] {
+    invariant every doubt: Doubt {
+      doubt is :recorded_late(_) | :hidden_process(_) | :interrupted(_, _)
+        or doubts.has(doubt) == about_version.has(doubt)
+    }
+
+    invariant every done in @contributions[Int(id)][..position] {
+      @has_run_doubts(doubts, version, done.run)
+    }
+
     run = @history.runs[part.run]
     if run.launch.is_late { doubts.push(:recorded_late(part.run)) }
     if run.first_hidden is some(tick) and tick <= version.horizon() {
@@ -368,4 +404,15 @@ fn Ancestry.own_doubts(self, id: VersionId) -> List<Doubt> {
   }
 
   doubts
+}
+
+spec fn Ancestry.has_run_doubts(self, doubts: [Doubt], version: Version, id: RunId) -> Bool {
+  run = @history.runs.get(Int(id)) else return false
+  (if run.launch.is_late { doubts.has(:recorded_late(id)) })
+    and (if run.first_hidden is some(tick) and tick <= version.last_write {
+      doubts.has(:hidden_process(id))
+    })
+    and if run.first_blackout is some(first) and @history.gaps.get(Int(first)) is some(gap) {
+      gap.tick > version.last_write or doubts.has(:interrupted(id, first))
+    }
 }

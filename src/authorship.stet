@@ -9,6 +9,7 @@ pub type Authorship {
   pub readonly witnesses: List<Holder> = [],
   pub readonly has_second_writer: Bool = false,
 }
+  claim every run in @throughout { @running.has(run) }
 
 pub fn Authorship.nobody() -> Authorship { Authorship {} }
 

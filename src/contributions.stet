@@ -10,17 +10,55 @@ pub spec fn is_within(part: Contribution, inputs: [List<Input>]) -> Bool {
   Int(part.run) < inputs.size and part.count <= inputs[Int(part.run)].size
 }
 
+pub spec fn are_in_order(inputs: [Input]) -> Bool {
+  every later, input in inputs {
+    every earlier in 0..later { inputs[earlier].read.first <= input.read.first }
+  }
+}
+
 // The runs that could have made a version, and then the runs that were piped to those.
 pub fn contributions_to(
   history: History,
   inputs: [List<Input>],
   version: Version,
 ) -> List<Contribution> {
+  proved require every found in inputs { are_in_order(found) }
   claim every part in result { is_within(part, inputs) }
 
-  var runs = version.authorship.candidates()
-  maker_count = runs.size
-  confidence: Confidence = if maker_count > 1 {
+  // The runs that are named as makers are the candidates, and a pipe is followed all the way back.
+  claim every run in version.authorship.candidates() {
+    any part in result { part.run == run and not part.is_piped }
+  }
+
+  claim every part in result {
+    if part.is_piped {
+      any other in result { history.feeders(other.run).has(part.run) }
+    } else {
+      version.authorship.candidates().has(part.run)
+    }
+  }
+
+  claim every part in result {
+    every feeder in history.feeders(part.run) {
+      any other in result { other.run == feeder }
+    }
+  }
+
+  // Each brings just what it had read by the horizon.
+  claim every part in result {
+    every position, input in inputs[Int(part.run)] {
+      (position < part.count) == (input.read.first <= version.last_write + 1)
+    }
+  }
+
+  // A link is only sure if there's one candidate, and it was seen.
+  claim every part in result {
+    (part.confidence is :possible) == (version.authorship.candidates().size > 1)
+      and (part.confidence != :seen or version.authorship.is_witnessed())
+  }
+
+  makers = version.authorship.candidates()
+  confidence: Confidence = if makers.size > 1 {
     :possible
   } else if version.authorship.is_witnessed() {
     :seen
@@ -28,18 +66,38 @@ pub fn contributions_to(
     :probable
   }
 
-  var position = 0
+  runs = with_feeders(history, makers)
+  horizon = version.horizon()
+  List.filled_by(runs.size, at => {
+    count = inputs[Int(runs[at])].partition_point(input => input.read.first <= horizon)
+    Contribution { run: runs[at], count, confidence, is_piped: at >= makers.size }
+  })
+}
+
+fn with_feeders(history: History, makers: [RunId]) -> List<RunId> {
+  claim makers.is_prefix_of(result)
+  claim every run in result {
+    every feeder in history.feeders(run) { result.has(feeder) }
+  }
+
+  claim every at in makers.size..result.size {
+    any run in result { history.feeders(run).has(result[at]) }
+  }
+
+  var runs = copy makers, position = 0
   while position < runs.size {
-    for feeder in history.feeders(runs[position]) { runs.push_unique(feeder) }
+    invariant makers.is_prefix_of(runs)
+    invariant every run in runs[..position] {
+      every feeder in history.feeders(run) { runs.has(feeder) }
+    }
+
+    invariant every at in makers.size..runs.size {
+      any run in runs { history.feeders(run).has(runs[at]) }
+    }
+
+    runs.append(history.feeders(runs[position]).filter(feeder => not runs.has(feeder)))
     position += 1
   }
 
-  horizon = version.horizon()
-  var parts = List<Contribution>()
-  for at, run in runs {
-    count = inputs[Int(run)].partition_point(input => input.read.first <= horizon)
-    parts.push(Contribution { run, count, confidence, is_piped: at >= maker_count })
-  }
-
-  parts
+  runs
 }
