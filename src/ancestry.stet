@@ -4,7 +4,10 @@ part lemmas/ancestry
 import ./contributions { Contribution, contributions_to, is_within }
 import ./history { GapId, History, RunId, Version, VersionId }
 import ./inputs { Confidence, Input, inputs_by_run }
-import ./spread { Steps, has_edge, leads_in, leads_on, leads_to, leads_to_itself, spread }
+import ./spread {
+  Steps, has_edge, leads_in, leads_on, leads_to, leads_to_itself, paths_turn_around, reversed,
+  spread,
+}
 
 pub type Doubt =
   | several_makers(VersionId)
@@ -26,9 +29,14 @@ pub type Ancestry {
   pub readonly history: read History,
   pub readonly inputs: List<List<Input>>,                // By run.
   pub readonly contributions: List<List<Contribution>>,  // By version.
+  unexplained_bases: List<VersionId?>,                   // By version.
   first_nodes: List<Size>,                               // By run, and then the number of nodes.
 }
   claim @inputs.size == @history.runs.size and @contributions.size == @history.versions.size
+  claim @unexplained_bases.size == @history.versions.size
+  claim every base in @unexplained_bases {
+    if base is some(id) { Int(id) < @history.versions.size }
+  }
   claim are_numbered(@inputs, @first_nodes, from: @history.versions.size)
   claim every inputs in @inputs {
     every input in inputs { Int(input.read.version) < @history.versions.size }
@@ -48,10 +56,12 @@ pub fn Ancestry.of(history: History) -> Ancestry {
   claim identical(result.history, history) and identical(result.inputs, inputs_by_run(history))
   claim every node, parts in result.contributions {
     parts == contributions_to(history, result.inputs, history.versions[node])
+      and result.unexplained_bases[node] == history.unexplained_base(history.versions[node])
   }
 
   inputs = inputs_by_run(history)
   contributions = history.versions.map(version => contributions_to(history, inputs, version))
+  unexplained_bases = history.versions.map(version => history.unexplained_base(version))
   var first_nodes: List<Size> = [history.versions.size]
   for run, found in inputs {
     invariant are_numbered(inputs[..run], first_nodes, history.versions.size)
@@ -59,7 +69,7 @@ pub fn Ancestry.of(history: History) -> Ancestry {
     first_nodes.push(first_nodes[run] + found.size)
   }
 
-  Ancestry { history, inputs, contributions, first_nodes }
+  Ancestry { history, inputs, contributions, unexplained_bases, first_nodes }
 }
 
 // The earlier contents that a version still holds, as far as that can be trusted.
@@ -73,7 +83,7 @@ fn Ancestry.kept_contents(self, node: Size, least: Confidence) -> List<Size> {
     if least is :possible or version.is_surely_appended() { kept.push(Int(earlier)) }
   }
 
-  if @history.unexplained_base(version) is some(base) { kept.push(Int(base)) }
+  if @unexplained_bases[node] is some(base) { kept.push(Int(base)) }
   kept
 }
 
@@ -81,7 +91,7 @@ spec fn Ancestry.keeps(self, child: Size, parent: Size, least: Confidence) -> Bo
   version = @history.versions.get(child) else return false
   is_appended = if least is :possible { version.is_appended } else { version.is_surely_appended() }
   (is_appended and version.overwrote is some(earlier) and Int(earlier) == parent)
-    or (@history.unexplained_base(version) is some(base) and Int(base) == parent)
+    or (@unexplained_bases[child] is some(base) and Int(base) == parent)
 }
 
 // Whether one version went straight into another, by a link that can be trusted at least this far.
@@ -120,8 +130,7 @@ spec fn Ancestry.descends_in(
 }
 
 // What each node was derived from, by the links that can be trusted at least this far.
-pub fn Ancestry.edges(self, least: Confidence) -> List<List<Size>> {
-  claim result.size >= @history.versions.size
+fn Ancestry.edges(self, least: Confidence) -> List<List<Size>> {
   claim @is_graph(result, least)
 
   var edges = List<List<Size>>()
@@ -175,6 +184,31 @@ fn Ancestry.version_edges(self, node: Size, least: Confidence) -> List<Size> {
   }
 
   sources
+}
+
+// Returns, for each version, one of `suspects` that it descends from, or none if there's none.
+pub fn Ancestry.find_ancestors_among(self, suspects: [Size], least: Confidence) -> List<Size?> {
+  proved require every suspect in suspects { suspect < @contributions.size }
+  claim result.size >= @contributions.size
+  claim every node in 0..@contributions.size {
+    match result[node] {
+      some(suspect) => suspects.has(suspect) and @descends(node, suspect, least)
+      none => every suspect in suspects { not @descends(node, suspect, least) }
+    }
+  }
+
+  edges = @edges(least)
+  users = reversed(edges)
+  prove every node in 0..@contributions.size {
+    every suspect in suspects {
+      leads_to(users, suspect, node) == @descends(node, suspect, least)
+    }
+  } by {
+    paths_are_descent(self, edges, least, node, suspect)
+    paths_turn_around(edges, users, node, suspect)
+  }
+
+  spread(users, suspects)
 }
 
 pub data Lineage { versions: List<VersionId>, doubts: Set<Doubt> }

@@ -1,8 +1,8 @@
 // Finds the results that were made from something that has since changed.
 import ./ancestry { Ancestry }
+import ./contributions { Contribution, is_within }
 import ./history { History, VersionId }
 import ./inputs { Change, Confidence, Input }
-import ./spread { reversed, spread }
 
 pub type Finding =
   | stale(Confidence, Change)
@@ -11,68 +11,252 @@ pub type Finding =
 // Has an entry for each version that's stale or may be, including those that no longer exist. The
 // confidence is that of the weakest link in the best chain from a changed input.
 pub fn findings(ancestry: Ancestry) -> Map<VersionId, Finding> {
-  history = ancestry.history
+  // All that descends from an outdated version is stale, and as surely as its best chain allows.
+  claim every least: Confidence { misses_nothing(ancestry, result, least) }
+
+  // Nothing else is, and the change that's blamed is really behind it.
+  claim every id, finding in result { is_justified(ancestry, Int(id), finding) }
+
   var found = Map<VersionId, Finding>()
-  for confidence in [Confidence.seen, :probable, :possible] {
-    users = reversed(ancestry.edges(confidence))
-    pass_on(history, users, directly_stale(ancestry, confidence), edit found)
-    if confidence is :possible { pass_on(history, users, lost_in_gaps(history), edit found) }
+  add_stale(ancestry, :seen, edit found)
+  add_stale(ancestry, :probable, edit found)
+  add_stale(ancestry, :possible, edit found)
+  pass_on(ancestry, :possible, lost_in_gaps(ancestry.history), edit found)
+  found
+}
+
+spec fn misses_nothing(
+  ancestry: Ancestry,
+  found: Map<VersionId, Finding>,
+  least: Confidence,
+) -> Bool {
+  every id: VersionId, ancestor: Size, change: Change {
+    if Int(id) < ancestry.contributions.size
+        and ancestry.descends(Int(id), ancestor, least)
+        and outdates(ancestry, change, ancestor, least) {
+      found.get(id) is some(:stale(confidence, _)) and confidence.rank >= least.rank
+    }
+  }
+}
+
+spec fn is_justified(ancestry: Ancestry, node: Size, finding: Finding) -> Bool {
+  match finding {
+    :stale(confidence, change) => any ancestor: Size {
+      ancestry.descends(node, ancestor, confidence)
+        and outdates(ancestry, change, ancestor, confidence)
+    }
+    :unknown(lost) =>
+      is_from_gap(ancestry.history, lost) and ancestry.descends(node, Int(lost), :possible)
+  }
+}
+
+spec fn is_from_gap(history: History, id: VersionId) -> Bool {
+  Int(id) < history.versions.size and history.versions[id].origin is :gap(_)
+}
+
+// Whether that's a change to one of a version's own inputs.
+spec fn outdates(ancestry: Ancestry, change: Change, node: Size, least: Confidence) -> Bool {
+  opaque
+  node < ancestry.contributions.size and any part in ancestry.contributions[node] {
+    outdates_through(ancestry, part, change, node, least)
+  }
+}
+
+spec fn outdates_through(
+  ancestry: Ancestry,
+  part: Contribution,
+  change: Change,
+  node: Size,
+  least: Confidence,
+) -> Bool {
+  is_within(part, ancestry.inputs)
+    and part.confidence.rank >= least.rank
+    and any position in 0..part.count {
+      has_change(ancestry.inputs[Int(part.run)], position, change, least)
+        and not is_about_itself(ancestry.inputs[Int(part.run)][position], change, node)
+    }
+}
+
+spec fn has_change(inputs: [Input], position: Size, change: Change, least: Confidence) -> Bool {
+  position < inputs.size
+    and inputs[position].counts(least)
+    and inputs[position].changes.has(change)
+    and change.confidence.rank >= least.rank
+}
+
+// A file that's updated in place isn't out of date for having replaced its own input, and one that
+// was open for reading as it was made isn't its own input.
+fn is_about_itself(input: Input, change: Change, node: Size) -> Bool {
+  Int(input.read.version) == node or (change.successor is some(id) and Int(id) == node)
+}
+
+fn add_stale(ancestry: Ancestry, least: Confidence, edit found: Map<VersionId, Finding>) {
+  proved require every _, finding in found {
+    finding is :stale(confidence, _) and confidence.rank >= least.rank
   }
 
-  found
+  claim misses_nothing(ancestry, found, least)
+  claim every id, finding in old found { found.get(id) == finding }
+  claim every id, finding in found {
+    (old found).has(id)
+      or (is_justified(ancestry, Int(id), finding)
+        and finding is :stale(confidence, _)
+        and confidence == least)
+  }
+
+  pass_on(ancestry, least, directly_stale(ancestry, least), edit found)
 }
 
 // Gives each finding to all that was derived from its version, and has no finding yet.
 fn pass_on(
-  history: History,
-  users: [List<Size>],
+  ancestry: Ancestry,
+  least: Confidence,
   starts: Map<Size, Finding>,
   edit found: Map<VersionId, Finding>,
 ) {
-  sources = spread(users, starts.keys())
-  for id: VersionId, _ in history.versions {
+  proved require every start, _ in starts { start < ancestry.contributions.size }
+  claim every id, finding in old found { found.get(id) == finding }
+  claim every id: VersionId, start: Size {
+    if Int(id) < ancestry.contributions.size
+        and starts.has(start)
+        and ancestry.descends(Int(id), start, least) {
+      found.has(id)
+    }
+  }
+
+  claim every id, finding in found {
+    (old found).has(id) or any start: Size {
+      starts.get(start) == finding and ancestry.descends(Int(id), start, least)
+    }
+  }
+
+  if starts.is_empty() { return }
+  sources = ancestry.find_ancestors_among(starts.keys(), least)
+  for id: VersionId, _ in ancestry.history.versions {
+    invariant every other, finding in old found { found.get(other) == finding }
+    invariant every done: VersionId {
+      if Int(done) < id and sources[Int(done)] is not none { found.has(done) }
+    }
+
+    invariant every other, finding in found {
+      (old found).has(other)
+        or (Int(other) < id and sources[Int(other)] is some(start) and starts.get(start) == finding)
+    }
+
     if sources[Int(id)] is some(start) and not found.has(id) { found[id] = starts[start] }
   }
 }
 
 fn directly_stale(ancestry: Ancestry, least: Confidence) -> Map<Size, Finding> {
+  claim every node: Size, change: Change {
+    if outdates(ancestry, change, node, least) { result.has(node) }
+  }
+
+  claim every node, finding in result {
+    node < ancestry.contributions.size
+      and finding is :stale(confidence, change)
+      and confidence == least
+      and outdates(ancestry, change, node, least)
+  }
+
   changes_by_run = ancestry.inputs.map(inputs => changes_to(inputs, least))
   var found = Map<Size, Finding>()
-  for id: VersionId, _ in ancestry.history.versions {
-    for part in ancestry.contributions[Int(id)] {
-      if part.confidence.rank < least.rank { continue }
-      for (position, change) in changes_by_run[Int(part.run)] {
-        if position >= part.count { break }
+  for node in 0..ancestry.contributions.size {
+    invariant every done: Size, change: Change {
+      if done < node and outdates(ancestry, change, done, least) { found.has(done) }
+    }
 
-        // A file that's updated in place isn't out of date for having replaced its own input, and
-        // one that was open for reading as it was made isn't its own input.
-        input = ancestry.inputs[Int(part.run)][position]
-        if change.successor == id or input.read.version == id { continue }
-        found[Int(id)] = :stale(least, change)
-        break
-      }
+    invariant every done, finding in found {
+      done < node
+        and finding is :stale(confidence, change)
+        and confidence == least
+        and outdates(ancestry, change, done, least)
+    }
+
+    if first_change(ancestry, changes_by_run, node, least) is some(change) {
+      found[node] = :stale(least, change)
     }
   }
 
   found
 }
 
+fn first_change(
+  ancestry: Ancestry,
+  changes_by_run: [List<(Size, Change)>],
+  node: Size,
+  least: Confidence,
+) -> Change? {
+  proved require changes_by_run.size == ancestry.inputs.size
+  proved require every run, changes in changes_by_run {
+    lists_changes(changes, ancestry.inputs[run], ancestry.inputs[run].size, least)
+  }
+
+  claim match result {
+    some(change) => outdates(ancestry, change, node, least)
+    none => every change: Change { not outdates(ancestry, change, node, least) }
+  }
+
+  for index, part in ancestry.contributions[node] {
+    invariant every done in ancestry.contributions[node][..index] {
+      every change: Change { not outdates_through(ancestry, done, change, node, least) }
+    }
+
+    if part.confidence.rank < least.rank { continue }
+    (inputs, changes) = (ancestry.inputs[Int(part.run)][..], changes_by_run[Int(part.run)][..])
+    for at, (position, change) in changes {
+      invariant every done in changes[..at] { is_about_itself(inputs[done.0], done.1, node) }
+
+      if position >= part.count { break }
+      if not is_about_itself(inputs[position], change, node) { return change }
+    }
+  }
+
+  none
+}
+
 // Each change comes with its input's position.
 fn changes_to(inputs: [Input], least: Confidence) -> List<(Size, Change)> {
+  claim lists_changes(result, inputs, inputs.size, least)
+
   var changes = List<(Size, Change)>()
   for position, input in inputs {
-    for change in input.changes {
-      if input.counts(least) and change.confidence.rank >= least.rank {
-        changes.push((position, change))
-      }
-    }
+    invariant lists_changes(changes, inputs, position, least)
+
+    if not input.counts(least) { continue }
+    trusted = input.changes.filter(change => change.confidence.rank >= least.rank)
+    changes.append(trusted.map(change => (Size(position), change)))
   }
 
   changes
 }
 
+// Whether these are the changes to the first inputs, in order.
+spec fn lists_changes(
+  changes: [(Size, Change)],
+  inputs: [Input],
+  count: Size,
+  least: Confidence,
+) -> Bool {
+  (every later, entry in changes {
+    every earlier in 0..later { changes[earlier].0 <= entry.0 }
+  })
+    and (every entry in changes {
+      entry.0 < count and has_change(inputs, entry.0, entry.1, least)
+    })
+    and every position: Size, change: Change {
+      if position < count and has_change(inputs, position, change, least) {
+        changes.has((position, change))
+      }
+    }
+}
+
 // A file that changed in a gap is taken for a source, unless a run was going or it was a result.
 fn lost_in_gaps(history: History) -> Map<Size, Finding> {
+  claim every node, finding in result {
+    finding is :unknown(id) and Int(id) == node and is_from_gap(history, id)
+  }
+
   var found = Map<Size, Finding>()
   for _, name in history.names {
     var was_result = false
