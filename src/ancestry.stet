@@ -1,9 +1,9 @@
 // Works out what went into each version, and the doubts about that.
 part lemmas/ancestry
 
-import ./contributions { Contribution, contributions_to, is_within }
+import ./contributions { Contribution, contributions_to, has_makers_inputs, is_within }
 import ./history { GapId, History, RunId, Version, VersionId }
-import ./inputs { Confidence, Input, inputs_by_run }
+import ./inputs { Confidence, Input, are_judged, inputs_by_run }
 import ./spread {
   Steps, has_edge, leads_in, leads_on, leads_to, leads_to_itself, paths_turn_around, reversed,
   spread,
@@ -52,7 +52,19 @@ spec fn are_numbered(inputs: [List<Input>], first_nodes: [Size], from: Int) -> B
     and every run, found in inputs { first_nodes[run + 1] == first_nodes[run] + found.size }
 }
 
+// Whether it has all the links that its history calls for.
+pub spec fn Ancestry.is_complete(self) -> Bool {
+  (every run, inputs in @inputs { are_judged(@history, run, inputs) })
+    and every node, version in @history.versions {
+      has_makers_inputs(@contributions[node], @inputs, version)
+        and if @history.is_written_across_gap(version) {
+          @unexplained_bases[node] == version.gap_base
+        }
+    }
+}
+
 pub fn Ancestry.of(history: History) -> Ancestry {
+  claim result.is_complete()
   claim identical(result.history, history) and identical(result.inputs, inputs_by_run(history))
   claim every node, parts in result.contributions {
     parts == contributions_to(history, result.inputs, history.versions[node])
@@ -236,12 +248,17 @@ pub fn Ancestry.lineage(self, start: VersionId) -> Lineage {
     }
   }
 
+  // So an overlap or a gap shows on everything that comes after it.
+  claim every id in result.versions { @shows_overlap_and_gap(result.doubts, id) }
+
   versions = @ancestors(start)
   var doubts = Set<Doubt>()
   for position, id in versions {
     invariant every done in versions[..position] {
       every doubt in @own_doubts(done) { doubts.has(doubt) }
     }
+
+    invariant every done in versions[..position] { @shows_overlap_and_gap(doubts, done) }
 
     doubts.extend(@own_doubts(id))
   }
@@ -258,6 +275,12 @@ pub fn Ancestry.lineage(self, start: VersionId) -> Lineage {
   }
 
   Lineage { versions, doubts }
+}
+
+spec fn Ancestry.shows_overlap_and_gap(self, doubts: Set<Doubt>, id: VersionId) -> Bool {
+  version = @history.versions.get(Int(id)) else return false
+  (version.authorship.candidates().size <= 1 or doubts.has(:several_makers(id)))
+    and if version.origin is :gap(gap) { doubts.has(:changed_in_gap(id, gap)) }
 }
 
 fn Ancestry.ancestors(self, start: VersionId) -> List<VersionId> {

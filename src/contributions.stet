@@ -16,6 +16,21 @@ pub spec fn are_in_order(inputs: [Input]) -> Bool {
   }
 }
 
+// Whether each candidate brings all that it had read by the version's last write.
+pub spec fn has_makers_inputs(
+  parts: [Contribution],
+  inputs: [List<Input>],
+  version: Version,
+) -> Bool {
+  every run in version.authorship.candidates() {
+    any part in parts {
+      part.run == run and is_within(part, inputs) and every position, input in inputs[Int(run)] {
+        position < part.count or input.read.first > version.last_write
+      }
+    }
+  }
+}
+
 // The runs that could have made a version, and then the runs that were piped to those.
 pub fn contributions_to(
   history: History,
@@ -50,6 +65,8 @@ pub fn contributions_to(
       (position < part.count) == (input.read.first <= version.last_write + 1)
     }
   }
+
+  claim has_makers_inputs(result, inputs, version)
 
   // A link is only sure if there's one candidate, and it was seen.
   claim every part in result {

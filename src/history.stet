@@ -130,6 +130,9 @@ pub fn History.makers(self, id: VersionId) -> List<RunId> { @versions[id].author
 // The unexplained contents that a version was written on top of. A run that was going during the
 // gap may have had the file open all along, so what it writes afterward doesn't replace them.
 pub fn History.unexplained_base(self, version: Version) -> VersionId? {
+  claim result is none or result == version.gap_base
+  claim if @is_written_across_gap(version) { result == version.gap_base }
+
   base = try version.gap_base
   :gap(gap) = @versions[base].origin else panic("a gap base comes from a gap")
   spans_gap = version.authorship.candidates()

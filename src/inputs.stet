@@ -35,12 +35,12 @@ type Updates = Set<(RunId, Text)>
 pub fn inputs_by_run(history: History) -> List<List<Input>> {
   // No read is left out, and none is made up.
   claim result.size == history.runs.size
-  claim every run, inputs in result { are_judged(history, history.runs[run].reads, inputs) }
+  claim every run, inputs in result { are_judged(history, run, inputs) }
 
   var by_run = List<List<Input>>(), updates = Updates()
   for id: RunId, run in history.runs {
     invariant by_run.size == Int(id)
-    invariant every done, inputs in by_run { are_judged(history, history.runs[done].reads, inputs) }
+    invariant every done, inputs in by_run { are_judged(history, done, inputs) }
 
     inputs = run.reads.map(read => judge(history, updates, id, read))
     for input in inputs {
@@ -53,20 +53,57 @@ pub fn inputs_by_run(history: History) -> List<List<Input>> {
   by_run
 }
 
-pub spec fn are_judged(history: History, reads: [Read], inputs: [Input]) -> Bool {
-  inputs.size == reads.size and every position, input in inputs {
-    input.read == reads[position] and is_fair(history, input)
+pub spec fn are_judged(history: History, run: Size, inputs: [Input]) -> Bool {
+  run < history.runs.size
+    and inputs.size == history.runs[run].reads.size
+    and every position, input in inputs {
+      input.read == history.runs[run].reads[position] and is_fair(history, run, input)
+    }
+}
+
+// An input is a sure link just if it was seen open, no change to it is made up, and no correction
+// is missed.
+spec fn is_fair(history: History, run: Size, input: Input) -> Bool {
+  input.counts(:seen) == (input.read.evidence is :open)
+    and are_grounded(history, input.read, input.changes)
+    and (notices_correction(input.changes, input.read)
+      or not is_corrected(history, run, input.read))
+}
+
+spec fn are_grounded(history: History, read: Read, changes: [Change]) -> Bool {
+  version = history.versions.get(Int(read.version)) else return false
+  every change in changes {
+    match change.successor {
+      some(next) => follows(history, change.path, read.version, next)
+      none => version.last_write > read.last
+    }
   }
 }
 
-// An input is a sure link just if it was seen open.
-spec fn is_fair(history: History, input: Input) -> Bool {
-  Int(input.read.version) < history.versions.size
-    and input.counts(:seen) == (input.read.evidence is :open)
+spec fn notices_correction(changes: [Change], read: Read) -> Bool {
+  any change in changes {
+    change.confidence is :seen and change.path == read.path and change.successor is not none
+  }
+}
+
+pub spec fn follows(history: History, path: Str, earlier: VersionId, later: VersionId) -> Bool {
+  name = history.names.get(path) else return false
+  later != earlier and any at in 1..name.versions.size {
+    name.versions[at - 1] == earlier and name.versions[at] == later
+  }
+}
+
+// Whether the path that a run read now has another version, and the run overlapped no write to it.
+pub spec fn is_corrected(history: History, run: Size, read: Read) -> Bool {
+  name = history.names.get(read.path) else return false
+  name.versions.last() != read.version and every id in name.versions {
+    Int(id) < history.versions.size
+      and not history.versions[id].authorship.running.any(other => Int(other) == run)
+  }
 }
 
 fn judge(history: History, updates: Updates, run: RunId, read: Read) -> Input {
-  claim result.read == read and is_fair(history, result)
+  claim result.read == read and is_fair(history, Int(run), result)
 
   version = history.versions[read.version]
   makers = history.makers(read.version)
@@ -81,7 +118,12 @@ fn judge(history: History, updates: Updates, run: RunId, read: Read) -> Input {
   var paths: List<Str> = [read.path]
   renames = version.renames[read.earlier_renames..]
   for rename in renames { paths.push_unique(rename.to) }
-  for path in paths {
+  for at, path in paths {
+    invariant are_grounded(history, read, input.changes)
+    invariant at == 0
+      or notices_correction(input.changes, read)
+      or not is_corrected(history, Int(run), read)
+
     // A scratch file's name may be used again, by this run or another, with no effect on a result.
     may_be_scratch =
       read.was_gone_at_end and makers.has(run) and not renames.any(rename => rename.to == path)
@@ -121,6 +163,12 @@ fn judge(history: History, updates: Updates, run: RunId, read: Read) -> Input {
 
 // The version that took this one's place at a path. Removing an input doesn't replace it.
 fn successor_at(history: History, path: Str, version: VersionId) -> VersionId? {
+  claim history.names.has(path) and history.names[path].versions.has(version)
+  claim match result {
+    some(next) => follows(history, path, version, next)
+    none => history.names[path].versions.last() == version
+  }
+
   versions = history.names[path].versions
   position = versions.find_last_where(other => other == version) else panic("it was at that path")
   versions.get(position + 1)

@@ -1,8 +1,10 @@
 // Finds the results that were made from something that has since changed.
-import ./ancestry { Ancestry }
+part lemmas/promises
+
+import ./ancestry { Ancestry, descends_further }
 import ./contributions { Contribution, is_within }
-import ./history { History, VersionId }
-import ./inputs { Change, Confidence, Input }
+import ./history { GapId, History, RunId, VersionId }
+import ./inputs { Change, Confidence, Input, are_judged, is_corrected }
 
 pub type Finding =
   | stale(Confidence, Change)

@@ -250,13 +250,13 @@ proof fn edge_stays_behind(
   }
 }
 
-pub proof fn descends_from_itself(ancestry: Ancestry, node: Size, least: Confidence) {
+proof fn descends_from_itself(ancestry: Ancestry, node: Size, least: Confidence) {
   claim ancestry.descends(node, node, least)
 
   prove ancestry.descends_in(node, node, least, Steps { count: 0 }.count)
 }
 
-proof fn descends_further(
+pub proof fn descends_further(
   ancestry: Ancestry,
   child: Size,
   ancestor: Size,

@@ -1,0 +1,74 @@
+// Harms that must never happen. Each starts from what the history has on record, and so covers
+// every step between that and the answer. `Ancestry.of` claims `is_complete`.
+part of staleness
+
+// Whether a run was seen reading another file by the time that this version was last written.
+spec fn was_fed(history: History, made: VersionId, run: RunId, position: Size) -> Bool {
+  version = history.versions.get(Int(made)) else return false
+  reader = history.runs.get(Int(run)) else return false
+  read = reader.reads.get(position) else return false
+  read.evidence is :open and read.first <= version.last_write and read.version != made
+}
+
+pub proof fn no_input_is_left_out(ancestry: Ancestry, made: VersionId, run: RunId, position: Size) {
+  require ancestry.is_complete()
+  require was_fed(ancestry.history, made, run, position) and ancestry.history.makers(made).has(run)
+  claim ancestry.is_made_from(
+    Int(made),
+    Int(ancestry.history.runs[run].reads[position].version),
+    :possible,
+  )
+
+  prove are_judged(ancestry.history, Int(run), ancestry.inputs[Int(run)])
+  prove ancestry.inputs[Int(run)][position].counts(:possible)
+  prove any part in ancestry.contributions[Int(made)] { part.run == run and position < part.count }
+}
+
+pub proof fn no_correction_is_missed(
+  ancestry: Ancestry,
+  made: VersionId,
+  run: RunId,
+  position: Size,
+  derived: VersionId,
+) {
+  require ancestry.is_complete()
+  require was_fed(ancestry.history, made, run, position) and ancestry.history.makers(made).has(run)
+  require is_corrected(ancestry.history, Int(run), ancestry.history.runs[run].reads[position])
+  require Int(derived) < ancestry.history.versions.size
+  require ancestry.descends(Int(derived), Int(made), :possible)
+  claim if findings(ancestry) returns found { found.get(derived) is some(:stale(_, _)) }
+
+  prove are_judged(ancestry.history, Int(run), ancestry.inputs[Int(run)])
+
+  input = ancestry.inputs[Int(run)][position]
+  prove any part in ancestry.contributions[Int(made)] { part.run == run and position < part.count }
+  prove every change in input.changes {
+    if change.path == input.read.path { outdates(ancestry, change, Int(made), :possible) }
+  } by {
+    prove not is_about_itself(input, change, Int(made))
+    prove has_change(ancestry.inputs[Int(run)], position, change, :possible)
+  }
+
+  prove if findings(ancestry) returns found { misses_nothing(ancestry, found, :possible) }
+}
+
+pub proof fn no_write_hides_a_gap(
+  ancestry: Ancestry,
+  made: VersionId,
+  base: VersionId,
+  gap: GapId,
+  derived: VersionId,
+) {
+  require ancestry.is_complete()
+  require max(Int(made), max(Int(base), Int(derived))) < ancestry.history.versions.size
+  require ancestry.history.is_written_across_gap(ancestry.history.versions[made])
+  require ancestry.history.versions[made].gap_base == base
+  require ancestry.history.versions[base].origin == :gap(gap)
+  require ancestry.descends(Int(derived), Int(made), :possible)
+  claim if ancestry.lineage(derived) returns lineage {
+    lineage.doubts.has(:changed_in_gap(base, gap))
+  }
+
+  descends_further(ancestry, Int(derived), Int(made), Int(base), :possible)
+  prove if ancestry.lineage(derived) returns lineage { lineage.versions.has(base) }
+}
