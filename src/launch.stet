@@ -13,8 +13,9 @@ import ./protocol { Begin, patience }
 
 // Returns only if the command can't be started, with the exit code that a shell would give.
 pub fn run(program: Str, arguments: [Text]) -> u8 {
-  // The command is started whether or not it could be announced.
+  // The command is started as it was given, whether or not it could be announced.
   claim become called
+  claim before become(started, given, _) { started == program and given == arguments }
 
   var command: List<Text> = [program]
   command.extend(arguments)
@@ -34,6 +35,8 @@ fn announce(command: [Text], token: Str) {
 }
 
 fn become(program: Str, arguments: [Text], token: Str) -> u8 {
+  claim exec.replace called
+
   settings = withheld_variables() + [exec.any_env(families.token_variable, token)]
   options = exec.Start { passes_inherited_fds: true, settings }
   var failure = exec.replace(exec.any_program(program, arguments), options)

@@ -1,5 +1,6 @@
 import zone { Zone }
 import ./stories { Story, stamp_after }
+import ./worlds { World, busy_steps }
 
 fn Story.words(self) -> Wording {
   Wording { history: @history, here: "/p", zone: Zone.new_utc() }
@@ -81,4 +82,32 @@ test "a name can't add a line to a report, or control the terminal" {
   story.derive([], "/p/a\nb\u{1b}c")
   report = explain(story.words(), story.version("/p/a\nb\u{1b}c"), :every_step)
   expect not report.contains("\u{1b}") and report.starts_with(`a\nb`)
+}
+
+test "the reports print every ancestor, doubt, candidate and stale result" (seed: u32) {
+  world = World.after(busy_steps(seed))
+  (words, ancestry) = (world.story.words(), Ancestry.of(world.story.history))
+  found = staleness.findings(ancestry)
+  for file, id in world.files {
+    report = explain(words, id, :every_step)
+    lineage = ancestry.lineage(id)
+    for ancestor in lineage.versions {
+      expect report.lines().any(line => line.starts_with("{words.version(ancestor)} ("))
+    }
+
+    for doubt in lineage.doubts { expect report.lines().has("  {words.doubt(doubt)}") }
+    expect report.contains("No doubts") == lineage.doubts.is_empty()
+    expect stale(words, file.name).starts_with("{file}: ") == found.has(id)
+
+    contents = world.contents[id]
+    brief = explain(words, id, :one_step).lines()
+    for run: RunId, _ in world.story.history.runs {
+      is_suspect = not contents.is_sampled and not contents.is_from_gap and contents.going.has(run)
+      expect brief.has("  made by {words.run(run)}")
+        == (contents.is_sampled and contents.author == run)
+      expect brief.has("  probably made by {words.run(run)}")
+        == (is_suspect and contents.going.size == 1)
+      expect brief.has("  candidate {words.run(run)}") == (is_suspect and contents.going.size > 1)
+    }
+  }
 }
