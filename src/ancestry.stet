@@ -408,6 +408,7 @@ fn Ancestry.own_doubts(self, id: VersionId) -> List<Doubt> {
   claim if made.overwrote is some(earlier) and not @history.makers(id).is_empty() {
     result.has(:may_keep_contents(id, earlier))
       or made.is_appended
+      or @unexplained_bases[Int(id)] == earlier
       or (any run in @history.makers(id) { @history.versions[earlier].readers.has(run) })
       or any witness in made.authorship.witnesses { witness.is_inherited }
   }
@@ -433,6 +434,7 @@ fn Ancestry.own_doubts(self, id: VersionId) -> List<Doubt> {
   if version.overwrote is some(earlier) and not version.is_appended {
     is_redirected = version.authorship.witnesses.any(witness => witness.is_inherited)
     is_input = makers.any(run => @history.versions[earlier].readers.has(run))
+      or @unexplained_bases[Int(id)] == earlier
     if not makers.is_empty() and not is_redirected and not is_input {
       doubts.push(:may_keep_contents(id, earlier))
     }

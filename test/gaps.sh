@@ -95,6 +95,7 @@ wmtf start
 release spanning
 report=$(wmtf trace out)
 contains "$report" "partly unexplained"
+lacks "$report" "isn't traced"
 contains "$report" "has no explanation, because of gap"
 contains "$(wmtf history out | tail -n 1)" "partly unexplained"
 contains "$(wmtf stale)" "out: can't tell"
