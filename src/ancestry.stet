@@ -5,8 +5,7 @@ import ./contributions { Contribution, contributions_to, has_makers_inputs, is_w
 import ./history { GapId, History, RunId, Version, VersionId }
 import ./inputs { Confidence, Input, are_judged, inputs_by_run }
 import ./spread {
-  Steps, has_edge, leads_in, leads_on, leads_to, leads_to_itself, paths_turn_around, reversed,
-  spread,
+  Steps, has_edge, leads_in, leads_on, leads_to, paths_turn_around, reversed, spread,
 }
 
 pub type Doubt =
@@ -154,15 +153,10 @@ fn Ancestry.edges(self, least: Confidence) -> List<List<Size>> {
   }
 
   for run, inputs in @inputs {
-    invariant edges.size == @first_nodes[run]
     invariant every node in 0..@contributions.size { @are_version_edges(edges[node], node, least) }
-    invariant every done in 0..run { @has_input_edges(edges, done, @inputs[done].size, least) }
 
     for position, input in inputs {
       invariant edges.size == @first_nodes[run] + position
-      invariant every node in 0..@contributions.size {
-        @are_version_edges(edges[node], node, least)
-      }
 
       invariant every done in 0..run { @has_input_edges(edges, done, @inputs[done].size, least) }
       invariant @has_input_edges(edges, run, position, least)
@@ -170,7 +164,6 @@ fn Ancestry.edges(self, least: Confidence) -> List<List<Size>> {
       var sources = List<Size>()
       if position > 0 { sources.push(edges.size - 1) }
       if input.counts(least) { sources.push(Int(input.read.version)) }
-      prove @are_input_edges(sources, run, position, least)
       edges.push(sources)
     }
   }
@@ -301,13 +294,6 @@ fn Ancestry.ancestors(self, start: VersionId) -> List<VersionId> {
 
   var versions: List<VersionId> = [start]
   for node in reverse 0..@history.versions.size {
-    invariant versions.first() == start
-    invariant every id: VersionId {
-      versions.has(id)
-        == (id == start
-          or (node <= Int(id) < @history.versions.size and reached[Int(id)] is not none))
-    }
-
     if reached[node] is not none and node != Int(start) {
       versions.push(VersionId.at(@history.versions, node))
     }
@@ -324,16 +310,8 @@ fn Ancestry.inputs_used(self, versions: [VersionId]) -> List<Size> {
   }
 
   var counts = List<Size>.filled(@inputs.size, 0)
-  for position, id in versions {
-    invariant every done in versions[..position] {
-      Int(done) < @contributions.size and are_counted(@contributions[Int(done)], counts)
-    }
-
-    spec before = counts
-    for at, part in @contributions[Int(id)] {
-      invariant every run, count in before { count <= counts[run] }
-      invariant are_counted(@contributions[Int(id)][..at], counts)
-
+  for id in versions {
+    for part in @contributions[Int(id)] {
       counts[Int(part.run)] = max(counts[Int(part.run)], part.count)
     }
   }
@@ -357,9 +335,7 @@ fn Ancestry.add_input_doubts(
   claim every doubt in old doubts { doubts.has(doubt) }
   claim @has_input_doubts(doubts, start, run, count)
 
-  for position, input in @inputs[Int(run)][..count] {
-    invariant @has_input_doubts(doubts, start, run, position)
-
+  for input in @inputs[Int(run)][..count] {
     if input.role is :output {
       doubts.add(:taken_for_output(run, input.read.version))
     } else if input.read.evidence is :named and input.read.version != start {
@@ -440,17 +416,7 @@ fn Ancestry.own_doubts(self, id: VersionId) -> List<Doubt> {
     }
   }
 
-  spec about_version = doubts
-  for position, part in @contributions[Int(id)] {
-    invariant every doubt: Doubt {
-      doubt is :recorded_late(_) | :hidden_process(_) | :interrupted(_, _)
-        or doubts.has(doubt) == about_version.has(doubt)
-    }
-
-    invariant every done in @contributions[Int(id)][..position] {
-      @has_run_doubts(doubts, version, done.run)
-    }
-
+  for part in @contributions[Int(id)] {
     run = @history.runs[part.run]
     if run.launch.is_late { doubts.push(:recorded_late(part.run)) }
     if run.first_hidden is some(tick) and tick <= version.horizon() {

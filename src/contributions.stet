@@ -103,15 +103,6 @@ fn with_feeders(history: History, makers: [RunId]) -> List<RunId> {
 
   var runs = copy makers, position = 0
   while position < runs.size {
-    invariant makers.is_prefix_of(runs)
-    invariant every run in runs[..position] {
-      every feeder in history.feeders(run) { runs.has(feeder) }
-    }
-
-    invariant every at in makers.size..runs.size {
-      any run in runs { history.feeders(run).has(runs[at]) }
-    }
-
     runs.append(history.feeders(runs[position]).filter(feeder => not runs.has(feeder)))
     position += 1
   }

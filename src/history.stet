@@ -402,8 +402,6 @@ fn Version.add_witnesses(edit self, holders: [Holder]) {
   claim adds_only(holders, old @authorship, @authorship)
 
   for holder in holders {
-    invariant adds_only(holders, old @authorship, @authorship)
-
     if @authorship.add_witness(holder) and holder.appends { @is_appended = true }
   }
 }

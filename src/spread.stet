@@ -23,9 +23,6 @@ pub fn spread(edges: [List<Size>], starts: [Size]) -> List<Size?> {
 
   var sources = List<Size?>.filled(edges.size, none), waiting = List<Size>()
   for start in starts {
-    invariant are_led_to(edges, sources)
-
-    proof leads_to_itself(edges, start)
     sources[start] = start
     waiting.push(start)
   }
@@ -47,8 +44,6 @@ pub fn spread(edges: [List<Size>], starts: [Size]) -> List<Size?> {
           or waiting.has(other)
           or all_reached(sources, edges[other])
       }
-
-      invariant are_led_to(edges, sources)
 
       if sources[next] is none {
         proof leads_on(edges, source, node, next)
@@ -101,10 +96,6 @@ pub fn reversed(edges: [List<Size>]) -> List<List<Size>> {
 
   var turned = List.filled(edges.size, List<Size>())
   for node, targets in edges {
-    invariant every from: Size, to: Size {
-      has_edge(turned, to, from) == (from < node and has_edge(edges, from, to))
-    }
-
     for position, target in targets {
       invariant every from: Size, to: Size {
         has_edge(turned, to, from)

@@ -135,16 +135,6 @@ fn pass_on(
   if starts.is_empty() { return }
   sources = ancestry.find_ancestors_among(starts.keys(), least)
   for id: VersionId, _ in ancestry.history.versions {
-    invariant every other, finding in old found { found.get(other) == finding }
-    invariant every done: VersionId {
-      if Int(done) < id and sources[Int(done)] is not none { found.has(done) }
-    }
-
-    invariant every other, finding in found {
-      (old found).has(other)
-        or (Int(other) < id and sources[Int(other)] is some(start) and starts.get(start) == finding)
-    }
-
     if sources[Int(id)] is some(start) and not found.has(id) { found[id] = starts[start] }
   }
 }
@@ -164,17 +154,6 @@ fn directly_stale(ancestry: Ancestry, least: Confidence) -> Map<Size, Finding> {
   changes_by_run = ancestry.inputs.map(inputs => changes_to(inputs, least))
   var found = Map<Size, Finding>()
   for node in 0..ancestry.contributions.size {
-    invariant every done: Size, change: Change {
-      if done < node and outdates(ancestry, change, done, least) { found.has(done) }
-    }
-
-    invariant every done, finding in found {
-      done < node
-        and finding is :stale(confidence, change)
-        and confidence == least
-        and outdates(ancestry, change, done, least)
-    }
-
     if first_change(ancestry, changes_by_run, node, least) is some(change) {
       found[node] = :stale(least, change)
     }
@@ -223,8 +202,6 @@ fn changes_to(inputs: [Input], least: Confidence) -> List<(Size, Change)> {
 
   var changes = List<(Size, Change)>()
   for position, input in inputs {
-    invariant lists_changes(changes, inputs, position, least)
-
     if not input.counts(least) { continue }
     trusted = input.changes.filter(change => change.confidence.rank >= least.rank)
     changes.append(trusted.map(change => (Size(position), change)))

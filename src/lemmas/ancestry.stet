@@ -90,9 +90,7 @@ proof fn descent_is_a_path(
   require ancestry.is_graph(edges, least) and ancestry.descends_in(child, ancestor, least, steps)
   claim leads_to(edges, child, ancestor)
 
-  if steps <= 0 {
-    leads_to_itself(edges, child)
-  } else {
+  if steps > 0 {
     prove every between: Size {
       if ancestry.is_made_from(between, ancestor, least)
           and ancestry.descends_in(child, between, least, steps - 1) {
@@ -120,7 +118,6 @@ proof fn link_is_a_path(
   prove ancestry.are_version_edges(edges[child], child, least)
 
   if ancestry.keeps(child, parent, least) {
-    prove edges[child].has(parent)
     leads_on(edges, start, child, parent)
   } else {
     prove every part in ancestry.contributions[child] {
@@ -128,8 +125,6 @@ proof fn link_is_a_path(
     } by {
       last = ancestry.first_nodes[Int(part.run)] + part.count - 1
       prove ancestry.enters_at(part, last, least)
-      prove edges[child].has(last)
-      leads_on(edges, start, child, last)
       inputs_are_chained(ancestry, edges, least, start, part, parent)
     }
   }
@@ -150,13 +145,11 @@ proof fn inputs_are_chained(
 
   node = ancestry.first_nodes[Int(part.run)] + part.count - 1
   input = ancestry.inputs[Int(part.run)][part.count - 1]
-  prove ancestry.are_input_edges(edges[node], Int(part.run), part.count - 1, least)
   if input.counts(least) and Int(input.read.version) == parent {
     prove edges[node].has(parent)
     leads_on(edges, start, node, parent)
   } else {
     prove edges[node].has(node - 1)
-    leads_on(edges, start, node, node - 1)
     inputs_are_chained(
       ancestry,
       edges,
@@ -195,9 +188,7 @@ proof fn path_is_descent(
   require leads_in(edges, child, to, steps)
   claim ancestry.is_behind(child, to, least)
 
-  if steps <= 0 {
-    descends_from_itself(ancestry, child, least)
-  } else {
+  if steps > 0 {
     prove every node: Size {
       if has_edge(edges, node, to) and leads_in(edges, child, node, steps - 1) {
         ancestry.is_behind(child, to, least)
@@ -224,6 +215,7 @@ proof fn edge_stays_behind(
   prove edges[node].has(to)
 
   if node < ancestry.contributions.size {
+    // A version leads to its earlier contents, or to a contribution's last input.
     prove ancestry.are_version_edges(edges[node], node, least)
     if ancestry.keeps(node, to, least) {
       descends_further(ancestry, child, node, to, least)
@@ -231,6 +223,7 @@ proof fn edge_stays_behind(
       prove any part in ancestry.contributions[node] { ancestry.covers(part, to, least) }
     }
   } else {
+    // An input leads to the one before it, or to the version that was read.
     prove every ancestor in 0..ancestry.contributions.size {
       every part in ancestry.contributions[ancestor] {
         if ancestry.descends(child, ancestor, least) and ancestry.covers(part, node, least) {
@@ -248,12 +241,6 @@ proof fn edge_stays_behind(
       }
     }
   }
-}
-
-proof fn descends_from_itself(ancestry: Ancestry, node: Size, least: Confidence) {
-  claim ancestry.descends(node, node, least)
-
-  prove ancestry.descends_in(node, node, least, Steps { count: 0 }.count)
 }
 
 pub proof fn descends_further(

@@ -18,10 +18,6 @@ pub proof fn no_input_is_left_out(ancestry: Ancestry, made: VersionId, run: RunI
     Int(ancestry.history.runs[run].reads[position].version),
     :possible,
   )
-
-  prove are_judged(ancestry.history, Int(run), ancestry.inputs[Int(run)])
-  prove ancestry.inputs[Int(run)][position].counts(:possible)
-  prove any part in ancestry.contributions[Int(made)] { part.run == run and position < part.count }
 }
 
 pub proof fn no_correction_is_missed(
@@ -44,9 +40,6 @@ pub proof fn no_correction_is_missed(
   prove any part in ancestry.contributions[Int(made)] { part.run == run and position < part.count }
   prove every change in input.changes {
     if change.path == input.read.path { outdates(ancestry, change, Int(made), :possible) }
-  } by {
-    prove not is_about_itself(input, change, Int(made))
-    prove has_change(ancestry.inputs[Int(run)], position, change, :possible)
   }
 
   prove if findings(ancestry) returns found { misses_nothing(ancestry, found, :possible) }
@@ -70,5 +63,4 @@ pub proof fn no_write_hides_a_gap(
   }
 
   descends_further(ancestry, Int(derived), Int(made), Int(base), :possible)
-  prove if ancestry.lineage(derived) returns lineage { lineage.versions.has(base) }
 }

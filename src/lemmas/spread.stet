@@ -1,12 +1,6 @@
 // Facts about paths in a graph.
 part of spread
 
-pub proof fn leads_to_itself(edges: [List<Size>], node: Size) {
-  claim leads_to(edges, node, node)
-
-  prove leads_in(edges, node, node, Steps { count: 0 }.count)
-}
-
 pub proof fn leads_on(edges: [List<Size>], from: Size, node: Size, next: Size) {
   require leads_to(edges, from, node) and has_edge(edges, node, next)
   claim leads_to(edges, from, next)
@@ -56,12 +50,6 @@ pub proof fn paths_turn_around(edges: [List<Size>], turned: [List<Size>], from: 
   } by {
     path_turns_around(edges, turned, from, to, steps.count)
   }
-
-  prove every steps: Steps {
-    if leads_in(turned, to, from, steps.count) { leads_in(edges, from, to, steps.count) }
-  } by {
-    path_turns_around(turned, edges, to, from, steps.count)
-  }
 }
 
 proof fn path_turns_around(
@@ -96,7 +84,5 @@ proof fn one_step_earlier(edges: [List<Size>], first: Size, from: Size, to: Size
     } by {
       one_step_earlier(edges, first, from, node, steps - 1)
     }
-  } else {
-    prove leads_in(edges, first, first, 0)
   }
 }
