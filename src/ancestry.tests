@@ -1,5 +1,5 @@
-import ./observations { Holder }
-import ./stories { Story, stamp_after }
+import ./observations { GapCause, Holder, Launch }
+import ./stories { Story, no_leader, stamp_after }
 import ./worlds { Step, World, busy_steps }
 
 fn ancestors(story: Story, path: Str) -> List<Text> {
@@ -74,6 +74,39 @@ test "a run that writes on after a gap doesn't explain what changed in the gap" 
   // A run that began after the gap makes the file afresh.
   story.derive([], "out")
   expect ancestors(story, "out").is_empty()
+}
+
+test "a run whose start was missed may have been going during the gap too" {
+  var story = Story {}
+  story.note(:gap(:stopped))
+  story.note(:found("out", stamp_after(1)))
+  is_late = each(true, false)
+  story.note(:run_began(Launch { command: ["long"], folder: "/p", leader: no_leader, is_late }))
+  story.save("out")
+  expect doubts(story, "out").any(doubt => doubt is :changed_in_gap(_, _)) == is_late
+}
+
+test "a command that went ahead unrecorded casts doubt on just what was written meanwhile" {
+  var story = Story {}
+  for (second, path) in [(9, "before"), (10, "at its start"), (20, "at its end")] {
+    _ = story.history.apply(Moment.from_seconds(second), :written(path))
+  }
+
+  missed = GapCause.run_missed(["tool"], Moment.from_seconds(10))
+  _ = story.history.apply(Moment.from_seconds(20), :gap(missed))
+  _ = story.history.apply(Moment.from_seconds(21), :written("after"))
+  expect story.history.names.keys().filter(path => {
+    doubts(story, path).any(doubt => doubt is :missed_rival(_, _))
+  }) == ["at its start", "at its end"]
+}
+
+test "a hidden process casts doubt on what its run writes afterward" {
+  var story = Story {}
+  run = story.begin("tool")
+  story.save_slowly(run, "before")
+  story.note(:process_hidden(run))
+  story.save_slowly(run, "after")
+  expect doubts(story, "before").is_empty() and doubts(story, "after") == [:hidden_process(run)]
 }
 
 test "a name on the command line is a doubtful input, unless a rerun overwrote that file" {
