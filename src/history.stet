@@ -163,7 +163,8 @@ pub fn History.apply(edit self, at: Moment, observation: Observation) -> Bool {
   claim observation is :written(_) | :held_for_writing(_, _) or @has_no_new_maker(old self)
   claim observation is :read(_, _, _) or @has_no_new_reader(old self)
 
-  // No gap is forgotten, and a restart is one.
+  // No gap is forgotten, nor that a version came from one. A restart is a gap.
+  claim every node, version in old @versions { @versions.get(node)?.origin == version.origin }
   claim (old @gaps).is_prefix_of(@gaps)
   claim if observation is :gap(_)
       or (observation is :recorder_started and not @folders.is_empty()) {
