@@ -161,6 +161,40 @@ test "a correction during the run that named the file isn't taken for that run's
   expect summary(story) == ["chart: possible from station"]
 }
 
+test "a correction during a run counts though the same script made the file" {
+  var story = Story {}
+  clean = story.begin("python3 pipeline.py clean")
+  story.save_slowly(clean, "clean")
+  story.end(clean)
+  plot = story.begin("python3 pipeline.py plot")
+  story.read(plot, "clean")
+  story.save_slowly(plot, "chart")
+  story.save("clean")
+  expect summary(story) == ["chart: possible from clean"]
+}
+
+test "a file that's fetched and corrected during a session isn't scratch once the session ends" {
+  var story = Story {}
+  session = story.begin("R")
+  story.save("station")
+  story.read(session, "station")
+  story.save_slowly(session, "chart")
+  story.save("station")
+  story.end(session)
+  expect summary(story) == ["chart: possible from station"]
+}
+
+test "a correction to a database counts though the run had it open for writing too" {
+  var story = Story.with_sources(["db"])
+  run = story.begin("plot")
+  story.hold(run, "db")
+  story.read(run, "db")
+  story.save_slowly(run, "chart")
+  story.save("db")
+  story.hold(run, "db")
+  expect summary(story) == ["chart: possible from db"]
+}
+
 test "scratch files and updates in place leave nothing stale" {
   var story = Story.with_sources(["state"])
   for outputs in [["one", "two"], ["three", "four"]] {
@@ -233,6 +267,33 @@ test "an input that's still being written goes out of date" {
   expect summary(story).is_empty()
   story.note(:written("gauge"))
   expect summary(story) == ["chart: probable from gauge"]
+}
+
+test "a gauge's log outdates a result though it was also written during that run" {
+  var story = Story {}
+  story.note(:written("gauge"))
+  run = story.begin("plot")
+  story.note(:written("gauge"))
+  story.read(run, "gauge")
+  story.save_slowly(run, "chart")
+  story.end(run)
+  story.note(:written("gauge"))
+  expect summary(story) == ["chart: possible from gauge"]
+}
+
+test "a run that keeps a gauge's log open doesn't keep its earlier results fresh" {
+  var story = Story {}
+  logger = story.begin("logger")
+  story.note(:written("gauge"))
+  story.hold(logger, "gauge")
+  run = story.begin("plot")
+  for chart in ["early", "late"] {
+    story.note(:written("gauge"))
+    story.read(run, "gauge")
+    story.save_slowly(run, chart)
+  }
+
+  expect summary(story) == ["early: probable from gauge"]
 }
 
 test "a result that changed in a gap can't be called fresh, and nor can what's made from it" {
