@@ -1,5 +1,5 @@
 // Decides which of a run's reads were inputs, and whether each has changed since.
-import ./history { History, Read, RunId, VersionId }
+import ./history { History, Read, RunId, Version, VersionId }
 
 // How far a link in an ancestry can be trusted.
 pub table Confidence | rank: Int {
@@ -66,8 +66,8 @@ pub spec fn are_judged(history: History, run: Size, inputs: [Input]) -> Bool {
 spec fn is_fair(history: History, run: Size, input: Input) -> Bool {
   input.counts(:seen) == (input.read.evidence is :open)
     and are_grounded(history, input.read, input.changes)
-    and (notices_correction(input.changes, input.read)
-      or not is_corrected(history, run, input.read))
+    and notices_corrections(history, run, input.read, input.changes)
+    and notices_later_write(history, run, input.read, input.changes)
 }
 
 spec fn are_grounded(history: History, read: Read, changes: [Change]) -> Bool {
@@ -80,10 +80,26 @@ spec fn are_grounded(history: History, read: Read, changes: [Change]) -> Bool {
   }
 }
 
-spec fn notices_correction(changes: [Change], read: Read) -> Bool {
+spec fn notices_corrections(history: History, run: Size, read: Read, changes: [Change]) -> Bool {
+  (has_replacement(changes, read, :seen) or not is_corrected(history, run, read))
+    and (has_replacement(changes, read, :possible) or not may_be_corrected(history, run, read))
+}
+
+spec fn has_replacement(changes: [Change], read: Read, least: Confidence) -> Bool {
   any change in changes {
-    change.confidence is :seen and change.path == read.path and change.successor is not none
+    change.confidence.rank >= least.rank and change.path == read.path and change.successor is not none
   }
+}
+
+spec fn notices_later_write(history: History, run: Size, read: Read, changes: [Change]) -> Bool {
+  version = history.versions.get(Int(read.version)) else return false
+  version.last_write <= read.first
+    or was_seen_writing(version, run)
+    or any change in changes { change.successor is none }
+}
+
+pub spec fn was_seen_writing(version: Version, run: Size) -> Bool {
+  any witness in version.authorship.witnesses { Int(witness.run) == run }
 }
 
 pub spec fn follows(history: History, path: Str, earlier: VersionId, later: VersionId) -> Bool {
@@ -100,6 +116,21 @@ pub spec fn is_corrected(history: History, run: Size, read: Read) -> Bool {
     Int(id) < history.versions.size
       and not history.versions[id].authorship.running.any(other => Int(other) == run)
   }
+}
+
+// The same, even during the run, if that was seen reading the file and never seen writing there.
+// This leaves out a scratch file, which the run removes or else reads to the last.
+pub spec fn may_be_corrected(history: History, run: Size, read: Read) -> Bool {
+  name = history.names.get(read.path) else return false
+  latest = name.versions.last() else return false
+  read.evidence is :open
+    and latest != read.version
+    and not read.was_gone_at_end
+    and Int(latest) < history.versions.size
+    and not history.versions[latest].readers.any(reader => Int(reader) == run)
+    and every id in name.versions {
+      Int(id) < history.versions.size and not was_seen_writing(history.versions[id], run)
+    }
 }
 
 fn judge(history: History, updates: Updates, run: RunId, read: Read) -> Input {
@@ -120,9 +151,8 @@ fn judge(history: History, updates: Updates, run: RunId, read: Read) -> Input {
   for rename in renames { paths.push_unique(rename.to) }
   for at, path in paths {
     invariant are_grounded(history, read, input.changes)
-    invariant at == 0
-      or notices_correction(input.changes, read)
-      or not is_corrected(history, Int(run), read)
+    invariant at == 0 or notices_corrections(history, Int(run), read, input.changes)
+    invariant notices_later_write(history, Int(run), read, input.changes)
 
     // A scratch file's name may be used again, by this run or another, with no effect on a result.
     may_be_scratch =

@@ -3,8 +3,10 @@ part lemmas/promises
 
 import ./ancestry { Ancestry, descends_further }
 import ./contributions { Contribution, is_within }
-import ./history { GapId, History, RunId, VersionId }
-import ./inputs { Change, Confidence, Input, are_judged, is_corrected }
+import ./history { GapId, History, Read, RunId, VersionId }
+import ./inputs {
+  Change, Confidence, Input, are_judged, is_corrected, may_be_corrected, was_seen_writing,
+}
 
 pub type Finding =
   | stale(Confidence, Change)

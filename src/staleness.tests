@@ -84,6 +84,51 @@ test "a correction counts however it's saved" {
   expect summary(story) == ["chart: seen from {changed}", "clean: seen from {changed}"]
 }
 
+test "a correction counts whenever it's made, wherever the file came from, and whoever holds it" {
+  var story = Story {}
+  origin = each("by hand", "the same command", "another command", "during the run")
+  hold = each("briefly", "to read", "to read and write")
+  is_writable = hold == "to read and write"
+  is_kept_open = not is_writable and each(true, false)  // Two open writers can't be told apart.
+  if each(true, false) { _ = story.begin("bystander") }
+  if origin == "by hand" { story.write("station", is_kept_open) }
+  if origin is "the same command" | "another command" {
+    maker = story.begin(if origin == "the same command" { "make all" } else { "fetch" })
+    story.write("station", is_kept_open)
+    story.end(maker)
+  }
+
+  run = story.begin("make all")
+  if origin == "during the run" { story.write("station", is_kept_open) }
+  story.sample(run, "station", is_writable)
+  story.save_slowly(run, "chart")
+
+  end = each("before the correction", "after it", "never")
+  if end == "before the correction" { story.end(run) }
+  for _ in 0..each(1..3) {
+    story.write("station", is_kept_open)
+
+    // If it was fetched during the run and is read again, it looks just like a scratch file.
+    looks_like_scratch = origin == "during the run" and not is_kept_open and end == "after it"
+    if hold != "briefly" and looks_like_scratch { return }
+    if hold != "briefly" and end != "before the correction" {
+      story.sample(run, "station", is_writable)
+    }
+  }
+
+  if end == "after it" { story.end(run) }
+  expect findings(Ancestry.of(story.history)).get(story.version("chart")) is some(:stale(_, _))
+}
+
+fn Story.write(edit self, path: Str, is_kept_open: Bool) {
+  if is_kept_open { @note(:written(path)) } else { @save(path) }
+}
+
+fn Story.sample(edit self, run: RunId, path: Str, is_writable: Bool) {
+  if is_writable { @hold(run, path) }
+  @read(run, path)
+}
+
 test "a result that took its input's name goes stale when that input is corrected" {
   var story = Story.with_sources(["data"])
   run = story.begin("tidy")

@@ -20,6 +20,16 @@ pub proof fn no_input_is_left_out(ancestry: Ancestry, made: VersionId, run: RunI
   )
 }
 
+// Whether someone else may have replaced an input, or written to it after a result was finished.
+spec fn has_changed_since(history: History, made: VersionId, run: RunId, read: Read) -> Bool {
+  output = history.versions.get(Int(made)) else return false
+  input = history.versions.get(Int(read.version)) else return false
+  is_corrected(history, Int(run), read)
+    or (may_be_corrected(history, Int(run), read)
+      and not history.names[read.path].versions.has(made))
+    or (input.last_write > output.last_write and not was_seen_writing(input, Int(run)))
+}
+
 pub proof fn no_correction_is_missed(
   ancestry: Ancestry,
   made: VersionId,
@@ -29,7 +39,7 @@ pub proof fn no_correction_is_missed(
 ) {
   require ancestry.is_complete()
   require was_fed(ancestry.history, made, run, position) and ancestry.history.makers(made).has(run)
-  require is_corrected(ancestry.history, Int(run), ancestry.history.runs[run].reads[position])
+  require has_changed_since(ancestry.history, made, run, ancestry.history.runs[run].reads[position])
   require Int(derived) < ancestry.history.versions.size
   require ancestry.descends(Int(derived), Int(made), :possible)
   claim if findings(ancestry) returns found { found.get(derived) is some(:stale(_, _)) }
@@ -39,7 +49,7 @@ pub proof fn no_correction_is_missed(
   input = ancestry.inputs[Int(run)][position]
   prove any part in ancestry.contributions[Int(made)] { part.run == run and position < part.count }
   prove every change in input.changes {
-    if change.path == input.read.path { outdates(ancestry, change, Int(made), :possible) }
+    if change.successor != made { outdates(ancestry, change, Int(made), :possible) }
   }
 
   prove if findings(ancestry) returns found { misses_nothing(ancestry, found, :possible) }
