@@ -62,5 +62,9 @@ Inputs and staleness:
   file at each rerun too.
 - Removing or renaming an input doesn't make a result stale, and nor does a run's reuse of its own
   scratch file. Replacing an input does, under any name that it has had since it was read.
+- A scratch file is one that's put down to the run, which then removes it or reads its last version.
+- An input that's replaced during its run makes the results possibly stale, unless the run was seen
+  replacing it. Holding it open for writing while another program opens and closes it doesn't count.
+- An input that's kept open and written to outdates the results that were finished before that write.
 - A result that changed in a gap is listed by `stale` as "can't tell", with all that's made from it.
 - `stale` exits with 0 whatever it finds.

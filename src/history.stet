@@ -35,7 +35,7 @@ pub data Read {
   process: Text,
   first: Tick,
   last: Tick,
-  was_gone_at_end: Bool = false,  // When the run ended, the path no longer had this version.
+  was_gone_at_end: Bool = false,  // When the run ended, there was no file at the path.
 }
 
 // What a file held from one burst of writing to the next. It follows the file through renames.
@@ -49,7 +49,8 @@ pub data Version {
   overwrote: VersionId? = none,  // What the same file held before, if it was changed in place.
   gap_base: VersionId? = none,   // It was found as this after a gap, and changed in place since.
   is_appended: Bool = false,
-  was_reopened: Bool = false,  // It was closed, and then written to again.
+  was_reopened: Bool = false,           // It was closed, and then written to again.
+  was_closed_by_another: Bool = false,  // A witness's process still had it open after its close.
   readers: List<RunId> = [],
   renames: List<Rename> = [],
 }
@@ -229,8 +230,7 @@ fn History.end_run(edit self, at: Moment, run: RunId) {
   @last_activity = @tick
   @read_positions.swap_remove(run)
   for position in 0..@runs[run].reads.size {
-    read = @runs[run].reads[position]
-    is_gone = @current(read.path) != read.version
+    is_gone = @current(@runs[run].reads[position].path) is none
     @runs[run].reads[position].was_gone_at_end = is_gone
   }
 }
@@ -385,7 +385,15 @@ fn History.hold_for_writing(edit self, path: Str, holder: Holder) -> Bool {
   edit holders = @holders.get_or_insert(id, [])
   if holders.any(other => other.run == holder.run) { return false }
   holders.push(holder)
-  if @unclosed.has(id) { @versions[id].add_witnesses([holder]) } else { _ = @contest(id) }
+  if @unclosed.has(id) {
+    @versions[id].add_witnesses([holder])
+  } else {
+    _ = @contest(id)
+    if @versions[id].authorship.witnesses.any(witness => witness.process == holder.process) {
+      @versions[id].was_closed_by_another = true
+    }
+  }
+
   true
 }
 

@@ -172,10 +172,13 @@ test "a run reads each version once, with the best evidence for it" {
   for evidence in [ReadEvidence.named, :open, :named, :open] { story.read(run, "data", evidence) }
   story.save("data")
   story.read(run, "data", :named)
+  second = story.version("data")
+  is_removed = each(true, false)
+  if is_removed { story.note(:removed("data")) }
   story.end(run)
   expect story.history.runs[run].reads.map(
     read => (read.version, read.evidence, read.was_gone_at_end)
-  ) == [(first, :open, true), (story.version("data"), :named, false)]
+  ) == [(first, :open, is_removed), (second, :named, is_removed)]
 }
 
 test "a save after a read is a new version" {

@@ -75,7 +75,7 @@ spec fn are_grounded(history: History, read: Read, changes: [Change]) -> Bool {
   every change in changes {
     match change.successor {
       some(next) => follows(history, change.path, read.version, next)
-      none => version.last_write > read.last
+      none => version.last_write > read.first
     }
   }
 }
@@ -87,7 +87,9 @@ spec fn notices_corrections(history: History, run: Size, read: Read, changes: [C
 
 spec fn has_replacement(changes: [Change], read: Read, least: Confidence) -> Bool {
   any change in changes {
-    change.confidence.rank >= least.rank and change.path == read.path and change.successor is not none
+    change.confidence.rank >= least.rank
+      and change.path == read.path
+      and change.successor is not none
   }
 }
 
@@ -139,8 +141,9 @@ fn judge(history: History, updates: Updates, run: RunId, read: Read) -> Input {
   version = history.versions[read.version]
   makers = history.makers(read.version)
   var input = Input { read, confidence: if read.evidence is :open { :seen } else { :probable } }
-  if version.last_write > read.last and makers != [run] {
-    // If the run is one of several candidates, the later write may well have been its own.
+  is_own = makers == [run] and version.authorship.was_seen(run)
+  if version.last_write > read.first and not is_own {
+    // If the run is a candidate, the later write may well have been its own.
     confidence: Confidence = if makers.has(run) { :possible } else { :probable }
     input.changes.push(Change { path: version.path, successor: none, confidence })
   }
@@ -164,7 +167,8 @@ fn judge(history: History, updates: Updates, run: RunId, read: Read) -> Input {
     // alone doesn't settle that, since it would hide a correction that's made during a long run.
     may_be_output = history.makers(successor).has(run)
     is_output = may_be_output
-      and (history.versions[successor].authorship.was_seen(run) or not originals.is_empty())
+      and (was_seen_replacing(history, run, path, successor)
+        or (read.evidence is :named and not originals.is_empty()))
     if may_be_output and not makers.is_empty() and not makers.has(run) and path == version.path {
       input.role = :updated
     }
@@ -182,13 +186,34 @@ fn judge(history: History, updates: Updates, run: RunId, read: Read) -> Input {
       continue
     }
 
-    if may_be_scratch and makers == [run] { continue }
+    if makers == [run]
+        and (may_be_scratch or (may_be_output and read_to_the_last(history, run, path))) {
+      continue
+    }
+
     if may_be_output and read.evidence is :named { input.confidence = :possible }
     confidence: Confidence = if may_be_output or may_be_scratch { :possible } else { :seen }
     input.changes.push(Change { path, successor, confidence })
   }
 
   input
+}
+
+// A run that only reads may have a file open for writing too, as SQLite does. So the sighting
+// doesn't count if the last write that it covers seems to have been someone else's.
+fn was_seen_replacing(history: History, run: RunId, path: Str, successor: VersionId) -> Bool {
+  if not history.versions[successor].authorship.was_seen(run) { return false }
+  last = history.names[path].versions.last_where(
+    id => history.versions[id].authorship.was_seen(run)
+  ) else panic("the successor was at that path")
+  not history.versions[last].was_closed_by_another
+}
+
+// Whether a run that has ended read a path's latest version, as it would a scratch file's.
+fn read_to_the_last(history: History, run: RunId, path: Str) -> Bool {
+  history.runs[run].ended is not none
+    and history.latest(path) is some(id)
+    and history.versions[id].readers.has(run)
 }
 
 // The version that took this one's place at a path. Removing an input doesn't replace it.

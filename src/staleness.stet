@@ -77,7 +77,12 @@ spec fn outdates_through(
     and part.confidence.rank >= least.rank
     and any position in 0..part.count {
       has_change(ancestry.inputs[Int(part.run)], position, change, least)
-        and not is_about_itself(ancestry.inputs[Int(part.run)][position], change, node)
+        and not is_spared(
+          ancestry.history,
+          ancestry.inputs[Int(part.run)][position].read,
+          change,
+          node,
+        )
     }
 }
 
@@ -90,8 +95,18 @@ spec fn has_change(inputs: [Input], position: Size, change: Change, least: Confi
 
 // A file that's updated in place isn't out of date for having replaced its own input, and one that
 // was open for reading as it was made isn't its own input.
-fn is_about_itself(input: Input, change: Change, node: Size) -> Bool {
-  Int(input.read.version) == node or (change.successor is some(id) and Int(id) == node)
+fn is_spared(history: History, read: Read, change: Change, node: Size) -> Bool {
+  Int(read.version) == node or match change.successor {
+    some(id) => Int(id) == node
+    none => has_caught_up(history, read, node)
+  }
+}
+
+// Whether an input was still being read after its last write, and this version was finished later.
+fn has_caught_up(history: History, read: Read, node: Size) -> Bool {
+  history.versions.get(Int(read.version)) is some(input)
+    and history.versions.get(node) is some(output)
+    and input.last_write <= min(read.last, output.last_write)
 }
 
 fn add_stale(ancestry: Ancestry, least: Confidence, edit found: Map<VersionId, Finding>) {
@@ -188,10 +203,12 @@ fn first_change(
     if part.confidence.rank < least.rank { continue }
     (inputs, changes) = (ancestry.inputs[Int(part.run)][..], changes_by_run[Int(part.run)][..])
     for at, (position, change) in changes {
-      invariant every done in changes[..at] { is_about_itself(inputs[done.0], done.1, node) }
+      invariant every done in changes[..at] {
+        is_spared(ancestry.history, inputs[done.0].read, done.1, node)
+      }
 
       if position >= part.count { break }
-      if not is_about_itself(inputs[position], change, node) { return change }
+      if not is_spared(ancestry.history, inputs[position].read, change, node) { return change }
     }
   }
 

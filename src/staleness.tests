@@ -259,6 +259,22 @@ test "scratch files and updates in place leave nothing stale" {
   expect summary(story).is_empty()
 }
 
+test "nor does a scratch file that's left behind, or a state that's saved more than once" {
+  var story = Story.with_sources(["state"])
+  run = story.begin("loop")
+  story.read(run, "state")
+  for output in ["one", "two", "three"] {
+    story.save("scratch")
+    story.read(run, "scratch")
+    story.save(output)
+    story.hold(run, "state")
+    story.save("state")
+  }
+
+  story.end(run)
+  expect summary(story).is_empty()
+}
+
 test "a result stays tied to its input, however often it's quickly read and rewritten" {
   var story = Story.with_sources(["raw"])
   story.derive(["raw"], "db")

@@ -48,8 +48,12 @@ pub proof fn no_correction_is_missed(
 
   input = ancestry.inputs[Int(run)][position]
   prove any part in ancestry.contributions[Int(made)] { part.run == run and position < part.count }
+  is_later = ancestry.history.versions[input.read.version].last_write
+    > ancestry.history.versions[made].last_write
   prove every change in input.changes {
-    if change.successor != made { outdates(ancestry, change, Int(made), :possible) }
+    if change.successor != made and (change.successor is not none or is_later) {
+      outdates(ancestry, change, Int(made), :possible)
+    }
   }
 
   prove if findings(ancestry) returns found { misses_nothing(ancestry, found, :possible) }
