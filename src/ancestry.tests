@@ -19,6 +19,16 @@ test "an ancestry goes back through every step, and has no doubts if all was see
   expect doubts(story, "chart").is_empty()
 }
 
+test "a line that's added by hand to a run's open output leaves a doubt" {
+  var story = Story {}
+  run = story.begin("model")
+  story.note(:written("out"))
+  story.hold(run, "out")
+  story.save("out")
+  story.hold(run, "out")
+  expect not doubts(story, "out").is_empty()
+}
+
 test "what a run reads later isn't an input to what it has finished" {
   var story = Story.with_sources(["a", "b"])
   run = story.begin("make")

@@ -61,3 +61,7 @@ for n in $(seq 20); do
   wmtf why "crowd$n" | grep -Eq "(made by|candidate) run [0-9]+: sh -c 'echo 1 > crowd$n'" \
     || fail "crowd$n doesn't name its maker"
 done
+
+# A run isn't the maker of what was in its output before it began.
+{ echo 1; wmtf run true; } > handed
+contains "$(wmtf why handed)" "written outside any recorded run"
