@@ -368,9 +368,13 @@ fn Ancestry.own_doubts(self, id: VersionId) -> List<Doubt> {
   require Int(id) < @history.versions.size
   spec made = @history.versions[id]
 
-  // Unless it was there first, it's free of doubt only if it has one maker, which was seen with it.
+  // Unless it was there first, it's free of doubt only if it has one maker, which was seen with it
+  // and was going at every write, and there's no sign of another writer.
   claim if result.is_empty() and made.origin != :already_there {
-    @history.makers(id)[..] is [maker] and made.authorship.was_seen(maker)
+    @history.makers(id)[..] is [maker]
+      and made.authorship.was_seen(maker)
+      and made.authorship.throughout.has(maker)
+      and not made.authorship.has_second_writer
   }
 
   claim result.has(:several_makers(id)) == (@history.makers(id).size > 1)

@@ -65,3 +65,16 @@ done
 # A run isn't the maker of what was in its output before it began.
 { echo 1; wmtf run true; } > handed
 contains "$(wmtf why handed)" "written outside any recorded run"
+
+# Whenever something else writes to a run's output, there's a doubt, and the input is still traced.
+echo 1 > source
+hold sharing 'cat < source' > during 3< source
+echo 2 >> during
+release sharing
+{ echo 2; wmtf run cat < source; } > before
+{ echo 2; wmtf run cat < source; } >> before-append
+{ wmtf run cat < source; catch_up; echo 2; } > after
+for name in during before before-append after; do
+  lacks "$(wmtf why "$name")" "No doubts"
+  contains "$(wmtf why "$name")" "read source #"
+done
