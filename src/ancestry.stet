@@ -11,6 +11,7 @@ import ./spread {
 pub type Doubt =
   | several_makers(VersionId)
   | unseen_write(VersionId)
+  | other_writer(VersionId)
   | changed_in_gap(VersionId, GapId)
   | changed_outside_runs(VersionId)
   | missed_rival(VersionId, GapId)
@@ -403,7 +404,11 @@ fn Ancestry.own_doubts(self, id: VersionId) -> List<Doubt> {
     (:already_there, _) => {}
     (:gap(gap), _) => doubts.push(:changed_in_gap(id, gap))
     (:written, 0) => doubts.push(:changed_outside_runs(id))
-    (:written, 1) => if not version.authorship.is_witnessed() { doubts.push(:unseen_write(id)) }
+    (:written, 1) => if not version.authorship.was_seen(makers[0]) {
+      doubts.push(:unseen_write(id))
+    } else if not version.authorship.is_witnessed() or version.authorship.has_second_writer {
+      doubts.push(:other_writer(id))
+    }
     (:written, _) => doubts.push(:several_makers(id))
   }
 

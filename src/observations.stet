@@ -52,6 +52,6 @@ pub type ReadEvidence = open | named
 pub data Holder {
   run: RunId,
   process: Text,
-  is_inherited: Bool = false,  // The run began with the file open, as after `> file`.
+  is_inherited: Bool = false,  // The run began with the file open and empty, as after `> file`.
   appends: Bool = false,
 }

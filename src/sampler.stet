@@ -67,7 +67,9 @@ fn Sample.add_descriptors(edit self, pid: Pid, holder: Holder, watched: Inodes) 
     if not watched.has(inode) { continue }
     mode = procfs.open_mode(pid, descriptor, inode.number) else continue
     if mode.writes {
-      @writes.push((inode, Holder { ..holder, appends: mode.appends }))
+      // What's in the file before the run begins is someone else's work.
+      is_inherited = holder.is_inherited and file.size == 0
+      @writes.push((inode, Holder { ..holder, is_inherited, appends: mode.appends }))
     }
 
     if mode.reads { @reads.push((inode, holder, :open)) }

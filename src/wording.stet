@@ -66,6 +66,7 @@ pub fn Wording.doubt(self, doubt: Doubt) -> Text {
       "{@version(id)} could have been made by any of {@runs(@history.makers(id))}"
     :unseen_write(id) =>
       "{@version(id)} is put down to {@runs(@history.makers(id))} by timing alone"
+    :other_writer(id) => "{@version(id)} may also have been written by an unrecorded program"
     :changed_in_gap(id, gap) => "{@version(id)} has no explanation, because of {@gap(gap)}"
     :changed_outside_runs(id) => "{@version(id)} was written outside any recorded run"
     :missed_rival(id, gap) => "{@version(id)} may have another maker, because of {@gap(gap)}"
