@@ -50,6 +50,8 @@ Files:
 - An append is only a possible link if the file was opened more than once, as it may have been emptied.
 - If a file changes in a gap, and a run that was going then writes to it afterward, it stays partly
   unexplained. That's so even if the change in the gap was the run's own.
+- Writes are one version until the file is closed. If no close is reported, or the writer is hidden,
+  the version ends when a run next begins or ends.
 - A run's output has a doubt if it was written to before or after the run, or opened for writing again
   during it, even by the run itself.
 - The journal is never trimmed. If it's damaged, the rest is moved to `journal.damaged-TIME`.

@@ -128,6 +128,11 @@ pub fn History.is_current(self, id: VersionId) -> Bool { @current(@versions[id].
 pub fn History.is_unclosed(self, id: VersionId) -> Bool { @unclosed.has(id) }
 pub fn History.makers(self, id: VersionId) -> List<RunId> { @versions[id].authorship.candidates() }
 
+// The versions that haven't been closed, and that no run is known to be holding.
+pub fn History.unattended(self) -> List<VersionId> {
+  @unclosed.keys().filter(id => @holders.get(id)?.is_empty() != false)
+}
+
 // The unexplained contents that a version was written on top of. A run that was going during the
 // gap may have had the file open all along, so what it writes afterward doesn't replace them.
 pub fn History.unexplained_base(self, version: Version) -> VersionId? {

@@ -61,6 +61,26 @@ fn is_denial(take failure: io.Error) -> Bool {
   failure.reason is :denied
 }
 
+// Those of `inodes` that no process in sight has open for writing. A file is only looked up if
+// fdinfo lacks its inode, since a stranger's file may be on a disk that hangs.
+pub fn without_writers(take inodes: Set<Int>) -> Set<Int> {
+  for pid in pids().sorted().reversed() {
+    if inodes.is_empty() { break }
+    names = io.list_names("/proc/{pid}/fd") catch e {
+      if is_our_fault(e) { fail e } else { continue }
+    }
+
+    for descriptor in names.filter_map(name => name.to_int()) {
+      info = read("/proc/{pid}/fdinfo/{descriptor}") else continue
+      if parse_flags(info)?.writes != true { continue }
+      inode = field(info, "ino:")?.to_int() else opened_file(pid, descriptor)?.inode else continue
+      inodes.swap_remove(inode)
+    }
+  }
+
+  inodes
+}
+
 pub fn opened_file(pid: Pid, descriptor: Int) -> Metadata? {
   look_up("/proc/{pid}/fd/{descriptor}")
 }
@@ -121,6 +141,10 @@ const path_only_flag = 0o10000000
 fn parse_open_mode(info: [u8], inode: Int) -> OpenMode? {
   // Linux has only given the inode here since 5.14.
   if field(info, "ino:") is some(number) and number.to_int() != inode { return none }
+  parse_flags(info)
+}
+
+fn parse_flags(info: [u8]) -> OpenMode? {
   flags = try (try field(info, "flags:")).parse_digits(8)
   if (flags & path_only_flag) != 0 { return none }
   access = flags & access_mask

@@ -3,6 +3,7 @@ import io
 import tasks
 import unix { Change, Process }
 import ./files { Files }
+import ./history { VersionId }
 import ./home { Home }
 import ./journal { Journal }
 import ./observations { Launch, Leader }
@@ -22,6 +23,7 @@ pub type Recorder {
   journal: Journal,
   files: Files,
   sampler: Sampler,
+  held_elsewhere: Set<VersionId> = Set(),  // These were found open, so a close is sure to come.
   pub readonly pause: Duration = round_interval,  // How long to wait between rounds.
 }
 
@@ -61,7 +63,30 @@ pub fn Recorder.round(edit self) {
   if @files.catch_up(edit @journal) { @note_readers(sample) }
   @files.finish_round(edit @journal)
   for run in sample.ended { @journal.note(:run_ended(run)) }
+  if not sample.ended.is_empty() { @close_abandoned() }
   @journal.save()
+}
+
+// No close is reported for a file that's linked into place, truncated by name or given a new time.
+// Its version would take in the next overwrite, so it's closed whenever a run begins or ends.
+fn Recorder.close_abandoned(edit self) {
+  @held_elsewhere.retain(id => @journal.history.is_unclosed(id))
+  suspects = @journal.history.unattended()
+    .filter(id => not @held_elsewhere.has(id))
+    .filter_map(id => (id, (try @files.inodes.look_at(@journal.history.versions[id].path)).inode))
+  if suspects.is_empty() { return }
+
+  abandoned = procfs.without_writers(Set.of(suspects.map(((_, inode)) => inode.number)))
+  _ = @files.catch_up(edit @journal)  // One that has only just been closed has writes to be noted.
+  for (id, inode) in suspects {
+    if not abandoned.has(inode.number) {
+      @held_elsewhere.add(id)
+    } else if @journal.history.is_unclosed(id) {
+      @journal.note(:closed(@journal.history.versions[id].path))
+    }
+  }
+
+  @files.finish_round(edit @journal)
 }
 
 fn Recorder.note_writers(edit self, sample: Sample) {
@@ -83,6 +108,7 @@ pub fn Recorder.begin(edit self, pid: Pid, request: Begin) {
   // it.
   @files.retry_unreachable(edit @journal)
   @round()
+  @close_abandoned()
 
   overdue = Process.read_clock(:since_boot) - request.deadline
   seen = procfs.status(pid)
