@@ -20,7 +20,9 @@ pub fn run(program: Str, arguments: [Text]) -> u8 {
   var command: List<Text> = [program]
   command.extend(arguments)
   token = codec.hex(Random.bytes(16))
-  tasks.isolated(() => tasks.limit_waits(patience, () => announce(command, token))) catch e {
+  tasks.isolated(
+    () => tasks.limit_waits(patience, () => announce(Home.open(), command, token))
+  ) catch e {
     // Only a person is told, since in a file or a pipe this would pass for the command's output.
     if Terminal.is_terminal(:error) { io.print_error("wmtf: this run may not be recorded: {e}") }
   }
@@ -28,10 +30,13 @@ pub fn run(program: Str, arguments: [Text]) -> u8 {
   become(program, arguments, token)
 }
 
-fn announce(command: [Text], token: Str) {
+fn announce(home: Home, command: [Text], token: Str) {
+  // Nothing about the command's surroundings keeps the recorder from being told.
+  claim client.call_as_launcher called
+
   deadline = Process.read_clock(:since_boot) + tasks.deadline_left().micros() * 1000
   request = Begin { command, folder: io.real_path("."), token, deadline }
-  _ = client.call_as_launcher(Home.open(), :begin(request))
+  _ = client.call_as_launcher(home, :begin(request))
 }
 
 fn become(program: Str, arguments: [Text], token: Str) -> u8 {

@@ -13,12 +13,17 @@ slow_start() {
   wmtf stop
   eventually is_stopped
   rm -f "$WMTF_HOME/socket"
-  "$PROGRAM" run "$@" &
-  launched=$!
+  mkfifo ../go
+  "$PROGRAM" run sh -c ': > ../began; read _ < ../go; "$@"' sh "$@" &
+  held=$!
   timeout 30 sh -c 'until [ -S "$WMTF_HOME/socket" ]; do :; done'
   kill -STOP "$(daemon_pid)"
-  wait "$launched"
+  eventually test -e ../began
   kill -CONT "$(daemon_pid)"
+  catch_up
+  echo > ../go
+  wait "$held"
+  held=
 }
 
 removed_folder() (
@@ -28,7 +33,14 @@ removed_folder() (
   wmtf run "$@"
 )
 
-for launch in removed_folder slow_start; do
+after_a_stop() { wmtf stop; wmtf run "$@"; }
+after_a_crash() { crash; wmtf run "$@"; }
+closed_streams() { wmtf run "$@" <&- >&- 2>&-; }
+no_variables() { env -i WMTF_HOME="$WMTF_HOME" "$PROGRAM" run "$@"; }
+long_line() { wmtf run "$@" many/*; }
+
+for launch in removed_folder slow_start after_a_stop after_a_crash closed_streams no_variables \
+  long_line; do
   "$launch" touch "$top/project/$launch"
   contains "$(wmtf why "$launch")" "touch $top/project/$launch"
 done
