@@ -19,11 +19,15 @@ pub fn call(home: Home, request: Request) -> Condition {
   call_by(home, request, () => connect_or_start(home))
 }
 
+// Returns once the daemon is listening, which is before it has looked through the folders.
+pub fn start(home: Home) { _ = connect_or_start(home) }
+
 // Has another process start the daemon. If it were this one's child, a command that this process
-// turned into would never finish waiting for all its children.
+// turned into would never finish waiting for all its children. The request is sent before the
+// daemon is ready, so that it's heard even if the launcher gives up waiting.
 pub fn call_as_launcher(home: Home, request: Request) -> Condition {
   call_by(home, request, () => connect(home) else {
-    _ = exec.run("/proc/self/exe start")
+    _ = exec.run("/proc/self/exe start --no-wait")
     connect(home) else fail failure(home)
   })
 }

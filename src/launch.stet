@@ -35,7 +35,8 @@ fn announce(home: Home, command: [Text], token: Str) {
   claim client.call_as_launcher called
 
   deadline = Process.read_clock(:since_boot) + tasks.deadline_left().micros() * 1000
-  request = Begin { command, folder: io.real_path("."), token, deadline }
+  folder = io.real_path(".") catch _ { "" }
+  request = Begin { command, folder, token, deadline }
   _ = client.call_as_launcher(home, :begin(request))
 }
 

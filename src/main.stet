@@ -18,7 +18,7 @@ type Action =
   | history(file: cli.File)  // list the versions that a file has had
   | stale(within: cli.File?)  // list the results whose inputs have changed
   | status  // show the watched folders, the runs that are going, and the gaps
-  | start  // start the recorder in the background
+  | start(Starting)  // start the recorder in the background
   | stop  // stop the recorder, until a command needs it again
   | serve  // be the recorder, in the foreground
 
@@ -26,7 +26,12 @@ data Which {
   version: Int?,  // an earlier version, by the number that history shows
 }
 
+data Starting {
+  no_wait: Bool,  // don't wait for it to look through the folders
+}
+
 Action is cli.Cli
+Starting is cli.Cli
 Which is cli.Cli { version as "--version N" }
 
 fn main() -> u8 {
@@ -46,7 +51,8 @@ fn perform(action: Action) -> u8 {
     :history(file) => print(questions.versions(Home.open(), locate(file.text())))
     :stale(within) => print(questions.stale(Home.open(), locate(within?.text() else "/")))
     :status => print(questions.status(Home.open()))
-    :start => _ = client.call(Home.open(), :check([]))
+    :start(how) if how.no_wait => client.start(Home.open())
+    :start(_) => _ = client.call(Home.open(), :check([]))
     :stop => client.stop(Home.open())
     :serve => {
       system.private_file_modes()

@@ -35,7 +35,7 @@ pub type GapCause =
 // A command that was started through the recorder.
 pub data Launch {
   command: List<Text>,
-  folder: Text,
+  folder: Text,  // It's empty if the working folder had no path, as when it has been removed.
   leader: Leader,
   input_pipe: Int? = none,  // A pipe is known by its inode.
   output_pipe: Int? = none,

@@ -87,7 +87,13 @@ fn Page.add_contribution(edit self, id: VersionId, part: Contribution) {
   run = words.history.runs[part.run]
   role = if part.is_piped { "piped from" } else { maker_label(part.confidence) }
   @add(1, "{role} {words.run(part.run)}")
-  @add(2, "began {words.time(run.began)} in {words.path(run.launch.folder)}")
+  folder = if run.launch.folder.is_empty() {
+    "an unknown folder"
+  } else {
+    words.path(run.launch.folder)
+  }
+
+  @add(2, "began {words.time(run.began)} in {folder}")
   evidence = if part.is_piped {
     "its output was the input of a run above"
   } else {

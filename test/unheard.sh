@@ -37,7 +37,7 @@ after_a_stop() { wmtf stop; wmtf run "$@"; }
 after_a_crash() { crash; wmtf run "$@"; }
 closed_streams() { wmtf run "$@" <&- >&- 2>&-; }
 no_variables() { env -i WMTF_HOME="$WMTF_HOME" "$PROGRAM" run "$@"; }
-long_line() { wmtf run "$@" many/*; }
+long_line() { wmtf run sh -c "$*" sh many/*; }
 
 for launch in removed_folder slow_start after_a_stop after_a_crash closed_streams no_variables \
   long_line; do
