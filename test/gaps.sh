@@ -123,3 +123,15 @@ contains "$report" "may have another maker, because of gap"
 contains "$report" "went ahead unrecorded (touch unheard)"
 contains "$(wmtf status)" "went ahead unrecorded (touch unheard)"
 for name in out unhurried; do lacks "$(wmtf why "$name")" "another maker"; done
+
+# A run that ended while the recorder was down isn't a candidate for what's written as it comes up.
+hold departed true
+crash
+release departed
+timeout 60 sh -c 'while [ ! -e ../enough ]; do echo 1; done' > gauge &
+logger=$!
+eventually test -s gauge
+wmtf start
+: > ../enough
+wait "$logger"
+lacks "$(wmtf history gauge)" "made by"
