@@ -125,13 +125,20 @@ contains "$(wmtf status)" "went ahead unrecorded (touch unheard)"
 for name in out unhurried; do lacks "$(wmtf why "$name")" "another maker"; done
 
 # A run that ended while the recorder was down isn't a candidate for what's written as it comes up.
-hold departed true
-crash
-release departed
-timeout 60 sh -c 'while [ ! -e ../enough ]; do echo 1; done' > gauge &
-logger=$!
-eventually test -s gauge
-wmtf start
-: > ../enough
-wait "$logger"
-lacks "$(wmtf history gauge)" "made by"
+count=0
+for down in crash "wmtf stop"; do
+  for up in start stale "watch ."; do
+    count=$((count + 1))
+    hold "departed$count" true
+    $down
+    release "departed$count"
+    timeout 60 sh -c "while [ ! -e ../enough$count ]; do echo 1; done" > gauge &
+    logger=$!
+    eventually test -s gauge
+    wmtf $up > /dev/null
+    : > "../enough$count"
+    wait "$logger"
+    lacks "$(wmtf history gauge)" "made by"
+    rm gauge
+  done
+done
