@@ -31,10 +31,14 @@ pub fn Recorder.open(home: Home) -> Recorder {
   io.open_to_write(home.marker()).close()
   var journal = Journal.open(home.folder)
   journal.note(:recorder_started)
-  files = Files.open(io.real_path(home.folder), home.marker(), edit journal)
-  journal.save()
   var sampler = Sampler.new(Process.pid())
   for run in journal.history.active { sampler.follow(run, journal.history.runs[run].launch) }
+
+  // A run that's over before the watches begin can't be behind any of their events.
+  departed = sampler.ended_runs()
+  files = Files.open(io.real_path(home.folder), home.marker(), edit journal)
+  for run in departed { journal.note(:run_ended(run)) }
+  journal.save()
   Recorder { journal, files, sampler }
 }
 

@@ -19,6 +19,9 @@ pub fn Sampler.new(own_pid: Pid) -> Sampler { Sampler { families: Families.new(o
 // Follows a run from now on. That may be one that began before the recorder was restarted.
 pub fn Sampler.follow(edit self, run: RunId, launch: Launch) { @families.add(run, launch.leader) }
 
+// Returns the runs that have no process left, and stops following them.
+pub fn Sampler.ended_runs(edit self) -> List<RunId> { @families.refresh() }
+
 // The launcher is waiting for the recorder, so this sample misses nothing that the shell opened.
 pub fn Sampler.first_sample(edit self, run: RunId, launch: Launch, watched: Inodes) -> Sample {
   pid = launch.leader.pid
@@ -37,7 +40,7 @@ pub fn Sampler.first_sample(edit self, run: RunId, launch: Launch, watched: Inod
 }
 
 pub fn Sampler.sample(edit self, watched: Inodes) -> Sample {
-  var sample = Sample { ended: @families.refresh() }
+  var sample = Sample { ended: @ended_runs() }
   var lines = Map<Pid, List<Text>>()
   for pid, Member { run, status, is_unlisted } in @families.members {
     if is_unlisted { sample.hidden.push(run) }
