@@ -54,7 +54,8 @@ Files:
   the version ends when a run next begins or ends.
 - A run's output has a doubt if it was written to before or after the run, or opened for writing again
   during it, even by the run itself.
-- The journal is never trimmed. If it's damaged, the rest is moved to `journal.damaged-TIME`.
+- The journal is never trimmed. If it's damaged, the rest is moved to `journal.damaged-TIME`. If that
+  happens under a running recorder, questions may be refused until it's stopped.
 
 Inputs and staleness:
 - A result's inputs are all that its run had read by the result's last write, and all that the runs

@@ -115,5 +115,9 @@ fn Daemon.answer(edit self, caller: Caller) -> Reply {
     :stop => @is_stopping = true
   }
 
-  :done(Condition { pid: Process.pid(), unreachable: @recorder.unreachable() })
+  :done(Condition {
+    pid: Process.pid(),
+    unreachable: @recorder.unreachable(),
+    journal_size: @recorder.journal_size(),
+  })
 }

@@ -20,7 +20,7 @@ FromNewerVersion is Shown {
 }
 
 // A history, and how much of the journal it has been built from.
-pub type Replay { pub readonly history: History = History.new(), end: Size = 0 }
+pub type Replay { pub readonly history: History = History.new(), pub readonly end: Size = 0 }
 
 pub fn Replay.new() -> Replay { Replay {} }
 
@@ -62,6 +62,7 @@ fn checksum(size: [u8], body: [u8]) -> u32 { crc.crc32(crc.crc32(0, size), body)
 pub type Journal {
   pub readonly history: History,
   file: io.File,
+  pub readonly size: Size,  // How much has been saved.
   unsaved: Batch? = none,
   pub readonly is_synced: Bool = true,
 }
@@ -80,7 +81,7 @@ pub fn Journal.open(folder: Path) -> Journal {
     Log.line("the journal is damaged after byte {replay.end}, so the rest is in {aside.display()}")
   }
 
-  Journal { history: take replay.history, file }
+  Journal { history: take replay.history, file, size: replay.end }
 }
 
 pub fn Journal.note(edit self, take observation: Observation) {
@@ -96,7 +97,12 @@ pub fn Journal.note(edit self, take observation: Observation) {
 // Writes what has been noted, so that it survives a crash. After a failure, drop the Journal.
 pub fn Journal.save(edit self) {
   batch = @unsaved.take() else return
-  @file.add(encode(batch))
+
+  // A record only makes sense after all those before it.
+  if @file.size() != @size { fail @file.error(:changed) }
+  record = encode(batch)
+  @file.add(record)
+  @size += record.size
   @history.end_batch()
   @is_synced = false
 }

@@ -21,7 +21,7 @@ pub type CommandWords = List<Text> where not it.is_empty()
 
 pub type Reply = done(Condition) | refused(why: Text)
 
-pub data Condition { pid: Int, unreachable: List<Text> }
+pub data Condition { pid: Int, unreachable: List<Text>, journal_size: Int = 0 }
 
 pub Request is Json
 pub Reply is Json

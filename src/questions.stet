@@ -46,7 +46,11 @@ pub fn stale(home: Home, within: Str) -> Text {
 pub fn status(home: Home) -> Text {
   condition = client.call_if_running(home, :check([]))
   var replay = Replay.new()
-  read_on(home, edit replay) catch io.Error { reason: :missing, .. } {}
+  read_on(
+    home,
+    edit replay,
+    condition?.journal_size else 0,
+  ) catch io.Error { reason: :missing, .. } {}
   reports.status(words(replay.history), condition?.pid, condition?.unreachable else [])
 }
 
@@ -61,11 +65,11 @@ fn versions_at(history: History, path: Str) -> [VersionId] {
 fn fresh_replay(home: Home, asked_about: [Text]) -> Replay {
   var condition = client.call(home, :check(asked_about))
   var replay = Replay.new()
-  read_on(home, edit replay)
+  read_on(home, edit replay, condition.journal_size)
   suspects = silently_changed(replay.history)
   if not suspects.is_empty() {
     condition = client.call(home, :check(suspects))
-    read_on(home, edit replay)
+    read_on(home, edit replay, condition.journal_size)
   }
 
   for folder in condition.unreachable {
@@ -75,8 +79,12 @@ fn fresh_replay(home: Home, asked_about: [Text]) -> Replay {
   replay
 }
 
-fn read_on(home: Home, edit replay: Replay) {
+// Fails unless it gets as far as the daemon has saved, since an old history would pass for today's.
+fn read_on(home: Home, edit replay: Replay, saved_size: Int) {
   replay.read_on(io.open(journal.path_in(home.folder)))
+  if replay.end < saved_size {
+    fail error.other("the journal is damaged after byte {replay.end}; run wmtf stop, and ask again")
+  }
 }
 
 // The inputs and results that no longer look as they were recorded.

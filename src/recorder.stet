@@ -51,6 +51,7 @@ pub fn Recorder.is_busy(self) -> Bool {
   not @journal.history.active.is_empty() or not @files.is_settled()
 }
 
+pub fn Recorder.journal_size(self) -> Size { @journal.size }
 pub fn Recorder.is_synced(self) -> Bool { @journal.is_synced }
 pub fn Recorder.sync(edit self) { @journal.sync() }
 
