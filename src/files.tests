@@ -147,6 +147,17 @@ test "a top folder that goes away is picked up again" {
   expect rig.files.unreachable.is_empty()
 }
 
+test "a write to a project that was moved aside isn't put down to the copy in its place" {
+  var rig = Rig.start()
+  io.make_folders("/work/q")
+  rig.files.add_folder(edit rig.journal, "/work/q")
+  io.rename("/work", "/old")
+  io.make_folders("/work/q")
+  io.save("/work/q/out", "copy")
+  _ = rig.run(() => io.save("/old/q/out", "x"))
+  expect rig.makers("/work/q/out").is_empty()
+}
+
 test "a folder that can't be read is a gap, and its files are found again afterward" {
   var rig = Rig.start()
   io.make_folders("/p/shut/deep")
