@@ -158,6 +158,31 @@ test "a write to a project that was moved aside isn't put down to the copy in it
   expect rig.makers("/work/q/out").is_empty()
 }
 
+test "whichever folder above it moves, a watch stays with its path, and the move is a gap" {
+  var rig = Rig.start()
+  io.make_folders("/a/b/c")
+  rig.files.add_folder(edit rig.journal, "/a/b/c")
+  _ = rig.run(() => io.save("/a/b/c/out", "x"))
+  (moved, rest) = each(("/a", "/b/c"), ("/a/b", "/c"), ("/a/b/c", ""))
+  _ = rig.run(() => {
+    io.rename(system.any_path(moved), "/away")
+    overwrite(system.any_path("/away{rest}/out"), "y")
+  })
+
+  expect rig.paths().is_empty() and rig.files.unreachable.keys() == ["/a/b/c"]
+  if each("put back", "replaced") == "put back" {
+    io.rename("/away", system.any_path(moved))
+  } else {
+    io.make_folders("/a/b/c")
+    io.save("/a/b/c/out", "copy")
+  }
+
+  rig.files.retry_unreachable(edit rig.journal)
+  expect rig.version("/a/b/c/out").origin is :gap(_)
+  next = rig.run(() => io.save("/a/b/c/new", "x"))
+  expect rig.makers("/a/b/c/new") == [next]
+}
+
 test "a folder that can't be read is a gap, and its files are found again afterward" {
   var rig = Rig.start()
   io.make_folders("/p/shut/deep")
