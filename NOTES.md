@@ -43,7 +43,7 @@ Files:
 - A file that was written in the last 30 ms before a crash or lost events counts as changed in the gap.
   That's 2 s on a disk that keeps whole seconds.
 - A folder that can't be read is a gap. Its files are left out, with a warning, until a run or a question
-  finds it readable again.
+  finds it readable again. The same goes for a watched folder that's moved, or whose parent is.
 - A change that causes no event, as from another machine, becomes a gap when a question finds it.
 - A file that's changed in place descends from its earlier version only if the run was seen appending
   to it, reading it or naming it. Otherwise a doubt says so, unless a shell's `>` opened it for the run.

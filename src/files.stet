@@ -23,6 +23,8 @@ pub type Files {
   home: Text,  // The recorder's own folder, which is never watched.
   pub readonly inodes: Inodes = Inodes.new(),
   pub readonly unreachable: Set<Text> = Set(),  // Folders that should be watched, and can't be.
+  // Which folder each top folder's path led to when it was watched.
+  tops: Map<Text, Inode> = Map(),
   unexamined: Set<Text> = Set(),
   unconfirmed: Map<Text, Look?> = Map(),  // Looks to record in the next round. None is for no file.
   round: Round = Round {},
@@ -64,6 +66,7 @@ pub fn Files.add_folder(edit self, edit journal: Journal, folder: Str) {
   @watcher.add(folder)
   for inner in journal.history.folders.filter(other => paths.is_within(other, folder)) {
     journal.note(:folder_dropped(inner))
+    @tops.swap_remove(inner)
   }
 
   journal.note(:folder_added(folder))
@@ -77,6 +80,7 @@ pub fn Files.drop_folder(edit self, edit journal: Journal, folder: Str) {
 
 fn Files.stop_watching(edit self, edit journal: Journal, folder: Str) {
   @watcher.forget(folder)
+  @tops.swap_remove(folder)
   @unreachable.retain(other => not paths.is_within(other, folder))
   for path in journal.history.files_within(folder) { @remove(edit journal, path) }
 }
@@ -124,6 +128,7 @@ pub fn Files.finish_round(edit self, edit journal: Journal) {
   @confirm(edit journal)
   for path in replace(edit @round.arrivals, Set()) { @place_arrival(edit journal, path) }
   @round = Round {}
+  @check_tops(edit journal)
 
   now = Clock.now()
   var denied = List<Text>()
@@ -136,6 +141,17 @@ pub fn Files.finish_round(edit self, edit journal: Journal) {
   for path in denied {
     @give_up_on(edit journal, closed_folder_above(journal.history, path))
   }
+}
+
+// A watch goes with its folder when one above that is moved, and no event says so.
+fn Files.check_tops(edit self, edit journal: Journal) {
+  moved = @tops.keys().filter(top => inode_at(top) != @tops[top])
+  for top in moved {
+    @tops.swap_remove(top)
+    @give_up_on(edit journal, top)
+  }
+
+  if not moved.is_empty() { @retry_unreachable(edit journal) }
 }
 
 // A folder that can no longer be entered is a gap, and it's surveyed again once it can be.
@@ -356,6 +372,7 @@ fn Files.list_tree(
   edit blocked: List<Text>,
 ) -> List<(Text, Look)> {
   var found = List<(Text, Look)>(), waiting: List<Text> = [top]
+  if history.folders.has(top) and inode_at(top) is some(inode) { @tops[top] = inode }
   while waiting.pop() is some(folder) {
     if @is_excluded(folder) { continue }
     names = @watch_and_list(folder) catch e {
@@ -395,6 +412,8 @@ pub fn look_at(path: Str) -> Look? {
   file = try metadata(path)
   if file.kind is :file { Look.of(file) } else { none }
 }
+
+fn inode_at(path: Str) -> Inode? { Inode.of(try metadata(path)) }
 
 // A file that can't be examined can't be vouched for, so it counts as missing.
 fn metadata(path: Str) -> unix.Metadata? {
