@@ -292,6 +292,19 @@ test "a result stays tied to its input, however often it's quickly read and rewr
   expect summary(story) == ["db: possible from raw"]
 }
 
+test "a second script isn't a rerun of the first for having the same launcher" {
+  var story = Story.with_sources(["raw"])
+  for (script, input) in [("clean.py", "raw"), ("fix.py", "db")] {
+    run = story.begin("uv run {script} {input}")
+    story.read(run, input, :named)
+    story.save("db")
+    story.end(run)
+  }
+
+  story.save("raw")
+  expect summary(story) == ["db: possible from raw"]
+}
+
 test "a rerun that names its output makes it fresh, even if it was there before the watch" {
   var story = Story.with_sources(["station", each("chart", "other")])
   is_sampled = each(true, false)
