@@ -294,14 +294,27 @@ test "a result stays tied to its input, however often it's quickly read and rewr
 
 test "a second script isn't a rerun of the first for having the same launcher" {
   var story = Story.with_sources(["raw"])
-  for (script, input) in [("clean.py", "raw"), ("fix.py", "db")] {
-    run = story.begin("uv run {script} {input}")
+  launcher = each("", "uv run ", "nice -n 5 ", "conda run -n rain python3.11 ", "sh -c cd work; ")
+  (prefix, suffix) = each(("", ".py"), ("scripts/", ".R"), ("", ".sh"), ("./", ""))
+  for (script, input) in [("clean", "raw"), ("fix", "db")] {
+    run = story.begin("{launcher}{prefix}{script}{suffix} {input}")
     story.read(run, input, :named)
     story.save("db")
     story.end(run)
   }
 
   story.save("raw")
+  expect summary(story) == ["db: possible from raw"]
+
+  // The same script is a rerun, though its options have changed.
+  for color in ["red", "blue"] {
+    story.save("raw")
+    run = story.begin("{launcher}{prefix}plot{suffix} raw --color {color} chart")
+    for path in ["raw", "chart"] { story.read(run, path, :named) }
+    story.save("chart")
+    story.end(run)
+  }
+
   expect summary(story) == ["db: possible from raw"]
 }
 
