@@ -61,7 +61,8 @@ Inputs and staleness:
 - A result's inputs are all that its run had read by the result's last write, and all that the runs
   piped to it had. One that it had only named by then counts as seen if it's seen reading it later.
 - A file that a run names and then replaces is a possible input, unless the run is a rerun. That's a
-  command with the same first two words, options aside, as the one that made the file. The earlier
+  command with the same first two words, options aside, and the same script as the one that made the
+  file. The script is the first word that begins with `./` or ends like `.py` or `.R`. The earlier
   contents are then left out, and a doubt says so.
 - But a command that has once reworked another run's result, as `fix.py db` does, is taken to read that
   file at each rerun too.

@@ -235,10 +235,23 @@ fn is_rerun(history: History, run: RunId, earlier: RunId) -> Bool {
 }
 
 // The start of a command, such as `python3 plot.py`, by which a rerun is recognized even if its
-// options have changed.
+// options have changed. The script counts too, as it may come after a launcher such as `uv run`.
 fn tool_of(command: [Text]) -> List<Text> {
   line = command.join(" ")
-  line.words().filter(word => not word.starts_with("-")).first_items(2).map(word => Text(word))
+  words = line.words().filter(word => not word.starts_with("-"))
+  var tool = words.first_items(2).map(word => Text(word))
+  if words.first_where(word => is_script(word)) is some(script) { tool.push_unique(Text(script)) }
+  tool
+}
+
+const script_endings: List<Text> = [
+  ".py", ".ipynb", ".r", ".rmd", ".qmd", ".jl", ".m", ".ncl", ".sh", ".pl", ".rb", ".js", ".awk",
+  ".sql",
+]
+
+fn is_script(word: Str) -> Bool {
+  name = word.lower_ascii()
+  name.starts_with("./") or script_endings.any(ending => name.ends_with(ending))
 }
 
 expect tool_of(["sh", "-c", "sort -n a > b"]) == ["sh", "sort"]
