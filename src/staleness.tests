@@ -183,6 +183,14 @@ test "renaming or removing an input isn't a correction" {
   expect summary(story).is_empty()
 }
 
+test "a name that an input only borrowed can be used again" {
+  var story = rainfall()
+  story.note(:moved("station", "aside"))
+  story.note(:moved("aside", "station"))
+  story.save("aside")
+  expect summary(story).is_empty()
+}
+
 test "a result is only as surely stale as its weakest link" {
   var story = rainfall()
   run = story.begin("quick")
