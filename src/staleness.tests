@@ -414,8 +414,9 @@ test "a correction reaches all that's known to come from it" (seed: u32, steps: 
 }
 
 // Whether something has taken an input's place, other than the result itself or a file that the
-// reader was seen writing.
+// reader was seen writing. Nothing has if the input is still where it was read.
 fn World.is_outdated(self, used: Use, result: VersionId) -> Bool {
+  if @files.get(used.names.keys()[0]) == used.version { return false }
   used.successors.any(successor => {
     contents = @contents[successor]
     successor != result and not (contents.is_sampled and contents.author == used.run)

@@ -24,6 +24,7 @@ pub type Step =
   | write_in_gap(File)
   | edit_by_hand(File)
   | rename(File, File)
+  | rename_and_back(File, File)
   | remove(File)
 
 pub data Contents {
@@ -72,7 +73,7 @@ pub fn busy_steps(seed: u32) -> List<Step> {
   for _ in 0..rng.below(40) {
     (slot, other_slot) = (Slot(rng.below(slots)), Slot(rng.below(slots)))
     (file, other_file) = (File.all[rng.below(4)], File.all[rng.below(4)])
-    steps.push(match rng.below(24) {
+    steps.push(match rng.below(25) {
       0..=6 => :read(slot, file, Reading.all[rng.below(3)])
       7..=13 => :write(slot, file, Writing.all[rng.below(5)], rng.below(3) > 0)
       14 | 15 => :end(slot)
@@ -81,6 +82,7 @@ pub fn busy_steps(seed: u32) -> List<Step> {
       18 => :write_in_gap(file)
       19 => :edit_by_hand(file)
       20 => :remove(file)
+      21 => :rename_and_back(file, other_file)
       else => :rename(file, other_file)
     })
   }
@@ -122,6 +124,10 @@ pub fn World.play(edit self, step: Step) {
       version = @files.swap_remove(from) else return
       @story.note(:moved(from.name, to.name))
       @place(to, version)
+    }
+    :rename_and_back(from, to) => {
+      @play(:rename(from, to))
+      @play(:rename(to, from))
     }
     :remove(file) => {
       @files.swap_remove(file)
