@@ -67,7 +67,8 @@ Inputs and staleness:
 - But a command that has once reworked another run's result, as `fix.py db` does, is taken to read that
   file at each rerun too.
 - Removing or renaming an input doesn't make a result stale, and nor does a run's reuse of its own
-  scratch file. Replacing an input does, under any name that it has had since it was read.
+  scratch file. Replacing an input does, under any name that it has had since it was read, unless it
+  went back from that name to an earlier one.
 - A scratch file is one that's put down to the run, which then removes it or reads its last version.
 - An input that's replaced during its run makes the results possibly stale, unless the run was seen
   replacing it. Holding it open for writing while another program opens and closes it doesn't count.

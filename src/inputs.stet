@@ -148,10 +148,19 @@ fn judge(history: History, updates: Updates, run: RunId, read: Read) -> Input {
     input.changes.push(Change { path: version.path, successor: none, confidence })
   }
 
-  // If it has been renamed since, it can be replaced under any of those names.
+  // If it has been renamed since, it can be replaced under any of those names. Going back to an
+  // earlier name undoes the renames in between.
   var paths: List<Str> = [read.path]
   renames = version.renames[read.earlier_renames..]
-  for rename in renames { paths.push_unique(rename.to) }
+  for rename in renames {
+    invariant paths.first() == read.path
+
+    match paths.find_where(path => path == rename.to) {
+      some(earlier) => paths.truncate(earlier + 1)
+      none => paths.push(rename.to)
+    }
+  }
+
   for at, path in paths {
     invariant are_grounded(history, read, input.changes)
     invariant at == 0 or notices_corrections(history, Int(run), read, input.changes)
