@@ -39,6 +39,16 @@ test "what a run reads later isn't an input to what it has finished" {
   expect ancestors(story, "first") == ["a"] and ancestors(story, "second") == ["b", "a"]
 }
 
+test "an output that may be mapped has the inputs that were read before it was closed" {
+  var story = Story.with_sources(["station"])
+  run = story.begin("regrid")
+  story.note(:written("grid"))
+  story.hold(run, "grid")
+  for path in ["grid", "station"] { story.read(run, path) }
+  story.note(:closed("grid"))
+  expect ancestors(story, "grid") == ["station"]
+}
+
 test "a file with several candidates has all their inputs, and passes its doubt on" {
   var story = Story.with_sources(["a", "b"])
   (one, two) = (story.begin("one"), story.begin("two"))
