@@ -1,4 +1,4 @@
-import ./observations { GapCause, Holder, Launch }
+import ./observations { GapCause, Holder, Launch, ReadEvidence }
 import ./stories { Story, no_leader, stamp_after }
 import ./worlds { Step, World, busy_steps }
 
@@ -40,13 +40,22 @@ test "what a run reads later isn't an input to what it has finished" {
 }
 
 test "an output that may be mapped has the inputs that were read before it was closed" {
-  var story = Story.with_sources(["station"])
+  var story = Story.with_sources(["before", "during", "after"])
+  if each(true, false) { _ = story.begin("bystander") }
   run = story.begin("regrid")
-  story.note(:written("grid"))
-  story.hold(run, "grid")
-  for path in ["grid", "station"] { story.read(run, path) }
+  (name, is_readable) = (each("grid", "temporary"), each(true, false))
+  story.read(run, "before")
+  story.note(:written(name))
+  story.hold(run, name)
+  story.read(run, if is_readable { name } else { "before" })
+  story.read(run, "during", each(ReadEvidence.all))
+  if name != "grid" { story.note(:moved(name, "grid")) }
   story.note(:closed("grid"))
-  expect ancestors(story, "grid") == ["station"]
+  story.save("log")
+  story.read(run, "after")
+
+  // A file can't be mapped unless it's open for reading too.
+  expect ancestors(story, "grid").join(" ") == if is_readable { "during before" } else { "before" }
 }
 
 test "a file with several candidates has all their inputs, and passes its doubt on" {
