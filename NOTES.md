@@ -60,6 +60,7 @@ Files:
 Inputs and staleness:
 - A result's inputs are all that its run had read by the result's last write, and all that the runs
   piped to it had. One that it had only named by then counts as seen if it's seen reading it later.
+- A result that its run also had open for reading may be mapped, so its inputs count until it's closed.
 - A file that a run names and then replaces is a possible input, unless the run is a rerun. That's a
   command with the same first two words, options aside, and the same script as the one that made the
   file. The script is the first word that begins with `./` or ends like `.py` or `.R`. The earlier

@@ -62,7 +62,8 @@ pub fn contributions_to(
   // Each brings just what it had read by the horizon.
   claim every part in result {
     every position, input in inputs[Int(part.run)] {
-      (position < part.count) == (input.read.first <= version.last_write + 1)
+      (position < part.count)
+        == (input.read.first <= max(version.last_write + 1, version.mapped_until))
     }
   }
 

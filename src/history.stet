@@ -43,6 +43,7 @@ pub data Version {
   path: Text,  // The last name that it had.
   began: Moment,
   last_write: Tick,
+  mapped_until: Tick = 0,  // Until then, it may have been written through a mapping, with no event.
   origin: Origin = :written,
   authorship: Authorship = Authorship.nobody(),
   stamp: Stamp? = none,
@@ -370,6 +371,7 @@ fn History.write_continues(self, id: VersionId) -> Bool {
 
 fn History.close(edit self, path: Str) -> Bool {
   id = @current(path) else return false
+  if @unclosed.has(id) and @versions[id].may_be_mapped() { @versions[id].mapped_until = @tick }
   was_held = @holders.swap_remove(id) is not none
   @unclosed.swap_remove(id) or @contest(id) or was_held
 }
@@ -404,7 +406,10 @@ fn History.hold_for_writing(edit self, path: Str, holder: Holder) -> Bool {
 
 // The last batch whose samples bear on it. A file that was opened just before the write may not
 // have been sampled until just after it.
-pub fn Version.horizon(self) -> Tick { @last_write + 1 }
+pub fn Version.horizon(self) -> Tick { max(@last_write + 1, @mapped_until) }
+
+// A file can only be mapped if it's open for reading too.
+fn Version.may_be_mapped(self) -> Bool { @readers.any(run => @authorship.was_seen(run)) }
 
 // If it was opened more than once, the time that wasn't seen may have emptied it.
 pub fn Version.is_surely_appended(self) -> Bool {
