@@ -66,6 +66,8 @@ check_gap "watch events were lost"
 make_results
 ln changed ../link
 echo 22 > ../link
+"$PROGRAM" run cat < changed > unaware
+contains "$(wmtf why unaware)" "with no watch event"
 check_gap "with no watch event"
 rm ../link
 
