@@ -84,6 +84,26 @@ test "a gap cuts an ancestry off, and casts doubt on what's derived from either 
   expect doubts(story, "after") is [:interrupted(_, _), :changed_in_gap(_, _)]
 }
 
+test "if an input changed in a gap that its run may have overlapped, a doubt names the gap" {
+  var story = Story.with_sources(["station"])
+  run = story.begin("clean")
+  story.read(run, "station", each(ReadEvidence.all))
+  cause = each(GapCause.crashed, :stopped, :events_lost, :unreported)
+
+  // Nobody knows when an unreported change was made, so it may be found long after the run.
+  if cause is :unreported {
+    story.save_slowly(run, "clean")
+    if each(true, false) { story.end(run) }
+  }
+
+  story.note(:gap(cause))
+  story.note(:found("station", stamp_after(1)))
+  if cause != :unreported { story.save_slowly(run, "clean") }
+  story.derive(["clean"], "chart")
+  expect doubts(story, "chart")
+    .any(doubt => doubt is :interrupted(id, gap) and id == run and Int(gap) == 1)
+}
+
 test "a run that writes on after a gap doesn't explain what changed in the gap" {
   var story = Story {}
   run = story.begin("long")
