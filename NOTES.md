@@ -44,7 +44,8 @@ Files:
   That's 2 s on a disk that keeps whole seconds.
 - A folder that can't be read is a gap. Its files are left out, with a warning, until a run or a question
   finds it readable again. The same goes for a watched folder that's moved, or whose parent is.
-- A change that causes no event, as from another machine, becomes a gap when a question finds it.
+- A change that causes no event, as from another machine, becomes a gap when a question finds it. What
+  was made from the file then has a doubt, as the change may have come before it was read.
 - A file that's changed in place descends from its earlier version only if the run was seen appending
   to it, reading it or naming it. Otherwise a doubt says so, unless a shell's `>` opened it for the run.
 - An append is only a possible link if the file was opened more than once, as it may have been emptied.

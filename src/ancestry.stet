@@ -342,7 +342,19 @@ fn Ancestry.add_input_doubts(
     } else if input.read.evidence is :named and input.read.version != start {
       doubts.add(:unseen_read(run, input.read.version))
     }
+
+    // An unreported change has no known time, so the run may have read the new contents.
+    if @unreported_change(input) is some(gap) { doubts.add(:interrupted(run, gap)) }
   }
+}
+
+fn Ancestry.unreported_change(self, input: Input) -> GapId? {
+  for successor in input.changes.filter_map(change => change.successor) {
+    :gap(gap) = @history.versions[successor].origin else continue
+    if @history.gaps[gap].cause is :unreported { return gap }
+  }
+
+  none
 }
 
 // Whether there's a doubt about each of a run's first inputs that wasn't seen, or isn't followed.
