@@ -36,5 +36,6 @@ contains "$(wmtf why pipe 2>&1)" "no record of a file"
 contains "$(wmtf why ../elsewhere/x 2>&1)" "isn't in a watched folder"
 contains "$(wmtf stale ../elsewhere 2>&1)" "is watched"
 same "$(code_of wmtf why missing)" 1
+same "$(code_of wmtf stale missing)" 1
 same "$(code_of wmtf why "$odd" --version 1)" 1
 same "$(wmtf status | grep -c '^  gap')" 1
