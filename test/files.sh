@@ -35,7 +35,12 @@ mkfifo pipe
 contains "$(wmtf why pipe 2>&1)" "no record of a file"
 contains "$(wmtf why ../elsewhere/x 2>&1)" "isn't in a watched folder"
 contains "$(wmtf stale ../elsewhere 2>&1)" "is watched"
-same "$(code_of wmtf why missing)" 1
-same "$(code_of wmtf stale missing)" 1
+for question in why trace history stale; do
+  for name in missing missing/ missing/file arch; do
+    same "$(code_of wmtf "$question" "$name")" 1
+  done
+done
+mkdir empty
+for name in empty archive .. /; do same "$(code_of wmtf stale "$name")" 0; done
 same "$(code_of wmtf why "$odd" --version 1)" 1
 same "$(wmtf status | grep -c '^  gap')" 1
