@@ -39,6 +39,11 @@ pub fn stale(home: Home, within: Str) -> Text {
     fail error.other("no folder in {within} is watched")
   }
 
+  is_known = replay.history.names.any((path, _) => paths.is_within(path, within))
+  if not is_known and not io.exists(system.any_path(within)) {
+    fail error.other("there's no record of a file or folder at {within}")
+  }
+
   reports.stale(words(replay.history), within)
 }
 
