@@ -202,6 +202,21 @@ test "a long write is only news after a run has done something" {
   expect story.makers("log").has(other)
 }
 
+test "a run that keeps writing one file stops adding to the journal" {
+  var story = Story {}
+  holder = Holder { run: story.begin("model"), process: "model" }
+  var round: List<Observation> = [:held_for_writing("out", holder), :written("out")]
+  round.push(:read("out", holder, :open))
+  for count in 0..10 {
+    for observation in round {
+      is_news = story.history.apply(Moment.epoch(), observation)
+      expect count < 2 or not is_news
+    }
+
+    story.history.end_batch()
+  }
+}
+
 test "runs are joined by a pipe in either order, but not across a restart" {
   var story = Story {}
   middle = story.begin("sort", input_pipe: 1, output_pipe: 2)
