@@ -206,7 +206,15 @@ test "a run that keeps writing one file stops adding to the journal" {
   var story = Story {}
   holder = Holder { run: story.begin("model"), process: "model" }
   var round: List<Observation> = [:held_for_writing("out", holder), :written("out")]
-  round.push(:read("out", holder, :open))
+  story.save("input")
+  for path in ["out", "input"] {
+    if each(true, false) { round.push(:read(path, holder, :open)) }
+  }
+
+  if each(true, false) {
+    round.push(:read("input", Holder { run: story.begin("bystander"), process: "tool" }, :open))
+  }
+
   for count in 0..10 {
     for observation in round {
       is_news = story.history.apply(Moment.epoch(), observation)
