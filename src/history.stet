@@ -259,7 +259,11 @@ fn History.add_read(edit self, path: Str, holder: Holder, evidence: ReadEvidence
   if positions.get(version) is some(position) {
     edit read = reads[position]
     is_stronger = read.evidence is :named and evidence is :open
-    if not is_stronger and read.last >= @versions[version].last_write { return false }
+
+    // A run's own writes aren't news to it.
+    has_it_all = read.last >= @versions[version].last_write
+      or @versions[version].authorship.was_seen(holder.run)
+    if not is_stronger and has_it_all { return false }
     if is_stronger { (read.evidence, read.process) = (evidence, holder.process) }
     read.last = @tick
   } else {
