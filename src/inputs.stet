@@ -196,7 +196,7 @@ fn judge(history: History, updates: Updates, run: RunId, read: Read) -> Input {
     }
 
     if makers == [run]
-        and (may_be_scratch or (may_be_output and read_to_the_last(history, run, path))) {
+        and (may_be_scratch or (may_be_output and was_reworked(history, run, read, path))) {
       continue
     }
 
@@ -218,11 +218,12 @@ fn was_seen_replacing(history: History, run: RunId, path: Str, successor: Versio
   not history.versions[last].was_closed_by_another
 }
 
-// Whether a run that has ended read a path's latest version, as it would a scratch file's.
-fn read_to_the_last(history: History, run: RunId, path: Str) -> Bool {
+// Whether a run that has ended seems to have replaced a file of its own. Either it only named the
+// file, as `sed -i` does, or it went on to read the last version, as it would a scratch file's.
+fn was_reworked(history: History, run: RunId, read: Read, path: Str) -> Bool {
+  latest = history.latest(path) else panic("the file was at that path")
   history.runs[run].ended is not none
-    and history.latest(path) is some(id)
-    and history.versions[id].readers.has(run)
+    and (read.evidence is :named or history.versions[latest].readers.has(run))
 }
 
 // The version that took this one's place at a path. Removing an input doesn't replace it.

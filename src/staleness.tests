@@ -283,6 +283,21 @@ test "nor does a scratch file that's left behind, or a state that's saved more t
   expect summary(story).is_empty()
 }
 
+test "nor does a script that names its own results to touch them up, as with sed -i" {
+  var story = Story {}
+  run = story.begin("make")
+  for output in ["one", "two"] {
+    story.save(output)
+    for _ in 0..2 {
+      story.read(run, output, :named)
+      story.save(output)
+    }
+  }
+
+  story.end(run)
+  expect summary(story).is_empty()
+}
+
 test "a result stays tied to its input, however often it's quickly read and rewritten" {
   var story = Story.with_sources(["raw"])
   story.derive(["raw"], "db")
