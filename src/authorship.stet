@@ -10,6 +10,7 @@ pub type Authorship {
   pub readonly has_second_writer: Bool = false,
 }
   claim every run in @throughout { @running.has(run) }
+  claim every witness in @witnesses { @running.has(witness.run) }
 
 pub fn Authorship.nobody() -> Authorship { Authorship {} }
 
@@ -42,6 +43,11 @@ pub fn Authorship.add_write(edit self, active: [RunId]) {
 pub fn Authorship.add_witness(edit self, holder: Holder) -> Bool {
   claim every run in old @running { @running.has(run) }
   claim holder.is_inherited or (@running == old @running and @throughout == old @throughout)
+
+  // A sighting of a run that could have written the file is never dropped.
+  claim if holder.is_inherited or (old @running).has(holder.run) {
+    @was_seen(holder.run) and @candidates().has(holder.run)
+  }
 
   if @was_seen(holder.run) { return false }
   if holder.is_inherited {
