@@ -8,6 +8,16 @@
 - **Did a command read the file that it names and overwrites?** If it's quick, `fix.py db` looks just
   like `plot.py chart`. I go by whether it first overwrote another command's result. So a chart that a
   second script takes over can stay "possibly stale" until it's removed and made again.
+  And if `x.py plot clean` only names what `x.py clean` made, a correction during that run is missed.
+- **Is a result stale if its own run then changes its input?** I say no, if the run was seen doing it or
+  the input looks like scratch. That can hide a correction within one long session. The alternative
+  calls the results of every script with a scratch or state file "possibly stale".
+- **Should `stale` follow a link that's only a doubt?** It doesn't, so a result is no longer listed
+  once it has had an unseen append. The alternative also lists results that were quickly remade.
+- **Is it a correction to repoint a symbolic link, or to replace an input with one?** It isn't here, so
+  nothing goes stale. The alternative is to give links versions of their own.
+- **Should input from an unrecorded pipe be a doubt?** `cat a | wmtf run sort > b` has none, and b isn't
+  traced to a. The alternative also doubts most runs under ssh or a job scheduler.
 
 ## Rules that must always hold
 1. My command's output, signals and exit status are what they'd be without the recorder, even when
@@ -28,7 +38,9 @@ Launching:
   version that began in that time has a doubt that names the command.
 - The launcher turns into the command, so its exit status isn't recorded.
 - A command gets one more variable, `WMTF_RUN`. Stet's runtime also reopens a closed standard stream
-  on /dev/null, and stops ignoring SIGCHLD and SIGXFSZ if the caller did.
+  on /dev/null, and stops ignoring SIGCHLD and SIGXFSZ if the caller did. Under a very low limit, such
+  as `ulimit -d 50000`, the launcher exits with 102 and the command isn't started.
+- If no recorder can be started, a command is never recorded, even once one has come back.
 - A run lasts until its last descendant exits, so one that leaves a server behind stays a candidate.
 - A run's end is noticed at the next sample, so it can be a candidate for a write a few ms after it.
 - If a sample can't see into one of a run's processes, what the run writes from then on has a doubt.
@@ -40,10 +52,13 @@ Files:
   for its target, and repointing one isn't a change.
 - Contents aren't read. Saving the same bytes again, or `touch`, makes a new version. A rename or a
   change of mode doesn't, unless it's in a gap.
+- A file whose folder is renamed within a few ms of a write gets a new version, put down to timing.
+  Swapping two files in one step is a gap for both.
 - A file that was written in the last 30 ms before a crash or lost events counts as changed in the gap.
   That's 2 s on a disk that keeps whole seconds.
 - A folder that can't be read is a gap. Its files are left out, with a warning, until a run or a question
-  finds it readable again. The same goes for a watched folder that's moved, or whose parent is.
+  finds it readable again. The same goes for a watched folder that's moved, or whose parent is. What a
+  run reads there meanwhile leaves no trace.
 - A change that causes no event, as from another machine, becomes a gap when a question finds it. What
   was made from the file then has a doubt, as the change may have come before it was read.
 - A file that's changed in place descends from its earlier version only if the run was seen appending
@@ -71,9 +86,11 @@ Inputs and staleness:
 - Removing or renaming an input doesn't make a result stale, and nor does a run's reuse of its own
   scratch file. Replacing an input does, under any name that it has had since it was read, unless it
   went back from that name to an earlier one.
-- A scratch file is one that's put down to the run, which then removes it or reads its last version.
+- A scratch file is one that's put down to the run, which then removes it, reads its last version or
+  was never seen reading it.
 - An input that's replaced during its run makes the results possibly stale, unless the run was seen
-  replacing it. Holding it open for writing while another program opens and closes it doesn't count.
+  replacing it, or it's scratch or a rerun's output. Holding it open for writing while another program
+  opens and closes it doesn't count as being seen.
 - An input that's kept open and written to outdates the results that were finished before that write.
 - A result that changed in a gap is listed by `stale` as "can't tell", with all that's made from it.
 - `stale` exits with 0 whatever it finds.
