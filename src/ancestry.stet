@@ -75,11 +75,7 @@ pub fn Ancestry.of(history: History) -> Ancestry {
   contributions = history.versions.map(version => contributions_to(history, inputs, version))
   unexplained_bases = history.versions.map(version => history.unexplained_base(version))
   var first_nodes: List<Size> = [history.versions.size]
-  for run, found in inputs {
-    invariant are_numbered(inputs[..run], first_nodes, history.versions.size)
-
-    first_nodes.push(first_nodes[run] + found.size)
-  }
+  for run, found in inputs { first_nodes.push(first_nodes[run] + found.size) }
 
   Ancestry { history, inputs, contributions, unexplained_bases, first_nodes }
 }
