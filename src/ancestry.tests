@@ -1,5 +1,7 @@
+import zone { Zone }
 import ./observations { GapCause, Holder, Launch, ReadEvidence }
 import ./stories { Story, no_leader, stamp_after }
+import ./wording { Wording }
 import ./worlds { Step, World, busy_steps }
 
 fn ancestors(story: Story, path: Str) -> List<Text> {
@@ -291,6 +293,24 @@ test "a result has every doubt that its ancestors deserve, and none about anothe
       } else {
         expect lineage.doubts_about(other).is_empty()
       }
+    }
+  }
+}
+
+test "a doubt names just the runs through which unrecorded data may have reached a result" (
+  seed: u32,
+  steps: List<Step>,
+) {
+  world = World.after(busy_steps(seed) + steps)
+  (history, ancestry) = (world.story.history, Ancestry.of(world.story.history))
+  words = Wording { history, here: "/p", zone: Zone.new_utc() }
+  for _, id in world.files {
+    lineage = ancestry.lineage(id)
+    makers = lineage.versions.flat_map(ancestor => history.makers(ancestor))
+    said = lineage.doubts.map(doubt => words.doubt(doubt))
+    for run: RunId, _ in history.runs {
+      expect said.has("{words.runs([run])} may have had other inputs, from an unrecorded pipe")
+        == (world.fed_from_outside.has(run) and makers.any(maker => world.feeds(run, maker)))
     }
   }
 }

@@ -19,6 +19,7 @@ pub type Step =
   | end(Slot)
   | end_all
   | pipe(from: Slot, to: Slot)
+  | pipe_from_outside(Slot)
   | read(Slot, File, Reading)
   | write(Slot, File, Writing, is_sampled: Bool)
   | write_in_gap(File)
@@ -56,6 +57,7 @@ pub data World {
   uses: List<Use> = [],
   slots: Map<Slot, RunId> = Map(),
   feeders: Map<RunId, RunId> = Map(),
+  fed_from_outside: List<RunId> = [],
 }
 
 pub fn World.after(steps: [Step]) -> World {
@@ -73,7 +75,7 @@ pub fn busy_steps(seed: u32) -> List<Step> {
   for _ in 0..rng.below(40) {
     (slot, other_slot) = (Slot(rng.below(slots)), Slot(rng.below(slots)))
     (file, other_file) = (File.all[rng.below(4)], File.all[rng.below(4)])
-    steps.push(match rng.below(25) {
+    steps.push(match rng.below(26) {
       0..=6 => :read(slot, file, Reading.all[rng.below(3)])
       7..=13 => :write(slot, file, Writing.all[rng.below(5)], rng.below(3) > 0)
       14 | 15 => :end(slot)
@@ -83,6 +85,7 @@ pub fn busy_steps(seed: u32) -> List<Step> {
       19 => :edit_by_hand(file)
       20 => :remove(file)
       21 => :rename_and_back(file, other_file)
+      22 => :pipe_from_outside(slot)
       else => :rename(file, other_file)
     })
   }
@@ -99,6 +102,11 @@ pub fn World.play(edit self, step: Step) {
       @play(:end(to))
       run = @run_in(to, input_pipe: Int(feeder))
       @feeders[run] = feeder
+    }
+    :pipe_from_outside(slot) => {
+      @play(:end(slot))
+      run = @run_in(slot, input_pipe: -1)
+      @fed_from_outside.push(run)
     }
     :read(slot, file, how) => {
       version = @files.get(file) else return
@@ -148,7 +156,7 @@ fn World.run_in(edit self, slot: Slot, input_pipe: Int? = none) -> RunId {
 
 fn World.going(self) -> List<RunId> { @slots.values().sorted() }
 
-fn World.feeds(self, from: RunId, to: RunId) -> Bool {
+pub fn World.feeds(self, from: RunId, to: RunId) -> Bool {
   from == to or (@feeders.get(to) is some(feeder) and @feeds(from, feeder))
 }
 
