@@ -16,8 +16,6 @@
   once it has had an unseen append. The alternative also lists results that were quickly remade.
 - **Is it a correction to repoint a symbolic link, or to replace an input with one?** It isn't here, so
   nothing goes stale. The alternative is to give links versions of their own.
-- **Should input from an unrecorded pipe be a doubt?** `cat a | wmtf run sort > b` has none, and b isn't
-  traced to a. The alternative also doubts most runs under ssh or a job scheduler.
 
 ## Rules that must always hold
 1. My command's output, signals and exit status are what they'd be without the recorder, even when
@@ -46,6 +44,8 @@ Launching:
 - If a sample can't see into one of a run's processes, what the run writes from then on has a doubt.
   With the mount option hidepid, a child that's hidden before its first sample goes unnoticed.
 - A run inside another overlaps it.
+- A pipe counts as recorded if any run has had it as its output since the recorder started, even if
+  other programs write to it too, as they may to a named pipe that's used again.
 
 Files:
 - Only regular files are recorded, outside `.git` and the recorder's own folder. A symbolic link stands

@@ -19,6 +19,7 @@ pub type Doubt =
   | interrupted(RunId, GapId)
   | recorded_late(RunId)
   | hidden_process(RunId)
+  | unrecorded_pipe(RunId)
   | unseen_read(RunId, VersionId)
   | taken_for_output(RunId, VersionId)
 
@@ -405,6 +406,13 @@ fn Ancestry.own_doubts(self, id: VersionId) -> List<Doubt> {
   // So does each of its runs that wasn't followed all the way to its last write.
   claim every part in @contributions[Int(id)] { @has_run_doubts(result, made, part.run) }
 
+  // If one of them read from a pipe, that's either followed back to a run or doubted.
+  claim every part in @contributions[Int(id)] {
+    @history.runs[part.run].launch.input_pipe is none
+      or not @history.feeders(part.run).is_empty()
+      or result.has(:unrecorded_pipe(part.run))
+  }
+
   version = @history.versions[id]
   makers = @history.makers(id)
   var doubts = List<Doubt>()
@@ -436,6 +444,7 @@ fn Ancestry.own_doubts(self, id: VersionId) -> List<Doubt> {
   for part in @contributions[Int(id)] {
     run = @history.runs[part.run]
     if run.launch.is_late { doubts.push(:recorded_late(part.run)) }
+    if @history.has_unrecorded_pipe(part.run) { doubts.push(:unrecorded_pipe(part.run)) }
     if run.first_hidden is some(tick) and tick <= version.horizon() {
       doubts.push(:hidden_process(part.run))
     }

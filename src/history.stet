@@ -161,6 +161,11 @@ pub fn History.feeders(self, id: RunId) -> List<RunId> {
   copy (@pipe_writers.get((@runs[id].session, pipe)) else return [])
 }
 
+// Whether a run's standard input is a pipe that no recorded run writes to.
+pub fn History.has_unrecorded_pipe(self, id: RunId) -> Bool {
+  @runs[id].launch.input_pipe is not none and @feeders(id).is_empty()
+}
+
 pub fn History.end_batch(edit self) { @tick += 1 }
 
 // Returns false if the observation changed nothing, so that it needn't be kept.

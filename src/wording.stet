@@ -76,6 +76,7 @@ pub fn Wording.doubt(self, doubt: Doubt) -> Text {
     :recorded_late(run) => "{@runs([run])} may have had other inputs, as its start was missed"
     :hidden_process(run) =>
       "{@runs([run])} may have had other inputs, as one of its processes was hidden"
+    :unrecorded_pipe(run) => "{@runs([run])} may have had other inputs, from an unrecorded pipe"
     :unseen_read(run, id) => "{@runs([run])} named {@version(id)}, but wasn't seen reading it"
     :taken_for_output(run, id) =>
       "{@runs([run])} may have read {@version(id)} before replacing it, but that isn't traced"
