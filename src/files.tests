@@ -317,3 +317,59 @@ test "whatever happens, the history ends up with the disk's files and their true
     expect version.stamp == look_at("/p/{entry.name}")?.stamp
   }
 }
+
+// Takes rounds for a while, as the daemon would.
+fn Rig.pass(edit self, time: Duration) {
+  end = Clock.monotonic() + time
+  while Clock.monotonic() < end {
+    @round()
+    _ = tasks.sleep(25ms)
+  }
+}
+
+fn Rig.begin(edit self) -> RunId {
+  @journal.note(:run_began(Launch { command: ["tool"], folder: "/p", leader: no_leader }))
+  @journal.history.active.last() else panic("a run has just begun")
+}
+
+test "at any pace, a file that's kept open adds under 20 KB a minute to the journal" {
+  var rig = Rig.start()
+  _ = rig.begin()
+  var log = io.open_to_write("/p/log")
+  pause = Duration.from_ms(each(25, 75, 150, 400, 1000, 1600, 2500))
+  (size, end) = (rig.journal.size, Clock.monotonic() + 15s)
+  while Clock.monotonic() < end {
+    log.add("line\n")
+    rig.pass(pause)
+  }
+
+  expect (rig.journal.size - size) * 4 < 20_000
+}
+
+test "a busy file never keeps its explanation if it changed in a gap, and does if it was at rest" (
+  pauses: List<u8>,
+) {
+  var rig = Rig.start()
+  run = rig.begin()
+  var log = io.open_to_write("/p/log")
+  for pause in pauses.first_items(3) {
+    log.add("line\n")
+    rig.pass(Duration.from_ms(Int(pause) * 10))
+  }
+
+  log.add("last line\n")
+  (is_closed, rest) = (each(true, false), each(25ms, 100ms, 2s))
+  if is_closed { log.close() }
+  rig.pass(rest)
+
+  is_changed = each(true, false)
+  is_crash = each(true, false)
+  if not is_crash { rig.files.keep([Change { id: -1, kind: :events_lost }]) }
+  if is_changed { overwrite("/p/log", "L") }
+  if is_crash { rig = Rig.start() } else { rig.settle() }
+  if is_changed {
+    expect rig.version("/p/log").origin is :gap(_) and rig.makers("/p/log").is_empty()
+  } else if rest == 2s or (is_closed and rest == 100ms) {
+    expect rig.makers("/p/log") == [run]
+  }
+}
