@@ -72,9 +72,10 @@ fn Daemon.turn(edit self, listener: net.Conn, signals: sockets.SignalQueue) {
 }
 
 fn Daemon.time_to_next_chore(self) -> Duration {
-  if not @recorder.is_busy() and @recorder.is_synced() { return forever }
-  pause = if @recorder.is_busy() { @recorder.pause } else { sync_delay }
-  max(@last_round + pause - Clock.monotonic(), 0s)
+  since_round = Clock.monotonic() - @last_round
+  if @recorder.is_busy() { return max(@recorder.pause - since_round, 0s) }
+  time_to_sync = if @recorder.is_synced() { forever } else { sync_delay - since_round }
+  max(min(time_to_sync, @recorder.time_to_next_stamp()), 0s)
 }
 
 fn Daemon.handle(edit self, take event: conns.Event<Int>) {

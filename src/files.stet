@@ -18,6 +18,10 @@ import ./watcher { Event, Watcher }
 // for.
 const max_passes = 4
 
+// A file that's still open is only stamped once it has rested this long, since each stamp, and the
+// write that undoes it, go in the journal. Until then, it would count as changed in a gap.
+const rest_before_stamp = 1.5s
+
 pub type Files {
   watcher: Watcher,
   home: Text,  // The recorder's own folder, which is never watched.
@@ -26,9 +30,12 @@ pub type Files {
   // Which folder each top folder's path led to when it was watched.
   tops: Map<Text, Inode> = Map(),
   unexamined: Set<Text> = Set(),
-  unconfirmed: Map<Text, Look?> = Map(),  // Looks to record in the next round. None is for no file.
+  unconfirmed: Map<Text, Pending> = Map(),
   round: Round = Round {},
 }
+
+// A look to record in a later round, once it's due. None is for no file.
+data Pending { look: Look?, due: MonotonicTime }
 
 // What a round's events have left to do at its end.
 data Round {
@@ -49,7 +56,22 @@ pub fn Files.wait(self) -> List<Change> { @watcher.wait() }
 pub fn Files.keep(edit self, take changes: List<Change>) { @watcher.keep(changes) }
 
 pub fn Files.is_settled(self) -> Bool {
-  not @watcher.has_unread() and @unexamined.is_empty() and @unconfirmed.is_empty()
+  now = Clock.monotonic()
+  not @watcher.has_unread()
+    and @unexamined.is_empty()
+    and @unconfirmed.all((_, pending) => pending.due > now)
+}
+
+// How long it will stay settled, if nothing more happens.
+pub fn Files.time_to_next_stamp(self) -> Duration {
+  due = @unconfirmed.map((_, pending) => pending.due).min() else return forever
+  due - Clock.monotonic()
+}
+
+// Has the next round record every look, without waiting for open files to rest.
+pub fn Files.hurry(edit self) {
+  now = Clock.monotonic()
+  for _, edit pending in @unconfirmed { pending.due = now }
 }
 
 pub fn Files.covers(self, history: History, path: Str) -> Bool {
@@ -135,7 +157,7 @@ pub fn Files.finish_round(edit self, edit journal: Journal) {
   for path in replace(edit @unexamined, Set()) {
     look = look_at(path)
     if look is none and is_denied(path) { denied.push(path) }
-    @hold(path, look, now)
+    @hold(journal.history, path, look, now)
   }
 
   for path in denied {
@@ -273,8 +295,8 @@ fn Files.place_arrival(edit self, edit journal: Journal, path: Str) {
   journal.note(:closed(path))
 }
 
-// Keeps a look for the next round, or has it taken again if the file has only just changed.
-fn Files.hold(edit self, path: Str, look: Look?, taken: Moment) {
+// Keeps a look for a later round, or has it taken again if the file has only just changed.
+fn Files.hold(edit self, history: History, path: Str, look: Look?, taken: Moment) {
   match look {
     some(found) => @inodes.put(path, found)
     none => _ = @inodes.remove(path)
@@ -282,26 +304,41 @@ fn Files.hold(edit self, path: Str, look: Look?, taken: Moment) {
 
   if look is some(found) and not found.stamp.is_reliable(taken) {
     @unexamined.add(path)
-  } else {
-    @unconfirmed[path] = look
+    return
   }
+
+  var due = Clock.monotonic()
+  if look is some(found) and is_open(history, path) {
+    due += rest_before_stamp - max(taken - found.stamp.changed.moment(), 0s)
+  }
+
+  @unconfirmed[path] = Pending { look, due }
 }
 
-// Records the last round's looks, apart from those that an event has since withdrawn.
+fn is_open(history: History, path: Str) -> Bool {
+  history.current(path) is some(id) and history.is_unclosed(id)
+}
+
+// Records the looks that are due, apart from those that an event has since withdrawn.
 fn Files.confirm(edit self, edit journal: Journal) {
   var has_noted_gap = false
-  for path, look in replace(edit @unconfirmed, Map()) {
-    stamp = look?.stamp else {
+  now = Clock.monotonic()
+  for path, pending in replace(edit @unconfirmed, Map()) {
+    if pending.due > now and is_open(journal.history, path) {
+      @unconfirmed[path] = pending
+      continue
+    }
+
+    stamp = pending.look?.stamp else {
       journal.note(:removed(path))
       continue
     }
 
-    current = journal.history.current(path)
-    is_explained = current is some(id)
+    is_explained = journal.history.current(path) is some(id)
       and (journal.history.versions[id].stamp?.has_same_contents(stamp) else true)
     if is_explained {
       // The stamp is all that's new.
-    } else if current is some(id) and journal.history.is_unclosed(id) {
+    } else if is_open(journal.history, path) {
       journal.note(:written(path))
     } else {
       if not replace(edit has_noted_gap, true) { journal.note(:gap(:unreported)) }
@@ -345,7 +382,7 @@ fn Files.find(edit self, edit journal: Journal, path: Str, look: Look, taken: Mo
   journal.note(:found(path, look.stamp))
   id = journal.history.current(path) else panic("a file that's found has a version")
   if journal.history.versions[id].stamp is none {
-    @hold(path, look, taken)
+    @hold(journal.history, path, look, taken)
   } else {
     @inodes.put(path, look)
   }

@@ -51,6 +51,7 @@ pub fn Recorder.is_busy(self) -> Bool {
   not @journal.history.active.is_empty() or not @files.is_settled()
 }
 
+pub fn Recorder.time_to_next_stamp(self) -> Duration { @files.time_to_next_stamp() }
 pub fn Recorder.journal_size(self) -> Size { @journal.size }
 pub fn Recorder.is_synced(self) -> Bool { @journal.is_synced }
 pub fn Recorder.sync(edit self) { @journal.sync() }
@@ -167,6 +168,7 @@ pub fn Recorder.unwatch(edit self, folder: Str) {
 }
 
 pub fn Recorder.check(edit self, paths: [Text]) {
+  @files.hurry()  // A change with no event can only be found by comparing with a stamp.
   @round()
   @files.retry_unreachable(edit @journal)
   for path in paths {
@@ -186,6 +188,7 @@ pub fn Recorder.stop(edit self) {
 fn Recorder.settle(edit self) {
   for _ in 0..settling_rounds {
     @round()
+    @files.hurry()
     if @files.is_settled() { return }
     _ = tasks.sleep(round_interval)
   }

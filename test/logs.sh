@@ -40,3 +40,10 @@ contains "$(wmtf why log)" "unexplained, because of gap"
 # A stop isn't a crash, so a file that's open and has only just been written keeps its explanation.
 "$PROGRAM" run sh -c 'echo 1; "$PROGRAM" stop > /dev/null' > open
 contains "$(wmtf why open)" "  made by run"
+
+# Nor does one lose it in a crash after a rest, even if no run or question wakes the recorder.
+exec 3> gauge
+echo 1 >&3
+sleep 3
+crash
+contains "$(wmtf why gauge)" "written outside any recorded run"
