@@ -47,3 +47,17 @@ echo 1 >&3
 sleep 3
 crash
 contains "$(wmtf why gauge)" "written outside any recorded run"
+exec 3>&-
+
+# The same goes for a log that another run follows, and for the copy that it keeps.
+start_logging
+"$PROGRAM" run timeout 120 tail -s 0.1 --pid="$logger" -f log > copy &
+follower=$!
+held="$held $follower"
+eventually test -s copy
+check_growth
+stop_logging
+wait "$follower"
+contains "$(wmtf why copy)" "read log #"
+echo "by hand" >> log
+contains "$(wmtf stale)" "copy: stale, as log was replaced"
