@@ -1,5 +1,7 @@
 import system { FakeDisk }
+import ./ancestry { Ancestry }
 import ./observations { Holder, Launch }
+import ./staleness
 import ./stories { no_leader }
 
 with Fs, Disk, FileInfo, FileControl = FakeDisk.new()
@@ -82,4 +84,73 @@ test "a sound record that can't be understood is left alone" {
   io.save("journal", record)
   expect Journal.open(".") fails FromNewerVersion {}
   expect io.read("journal") == record
+}
+
+table OpenFile {
+  gauge
+  log
+  summary
+  chart
+}
+
+// A run keeps reading the first two files, which a logger writes, and writes the others.
+fn begin_following(edit journal: Journal) -> Holder {
+  for (command, files) in [("logger", OpenFile.all[..2]), ("follower", OpenFile.all[2..])] {
+    journal.note(:run_began(Launch { command: [command], folder: "/p", leader: no_leader }))
+    run = journal.history.active.last() else panic("a run has just begun")
+    for file in files {
+      journal.note(:written(file.name))
+      journal.note(:held_for_writing(file.name, Holder { run, process: command }))
+    }
+
+    journal.save()
+  }
+
+  follower = Holder { run: journal.history.active[1], process: "follower" }
+  follow(edit journal, follower, [])
+  follow(edit journal, follower, OpenFile.all)
+  follower
+}
+
+fn follow(edit journal: Journal, follower: Holder, written: [OpenFile]) {
+  for file in OpenFile.all[2..] { journal.note(:held_for_writing(file.name, follower)) }
+  for file in written { journal.note(:written(file.name)) }
+  for file in OpenFile.all[..2] { journal.note(:read(file.name, follower, :open)) }
+  journal.save()
+}
+
+test "open files that are written and read in turn stop adding to the journal" (
+  cycle: List<List<OpenFile>>,
+) {
+  var journal = Journal.open(".")
+  follower = begin_following(edit journal)
+  for written in cycle { follow(edit journal, follower, written) }
+  size = journal.size
+  for written in cycle + cycle { follow(edit journal, follower, written) }
+  expect journal.size == size
+}
+
+test "it's still known which of them was written last" (rounds: List<(List<OpenFile>, Bool)>) {
+  var journal = Journal.open(".")
+  follower = begin_following(edit journal)
+  var last_writes = Map.of(OpenFile.all, file => (file, -1))
+  for round, (written, is_interrupted) in rounds {
+    if is_interrupted { journal.note(:written("other {round}")) }
+    follow(edit journal, follower, written)
+    for file in written { last_writes[file] = round }
+  }
+
+  journal.note(:run_ended(follower.run))
+  journal.save()
+  var replay = Replay.new()
+  replay.read_on(io.open("journal"))
+  expect replay.history == journal.history
+  found = staleness.findings(Ancestry.of(replay.history))
+  for output in OpenFile.all[2..] {
+    id = replay.history.current(output.name) else panic("it has been written")
+    last_input = max(last_writes[:gauge], last_writes[:log])
+
+    // Within one round, either may have come first.
+    expect last_writes[output] == last_input or found.has(id) == (last_writes[output] < last_input)
+  }
 }
