@@ -56,7 +56,8 @@ Files:
   Swapping two files in one step is a gap for both.
 - A file that was written in the last 30 ms before a crash or lost events counts as changed in the gap.
   That's up to 2 s if it's still open, or is on a disk that keeps whole seconds.
-- A file that's kept open adds under 20 KB a minute to the journal, however steadily it's written.
+- A file that's kept open adds under 20 KB a minute to the journal, however steadily it's written
+  and read. One that's opened and closed for each line adds more.
 - A folder that can't be read is a gap. Its files are left out, with a warning, until a run or a question
   finds it readable again. The same goes for a watched folder that's moved, or whose parent is. What a
   run reads there meanwhile leaves no trace.

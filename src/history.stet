@@ -38,6 +38,10 @@ pub data Read {
   was_gone_at_end: Bool = false,  // When the run ended, there was no file at the path.
 }
 
+fn Read.gains_from(self, evidence: ReadEvidence) -> Bool {
+  @evidence is :named and evidence is :open
+}
+
 // What a file held from one burst of writing to the next. It follows the file through renames.
 pub data Version {
   path: Text,  // The last name that it had.
@@ -166,6 +170,23 @@ pub fn History.has_unrecorded_pipe(self, id: RunId) -> Bool {
   @runs[id].launch.input_pipe is not none and @feeders(id).is_empty()
 }
 
+// If an observation only says that an open file is still being written, or that a run is still
+// reading one, returns which file that is, and which run if it's a read.
+pub fn History.repeated_by(self, observation: Observation) -> (VersionId, RunId?)? {
+  match observation {
+    :written(path) => {
+      id = try @current(path)
+      if @unclosed.has(id) and @versions[id].stamp is none { (id, none) } else { none }
+    }
+    :read(path, Holder { run, .. }, evidence) => {
+      id = try @current(path)
+      position = try (try @read_positions.get(run)).get(id)
+      if @runs[run].reads[position].gains_from(evidence) { none } else { (id, run) }
+    }
+    else => none
+  }
+}
+
 pub fn History.end_batch(edit self) { @tick += 1 }
 
 // Returns false if the observation changed nothing, so that it needn't be kept.
@@ -263,7 +284,7 @@ fn History.add_read(edit self, path: Str, holder: Holder, evidence: ReadEvidence
   edit positions = @read_positions.get_or_insert(holder.run, Map())
   if positions.get(version) is some(position) {
     edit read = reads[position]
-    is_stronger = read.evidence is :named and evidence is :open
+    is_stronger = read.gains_from(evidence)
 
     // A run's own writes aren't news to it.
     has_it_all = read.last >= @versions[version].last_write

@@ -3,7 +3,7 @@
 import bytes { Bytes }
 import crc
 import io
-import ./history { History }
+import ./history { History, RunId, VersionId }
 import ./observations { Observation }
 
 data Batch { at: Moment, observations: List<Observation> }
@@ -64,8 +64,16 @@ pub type Journal {
   file: io.File,
   pub readonly size: Size,  // How much has been saved.
   unsaved: Batch? = none,
+  records: List<u8> = [],  // Batches that have ended, and that the next save will write.
+  // While a run follows a growing file, each write makes the next read news, and each read the next
+  // write. Only the last of each matters, so they're held back until something else happens. A
+  // crash loses them, but their files have no stamps, and so count as changed in that gap.
+  repeats: Map<(VersionId, RunId?), Repeat>? = none,
+  saves: Int = 0,
   pub readonly is_synced: Bool = true,
 }
+
+data Repeat { observation: Observation, earlier_saves: Int }
 
 // Only one program may have it open. Anything after the last whole record is moved to a file beside
 // it, since damage in the middle would otherwise destroy all that follows.
@@ -85,25 +93,58 @@ pub fn Journal.open(folder: Path) -> Journal {
 }
 
 pub fn Journal.note(edit self, take observation: Observation) {
+  repeated = @history.repeated_by(observation)
+  if repeated is some(key) and edit @repeats is some(repeats) {
+    repeats[key] = Repeat { observation, earlier_saves: @saves }
+    return
+  }
+
+  // Every sample says these two again, and their order makes no difference.
+  if observation is not :held_for_writing(_, _) | :process_hidden(_) { @release_repeats() }
+  is_read_again = repeated is some((_, some(_)))
+  if @add(observation) and is_read_again { @repeats = Map() }
+}
+
+// Brings the history up to date with what has been held back, each in a batch for its own round.
+pub fn Journal.release_repeats(edit self) {
+  repeats = @repeats.take() else return
+  in_order = repeats.values()
+    .sorted_by(repeat => (repeat.earlier_saves, repeat.observation is :read(_, _, _)))
+  for round in in_order.chunks_by(repeat => repeat.earlier_saves) {
+    for repeat in round { _ = @add(repeat.observation) }
+    if round[0].earlier_saves < @saves { @end_batch() }
+  }
+}
+
+// Returns false if the observation changed nothing.
+fn Journal.add(edit self, take observation: Observation) -> Bool {
   at = @unsaved?.at else Clock.now()
-  if not @history.apply(at, observation) { return }
+  if not @history.apply(at, observation) { return false }
   if edit @unsaved is some(batch) {
     batch.observations.push(observation)
   } else {
     @unsaved = Batch { at, observations: [observation] }
   }
+
+  true
+}
+
+fn Journal.end_batch(edit self) {
+  @records.append(encode(@unsaved.take() else return))
+  @history.end_batch()
 }
 
 // Writes what has been noted, so that it survives a crash. After a failure, drop the Journal.
 pub fn Journal.save(edit self) {
-  batch = @unsaved.take() else return
+  @saves += 1
+  @end_batch()
+  if @records.is_empty() { return }
 
   // A record only makes sense after all those before it.
   if @file.size() != @size { fail @file.error(:changed) }
-  record = encode(batch)
-  @file.add(record)
-  @size += record.size
-  @history.end_batch()
+  records = replace(edit @records, [])
+  @file.add(records)
+  @size += records.size
   @is_synced = false
 }
 

@@ -115,7 +115,8 @@ fn begin_following(edit journal: Journal) -> Holder {
 fn follow(edit journal: Journal, follower: Holder, written: [OpenFile]) {
   for file in OpenFile.all[2..] { journal.note(:held_for_writing(file.name, follower)) }
   for file in written { journal.note(:written(file.name)) }
-  for file in OpenFile.all[..2] { journal.note(:read(file.name, follower, :open)) }
+  journal.note(:read("gauge", follower, :open))
+  journal.note(:read("log", follower, :named))  // As by a loop that keeps starting `tail log`.
   journal.save()
 }
 

@@ -185,11 +185,15 @@ pub fn Recorder.stop(edit self) {
   @sync()
 }
 
+// Brings the journal fully up to date, unless files keep changing.
 fn Recorder.settle(edit self) {
   for _ in 0..settling_rounds {
     @round()
     @files.hurry()
-    if @files.is_settled() { return }
+    if @files.is_settled() { break }
     _ = tasks.sleep(round_interval)
   }
+
+  @journal.release_repeats()
+  @journal.save()
 }
