@@ -69,6 +69,16 @@ test "files are followed into new folders and through temporary names" {
   expect rig.version("/p/out").renames.size == 1 and rig.journal.history.gaps.size == 1
 }
 
+test "a link that's renamed into place isn't a version of the file that it replaces" {
+  var rig = Rig.start()
+  _ = rig.run(() => io.save("/p/out", "x"))
+  file_details.make_symlink("/p/elsewhere", "/p/temporary")
+  if each(true, false) { rig.round() }
+  io.rename("/p/temporary", "/p/out")
+  rig.settle()
+  expect rig.paths().is_empty() and rig.journal.history.names["/p/out"].versions.size == 1
+}
+
 test "a file keeps its explanation in a folder that's brand new, and then renamed" {
   var rig = Rig.start()
   run = rig.run(() => io.save("/p/out", "x"))

@@ -49,3 +49,76 @@ rm raw.csv
 same "$(listed)" "$nothing"
 ln -s b.csv raw.csv
 same "$(listed)" "out: stale, as raw.csv now leads to b.csv"
+
+# Each way to name an input, each thing that the name may come to lead to, and each state of the
+# recorder meanwhile. The result is listed just if the name now gives other contents.
+new_project kinds
+mkdir "$top/outside"
+
+# Makes the name lead to a file. A link is replaced in one step, by way of a temporary one.
+point_at() {
+  if [ "$way" = folder ]; then
+    mkdir -p v2
+    ln -sfn "$1" v2/data
+    ln -sfn v2 folder
+  else
+    ln -sfn "$1" "$link"
+  fi
+}
+
+count=0
+for way in plain link chain unwatched folder; do
+  for fate in other file outside back moved moved_out hard_link nothing loop; do
+    for recorder in running paused stopped; do
+      count=$((count + 1))
+      mkdir -p "$count/v1"
+      cd "$count"
+      echo old > v1/data
+      echo new > other
+      elsewhere=$top/outside/$count
+      case $way in
+        plain) name=v1/data link=v1/data ;;
+        link) name=latest link=latest ;;
+        chain) name=./v1/../chain link=latest && ln -s latest chain ;;
+        unwatched) name=$elsewhere.link link=$elsewhere.link ;;
+        folder) name=folder/data link=folder && ln -s v1 folder ;;
+      esac
+
+      case $way in link | chain | unwatched) point_at "$PWD/v1/data" ;; esac
+
+      # Every other one is named only by a child in another folder, which waits to be sampled.
+      if [ $((count % 2)) = 0 ]; then
+        wmtf run cat "$name" > out
+      else
+        (cd v1 && NAME=$name WAIT='"$PROGRAM" status > /dev/null; cat "$1"' \
+          "$PROGRAM" run sh -c 'cd ..; sh -c "$WAIT" sh "$NAME"' > ../out)
+      fi
+
+      catch_up
+      pid=$(daemon_pid)
+      case $recorder in paused) kill -STOP "$pid" ;; stopped) wmtf stop ;; esac
+      case $fate in
+        other) point_at "$PWD/other" ;;
+        file) rm "$link" && if [ $way = folder ]; then mkdir folder && cp other "$name"; else
+          cp other "$link"
+        fi ;;
+        outside) cp other "$elsewhere" && point_at "$elsewhere" ;;
+        back) mv v1/data kept && point_at "$PWD/other" && point_at "$PWD/kept" ;;
+        moved) mv v1/data kept && point_at "$PWD/kept" ;;
+        moved_out) mv v1/data "$elsewhere" && point_at "$elsewhere" ;;
+        hard_link) ln v1/data "$elsewhere" && rm v1/data && point_at "$elsewhere" ;;
+        nothing) point_at missing ;;
+        loop) ln -s loop loop && point_at "$PWD/loop" ;;
+      esac
+
+      [ $recorder != paused ] || kill -CONT "$pid"
+      case $(cat "$name" 2> /dev/null || true) in
+        new) expected="out: stale" ;;
+        *) expected=$nothing ;;
+      esac
+
+      same "$way $fate $recorder: $(listed | cut -d, -f1)" "$way $fate $recorder: $expected"
+      cd ..
+    done
+  done
+done
