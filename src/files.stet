@@ -202,6 +202,8 @@ fn Files.apply(edit self, edit journal: Journal, event: Event) {
     :removed(path) => @remove(edit journal, path)
     :moved(from, to) => if journal.history.current(from) is none {
       @arrive(edit journal, to)
+    } else if @was_link(journal.history, from, to) {
+      for path in [from, to] { @remove(edit journal, path) }
     } else {
       journal.note(:moved(from, to))
       @inodes.rename(from, to)
@@ -237,6 +239,11 @@ fn Files.create(edit self, edit journal: Journal, path: Str) {
 
   // A link isn't opened.
   if file is some(found) and found.links > 1 { journal.note(:closed(path)) }
+}
+
+// Whether what was renamed was only taken for a file, as the temporary link of `ln -sf` may be.
+fn Files.was_link(self, history: History, from: Str, to: Str) -> Bool {
+  is_open(history, from) and @inodes.look_at(from) is none and metadata(to)?.kind == :link
 }
 
 fn Files.write(edit self, edit journal: Journal, path: Str) {
