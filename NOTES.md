@@ -14,8 +14,6 @@
   calls the results of every script with a scratch or state file "possibly stale".
 - **Should `stale` follow a link that's only a doubt?** It doesn't, so a result is no longer listed
   once it has had an unseen append. The alternative also lists results that were quickly remade.
-- **Is it a correction to repoint a symbolic link, or to replace an input with one?** It isn't here, so
-  nothing goes stale. The alternative is to give links versions of their own.
 
 ## Rules that must always hold
 1. My command's output, signals and exit status are what they'd be without the recorder, even when
@@ -24,7 +22,7 @@
 3. A doubt about a file shows on everything that was derived from it.
 4. A file that changed during a gap never keeps its old explanation, and every gap is on record.
 5. When I correct an input, every result that's known to come from it is listed as stale, however
-   many steps away it is.
+   many steps away it is. So it is when a name that I gave as an input leads to another file.
 6. A file keeps its explanation when it's renamed, and loses it when it's overwritten.
 7. No run is named as a file's maker or reader without the evidence for that.
 
@@ -49,7 +47,7 @@ Launching:
 
 Files:
 - Only regular files are recorded, outside `.git` and the recorder's own folder. A symbolic link stands
-  for its target, and repointing one isn't a change.
+  for its target. One that's removed within a few ms of being made may be taken for a file.
 - Contents aren't read. Saving the same bytes again, or `touch`, makes a new version. A rename or a
   change of mode doesn't, unless it's in a gap.
 - A file whose folder is renamed within a few ms of a write gets a new version, put down to timing.
@@ -88,6 +86,11 @@ Inputs and staleness:
 - Removing or renaming an input doesn't make a result stale, and nor does a run's reuse of its own
   scratch file. Replacing an input does, under any name that it has had since it was read, unless it
   went back from that name to an earlier one.
+- The names that command lines gave are followed at each question, so it doesn't matter when a link
+  changed, or who changed it. A name that leads to the same file again, wherever that has moved on its
+  disk, or to no regular file, is no correction. If it leads to a file that the run may have made, the
+  run's other results are only possibly stale.
+- A journal from before links were followed has only each input's real path, which stands for its name.
 - A scratch file is one that's put down to the run, which then removes it, reads its last version or
   was never seen reading it.
 - An input that's replaced during its run makes the results possibly stale, unless the run was seen

@@ -33,6 +33,7 @@ pub data Read {
   earlier_renames: Size,  // How often the version had been renamed by then.
   evidence: ReadEvidence,
   process: Text,
+  given_names: List<Text> = [],  // What command lines called it, which may go through links.
   first: Tick,
   last: Tick,
   was_gone_at_end: Bool = false,  // When the run ended, there was no file at the path.
@@ -41,6 +42,14 @@ pub data Read {
 fn Read.gains_from(self, evidence: ReadEvidence) -> Bool {
   @evidence is :named and evidence is :open
 }
+
+// The name by which a command line gave a file, if that's the evidence.
+fn given_name(path: Str, holder: Holder, evidence: ReadEvidence) -> Text? {
+  if evidence is :named { holder.alias else Text(path) } else { none }
+}
+
+// Where a name leads, with its links followed.
+pub data Destination { path: Text, stamp: Stamp }
 
 // What a file held from one burst of writing to the next. It follows the file through renames.
 pub data Version {
@@ -80,6 +89,7 @@ pub type History {
   pub readonly versions: List<Version> = [],
   pub readonly names: Map<Text, Name> = Map(),
   pub readonly active: List<RunId> = [],
+  pub readonly destinations: Map<Text, Destination> = Map(),  // By given name, once looked up.
   missed_runs: List<GapId> = [],
   unclosed: Set<VersionId> = Set(),
   holders: Map<VersionId, List<Holder>> = Map(),  // Who has each one's file open for writing.
@@ -178,13 +188,26 @@ pub fn History.repeated_by(self, observation: Observation) -> (VersionId, RunId?
       id = try @current(path)
       if @unclosed.has(id) and @versions[id].stamp is none { (id, none) } else { none }
     }
-    :read(path, Holder { run, .. }, evidence) => {
+    :read(path, holder, evidence) => {
       id = try @current(path)
-      position = try (try @read_positions.get(run)).get(id)
-      if @runs[run].reads[position].gains_from(evidence) { none } else { (id, run) }
+      read = @runs[holder.run].reads[try (try @read_positions.get(holder.run)).get(id)]
+      is_new_name =
+        given_name(path, holder, evidence) is some(name) and not read.given_names.has(name)
+      if is_new_name or read.gains_from(evidence) { none } else { (id, holder.run) }
     }
     else => none
   }
+}
+
+// Links aren't watched, as they can be anywhere. So each question looks up where the names that
+// command lines gave lead now. `look_up` returns none for a name that leads to nothing.
+pub fn History.follow_given_names(edit self, look_up: fn(Str) -> Destination?) {
+  var names = Set<Text>()
+  for run in @runs {
+    for read in run.reads { names.extend(read.given_names) }
+  }
+
+  @destinations = Map.of_pairs(names.filter_map(name => (name, try look_up(name))))
 }
 
 pub fn History.end_batch(edit self) { @tick += 1 }
@@ -280,16 +303,19 @@ fn History.add_read(edit self, path: Str, holder: Holder, evidence: ReadEvidence
   }
 
   version = @current(path) else return false
+  name = given_name(path, holder, evidence)
   edit reads = @runs[holder.run].reads
   edit positions = @read_positions.get_or_insert(holder.run, Map())
   if positions.get(version) is some(position) {
     edit read = reads[position]
     is_stronger = read.gains_from(evidence)
+    known_names = read.given_names.size
+    if name is some(given) { read.given_names.push_unique(given) }
 
     // A run's own writes aren't news to it.
     has_it_all = read.last >= @versions[version].last_write
       or @versions[version].authorship.was_seen(holder.run)
-    if not is_stronger and has_it_all { return false }
+    if not is_stronger and has_it_all { return read.given_names.size > known_names }
     if is_stronger { (read.evidence, read.process) = (evidence, holder.process) }
     read.last = @tick
   } else {
@@ -300,6 +326,7 @@ fn History.add_read(edit self, path: Str, holder: Holder, evidence: ReadEvidence
       earlier_renames: @versions[version].renames.size,
       evidence,
       process: holder.process,
+      given_names: if name is some(given) { [given] } else { [] },
       first: @tick,
       last: @tick,
     })

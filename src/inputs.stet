@@ -1,5 +1,5 @@
 // Decides which of a run's reads were inputs, and whether each has changed since.
-import ./history { History, Read, RunId, Version, VersionId }
+import ./history { Destination, History, Read, RunId, Version, VersionId }
 
 // How far a link in an ancestry can be trusted.
 pub table Confidence | rank: Int {
@@ -26,8 +26,14 @@ pub fn Input.counts(self, least: Confidence) -> Bool {
 }
 
 // What has happened to an input since it was read. `successor` is the version that took its place
-// at `path`, or none if the same version was written to again.
-pub data Change { path: Text, successor: VersionId?, confidence: Confidence }
+// at `path`, or none if the same version was written to again. But if there's a `destination`, then
+// `path` is a given name that now leads there, and `successor` is what the run may have put there.
+pub data Change {
+  path: Text,
+  successor: VersionId?,
+  confidence: Confidence,
+  destination: Text? = none,
+}
 
 // The paths at which each run updated a file.
 type Updates = Set<(RunId, Text)>
@@ -68,16 +74,56 @@ spec fn is_fair(history: History, run: Size, input: Input) -> Bool {
     and are_grounded(history, input.read, input.changes)
     and notices_corrections(history, run, input.read, input.changes)
     and notices_later_write(history, run, input.read, input.changes)
+    and notices_repointing(history, run, input.read, input.changes)
 }
 
 spec fn are_grounded(history: History, read: Read, changes: [Change]) -> Bool {
   version = history.versions.get(Int(read.version)) else return false
   every change in changes {
-    match change.successor {
-      some(next) => follows(history, change.path, read.version, next)
-      none => version.last_write > read.first
+    match (change.destination, change.successor) {
+      (some(_), _) => is_repointing(history, read, change)
+      (none, some(next)) => follows(history, change.path, read.version, next)
+      (none, none) => version.last_write > read.first
     }
   }
+}
+
+spec fn is_repointing(history: History, read: Read, change: Change) -> Bool {
+  destination = history.destinations.get(change.path) else return false
+  read.given_names.has(change.path)
+    and change.destination == destination.path
+    and destination.path != read.path
+}
+
+spec fn notices_repointing(history: History, run: Size, read: Read, changes: [Change]) -> Bool {
+  every name in read.given_names {
+    not leads_elsewhere(history, run, read, name) or any change in changes {
+      change.path == name
+        and change.destination is not none
+        and change.successor is none
+        and change.confidence is :seen
+    }
+  }
+}
+
+// Whether a name leads to a path that the input has never had, and at which the run overlapped no
+// write, and the file there isn't one that has been at the input's path.
+pub spec fn leads_elsewhere(history: History, run: Size, read: Read, name: Str) -> Bool {
+  destination = history.destinations.get(name) else return false
+  version = history.versions.get(Int(read.version)) else return false
+  origin = history.names.get(read.path) else return false
+  destination.path != read.path
+    and (every rename in version.renames { rename.to != destination.path })
+    and (every id in origin.versions {
+      history.versions.get(Int(id)) is some(other)
+        and if other.stamp is some(stamp) { not stamp.has_same_contents(destination.stamp) }
+    })
+    and if history.names.get(destination.path) is some(there) {
+      every id in there.versions {
+        Int(id) < history.versions.size
+          and not history.versions[id].authorship.running.any(other => Int(other) == run)
+      }
+    }
 }
 
 spec fn notices_corrections(history: History, run: Size, read: Read, changes: [Change]) -> Bool {
@@ -205,7 +251,45 @@ fn judge(history: History, updates: Updates, run: RunId, read: Read) -> Input {
     input.changes.push(Change { path, successor, confidence })
   }
 
+  // What has happened at the input's own paths has been judged above.
+  for name in read.given_names {
+    destination = history.destinations.get(name) else continue
+    if paths.has(destination.path) { continue }
+    if repointing(history, run, read, name, destination) is some(change) {
+      input.changes.push(change)
+    }
+  }
+
   input
+}
+
+// Returns none if the name still leads to the input's file, or the run itself put a file over it.
+fn repointing(
+  history: History,
+  run: RunId,
+  read: Read,
+  name: Str,
+  destination: Destination,
+) -> Change? {
+  versions = history.names[read.path].versions
+  position = versions.find(read.version) else panic("it was at that path")
+  is_same_file = versions[position..].any(
+    id => history.versions[id].stamp?.has_same_contents(destination.stamp) == true
+  )
+  if is_same_file { return none }
+
+  successor = made_at(history, run, destination.path)
+  is_own_change = destination.path == name
+    and successor is some(id)
+    and history.versions[id].authorship.was_seen(run)
+  if is_own_change { return none }
+  confidence: Confidence = if successor is none { :seen } else { :possible }
+  Change { path: name, successor, confidence, destination: destination.path }
+}
+
+// The first version at a path that a run may have made.
+fn made_at(history: History, run: RunId, path: Str) -> VersionId? {
+  (try history.names.get(path)).versions.first_where(id => history.makers(id).has(run))
 }
 
 // A run that only reads may have a file open for writing too, as SQLite does. So the sighting

@@ -3,7 +3,7 @@
 import bytes { Bytes }
 import crc
 import io
-import ./history { History, RunId, VersionId }
+import ./history { Destination, History, RunId, VersionId }
 import ./observations { Observation }
 
 data Batch { at: Moment, observations: List<Observation> }
@@ -23,6 +23,10 @@ FromNewerVersion is Shown {
 pub type Replay { pub readonly history: History = History.new(), pub readonly end: Size = 0 }
 
 pub fn Replay.new() -> Replay { Replay {} }
+
+pub fn Replay.follow_given_names(edit self, look_up: fn(Str) -> Destination?) {
+  @history.follow_given_names(look_up)
+}
 
 // Applies the records that have been added since the last call, up to the first that isn't whole.
 pub fn Replay.read_on(edit self, file: io.File) {

@@ -1,5 +1,5 @@
 // What the recorder has noticed. These are the only facts that it keeps, and the history is worked
-// out from them. Every path is absolute and has no links in it.
+// out from them. Every path is absolute, and only an alias has links in it.
 import ./history { RunId, VersionId }
 import ./stamps { Stamp }
 
@@ -54,4 +54,5 @@ pub data Holder {
   process: Text,
   is_inherited: Bool = false,  // The run began with the file open and empty, as after `> file`.
   appends: Bool = false,
+  alias: Text? = none,  // The name on its command line, made absolute, if that's not the real path.
 }

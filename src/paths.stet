@@ -7,6 +7,19 @@ pub fn parent(path: Str) -> Str {
   if folder.is_empty() { "/" } else { folder }
 }
 
+// What a name means in a folder whose path has no links. After a part that may be a link, `..`
+// stays.
+pub fn absolute(folder: Str, name: Str) -> Text {
+  var path = Text(if name.starts_with("/") { "/" } else { folder }), is_real = true
+  for part in name.split('/') {
+    if part is "" | "." { continue }
+    is_real = is_real and part == ".."
+    path = if is_real { Text(parent(path)) } else { join(path, part) }
+  }
+
+  path
+}
+
 // The part of `path` that's below `folder`, or none if it isn't below it.
 pub fn below(path: Str, folder: Str) -> Str? {
   (try path.strip_prefix(folder.trim_suffix("/"))).strip_prefix("/")
@@ -18,5 +31,6 @@ pub fn is_within(path: Str, folder: Str) -> Bool {
 
 expect join("/", "a") == "/a" and join("/a", "b") == "/a/b"
 expect parent("/a/b") == "/a" and parent("/a") == "/"
+expect absolute("/a/b", "../.././c//d") == "/c/d" and absolute("/a", "/b/../c") == "/b/../c"
 expect below("/a/b/c", "/a") == "b/c" and below("/a", "/") == "a"
 expect is_within("/a", "/a") and not is_within("/ab", "/a") and not is_within("/a", "/a/b")

@@ -3,6 +3,7 @@ import file_details
 import io
 import system
 import unix { Metadata, Process }
+import ./paths
 
 pub type Pid = Int
 
@@ -93,6 +94,19 @@ pub fn open_mode(pid: Pid, descriptor: Int, inode: Int) -> OpenMode? {
 // The file that a name means to that process.
 pub fn named_file(pid: Pid, name: Str) -> Metadata? {
   look_up(if name.starts_with("/") { name } else { "/proc/{pid}/cwd/{name}" })
+}
+
+// The same name made absolute, unless that's the file's real path.
+pub fn alias(pid: Pid, name: Str) -> Text? {
+  folder = if name.starts_with("/") { Text("/") } else { try real_path("/proc/{pid}/cwd") }
+  path = paths.absolute(folder, name)
+  if real_path(path) == path { none } else { path }
+}
+
+fn real_path(path: Str) -> Text? {
+  io.real_path(system.any_path(path)) catch e {
+    if is_our_fault(e) { fail e } else { none }
+  }
 }
 
 fn follow(path: Str) -> Metadata? { file_details.metadata(system.any_path(path), follow: true) }

@@ -5,7 +5,7 @@ import system
 import zone { Zone }
 import ./client
 import ./files
-import ./history { History, VersionId }
+import ./history { Destination, History, VersionId }
 import ./home { Home }
 import ./journal { Replay }
 import ./paths
@@ -81,7 +81,14 @@ fn fresh_replay(home: Home, asked_about: [Text]) -> Replay {
     io.print_error("wmtf: {folder} can't be watched, so its files are left out")
   }
 
+  replay.follow_given_names(name => destination_of(name))
   replay
+}
+
+// A name that can't be followed, as through a loop or a closed folder, is taken to lead to nothing.
+fn destination_of(name: Str) -> Destination? {
+  path = io.real_path(system.any_path(name)) catch _ { return none }
+  Destination { stamp: (try files.look_at(path)).stamp, path }
 }
 
 // Fails unless it gets as far as the daemon has saved, since an old history would pass for today's.

@@ -82,7 +82,8 @@ fn Sample.add_descriptors(edit self, pid: Pid, holder: Holder, watched: Inodes) 
 fn Sample.add_names(edit self, pid: Pid, holder: Holder, line: [Text], watched: Inodes) {
   for name in possible_names(line) {
     inode = Inode.of(procfs.named_file(pid, name) else continue)
-    if watched.has(inode) { @reads.push((inode, holder, :named)) }
+    if not watched.has(inode) { continue }
+    @reads.push((inode, Holder { ..holder, alias: procfs.alias(pid, name) }, :named))
   }
 }
 

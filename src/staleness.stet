@@ -5,7 +5,8 @@ import ./ancestry { Ancestry, descends_further }
 import ./contributions { Contribution, is_within }
 import ./history { GapId, History, Read, RunId, VersionId }
 import ./inputs {
-  Change, Confidence, Input, are_judged, is_corrected, may_be_corrected, was_seen_writing,
+  Change, Confidence, Input, are_judged, is_corrected, leads_elsewhere, may_be_corrected,
+  was_seen_writing,
 }
 
 pub type Finding =
@@ -98,7 +99,7 @@ spec fn has_change(inputs: [Input], position: Size, change: Change, least: Confi
 fn is_spared(history: History, read: Read, change: Change, node: Size) -> Bool {
   Int(read.version) == node or match change.successor {
     some(id) => Int(id) == node
-    none => has_caught_up(history, read, node)
+    none => change.destination is none and has_caught_up(history, read, node)
   }
 }
 

@@ -84,9 +84,12 @@ pub fn Wording.doubt(self, doubt: Doubt) -> Text {
 }
 
 pub fn Wording.change(self, change: Change) -> Text {
-  match change.successor {
-    some(id) => "{@path(change.path)} was replaced by #{number(Int(id))}"
-    none => "{@path(change.path)} was written to again"
+  name = @path(change.path)
+  match (change.destination, change.successor) {
+    (some(path), _) if path == change.path => "{name} is now another file"
+    (some(path), _) => "{name} now leads to {@path(path)}"
+    (none, some(id)) => "{name} was replaced by #{number(Int(id))}"
+    (none, none) => "{name} was written to again"
   }
 }
 

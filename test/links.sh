@@ -122,3 +122,16 @@ for way in plain link chain unwatched folder; do
     done
   done
 done
+
+# A run's own change isn't a correction, whether it writes through the link or puts a file over it.
+new_project own
+ln -s raw.csv through
+ln -s b.csv over
+echo 'rows=$(cat "$1"); echo "$rows, fixed" > "$1"' > "$top/fix.sh"
+for _ in 1 2; do
+  wmtf run sh "$top/fix.sh" through
+  wmtf run sed -i s/4/5/ over
+done
+mv raw.csv kept
+ln -sfn kept through
+same "$(listed)" "$nothing"

@@ -20,7 +20,8 @@ pub proof fn no_input_is_left_out(ancestry: Ancestry, made: VersionId, run: RunI
   )
 }
 
-// Whether someone else may have replaced an input, or written to it after a result was finished.
+// Whether someone else may have replaced an input, written to it after a result was finished, or
+// made the name that it was given by lead to another file.
 spec fn has_changed_since(history: History, made: VersionId, run: RunId, read: Read) -> Bool {
   output = history.versions.get(Int(made)) else return false
   input = history.versions.get(Int(read.version)) else return false
@@ -28,6 +29,7 @@ spec fn has_changed_since(history: History, made: VersionId, run: RunId, read: R
     or (may_be_corrected(history, Int(run), read)
       and not history.names[read.path].versions.has(made))
     or (input.last_write > output.last_write and not was_seen_writing(input, Int(run)))
+    or any name in read.given_names { leads_elsewhere(history, Int(run), read, name) }
 }
 
 pub proof fn no_correction_is_missed(
@@ -51,7 +53,8 @@ pub proof fn no_correction_is_missed(
   is_later = ancestry.history.versions[input.read.version].last_write
     > ancestry.history.versions[made].last_write
   prove every change in input.changes {
-    if change.successor != made and (change.successor is not none or is_later) {
+    if change.successor != made
+        and (change.successor is not none or change.destination is not none or is_later) {
       outdates(ancestry, change, Int(made), :possible)
     }
   }
