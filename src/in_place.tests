@@ -1,0 +1,139 @@
+// What `stale` says of a result that's changed in place, against models of what the file holds.
+import random
+import ./ancestry { Ancestry }
+import ./history { RunId, VersionId }
+import ./observations { Holder }
+import ./staleness
+import ./stories { Story, stamp_after }
+import ./worlds { File, Step, World, busy_steps }
+
+fn Story.is_listed(self, path: Str) -> Bool {
+  staleness.findings(Ancestry.of(@history)).has(@version(path))
+}
+
+// Begins a run, with the files that its command line names.
+fn Story.launch(edit self, command: Str) -> RunId {
+  run = @begin(command)
+  for word in command.words() {
+    @note(:read(word, Holder { run, process: "tool", is_inherited: true }, :named))
+  }
+
+  run
+}
+
+// A whole run, whose write is too quick to be sampled.
+fn Story.quickly(edit self, command: Str, output: Str = "out") {
+  run = @launch(command)
+  @save(output)
+  @end(run)
+}
+
+fn Story.change_in_gap(edit self, path: Str) {
+  @note(:gap(:stopped))
+  @note(:found(path, stamp_after(@history.versions.size)))
+}
+
+type Addition = by_hand | unseen | named | seen | in_a_gap
+
+test "whatever its past, a listed result stays so when it's added to, with all that's made from it" (
+  seed: u32,
+  steps: List<Step>,
+  additions: List<Addition>,
+) {
+  var story = World.after(busy_steps(seed) + steps + [:end_all]).story
+  path = each(File.all).name
+  if story.history.current(path) is none or not story.is_listed(path) { return }
+  for addition in additions.first_items(5) {
+    match addition {
+      :by_hand => story.save(path)
+      :unseen => story.quickly("./foot", path)
+      :named => story.quickly("./stamp {path}", path)
+      :seen => {
+        run = story.begin("./foot")
+        story.save_slowly(run, path)
+        story.end(run)
+      }
+      :in_a_gap => story.change_in_gap(path)
+    }
+
+    story.derive([path], "derived")
+    expect story.is_listed(path) and story.is_listed("derived")
+  }
+}
+
+// Two of the commands have the same script, and are given different inputs.
+table Command | line: Str          | input: Str {
+  make        | "python3 mk.py a"  | "a"
+  add_b       | "python3 add.py b" | "b"
+  add_c       | "python3 add.py c" | "c"
+  foot        | "python3 foot.py"  | "foot.py"
+}
+
+type Writing = unseen | seen | redirected | new_file
+
+type Event =
+  | run(Command, Writing)
+  | touch
+  | correct(Command)
+  | remake_input(Command)  // Its input becomes a result, which `correct` then makes stale.
+
+fn busy_events(seed: u32) -> List<Event> {
+  var rng = random.new(seed)
+  List.filled_by(rng.below(25), _ => {
+    command = Command.all[rng.below(4)]
+    match rng.below(16) {
+      0..=7 => Event.run(command, Writing.all[rng.below(2)])
+      8 => :run(command, Writing.all[2 + rng.below(2)])
+      9 | 10 => :touch
+      11 => :remake_input(command)
+      else => :correct(command)
+    }
+  })
+}
+
+test "a file is listed just if it may hold stale contents whose command hasn't been run again" (
+  seed: u32,
+  events: List<Event>,
+) {
+  var story = Story.with_sources(Command.all.map(command => command.input))
+
+  // Whether what each command last put in the file is stale. It's `cat` whose output is redirected.
+  var held = Map<(Command, Bool), Bool>()
+  var derived_inputs = Map<Command, Bool>()
+  for event in busy_events(seed) + events {
+    match event {
+      :run(command, writing) => {
+        if writing is :new_file { story.note(:removed("out")) }
+        is_cat = writing is :redirected
+        if is_cat { story.note(:written("out")) }
+        if writing is :redirected | :new_file { held.clear() }
+        run = story.launch(if is_cat { "cat {command.input}" } else { command.line })
+        if writing is :seen | :redirected {
+          holder = Holder { run, process: "tool", is_inherited: is_cat }
+          story.note(:held_for_writing("out", holder))
+        }
+
+        story.save("out")
+        story.end(run)
+        held[(command, is_cat)] = derived_inputs.get(command) else false
+      }
+      :touch => story.save("out")
+      :correct(command) => {
+        is_derived = derived_inputs.has(command)
+        story.save(if is_derived { "origin {command}" } else { command.input })
+        if is_derived { derived_inputs[command] = true }
+        for (reader, _), edit is_stale in held { is_stale = is_stale or reader == command }
+      }
+      :remake_input(command) => {
+        story.save("origin {command}")
+        story.derive(["origin {command}"], command.input)
+        derived_inputs[command] = false
+        for (reader, _), edit is_stale in held { is_stale = is_stale or reader == command }
+      }
+    }
+
+    if story.history.current("out") is not none {
+      expect story.is_listed("out") == held.any((_, is_stale) => is_stale)
+    }
+  }
+}
