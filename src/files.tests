@@ -368,10 +368,13 @@ test "a busy file never keeps its explanation if it changed in a gap, and does i
   }
 
   log.add("last line\n")
-  (is_closed, rest) = (each(true, false), each(25ms, 100ms, 2s))
+  (is_closed, rest) = (each(true, false), each(25ms, 100ms, 2s, 2200ms))
   if is_closed { log.close() }
   rig.pass(rest)
 
+  // A disk that keeps whole seconds, as some simulated ones do, needs 2 s before any look counts.
+  is_coarse = look_at("/p/log")?.stamp.changed.subsecond_nanos == 0
+  enough_rest = if is_coarse { 2200ms } else if is_closed { 100ms } else { 2s }
   is_changed = each(true, false)
   is_crash = each(true, false)
   if not is_crash { rig.files.keep([Change { id: -1, kind: :events_lost }]) }
@@ -379,7 +382,7 @@ test "a busy file never keeps its explanation if it changed in a gap, and does i
   if is_crash { rig = Rig.start() } else { rig.settle() }
   if is_changed {
     expect rig.version("/p/log").origin is :gap(_) and rig.makers("/p/log").is_empty()
-  } else if rest == 2s or (is_closed and rest == 100ms) {
+  } else if rest >= enough_rest {
     expect rig.makers("/p/log") == [run]
   }
 }
