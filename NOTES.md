@@ -1,19 +1,7 @@
 # Notes
 
 ## Open questions about the spec
-- **May the launcher say that recording failed?** The spec says that commands keep their usual
-  output. So it warns only when standard error is a terminal, and never into a file or a pipe.
-- **If one of several overlapping runs was seen writing a file, are the others still candidates?**
-  They're named beside it, but become candidates only if there's a sign of a second writer.
-- **Did a command read the file that it names and overwrites?** If it's quick, `fix.py db` looks just
-  like `plot.py chart`. I go by whether it first overwrote another command's result. So a chart that a
-  second script takes over can stay "possibly stale" until it's removed and made again.
-  And if `x.py plot clean` only names what `x.py clean` made, a correction during that run is missed.
-- **Is a result stale if its own run then changes its input?** I say no, if the run was seen doing it or
-  the input looks like scratch. That can hide a correction within one long session. The alternative
-  calls the results of every script with a scratch or state file "possibly stale".
-- **Should `stale` follow a link that's only a doubt?** It doesn't, so a result is no longer listed
-  once it has had an unseen append. The alternative also lists results that were quickly remade.
+None.
 
 ## Rules that must always hold
 1. My command's output, signals and exit status are what they'd be without the recorder, even when
@@ -23,11 +11,13 @@
 4. A file that changed during a gap never keeps its old explanation, and every gap is on record.
 5. When I correct an input, every result that's known to come from it is listed as stale, however
    many steps away it is. So it is when a name that I gave as an input leads to another file.
+   Touching or adding to a stale result never takes it off the list.
 6. A file keeps its explanation when it's renamed, and loses it when it's overwritten.
 7. No run is named as a file's maker or reader without the evidence for that.
 
 ## Other rules
 Launching:
+- The launcher says that recording failed only when standard error is a terminal.
 - A command waits up to 5 s for the recorder, and then starts anyway. One that can't be started exits
   with 127 or 126, as in a shell. Other commands exit with 1 on a failure, and 2 for bad arguments.
 - If the recorder hears of a command too late, or can't see it, the time since its launch is a gap. Each
@@ -42,6 +32,8 @@ Launching:
 - If a sample can't see into one of a run's processes, what the run writes from then on has a doubt.
   With the mount option hidepid, a child that's hidden before its first sample goes unnoticed.
 - A run inside another overlaps it.
+- A run that's seen writing a file rules out the others that were going, unless there's a sign of a
+  second writer. They're still named beside it.
 - A pipe counts as recorded if any run has had it as its output since the recorder started, even if
   other programs write to it too, as they may to a named pipe that's used again.
 
@@ -61,7 +53,7 @@ Files:
   run reads there meanwhile leaves no trace.
 - A change that causes no event, as from another machine, becomes a gap when a question finds it. What
   was made from the file then has a doubt, as the change may have come before it was read.
-- A file that's changed in place descends from its earlier version only if the run was seen appending
+- A source that's changed in place descends from its earlier version only if a run was seen appending
   to it, reading it or naming it. Otherwise a doubt says so, unless a shell's `>` opened it for the run.
 - An append is only a possible link if the file was opened more than once, as it may have been emptied.
 - If a file changes in a gap, and a run that was going then writes to it afterward, it stays partly
@@ -79,7 +71,7 @@ Inputs and staleness:
 - A result that its run also had open for reading may be mapped, so its inputs count until it's closed.
 - A file that a run names and then replaces is a possible input, unless the run is a rerun. That's a
   command with the same first two words, options aside, and the same script as the one that made the
-  file. The script is the first word that begins with `./` or ends like `.py` or `.R`. The earlier
+  file, or something that it may still hold. The script is the first word that begins with `./` or ends like `.py` or `.R`. The earlier
   contents are then left out, and a doubt says so.
 - But a command that has once reworked another run's result, as `fix.py db` does, is taken to read that
   file at each rerun too.
@@ -97,5 +89,13 @@ Inputs and staleness:
   replacing it, or it's scratch or a rerun's output. Holding it open for writing while another program
   opens and closes it doesn't count as being seen.
 - An input that's kept open and written to outdates the results that were finished before that write.
+- A result that's changed in place has its earlier version as a possible ancestor, with a doubt, until
+  it's made afresh. A rerun replaces just its own earlier work, so what other commands added stays.
+- A rerun that doesn't name the file replaces its work only if it's given every input that the earlier
+  run was. So `add.py b` doesn't replace what `add.py a` wrote. Nor does it if a run that's new to the
+  file is also a candidate, or if the earlier run had the file by `>` and the rerun wasn't seen with it.
+- No rerun replaces what was seen being appended, or does so when it's seen appending or its own
+  command has `>> FILE`.
 - A result that changed in a gap is listed by `stale` as "can't tell", with all that's made from it.
+  Changes in place don't clear that, apart from a rerun of the command that first made the file.
 - `stale` exits with 0 whatever it finds.

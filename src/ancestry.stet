@@ -4,6 +4,7 @@ part lemmas/ancestry
 import ./contributions { Contribution, contributions_to, has_makers_inputs, is_within }
 import ./history { GapId, History, RunId, Version, VersionId }
 import ./inputs { Confidence, Input, are_judged, inputs_by_run }
+import ./remains { Remains, is_redirected, remains_by_version }
 import ./spread {
   Steps, has_edge, leads_in, leads_on, leads_to, paths_turn_around, reversed, spread,
 }
@@ -16,6 +17,7 @@ pub type Doubt =
   | changed_outside_runs(VersionId)
   | missed_rival(VersionId, GapId)
   | may_keep_contents(VersionId, of: VersionId)
+  | may_hold(VersionId, of: VersionId)  // The same, but the earlier contents are followed.
   | interrupted(RunId, GapId)
   | recorded_late(RunId)
   | hidden_process(RunId)
@@ -28,13 +30,21 @@ pub type Doubt =
 // many outputs doesn't need an edge for every pair.
 pub type Ancestry {
   pub readonly history: read History,
-  pub readonly inputs: List<List<Input>>,                // By run.
+  pub readonly inputs: List<List<Input>>,  // By run.
   pub readonly contributions: List<List<Contribution>>,  // By version.
-  unexplained_bases: List<VersionId?>,                   // By version.
-  first_nodes: List<Size>,                               // By run, and then the number of nodes.
+  pub readonly remains: List<Remains>,  // By version.
+  pub readonly layers: List<List<(VersionId, Contribution)>>,  // By version, from its remains.
+  leftovers: List<List<VersionId>>,  // By version. Its remains hold these, or come from them.
+  unexplained_bases: List<VersionId?>,  // By version.
+  first_nodes: List<Size>,  // By run, and then the number of nodes.
 }
   claim @inputs.size == @history.runs.size and @contributions.size == @history.versions.size
   claim @unexplained_bases.size == @history.versions.size
+  claim @remains.size == @history.versions.size and @layers.size == @history.versions.size
+  claim @leftovers.size == @history.versions.size
+  claim every ids in @leftovers {
+    every id in ids { Int(id) < @history.versions.size }
+  }
   claim every base in @unexplained_bases {
     if base is some(id) { Int(id) < @history.versions.size }
   }
@@ -44,6 +54,9 @@ pub type Ancestry {
   }
   claim every parts in @contributions {
     every part in parts { is_within(part, @inputs) }
+  }
+  claim every parts in @layers {
+    every layer in parts { is_within(layer.1, @inputs) }
   }
 
 spec fn are_numbered(inputs: [List<Input>], first_nodes: [Size], from: Int) -> Bool {
@@ -66,19 +79,60 @@ pub spec fn Ancestry.is_complete(self) -> Bool {
 
 pub fn Ancestry.of(history: History) -> Ancestry {
   claim result.is_complete()
-  claim identical(result.history, history) and identical(result.inputs, inputs_by_run(history))
+  claim identical(result.history, history)
+    and identical(result.inputs, inputs_by_run(history, result.remains))
   claim every node, parts in result.contributions {
     parts == contributions_to(history, result.inputs, history.versions[node])
       and result.unexplained_bases[node] == history.unexplained_base(history.versions[node])
   }
 
-  inputs = inputs_by_run(history)
+  remains = remains_by_version(history)
+  inputs = inputs_by_run(history, remains)
   contributions = history.versions.map(version => contributions_to(history, inputs, version))
   unexplained_bases = history.versions.map(version => history.unexplained_base(version))
+  layers = remains.map(left => left.layers.map(layer => {
+    part = contributions[Int(layer.version)].first_where(part => part.run == layer.run)
+    (layer.version, part else panic("a layer's run contributed to it"))
+  }))
+
+  leftovers = List.filled_by(remains.size, node => {
+    var ids =
+      layers[node].flat_map(((made, part)) => results_used(history, remains, inputs, made, part))
+    if remains[node].base is some(base) { ids.push(base) }
+    ids
+  })
+
   var first_nodes: List<Size> = [history.versions.size]
   for run, found in inputs { first_nodes.push(first_nodes[run] + found.size) }
 
-  Ancestry { history, inputs, contributions, unexplained_bases, first_nodes }
+  Ancestry {
+    history,
+    inputs,
+    contributions,
+    remains,
+    layers,
+    leftovers,
+    unexplained_bases,
+    first_nodes,
+  }
+}
+
+// The results that went into a layer. This leaves out the files that its run wrote, since through
+// those it would bring back the earlier contents that a rerun has replaced.
+fn results_used(
+  history: History,
+  remains: [Remains],
+  inputs: [List<Input>],
+  made: VersionId,
+  part: Contribution,
+) -> List<VersionId> {
+  inputs[Int(part.run)][..part.count].filter_map(input => {
+    id = input.read.version
+    if input.role != :source or not remains[Int(id)].is_result { return none }
+    is_own =
+      history.makers(id) == [part.run] or history.versions[id].path == history.versions[made].path
+    if is_own { none } else { id }
+  })
 }
 
 // The earlier contents that a version still holds, as far as that can be trusted.
@@ -93,6 +147,7 @@ fn Ancestry.kept_contents(self, node: Size, least: Confidence) -> List<Size> {
   }
 
   if @unexplained_bases[node] is some(base) { kept.push(Int(base)) }
+  if least is :possible { kept.append(@leftovers[node].map(id => Size(Int(id)))) }
   kept
 }
 
@@ -101,6 +156,7 @@ spec fn Ancestry.keeps(self, child: Size, parent: Size, least: Confidence) -> Bo
   is_appended = if least is :possible { version.is_appended } else { version.is_surely_appended() }
   (is_appended and version.overwrote is some(earlier) and Int(earlier) == parent)
     or (@unexplained_bases[child] is some(base) and Int(base) == parent)
+    or (least is :possible and any id in @leftovers[child] { Int(id) == parent })
 }
 
 // Whether one version went straight into another, by a link that can be trusted at least this far.
@@ -252,6 +308,7 @@ pub fn Ancestry.lineage(self, start: VersionId) -> Lineage {
     invariant every done in versions[..position] { @shows_overlap_and_gap(doubts, done) }
 
     doubts.extend(@own_doubts(id))
+    for (made, _) in @layers[Int(id)] { doubts.extend(@own_doubts(made)) }
   }
 
   spec own = doubts
@@ -397,6 +454,7 @@ fn Ancestry.own_doubts(self, id: VersionId) -> List<Doubt> {
   // A change in place has a doubt, unless it's known what became of the earlier contents.
   claim if made.overwrote is some(earlier) and not @history.makers(id).is_empty() {
     result.has(:may_keep_contents(id, earlier))
+      or result.has(:may_hold(id, earlier))
       or made.is_appended
       or @unexplained_bases[Int(id)] == earlier
       or (any run in @history.makers(id) { @history.versions[earlier].readers.has(run) })
@@ -430,13 +488,12 @@ fn Ancestry.own_doubts(self, id: VersionId) -> List<Doubt> {
 
   for gap in @history.missed_rivals(id) { doubts.push(:missed_rival(id, gap)) }
 
-  // The system doesn't report whether a file was emptied, so only a shell's `>` is taken to do
-  // that.
-  if version.overwrote is some(earlier) and not version.is_appended {
-    is_redirected = version.authorship.witnesses.any(witness => witness.is_inherited)
-    is_input = makers.any(run => @history.versions[earlier].readers.has(run))
-      or @unexplained_bases[Int(id)] == earlier
-    if not makers.is_empty() and not is_redirected and not is_input {
+  held = @held_versions(id)
+  for earlier in held { doubts.push(:may_hold(id, earlier)) }
+
+  // The system doesn't report whether a file was emptied, so only a shell's `>` is sure to do that.
+  if version.overwrote is some(earlier) and not makers.is_empty() and not is_redirected(version) {
+    if not held.has(earlier) and not @is_traced_to(id, earlier) {
       doubts.push(:may_keep_contents(id, earlier))
     }
   }
@@ -455,6 +512,22 @@ fn Ancestry.own_doubts(self, id: VersionId) -> List<Doubt> {
   }
 
   doubts
+}
+
+// The earlier versions that one may still hold only because nothing shows that it was made afresh.
+pub fn Ancestry.held_versions(self, id: VersionId) -> List<VersionId> {
+  var held = @layers[Int(id)].map(((made, _)) => made)
+  held.dedup()
+  if @remains[Int(id)].base is some(base) and not @is_traced_to(id, base) { held.push(base) }
+  held
+}
+
+// Whether there's evidence of what a change did with a file's earlier contents.
+fn Ancestry.is_traced_to(self, id: VersionId, earlier: VersionId) -> Bool {
+  version = @history.versions[id]
+  (version.is_appended and version.overwrote == earlier)
+    or @history.makers(id).any(run => @history.versions[earlier].readers.has(run))
+    or @unexplained_bases[Int(id)] == earlier
 }
 
 spec fn Ancestry.has_run_doubts(self, doubts: [Doubt], version: Version, id: RunId) -> Bool {

@@ -122,8 +122,10 @@ test "a run that writes on after a gap doesn't explain what changed in the gap" 
   story.derive(["out"], "chart")
   expect doubts(story, "chart").any(doubt => doubt is :changed_in_gap(_, _))
 
-  // A run that began after the gap makes the file afresh.
-  story.derive([], "out")
+  // A rerun that began after the gap makes the file afresh.
+  story.end(run)
+  rerun = story.begin("long")
+  story.save_slowly(rerun, "out")
   expect ancestors(story, "out").is_empty()
 }
 
@@ -183,12 +185,18 @@ test "a name on the command line is a doubtful input, unless a rerun overwrote t
   expect ancestors(story, "chart") == ["chart", "station"]
 }
 
-test "appending keeps the earlier contents' ancestry, and overwriting doesn't" {
+test "appending keeps the earlier contents' ancestry, and a shell's > doesn't" {
   var story = Story.with_sources(["station"])
   story.derive(["station"], "log")
   run = story.begin("note")
   appends = each(true, false)
-  story.note(:held_for_writing("log", Holder { run, process: "note", appends }))
+  story.note(:held_for_writing("log", Holder {
+    run,
+    process: "note",
+    appends,
+    is_inherited: not appends,
+  }))
+
   story.save("log")
   story.save_slowly(run, "other")
   expect ancestors(story, "log").has("station") == appends
@@ -210,9 +218,17 @@ test "a change in place that may have been a quick append or update has a doubt 
   story.save("db")
   story.end(run)
   story.derive(["db"], "chart")
-  expect doubts(story, "chart").has(:may_keep_contents(story.version("db"), earlier))
+  expect doubts(story, "chart").has(:may_hold(story.version("db"), earlier))
     == (how is "quick" | "seen writing")
-  expect ancestors(story, "chart").has("station") == (how == "seen reading")
+  expect ancestors(story, "chart").has("station") == (how != "redirected")
+}
+
+test "a source that a run writes over isn't followed, and a doubt says so" {
+  var story = Story.with_sources(["db"])
+  earlier = story.version("db")
+  story.derive([], "db")
+  expect doubts(story, "db") == [:may_keep_contents(story.version("db"), earlier)]
+  expect ancestors(story, "db").is_empty()
 }
 
 test "a run's inputs go down a pipe to the next run" {
@@ -252,7 +268,8 @@ test "an ancestry has all that was seen, nothing without evidence, and a doubt w
     for ancestor in lineage.versions {
       for source in world.contents[ancestor].sources {
         expect lineage.versions.has(source) or lineage.doubts.any(doubt => {
-          doubt is :taken_for_output(_, cut) | :may_keep_contents(_, cut) and cut == source
+          doubt is :taken_for_output(_, cut) | :may_keep_contents(_, cut) | :may_hold(_, cut)
+            and cut == source
         })
       }
     }
@@ -278,6 +295,10 @@ fn Lineage.doubts_about(self, id: VersionId) -> List<Str> {
   })
 }
 
+fn Ancestry.layers_in(self, lineage: Lineage) -> List<VersionId> {
+  lineage.versions.flat_map(id => @layers[Int(id)].map(((made, _)) => made))
+}
+
 test "a result has every doubt that its ancestors deserve, and none about another file" (
   seed: u32,
   steps: List<Step>,
@@ -290,6 +311,9 @@ test "a result has every doubt that its ancestors deserve, and none about anothe
       if lineage.versions.has(other) {
         expect lineage.doubts_about(other) == world.deserved_doubts(other)
         expect ancestry.lineage(other).doubts.difference(lineage.doubts).is_empty()
+      } else if ancestry.layers_in(lineage).has(other) {
+        expect lineage.doubts_about(other) == world.deserved_doubts(other)
+        expect world.conceivable_ancestry(id).has(other)
       } else {
         expect lineage.doubts_about(other).is_empty()
       }
@@ -306,7 +330,9 @@ test "a doubt names just the runs through which unrecorded data may have reached
   words = Wording { history, here: "/p", zone: Zone.new_utc() }
   for _, id in world.files {
     lineage = ancestry.lineage(id)
-    makers = lineage.versions.flat_map(ancestor => history.makers(ancestor))
+    makers = (lineage.versions + ancestry.layers_in(lineage)).flat_map(
+      ancestor => history.makers(ancestor)
+    )
     said = lineage.doubts.map(doubt => words.doubt(doubt))
     for run: RunId, _ in history.runs {
       expect said.has("{words.runs([run])} may have had other inputs, from an unrecorded pipe")

@@ -92,7 +92,7 @@ pub fn contributions_to(
   })
 }
 
-fn with_feeders(history: History, makers: [RunId]) -> List<RunId> {
+pub fn with_feeders(history: History, makers: [RunId]) -> List<RunId> {
   claim makers.is_prefix_of(result)
   claim every run in result {
     every feeder in history.feeders(run) { result.has(feeder) }

@@ -34,6 +34,7 @@ pub data Read {
   evidence: ReadEvidence,
   process: Text,
   given_names: List<Text> = [],  // What command lines called it, which may go through links.
+  is_from_launch: Bool = false,  // The run began with it, so no sample could have missed it.
   first: Tick,
   last: Tick,
   was_gone_at_end: Bool = false,  // When the run ended, there was no file at the path.
@@ -327,6 +328,7 @@ fn History.add_read(edit self, path: Str, holder: Holder, evidence: ReadEvidence
       evidence,
       process: holder.process,
       given_names: if name is some(given) { [given] } else { [] },
+      is_from_launch: holder.is_inherited,
       first: @tick,
       last: @tick,
     })

@@ -137,3 +137,86 @@ test "a file is listed just if it may hold stale contents whose command hasn't b
     }
   }
 }
+
+test "running a pipeline again clears its result, however each step saves it" {
+  var story = Story.with_sources(["raw", "fix.py"])
+  make = each("python3 mk.py raw", "python3 mk.py raw out")
+  second_step = each("by hand", "in a gap", "unseen", "named", "named, by a rename", "seen append")
+  corrected = each("raw", "fix.py")
+  for is_again in [false, true] {
+    story.quickly(if is_again { "{make} --verbose" } else { make })
+    expect corrected == "fix.py" or not story.is_listed("out")
+    match second_step {
+      "by hand" => story.save("out")
+      "in a gap" => if not is_again { story.change_in_gap("out") }
+      "unseen" => story.quickly("python3 fix.py")
+      "named" => story.quickly("python3 fix.py out")
+      "named, by a rename" => {
+        run = story.launch("python3 fix.py out")
+        story.save("temporary")
+        story.note(:moved("temporary", "out"))
+        story.end(run)
+      }
+      else => {
+        run = story.launch("cat fix.py")
+        story.note(:held_for_writing("out", Holder { run, process: "cat", appends: true }))
+        story.save("out")
+        story.end(run)
+      }
+    }
+
+    // Contents that were seen being appended are never taken to have been replaced.
+    if is_again and second_step == "seen append" and corrected == "fix.py" { return }
+    if is_again { expect not story.is_listed("out") } else { story.save(corrected) }
+  }
+}
+
+test "a command that's like the one that made a result doesn't clear it by adding to it" {
+  var story = Story.with_sources(["raw", "b"])
+  (first, second) = each(
+    ("python3 add.py raw", "python3 add.py b"),
+    ("sh -c cat raw >out", "sh -c cat b >> out"),
+    ("sh -c cat raw >> out", "sh -c cat raw >> out"),
+  )
+
+  story.quickly(first)
+  story.save("raw")
+  story.quickly(second)
+  expect story.is_listed("out")
+}
+
+test "a touch doesn't clear a result for coming while its command is making another" {
+  var story = Story.with_sources(["raw"])
+  story.note(:written("out"))
+  run = story.launch("sort raw")
+  story.note(:held_for_writing("out", Holder { run, process: "sort", is_inherited: true }))
+  story.save("out")
+  story.end(run)
+  story.save("raw")
+  _ = story.launch("sort raw")
+  story.save("out")
+  expect story.is_listed("out")
+}
+
+test "a quick rerun clears a result unless a run that's new to the file could have written it" {
+  var story = Story.with_sources(["raw"])
+  is_new = each(true, false)
+  if not is_new { _ = story.begin("model") }
+  story.quickly("python3 mk.py raw")
+  story.save("raw")
+  if is_new { _ = story.begin("model") }
+  story.quickly("python3 mk.py raw")
+  expect story.is_listed("out") == is_new
+}
+
+test "remaking a result doesn't clear what was made from its stale contents" {
+  var story = Story.with_sources(["raw"])
+  story.quickly("python3 mk.py raw")
+  story.save("out")
+  run = story.launch("python3 fix.py out")
+  for path in ["out", "report"] { story.save_slowly(run, path) }
+  story.end(run)
+  story.save("raw")
+  story.quickly("python3 mk.py raw")
+  expect story.is_listed("report") and not story.is_listed("out")
+}

@@ -1,5 +1,7 @@
 // Decides which of a run's reads were inputs, and whether each has changed since.
 import ./history { Destination, History, Read, RunId, Version, VersionId }
+import ./remains { Remains }
+import ./reruns { is_rerun }
 
 // How far a link in an ancestry can be trusted.
 pub table Confidence | rank: Int {
@@ -38,7 +40,7 @@ pub data Change {
 // The paths at which each run updated a file.
 type Updates = Set<(RunId, Text)>
 
-pub fn inputs_by_run(history: History) -> List<List<Input>> {
+pub fn inputs_by_run(history: History, remains: [Remains]) -> List<List<Input>> {
   // No read is left out, and none is made up.
   claim result.size == history.runs.size
   claim every run, inputs in result { are_judged(history, run, inputs) }
@@ -48,7 +50,7 @@ pub fn inputs_by_run(history: History) -> List<List<Input>> {
     invariant by_run.size == Int(id)
     invariant every done, inputs in by_run { are_judged(history, done, inputs) }
 
-    inputs = run.reads.map(read => judge(history, updates, id, read))
+    inputs = run.reads.map(read => judge(history, remains, updates, id, read))
     for input in inputs {
       if input.role is :updated { updates.add((id, input.read.path)) }
     }
@@ -181,7 +183,7 @@ pub spec fn may_be_corrected(history: History, run: Size, read: Read) -> Bool {
     }
 }
 
-fn judge(history: History, updates: Updates, run: RunId, read: Read) -> Input {
+fn judge(history: History, remains: [Remains], updates: Updates, run: RunId, read: Read) -> Input {
   claim result.read == read and is_fair(history, Int(run), result)
 
   version = history.versions[read.version]
@@ -216,7 +218,12 @@ fn judge(history: History, updates: Updates, run: RunId, read: Read) -> Input {
     may_be_scratch =
       read.was_gone_at_end and makers.has(run) and not renames.any(rename => rename.to == path)
     successor = successor_at(history, path, read.version) else continue
-    originals = makers.filter(earlier => is_rerun(history, run, earlier))
+
+    // The run that this one repeats may have made what the file held before it was added to.
+    var originals = makers.filter(earlier => is_rerun(history, run, earlier))
+    if originals.is_empty() {
+      originals = remains[Int(successor)].redone.filter(earlier => is_rerun(history, run, earlier))
+    }
 
     // Either the run wrote the file itself, or someone changed it while the run was going. Timing
     // alone doesn't settle that, since it would hide a correction that's made during a long run.
@@ -224,9 +231,8 @@ fn judge(history: History, updates: Updates, run: RunId, read: Read) -> Input {
     is_output = may_be_output
       and (was_seen_replacing(history, run, path, successor)
         or (read.evidence is :named and not originals.is_empty()))
-    if may_be_output and not makers.is_empty() and not makers.has(run) and path == version.path {
-      input.role = :updated
-    }
+    is_others_result = remains[Int(read.version)].is_result and not makers.has(run)
+    if may_be_output and is_others_result and path == version.path { input.role = :updated }
 
     if is_output {
       if read.evidence is :named and path == version.path {
@@ -322,31 +328,3 @@ fn successor_at(history: History, path: Str, version: VersionId) -> VersionId? {
   position = versions.find_last_where(other => other == version) else panic("it was at that path")
   versions.get(position + 1)
 }
-
-fn is_rerun(history: History, run: RunId, earlier: RunId) -> Bool {
-  earlier != run
-    and tool_of(history.runs[earlier].launch.command) == tool_of(history.runs[run].launch.command)
-}
-
-// The start of a command, such as `python3 plot.py`, by which a rerun is recognized even if its
-// options have changed. The script counts too, as it may come after a launcher such as `uv run`.
-fn tool_of(command: [Text]) -> List<Text> {
-  line = command.join(" ")
-  words = line.words().filter(word => not word.starts_with("-"))
-  var tool = words.first_items(2).map(word => Text(word))
-  if words.first_where(word => is_script(word)) is some(script) { tool.push_unique(Text(script)) }
-  tool
-}
-
-const script_endings: List<Text> = [
-  ".py", ".ipynb", ".r", ".rmd", ".qmd", ".jl", ".m", ".ncl", ".sh", ".pl", ".rb", ".js", ".awk",
-  ".sql",
-]
-
-fn is_script(word: Str) -> Bool {
-  name = word.lower_ascii()
-  name.starts_with("./") or script_endings.any(ending => name.ends_with(ending))
-}
-
-expect tool_of(["sh", "-c", "sort -n a > b"]) == ["sh", "sort"]
-expect tool_of(["python3", "plot.py", "--color", "red"]) == ["python3", "plot.py"]

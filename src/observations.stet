@@ -52,7 +52,8 @@ pub type ReadEvidence = open | named
 pub data Holder {
   run: RunId,
   process: Text,
-  is_inherited: Bool = false,  // The run began with the file open and empty, as after `> file`.
+  // The run began with the file. If it's open for writing, it was empty, as after `> file`.
+  is_inherited: Bool = false,
   appends: Bool = false,
   alias: Text? = none,  // The name on its command line, made absolute, if that's not the real path.
 }

@@ -68,6 +68,7 @@ fn Page.add_version(edit self, id: VersionId) {
   }
 
   if gap_warning(words, id) is some(warning) { @add(1, warning) }
+  for (made, part) in @ancestry.layers[Int(id)] { @add_layer(made, part) }
   makers = words.history.makers(id)
   if makers.is_empty() { @add(1, origin(words, id)) }
   if makers.size > 1 {
@@ -78,6 +79,18 @@ fn Page.add_version(edit self, id: VersionId) {
   for run in version.authorship.running {
     if not makers.has(run) {
       @add(1, "also going, but not seen with it: {words.run(run)}")
+    }
+  }
+}
+
+// A layer's version isn't an ancestor, so this is where its changed inputs are shown.
+fn Page.add_layer(edit self, made: VersionId, part: Contribution) {
+  words = @words
+  @add(1, "may still hold what {words.runs([part.run])} put in #{number(Int(made))}")
+  for input in @ancestry.inputs[Int(part.run)][..part.count] {
+    if input.role is :output or input.read.version == made { continue }
+    for change in input.changes {
+      if change.successor != made { @add(2, "since then, {words.change(change)}") }
     }
   }
 }

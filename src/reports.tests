@@ -111,3 +111,39 @@ test "the reports print every ancestor, doubt, candidate and stale result" (seed
     }
   }
 }
+
+test "a trace shows what a changed file may still hold, and why that's stale" {
+  var story = Story.with_sources(["/p/a", "/p/b"])
+  for (command, input) in [("make", "/p/a"), ("add", "/p/b"), ("make", "/p/a")] {
+    run = story.begin(command)
+    story.read(run, input)
+    story.save_slowly(run, "/p/out")
+    story.end(run)
+  }
+
+  for path in ["/p/out", "/p/b"] { story.save(path) }
+  expect short(explain(story.words(), story.version("/p/out"), :every_step)) == """
+    out #6 (written T)
+      written in place over #5
+      written outside any recorded run
+
+    out #5 (written T, no longer there)
+      written in place over #4
+      may still hold what run 2 put in #4
+        since then, b was replaced by #7
+      made by run 3: make
+        began T in .
+        evidence: tool had the file open for writing
+        read a #1: tool had it open
+
+    a #1 (found T)
+      already there when the watch began
+
+    out #6: possibly stale, as b was replaced by #7
+    Doubts:
+      out #6 was written outside any recorded run
+      out #6 may still hold some of #5, as nothing shows that it's gone
+      out #5 may still hold some of #4, as nothing shows that it's gone
+      out #4 may still hold some of #3, as nothing shows that it's gone
+    """
+}

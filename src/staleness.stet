@@ -26,7 +26,7 @@ pub fn findings(ancestry: Ancestry) -> Map<VersionId, Finding> {
   add_stale(ancestry, :seen, edit found)
   add_stale(ancestry, :probable, edit found)
   add_stale(ancestry, :possible, edit found)
-  pass_on(ancestry, :possible, lost_in_gaps(ancestry.history), edit found)
+  pass_on(ancestry, :possible, lost_in_gaps(ancestry), edit found)
   found
 }
 
@@ -59,12 +59,16 @@ spec fn is_from_gap(history: History, id: VersionId) -> Bool {
   Int(id) < history.versions.size and history.versions[id].origin is :gap(_)
 }
 
-// Whether that's a change to one of a version's own inputs.
+// Whether that's a change to one of a version's own inputs, or to one of its layers'.
 spec fn outdates(ancestry: Ancestry, change: Change, node: Size, least: Confidence) -> Bool {
   opaque
-  node < ancestry.contributions.size and any part in ancestry.contributions[node] {
-    outdates_through(ancestry, part, change, node, least)
-  }
+  node < ancestry.contributions.size
+    and ((any part in ancestry.contributions[node] {
+      outdates_through(ancestry, part, change, node, least)
+    })
+      or (least is :possible and any layer in ancestry.layers[node] {
+        outdates_through(ancestry, layer.1, change, Int(layer.0), least)
+      }))
 }
 
 spec fn outdates_through(
@@ -201,16 +205,56 @@ fn first_change(
       every change: Change { not outdates_through(ancestry, done, change, node, least) }
     }
 
-    if part.confidence.rank < least.rank { continue }
-    (inputs, changes) = (ancestry.inputs[Int(part.run)][..], changes_by_run[Int(part.run)][..])
-    for at, (position, change) in changes {
-      invariant every done in changes[..at] {
-        is_spared(ancestry.history, inputs[done.0].read, done.1, node)
-      }
+    changes = changes_by_run[Int(part.run)][..]
+    if first_change_through(ancestry, changes, part, node, least) is some(change) { return change }
+  }
 
-      if position >= part.count { break }
-      if not is_spared(ancestry.history, inputs[position].read, change, node) { return change }
+  if least != :possible { return none }
+  for index, (made, part) in ancestry.layers[node] {
+    invariant every done in ancestry.layers[node][..index] {
+      every change: Change {
+        not outdates_through(ancestry, done.1, change, Int(done.0), least)
+      }
     }
+
+    changes = changes_by_run[Int(part.run)][..]
+    if first_change_through(ancestry, changes, part, Int(made), least) is some(change) {
+      return change
+    }
+  }
+
+  none
+}
+
+fn first_change_through(
+  ancestry: Ancestry,
+  changes: [(Size, Change)],
+  part: Contribution,
+  node: Size,
+  least: Confidence,
+) -> Change? {
+  proved require is_within(part, ancestry.inputs)
+  proved require lists_changes(
+    changes,
+    ancestry.inputs[Int(part.run)],
+    ancestry.inputs[Int(part.run)].size,
+    least,
+  )
+
+  claim match result {
+    some(change) => outdates_through(ancestry, part, change, node, least)
+    none => every change: Change { not outdates_through(ancestry, part, change, node, least) }
+  }
+
+  if part.confidence.rank < least.rank { return none }
+  inputs = ancestry.inputs[Int(part.run)][..]
+  for at, (position, change) in changes {
+    invariant every done in changes[..at] {
+      is_spared(ancestry.history, inputs[done.0].read, done.1, node)
+    }
+
+    if position >= part.count { break }
+    if not is_spared(ancestry.history, inputs[position].read, change, node) { return change }
   }
 
   none
@@ -250,24 +294,15 @@ spec fn lists_changes(
     }
 }
 
-// A file that changed in a gap is taken for a source, unless a run was going or it was a result.
-fn lost_in_gaps(history: History) -> Map<Size, Finding> {
+fn lost_in_gaps(ancestry: Ancestry) -> Map<Size, Finding> {
   claim every node, finding in result {
-    finding is :unknown(id) and Int(id) == node and is_from_gap(history, id)
+    finding is :unknown(id) and Int(id) == node and is_from_gap(ancestry.history, id)
   }
 
   var found = Map<Size, Finding>()
-  for _, name in history.names {
-    var was_result = false
-    for id in name.versions {
-      match history.versions[id].origin {
-        :already_there => was_result = false
-        :written => was_result = not history.makers(id).is_empty()
-        :gap(gap) => {
-          was_result = was_result or not history.gaps[gap].running.is_empty()
-          if was_result { found[Int(id)] = :unknown(id) }
-        }
-      }
+  for id: VersionId, version in ancestry.history.versions {
+    if version.origin is :gap(_) and ancestry.remains[Int(id)].is_result {
+      found[Int(id)] = :unknown(id)
     }
   }
 

@@ -421,7 +421,8 @@ test "a correction reaches all that's known to come from it" (seed: u32, steps: 
   world.play(:edit_by_hand(corrected))
   ancestry = Ancestry.of(world.story.history)
   found = findings(ancestry)
-  for _, id in world.files {
+  for file, id in world.files {
+    if file == corrected { continue }  // It may still hold the version that it replaced.
     if world.known_ancestry(id).has(source) or ancestry.lineage(id).versions.has(source) {
       expect found.get(id) is some(:stale(_, _))
     }

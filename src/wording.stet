@@ -72,6 +72,7 @@ pub fn Wording.doubt(self, doubt: Doubt) -> Text {
     :missed_rival(id, gap) => "{@version(id)} may have another maker, because of {@gap(gap)}"
     :may_keep_contents(id, earlier) =>
       "{@version(id)} may still hold some of #{number(Int(earlier))}, but that isn't traced"
+    :may_hold(id, earlier) => "{@version(id)} may still hold some of #{number(Int(earlier))}, as nothing shows that it's gone"
     :interrupted(run, gap) => "{@runs([run])} may have had other inputs, because of {@gap(gap)}"
     :recorded_late(run) => "{@runs([run])} may have had other inputs, as its start was missed"
     :hidden_process(run) =>

@@ -38,6 +38,7 @@ pub data Contents {
   uses: List<Size> = [],                 // Every use so far by a run that could have fed it.
   bases: Set<VersionId> = Set(),         // Earlier contents that there's a sign of its keeping.
   over: VersionId? = none,
+  is_redirected: Bool = false,
   residue: VersionId? = none,  // Contents from a gap, which it was written over.
 }
 
@@ -186,6 +187,7 @@ fn World.write(edit self, slot: Slot, file: File, how: Writing, is_sampled: Bool
 
   earlier = if how is :through_temporary { none } else { @files.get(file) }
   var contents = Contents { ..@new_contents(over: earlier), author: run, is_sampled }
+  contents.is_redirected = how is :redirect
   for used in @uses.filter(used => @feeds(used.run, run)) {
     if used.how != :only_named { contents.sources.add(used.version) }
     if used.how is :seen { contents.seen_sources.add(used.version) }
@@ -276,6 +278,19 @@ pub fn World.uses_behind(self, id: VersionId, only_sure: Bool) -> List<Use> {
   })
 }
 
+// Whether a run may have made a version, or something that it was written over. A file that was
+// found after a gap may be anything.
+fn World.may_be_result(self, id: VersionId) -> Bool {
+  contents = @contents[id]
+  contents.is_from_gap or not contents.going.is_empty() or @kept_result(id) is not none
+}
+
+// The result that a version was written over in place, unless that was by a shell's `>`.
+fn World.kept_result(self, id: VersionId) -> VersionId? {
+  earlier = try @contents[id].over
+  if not @contents[id].is_redirected and @may_be_result(earlier) { earlier } else { none }
+}
+
 // A version, and all that there's evidence of its coming from.
 pub fn World.conceivable_ancestry(
   self,
@@ -283,7 +298,9 @@ pub fn World.conceivable_ancestry(
   only_sure: Bool = false,
 ) -> List<VersionId> {
   closure(start, id => {
-    @uses_behind(id, only_sure).map(used => used.version) + @contents[id].bases.keys()
+    var parents = @uses_behind(id, only_sure).map(used => used.version) + @contents[id].bases.keys()
+    if not only_sure and @kept_result(id) is some(earlier) { parents.push(earlier) }
+    parents
   })
 }
 

@@ -1,0 +1,182 @@
+// Decides which of a result's earlier contents a change in place may have left in it. The system
+// doesn't report whether a file was emptied, so they remain until something shows that they're
+// gone.
+import ./contributions { with_feeders }
+import ./history { History, RunId, Version, VersionId }
+import ./reruns { Job, jobs_by_run }
+
+pub data Remains {
+  is_result: Bool = false,   // A run may have made it, or something that it was written over.
+  base: VersionId? = none,   // An earlier version that it may still hold, with all that that holds.
+  layers: List<Layer> = [],  // What else it may hold, from between `base` and a rerun.
+  redone: List<RunId> = [],  // The earlier runs whose work its own runs are taken to have replaced.
+}
+
+// What one run wrote in a version, without what that version was written over.
+pub data Layer { version: VersionId, run: RunId }
+
+// A version, and the runs whose reruns replace it. `left` are those that may have written in it, or
+// fed one that did, and haven't been run again since.
+data Making { version: VersionId, runs: List<RunId>, left: List<RunId> }
+
+// All that a file may hold. A rerun takes its earlier work out of `whole`, and what had been
+// written on top of that becomes `loose`.
+data Pile {
+  founders: List<RunId>,     // The runs that may have first made the file.
+  whole: List<Making> = [],  // Oldest first. Each may hold all those before it.
+  loose: List<Making> = [],
+  last_rerun: VersionId? = none,
+}
+
+pub fn remains_by_version(history: History) -> List<Remains> {
+  (jobs, forerunners, lost) = (jobs_by_run(history), forerunners_in(history), lost_results(history))
+  var all = List<Remains>(), piles = Map<VersionId, Pile>()  // By each result's latest version.
+  for id: VersionId, version in history.versions {
+    runs = with_feeders(history, history.makers(id))
+    var remains = Remains { is_result: not runs.is_empty() or lost.has(id) }
+    var pile = Pile { founders: runs }, making = Making { version: id, runs, left: runs }
+    if version.overwrote is some(earlier)
+        and not is_redirected(version)
+        and piles.swap_remove(earlier) is some(before) {
+      pile = before
+      redone = pile.take_out_redone(Rewrite { history, jobs, id, earlier, runs })
+      remains = Remains { is_result: true, base: pile.whole.last()?.version, redone }
+    } else if forerunners.get(id) is some(earlier) and edit piles.get(earlier) is some(before) {
+      if version.origin is :written {
+        (pile.loose, pile.last_rerun) = (replace(edit before.loose, []), before.last_rerun)
+        _ = pile.take_out_redone(Rewrite { history, jobs, id, earlier, runs })
+      }
+
+      pile.founders = before.founders
+      making.runs.extend(before.founders)
+      remains.is_result = true
+    } else if version.origin is :gap(gap) {
+      pile.founders = history.gaps[gap].running
+      making.runs = pile.founders
+    }
+
+    pile.whole.push(making)
+    if remains.is_result { piles[id] = pile }
+    all.push(remains)
+  }
+
+  // Only the last rerun has the loose layers, and only those that were never redone. So `make; fix`
+  // comes out fresh, though `fix` reads a version that may have held its own earlier work.
+  for _, pile in piles {
+    id = pile.last_rerun else continue
+    for making in pile.loose {
+      all[Int(id)].layers.append(making.left.map(run => Layer { version: making.version, run }))
+    }
+  }
+
+  all
+}
+
+// Some versions carry on from the one whose name they took, though they weren't written in place:
+// one that's found after a gap, and one whose run read the file and saved it by a rename, as
+// `sed -i` does. A rerun of what first made the file replaces those too.
+fn forerunners_in(history: History) -> Map<VersionId, VersionId> {
+  var found = Map<VersionId, VersionId>()
+  for path, name in history.names {
+    var later = Set<VersionId>()
+    for at in reverse 1..name.versions.size {
+      (earlier, id) = (name.versions[at - 1], name.versions[at])
+      later.add(id)
+      (before, version) = (history.versions[earlier], history.versions[id])
+      carries_on = if version.origin is :gap(_) {
+        (version.renames.first()?.from else version.path) == path
+      } else {
+        version.overwrote is none and history.makers(id).any(run => before.readers.has(run))
+      }
+
+      // One that was moved away, or came back, has a life of its own.
+      if carries_on and before.path == path and not later.has(earlier) { found[id] = earlier }
+    }
+  }
+
+  found
+}
+
+// A file that changed in a gap is taken for a source, unless a run was going or it was a result.
+fn lost_results(history: History) -> Set<VersionId> {
+  var found = Set<VersionId>()
+  for _, name in history.names {
+    var was_result = false
+    for id in name.versions {
+      match history.versions[id].origin {
+        :already_there => was_result = false
+        :written => was_result = not history.makers(id).is_empty()
+        :gap(gap) => {
+          was_result = was_result or not history.gaps[gap].running.is_empty()
+          if was_result { found.add(id) }
+        }
+      }
+    }
+  }
+
+  found
+}
+
+// Whether a shell's `>` made it afresh for a run.
+pub fn is_redirected(version: Version) -> Bool {
+  version.authorship.witnesses.any(witness => witness.is_inherited)
+}
+
+// Returns the runs whose work was taken out.
+fn Pile.take_out_redone(edit self, rewrite: Rewrite) -> List<RunId> {
+  var redone = List<RunId>()
+  if rewrite.runs.is_empty() or rewrite.history.versions[rewrite.id].is_appended { return redone }
+  if @whole.find_where(making => rewrite.remakes(making)) is some(position) {
+    @loose.append(@whole.split_off(position))
+    @last_rerun = rewrite.id
+  }
+
+  for edit making in @loose {
+    if not rewrite.remakes(making) { continue }
+    done = making.runs.filter(run => rewrite.redoes(run, making.version))
+    making.left.retain(run => not done.has(run))
+    redone.append(done)
+  }
+
+  @loose.retain(making => not making.left.is_empty())
+  redone
+}
+
+// A version that was written over `earlier`, and the runs that may have made it or fed those.
+data Rewrite {
+  history: read History,
+  jobs: [Job],
+  id: VersionId,
+  earlier: VersionId,
+  runs: List<RunId>,
+}
+
+// Whether it's taken to have replaced an earlier version's contents, or some run's part in them. If
+// a run that's no rerun could have made it instead, the rerun has to have named the file.
+fn Rewrite.remakes(self, making: Making) -> Bool {
+  if not making.runs.any(run => @redoes(run, making.version)) { return false }
+  if making.runs.all(run => @runs.has(run)) { return true }
+  reruns = @runs.filter(later => making.runs.any(run => @is_rerun(later, run, making.version)))
+  reruns.any(run => @has_used_file(run))
+    or (not reruns.is_empty()
+      and @history.makers(@id).all(run => reruns.has(run) or making.runs.has(run)))
+}
+
+// A run that writes a file again brings all the inputs that it brought before.
+fn Rewrite.redoes(self, run: RunId, made: VersionId) -> Bool {
+  @runs.any(later => later == run or @is_rerun(later, run, made))
+}
+
+// A rerun is taken to treat the file as the run before it did, so not if either shows an append.
+fn Rewrite.is_rerun(self, later: RunId, run: RunId, made: VersionId) -> Bool {
+  (job, original) = (@jobs[Int(later)], @jobs[Int(run)])
+  if later == run or job.tool != original.tool { return false }
+  (version, before) = (@history.versions[@id], @history.versions[made])
+  if before.is_surely_appended() or job.appends_to(version.path) { return false }
+  if @has_used_file(later) { return true }
+
+  // With other inputs, or its output sent elsewhere, it may have been at work on another file.
+  job.covers(original) and not (is_redirected(before) and version.authorship.witnesses.is_empty())
+}
+
+fn Rewrite.has_used_file(self, run: RunId) -> Bool { @history.versions[@earlier].readers.has(run) }
