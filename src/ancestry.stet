@@ -4,7 +4,7 @@ part lemmas/ancestry
 import ./contributions { Contribution, contributions_to, has_makers_inputs, is_within }
 import ./history { GapId, History, RunId, Version, VersionId }
 import ./inputs { Confidence, Input, are_judged, inputs_by_run }
-import ./remains { Remains, is_redirected, remains_by_version }
+import ./remains { Remains, is_redirected, keeps_contents, remains_by_version }
 import ./spread {
   Steps, has_edge, leads_in, leads_on, leads_to, paths_turn_around, reversed, spread,
 }
@@ -69,6 +69,10 @@ spec fn are_numbered(inputs: [List<Input>], first_nodes: [Size], from: Int) -> B
 // Whether it has all the links that its history calls for.
 pub spec fn Ancestry.is_complete(self) -> Bool {
   (every run, inputs in @inputs { are_judged(@history, run, inputs) })
+    and (every node, version in @history.versions { keeps_contents(@remains, node, version) })
+    and (every node, remains in @remains {
+      if remains.base is some(base) { @leftovers[node].has(base) }
+    })
     and every node, version in @history.versions {
       has_makers_inputs(@contributions[node], @inputs, version)
         and if @history.is_written_across_gap(version) {
@@ -96,10 +100,7 @@ pub fn Ancestry.of(history: History) -> Ancestry {
   }))
 
   leftovers = List.filled_by(remains.size, node => {
-    var ids =
-      layers[node].flat_map(((made, part)) => results_used(history, remains, inputs, made, part))
-    if remains[node].base is some(base) { ids.push(base) }
-    ids
+    leftovers_of(history, remains, inputs, remains[node].base, layers[node])
   })
 
   var first_nodes: List<Size> = [history.versions.size]
@@ -117,22 +118,31 @@ pub fn Ancestry.of(history: History) -> Ancestry {
   }
 }
 
-// The results that went into a layer. This leaves out the files that its run wrote, since through
-// those it would bring back the earlier contents that a rerun has replaced.
-fn results_used(
+// A version's base, and the results that went into its layers. This leaves out the files that a
+// layer's run wrote, since those would bring back the earlier contents that a rerun has replaced.
+fn leftovers_of(
   history: History,
   remains: [Remains],
   inputs: [List<Input>],
-  made: VersionId,
-  part: Contribution,
+  base: VersionId?,
+  layers: [(VersionId, Contribution)],
 ) -> List<VersionId> {
-  inputs[Int(part.run)][..part.count].filter_map(input => {
-    id = input.read.version
-    if input.role != :source or not remains[Int(id)].is_result { return none }
-    is_own =
-      history.makers(id) == [part.run] or history.versions[id].path == history.versions[made].path
-    if is_own { none } else { id }
-  })
+  require if base is some(id) { Int(id) < history.versions.size }
+  claim every id in result { Int(id) < history.versions.size }
+  claim if base is some(id) { result.has(id) }
+
+  var ids = List<VersionId>()
+  for (made, part) in layers {
+    for input in inputs[Int(part.run)][..part.count] {
+      id = input.read.version
+      if input.role != :source or not remains[Int(id)].is_result { continue }
+      is_same_file = history.versions[id].path == history.versions[made].path
+      if not is_same_file and history.makers(id) != [part.run] { ids.push(id) }
+    }
+  }
+
+  if base is some(id) { ids.push(id) }
+  ids
 }
 
 // The earlier contents that a version still holds, as far as that can be trusted.

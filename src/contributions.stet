@@ -93,7 +93,7 @@ pub fn contributions_to(
 }
 
 pub fn with_feeders(history: History, makers: [RunId]) -> List<RunId> {
-  claim makers.is_prefix_of(result)
+  claim makers.is_prefix_of(result) and result.is_empty() == makers.is_empty()
   claim every run in result {
     every feeder in history.feeders(run) { result.has(feeder) }
   }

@@ -98,13 +98,21 @@ spec fn is_repointing(history: History, read: Read, change: Change) -> Bool {
 }
 
 spec fn notices_repointing(history: History, run: Size, read: Read, changes: [Change]) -> Bool {
-  every name in read.given_names {
-    not leads_elsewhere(history, run, read, name) or any change in changes {
-      change.path == name
-        and change.destination is not none
-        and change.successor is none
-        and change.confidence is :seen
-    }
+  every name in read.given_names { notices_name(history, run, read, name, changes) }
+}
+
+spec fn notices_name(
+  history: History,
+  run: Size,
+  read: Read,
+  name: Str,
+  changes: [Change],
+) -> Bool {
+  not leads_elsewhere(history, run, read, name) or any change in changes {
+    change.path == name
+      and change.destination is not none
+      and change.successor is none
+      and change.confidence is :seen
   }
 }
 
@@ -138,6 +146,7 @@ spec fn has_replacement(changes: [Change], read: Read, least: Confidence) -> Boo
     change.confidence.rank >= least.rank
       and change.path == read.path
       and change.successor is not none
+      and change.destination is none
   }
 }
 
@@ -145,7 +154,7 @@ spec fn notices_later_write(history: History, run: Size, read: Read, changes: [C
   version = history.versions.get(Int(read.version)) else return false
   version.last_write <= read.first
     or was_seen_writing(version, run)
-    or any change in changes { change.successor is none }
+    or any change in changes { change.successor is none and change.destination is none }
 }
 
 pub spec fn was_seen_writing(version: Version, run: Size) -> Bool {
@@ -202,6 +211,9 @@ fn judge(history: History, remains: [Remains], updates: Updates, run: RunId, rea
   renames = version.renames[read.earlier_renames..]
   for rename in renames {
     invariant paths.first() == read.path
+    invariant every path in paths {
+      path == read.path or any other in version.renames { other.to == path }
+    }
 
     match paths.find_where(path => path == rename.to) {
       some(earlier) => paths.truncate(earlier + 1)
@@ -258,7 +270,14 @@ fn judge(history: History, remains: [Remains], updates: Updates, run: RunId, rea
   }
 
   // What has happened at the input's own paths has been judged above.
-  for name in read.given_names {
+  for at, name in read.given_names {
+    invariant are_grounded(history, read, input.changes)
+    invariant notices_corrections(history, Int(run), read, input.changes)
+    invariant notices_later_write(history, Int(run), read, input.changes)
+    invariant every done in read.given_names[..at] {
+      notices_name(history, Int(run), read, done, input.changes)
+    }
+
     destination = history.destinations.get(name) else continue
     if paths.has(destination.path) { continue }
     if repointing(history, run, read, name, destination) is some(change) {

@@ -29,18 +29,25 @@ data Pile {
 }
 
 pub fn remains_by_version(history: History) -> List<Remains> {
+  claim result.size == history.versions.size
+  claim every node, version in history.versions { keeps_contents(result, node, version) }
+
   (jobs, forerunners, lost) = (jobs_by_run(history), forerunners_in(history), lost_results(history))
   var all = List<Remains>(), piles = Map<VersionId, Pile>()  // By each result's latest version.
   for id: VersionId, version in history.versions {
+    invariant all.size == Int(id)
+    invariant every done in 0..Int(id) { keeps_contents(all, done, history.versions[done]) }
+
     runs = with_feeders(history, history.makers(id))
     var remains = Remains { is_result: not runs.is_empty() or lost.has(id) }
     var pile = Pile { founders: runs }, making = Making { version: id, runs, left: runs }
     if version.overwrote is some(earlier)
         and not is_redirected(version)
-        and piles.swap_remove(earlier) is some(before) {
-      pile = before
+        and all[Int(earlier)].is_result {
+      pile = piles.swap_remove(earlier) else pile
       redone = pile.take_out_redone(Rewrite { history, jobs, id, earlier, runs })
-      remains = Remains { is_result: true, base: pile.whole.last()?.version, redone }
+      base = if redone.is_empty() { earlier } else { pile.whole.last()?.version }
+      remains = Remains { is_result: true, base, redone }
     } else if forerunners.get(id) is some(earlier) and edit piles.get(earlier) is some(before) {
       if version.origin is :written {
         (pile.loose, pile.last_rerun) = (replace(edit before.loose, []), before.last_rerun)
@@ -63,13 +70,29 @@ pub fn remains_by_version(history: History) -> List<Remains> {
   // Only the last rerun has the loose layers, and only those that were never redone. So `make; fix`
   // comes out fresh, though `fix` reads a version that may have held its own earlier work.
   for _, pile in piles {
+    invariant all.size == history.versions.size
+    invariant every node, version in history.versions { keeps_contents(all, node, version) }
+
     id = pile.last_rerun else continue
-    for making in pile.loose {
-      all[Int(id)].layers.append(making.left.map(run => Layer { version: making.version, run }))
-    }
+    all[Int(id)].layers =
+      pile.loose.flat_map(making => making.left.map(run => Layer { version: making.version, run }))
   }
 
   all
+}
+
+// What a run may have made is a result. So is what's written over one in place, and that holds it
+// still, unless a shell's `>` opened it or it has a maker that's taken to have redone some work.
+pub spec fn keeps_contents(all: [Remains], node: Size, version: Version) -> Bool {
+  remains = all.get(node) else return false
+  (remains.is_result or version.authorship.candidates().is_empty())
+    and (remains.redone.is_empty() or not version.authorship.candidates().is_empty())
+    and if version.overwrote is some(earlier) and not is_redirected(version) {
+      Int(earlier) < node
+        and if all[Int(earlier)].is_result {
+          remains.is_result and (remains.base == earlier or not remains.redone.is_empty())
+        }
+    }
 }
 
 // Some versions carry on from the one whose name they took, though they weren't written in place:
@@ -124,6 +147,8 @@ pub fn is_redirected(version: Version) -> Bool {
 
 // Returns the runs whose work was taken out.
 fn Pile.take_out_redone(edit self, rewrite: Rewrite) -> List<RunId> {
+  claim result.is_empty() or not rewrite.runs.is_empty()
+
   var redone = List<RunId>()
   if rewrite.runs.is_empty() or rewrite.history.versions[rewrite.id].is_appended { return redone }
   if @whole.find_where(making => rewrite.remakes(making)) is some(position) {

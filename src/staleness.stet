@@ -1,13 +1,14 @@
 // Finds the results that were made from something that has since changed.
 part lemmas/promises
 
-import ./ancestry { Ancestry, descends_further }
+import ./ancestry { Ancestry, descends_further, descent_is_inherited }
 import ./contributions { Contribution, is_within }
 import ./history { GapId, History, Read, RunId, VersionId }
 import ./inputs {
   Change, Confidence, Input, are_judged, is_corrected, leads_elsewhere, may_be_corrected,
   was_seen_writing,
 }
+import ./remains { is_redirected }
 
 pub type Finding =
   | stale(Confidence, Change)

@@ -260,3 +260,52 @@ pub proof fn descends_further(
     }
   }
 }
+
+// A child may descend from all that its parent does, by links of any strength.
+pub proof fn descent_is_inherited(
+  ancestry: Ancestry,
+  child: Size,
+  parent: Size,
+  ancestor: Size,
+  least: Confidence,
+) {
+  require ancestry.is_made_from(child, parent, :possible)
+  require ancestry.descends(parent, ancestor, least)
+  claim ancestry.descends(child, ancestor, :possible)
+
+  prove every steps: Steps {
+    if ancestry.descends_in(parent, ancestor, least, steps.count) {
+      ancestry.descends(child, ancestor, :possible)
+    }
+  } by {
+    steps_are_inherited(ancestry, child, parent, ancestor, least, steps.count)
+  }
+}
+
+proof fn steps_are_inherited(
+  ancestry: Ancestry,
+  child: Size,
+  parent: Size,
+  ancestor: Size,
+  least: Confidence,
+  steps: Int,
+) {
+  require ancestry.is_made_from(child, parent, :possible)
+  require ancestry.descends_in(parent, ancestor, least, steps)
+  claim ancestry.descends(child, ancestor, :possible)
+
+  if steps <= 0 {
+    prove ancestry.descends_in(child, child, :possible, Steps { count: 0 }.count)
+    descends_further(ancestry, child, child, parent, :possible)
+  } else {
+    prove every between: Size {
+      if ancestry.is_made_from(between, ancestor, least)
+          and ancestry.descends_in(parent, between, least, steps - 1) {
+        ancestry.descends(child, ancestor, :possible)
+      }
+    } by {
+      steps_are_inherited(ancestry, child, parent, between, least, steps - 1)
+      descends_further(ancestry, child, between, ancestor, :possible)
+    }
+  }
+}

@@ -52,6 +52,11 @@ pub proof fn no_correction_is_missed(
   prove any part in ancestry.contributions[Int(made)] { part.run == run and position < part.count }
   is_later = ancestry.history.versions[input.read.version].last_write
     > ancestry.history.versions[made].last_write
+  prove any change in input.changes {
+    change.successor != made
+      and (change.successor is not none or change.destination is not none or is_later)
+  }
+
   prove every change in input.changes {
     if change.successor != made
         and (change.successor is not none or change.destination is not none or is_later) {
@@ -80,4 +85,37 @@ pub proof fn no_write_hides_a_gap(
   }
 
   descends_further(ancestry, Int(derived), Int(made), Int(base), :possible)
+}
+
+// A stale result is still listed after a change in place that's outside any run, or by runs that
+// aren't taken for reruns. It's still a result too, so that goes for any number of them.
+pub proof fn no_change_in_place_clears(ancestry: Ancestry, earlier: VersionId, later: VersionId) {
+  require ancestry.is_complete() and max(Int(earlier), Int(later)) < ancestry.history.versions.size
+  require ancestry.history.versions[later].overwrote == earlier
+  require not is_redirected(ancestry.history.versions[later])
+  require ancestry.remains[Int(earlier)].is_result
+    or not ancestry.history.makers(earlier).is_empty()
+  require ancestry.history.makers(later).is_empty()
+    or ancestry.remains[Int(later)].redone.is_empty()
+  claim ancestry.remains[Int(later)].is_result
+  claim if findings(ancestry) returns found and found.get(earlier) is some(:stale(_, _)) {
+    found.get(later) is some(:stale(_, _))
+  }
+
+  prove ancestry.is_made_from(Int(later), Int(earlier), :possible)
+  prove every least: Confidence, ancestor: Size {
+    if ancestry.descends(Int(earlier), ancestor, least) {
+      ancestry.descends(Int(later), ancestor, :possible)
+    }
+  } by {
+    descent_is_inherited(ancestry, Int(later), Int(earlier), ancestor, least)
+  }
+
+  prove every least: Confidence, ancestor: Size, change: Change {
+    if outdates(ancestry, change, ancestor, least) {
+      outdates(ancestry, change, ancestor, :possible)
+    }
+  }
+
+  prove if findings(ancestry) returns found { misses_nothing(ancestry, found, :possible) }
 }
