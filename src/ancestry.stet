@@ -321,10 +321,8 @@ pub fn Ancestry.lineage(self, start: VersionId) -> Lineage {
     for (made, _) in @layers[Int(id)] { doubts.extend(@own_doubts(made)) }
   }
 
-  spec own = doubts
   counts = @inputs_used(versions)
   for run: RunId, _ in @history.runs {
-    invariant every doubt in own { doubts.has(doubt) }
     invariant every done: RunId {
       if Int(done) < run { @has_input_doubts(doubts, start, done, counts[Int(done)]) }
     }

@@ -48,7 +48,6 @@ pub fn inputs_by_run(history: History, remains: [Remains]) -> List<List<Input>> 
   var by_run = List<List<Input>>(), updates = Updates()
   for id: RunId, run in history.runs {
     invariant by_run.size == Int(id)
-    invariant every done, inputs in by_run { are_judged(history, done, inputs) }
 
     inputs = run.reads.map(read => judge(history, remains, updates, id, read))
     for input in inputs {

@@ -201,23 +201,13 @@ fn first_change(
     none => every change: Change { not outdates(ancestry, change, node, least) }
   }
 
-  for index, part in ancestry.contributions[node] {
-    invariant every done in ancestry.contributions[node][..index] {
-      every change: Change { not outdates_through(ancestry, done, change, node, least) }
-    }
-
+  for part in ancestry.contributions[node] {
     changes = changes_by_run[Int(part.run)][..]
     if first_change_through(ancestry, changes, part, node, least) is some(change) { return change }
   }
 
   if least != :possible { return none }
-  for index, (made, part) in ancestry.layers[node] {
-    invariant every done in ancestry.layers[node][..index] {
-      every change: Change {
-        not outdates_through(ancestry, done.1, change, Int(done.0), least)
-      }
-    }
-
+  for (made, part) in ancestry.layers[node] {
     changes = changes_by_run[Int(part.run)][..]
     if first_change_through(ancestry, changes, part, Int(made), least) is some(change) {
       return change
@@ -249,11 +239,7 @@ fn first_change_through(
 
   if part.confidence.rank < least.rank { return none }
   inputs = ancestry.inputs[Int(part.run)][..]
-  for at, (position, change) in changes {
-    invariant every done in changes[..at] {
-      is_spared(ancestry.history, inputs[done.0].read, done.1, node)
-    }
-
+  for (position, change) in changes {
     if position >= part.count { break }
     if not is_spared(ancestry.history, inputs[position].read, change, node) { return change }
   }

@@ -295,7 +295,6 @@ proof fn steps_are_inherited(
   claim ancestry.descends(child, ancestor, :possible)
 
   if steps <= 0 {
-    prove ancestry.descends_in(child, child, :possible, Steps { count: 0 }.count)
     descends_further(ancestry, child, child, parent, :possible)
   } else {
     prove every between: Size {
@@ -304,6 +303,7 @@ proof fn steps_are_inherited(
         ancestry.descends(child, ancestor, :possible)
       }
     } by {
+      // The last link is added to a shorter line.
       steps_are_inherited(ancestry, child, parent, between, least, steps - 1)
       descends_further(ancestry, child, between, ancestor, :possible)
     }

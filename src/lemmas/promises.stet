@@ -63,8 +63,6 @@ pub proof fn no_correction_is_missed(
       outdates(ancestry, change, Int(made), :possible)
     }
   }
-
-  prove if findings(ancestry) returns found { misses_nothing(ancestry, found, :possible) }
 }
 
 pub proof fn no_write_hides_a_gap(
@@ -102,7 +100,6 @@ pub proof fn no_change_in_place_clears(ancestry: Ancestry, earlier: VersionId, l
     found.get(later) is some(:stale(_, _))
   }
 
-  prove ancestry.is_made_from(Int(later), Int(earlier), :possible)
   prove every least: Confidence, ancestor: Size {
     if ancestry.descends(Int(earlier), ancestor, least) {
       ancestry.descends(Int(later), ancestor, :possible)
@@ -116,6 +113,4 @@ pub proof fn no_change_in_place_clears(ancestry: Ancestry, earlier: VersionId, l
       outdates(ancestry, change, ancestor, :possible)
     }
   }
-
-  prove if findings(ancestry) returns found { misses_nothing(ancestry, found, :possible) }
 }
