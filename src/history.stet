@@ -208,7 +208,15 @@ pub fn History.follow_given_names(edit self, look_up: fn(Str) -> Destination?) {
     for read in run.reads { names.extend(read.given_names) }
   }
 
-  @destinations = Map.of_pairs(names.filter_map(name => (name, try look_up(name))))
+  @destinations.clear()
+  for name in names {
+    // A path that has a file on record has no link in it.
+    if @current(name) is some(id) and @versions[id].stamp is some(stamp) {
+      @destinations[name] = Destination { path: name, stamp }
+    } else if look_up(name) is some(destination) {
+      @destinations[name] = destination
+    }
+  }
 }
 
 pub fn History.end_batch(edit self) { @tick += 1 }

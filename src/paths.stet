@@ -7,10 +7,10 @@ pub fn parent(path: Str) -> Str {
   if folder.is_empty() { "/" } else { folder }
 }
 
-// What a name means in a folder whose path has no links. After a part that may be a link, `..`
+// Where a name leads from a folder whose path has no links. After a part that may be a link, `..`
 // stays.
-pub fn absolute(folder: Str, name: Str) -> Text {
-  var path = Text(if name.starts_with("/") { "/" } else { folder }), is_real = true
+pub fn resolve(folder: Str, name: Str) -> Text {
+  var path = Text(folder), is_real = true
   for part in name.split('/') {
     if part is "" | "." { continue }
     is_real = is_real and part == ".."
@@ -31,6 +31,6 @@ pub fn is_within(path: Str, folder: Str) -> Bool {
 
 expect join("/", "a") == "/a" and join("/a", "b") == "/a/b"
 expect parent("/a/b") == "/a" and parent("/a") == "/"
-expect absolute("/a/b", "../.././c//d") == "/c/d" and absolute("/a", "/b/../c") == "/b/../c"
+expect resolve("/a/b", "../.././c//d") == "/c/d" and resolve("/", "/b/../c") == "/b/../c"
 expect below("/a/b/c", "/a") == "b/c" and below("/a", "/") == "a"
 expect is_within("/a", "/a") and not is_within("/ab", "/a") and not is_within("/a", "/a/b")

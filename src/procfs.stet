@@ -3,7 +3,6 @@ import file_details
 import io
 import system
 import unix { Metadata, Process }
-import ./paths
 
 pub type Pid = Int
 
@@ -96,15 +95,9 @@ pub fn named_file(pid: Pid, name: Str) -> Metadata? {
   look_up(if name.starts_with("/") { name } else { "/proc/{pid}/cwd/{name}" })
 }
 
-// The same name made absolute, unless that's the file's real path.
-pub fn alias(pid: Pid, name: Str) -> Text? {
-  folder = if name.starts_with("/") { Text("/") } else { try real_path("/proc/{pid}/cwd") }
-  path = paths.absolute(folder, name)
-  if real_path(path) == path { none } else { path }
-}
-
-fn real_path(path: Str) -> Text? {
-  io.real_path(system.any_path(path)) catch e {
+// Its real path, unless it has none, as when it has been removed.
+pub fn working_folder(pid: Pid) -> Text? {
+  io.real_path(system.any_path("/proc/{pid}/cwd")) catch e {
     if is_our_fault(e) { fail e } else { none }
   }
 }

@@ -3,6 +3,7 @@ import ./families { Families, Member }
 import ./history { RunId }
 import ./inodes { Inode, Inodes }
 import ./observations { Holder, Launch, ReadEvidence }
+import ./paths
 import ./procfs { Pid }
 
 pub data Sample {
@@ -80,11 +81,19 @@ fn Sample.add_descriptors(edit self, pid: Pid, holder: Holder, watched: Inodes) 
 }
 
 fn Sample.add_names(edit self, pid: Pid, holder: Holder, line: [Text], watched: Inodes) {
+  folder = procfs.working_folder(pid)
   for name in possible_names(line) {
     inode = Inode.of(procfs.named_file(pid, name) else continue)
     if not watched.has(inode) { continue }
-    @reads.push((inode, Holder { ..holder, alias: procfs.alias(pid, name) }, :named))
+    alias = alias_of(folder, name, watched.paths_of(inode))
+    @reads.push((inode, Holder { ..holder, alias }, :named))
   }
+}
+
+// A name made absolute, unless that's one of the file's real paths.
+fn alias_of(folder: Str?, name: Str, real_paths: [Text]) -> Text? {
+  path = paths.resolve(if name.starts_with("/") { "/" } else { try folder }, name)
+  if real_paths.has(path) { none } else { path }
 }
 
 const separators = ascii_set(" \t\n;|&()<'\"`=,")
