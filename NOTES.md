@@ -82,7 +82,8 @@ Inputs and staleness:
   changed, or who changed it. A name that leads to the same file again, wherever that has moved on its
   disk, or to no regular file, is no correction. If it leads to a file that the run may have made, the
   run's other results are only possibly stale.
-- A journal from before links were followed has only each input's real path, which stands for its name.
+- An input that no command line named goes by its real path. So does one that was recorded before links
+  were followed.
 - A scratch file is one that's put down to the run, which then removes it, reads its last version or
   was never seen reading it.
 - An input that's replaced during its run makes the results possibly stale, unless the run was seen

@@ -40,6 +40,11 @@ pub data Read {
   was_gone_at_end: Bool = false,  // When the run ended, there was no file at the path.
 }
 
+// The names that stand for it. If no command line gave one, that's its path.
+pub fn Read.names(self) -> List<Text> {
+  if @given_names.is_empty() { [@path] } else { @given_names }
+}
+
 fn Read.gains_from(self, evidence: ReadEvidence) -> Bool {
   @evidence is :named and evidence is :open
 }
@@ -90,7 +95,7 @@ pub type History {
   pub readonly versions: List<Version> = [],
   pub readonly names: Map<Text, Name> = Map(),
   pub readonly active: List<RunId> = [],
-  pub readonly destinations: Map<Text, Destination> = Map(),  // By given name, once looked up.
+  pub readonly destinations: Map<Text, Destination> = Map(),  // By name, once looked up.
   missed_runs: List<GapId> = [],
   unclosed: Set<VersionId> = Set(),
   holders: Map<VersionId, List<Holder>> = Map(),  // Who has each one's file open for writing.
@@ -200,12 +205,12 @@ pub fn History.repeated_by(self, observation: Observation) -> (VersionId, RunId?
   }
 }
 
-// Links aren't watched, as they can be anywhere. So each question looks up where the names that
-// command lines gave lead now. `look_up` returns none for a name that leads to nothing.
-pub fn History.follow_given_names(edit self, look_up: fn(Str) -> Destination?) {
+// Links aren't watched, as they can be anywhere. So each question looks up where the inputs'
+// names lead now. `look_up` returns none for a name that leads to nothing.
+pub fn History.follow_names(edit self, look_up: fn(Str) -> Destination?) {
   var names = Set<Text>()
   for run in @runs {
-    for read in run.reads { names.extend(read.given_names) }
+    for read in run.reads { names.extend(read.names()) }
   }
 
   @destinations.clear()

@@ -29,7 +29,7 @@ pub fn Input.counts(self, least: Confidence) -> Bool {
 
 // What has happened to an input since it was read. `successor` is the version that took its place
 // at `path`, or none if the same version was written to again. But if there's a `destination`, then
-// `path` is a given name that now leads there, and `successor` is what the run may have put there.
+// `path` is a name that now leads there, and `successor` is what the run may have put there.
 pub data Change {
   path: Text,
   successor: VersionId?,
@@ -91,13 +91,13 @@ spec fn are_grounded(history: History, read: Read, changes: [Change]) -> Bool {
 
 spec fn is_repointing(history: History, read: Read, change: Change) -> Bool {
   destination = history.destinations.get(change.path) else return false
-  read.given_names.has(change.path)
+  read.names().has(change.path)
     and change.destination == destination.path
     and destination.path != read.path
 }
 
 spec fn notices_repointing(history: History, run: Size, read: Read, changes: [Change]) -> Bool {
-  every name in read.given_names { notices_name(history, run, read, name, changes) }
+  every name in read.names() { notices_name(history, run, read, name, changes) }
 }
 
 spec fn notices_name(
@@ -115,13 +115,14 @@ spec fn notices_name(
   }
 }
 
-// Whether a name leads to a path that the input has never had, and at which the run overlapped no
-// write, and the file there isn't one that has been at the input's path.
+// Whether a given name leads to a path that the input has never had, and at which the run
+// overlapped no write, and the file there isn't one that has been at the input's path.
 pub spec fn leads_elsewhere(history: History, run: Size, read: Read, name: Str) -> Bool {
   destination = history.destinations.get(name) else return false
   version = history.versions.get(Int(read.version)) else return false
   origin = history.names.get(read.path) else return false
-  destination.path != read.path
+  read.given_names.has(name)
+    and destination.path != read.path
     and (every rename in version.renames { rename.to != destination.path })
     and (every id in origin.versions {
       history.versions.get(Int(id)) is some(other)
@@ -269,11 +270,12 @@ fn judge(history: History, remains: [Remains], updates: Updates, run: RunId, rea
   }
 
   // What has happened at the input's own paths has been judged above.
-  for at, name in read.given_names {
+  names = read.names()
+  for at, name in names {
     invariant are_grounded(history, read, input.changes)
     invariant notices_corrections(history, Int(run), read, input.changes)
     invariant notices_later_write(history, Int(run), read, input.changes)
-    invariant every done in read.given_names[..at] {
+    invariant every done in names[..at] {
       notices_name(history, Int(run), read, done, input.changes)
     }
 
@@ -287,7 +289,8 @@ fn judge(history: History, remains: [Remains], updates: Updates, run: RunId, rea
   input
 }
 
-// Returns none if the name still leads to the input's file, or the run itself put a file over it.
+// Returns none if the name still leads to the input's file, or the run itself put a file over it,
+// or it's only the path of a scratch file.
 fn repointing(
   history: History,
   run: RunId,
@@ -295,6 +298,8 @@ fn repointing(
   name: Str,
   destination: Destination,
 ) -> Change? {
+  is_scratch = read.was_gone_at_end and history.makers(read.version) == [run]
+  if is_scratch and read.given_names.is_empty() { return none }
   versions = history.names[read.path].versions
   position = versions.find(read.version) else panic("it was at that path")
   is_same_file = versions[position..].any(

@@ -24,8 +24,8 @@ pub type Replay { pub readonly history: History = History.new(), pub readonly en
 
 pub fn Replay.new() -> Replay { Replay {} }
 
-pub fn Replay.follow_given_names(edit self, look_up: fn(Str) -> Destination?) {
-  @history.follow_given_names(look_up)
+pub fn Replay.follow_names(edit self, look_up: fn(Str) -> Destination?) {
+  @history.follow_names(look_up)
 }
 
 // Applies the records that have been added since the last call, up to the first that isn't whole.

@@ -81,7 +81,7 @@ fn fresh_replay(home: Home, asked_about: [Text]) -> Replay {
     io.print_error("wmtf: {folder} can't be watched, so its files are left out")
   }
 
-  replay.follow_given_names(name => destination_of(name))
+  replay.follow_names(name => destination_of(name))
   replay
 }
 

@@ -135,3 +135,9 @@ done
 mv raw.csv kept
 ln -sfn kept through
 same "$(listed)" "$nothing"
+
+# A link that takes an input's own path is noticed even if no command line named that.
+new_project redirected
+wmtf run sort < raw.csv > out
+ln -sf b.csv raw.csv
+same "$(listed)" "out: stale, as raw.csv now leads to b.csv"
