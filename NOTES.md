@@ -71,8 +71,8 @@ Inputs and staleness:
 - A result that its run also had open for reading may be mapped, so its inputs count until it's closed.
 - A file that a run names and then replaces is a possible input, unless the run is a rerun. That's a
   command with the same first two words, options aside, and the same script as the one that made the
-  file, or something that it may still hold. The script is the first word that begins with `./` or ends like `.py` or `.R`. The earlier
-  contents are then left out, and a doubt says so.
+  file, or something that it may still hold. The script is the first word that begins with `./` or ends
+  like `.py` or `.R`. The earlier contents are then left out, and a doubt says so.
 - But a command that has once reworked another run's result, as `fix.py db` does, is taken to read that
   file at each rerun too.
 - Removing or renaming an input doesn't make a result stale, and nor does a run's reuse of its own
@@ -89,6 +89,7 @@ Inputs and staleness:
 - An input that's replaced during its run makes the results possibly stale, unless the run was seen
   replacing it, or it's scratch or a rerun's output. Holding it open for writing while another program
   opens and closes it doesn't count as being seen.
+- A change in place replaces the file for what was made from it before, even if it's only an append.
 - An input that's kept open and written to outdates the results that were finished before that write.
 - A result that's changed in place has its earlier version as a possible ancestor, with a doubt, until
   it's made afresh. A rerun replaces just its own earlier work, so what other commands added stays.
