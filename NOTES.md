@@ -14,6 +14,9 @@ None.
    Touching or adding to a stale result never takes it off the list.
 6. A file keeps its explanation when it's renamed, and loses it when it's overwritten.
 7. No run is named as a file's maker or reader without the evidence for that.
+8. When a declared input is corrected, or a declared folder or pattern of inputs gains or loses a file,
+   every result that comes from it is listed, however quick the run was.
+9. Declaring an output never explains or freshens a file that wasn't written during that run.
 
 ## Other rules
 Launching:
@@ -65,7 +68,7 @@ Files:
 - The journal is never trimmed. If it's damaged, the rest is moved to `journal.damaged-TIME`. If that
   happens under a running recorder, questions may be refused until it's stopped.
 
-Inputs and staleness:
+Inputs and staleness, unless a declaration says otherwise:
 - A result's inputs are all that its run had read by the result's last write, and all that the runs
   piped to it had. One that it had only named by then counts as seen if it's seen reading it later.
 - A result that its run also had open for reading may be mapped, so its inputs count until it's closed.
@@ -101,3 +104,37 @@ Inputs and staleness:
 - A result that changed in a gap is listed by `stale` as "can't tell", with all that's made from it.
   Changes in place don't clear that, apart from a rerun of the command that first made the file.
 - `stale` exits with 0 whatever it finds.
+
+What a declaration covers:
+- `--in` and `--out` take a file, a folder or a pattern. A name that exists is taken literally.
+- A folder covers all regular files below it, and links to files if it's an input. It doesn't enter
+  `.git`, the recorder's own folder or a link to a folder.
+- A pattern covers files, and not the folders that it matches. As in a shell, a wildcard doesn't match a
+  leading dot, and `**` is `*`. Each part of it also matches the name that's spelled the same.
+- A folder or pattern of inputs leaves out the run's redirected output, and whatever its `--out` covers.
+- A PATH that covers nothing or can't be read prints nothing. For `--in`, it's a doubt.
+- The files are listed before the 5 s wait begins, however long that takes. If one has only just changed,
+  the launch also waits until a further change would show: 20 ms, or 2 s on a disk that keeps whole seconds.
+
+Declared inputs:
+- Each is a sure input of all that the run may have made, in the version that it had at launch.
+- The results are stale while a folder or pattern covers other names than at launch. Removing a watched
+  file that was declared by its own name is no correction.
+- A watched file that's taken away and put back, with its inode, size and time of modification, is no
+  correction either. It counts as replaced if both moves fall in one gap.
+- A change during the run makes the results at least possibly stale, even if the run made it. The changed
+  file isn't itself listed for having replaced its earlier version.
+- A file that `--in` names and `--out` covers is being updated, and the results aren't stale for that, or
+  for a rerun's update. Any other change to it outdates the run's other results.
+- One that's outside the watched folders is a doubt, and is compared at each question. Any change to its
+  inode, size or times, even by `chmod` or a rename and back, makes the results probably stale.
+- They're "can't tell" if its PATH can't be reached. So they are if a file outside that was declared by
+  its own name is gone, as that looks just like an unplugged disk.
+
+Declared outputs:
+- A write during the run to a file that `--out` covers is evidence, but rules out no other candidate.
+  So is renaming a file there that was written during the run. Moving or linking an older file in isn't.
+- A file that `--out` gives by its own name is made afresh by such a write, unless it's being updated or
+  is seen being appended to, or a run that was seen writing it rules this one out. It's then no input
+  for being on the command line, but it's still one if the run was seen reading it.
+- By rule 4, a file that changed in a gap during the declaring run stays partly unexplained.
