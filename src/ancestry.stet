@@ -433,7 +433,9 @@ spec fn Ancestry.has_input_doubts(
     if role is :output {
       doubts.has(:taken_for_output(run, read.version))
     } else {
-      read.evidence is :open or read.version == start or doubts.has(:unseen_read(run, read.version))
+      read.evidence != :named
+        or read.version == start
+        or doubts.has(:unseen_read(run, read.version))
     }
   }
 }

@@ -50,14 +50,16 @@ test "an output that may be mapped has the inputs that were read before it was c
   story.note(:written(name))
   story.hold(run, name)
   story.read(run, if is_readable { name } else { "before" })
-  story.read(run, "during", each(ReadEvidence.all))
+  evidence = each(ReadEvidence.all)
+  story.read(run, "during", evidence)
   if name != "grid" { story.note(:moved(name, "grid")) }
   story.note(:closed("grid"))
   story.save("log")
   story.read(run, "after")
 
-  // A file can't be mapped unless it's open for reading too.
-  expect ancestors(story, "grid").join(" ") == if is_readable { "during before" } else { "before" }
+  // A file can't be mapped unless it's open for reading too. A declared input always counts.
+  counts = is_readable or evidence is :declared
+  expect ancestors(story, "grid").join(" ") == if counts { "during before" } else { "before" }
 }
 
 test "a file with several candidates has all their inputs, and passes its doubt on" {

@@ -3,7 +3,7 @@ import ./history { History, RunId, Version }
 import ./inputs { Confidence, Input }
 
 // A run whose first `count` inputs may have gone into a version. Those are the ones that it had
-// read by the version's last write.
+// read by the version's last write, and all that were declared.
 pub data Contribution { run: RunId, count: Size, confidence: Confidence, is_piped: Bool }
 
 pub spec fn is_within(part: Contribution, inputs: [List<Input>]) -> Bool {
@@ -59,11 +59,12 @@ pub fn contributions_to(
     }
   }
 
-  // Each brings just what it had read by the horizon.
+  // Each brings just what it had read by the horizon, or by the time of its declarations.
   claim every part in result {
     every position, input in inputs[Int(part.run)] {
       (position < part.count)
-        == (input.read.first <= max(version.last_write + 1, version.mapped_until))
+        == (input.read.first <= max(version.last_write + 1, version.mapped_until)
+          or input.read.first <= history.runs[part.run].declared_at)
     }
   }
 
@@ -85,8 +86,9 @@ pub fn contributions_to(
   }
 
   runs = with_feeders(history, makers)
-  horizon = version.horizon()
   List.filled_by(runs.size, at => {
+    // If a run prints nothing, the last write to its redirected output came before it began.
+    horizon = max(version.horizon(), history.runs[runs[at]].declared_at)
     count = inputs[Int(runs[at])].partition_point(input => input.read.first <= horizon)
     Contribution { run: runs[at], count, confidence, is_piped: at >= makers.size }
   })

@@ -22,6 +22,7 @@ pub data Run {
   began: Moment,
   ended: Moment? = none,
   reads: List<Read> = [],  // In the order that they were first seen.
+  declared_at: Tick = 0,   // When its declared inputs were noted.
   first_blackout: GapId? = none,
   first_hidden: Tick? = none,  // When one of its processes first hid its files.
   session: Int,  // How often the recorder had started. After a reboot, pipes reuse their inodes.
@@ -46,12 +47,12 @@ pub fn Read.names(self) -> List<Text> {
 }
 
 fn Read.gains_from(self, evidence: ReadEvidence) -> Bool {
-  @evidence is :named and evidence is :open
+  (@evidence, evidence) is (:named, :open) | (:named | :open, :declared)
 }
 
-// The name by which a command line gave a file, if that's the evidence.
+// The name by which a command line or a declaration gave a file, if that's the evidence.
 fn given_name(path: Str, holder: Holder, evidence: ReadEvidence) -> Text? {
-  if evidence is :named { holder.alias else Text(path) } else { none }
+  if evidence is :open { none } else { holder.alias else Text(path) }
 }
 
 // Where a name leads, with its links followed.
@@ -307,7 +308,9 @@ fn History.end_run(edit self, at: Moment, run: RunId) {
 fn History.add_read(edit self, path: Str, holder: Holder, evidence: ReadEvidence) -> Bool {
   // The read is on record with this evidence or better, and no other is added.
   claim if @current(path) is some(id) {
-    @has_read(holder.run, id, evidence) or @has_read(holder.run, id, :open)
+    @has_read(holder.run, id, evidence)
+      or @has_read(holder.run, id, :declared)
+      or (evidence is :named and @has_read(holder.run, id, :open))
   }
 
   claim every run: RunId, id: VersionId, kind: ReadEvidence {
@@ -349,6 +352,7 @@ fn History.add_read(edit self, path: Str, holder: Holder, evidence: ReadEvidence
     @versions[version].readers.push(holder.run)
   }
 
+  if evidence is :declared { @runs[holder.run].declared_at = @tick }
   @last_activity = @tick
   true
 }

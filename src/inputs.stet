@@ -68,10 +68,10 @@ pub spec fn are_judged(history: History, run: Size, inputs: [Input]) -> Bool {
     }
 }
 
-// An input is a sure link just if it was seen open, no change to it is made up, and no correction
-// is missed.
+// An input is a sure link just if it was seen open or declared, no change to it is made up, and no
+// correction is missed.
 spec fn is_fair(history: History, run: Size, input: Input) -> Bool {
-  input.counts(:seen) == (input.read.evidence is :open)
+  input.counts(:seen) == (input.read.evidence is :open | :declared)
     and are_grounded(history, input.read, input.changes)
     and notices_corrections(history, run, input.read, input.changes)
     and notices_later_write(history, run, input.read, input.changes)
@@ -197,8 +197,8 @@ fn judge(history: History, remains: [Remains], updates: Updates, run: RunId, rea
 
   version = history.versions[read.version]
   makers = history.makers(read.version)
-  var input = Input { read, confidence: if read.evidence is :open { :seen } else { :probable } }
-  is_own = makers == [run] and version.authorship.was_seen(run)
+  var input = Input { read, confidence: if read.evidence is :named { :probable } else { :seen } }
+  is_own = read.evidence != :declared and makers == [run] and version.authorship.was_seen(run)
   if version.last_write > read.first and not is_own {
     // If the run is a candidate, the later write may well have been its own.
     confidence: Confidence = if makers.has(run) { :possible } else { :probable }
@@ -245,6 +245,13 @@ fn judge(history: History, remains: [Remains], updates: Updates, run: RunId, rea
         or (read.evidence is :named and not originals.is_empty()))
     is_others_result = remains[Int(read.version)].is_result and not makers.has(run)
     if may_be_output and is_others_result and path == version.path { input.role = :updated }
+
+    // A declared input is neither scratch nor an output, whoever changed it.
+    if read.evidence is :declared {
+      confidence: Confidence = if may_be_output { :possible } else { :seen }
+      input.changes.push(Change { path, successor, confidence })
+      continue
+    }
 
     if is_output {
       if read.evidence is :named and path == version.path {
@@ -309,6 +316,7 @@ fn repointing(
 
   successor = made_at(history, run, destination.path)
   is_own_change = destination.path == name
+    and read.evidence != :declared
     and successor is some(id)
     and history.versions[id].authorship.was_seen(run)
   if is_own_change { return none }

@@ -7,12 +7,14 @@ import system
 import tasks
 import unix { Process, Terminal }
 import ./client
+import ./declarations { Declarations }
+import ./declaring { Given, declare }
 import ./families
 import ./home { Home }
 import ./protocol { Begin, patience }
 
 // Returns only if the command can't be started, with the exit code that a shell would give.
-pub fn run(program: Str, arguments: [Text]) -> u8 {
+pub fn run(program: Str, arguments: [Text], paths: Given) -> u8 {
   // The command is started as it was given, whether or not it could be announced.
   claim become called
   claim before become(started, given, _) { started == program and given == arguments }
@@ -20,9 +22,12 @@ pub fn run(program: Str, arguments: [Text]) -> u8 {
   var command: List<Text> = [program]
   command.extend(arguments)
   token = codec.hex(Random.bytes(16))
-  tasks.isolated(
-    () => tasks.limit_waits(patience, () => announce(Home.open(), command, token))
-  ) catch e {
+  tasks.isolated(() => {
+    home = tasks.limit_waits(patience, () => Home.open())
+    folder = tasks.limit_waits(patience, () => io.real_path(".")) catch _ { "" }
+    declared = declare(home, folder, paths)
+    tasks.limit_waits(patience, () => announce(home, command, folder, declared, token))
+  }) catch e {
     // Only a person is told, since in a file or a pipe this would pass for the command's output.
     if Terminal.is_terminal(:error) { io.print_error("wmtf: this run may not be recorded: {e}") }
   }
@@ -30,13 +35,12 @@ pub fn run(program: Str, arguments: [Text]) -> u8 {
   become(program, arguments, token)
 }
 
-fn announce(home: Home, command: [Text], token: Str) {
+fn announce(home: Home, command: [Text], folder: Str, take declared: Declarations, token: Str) {
   // Nothing about the command's surroundings keeps the recorder from being told.
   claim client.call_as_launcher called
 
   deadline = Process.read_clock(:since_boot) + tasks.deadline_left().micros() * 1000
-  folder = io.real_path(".") catch _ { "" }
-  request = Begin { command, folder, token, deadline }
+  request = Begin { command, folder, token, deadline, declared }
   _ = client.call_as_launcher(home, :begin(request))
 }
 

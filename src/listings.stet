@@ -18,7 +18,13 @@ pub data Listing {
 pub data Root { path: Text, inode: Int, is_file: Bool }
 
 // A name is absolute, but may go through links. If it does, `target` is its real path.
-pub data Covered { name: Text, target: Text? = none, stamp: Stamp }
+pub data Covered { name: Text, target: Text? = none, stamp: Stamp, standing: Standing = :recorded }
+
+// Whether the history has the version that a file had at launch. The recorder fills this in.
+pub type Standing =
+  | recorded
+  | outside  // It isn't in a watched folder.
+  | missed   // It had changed again by the time that the recorder heard of the run.
 
 pub fn Covered.path(self) -> Str { @target else @name }
 

@@ -4,23 +4,29 @@ import io
 import system
 import ./client
 import ./daemon
+import ./declaring { Given }
 import ./home { Home }
 import ./launch
 import ./questions
 
 // Records which commands probably read and wrote each file, and traces a result's ancestry.
 type Action =
-  | watch(folder: cli.File)  // watch a folder, and all below it
+  | watch(folder: cli.File)    // watch a folder, and all below it
   | unwatch(folder: cli.File)  // stop watching a folder
-  | run(program: cli.Setting, arguments: cli.Rest)  // run a command, and record what it does
-  | why(file: cli.File, Which)  // say what made a file
+  // run a command, and record what it does
+  | run(program: cli.Setting, arguments: cli.Rest, Declared)
+  | why(file: cli.File, Which)    // say what made a file
   | trace(file: cli.File, Which)  // say what made it, what went into that, and so on
-  | history(file: cli.File)  // list the versions that a file has had
-  | stale(within: cli.File?)  // list the results whose inputs have changed
-  | status  // show the watched folders, the runs that are going, and the gaps
-  | start(Starting)  // start the recorder in the background
-  | stop  // stop the recorder, until a command needs it again
-  | serve  // be the recorder, in the foreground
+  | history(file: cli.File)       // list the versions that a file has had
+  | stale(within: cli.File?)      // list the results whose inputs have changed
+  | status                        // show the watched folders, the runs that are going, and the gaps
+  | start(Starting)               // start the recorder in the background
+  | stop                          // stop the recorder, until a command needs it again
+  | serve                         // be the recorder, in the foreground
+
+data Declared {
+  inputs: List<cli.File>,  // a file, a folder or a quoted pattern that the command reads
+}
 
 data Which {
   version: Int?,  // an earlier version, by the number that history shows
@@ -31,6 +37,7 @@ data Starting {
 }
 
 Action is cli.Cli
+Declared is cli.Cli { inputs as "--in PATH" }
 Starting is cli.Cli
 Which is cli.Cli { version as "--version N" }
 
@@ -43,7 +50,10 @@ fn perform(action: Action) -> u8 {
   match action {
     :watch(folder) => watch(Home.open(), folder.path())
     :unwatch(folder) => _ = client.call(Home.open(), :unwatch(locate(folder.text())))
-    :run(program, arguments) => return launch.run(program.text(), arguments.texts())
+    :run(program, arguments, declared) => {
+      given = Given { inputs: declared.inputs.map(path => Text(path.text())) }
+      return launch.run(program.text(), arguments.texts(), given)
+    }
     :why(file, which) =>
       print(questions.explain(Home.open(), locate(file.text()), which.version, :one_step))
     :trace(file, which) =>

@@ -1,5 +1,6 @@
 // What the recorder has noticed. These are the only facts that it keeps, and the history is worked
-// out from them. Every path is absolute, and only an alias has links in it.
+// out from them. Every path is absolute, and only an alias or a declared name has links in it.
+import ./declarations { Declarations }
 import ./history { RunId, VersionId }
 import ./stamps { Stamp }
 
@@ -40,13 +41,15 @@ pub data Launch {
   input_pipe: Int? = none,  // A pipe is known by its inode.
   output_pipe: Int? = none,
   is_late: Bool = false,  // The command was already going when the recorder heard of it.
+  declared: Declarations = Declarations {},
 }
 
 // A run's first process, and the token that marks its descendants.
 pub data Leader { pid: Int, start: Int, token: Text }
 
-// A sample either finds a file open, or finds its name on a process's command line.
-pub type ReadEvidence = open | named
+// A sample either finds a file open, or finds its name on a process's command line. Or the user
+// has said that it's an input.
+pub type ReadEvidence = open | named | declared
 
 // A process of a run that had a file open.
 pub data Holder {
@@ -55,5 +58,5 @@ pub data Holder {
   // The run began with the file. If it's open for writing, it was empty, as after `> file`.
   is_inherited: Bool = false,
   appends: Bool = false,
-  alias: Text? = none,  // The name on its command line, made absolute, if that's not the real path.
+  alias: Text? = none,  // The name that it was given, made absolute, if that's not the real path.
 }

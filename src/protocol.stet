@@ -4,6 +4,7 @@ import json { Json }
 import net
 import sockets { Sockets }
 import unix { Process }
+import ./declarations { Declarations }
 
 pub type Request =
   | begin(Begin)  // The caller is about to become this command.
@@ -16,7 +17,14 @@ pub type Request =
 pub const patience = 5s
 
 // The caller starts the command anyway at `deadline`, which is in nanoseconds since boot.
-pub data Begin { command: CommandWords, folder: Text, token: Text, deadline: Int }
+pub data Begin {
+  command: CommandWords,
+  folder: Text,
+  token: Text,
+  deadline: Int,
+  declared: Declarations = Declarations {},
+}
+
 pub type CommandWords = List<Text> where not it.is_empty()
 
 pub type Reply = done(Condition) | refused(why: Text)

@@ -2,10 +2,12 @@
 import io
 import tasks
 import unix { Change, Process }
+import ./declarations { Declarations }
 import ./files { Files }
-import ./history { VersionId }
+import ./history { RunId, VersionId }
 import ./home { Home }
 import ./journal { Journal }
+import ./listings { Covered }
 import ./observations { Launch, Leader }
 import ./procfs { Pid }
 import ./protocol { Begin }
@@ -115,6 +117,7 @@ pub fn Recorder.begin(edit self, pid: Pid, request: Begin) {
   @files.retry_unreachable(edit @journal)
   @round()
   @close_abandoned()
+  @check_declared(request.declared)
 
   overdue = Process.read_clock(:since_boot) - request.deadline
   seen = procfs.status(pid)
@@ -132,11 +135,13 @@ pub fn Recorder.begin(edit self, pid: Pid, request: Begin) {
     input_pipe: sampler.pipe_at(pid, 0),
     output_pipe: sampler.pipe_at(pid, 1),
     is_late: overdue > 0,
+    declared: @with_standings(request.declared, is_late: overdue > 0),
   }
 
   @journal.note(:run_began(launch))
   run = @journal.history.active.last() else panic("a run has just begun")
   @sampler.follow(run, launch)
+  @note_declared(run, launch.declared)
   if not launch.is_late {
     sample = @sampler.first_sample(run, launch, @files.inodes)
     @note_writers(sample)
@@ -144,6 +149,44 @@ pub fn Recorder.begin(edit self, pid: Pid, request: Begin) {
   }
 
   @journal.save()
+}
+
+// A declared input may have changed with no event, and the run has to be given that new version.
+fn Recorder.check_declared(edit self, declared: Declarations) {
+  suspects = declared.inputs.flat_map(input => input.listing.files.filter_map(file => {
+    is_suspect = not @is_as_listed(file) and @files.covers(@journal.history, file.path())
+    if is_suspect { Text(file.path()) } else { none }
+  }))
+
+  if not suspects.is_empty() { @check(suspects) }
+}
+
+fn Recorder.is_as_listed(self, file: Covered) -> Bool {
+  @files.inodes.look_at(file.path())?.stamp.has_same_contents(file.stamp) == true
+}
+
+fn Recorder.with_standings(self, take declared: Declarations, is_late: Bool) -> Declarations {
+  for edit input in declared.inputs {
+    for edit file in input.listing.files {
+      if @journal.history.current(file.path()) is none or (is_late and not @is_as_listed(file)) {
+        file.standing = if @files.covers(@journal.history, file.path()) {
+          :missed
+        } else {
+          :outside
+        }
+      }
+    }
+  }
+
+  declared
+}
+
+fn Recorder.note_declared(edit self, run: RunId, declared: Declarations) {
+  for input in declared.inputs {
+    for file in input.listing.files {
+      if file.standing is :recorded { @journal.note(declarations.reading(run, file)) }
+    }
+  }
 }
 
 pub fn Recorder.watch(edit self, folder: Str) {

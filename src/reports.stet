@@ -1,6 +1,7 @@
 // The answers to the user's questions, as text.
 import ./ancestry { Ancestry }
 import ./contributions { Contribution }
+import ./declarations { DeclaredInput }
 import ./history { GapId, RunId, Version, VersionId }
 import ./inputs { Confidence, Input }
 import ./paths
@@ -15,7 +16,7 @@ pub type Depth = one_step | every_step
 pub fn explain(words: Wording, id: VersionId, depth: Depth) -> Text {
   ancestry = Ancestry.of(words.history)
   lineage = ancestry.lineage(id)
-  var page = Page { words, ancestry }
+  var page = Page { words, ancestry, depth }
   for version in if depth is :every_step { lineage.versions[..] } else { lineage.versions[..1] } {
     page.add_version(version)
     page.add(0, "")
@@ -43,6 +44,7 @@ pub fn explain(words: Wording, id: VersionId, depth: Depth) -> Text {
 type Page {
   words: read Wording,
   ancestry: read Ancestry,
+  depth: Depth,
   text: Text = "",
   listed_inputs: Map<RunId, Size> = Map(),  // A run with many outputs has its inputs listed once.
 }
@@ -119,11 +121,43 @@ fn Page.add_contribution(edit self, id: VersionId, part: Contribution) {
     @add(2, "read the first {listed} of its inputs, which are listed above")
   }
 
+  if not @listed_inputs.has(part.run) { @add_declarations(id, part.run) }
   for input in @ancestry.inputs[Int(part.run)][listed..part.count] {
-    @add_input(input, is_itself: input.read.version == id)
+    if input.read.evidence != :declared {
+      @add_input(2, input, is_itself: input.read.version == id)
+    }
   }
 
-  if listed < part.count { @listed_inputs[part.run] = part.count }
+  edit count = @listed_inputs.get_or_insert(part.run, 0)
+  count = max(count, part.count)
+}
+
+fn Page.add_declarations(edit self, id: VersionId, run: RunId) {
+  declared = @words.history.runs[run].launch.declared.inputs[..]
+  if declared.is_empty() { return }
+  inputs = @ancestry.inputs[Int(run)][..]
+  var positions = Map<Text, Size>()
+  for position, input in inputs {
+    if input.read.evidence is :declared { positions[input.read.path] = position }
+  }
+
+  for DeclaredInput { given, listing } in declared {
+    is_group = not listing.is_own_name()
+    if is_group {
+      @add(
+        2,
+        "read {printable(given)} ({listing.files.size.with_noun("file", "files")}): declared input",
+      )
+    }
+
+    (indent, is_brief) = (if is_group { 3 } else { 2 }, is_group and @depth is :one_step)
+    for file in listing.files {
+      if file.standing != :recorded { continue }
+      input = inputs[positions[file.path()]]
+      if is_brief and input.changes.is_empty() { continue }
+      @add_input(indent, input, is_itself: input.read.version == id)
+    }
+  }
 }
 
 table maker_label(confidence: Confidence) -> Str {
@@ -139,20 +173,21 @@ fn write_evidence(version: Version, run: RunId) -> Text {
   "{printable(witness.process)} had the file open for writing"
 }
 
-fn Page.add_input(edit self, input: Input, is_itself: Bool) {
+fn Page.add_input(edit self, indent: Size, input: Input, is_itself: Bool) {
   words = @words
   process = printable(input.read.process)
   file = "{words.path(input.read.path)} #{number(Int(input.read.version))}"
-  @add(2, match (input.read.evidence, is_itself) {
+  @add(indent, match (input.read.evidence, is_itself) {
     (_, true) => "also opened or named this file itself"
     (:open, _) => "read {file}: {process} had it open"
+    (:declared, _) => "read {file}: declared input"
     (:named, _) if input.role is :output =>
       "probably replaced {file} unread: {process} had it on its command line, as a rerun"
     (:named, _) => "may have read {file}: {process} had it on its command line"
   })
 
   if is_itself { return }
-  for change in input.changes { @add(3, "since then, {words.change(change)}") }
+  for change in input.changes { @add(indent + 1, "since then, {words.change(change)}") }
 }
 
 fn details(words: Wording, id: VersionId) -> Text {

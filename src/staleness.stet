@@ -104,7 +104,9 @@ spec fn has_change(inputs: [Input], position: Size, change: Change, least: Confi
 fn is_spared(history: History, read: Read, change: Change, node: Size) -> Bool {
   Int(read.version) == node or match change.successor {
     some(id) => Int(id) == node
-    none => change.destination is none and has_caught_up(history, read, node)
+    none => change.destination is none
+      and read.evidence != :declared
+      and has_caught_up(history, read, node)
   }
 }
 

@@ -1,0 +1,54 @@
+#!/bin/sh
+# What --in covers is an input, however quick the run was.
+set -eu
+. "$(dirname "$0")/declared_helpers.sh"
+
+new_project corrected
+run --in 'st/*.csv' --in raw.csv echo 1 > res
+report=$(wmtf why res)
+contains "$report" "read st/*.csv (2 files): declared input"
+contains "$report" "No doubts are on record."
+lacks "$report" st/a.csv
+same "$(wmtf trace res | grep -o '^[a-z/]*\.[a-z]*' | sort | xargs)" "raw.csv st/a.csv st/b.csv"
+echo 2 > st/notes.txt
+rm raw.csv
+same "$(listed)" "$nothing"
+correct
+same "$(listed)" "res: stale, as st/a.csv was replaced"
+contains "$(wmtf why res)" "since then, st/a.csv was replaced"
+lacks "$(wmtf why res)" st/b.csv
+
+# The shell makes this result before the run begins, and the run adds nothing to it.
+new_project empty_result
+(sleep 0.1; touch other; run --in st true) > res
+correct
+same "$(listed)" "res: stale, as st/a.csv was replaced"
+
+new_project own_change
+run --in raw.csv ./both > res
+same "$(listed)" "res: possibly stale, as raw.csv was replaced"
+
+new_project links
+ln -s raw.csv latest
+ln -s st cur
+mkdir v2
+cp st/* v2
+run --in latest echo 1 > by_file
+run --in cur echo 1 > by_folder
+ln -sfn st/b.csv latest
+ln -sfn v2 cur
+same "$(listed)" "by_file: stale, as latest now leads to st/b.csv
+by_folder: stale, as cur/a.csv now leads to v2/a.csv"
+
+# A change through a hard link causes no event, but it came before the launch.
+new_project silent
+ln raw.csv "$top/raw.link"
+echo 2 >> "$top/raw.link"
+run --in raw.csv echo 1 > res
+same "$(listed)" "$nothing"
+
+new_project options
+same "$(wmtf run echo --in x)" "--in x"
+same "$(code_of wmtf run --in)" 2
+same "$(code_of wmtf run --in '' touch y)" 2
+[ ! -e y ] || fail "the command was started"
