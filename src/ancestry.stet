@@ -2,6 +2,7 @@
 part lemmas/ancestry
 
 import ./contributions { Contribution, contributions_to, has_makers_inputs, is_within }
+import ./drift { Drift, drift_of }
 import ./history { GapId, History, RunId, Version, VersionId }
 import ./inputs { Confidence, Input, are_judged, inputs_by_run }
 import ./remains { Remains, is_redirected, keeps_contents, remains_by_version }
@@ -24,6 +25,8 @@ pub type Doubt =
   | unrecorded_pipe(RunId)
   | unseen_read(RunId, VersionId)
   | taken_for_output(RunId, VersionId)
+  | covers_nothing(RunId, given: Text)
+  | unreadable_input(RunId, given: Text)
 
 // A graph with a node for each version, and after those, a node for each input of each run. An
 // input's node leads to its version and to the run's input before it, so a run with many inputs and
@@ -31,6 +34,7 @@ pub type Doubt =
 pub type Ancestry {
   pub readonly history: read History,
   pub readonly inputs: List<List<Input>>,  // By run.
+  pub readonly drifts: List<Drift>,  // By run.
   pub readonly contributions: List<List<Contribution>>,  // By version.
   pub readonly remains: List<Remains>,  // By version.
   pub readonly layers: List<List<(VersionId, Contribution)>>,  // By version, from its remains.
@@ -39,7 +43,7 @@ pub type Ancestry {
   first_nodes: List<Size>,  // By run, and then the number of nodes.
 }
   claim @inputs.size == @history.runs.size and @contributions.size == @history.versions.size
-  claim @unexplained_bases.size == @history.versions.size
+  claim @unexplained_bases.size == @history.versions.size and @drifts.size == @history.runs.size
   claim @remains.size == @history.versions.size and @layers.size == @history.versions.size
   claim @leftovers.size == @history.versions.size
   claim every ids in @leftovers {
@@ -109,6 +113,7 @@ pub fn Ancestry.of(history: History) -> Ancestry {
   Ancestry {
     history,
     inputs,
+    drifts: history.runs.map(run => drift_of(history, run)),
     contributions,
     remains,
     layers,
@@ -330,7 +335,32 @@ pub fn Ancestry.lineage(self, start: VersionId) -> Lineage {
     @add_input_doubts(edit doubts, start, run, counts[Int(run)])
   }
 
+  for run in @runs_behind(versions) { doubts.extend(@declared_doubts(run)) }
   Lineage { versions, doubts }
+}
+
+// The runs that may have gone into any of these versions, or into what they may still hold.
+fn Ancestry.runs_behind(self, versions: [VersionId]) -> Set<RunId> {
+  var runs = Set<RunId>()
+  for id in versions {
+    for part in @contributions[Int(id)] { runs.add(part.run) }
+    for (_, part) in @layers[Int(id)] { runs.add(part.run) }
+  }
+
+  runs
+}
+
+fn Ancestry.declared_doubts(self, run: RunId) -> List<Doubt> {
+  var doubts = List<Doubt>()
+  for input in @history.runs[run].launch.declared.inputs {
+    if not input.listing.unreadable.is_empty() {
+      doubts.push(:unreadable_input(run, input.given))
+    } else if input.listing.files.is_empty() {
+      doubts.push(:covers_nothing(run, input.given))
+    }
+  }
+
+  doubts
 }
 
 spec fn Ancestry.shows_overlap_and_gap(self, doubts: Set<Doubt>, id: VersionId) -> Bool {

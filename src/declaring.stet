@@ -1,6 +1,7 @@
 // Turns a launch's options into declarations. The launcher does this itself, so that a large folder
 // or a slow disk doesn't hold up sampling.
 import io
+import system
 import ./declarations { Declarations, DeclaredInput }
 import ./home { Home }
 import ./listings
@@ -11,8 +12,18 @@ pub data Given { inputs: List<Text> }
 pub fn declare(home: Home, folder: Str, given: Given) -> Declarations {
   home_path = io.real_path(home.folder)
   inputs = given.inputs.map(path => {
-    DeclaredInput { given: path, listing: listings.list(folder, path, home_path) }
+    var listing = listings.list(folder, path, home_path)
+    if listing.is_own_name() and not can_open(listing.files[0].name) {
+      listing.unreadable.push(listing.files[0].name)
+    }
+
+    DeclaredInput { given: path, listing }
   })
 
   Declarations { inputs }
+}
+
+fn can_open(name: Str) -> Bool {
+  _ = io.open(system.any_path(name)) catch _ { return false }
+  true
 }

@@ -3,6 +3,7 @@ part terms/history
 
 import bytes { Bytes }
 import ./authorship { Authorship }
+import ./listings { Listing }
 import ./observations { GapCause, Holder, Launch, Observation, ReadEvidence }
 import ./paths
 import ./stamps { Stamp }
@@ -97,6 +98,7 @@ pub type History {
   pub readonly names: Map<Text, Name> = Map(),
   pub readonly active: List<RunId> = [],
   pub readonly destinations: Map<Text, Destination> = Map(),  // By name, once looked up.
+  pub readonly listings: Map<(Text, Text), Listing> = Map(),  // The same, by folder and PATH.
   missed_runs: List<GapId> = [],
   unclosed: Set<VersionId> = Set(),
   holders: Map<VersionId, List<Holder>> = Map(),  // Who has each one's file open for writing.
@@ -221,6 +223,18 @@ pub fn History.follow_names(edit self, look_up: fn(Str) -> Destination?) {
       @destinations[name] = Destination { path: name, stamp }
     } else if look_up(name) is some(destination) {
       @destinations[name] = destination
+    }
+  }
+}
+
+// Each question also looks up what the declared inputs cover now. `list` takes the folder that a
+// run began in, and a PATH.
+pub fn History.list_declared(edit self, list: fn(Str, Str) -> Listing) {
+  @listings.clear()
+  for run in @runs {
+    for input in run.launch.declared.inputs {
+      key = (run.launch.folder, input.given)
+      if not @listings.has(key) { @listings[key] = list(key.0, key.1) }
     }
   }
 }

@@ -29,13 +29,17 @@ pub fn Input.counts(self, least: Confidence) -> Bool {
 
 // What has happened to an input since it was read. `successor` is the version that took its place
 // at `path`, or none if the same version was written to again. But if there's a `destination`, then
-// `path` is a name that now leads there, and `successor` is what the run may have put there.
+// `path` is a name that now leads there, and `successor` is what the run may have put there. And if
+// there's a `difference`, then `path` is a name that a declaration covers, or did.
 pub data Change {
   path: Text,
   successor: VersionId?,
   confidence: Confidence,
   destination: Text? = none,
+  difference: Difference? = none,
 }
+
+pub type Difference = added | removed
 
 // The paths at which each run updated a file.
 type Updates = Set<(RunId, Text)>

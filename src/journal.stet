@@ -4,6 +4,7 @@ import bytes { Bytes }
 import crc
 import io
 import ./history { Destination, History, RunId, VersionId }
+import ./listings { Listing }
 import ./observations { Observation }
 
 data Batch { at: Moment, observations: List<Observation> }
@@ -26,6 +27,10 @@ pub fn Replay.new() -> Replay { Replay {} }
 
 pub fn Replay.follow_names(edit self, look_up: fn(Str) -> Destination?) {
   @history.follow_names(look_up)
+}
+
+pub fn Replay.list_declared(edit self, list: fn(Str, Str) -> Listing) {
+  @history.list_declared(list)
 }
 
 // Applies the records that have been added since the last call, up to the first that isn't whole.

@@ -8,6 +8,7 @@ import ./files
 import ./history { Destination, History, VersionId }
 import ./home { Home }
 import ./journal { Replay }
+import ./listings
 import ./paths
 import ./reports { Depth }
 import ./wording { Wording, number }
@@ -82,6 +83,8 @@ fn fresh_replay(home: Home, asked_about: [Text]) -> Replay {
   }
 
   replay.follow_names(name => destination_of(name))
+  home_path = io.real_path(home.folder)
+  replay.list_declared((folder, given) => listings.list(folder, given, home_path))
   replay
 }
 

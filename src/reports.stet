@@ -95,6 +95,10 @@ fn Page.add_layer(edit self, made: VersionId, part: Contribution) {
       if change.successor != made { @add(2, "since then, {words.change(change)}") }
     }
   }
+
+  for (_, change) in @ancestry.drifts[Int(part.run)].changes {
+    @add(2, "since then, {words.change(change)}")
+  }
 }
 
 fn Page.add_contribution(edit self, id: VersionId, part: Contribution) {
@@ -141,7 +145,8 @@ fn Page.add_declarations(edit self, id: VersionId, run: RunId) {
     if input.read.evidence is :declared { positions[input.read.path] = position }
   }
 
-  for DeclaredInput { given, listing } in declared {
+  drifted = @ancestry.drifts[Int(run)].changes.group_by(((position, _)) => position)
+  for position, DeclaredInput { given, listing } in declared {
     is_group = not listing.is_own_name()
     if is_group {
       @add(
@@ -156,6 +161,10 @@ fn Page.add_declarations(edit self, id: VersionId, run: RunId) {
       input = inputs[positions[file.path()]]
       if is_brief and input.changes.is_empty() { continue }
       @add_input(indent, input, is_itself: input.read.version == id)
+    }
+
+    for (_, change) in drifted.get(position) else [] {
+      @add(3, "since then, {@words.change(change)}")
     }
   }
 }

@@ -3,6 +3,7 @@ part lemmas/promises
 
 import ./ancestry { Ancestry, descends_further, descent_is_inherited }
 import ./contributions { Contribution, is_within }
+import ./drift { Drift }
 import ./history { GapId, History, Read, RunId, VersionId }
 import ./inputs {
   Change, Confidence, Input, are_judged, is_corrected, leads_elsewhere, may_be_corrected,
@@ -81,15 +82,20 @@ spec fn outdates_through(
 ) -> Bool {
   is_within(part, ancestry.inputs)
     and part.confidence.rank >= least.rank
-    and any position in 0..part.count {
-      has_change(ancestry.inputs[Int(part.run)], position, change, least)
-        and not is_spared(
-          ancestry.history,
-          ancestry.inputs[Int(part.run)][position].read,
-          change,
-          node,
-        )
-    }
+    and (has_drifted(ancestry.drifts[Int(part.run)], change, least)
+      or any position in 0..part.count {
+        has_change(ancestry.inputs[Int(part.run)], position, change, least)
+          and not is_spared(
+            ancestry.history,
+            ancestry.inputs[Int(part.run)][position].read,
+            change,
+            node,
+          )
+      })
+}
+
+spec fn has_drifted(drift: Drift, change: Change, least: Confidence) -> Bool {
+  change.confidence.rank >= least.rank and any entry in drift.changes { entry.1 == change }
 }
 
 spec fn has_change(inputs: [Input], position: Size, change: Change, least: Confidence) -> Bool {
@@ -244,6 +250,10 @@ fn first_change_through(
   for (position, change) in changes {
     if position >= part.count { break }
     if not is_spared(ancestry.history, inputs[position].read, change, node) { return change }
+  }
+
+  for (_, change) in ancestry.drifts[Int(part.run)].changes {
+    if change.confidence.rank >= least.rank { return change }
   }
 
   none

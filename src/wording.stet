@@ -4,7 +4,7 @@ import shlex
 import zone { Zone }
 import ./ancestry { Doubt }
 import ./history { GapId, History, RunId, VersionId }
-import ./inputs { Change, Confidence }
+import ./inputs { Change, Confidence, Difference }
 import ./paths
 import ./staleness { Finding }
 
@@ -81,17 +81,29 @@ pub fn Wording.doubt(self, doubt: Doubt) -> Text {
     :unseen_read(run, id) => "{@runs([run])} named {@version(id)}, but wasn't seen reading it"
     :taken_for_output(run, id) =>
       "{@runs([run])} may have read {@version(id)} before replacing it, but that isn't traced"
+    :covers_nothing(run, given) => "{@declared(run, given)}, which covered no file"
+    :unreadable_input(run, given) => "{@declared(run, given)}, which couldn't be read in full"
   }
+}
+
+fn Wording.declared(self, run: RunId, given: Str) -> Text {
+  "{@runs([run])} declared the input '{printable(given)}'"
 }
 
 pub fn Wording.change(self, change: Change) -> Text {
   name = @path(change.path)
+  if change.difference is some(difference) { return "{name} {difference_label(difference)}" }
   match (change.destination, change.successor) {
     (some(path), _) if path == change.path => "{name} is now another file"
     (some(path), _) => "{name} now leads to {@path(path)}"
     (none, some(id)) => "{name} was replaced by #{number(Int(id))}"
     (none, none) => "{name} was written to again"
   }
+}
+
+table difference_label(difference: Difference) -> Str {
+  :added   => "was added"
+  :removed => "was removed"
 }
 
 table staleness_label(confidence: Confidence) -> Str {

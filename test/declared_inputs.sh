@@ -47,6 +47,41 @@ echo 2 >> "$top/raw.link"
 run --in raw.csv echo 1 > res
 same "$(listed)" "$nothing"
 
+for given in st 'st/*.csv' '*/?.csv'; do
+  new_project "names$((count = ${count:-0} + 1))"
+  run --in "$given" echo 1 > out/total
+  run --in out/total echo 1 > out/chart
+  wmtf stop
+  echo 1 > st/c.csv
+  both "stale, as st/c.csv was added"
+  contains "$(wmtf why out/total)" "since then, st/c.csv was added"
+  for question in why trace; do
+    contains "$(cd out; wmtf $question chart)" ": stale, as $PWD/st/c.csv was added"
+  done
+  rm st/c.csv
+  same "$(listed)" "$nothing"
+  mv st/b.csv .
+  both "stale, as st/b.csv was removed"
+  mv b.csv st
+  same "$(listed)" "$nothing"
+  rm -r st
+  both "stale, as st/a.csv was removed"
+done
+
+new_project covers_nothing
+for given in 'late/*' late late/s; do
+  "$PROGRAM" run --in "$given" sh -c 'echo hi; exit 3' > x 2> "$top/errors" || code=$?
+  same "$code $(cat x "$top/errors")" "3 hi"
+  run --in x echo 1 > y
+  contains "$(wmtf why y)" "declared the input '$given', which covered no file"
+  same "$(listed)" "$nothing"
+  mkdir late
+  echo 1 > late/s
+  same "$(listed)" "x: stale, as late/s was added
+y: stale, as late/s was added"
+  rm -r late
+done
+
 new_project options
 same "$(wmtf run echo --in x)" "--in x"
 same "$(code_of wmtf run --in)" 2
