@@ -27,6 +27,7 @@ pub type Doubt =
   | taken_for_output(RunId, VersionId)
   | covers_nothing(RunId, given: Text)
   | unreadable_input(RunId, given: Text)
+  | unwatched_input(RunId, given: Text)
 
 // A graph with a node for each version, and after those, a node for each input of each run. An
 // input's node leads to its version and to the run's input before it, so a run with many inputs and
@@ -335,19 +336,16 @@ pub fn Ancestry.lineage(self, start: VersionId) -> Lineage {
     @add_input_doubts(edit doubts, start, run, counts[Int(run)])
   }
 
-  for run in @runs_behind(versions) { doubts.extend(@declared_doubts(run)) }
+  for run in Set.of(versions.flat_map(id => @runs_behind(Int(id)))) {
+    doubts.extend(@declared_doubts(run))
+  }
+
   Lineage { versions, doubts }
 }
 
-// The runs that may have gone into any of these versions, or into what they may still hold.
-fn Ancestry.runs_behind(self, versions: [VersionId]) -> Set<RunId> {
-  var runs = Set<RunId>()
-  for id in versions {
-    for part in @contributions[Int(id)] { runs.add(part.run) }
-    for (_, part) in @layers[Int(id)] { runs.add(part.run) }
-  }
-
-  runs
+// The runs that may have gone into a version, or into its layers.
+pub fn Ancestry.runs_behind(self, node: Size) -> List<RunId> {
+  @contributions[node].map(part => part.run) + @layers[node].map(((_, part)) => part.run)
 }
 
 fn Ancestry.declared_doubts(self, run: RunId) -> List<Doubt> {
@@ -357,6 +355,10 @@ fn Ancestry.declared_doubts(self, run: RunId) -> List<Doubt> {
       doubts.push(:unreadable_input(run, input.given))
     } else if input.listing.files.is_empty() {
       doubts.push(:covers_nothing(run, input.given))
+    }
+
+    if input.listing.files.any(file => file.standing is :outside) {
+      doubts.push(:unwatched_input(run, input.given))
     }
   }
 

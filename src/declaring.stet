@@ -2,9 +2,11 @@
 // or a slow disk doesn't hold up sampling.
 import io
 import system
+import tasks
 import ./declarations { Declarations, DeclaredInput }
 import ./home { Home }
 import ./listings
+import ./stamps { Stamp }
 
 // The PATHs as they were typed.
 pub data Given { inputs: List<Text> }
@@ -20,7 +22,16 @@ pub fn declare(home: Home, folder: Str, given: Given) -> Declarations {
     DeclaredInput { given: path, listing }
   })
 
+  for input in inputs {
+    for file in input.listing.files { wait_until_reliable(file.stamp) }
+  }
+
   Declarations { inputs }
+}
+
+// A file may have no watch on it, and then a change after the launch has to give another stamp.
+fn wait_until_reliable(stamp: Stamp) {
+  while not stamp.is_reliable(Clock.now()) and tasks.sleep(2ms) is :woke {}
 }
 
 fn can_open(name: Str) -> Bool {

@@ -2,38 +2,72 @@
 // of a file that the history has a version for is judged with the run's other inputs.
 import ./history { History, Run }
 import ./inputs { Change, Difference }
-import ./listings { Listing }
+import ./listings { Covered, Listing }
+import ./paths
 
-// Each change comes with the position of its declaration.
-pub data Drift { changes: List<(Size, Change)> = [] }
+// Each is by the position of its declaration.
+pub data Drift { changes: List<(Size, Change)> = [], unreachable: List<Size> = [] }
 
 pub fn drift_of(history: History, run: Run) -> Drift {
   var drift = Drift {}
   for position, input in run.launch.declared.inputs {
     now = history.listings.get((run.launch.folder, input.given)) else continue
-    for change in changes_between(input.listing, now) { drift.changes.push((position, change)) }
+    comparison = compare(history, input.listing, now)
+    drift.changes.append(comparison.changes.map(change => (Size(position), change)))
+    if comparison.is_partial { drift.unreachable.push(position) }
   }
 
   drift
 }
 
-fn changes_between(then: Listing, now: Listing) -> List<Change> {
+// It's partial if some of the PATH can no longer be reached.
+data Comparison { changes: List<Change> = [], is_partial: Bool }
+
+fn compare(history: History, then: Listing, now: Listing) -> Comparison {
+  if is_unplugged(history, then, now) { return Comparison { is_partial: true } }
   var changes = List<Change>()
-  if then.is_own_name() { return changes }
-  (old_names, new_names) = (names_in(then), names_in(now))
+  unreadable = Set.of(now.unreadable)
+  var is_partial = not Set.of(then.unreadable).has_all(unreadable)
+  (broken_links, positions) = (Set.of(now.broken_links), positions_by_name(now))
   for file in then.files {
-    if not new_names.has(file.name) { changes.push(difference_at(file.name, :removed)) }
+    if positions.get(file.name) is some(position) {
+      if has_changed_unwatched(history, file, now.files[position]) {
+        changes.push(difference_at(file.name, :changed))
+      }
+    } else if paths.is_within_any(file.name, unreadable)
+        or (paths.is_within_any(file.name, broken_links) and not history.is_watched(file.path())) {
+      is_partial = true
+    } else if not then.is_own_name() {
+      changes.push(difference_at(file.name, :removed))
+    }
   }
 
-  for file in now.files {
-    if not old_names.has(file.name) { changes.push(difference_at(file.name, :added)) }
+  if not then.is_own_name() {
+    known = positions_by_name(then)
+    for file in now.files {
+      if not known.has(file.name) { changes.push(difference_at(file.name, :added)) }
+    }
   }
 
-  changes
+  Comparison { changes, is_partial }
 }
 
-fn names_in(listing: Listing) -> Set<Text> { Set.of(listing.files.map(file => file.name)) }
+// A disk that's unplugged leaves nothing in its place, or else another folder that's empty.
+fn is_unplugged(history: History, then: Listing, now: Listing) -> Bool {
+  root = then.root else return false
+  now.files.is_empty() and now.root?.inode != root.inode and not history.is_watched(root.path)
+}
+
+fn has_changed_unwatched(history: History, then: Covered, now: Covered) -> Bool {
+  then.stamp != now.stamp and (then.standing != :recorded or not history.is_watched(then.path()))
+}
+
+fn positions_by_name(listing: Listing) -> Map<Text, Size> {
+  var positions = Map<Text, Size>()
+  for position, file in listing.files { positions[file.name] = position }
+  positions
+}
 
 fn difference_at(name: Str, difference: Difference) -> Change {
-  Change { path: name, successor: none, confidence: :seen, difference }
+  Change { path: name, successor: none, confidence: difference.confidence, difference }
 }

@@ -99,6 +99,7 @@ pub type History {
   pub readonly active: List<RunId> = [],
   pub readonly destinations: Map<Text, Destination> = Map(),  // By name, once looked up.
   pub readonly listings: Map<(Text, Text), Listing> = Map(),  // The same, by folder and PATH.
+  unreachable: List<Text> = [],  // The folders that couldn't be watched at that time.
   missed_runs: List<GapId> = [],
   unclosed: Set<VersionId> = Set(),
   holders: Map<VersionId, List<Holder>> = Map(),  // Who has each one's file open for writing.
@@ -229,7 +230,8 @@ pub fn History.follow_names(edit self, look_up: fn(Str) -> Destination?) {
 
 // Each question also looks up what the declared inputs cover now. `list` takes the folder that a
 // run began in, and a PATH.
-pub fn History.list_declared(edit self, list: fn(Str, Str) -> Listing) {
+pub fn History.list_declared(edit self, unreachable: [Text], list: fn(Str, Str) -> Listing) {
+  @unreachable = copy unreachable
   @listings.clear()
   for run in @runs {
     for input in run.launch.declared.inputs {
@@ -237,6 +239,11 @@ pub fn History.list_declared(edit self, list: fn(Str, Str) -> Listing) {
       if not @listings.has(key) { @listings[key] = list(key.0, key.1) }
     }
   }
+}
+
+pub fn History.is_watched(self, path: Str) -> Bool {
+  @folders.any(folder => paths.is_within(path, folder))
+    and not @unreachable.any(folder => paths.is_within(path, folder))
 }
 
 pub fn History.end_batch(edit self) { @tick += 1 }

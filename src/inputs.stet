@@ -39,7 +39,11 @@ pub data Change {
   difference: Difference? = none,
 }
 
-pub type Difference = added | removed
+pub table Difference | confidence: Confidence {
+  added              | :seen
+  removed            | :seen
+  changed            | :probable  // Nothing watched the file, so this goes by its stamp.
+}
 
 // The paths at which each run updated a file.
 type Updates = Set<(RunId, Text)>

@@ -29,8 +29,8 @@ pub fn Replay.follow_names(edit self, look_up: fn(Str) -> Destination?) {
   @history.follow_names(look_up)
 }
 
-pub fn Replay.list_declared(edit self, list: fn(Str, Str) -> Listing) {
-  @history.list_declared(list)
+pub fn Replay.list_declared(edit self, unreachable: [Text], list: fn(Str, Str) -> Listing) {
+  @history.list_declared(unreachable, list)
 }
 
 // Applies the records that have been added since the last call, up to the first that isn't whole.

@@ -29,8 +29,13 @@ pub fn is_within(path: Str, folder: Str) -> Bool {
   path == folder or below(path, folder) is not none
 }
 
+pub fn is_within_any(path: Str, folders: Set<Text>) -> Bool {
+  folders.has(path) or (path != "/" and is_within_any(parent(path), folders))
+}
+
 expect join("/", "a") == "/a" and join("/a", "b") == "/a/b"
 expect parent("/a/b") == "/a" and parent("/a") == "/"
 expect resolve("/a/b", "../.././c//d") == "/c/d" and resolve("/", "/b/../c") == "/b/../c"
 expect below("/a/b/c", "/a") == "b/c" and below("/a", "/") == "a"
 expect is_within("/a", "/a") and not is_within("/ab", "/a") and not is_within("/a", "/a/b")
+expect is_within_any("/a/b/c", Set.of(["/a"])) and not is_within_any("/ab", Set.of(["/a"]))

@@ -84,7 +84,10 @@ fn fresh_replay(home: Home, asked_about: [Text]) -> Replay {
 
   replay.follow_names(name => destination_of(name))
   home_path = io.real_path(home.folder)
-  replay.list_declared((folder, given) => listings.list(folder, given, home_path))
+  replay.list_declared(
+    condition.unreachable,
+    (folder, given) => listings.list(folder, given, home_path),
+  )
   replay
 }
 

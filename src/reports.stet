@@ -4,6 +4,7 @@ import ./contributions { Contribution }
 import ./declarations { DeclaredInput }
 import ./history { GapId, RunId, Version, VersionId }
 import ./inputs { Confidence, Input }
+import ./listings { Covered, Standing }
 import ./paths
 import ./staleness
 import ./wording { Wording, number, printable }
@@ -145,28 +146,40 @@ fn Page.add_declarations(edit self, id: VersionId, run: RunId) {
     if input.read.evidence is :declared { positions[input.read.path] = position }
   }
 
-  drifted = @ancestry.drifts[Int(run)].changes.group_by(((position, _)) => position)
+  drift = @ancestry.drifts[Int(run)]
+  changes = drift.changes.group_by(((position, _)) => position)
   for position, DeclaredInput { given, listing } in declared {
     is_group = not listing.is_own_name()
-    if is_group {
-      @add(
-        2,
-        "read {printable(given)} ({listing.files.size.with_noun("file", "files")}): declared input",
-      )
-    }
-
+    if is_group { @add(2, group_heading(given, listing.files)) }
     (indent, is_brief) = (if is_group { 3 } else { 2 }, is_group and @depth is :one_step)
     for file in listing.files {
-      if file.standing != :recorded { continue }
-      input = inputs[positions[file.path()]]
-      if is_brief and input.changes.is_empty() { continue }
-      @add_input(indent, input, is_itself: input.read.version == id)
+      if file.standing is :recorded {
+        input = inputs[positions[file.path()]]
+        if is_brief and input.changes.is_empty() { continue }
+        @add_input(indent, input, is_itself: input.read.version == id)
+      } else if not is_brief {
+        @add(indent, "read {@words.path(file.path())}: {declared_label(file.standing)}")
+      }
     }
 
-    for (_, change) in drifted.get(position) else [] {
+    for (_, change) in changes.get(position) else [] {
       @add(3, "since then, {@words.change(change)}")
     }
+
+    if drift.unreachable.has(position) { @add(3, "it can't be reached now") }
   }
+}
+
+fn group_heading(given: Str, files: [Covered]) -> Text {
+  is_outside = not files.is_empty() and files.all(file => file.standing is :outside)
+  label = declared_label(if is_outside { :outside } else { :recorded })
+  "read {printable(given)} ({files.size.with_noun("file", "files")}): {label}"
+}
+
+table declared_label(standing: Standing) -> Str {
+  :recorded => "declared input"
+  :outside  => "declared input, outside the watched folders"
+  :missed   => "declared input, in a version that wasn't recorded"
 }
 
 table maker_label(confidence: Confidence) -> Str {
@@ -189,7 +202,7 @@ fn Page.add_input(edit self, indent: Size, input: Input, is_itself: Bool) {
   @add(indent, match (input.read.evidence, is_itself) {
     (_, true) => "also opened or named this file itself"
     (:open, _) => "read {file}: {process} had it open"
-    (:declared, _) => "read {file}: declared input"
+    (:declared, _) => "read {file}: {declared_label(:recorded)}"
     (:named, _) if input.role is :output =>
       "probably replaced {file} unread: {process} had it on its command line, as a rerun"
     (:named, _) => "may have read {file}: {process} had it on its command line"

@@ -13,7 +13,8 @@ import ./remains { is_redirected }
 
 pub type Finding =
   | stale(Confidence, Change)
-  | unknown(VersionId)  // This ancestor may be a result, but its inputs were lost in a gap.
+  | unknown(VersionId)        // This ancestor may be a result, but its inputs were lost in a gap.
+  | unreachable(RunId, Size)  // That one of the run's declared inputs can't be reached.
 
 // Has an entry for each version that's stale or may be, including those that no longer exist. The
 // confidence is that of the weakest link in the best chain from a changed input.
@@ -29,6 +30,7 @@ pub fn findings(ancestry: Ancestry) -> Map<VersionId, Finding> {
   add_stale(ancestry, :probable, edit found)
   add_stale(ancestry, :possible, edit found)
   pass_on(ancestry, :possible, lost_in_gaps(ancestry), edit found)
+  pass_on(ancestry, :possible, out_of_reach(ancestry), edit found)
   found
 }
 
@@ -54,7 +56,20 @@ spec fn is_justified(ancestry: Ancestry, node: Size, finding: Finding) -> Bool {
     }
     :unknown(lost) =>
       is_from_gap(ancestry.history, lost) and ancestry.descends(node, Int(lost), :possible)
+    :unreachable(run, position) => any ancestor: Size {
+      ancestry.descends(node, ancestor, :possible)
+        and is_out_of_reach(ancestry, ancestor, run, position)
+    }
   }
+}
+
+// Whether a run went into a version, or into one of its layers, and that input can't be reached.
+spec fn is_out_of_reach(ancestry: Ancestry, node: Size, run: RunId, position: Size) -> Bool {
+  drift = ancestry.drifts.get(Int(run)) else return false
+  node < ancestry.contributions.size
+    and drift.unreachable.has(position)
+    and ((any part in ancestry.contributions[node] { part.run == run })
+      or any layer in ancestry.layers[node] { layer.1.run == run })
 }
 
 spec fn is_from_gap(history: History, id: VersionId) -> Bool {
@@ -302,6 +317,22 @@ fn lost_in_gaps(ancestry: Ancestry) -> Map<Size, Finding> {
   for id: VersionId, version in ancestry.history.versions {
     if version.origin is :gap(_) and ancestry.remains[Int(id)].is_result {
       found[Int(id)] = :unknown(id)
+    }
+  }
+
+  found
+}
+
+fn out_of_reach(ancestry: Ancestry) -> Map<Size, Finding> {
+  claim every node, finding in result {
+    finding is :unreachable(run, position) and is_out_of_reach(ancestry, node, run, position)
+  }
+
+  var found = Map<Size, Finding>()
+  for node in 0..ancestry.contributions.size {
+    for run in ancestry.runs_behind(node) {
+      position = ancestry.drifts[Int(run)].unreachable.first() else continue
+      found[node] = :unreachable(run, position)
     }
   }
 

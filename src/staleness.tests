@@ -11,6 +11,7 @@ fn summary(story: Story) -> List<Text> {
       match finding {
         :stale(confidence, change) => "{path}: {confidence} from {change.path}"
         :unknown(_) => "{path}: unknown"
+        :unreachable(_, _) => "{path}: unreachable"
       }
     })
     .sorted()
@@ -464,6 +465,7 @@ test "no result is called stale unless an input was replaced, or surely so unles
       }
       :unknown(lost) =>
         expect world.contents[lost].is_from_gap and world.conceivable_ancestry(id).has(lost)
+      :unreachable(_, _) => panic("nothing was declared")
     }
   }
 }

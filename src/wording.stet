@@ -83,6 +83,8 @@ pub fn Wording.doubt(self, doubt: Doubt) -> Text {
       "{@runs([run])} may have read {@version(id)} before replacing it, but that isn't traced"
     :covers_nothing(run, given) => "{@declared(run, given)}, which covered no file"
     :unreadable_input(run, given) => "{@declared(run, given)}, which couldn't be read in full"
+    :unwatched_input(run, given) =>
+      "{@declared(run, given)}, which leads outside the watched folders"
   }
 }
 
@@ -104,6 +106,7 @@ pub fn Wording.change(self, change: Change) -> Text {
 table difference_label(difference: Difference) -> Str {
   :added   => "was added"
   :removed => "was removed"
+  :changed => "has changed"
 }
 
 table staleness_label(confidence: Confidence) -> Str {
@@ -116,5 +119,9 @@ pub fn Wording.finding(self, finding: Finding) -> Text {
   match finding {
     :stale(confidence, change) => "{staleness_label(confidence)}, as {@change(change)}"
     :unknown(id) => "can't tell if it's stale, as {@version(id)} changed in a gap"
+    :unreachable(run, position) => {
+      given = @history.runs[run].launch.declared.inputs[position].given
+      "can't tell if it's stale, as {printable(given)} can't be reached"
+    }
   }
 }
