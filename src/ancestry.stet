@@ -478,10 +478,10 @@ fn Ancestry.own_doubts(self, id: VersionId) -> List<Doubt> {
   spec made = @history.versions[id]
 
   // Unless it was there first, it's free of doubt only if it has one maker, which was seen with it
-  // and was going at every write, and there's no sign of another writer.
+  // or declared it, and was going at every write, and there's no sign of another writer.
   claim if result.is_empty() and made.origin != :already_there {
     @history.makers(id)[..] is [maker]
-      and made.authorship.was_seen(maker)
+      and (made.authorship.was_seen(maker) or made.authorship.declarers.has(maker))
       and made.authorship.throughout.has(maker)
       and not made.authorship.has_second_writer
   }
@@ -520,9 +520,10 @@ fn Ancestry.own_doubts(self, id: VersionId) -> List<Doubt> {
     (:already_there, _) => {}
     (:gap(gap), _) => doubts.push(:changed_in_gap(id, gap))
     (:written, 0) => doubts.push(:changed_outside_runs(id))
-    (:written, 1) => if not version.authorship.was_seen(makers[0]) {
+    (:written, 1) => if not version.authorship.was_seen(makers[0])
+        and not version.authorship.declarers.has(makers[0]) {
       doubts.push(:unseen_write(id))
-    } else if not version.authorship.is_witnessed() or version.authorship.has_second_writer {
+    } else if not version.authorship.is_attested() or version.authorship.has_second_writer {
       doubts.push(:other_writer(id))
     }
     (:written, _) => doubts.push(:several_makers(id))

@@ -1,5 +1,6 @@
 // Decides which runs could have made one version of a file. The system reports that a file was
-// written, but not by whom, so this weighs who was running against who was seen holding it.
+// written, but not by whom, so this weighs who was running against who was seen holding it, or
+// declared it as an output.
 import ./history { RunId }
 import ./observations { Holder }
 
@@ -7,10 +8,12 @@ pub type Authorship {
   pub readonly running: List<RunId> = [],     // These were running at some write.
   pub readonly throughout: List<RunId> = [],  // These were running at every write.
   pub readonly witnesses: List<Holder> = [],
+  pub readonly declarers: List<RunId> = [],  // These declared it as an output.
   pub readonly has_second_writer: Bool = false,
 }
   claim every run in @throughout { @running.has(run) }
   claim every witness in @witnesses { @running.has(witness.run) }
+  claim every run in @declarers { @running.has(run) }
 
 pub fn Authorship.nobody() -> Authorship { Authorship {} }
 
@@ -61,6 +64,16 @@ pub fn Authorship.add_witness(edit self, holder: Holder) -> Bool {
   true
 }
 
+// A declaration is only evidence for a run that overlapped a write.
+pub fn Authorship.add_declarer(edit self, run: RunId) {
+  // It rules out no other candidate, and doesn't outweigh a run that was seen.
+  claim every other: RunId {
+    @candidates().has(other) == (old self).candidates().has(other)
+  }
+
+  if @running.has(run) { @declarers.push_unique(run) }
+}
+
 // Notes a sign that the file was opened for writing more than once.
 pub fn Authorship.contest(edit self) {
   claim every run in @running { @candidates().has(run) }
@@ -77,6 +90,11 @@ pub fn Authorship.is_witnessed(self) -> Bool {
   claim result == @witnesses.any(witness => @throughout.has(witness.run))
 
   @throughout.any(run => @was_seen(run))
+}
+
+// The same, for a run that was either seen with the file or declared it.
+pub fn Authorship.is_attested(self) -> Bool {
+  @is_witnessed() or @declarers.any(run => @throughout.has(run))
 }
 
 pub fn Authorship.candidates(self) -> List<RunId> {

@@ -70,16 +70,16 @@ pub fn contributions_to(
 
   claim has_makers_inputs(result, inputs, version)
 
-  // A link is only sure if there's one candidate, and it was seen.
+  // A link is only sure if there's one candidate, and it was seen or declared the file.
   claim every part in result {
     (part.confidence is :possible) == (version.authorship.candidates().size > 1)
-      and (part.confidence != :seen or version.authorship.is_witnessed())
+      and (part.confidence != :seen or version.authorship.is_attested())
   }
 
   makers = version.authorship.candidates()
   confidence: Confidence = if makers.size > 1 {
     :possible
-  } else if version.authorship.is_witnessed() {
+  } else if version.authorship.is_attested() {
     :seen
   } else {
     :probable

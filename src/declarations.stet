@@ -2,11 +2,49 @@
 import ./history { RunId }
 import ./listings { Covered, Listing }
 import ./observations { Holder, Observation }
+import ./paths
+import ./patterns
 
-pub data Declarations { inputs: List<DeclaredInput> = [] }
+pub data Declarations {
+  inputs: List<DeclaredInput> = [],
+  outputs: Outputs = Outputs {},
+  redirected: Set<Text> = Set(),  // The real paths that its output was sent to.
+}
 
 // A PATH as it was typed, and what it covered at launch.
 pub data DeclaredInput { given: Text, listing: Listing }
+
+// What `--out` covers, by real paths.
+pub data Outputs {
+  names: Set<Text> = Set(),  // Each is a file's own name or a folder's, and needn't exist yet.
+  patterns: Map<Text, List<List<Text>>> = Map(),  // The parts of each, by where it starts.
+}
+
+pub fn Outputs.covers(self, path: Str) -> Bool {
+  paths.is_within_any(path, @names) or @matches_from(path, path)
+}
+
+// Whether a pattern that starts at `folder` or above it matches a path.
+fn Outputs.matches_from(self, folder: Str, path: Str) -> Bool {
+  if @patterns.is_empty() { return false }
+  if @patterns.get(folder) is some(found)
+      and found.any(parts => patterns.matches_path(parts, path[folder.size..])) {
+    return true
+  }
+
+  folder != "/" and @matches_from(paths.parent(folder), path)
+}
+
+// The files in a folder's or a pattern's listing that count as inputs.
+pub fn Declarations.without_outputs(self, take listing: Listing) -> Listing {
+  listing.files.retain(file => {
+    not @redirected.has(file.path())
+      and not @outputs.covers(file.path())
+      and not (file.link is some(link) and @outputs.covers(link))
+  })
+
+  listing
+}
 
 // What makes a declared file one of a run's inputs.
 pub fn reading(run: RunId, file: Covered) -> Observation {

@@ -3,30 +3,63 @@
 import io
 import system
 import tasks
-import ./declarations { Declarations, DeclaredInput }
+import unix { Process }
+import ./declarations { Declarations, DeclaredInput, Outputs }
 import ./home { Home }
 import ./listings
+import ./procfs
 import ./stamps { Stamp }
 
 // The PATHs as they were typed.
-pub data Given { inputs: List<Text> }
+pub data Given { inputs: List<Text>, outputs: List<Text> }
 
 pub fn declare(home: Home, folder: Str, given: Given) -> Declarations {
+  if given.inputs.is_empty() and given.outputs.is_empty() { return Declarations {} }
   home_path = io.real_path(home.folder)
-  inputs = given.inputs.map(path => {
+  var declared = Declarations {
+    outputs: outputs_at(folder, given.outputs, home_path),
+    redirected: redirected_outputs(),
+  }
+
+  for path in given.inputs {
     var listing = listings.list(folder, path, home_path)
-    if listing.is_own_name() and not can_open(listing.files[0].name) {
+    if not listing.is_own_name() {
+      listing = declared.without_outputs(listing)
+    } else if not can_open(listing.files[0].name) {
       listing.unreadable.push(listing.files[0].name)
     }
 
-    DeclaredInput { given: path, listing }
-  })
-
-  for input in inputs {
-    for file in input.listing.files { wait_until_reliable(file.stamp) }
+    for file in listing.files { wait_until_reliable(file.stamp) }
+    declared.inputs.push(DeclaredInput { given: path, listing })
   }
 
-  Declarations { inputs }
+  declared
+}
+
+fn outputs_at(folder: Str, given: [Text], home: Str) -> Outputs {
+  var outputs = Outputs {}
+  for path in given {
+    name = listings.absolute(folder, path) else continue
+    outputs.names.extend([listings.landing(name), listings.own_place(name)])
+    for (start, parts) in listings.branches(folder, path, home) {
+      outputs.patterns.get_or_insert(start, []).push_unique(parts)
+    }
+  }
+
+  outputs
+}
+
+// The files that the command will begin with open, for writing only or as its standard streams.
+fn redirected_outputs() -> Set<Text> {
+  pid = Process.pid()
+  Set.of(procfs.open_files(pid).by_descriptor.filter_map(((descriptor, file)) => {
+    mode = try procfs.open_mode(pid, descriptor, file.inode)
+    if file.kind != :file or not mode.writes or (mode.reads and descriptor is not 1 | 2) {
+      return none
+    }
+
+    procfs.opened_path(pid, descriptor)
+  }))
 }
 
 // A file may have no watch on it, and then a change after the launch has to give another stamp.

@@ -11,7 +11,13 @@ pub data Drift { changes: List<(Size, Change)> = [], unreachable: List<Size> = [
 pub fn drift_of(history: History, run: Run) -> Drift {
   var drift = Drift {}
   for position, input in run.launch.declared.inputs {
-    now = history.listings.get((run.launch.folder, input.given)) else continue
+    found = history.listings.get((run.launch.folder, input.given)) else continue
+    now = if input.listing.is_own_name() {
+      found
+    } else {
+      run.launch.declared.without_outputs(found)
+    }
+
     comparison = compare(history, input.listing, now)
     drift.changes.append(comparison.changes.map(change => (Size(position), change)))
     if comparison.is_partial { drift.unreachable.push(position) }

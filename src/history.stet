@@ -283,11 +283,20 @@ fn History.change(edit self, at: Moment, observation: Observation) -> Bool {
     :folder_dropped(folder) => @folders.retain(other => other != folder)
     :run_began(launch) => @begin_run(at, launch)
     :run_ended(run) => @end_run(at, run)
-    :written(path) => return @write(at, path)
+    :written(path) => {
+      if not @write(at, path) { return false }
+      @credit_declarers(path)
+    }
     :closed(path) => return @close(path)
-    :moved(from, to) => return @move(at, from, to)
+    :moved(from, to) => {
+      if not @move(at, from, to) { return false }
+      @credit_declarers(to)
+    }
     :removed(path) => return @remove(path)
-    :returned(id, path) => @rename(at, id, path)
+    :returned(id, path) => {
+      @rename(at, id, path)
+      @credit_declarers(path)
+    }
     :held_for_writing(path, holder) => return @hold_for_writing(path, holder)
     :read(path, holder, evidence) => return @add_read(path, holder, evidence)
     :stamped(path, stamp) => return @set_stamp(path, stamp)
@@ -449,6 +458,16 @@ fn History.write(edit self, at: Moment, path: Str) -> Bool {
   if not holders.is_empty() { @holders[id] = holders }
   @unclosed.add(id)
   true
+}
+
+// Notes which of the runs that are going declared a file that has just been written or renamed.
+fn History.credit_declarers(edit self, path: Str) {
+  id = @current(path) else panic("a file has just been put there")
+  for run in @active {
+    if @runs[run].launch.declared.outputs.covers(path) {
+      @versions[id].authorship.add_declarer(run)
+    }
+  }
 }
 
 fn History.gap_base_of(self, id: VersionId) -> VersionId? {

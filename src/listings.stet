@@ -18,7 +18,13 @@ pub data Listing {
 pub data Root { path: Text, inode: Int, is_file: Bool }
 
 // A name is absolute, but may go through links. If it does, `target` is its real path.
-pub data Covered { name: Text, target: Text? = none, stamp: Stamp, standing: Standing = :recorded }
+pub data Covered {
+  name: Text,
+  target: Text? = none,
+  link: Text? = none,  // If it was found in a folder as a link, where that link is.
+  stamp: Stamp,
+  standing: Standing = :recorded,
+}
 
 // Whether the history has the version that a file had at launch. The recorder fills this in.
 pub type Standing =
@@ -45,26 +51,63 @@ pub fn list(folder: Str, given: Str, home: Str) -> Listing {
   take search.listing
 }
 
+// Where a pattern's files are or will be: real paths, each with the parts to match below it.
+// There's one for where it starts, and more if it goes through links. A PATH that's no pattern has
+// none.
+pub fn branches(folder: Str, given: Str, home: Str) -> List<(Text, List<Text>)> {
+  (name, parts) = split(folder, given) else return []
+  if parts.is_empty() { return [] }
+  var search = Search { home, branches: [(landing(name), parts)] }
+  if search.follow(name) is some((path, file)) { search.visit(name, path, file, parts[..]) }
+  take search.branches
+}
+
+// The real path that a file would get if it were written under a name, once its folders are made.
+pub fn landing(name: Str) -> Text {
+  io.real_path(system.any_path(name)) catch e {
+    if e.reason != :missing { return name }
+    place = own_place(name)
+    link = file_details.link_target(system.any_path(place)) catch _ { return place }
+    landing(absolute(paths.parent(place), system.decode_file_name(link)) else place)
+  }
+}
+
+// The same if it were renamed there, which replaces a link and doesn't follow it.
+pub fn own_place(name: Str) -> Text {
+  paths.join(landing(paths.parent(name)), name.cut_last('/').1 else panic("the name is absolute"))
+}
+
+pub fn absolute(folder: Str, given: Str) -> Text? {
+  start = if given.starts_with("/") { "/" } else { folder }
+  if start.is_empty() { none } else { paths.resolve(start, given) }
+}
+
 // An absolute name with no wildcards, and the parts of a pattern that come after it.
 fn split(folder: Str, given: Str) -> (Text, List<Text>)? {
+  whole = try absolute(folder, given)
   start = if given.starts_with("/") { "/" } else { folder }
-  if start.is_empty() { return none }
-  whole = paths.resolve(start, given)
-  var parts = given.split('/').filter(part => not part.is_empty()).map(part => Text(part))
+  var parts = given.split('/').filter(part => part is not "" | ".").map(part => Text(part))
   first = parts.find_where(part => patterns.has_wildcard(part)) else return (whole, [])
   if (examine(whole) catch _ { none }) is not none { return (whole, []) }
-  if given.ends_with("/") { parts.push(".") }
+  if given.ends_with("/") or given.ends_with("/.") { parts.push(".") }  // Only a folder has this.
   (paths.resolve(start, parts[..first].join("/")), copy parts[first..])
 }
 
-type Search { home: Text, listing: Listing = Listing {} }
+type Search { home: Text, listing: Listing = Listing {}, branches: List<(Text, List<Text>)> = [] }
 
 // `pattern` is what's left to match, or none if all that's there is wanted.
-fn Search.visit(edit self, name: Str, path: Str, file: Metadata, pattern: [Text]?) {
+fn Search.visit(
+  edit self,
+  name: Str,
+  path: Str,
+  file: Metadata,
+  pattern: [Text]?,
+  link: Str? = none,
+) {
   is_matched = pattern is some(parts) and parts.is_empty()
   if file.kind is :file and (pattern is none or is_matched) {
     target: Text? = if path == name { none } else { path }
-    @listing.files.push(Covered { name, target, stamp: Stamp.of(file) })
+    @listing.files.push(Covered { name, target, link, stamp: Stamp.of(file) })
   }
 
   if file.kind != :folder or is_matched or path == @home { return }
@@ -76,7 +119,9 @@ fn Search.visit(edit self, name: Str, path: Str, file: Metadata, pattern: [Text]
   for entry in entries {
     rest: [Text]? = if pattern is some(parts) { parts[1..] } else { none }
     inner_name = if entry == "." { Text(name) } else { paths.join(name, entry) }
-    @visit_entry(inner_name, paths.resolve(path, entry), rest)
+    inner_path = paths.resolve(path, entry)
+    if entry == ".." { @add_branch(inner_path, rest) }
+    @visit_entry(inner_name, inner_path, rest)
   }
 }
 
@@ -85,9 +130,16 @@ fn Search.visit_entry(edit self, name: Str, path: Str, pattern: [Text]?) {
   file = found else return
   if file.kind != :link { return @visit(name, path, file, pattern) }
   (target, linked) = @follow(name) else return @listing.broken_links.push(name)
+  @add_branch(target, pattern)
 
   // A link to a folder that no part of the PATH asked for may lead anywhere, even back up.
-  if linked.kind is :file or pattern is not none { @visit(name, target, linked, pattern) }
+  if linked.kind is :file or pattern is not none {
+    @visit(name, target, linked, pattern, link: path)
+  }
+}
+
+fn Search.add_branch(edit self, path: Str, pattern: [Text]?) {
+  if pattern is some(parts) { @branches.push((path, copy parts)) }
 }
 
 // The real path that a name leads to, and what's there.

@@ -25,7 +25,8 @@ type Action =
   | serve                         // be the recorder, in the foreground
 
 data Declared {
-  inputs: List<cli.File>,  // a file, a folder or a quoted pattern that the command reads
+  inputs: List<cli.File>,   // a file, a folder or a quoted pattern that the command reads
+  outputs: List<cli.File>,  // one that it makes
 }
 
 data Which {
@@ -37,7 +38,7 @@ data Starting {
 }
 
 Action is cli.Cli
-Declared is cli.Cli { inputs as "--in PATH" }
+Declared is cli.Cli { inputs as "--in PATH", outputs as "--out PATH" }
 Starting is cli.Cli
 Which is cli.Cli { version as "--version N" }
 
@@ -51,7 +52,11 @@ fn perform(action: Action) -> u8 {
     :watch(folder) => watch(Home.open(), folder.path())
     :unwatch(folder) => _ = client.call(Home.open(), :unwatch(locate(folder.text())))
     :run(program, arguments, declared) => {
-      given = Given { inputs: declared.inputs.map(path => Text(path.text())) }
+      given = Given {
+        inputs: declared.inputs.map(path => Text(path.text())),
+        outputs: declared.outputs.map(path => Text(path.text())),
+      }
+
       return launch.run(program.text(), arguments.texts(), given)
     }
     :why(file, which) =>

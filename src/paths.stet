@@ -30,6 +30,7 @@ pub fn is_within(path: Str, folder: Str) -> Bool {
 }
 
 pub fn is_within_any(path: Str, folders: Set<Text>) -> Bool {
+  if folders.is_empty() { return false }
   folders.has(path) or (path != "/" and is_within_any(parent(path), folders))
 }
 

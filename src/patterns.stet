@@ -12,6 +12,12 @@ pub fn matches(part: Str, name: Str) -> Bool {
   part == name or (glob.fnmatch(part, name, as_in_a_shell) catch _ { false })
 }
 
+pub fn matches_path(parts: [Text], relative: Str) -> Bool {
+  names = relative.split('/').filter(name => not name.is_empty())
+  names.size == parts.size and every at, name in names { matches(parts[at], name) }
+}
+
+expect matches_path(["*", "a"], "b/a") and not matches_path(["*"], "b/a") and matches_path([], "")
 expect matches("*.csv", "a.csv") and not matches("*.csv", ".a.csv") and matches(".*", ".a")
 expect matches("?[a-c]", "éb") and not matches("[!a]", "a") and not matches("[^a]", "a")
 expect matches("a[1]", "a[1]") and matches("a[1]", "a1") and matches("a[*", "a[b")

@@ -96,8 +96,13 @@ pub fn named_file(pid: Pid, name: Str) -> Metadata? {
 }
 
 // Its real path, unless it has none, as when it has been removed.
-pub fn working_folder(pid: Pid) -> Text? {
-  io.real_path(system.any_path("/proc/{pid}/cwd")) catch e {
+pub fn working_folder(pid: Pid) -> Text? { real_path("/proc/{pid}/cwd") }
+
+// The same for a file that it has open.
+pub fn opened_path(pid: Pid, descriptor: Int) -> Text? { real_path("/proc/{pid}/fd/{descriptor}") }
+
+fn real_path(link: Str) -> Text? {
+  io.real_path(system.any_path(link)) catch e {
     if is_our_fault(e) { fail e } else { none }
   }
 }

@@ -80,9 +80,9 @@ fn Page.add_version(edit self, id: VersionId) {
 
   for part in @ancestry.contributions[Int(id)] { @add_contribution(id, part) }
   for run in version.authorship.running {
-    if not makers.has(run) {
-      @add(1, "also going, but not seen with it: {words.run(run)}")
-    }
+    if makers.has(run) { continue }
+    @add(1, "also going, but not seen with it: {words.run(run)}")
+    if version.authorship.declarers.has(run) { @add(2, "evidence: {write_evidence(version, run)}") }
   }
 }
 
@@ -189,8 +189,16 @@ table maker_label(confidence: Confidence) -> Str {
 }
 
 fn write_evidence(version: Version, run: RunId) -> Text {
-  witness = version.authorship.witnesses.first_where(holder => holder.run == run)
-    else return "it was going when the file was written, but wasn't seen with it"
+  match (version.authorship.declarers.has(run), sighting(version, run)) {
+    (true, some(seen)) => "declared output, and {seen}"
+    (true, none) => "declared output"
+    (false, some(seen)) => seen
+    (false, none) => "it was going when the file was written, but wasn't seen with it"
+  }
+}
+
+fn sighting(version: Version, run: RunId) -> Text? {
+  witness = try version.authorship.witnesses.first_where(holder => holder.run == run)
   if witness.is_inherited { return "it began with the file open for writing" }
   "{printable(witness.process)} had the file open for writing"
 }
@@ -231,8 +239,8 @@ fn origin(words: Wording, id: VersionId) -> Text {
     (:gap(gap), _) => "unexplained, because of {words.gap(gap)}"
     (:written, []) => "written outside any recorded run"
     (:written, [run]) => {
-      is_seen = words.history.versions[id].authorship.is_witnessed()
-      "{maker_label(if is_seen { :seen } else { :probable })} {words.run(run)}"
+      is_sure = words.history.versions[id].authorship.is_attested()
+      "{maker_label(if is_sure { :seen } else { :probable })} {words.run(run)}"
     }
     (:written, runs) => "made by one or more of {words.runs(runs)}"
   }

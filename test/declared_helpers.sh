@@ -36,3 +36,6 @@ both() {
   same "$(listed)" "out/chart: $1
 out/total: $1"
 }
+
+agg() { run --in 'st/*.csv' --out "${1:-out/total}" ./agg; }
+plot() { run --in out/total --out out/chart "${1:-./plot}"; }
