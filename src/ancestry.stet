@@ -5,7 +5,7 @@ import ./contributions { Contribution, contributions_to, has_makers_inputs, is_w
 import ./drift { Drift, drift_of }
 import ./history { GapId, History, RunId, Version, VersionId }
 import ./inputs { Confidence, Input, are_judged, inputs_by_run }
-import ./remains { Remains, is_redirected, keeps_contents, remains_by_version }
+import ./remains { Remains, is_afresh, keeps_contents, remains_by_version }
 import ./spread {
   Steps, has_edge, leads_in, leads_on, leads_to, paths_turn_around, reversed, spread,
 }
@@ -498,6 +498,7 @@ fn Ancestry.own_doubts(self, id: VersionId) -> List<Doubt> {
     result.has(:may_keep_contents(id, earlier))
       or result.has(:may_hold(id, earlier))
       or made.is_appended
+      or not made.remakers().is_empty()
       or @unexplained_bases[Int(id)] == earlier
       or (any run in @history.makers(id) { @history.versions[earlier].readers.has(run) })
       or any witness in made.authorship.witnesses { witness.is_inherited }
@@ -534,8 +535,8 @@ fn Ancestry.own_doubts(self, id: VersionId) -> List<Doubt> {
   held = @held_versions(id)
   for earlier in held { doubts.push(:may_hold(id, earlier)) }
 
-  // The system doesn't report whether a file was emptied, so only a shell's `>` is sure to do that.
-  if version.overwrote is some(earlier) and not makers.is_empty() and not is_redirected(version) {
+  // The system doesn't report whether a file was emptied, so that takes a `>` or a declaration.
+  if version.overwrote is some(earlier) and not makers.is_empty() and not is_afresh(version) {
     if not held.has(earlier) and not @is_traced_to(id, earlier) {
       doubts.push(:may_keep_contents(id, earlier))
     }

@@ -9,11 +9,13 @@ pub type Authorship {
   pub readonly throughout: List<RunId> = [],  // These were running at every write.
   pub readonly witnesses: List<Holder> = [],
   pub readonly declarers: List<RunId> = [],  // These declared it as an output.
+  pub readonly remakers: List<RunId> = [],   // Those that declared that they make it afresh.
   pub readonly has_second_writer: Bool = false,
 }
   claim every run in @throughout { @running.has(run) }
   claim every witness in @witnesses { @running.has(witness.run) }
   claim every run in @declarers { @running.has(run) }
+  claim every run in @remakers { @declarers.has(run) }
 
 pub fn Authorship.nobody() -> Authorship { Authorship {} }
 
@@ -65,13 +67,15 @@ pub fn Authorship.add_witness(edit self, holder: Holder) -> Bool {
 }
 
 // A declaration is only evidence for a run that overlapped a write.
-pub fn Authorship.add_declarer(edit self, run: RunId) {
+pub fn Authorship.add_declarer(edit self, run: RunId, remakes: Bool) {
   // It rules out no other candidate, and doesn't outweigh a run that was seen.
   claim every other: RunId {
     @candidates().has(other) == (old self).candidates().has(other)
   }
 
-  if @running.has(run) { @declarers.push_unique(run) }
+  if not @running.has(run) { return }
+  @declarers.push_unique(run)
+  if remakes { @remakers.push_unique(run) }
 }
 
 // Notes a sign that the file was opened for writing more than once.
@@ -95,6 +99,10 @@ pub fn Authorship.is_witnessed(self) -> Bool {
 // The same, for a run that was either seen with the file or declared it.
 pub fn Authorship.is_attested(self) -> Bool {
   @is_witnessed() or @declarers.any(run => @throughout.has(run))
+}
+
+pub fn Authorship.remaking_candidates(self) -> List<RunId> {
+  @remakers.filter(run => @candidates().has(run))
 }
 
 pub fn Authorship.candidates(self) -> List<RunId> {

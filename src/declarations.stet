@@ -9,6 +9,7 @@ pub data Declarations {
   inputs: List<DeclaredInput> = [],
   outputs: Outputs = Outputs {},
   redirected: Set<Text> = Set(),  // The real paths that its output was sent to.
+  updated: Set<Text> = Set(),     // Those of the files that `--in` names and `--out` covers.
 }
 
 // A PATH as it was typed, and what it covered at launch.
@@ -33,6 +34,11 @@ fn Outputs.matches_from(self, folder: Str, path: Str) -> Bool {
   }
 
   folder != "/" and @matches_from(paths.parent(folder), path)
+}
+
+// Whether a write to a file during the run is taken to make it afresh.
+pub fn Declarations.remakes(self, path: Str) -> Bool {
+  @outputs.names.has(path) and not @updated.has(path)
 }
 
 // The files in a folder's or a pattern's listing that count as inputs.

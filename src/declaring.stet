@@ -23,10 +23,12 @@ pub fn declare(home: Home, folder: Str, given: Given) -> Declarations {
 
   for path in given.inputs {
     var listing = listings.list(folder, path, home_path)
-    if not listing.is_own_name() {
+    if listing.is_own_name() {
+      file = listing.files[0]
+      if declared.outputs.covers(file.path()) { declared.updated.add(file.path()) }
+      if not can_open(file.name) { listing.unreadable.push(file.name) }
+    } else {
       listing = declared.without_outputs(listing)
-    } else if not can_open(listing.files[0].name) {
-      listing.unreadable.push(listing.files[0].name)
     }
 
     for file in listing.files { wait_until_reliable(file.stamp) }

@@ -18,7 +18,7 @@ pub fn drift_of(history: History, run: Run) -> Drift {
       run.launch.declared.without_outputs(found)
     }
 
-    comparison = compare(history, input.listing, now)
+    comparison = compare(history, run, input.listing, now)
     drift.changes.append(comparison.changes.map(change => (Size(position), change)))
     if comparison.is_partial { drift.unreachable.push(position) }
   }
@@ -29,7 +29,7 @@ pub fn drift_of(history: History, run: Run) -> Drift {
 // It's partial if some of the PATH can no longer be reached.
 data Comparison { changes: List<Change> = [], is_partial: Bool }
 
-fn compare(history: History, then: Listing, now: Listing) -> Comparison {
+fn compare(history: History, run: Run, then: Listing, now: Listing) -> Comparison {
   if is_unplugged(history, then, now) { return Comparison { is_partial: true } }
   var changes = List<Change>()
   unreadable = Set.of(now.unreadable)
@@ -37,7 +37,7 @@ fn compare(history: History, then: Listing, now: Listing) -> Comparison {
   (broken_links, positions) = (Set.of(now.broken_links), positions_by_name(now))
   for file in then.files {
     if positions.get(file.name) is some(position) {
-      if has_changed_unwatched(history, file, now.files[position]) {
+      if has_changed_unwatched(history, run, file, now.files[position]) {
         changes.push(difference_at(file.name, :changed))
       }
     } else if paths.is_within_any(file.name, unreadable)
@@ -64,8 +64,11 @@ fn is_unplugged(history: History, then: Listing, now: Listing) -> Bool {
   now.files.is_empty() and now.root?.inode != root.inode and not history.is_watched(root.path)
 }
 
-fn has_changed_unwatched(history: History, then: Covered, now: Covered) -> Bool {
-  then.stamp != now.stamp and (then.standing != :recorded or not history.is_watched(then.path()))
+fn has_changed_unwatched(history: History, run: Run, then: Covered, now: Covered) -> Bool {
+  is_being_updated = run.ended is none and run.launch.declared.updated.has(then.path())
+  now.stamp != (run.updates.get(then.path()) else then.stamp)
+    and not is_being_updated
+    and (then.standing != :recorded or not history.is_watched(then.path()))
 }
 
 fn positions_by_name(listing: Listing) -> Map<Text, Size> {

@@ -22,8 +22,10 @@ pub data Run {
   launch: Launch,
   began: Moment,
   ended: Moment? = none,
-  reads: List<Read> = [],  // In the order that they were first seen.
-  declared_at: Tick = 0,   // When its declared inputs were noted.
+  last_tick: Tick? = none,            // When it ended.
+  updates: Map<Text, Stamp> = Map(),  // What the files that it was updating looked like then.
+  reads: List<Read> = [],             // In the order that they were first seen.
+  declared_at: Tick = 0,              // When its declared inputs were noted.
   first_blackout: GapId? = none,
   first_hidden: Tick? = none,  // When one of its processes first hid its files.
   session: Int,  // How often the recorder had started. After a reboot, pipes reuse their inodes.
@@ -40,6 +42,7 @@ pub data Read {
   first: Tick,
   last: Tick,
   was_gone_at_end: Bool = false,  // When the run ended, there was no file at the path.
+  is_updated: Bool = false,       // It was declared as an output too.
 }
 
 // The names that stand for it. If no command line gave one, that's its path.
@@ -159,16 +162,21 @@ pub fn History.unattended(self) -> List<VersionId> {
 }
 
 // The unexplained contents that a version was written on top of. A run that was going during the
-// gap may have had the file open all along, so what it writes afterward doesn't replace them.
+// gap may have had the file open all along, so what it writes afterward doesn't replace them. But a
+// run that began later may have declared that it makes the file afresh.
 pub fn History.unexplained_base(self, version: Version) -> VersionId? {
   claim result is none or result == version.gap_base
   claim if @is_written_across_gap(version) { result == version.gap_base }
 
   base = try version.gap_base
   :gap(gap) = @versions[base].origin else panic("a gap base comes from a gap")
-  spans_gap = version.authorship.candidates()
-    .any(run => @gaps[gap].running.has(run) or @runs[run].launch.is_late)
-  if spans_gap { base } else { none }
+  is_kept = version.authorship.candidates().any(run => @may_span(run, gap))
+    and version.remakers().all(run => @may_span(run, gap))
+  if is_kept { base } else { none }
+}
+
+fn History.may_span(self, run: RunId, gap: GapId) -> Bool {
+  @gaps[gap].running.has(run) or @runs[run].launch.is_late
 }
 
 // The commands that were going unfollowed when a version was first written.
@@ -302,6 +310,7 @@ fn History.change(edit self, at: Moment, observation: Observation) -> Bool {
     :stamped(path, stamp) => return @set_stamp(path, stamp)
     :gap(cause) => @add_gap(at, cause)
     :found(path, stamp) => return @find(at, path, stamp)
+    :updated(run, path, stamp) => @runs[run].updates[path] = stamp
     :process_hidden(run) => {
       if @runs[run].first_hidden is not none { return false }
       @runs[run].first_hidden = @tick
@@ -325,6 +334,7 @@ fn History.end_run(edit self, at: Moment, run: RunId) {
   claim @has_no_new_maker(old self) and @has_no_new_reader(old self)
 
   @runs[run].ended = at
+  @runs[run].last_tick = @tick
   @active.retain(other => other != run)
   for _, edit holders in @holders { holders.retain(holder => holder.run != run) }
   @last_activity = @tick
@@ -351,6 +361,7 @@ fn History.add_read(edit self, path: Str, holder: Holder, evidence: ReadEvidence
 
   version = @current(path) else return false
   name = given_name(path, holder, evidence)
+  is_updated = @runs[holder.run].launch.declared.updated.has(path)
   edit reads = @runs[holder.run].reads
   edit positions = @read_positions.get_or_insert(holder.run, Map())
   if positions.get(version) is some(position) {
@@ -375,6 +386,7 @@ fn History.add_read(edit self, path: Str, holder: Holder, evidence: ReadEvidence
       process: holder.process,
       given_names: if name is some(given) { [given] } else { [] },
       is_from_launch: holder.is_inherited,
+      is_updated: evidence is :declared and is_updated,
       first: @tick,
       last: @tick,
     })
@@ -464,8 +476,9 @@ fn History.write(edit self, at: Moment, path: Str) -> Bool {
 fn History.credit_declarers(edit self, path: Str) {
   id = @current(path) else panic("a file has just been put there")
   for run in @active {
-    if @runs[run].launch.declared.outputs.covers(path) {
-      @versions[id].authorship.add_declarer(run)
+    declared = @runs[run].launch.declared
+    if declared.outputs.covers(path) {
+      @versions[id].authorship.add_declarer(run, declared.remakes(path))
     }
   }
 }
@@ -530,6 +543,11 @@ fn Version.may_be_mapped(self) -> Bool { @readers.any(run => @authorship.was_see
 // If it was opened more than once, the time that wasn't seen may have emptied it.
 pub fn Version.is_surely_appended(self) -> Bool {
   @is_appended and not @was_reopened and not @authorship.has_second_writer
+}
+
+// The runs whose declarations say that it was made afresh, with nothing seen to the contrary.
+pub fn Version.remakers(self) -> List<RunId> {
+  if @is_appended { [] } else { @authorship.remaking_candidates() }
 }
 
 fn Version.add_witnesses(edit self, holders: [Holder]) {

@@ -1,5 +1,5 @@
 // Decides which of a run's reads were inputs, and whether each has changed since.
-import ./history { Destination, History, Read, RunId, Version, VersionId }
+import ./history { Destination, History, Read, RunId, Tick, Version, VersionId }
 import ./remains { Remains }
 import ./reruns { is_rerun }
 
@@ -206,7 +206,12 @@ fn judge(history: History, remains: [Remains], updates: Updates, run: RunId, rea
   version = history.versions[read.version]
   makers = history.makers(read.version)
   var input = Input { read, confidence: if read.evidence is :named { :probable } else { :seen } }
-  is_own = read.evidence != :declared and makers == [run] and version.authorship.was_seen(run)
+  is_own = if read.evidence is :declared {
+    read.is_updated and makers.has(run) and not is_after_run(history, run, version.last_write)
+  } else {
+    makers == [run] and version.authorship.was_seen(run)
+  }
+
   if version.last_write > read.first and not is_own {
     // If the run is a candidate, the later write may well have been its own.
     confidence: Confidence = if makers.has(run) { :possible } else { :probable }
@@ -248,16 +253,20 @@ fn judge(history: History, remains: [Remains], updates: Updates, run: RunId, rea
     // Either the run wrote the file itself, or someone changed it while the run was going. Timing
     // alone doesn't settle that, since it would hide a correction that's made during a long run.
     may_be_output = history.makers(successor).has(run)
+    is_remade = read.evidence is :named and history.versions[successor].remakers().has(run)
     is_output = may_be_output
       and (was_seen_replacing(history, run, path, successor)
+        or is_remade
         or (read.evidence is :named and not originals.is_empty()))
     is_others_result = remains[Int(read.version)].is_result and not makers.has(run)
     if may_be_output and is_others_result and path == version.path { input.role = :updated }
 
     // A declared input is neither scratch nor an output, whoever changed it.
     if read.evidence is :declared {
-      confidence: Confidence = if may_be_output { :possible } else { :seen }
-      input.changes.push(Change { path, successor, confidence })
+      if declared_change(history, run, read, path, successor) is some(change) {
+        input.changes.push(change)
+      }
+
       continue
     }
 
@@ -271,6 +280,7 @@ fn judge(history: History, remains: [Remains], updates: Updates, run: RunId, rea
         }
       }
 
+      if is_remade and path == read.path { input.role = :output }
       continue
     }
 
@@ -304,6 +314,44 @@ fn judge(history: History, remains: [Remains], updates: Updates, run: RunId, rea
   input
 }
 
+fn is_after_run(history: History, run: RunId, tick: Tick) -> Bool {
+  history.runs[run].last_tick is some(last) and last < tick
+}
+
+// Returns none if a declared input has only been updated, by the run and then by its reruns.
+fn declared_change(
+  history: History,
+  run: RunId,
+  read: Read,
+  path: Str,
+  successor: VersionId,
+) -> Change? {
+  may_be_own = history.makers(successor).has(run)
+
+  // If the file was still open at launch, the update is part of the version that was read.
+  has_written = may_be_own or history.makers(read.version).has(run)
+  if not (read.is_updated and path == read.path and has_written) {
+    return Change { path, successor, confidence: if may_be_own { :possible } else { :seen } }
+  }
+
+  correction = try versions_after(history, path, read.version).first_where(id => {
+    not history.makers(id).any(maker => continues_update(history, maker, run, path))
+  })
+
+  Change { path, successor: correction, confidence: :seen }
+}
+
+fn continues_update(history: History, later: RunId, run: RunId, path: Str) -> Bool {
+  later == run
+    or (history.runs[later].launch.declared.updated.has(path) and is_rerun(history, later, run))
+}
+
+fn versions_after(history: History, path: Str, version: VersionId) -> [VersionId] {
+  versions = history.names[path].versions[..]
+  position = versions.find_last_where(other => other == version) else panic("it was at that path")
+  versions[position + 1..]
+}
+
 // Returns none if the name still leads to the input's file, or the run itself put a file over it,
 // or it's only the path of a scratch file.
 fn repointing(
@@ -324,9 +372,13 @@ fn repointing(
 
   successor = made_at(history, run, destination.path)
   is_own_change = destination.path == name
-    and read.evidence != :declared
     and successor is some(id)
-    and history.versions[id].authorship.was_seen(run)
+    and if read.evidence is :declared {
+      read.is_updated
+    } else {
+      history.versions[id].authorship.was_seen(run)
+    }
+
   if is_own_change { return none }
   confidence: Confidence = if successor is none { :seen } else { :possible }
   Change { path: name, successor, confidence, destination: destination.path }

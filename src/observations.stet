@@ -20,8 +20,9 @@ pub type Observation =
   | read(Text, Holder, ReadEvidence)
   | stamped(Text, Stamp)  // Every change to the file so far is on record, and it looks like this.
   | gap(GapCause)
-  | found(Text, Stamp)     // The file looked like this at the end of the latest gap.
+  | found(Text, Stamp)  // The file looked like this at the end of the latest gap.
   | process_hidden(RunId)  // A sample wasn't allowed to see the files of one of its processes.
+  | updated(RunId, Text, Stamp)  // A file that the run was updating looked like this as it ended.
 
 // Why changes may have gone unobserved.
 pub type GapCause =

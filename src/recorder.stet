@@ -70,9 +70,18 @@ pub fn Recorder.round(edit self) {
   @note_writers(sample)  // These come before the events, which may include the file's close.
   if @files.catch_up(edit @journal) { @note_readers(sample) }
   @files.finish_round(edit @journal)
-  for run in sample.ended { @journal.note(:run_ended(run)) }
+  for run in sample.ended { @end(run) }
   if not sample.ended.is_empty() { @close_abandoned() }
   @journal.save()
+}
+
+fn Recorder.end(edit self, run: RunId) {
+  // If such a file isn't watched, this is what tells the run's own update from a later change.
+  for path in @journal.history.runs[run].launch.declared.updated.keys() {
+    if files.look_at(path) is some(look) { @journal.note(:updated(run, path, look.stamp)) }
+  }
+
+  @journal.note(:run_ended(run))
 }
 
 // No close is reported for a file that's linked into place, truncated by name or given a new time.

@@ -42,7 +42,7 @@ pub fn remains_by_version(history: History) -> List<Remains> {
     var remains = Remains { is_result: not runs.is_empty() or lost.has(id) }
     var pile = Pile { founders: runs }, making = Making { version: id, runs, left: runs }
     if version.overwrote is some(earlier)
-        and not is_redirected(version)
+        and not is_afresh(version)
         and all[Int(earlier)].is_result {
       pile = piles.swap_remove(earlier) else pile
       redone = pile.take_out_redone(Rewrite { history, jobs, id, earlier, runs })
@@ -82,12 +82,12 @@ pub fn remains_by_version(history: History) -> List<Remains> {
 }
 
 // What a run may have made is a result. So is what's written over one in place, and that holds it
-// still, unless a shell's `>` opened it or it has a maker that's taken to have redone some work.
+// still, unless it was made afresh or it has a maker that's taken to have redone some work.
 pub spec fn keeps_contents(all: [Remains], node: Size, version: Version) -> Bool {
   remains = all.get(node) else return false
   (remains.is_result or version.authorship.candidates().is_empty())
     and (remains.redone.is_empty() or not version.authorship.candidates().is_empty())
-    and if version.overwrote is some(earlier) and not is_redirected(version) {
+    and if version.overwrote is some(earlier) and not is_afresh(version) {
       Int(earlier) < node
         and if all[Int(earlier)].is_result {
           remains.is_result and (remains.base == earlier or not remains.redone.is_empty())
@@ -140,8 +140,12 @@ fn lost_results(history: History) -> Set<VersionId> {
   found
 }
 
+pub fn is_afresh(version: Version) -> Bool {
+  is_redirected(version) or not version.remakers().is_empty()
+}
+
 // Whether a shell's `>` made it afresh for a run.
-pub fn is_redirected(version: Version) -> Bool {
+fn is_redirected(version: Version) -> Bool {
   version.authorship.witnesses.any(witness => witness.is_inherited)
 }
 

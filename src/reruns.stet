@@ -1,5 +1,6 @@
 // Tells whether one run does again what an earlier one did.
 import ./history { History, Run, RunId }
+import ./listings
 
 pub fn is_rerun(history: History, run: RunId, earlier: RunId) -> Bool {
   earlier != run
@@ -28,20 +29,21 @@ fn is_script(word: Str) -> Bool {
 
 // What a run was asked to do, in a form that's quick to compare.
 pub type Job {
-  pub readonly tool: Size,     // It's the same for a run and its reruns.
-  line: Size,                  // It's the same for the same command in the same folder.
-  named: Set<Text> = Set(),    // The files that its own command line gave.
+  pub readonly tool: Size,  // It's the same for a run and its reruns.
+  line: Size,  // It's the same for the same command and declared inputs in the same folder.
+  named: Set<Text> = Set(),  // The files that its own command line gave, or that it declared.
   streams: Set<Text> = Set(),  // Those that it began with open for reading.
-  appended: List<Text>,        // The last part of each name that its command only has after `>>`.
+  appended: List<Text>,  // The last part of each name that its command only has after `>>`.
 }
 
 pub fn jobs_by_run(history: History) -> List<Job> {
-  var tools = Map<List<Text>, Size>(), lines = Map<(Text, List<Text>), Size>()
+  var tools = Map<List<Text>, Size>(), lines = Map<(Text, List<Text>, List<Text>), Size>()
   history.runs.map(run => {
     (command, tool_count, line_count) = (run.launch.command, tools.size, lines.size)
+    line = (copy run.launch.folder, copy command, declared_names(run))
     var job = Job {
       tool: tools.get_or_insert(tool_of(command), tool_count),
-      line: lines.get_or_insert((run.launch.folder, command), line_count),
+      line: lines.get_or_insert(line, line_count),
       appended: appended_names(command.join(" ")),
     }
 
@@ -51,8 +53,21 @@ pub fn jobs_by_run(history: History) -> List<Job> {
       if read.given_names.is_empty() { job.streams.add(read.path) }
     }
 
+    for input in run.launch.declared.inputs {
+      for file in input.listing.files {
+        if file.standing != :recorded { job.named.add(file.name) }
+      }
+    }
+
     job
   })
+}
+
+// Its `--in` PATHs, whatever their order and spelling.
+fn declared_names(run: Run) -> List<Text> {
+  run.launch.declared.inputs
+    .filter_map(input => listings.absolute(run.launch.folder, input.given))
+    .sorted()
 }
 
 // Whether it was given every input that an earlier job was.

@@ -9,7 +9,7 @@ import ./inputs {
   Change, Confidence, Input, are_judged, is_corrected, leads_elsewhere, may_be_corrected,
   was_seen_writing,
 }
-import ./remains { is_redirected }
+import ./remains { is_afresh }
 
 pub type Finding =
   | stale(Confidence, Change)
@@ -124,11 +124,19 @@ spec fn has_change(inputs: [Input], position: Size, change: Change, least: Confi
 // was open for reading as it was made isn't its own input.
 fn is_spared(history: History, read: Read, change: Change, node: Size) -> Bool {
   Int(read.version) == node or match change.successor {
-    some(id) => Int(id) == node
+    some(id) => Int(id) == node or is_update_of(history, read, change, node)
     none => change.destination is none
       and read.evidence != :declared
       and has_caught_up(history, read, node)
   }
+}
+
+// What comes after a declared update outdates the run's other results, but not the updated file.
+fn is_update_of(history: History, read: Read, change: Change, node: Size) -> Bool {
+  read.is_updated
+    and change.path == read.path
+    and history.names.get(read.path) is some(name)
+    and name.versions.any(id => Int(id) == node)
 }
 
 // Whether an input was still being read after its last write, and this version was finished later.

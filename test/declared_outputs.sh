@@ -18,6 +18,59 @@ is_declared out/chart
 same "$(wmtf trace out/chart | grep -o '^[a-z]*/[a-z.]*' | sort | xargs)" \
   "out/chart out/total st/a.csv st/b.csv"
 contains "$(wmtf history out/chart)" "  made by run 2"
+echo 2 > st/notes.txt
+same "$(listed)" "$nothing"
+correct
+both "stale, as st/a.csv was replaced"
+agg
+run --out out/chart true
+same "$(listed)" "out/chart: stale, as out/total was replaced"
+contains "$(wmtf why out/chart)" "  made by run 2"
+
+# Another script makes it afresh, whatever else is going.
+hold bystander true < /dev/null
+plot ./plot2
+release bystander
+same "$(listed)" "$nothing"
+report=$(wmtf why out/chart)
+same "$(echo "$report" | grep -o -e 'candidate run .' -e 'declared output' | xargs)" \
+  "candidate run 5 candidate run 6 declared output"
+contains "$report" "could have been made by any of runs 5, 6"
+
+for output in out/total out; do
+  new_project "withdrawn_${output#*/}"
+  agg $output
+  plot
+  mv st/b.csv .
+  both "stale, as st/b.csv was removed"
+  touch out/total
+  same "$(listed | cut -d: -f1 | xargs)" "out/chart out/total"
+  agg $output
+  plot
+  same "$(listed)" "$nothing"
+done
+
+new_project updated
+agg
+for _ in 1 2; do run --in out/total --out out/total ./fix; done
+same "$(listed)" "$nothing"
+correct
+same "$(listed)" "out/total: stale, as st/a.csv was replaced"
+
+new_project updated_outside
+echo 1 > ../state
+run --in ../state --out ../state sh -c 'echo 2 >> ../state; "$PROGRAM" stale .' > res
+same "$(cat res) $(listed)" "$nothing $nothing"
+echo 3 >> ../state
+same "$(listed)" "res: probably stale, as $top/state has changed"
+
+new_project gap
+agg
+run --out out/total sh -c '"$PROGRAM" stop; echo 2 > out/total; "$PROGRAM" why out/total' > ../during
+for report in "$(cat ../during)" "$(wmtf why out/total)"; do
+  contains "$report" "unexplained, because of gap"
+  lacks "$report" "made by"
+done
 
 new_project ways
 ln -s out/new/made dangling

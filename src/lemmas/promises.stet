@@ -86,11 +86,12 @@ pub proof fn no_write_hides_a_gap(
 }
 
 // A stale result is still listed after a change in place that's outside any run, or by runs that
-// aren't taken for reruns. It's still a result too, so that goes for any number of them.
+// aren't taken for reruns or to make it afresh. It's still a result too, so that goes for any
+// number of them.
 pub proof fn no_change_in_place_clears(ancestry: Ancestry, earlier: VersionId, later: VersionId) {
   require ancestry.is_complete() and max(Int(earlier), Int(later)) < ancestry.history.versions.size
   require ancestry.history.versions[later].overwrote == earlier
-  require not is_redirected(ancestry.history.versions[later])
+  require not is_afresh(ancestry.history.versions[later])
   require ancestry.remains[Int(earlier)].is_result
     or not ancestry.history.makers(earlier).is_empty()
   require ancestry.history.makers(later).is_empty()

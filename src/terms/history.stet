@@ -65,11 +65,13 @@ spec fn adds_only(holders: [Holder], before: Authorship, after: Authorship) -> B
     and every witness in after.witnesses { before.witnesses.has(witness) or holders.has(witness) }
 }
 
-// Whether one of a version's candidates was going during the gap in which its file changed.
+// Whether one of a version's candidates was going during the gap in which its file changed, and no
+// later run made it afresh by a declaration.
 pub spec fn History.is_written_across_gap(self, version: Version) -> Bool {
   version.gap_base is some(id)
     and @versions.get(Int(id)) is some(base)
     and base.origin is :gap(gap_id)
     and @gaps.get(Int(gap_id)) is some(gap)
+    and (every run in version.remakers() { gap.running.has(run) })
     and any run in version.authorship.candidates() { gap.running.has(run) }
 }
