@@ -235,10 +235,12 @@ fn Files.create(edit self, edit journal: Journal, path: Str) {
   // If it's gone already, it's taken for a file, since it may be one that has been renamed.
   file = metadata(path)
   if file is some(found) and found.kind != :file { return }
-  @write(edit journal, path)
-
-  // A link isn't opened.
-  if file is some(found) and found.links > 1 { journal.note(:closed(path)) }
+  if file is some(found) and found.links > 1 {
+    @write(edit journal, path, inferred_from: found.modified)
+    journal.note(:closed(path))  // A link isn't opened.
+  } else {
+    @write(edit journal, path)
+  }
 }
 
 // Whether what was renamed was only taken for a file, as the temporary link of `ln -sf` may be.
@@ -246,8 +248,17 @@ fn Files.was_link(self, history: History, from: Str, to: Str) -> Bool {
   is_open(history, from) and @inodes.look_at(from) is none and metadata(to)?.kind == :link
 }
 
-fn Files.write(edit self, edit journal: Journal, path: Str) {
-  journal.note(:written(path))
+fn Files.write(
+  edit self,
+  edit journal: Journal,
+  path: Str,
+  inferred_from: system.FileTime? = none,
+) {
+  journal.note(match inferred_from {
+    some(modified) => :write_inferred(path, modified.moment())
+    none => :written(path)
+  })
+
   @round.written.add(path)
   @examine(path)
 }
@@ -258,7 +269,10 @@ fn Files.check_for_write(edit self, edit journal: Journal, path: Str) -> ignorab
   @examine(path)
   (some(before), some(now)) = (@inodes.look_at(path), look_at(path)) else return false
   has_changed = before.inode == now.inode and not before.stamp.has_same_contents(now.stamp)
-  if has_changed { @write(edit journal, path) }
+  if has_changed {
+    @write(edit journal, path, inferred_from: now.stamp.modified)
+  }
+
   has_changed
 }
 
@@ -298,7 +312,7 @@ fn Files.place_arrival(edit self, edit journal: Journal, path: Str) {
     if before.stamp.has_same_contents(look.stamp) { return }
   }
 
-  journal.note(:written(path))
+  journal.note(:write_inferred(path, look.stamp.modified.moment()))
   journal.note(:closed(path))
 }
 

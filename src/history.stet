@@ -6,7 +6,7 @@ import ./authorship { Authorship }
 import ./listings { Listing }
 import ./observations { GapCause, Holder, Launch, Observation, ReadEvidence }
 import ./paths
-import ./stamps { Stamp }
+import ./stamps { Stamp, clock_tick }
 
 pub type RunId = index of History.runs
 pub type VersionId = index of History.versions
@@ -71,8 +71,9 @@ pub data Version {
   origin: Origin = :written,
   authorship: Authorship = Authorship.nobody(),
   stamp: Stamp? = none,
-  overwrote: VersionId? = none,  // What the same file held before, if it was changed in place.
-  gap_base: VersionId? = none,   // It was found as this after a gap, and changed in place since.
+  inferred_date: Moment? = none,  // Its time of modification, if no event showed it being written.
+  overwrote: VersionId? = none,   // What the same file held before, if it was changed in place.
+  gap_base: VersionId? = none,    // It was found as this after a gap, and changed in place since.
   is_appended: Bool = false,
   was_reopened: Bool = false,           // It was closed, and then written to again.
   was_closed_by_another: Bool = false,  // A witness's process still had it open after its close.
@@ -260,7 +261,8 @@ pub fn History.end_batch(edit self) { @tick += 1 }
 pub fn History.apply(edit self, at: Moment, observation: Observation) -> Bool {
   // Only a write or a sighting can name a maker, and only a read a reader. The claims of `write`,
   // `hold_for_writing` and `add_read` say whom they name.
-  claim observation is :written(_) | :held_for_writing(_, _) or @has_no_new_maker(old self)
+  claim observation is :written(_) | :write_inferred(_, _) | :held_for_writing(_, _)
+    or @has_no_new_maker(old self)
   claim observation is :read(_, _, _) or @has_no_new_reader(old self)
 
   // No gap is forgotten, nor that a version came from one. A restart is a gap.
@@ -291,10 +293,8 @@ fn History.change(edit self, at: Moment, observation: Observation) -> Bool {
     :folder_dropped(folder) => @folders.retain(other => other != folder)
     :run_began(launch) => @begin_run(at, launch)
     :run_ended(run) => @end_run(at, run)
-    :written(path) => {
-      if not @write(at, path) { return false }
-      @credit_declarers(path)
-    }
+    :written(path) => return @add_write(at, path, none)
+    :write_inferred(path, modified) => return @add_write(at, path, modified)
     :closed(path) => return @close(path)
     :moved(from, to) => {
       if not @move(at, from, to) { return false }
@@ -472,12 +472,25 @@ fn History.write(edit self, at: Moment, path: Str) -> Bool {
   true
 }
 
+fn History.add_write(edit self, at: Moment, path: Str, inferred_date: Moment?) -> Bool {
+  before = @current(path)
+  if not @write(at, path) { return false }
+  id = @current(path) else panic("it has just been written")
+  if id != before or @versions[id].inferred_date is not none {
+    @versions[id].inferred_date = inferred_date
+  }
+
+  @credit_declarers(path)
+  true
+}
+
 // Notes which of the runs that are going declared a file that has just been written or renamed.
 fn History.credit_declarers(edit self, path: Str) {
   id = @current(path) else panic("a file has just been put there")
   for run in @active {
     declared = @runs[run].launch.declared
-    if declared.outputs.covers(path) {
+    is_older = @versions[id].inferred_date is some(date) and date < @runs[run].began - clock_tick
+    if declared.outputs.covers(path) and not is_older {
       @versions[id].authorship.add_declarer(run, declared.remakes(path))
     }
   }

@@ -22,6 +22,7 @@ pub type Observation =
   | gap(GapCause)
   | found(Text, Stamp)  // The file looked like this at the end of the latest gap.
   | process_hidden(RunId)  // A sample wasn't allowed to see the files of one of its processes.
+  | write_inferred(Text, modified: Moment)  // It has new contents, but no event showed a write.
   | updated(RunId, Text, Stamp)  // A file that the run was updating looked like this as it ended.
 
 // Why changes may have gone unobserved.

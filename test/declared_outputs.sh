@@ -86,6 +86,23 @@ for given in out/new/made out/new out '*/*/m?de' dangling cur/new/made 'c*/new/*
   done
 done
 
+# A file that's older than the run isn't explained by being put in place during it.
+new_project not_written
+for line in 'mv ../old out/total' 'ln ../old out/total' 'mv ../old new; sleep 0.1; mv new out/total' \
+  'rmdir out; mv ../olds out' 'mv old out/total'; do
+  mkdir -p ../olds
+  rm -f out/total ../old
+  for file in old ../old ../olds/total; do echo 1 > $file; done
+  sleep 0.05
+  run --out out/total sh -c "$line"
+  report=$(wmtf why out/total)
+  lacks "$report" "declared output"
+  lacks "$report" "  made by"
+done
+
+run --out out/total sh -c 'echo 2 > ../new; mv ../new out/total'
+is_declared out/total
+
 new_project left_out
 for _ in 1 2; do run --in . --out out ./agg > log 2>> errors; done
 ln -s ../raw.csv out/link
