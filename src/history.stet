@@ -74,6 +74,7 @@ pub data Version {
   inferred_date: Moment? = none,  // Its time of modification, if no event showed it being written.
   overwrote: VersionId? = none,   // What the same file held before, if it was changed in place.
   gap_base: VersionId? = none,    // It was found as this after a gap, and changed in place since.
+  fills_vacancy: Bool = false,    // It was found after a gap, at a path that had had no file.
   is_appended: Bool = false,
   was_reopened: Bool = false,           // It was closed, and then written to again.
   was_closed_by_another: Bool = false,  // A witness's process still had it open after its close.
@@ -675,7 +676,8 @@ fn History.find(edit self, at: Moment, path: Str, stamp: Stamp) -> Bool {
   gap = GapId.at(@gaps, @gaps.size - 1)
   is_first_look = known is none and @gaps[gap].cause is :not_watched(_)
   origin: Origin = if is_first_look { :already_there } else { :gap(gap) }
-  _ = @add_version(Version { path, began: at, last_write: @tick, origin })
+  fills_vacancy = @current(path) is none and is_blackout(@gaps[gap].cause)
+  _ = @add_version(Version { path, began: at, last_write: @tick, origin, fills_vacancy })
   true
 }
 

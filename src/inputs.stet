@@ -263,9 +263,7 @@ fn judge(history: History, remains: [Remains], updates: Updates, run: RunId, rea
 
     // A declared input is neither scratch nor an output, whoever changed it.
     if read.evidence is :declared {
-      if declared_change(history, run, read, path, successor) is some(change) {
-        input.changes.push(change)
-      }
+      if declared_change(history, run, read, path) is some(change) { input.changes.push(change) }
 
       continue
     }
@@ -318,14 +316,11 @@ fn is_after_run(history: History, run: RunId, tick: Tick) -> Bool {
   history.runs[run].last_tick is some(last) and last < tick
 }
 
-// Returns none if a declared input has only been updated, by the run and then by its reruns.
-fn declared_change(
-  history: History,
-  run: RunId,
-  read: Read,
-  path: Str,
-  successor: VersionId,
-) -> Change? {
+// Returns none if a declared input has only been put back, or updated by the run and its reruns.
+fn declared_change(history: History, run: RunId, read: Read, path: Str) -> Change? {
+  later = versions_after(history, path, read.version)
+    .filter(id => not is_put_back(history.versions[read.version], history.versions[id]))
+  successor = try later.first()
   may_be_own = history.makers(successor).has(run)
 
   // If the file was still open at launch, the update is part of the version that was read.
@@ -334,11 +329,19 @@ fn declared_change(
     return Change { path, successor, confidence: if may_be_own { :possible } else { :seen } }
   }
 
-  correction = try versions_after(history, path, read.version).first_where(id => {
+  correction = try later.first_where(id => {
     not history.makers(id).any(maker => continues_update(history, maker, run, path))
   })
 
   Change { path, successor: correction, confidence: :seen }
+}
+
+// A file gets a new version if it comes back from outside the watched folders, or moves in a gap.
+fn is_put_back(original: Version, later: Version) -> Bool {
+  has_arrived = later.fills_vacancy or (later.inferred_date is not none and later.overwrote is none)
+  has_arrived
+    and (original.stamp, later.stamp) is (some(before), some(after))
+    and before.has_same_contents(after)
 }
 
 fn continues_update(history: History, later: RunId, run: RunId, path: Str) -> Bool {

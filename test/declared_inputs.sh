@@ -68,6 +68,36 @@ for given in st 'st/*.csv' '*/?.csv'; do
   both "stale, as st/a.csv was removed"
 done
 
+# Putting a withdrawn file back clears it, wherever it went and whether or not the recorder saw.
+new_project put_back
+for aside in aside ../aside; do
+  for going in start stop; do
+    for coming in start stop; do
+      run --in st echo 1 > res
+      wmtf $going
+      mv st/b.csv $aside
+      same "$(listed)" "res: stale, as st/b.csv was removed"
+      wmtf $coming
+      mv $aside st/b.csv
+      same "$aside $going $coming: $(listed)" "$aside $going $coming: $nothing"
+      mv st/b.csv $aside
+      echo 2 >> $aside
+      mv $aside st/b.csv
+      same "$(listed)" "res: stale, as st/b.csv was replaced"
+    done
+  done
+done
+
+# A correction isn't taken for that, though it may keep the inode, size and time of modification.
+for before in 'wmtf stop' 'rm raw.csv' catch_up; do
+  run --in raw.csv echo 1 > res
+  touch -r raw.csv ../time
+  $before
+  echo 7 > raw.csv
+  touch -r ../time raw.csv
+  same "$(listed)" "res: stale, as raw.csv was replaced"
+done
+
 new_project covers_nothing
 for given in 'late/*' late late/s; do
   "$PROGRAM" run --in "$given" sh -c 'echo hi; exit 3' > x 2> "$top/errors" || code=$?
