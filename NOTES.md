@@ -138,3 +138,5 @@ Declared outputs:
   is seen being appended to, or a run that was seen writing it rules this one out. It's then no input
   for being on the command line, but it's still one if the run was seen reading it.
 - By rule 4, a file that changed in a gap during the declaring run stays partly unexplained.
+- The end of a run with `--out` is noticed at once, which usually takes under 1 ms. A write in that time
+  can't be told from the run's own, and counts as during it.

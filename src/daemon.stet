@@ -8,6 +8,7 @@ import sockets
 import tasks
 import unix { Process }
 import ./home { Home }
+import ./procfs
 import ./protocol { Condition, Reply, Request }
 import ./recorder { Recorder, Refusal }
 
@@ -49,12 +50,13 @@ pub fn serve(home: Home) -> u8 {
 }
 
 fn Daemon.turn(edit self, listener: net.Conn, signals: sockets.SignalQueue) {
-  (_, changes, signal, _) = {
-    (recorder, time_left) = (@recorder, @time_to_next_chore())
+  (_, changes, signal, has_exit, _) = {
+    (recorder, time_left, awaited) = (@recorder, @time_to_next_chore(), @recorder.awaited())
     tasks.race(
       () => @clients.wait_and_accept([listener.id()]),
       () => recorder.wait_for_changes(),
       () => signals.next(),
+      () => procfs.wait_for_exit(awaited),
       () => tasks.sleep(time_left),
     )
   }
@@ -62,7 +64,7 @@ fn Daemon.turn(edit self, listener: net.Conn, signals: sockets.SignalQueue) {
   @recorder.keep(changes)
   if signal is not none { @is_stopping = true }
   while @clients.next() is some(event) { @handle(event) }
-  if @time_to_next_chore() > 0s { return }
+  if @time_to_next_chore() > 0s and not has_exit { return }
   if @recorder.is_busy() {
     @recorder.round()
     @last_round = Clock.monotonic()

@@ -2,7 +2,8 @@
 import file_details
 import io
 import system
-import unix { Metadata, Process }
+import tasks
+import unix { Machine, Metadata, Process, ProcessControl }
 
 pub type Pid = Int
 
@@ -18,6 +19,25 @@ pub fn status(pid: Pid) -> Status? { parse_status(try read("/proc/{pid}/stat")) 
 
 // Whether a process is running although /proc won't show it, as with the mount option hidepid.
 pub fn is_unlisted(pid: Pid) -> Bool { read("/proc/{pid}/stat") is none and Process.is_alive(pid) }
+
+// Returns true as soon as one of the processes has exited, or false once it's canceled.
+pub fn wait_for_exit(awaited: [Pid]) -> Bool {
+  has_exited = tasks
+    .map(awaited, pid => {
+      is_over = match Machine.process(pid) {
+        :ok(process) =>
+          process.start_time is some(start) and ProcessControl.wait_for_exit(pid, start) is :exited
+        :failed(reason) => reason is :missing
+      }
+
+      if is_over { tasks.cancel_siblings() }
+      is_over
+    })
+    .has(true)
+
+  if not has_exited { _ = tasks.sleep(forever) }
+  has_exited
+}
 
 pub fn command_line(pid: Pid) -> List<Text> { entries(read("/proc/{pid}/cmdline") else []) }
 

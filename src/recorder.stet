@@ -48,6 +48,14 @@ pub fn Recorder.wait_for_changes(self) -> List<Change> { @files.wait() }
 pub fn Recorder.keep(edit self, take changes: List<Change>) { @files.keep(changes) }
 pub fn Recorder.unreachable(self) -> List<Text> { @files.unreachable.keys() }
 
+// A write just after a run's end would pass for its declared output. So a round is due at once when
+// one of these processes exits.
+pub fn Recorder.awaited(self) -> List<Pid> {
+  @journal.history.active
+    .filter(run => not @journal.history.runs[run].launch.declared.outputs.names.is_empty())
+    .filter_map(run => @sampler.eldest(run))
+}
+
 // Whether rounds are needed even if nothing more happens.
 pub fn Recorder.is_busy(self) -> Bool {
   not @journal.history.active.is_empty() or not @files.is_settled()

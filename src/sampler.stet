@@ -23,6 +23,15 @@ pub fn Sampler.follow(edit self, run: RunId, launch: Launch) { @families.add(run
 // Returns the runs that have no process left, and stops following them.
 pub fn Sampler.ended_runs(edit self) -> List<RunId> { @families.refresh() }
 
+// A process that has to exit before the run can end.
+pub fn Sampler.eldest(self, run: RunId) -> Pid? {
+  ages = @families.members.filter_map((pid, member) => {
+    if member.run == run and not member.is_unlisted { (member.status.start, pid) } else { none }
+  })
+
+  (try ages.min()).1
+}
+
 // The launcher is waiting for the recorder, so this sample misses nothing that the shell opened.
 pub fn Sampler.first_sample(edit self, run: RunId, launch: Launch, watched: Inodes) -> Sample {
   pid = launch.leader.pid

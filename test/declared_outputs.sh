@@ -103,6 +103,14 @@ done
 run --out out/total sh -c 'echo 2 > ../new; mv ../new out/total'
 is_declared out/total
 
+# The end of such a run is noticed sooner than the next sample, unless the machine is busy.
+is_write_after_run() {
+  "$PROGRAM" run --out out/total true
+  touch out/total
+  ! wmtf why out/total | grep -q "declared output"
+}
+eventually is_write_after_run
+
 new_project left_out
 for _ in 1 2; do run --in . --out out ./agg > log 2>> errors; done
 ln -s ../raw.csv out/link
