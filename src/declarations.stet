@@ -22,18 +22,11 @@ pub data Outputs {
 }
 
 pub fn Outputs.covers(self, path: Str) -> Bool {
-  paths.is_within_any(path, @names) or @matches_from(path, path)
-}
-
-// Whether a pattern that starts at `folder` or above it matches a path.
-fn Outputs.matches_from(self, folder: Str, path: Str) -> Bool {
-  if @patterns.is_empty() { return false }
-  if @patterns.get(folder) is some(found)
-      and found.any(parts => patterns.matches_path(parts, path[folder.size..])) {
-    return true
-  }
-
-  folder != "/" and @matches_from(paths.parent(folder), path)
+  if paths.is_within_any(path, @names) { return true }
+  not @patterns.is_empty() and paths.any_upward(path, start => {
+    @patterns.get(start) is some(found)
+      and found.any(parts => patterns.matches_path(parts, path[start.size..]))
+  })
 }
 
 // Whether a write to a file during the run is taken to make it afresh.

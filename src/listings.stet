@@ -63,6 +63,7 @@ pub fn branches(folder: Str, given: Str, home: Str) -> List<(Text, List<Text>)> 
 }
 
 // The real path that a file would get if it were written under a name, once its folders are made.
+// allow(may-not-terminate): it follows the links that the system did, and a loop isn't `missing`.
 pub fn landing(name: Str) -> Text {
   io.real_path(system.any_path(name)) catch e {
     if e.reason != :missing { return name }
@@ -96,6 +97,7 @@ fn split(folder: Str, given: Str) -> (Text, List<Text>)? {
 type Search { home: Text, listing: Listing = Listing {}, branches: List<(Text, List<Text>)> = [] }
 
 // `pattern` is what's left to match, or none if all that's there is wanted.
+// allow(may-not-terminate): each step uses up a part of the pattern, or enters a real subfolder.
 fn Search.visit(
   edit self,
   name: Str,

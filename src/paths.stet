@@ -31,7 +31,18 @@ pub fn is_within(path: Str, folder: Str) -> Bool {
 
 pub fn is_within_any(path: Str, folders: Set<Text>) -> Bool {
   if folders.is_empty() { return false }
-  folders.has(path) or (path != "/" and is_within_any(parent(path), folders))
+  any_upward(path, folder => folders.has(folder))
+}
+
+// Whether a path, or one of the folders above it, passes a test.
+pub fn any_upward(path: Str, passes: fn(Str) -> Bool) -> Bool {
+  var folder = path
+  while not passes(folder) {
+    if folder == "/" { return false }
+    folder = parent(folder)
+  }
+
+  true
 }
 
 expect join("/", "a") == "/a" and join("/a", "b") == "/a/b"
