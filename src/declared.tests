@@ -1,4 +1,5 @@
 // What the answers say of runs with declarations.
+import random
 import ./ancestry { Ancestry }
 import ./declarations { Declarations, DeclaredInput, Outputs }
 import ./history { RunId }
@@ -136,4 +137,82 @@ test "an update leaves the run's results fresh, until something else changes the
   expect results.all(path => story.verdict(path) == "fresh")
   story.save("/out/total")
   expect results.map(path => story.verdict(path)) == ["seen", "seen", "fresh"]
+}
+
+table Step {
+  correct
+  withdraw
+  put_back
+  remove
+  aggregate
+  update
+  plot
+  touch
+  declare_only
+  overlap
+}
+
+fn busy_steps(seed: u32) -> List<(Step, Int)> {
+  var rng = random.new(seed)
+  List.filled_by(rng.below(30), _ => (Step.all[rng.below(Step.all.size)], rng.below(3)))
+}
+
+// Each file's contents are known by the step that wrote them.
+data Truth {
+  stations: Map<Int, Int> = Map(),
+  withdrawn: Map<Int, Int> = Map(),
+  total: Int = 0,
+  totaled: Map<Int, Int> = Map(),
+  plotted: Int = 0,
+}
+
+test "a result is listed just if the declared folder isn't as it was when that was made" (
+  seed: u32,
+) {
+  var story = Story.with_sources([]), truth = Truth {}
+  output = each("/out/total", "/out")
+  first_steps: List<(Step, Int)> = [(:correct, 0), (:aggregate, 0), (:plot, 0)]
+  for time, (step, station) in first_steps + busy_steps(seed) {
+    (path, aside) = ("/st/{station}", "/aside/{station}")
+    match step {
+      :correct => {
+        story.save(path)
+        truth.stations[station] = time
+      }
+      :withdraw => if truth.stations.swap_remove(station) is some(contents) {
+        story.note(:moved(path, aside))
+        truth.withdrawn[station] = contents
+      }
+      :put_back => if truth.withdrawn.swap_remove(station) is some(contents) {
+        story.note(:moved(aside, path))
+        truth.stations[station] = contents
+      }
+      :remove => {
+        story.note(:removed(path))
+        truth.stations.swap_remove(station)
+      }
+      :aggregate => {
+        story.make_total("./agg", ["/st"], [output])
+        truth.totaled = truth.stations
+      }
+      :update => story.make_total("./fix", ["/out/total"], [output])
+      :plot => {
+        run = story.declare("./plot{station}", ["/out/total"], ["/out/chart"])
+        story.save("/out/chart")
+        story.end(run)
+        truth.plotted = truth.total
+      }
+      :touch => story.save("/out/total")
+      :declare_only => story.end(story.declare("./agg", ["/st"], [output, "/out/chart"]))
+      :overlap => if output != "/out" { _ = story.begin("model") }
+    }
+
+    if step is :aggregate | :update | :touch { truth.total = time }
+    if time < first_steps.size { continue }
+    now = Map.of(["/st", "/out/total"], given => (Text(given), story.listing(given)))
+    story.history.list_declared([], (_, given) => now[given])
+    is_stale = truth.totaled != truth.stations
+    expect (story.verdict("/out/total") != "fresh") == is_stale
+    expect (story.verdict("/out/chart") != "fresh") == (is_stale or truth.plotted != truth.total)
+  }
 }

@@ -25,3 +25,15 @@ echo 2 > stations/2000
 echo 2 > step0
 same "$(wmtf stale charts | grep -c ': probably stale')" 10000
 same "$(wmtf stale | grep -c '^step.*: stale')" 300
+
+# Declaring 20,000 files delays a launch by under a second. A busy machine gets more tries.
+is_launch_quick() {
+  began=$(date +%s%N)
+  "$PROGRAM" run --in stations date +%s%N > launched
+  [ $(($(cat launched) - began)) -lt 1000000000 ]
+}
+is_launch_quick || is_launch_quick || is_launch_quick || fail "the launch took over a second"
+same "$(wmtf trace launched | grep -c '^stations/')" 20000
+echo 2 > stations/19999
+same "$(wmtf why launched | grep -c ' read stations')" 2
+contains "$(wmtf stale launched)" "launched: stale, as stations/19999 was replaced"
