@@ -2,6 +2,7 @@
 part lemmas/ancestry
 
 import ./contributions { Contribution, contributions_to, has_makers_inputs, is_within }
+import ./declarations { DeclaredInput }
 import ./drift { Drift, drift_of }
 import ./history { GapId, History, RunId, Version, VersionId }
 import ./inputs { Confidence, Input, are_judged, inputs_by_run }
@@ -79,7 +80,7 @@ pub spec fn Ancestry.is_complete(self) -> Bool {
       if remains.base is some(base) { @leftovers[node].has(base) }
     })
     and every node, version in @history.versions {
-      has_makers_inputs(@contributions[node], @inputs, version)
+      has_makers_inputs(@history, @contributions[node], @inputs, version)
         and if @history.is_written_across_gap(version) {
           @unexplained_bases[node] == version.gap_base
         }
@@ -311,12 +312,16 @@ pub fn Ancestry.lineage(self, start: VersionId) -> Lineage {
     }
   }
 
+  claim every id in result.versions { @has_declared_doubts(result.doubts, id) }
+
   // So an overlap or a gap shows on everything that comes after it.
   claim every id in result.versions { @shows_overlap_and_gap(result.doubts, id) }
 
   versions = @ancestors(start)
-  var doubts = Set<Doubt>()
+  var doubts = @declared_doubts(versions)
+  spec declared = doubts
   for position, id in versions {
+    invariant every doubt in declared { doubts.has(doubt) }
     invariant every done in versions[..position] {
       every doubt in @own_doubts(done) { doubts.has(doubt) }
     }
@@ -329,6 +334,7 @@ pub fn Ancestry.lineage(self, start: VersionId) -> Lineage {
 
   counts = @inputs_used(versions)
   for run: RunId, _ in @history.runs {
+    invariant every doubt in declared { doubts.has(doubt) }
     invariant every done: RunId {
       if Int(done) < run { @has_input_doubts(doubts, start, done, counts[Int(done)]) }
     }
@@ -336,33 +342,73 @@ pub fn Ancestry.lineage(self, start: VersionId) -> Lineage {
     @add_input_doubts(edit doubts, start, run, counts[Int(run)])
   }
 
-  for run in Set.of(versions.flat_map(id => @runs_behind(Int(id)))) {
-    doubts.extend(@declared_doubts(run))
-  }
-
   Lineage { versions, doubts }
 }
 
 // The runs that may have gone into a version, or into its layers.
 pub fn Ancestry.runs_behind(self, node: Size) -> List<RunId> {
+  claim node < @contributions.size and every part in @contributions[node] { result.has(part.run) }
+
   @contributions[node].map(part => part.run) + @layers[node].map(((_, part)) => part.run)
 }
 
-fn Ancestry.declared_doubts(self, run: RunId) -> List<Doubt> {
-  var doubts = List<Doubt>()
-  for input in @history.runs[run].launch.declared.inputs {
-    if not input.listing.unreadable.is_empty() {
-      doubts.push(:unreadable_input(run, input.given))
-    } else if input.listing.files.is_empty() {
-      doubts.push(:covers_nothing(run, input.given))
+fn Ancestry.declared_doubts(self, versions: [VersionId]) -> Set<Doubt> {
+  claim every id in versions { @has_declared_doubts(result, id) }
+
+  var runs = Set<RunId>(), doubts = Set<Doubt>()
+  for at, id in versions {
+    invariant every done in versions[..at] {
+      Int(done) < @contributions.size
+        and every part in @contributions[Int(done)] { runs.has(part.run) }
     }
 
-    if input.listing.files.any(file => file.standing is :outside) {
-      doubts.push(:unwatched_input(run, input.given))
-    }
+    runs.extend(@runs_behind(Int(id)))
+  }
+
+  for run in runs {
+    invariant every done in runs { _rest.has(done) or @doubts_declarations(doubts, done) }
+
+    add_declared_doubts(edit doubts, run, @history.runs[run].launch.declared.inputs)
   }
 
   doubts
+}
+
+spec fn Ancestry.has_declared_doubts(self, doubts: Set<Doubt>, id: VersionId) -> Bool {
+  Int(id) < @contributions.size
+    and every part in @contributions[Int(id)] { @doubts_declarations(doubts, part.run) }
+}
+
+spec fn Ancestry.doubts_declarations(self, doubts: Set<Doubt>, id: RunId) -> Bool {
+  run = @history.runs.get(Int(id)) else return false
+  every input in run.launch.declared.inputs { is_doubted(doubts, id, input) }
+}
+
+// Whether a declared input has a doubt if it covered nothing, or a file that isn't watched.
+spec fn is_doubted(doubts: Set<Doubt>, run: RunId, input: DeclaredInput) -> Bool {
+  (not input.listing.files.is_empty()
+      or doubts.has(:covers_nothing(run, input.given))
+      or doubts.has(:unreadable_input(run, input.given)))
+    and every file in input.listing.files {
+      file.standing != :outside or doubts.has(:unwatched_input(run, input.given))
+    }
+}
+
+fn add_declared_doubts(edit doubts: Set<Doubt>, run: RunId, inputs: [DeclaredInput]) {
+  claim every doubt in old doubts { doubts.has(doubt) }
+  claim every input in inputs { is_doubted(doubts, run, input) }
+
+  for input in inputs {
+    if not input.listing.unreadable.is_empty() {
+      doubts.add(:unreadable_input(run, input.given))
+    } else if input.listing.files.is_empty() {
+      doubts.add(:covers_nothing(run, input.given))
+    }
+
+    if input.listing.files.any(file => file.standing is :outside) {
+      doubts.add(:unwatched_input(run, input.given))
+    }
+  }
 }
 
 spec fn Ancestry.shows_overlap_and_gap(self, doubts: Set<Doubt>, id: VersionId) -> Bool {
@@ -542,7 +588,17 @@ fn Ancestry.own_doubts(self, id: VersionId) -> List<Doubt> {
     }
   }
 
+  prove if version.overwrote is some(earlier) and not makers.is_empty() {
+    doubts.has(:may_keep_contents(id, earlier))
+      or doubts.has(:may_hold(id, earlier))
+      or is_afresh(version)
+      or @is_traced_to(id, earlier)
+  }
+
+  spec so_far = doubts
   for part in @contributions[Int(id)] {
+    invariant every doubt in so_far { doubts.has(doubt) }
+
     run = @history.runs[part.run]
     if run.launch.is_late { doubts.push(:recorded_late(part.run)) }
     if @history.has_unrecorded_pipe(part.run) { doubts.push(:unrecorded_pipe(part.run)) }

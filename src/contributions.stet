@@ -16,8 +16,9 @@ pub spec fn are_in_order(inputs: [Input]) -> Bool {
   }
 }
 
-// Whether each candidate brings all that it had read by the version's last write.
+// Whether each candidate brings all that it had read by the version's last write, or declared.
 pub spec fn has_makers_inputs(
+  history: History,
   parts: [Contribution],
   inputs: [List<Input>],
   version: Version,
@@ -25,7 +26,10 @@ pub spec fn has_makers_inputs(
   every run in version.authorship.candidates() {
     any part in parts {
       part.run == run and is_within(part, inputs) and every position, input in inputs[Int(run)] {
-        position < part.count or input.read.first > version.last_write
+        position < part.count
+          or (input.read.first > version.last_write
+            and history.runs.get(Int(run)) is some(reader)
+            and input.read.first > reader.declared_at)
       }
     }
   }
@@ -68,7 +72,7 @@ pub fn contributions_to(
     }
   }
 
-  claim has_makers_inputs(result, inputs, version)
+  claim has_makers_inputs(history, result, inputs, version)
 
   // A link is only sure if there's one candidate, and it was seen or declared the file.
   claim every part in result {

@@ -30,6 +30,11 @@ pub fn drift_of(history: History, run: Run) -> Drift {
 data Comparison { changes: List<Change> = [], is_partial: Bool }
 
 fn compare(history: History, run: Run, then: Listing, now: Listing) -> Comparison {
+  // A folder or pattern never gains a file unnoticed, nor loses one unless that's out of reach.
+  claim if result.changes.is_empty() and not then.is_own_name() {
+    has_names_of(then, now) and (result.is_partial or has_names_of(now, then))
+  }
+
   if is_unplugged(history, then, now) { return Comparison { is_partial: true } }
   var changes = List<Change>()
   unreadable = Set.of(now.unreadable)
@@ -58,6 +63,12 @@ fn compare(history: History, run: Run, then: Listing, now: Listing) -> Compariso
   Comparison { changes, is_partial }
 }
 
+spec fn has_names_of(listing: Listing, other: Listing) -> Bool {
+  every wanted in other.files {
+    any file in listing.files { file.name == wanted.name }
+  }
+}
+
 // A disk that's unplugged leaves nothing in its place, or else another folder that's empty.
 fn is_unplugged(history: History, then: Listing, now: Listing) -> Bool {
   root = then.root else return false
@@ -72,6 +83,8 @@ fn has_changed_unwatched(history: History, run: Run, then: Covered, now: Covered
 }
 
 fn positions_by_name(listing: Listing) -> Map<Text, Size> {
+  claim every name, position in result { listing.files.get(position)?.name == name }
+
   var positions = Map<Text, Size>()
   for position, file in listing.files { positions[file.name] = position }
   positions

@@ -127,6 +127,9 @@ pub type History {
     if version.overwrote is some(id) { Int(id) < @versions.size }
   }
   claim every run in @runs { are_in_order(run.reads, @tick) }
+  claim every run in @runs {
+    every read in run.reads { read.evidence != :declared or read.first <= run.declared_at }
+  }
 
   // This is why `write` can skip an event if no run has done anything since the last.
   claim every version in @versions { is_up_to_date(version, @active, @last_activity, @tick) }
@@ -487,6 +490,14 @@ fn History.add_write(edit self, at: Moment, path: Str, inferred_date: Moment?) -
 
 // Notes which of the runs that are going declared a file that has just been written or renamed.
 fn History.credit_declarers(edit self, path: Str) {
+  // A declaration only counts while its run is going, and for a write that the run overlapped.
+  claim @has_no_new_maker(old self)
+  claim every id: VersionId, run: RunId {
+    if @is_declarer(id, run) and not (old self).is_declarer(id, run) {
+      @current(path) == id and @active.has(run) and (old self).overlaps(id, run)
+    }
+  }
+
   id = @current(path) else panic("a file has just been put there")
   for run in @active {
     declared = @runs[run].launch.declared

@@ -91,6 +91,8 @@ spec fn are_grounded(history: History, read: Read, changes: [Change]) -> Bool {
   every change in changes {
     match (change.destination, change.successor) {
       (some(_), _) => is_repointing(history, read, change)
+      (none, some(next)) if read.evidence is :declared =>
+        comes_after(history, change.path, read.version, next)
       (none, some(next)) => follows(history, change.path, read.version, next)
       (none, none) => version.last_write > read.first
     }
@@ -146,7 +148,8 @@ pub spec fn leads_elsewhere(history: History, run: Size, read: Read, name: Str) 
 
 spec fn notices_corrections(history: History, run: Size, read: Read, changes: [Change]) -> Bool {
   (has_replacement(changes, read, :seen) or not is_corrected(history, run, read))
-    and (has_replacement(changes, read, :possible) or not may_be_corrected(history, run, read))
+    and (has_replacement(changes, read, :possible)
+      or not (may_be_corrected(history, run, read) or is_declared_and_replaced(history, read)))
 }
 
 spec fn has_replacement(changes: [Change], read: Read, least: Confidence) -> Bool {
@@ -161,7 +164,7 @@ spec fn has_replacement(changes: [Change], read: Read, least: Confidence) -> Boo
 spec fn notices_later_write(history: History, run: Size, read: Read, changes: [Change]) -> Bool {
   version = history.versions.get(Int(read.version)) else return false
   version.last_write <= read.first
-    or was_seen_writing(version, run)
+    or (if read.evidence is :declared { read.is_updated } else { was_seen_writing(version, run) })
     or any change in changes { change.successor is none and change.destination is none }
 }
 
@@ -176,13 +179,42 @@ pub spec fn follows(history: History, path: Str, earlier: VersionId, later: Vers
   }
 }
 
+spec fn comes_after(history: History, path: Str, earlier: VersionId, later: VersionId) -> Bool {
+  name = history.names.get(path) else return false
+  position = name.versions.find_last_where(id => id == earlier) else return false
+  name.versions[position + 1..].has(later)
+}
+
+// Whether a declared input's path has the very file that it had, which left and came back.
+spec fn is_back(history: History, read: Read) -> Bool {
+  name = history.names.get(read.path) else return false
+  latest_id = name.versions.last() else return false
+  latest = history.versions.get(Int(latest_id)) else return false
+  original = history.versions.get(Int(read.version)) else return false
+  read.evidence is :declared
+    and (latest.fills_vacancy or latest.overwrote is none)
+    and (original.stamp, latest.stamp) is (some(before), some(after))
+    and before.has_same_contents(after)
+}
+
+// Whether a declared input that wasn't being updated has another version now, whoever made it.
+pub spec fn is_declared_and_replaced(history: History, read: Read) -> Bool {
+  name = history.names.get(read.path) else return false
+  read.evidence is :declared
+    and not read.is_updated
+    and name.versions.last() != read.version
+    and not is_back(history, read)
+}
+
 // Whether the path that a run read now has another version, and the run overlapped no write to it.
 pub spec fn is_corrected(history: History, run: Size, read: Read) -> Bool {
   name = history.names.get(read.path) else return false
-  name.versions.last() != read.version and every id in name.versions {
-    Int(id) < history.versions.size
-      and not history.versions[id].authorship.running.any(other => Int(other) == run)
-  }
+  name.versions.last() != read.version
+    and not is_back(history, read)
+    and every id in name.versions {
+      Int(id) < history.versions.size
+        and not history.versions[id].authorship.running.any(other => Int(other) == run)
+    }
 }
 
 // The same, even during the run, if that was seen reading the file and never seen writing there.
@@ -318,6 +350,20 @@ fn is_after_run(history: History, run: RunId, tick: Tick) -> Bool {
 
 // Returns none if a declared input has only been put back, or updated by the run and its reruns.
 fn declared_change(history: History, run: RunId, read: Read, path: Str) -> Change? {
+  claim if result is some(change) {
+    change.path == path
+      and change.destination is none
+      and change.successor is some(next)
+      and comes_after(history, path, read.version, next)
+  }
+
+  claim if path == read.path and is_declared_and_replaced(history, read) { result is not none }
+  claim if path == read.path
+      and read.evidence is :declared
+      and is_corrected(history, Int(run), read) {
+    result?.confidence == :seen
+  }
+
   later = versions_after(history, path, read.version)
     .filter(id => not is_put_back(history.versions[read.version], history.versions[id]))
   successor = try later.first()

@@ -6,8 +6,8 @@ import ./contributions { Contribution, is_within }
 import ./drift { Drift }
 import ./history { GapId, History, Read, RunId, VersionId }
 import ./inputs {
-  Change, Confidence, Input, are_judged, is_corrected, leads_elsewhere, may_be_corrected,
-  was_seen_writing,
+  Change, Confidence, Input, are_judged, is_corrected, is_declared_and_replaced, leads_elsewhere,
+  may_be_corrected, was_seen_writing,
 }
 import ./remains { is_afresh }
 

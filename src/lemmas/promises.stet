@@ -2,12 +2,15 @@
 // every step between that and the answer. `Ancestry.of` claims `is_complete`.
 part of staleness
 
-// Whether a run was seen reading another file by the time that this version was last written.
+// Whether a run was seen reading another file by the time that this version was last written, or
+// declared it.
 spec fn was_fed(history: History, made: VersionId, run: RunId, position: Size) -> Bool {
   version = history.versions.get(Int(made)) else return false
   reader = history.runs.get(Int(run)) else return false
   read = reader.reads.get(position) else return false
-  read.evidence is :open and read.first <= version.last_write and read.version != made
+  read.version != made
+    and (read.evidence is :declared
+      or (read.evidence is :open and read.first <= version.last_write))
 }
 
 pub proof fn no_input_is_left_out(ancestry: Ancestry, made: VersionId, run: RunId, position: Size) {
@@ -26,9 +29,13 @@ spec fn has_changed_since(history: History, made: VersionId, run: RunId, read: R
   output = history.versions.get(Int(made)) else return false
   input = history.versions.get(Int(read.version)) else return false
   is_corrected(history, Int(run), read)
-    or (may_be_corrected(history, Int(run), read)
+    or ((may_be_corrected(history, Int(run), read) or is_declared_and_replaced(history, read))
       and not history.names[read.path].versions.has(made))
-    or (input.last_write > output.last_write and not was_seen_writing(input, Int(run)))
+    or (if read.evidence is :declared {
+      input.last_write > read.first and not read.is_updated
+    } else {
+      input.last_write > output.last_write and not was_seen_writing(input, Int(run))
+    })
     or any name in read.given_names { leads_elsewhere(history, Int(run), read, name) }
 }
 
@@ -50,19 +57,32 @@ pub proof fn no_correction_is_missed(
 
   input = ancestry.inputs[Int(run)][position]
   prove any part in ancestry.contributions[Int(made)] { part.run == run and position < part.count }
-  is_later = ancestry.history.versions[input.read.version].last_write
-    > ancestry.history.versions[made].last_write
   prove any change in input.changes {
-    change.successor != made
-      and (change.successor is not none or change.destination is not none or is_later)
+    not is_spared(ancestry.history, input.read, change, Int(made))
   }
 
   prove every change in input.changes {
-    if change.successor != made
-        and (change.successor is not none or change.destination is not none or is_later) {
+    if not is_spared(ancestry.history, input.read, change, Int(made)) {
       outdates(ancestry, change, Int(made), :possible)
     }
   }
+}
+
+// When a declared folder or pattern has gained or lost a file, all that comes from the run is
+// listed.
+pub proof fn no_drift_is_missed(
+  ancestry: Ancestry,
+  made: VersionId,
+  run: RunId,
+  derived: VersionId,
+) {
+  require ancestry.is_complete() and max(Int(made), Int(derived)) < ancestry.history.versions.size
+  require Int(run) < ancestry.drifts.size and ancestry.history.makers(made).has(run)
+  require ancestry.descends(Int(derived), Int(made), :possible)
+  require not ancestry.drifts[Int(run)].changes.is_empty()
+  claim if findings(ancestry) returns found { found.get(derived) is some(:stale(_, _)) }
+
+  prove outdates(ancestry, ancestry.drifts[Int(run)].changes[0].1, Int(made), :possible)
 }
 
 pub proof fn no_write_hides_a_gap(

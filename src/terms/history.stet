@@ -10,6 +10,10 @@ spec fn History.is_witness(self, id: VersionId, run: RunId) -> Bool {
     and any holder in @versions[id].authorship.witnesses { holder.run == run }
 }
 
+spec fn History.is_declarer(self, id: VersionId, run: RunId) -> Bool {
+  Int(id) < @versions.size and @versions[id].authorship.declarers.has(run)
+}
+
 spec fn History.is_holder(self, id: VersionId, run: RunId) -> Bool {
   @holders.get(id) is some(holders) and any holder in holders { holder.run == run }
 }
