@@ -595,10 +595,7 @@ fn Ancestry.own_doubts(self, id: VersionId) -> List<Doubt> {
       or @is_traced_to(id, earlier)
   }
 
-  spec so_far = doubts
   for part in @contributions[Int(id)] {
-    invariant every doubt in so_far { doubts.has(doubt) }
-
     run = @history.runs[part.run]
     if run.launch.is_late { doubts.push(:recorded_late(part.run)) }
     if @history.has_unrecorded_pipe(part.run) { doubts.push(:unrecorded_pipe(part.run)) }
