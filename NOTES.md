@@ -125,7 +125,7 @@ Declared inputs:
 - A change during the run makes the results at least possibly stale, even if the run made it. The changed
   file isn't itself listed for having replaced its earlier version.
 - A file that `--in` names and `--out` covers is being updated, and the results aren't stale for that, or
-  for a rerun's update. Any other change to it outdates the run's other results.
+  for a later run's update. Any other change to it outdates the run's other results.
 - One that's outside the watched folders is a doubt, and is compared at each question. Any change to its
   inode, size or times, even by `chmod` or a rename and back, makes the results probably stale.
 - They're "can't tell" if its PATH can't be reached. So they are if a file outside that was declared by

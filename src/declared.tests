@@ -139,6 +139,18 @@ test "an update leaves the run's results fresh, until something else changes the
   expect results.map(path => story.verdict(path)) == ["seen", "seen", "fresh"]
 }
 
+test "two scripts can update the same files in turn" {
+  files: List<Str> = ["/db", "/index"]
+  var story = Story.with_sources(files)
+  for command in ["./load", "./fix"] {
+    run = story.declare(command, files, files)
+    for path in files { story.save(path) }
+    story.end(run)
+  }
+
+  expect files.all(path => story.verdict(path) == "fresh")
+}
+
 table Step {
   correct
   withdraw

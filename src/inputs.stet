@@ -348,7 +348,7 @@ fn is_after_run(history: History, run: RunId, tick: Tick) -> Bool {
   history.runs[run].last_tick is some(last) and last < tick
 }
 
-// Returns none if a declared input has only been put back, or updated by the run and its reruns.
+// Returns none if a declared input has only been put back, or updated by the run and later ones.
 fn declared_change(history: History, run: RunId, read: Read, path: Str) -> Change? {
   claim if result is some(change) {
     change.path == path
@@ -376,7 +376,7 @@ fn declared_change(history: History, run: RunId, read: Read, path: Str) -> Chang
   }
 
   correction = try later.first_where(id => {
-    not history.makers(id).any(maker => continues_update(history, maker, run, path))
+    not history.makers(id).any(maker => history.runs[maker].launch.declared.updated.has(path))
   })
 
   Change { path, successor: correction, confidence: :seen }
@@ -388,11 +388,6 @@ fn is_put_back(original: Version, later: Version) -> Bool {
   has_arrived
     and (original.stamp, later.stamp) is (some(before), some(after))
     and before.has_same_contents(after)
-}
-
-fn continues_update(history: History, later: RunId, run: RunId, path: Str) -> Bool {
-  later == run
-    or (history.runs[later].launch.declared.updated.has(path) and is_rerun(history, later, run))
 }
 
 fn versions_after(history: History, path: Str, version: VersionId) -> [VersionId] {

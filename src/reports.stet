@@ -93,6 +93,7 @@ fn Page.add_layer(edit self, made: VersionId, part: Contribution) {
   for input in @ancestry.inputs[Int(part.run)][..part.count] {
     if input.role is :output or input.read.version == made { continue }
     for change in input.changes {
+      if staleness.is_update_of(words.history, input.read, change, Int(made)) { continue }
       if change.successor != made { @add(2, "since then, {words.change(change)}") }
     }
   }

@@ -132,7 +132,7 @@ fn is_spared(history: History, read: Read, change: Change, node: Size) -> Bool {
 }
 
 // What comes after a declared update outdates the run's other results, but not the updated file.
-fn is_update_of(history: History, read: Read, change: Change, node: Size) -> Bool {
+pub fn is_update_of(history: History, read: Read, change: Change, node: Size) -> Bool {
   read.is_updated
     and change.path == read.path
     and history.names.get(read.path) is some(name)

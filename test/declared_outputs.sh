@@ -56,6 +56,9 @@ for _ in 1 2; do run --in out/total --out out/total ./fix; done
 same "$(listed)" "$nothing"
 correct
 same "$(listed)" "out/total: stale, as st/a.csv was replaced"
+agg out
+same "$(listed)" "$nothing"
+lacks "$(wmtf why out/total)" "since then"
 
 new_project updated_outside
 echo 1 > ../state
