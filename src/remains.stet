@@ -3,7 +3,7 @@
 // gone.
 import ./contributions { with_feeders }
 import ./history { History, RunId, Version, VersionId }
-import ./reruns { Job, jobs_by_run }
+import ./reruns { Job, coverage, jobs_by_run }
 
 pub data Remains {
   is_result: Bool = false,   // A run may have made it, or something that it was written over.
@@ -33,6 +33,7 @@ pub fn remains_by_version(history: History) -> List<Remains> {
   claim every node, version in history.versions { keeps_contents(result, node, version) }
 
   (jobs, forerunners, lost) = (jobs_by_run(history), forerunners_in(history), lost_results(history))
+  covered = coverage(history, jobs)
   var all = List<Remains>(), piles = Map<VersionId, Pile>()  // By each result's latest version.
   for id: VersionId, version in history.versions {
     invariant all.size == Int(id)
@@ -45,13 +46,13 @@ pub fn remains_by_version(history: History) -> List<Remains> {
         and not is_afresh(version)
         and all[Int(earlier)].is_result {
       pile = piles.swap_remove(earlier) else pile
-      redone = pile.take_out_redone(Rewrite { history, jobs, id, earlier, runs })
+      redone = pile.take_out_redone(Rewrite { history, jobs, covered, id, earlier, runs })
       base = if redone.is_empty() { earlier } else { pile.whole.last()?.version }
       remains = Remains { is_result: true, base, redone }
     } else if forerunners.get(id) is some(earlier) and edit piles.get(earlier) is some(before) {
       if version.origin is :written {
         (pile.loose, pile.last_rerun) = (replace(edit before.loose, []), before.last_rerun)
-        _ = pile.take_out_redone(Rewrite { history, jobs, id, earlier, runs })
+        _ = pile.take_out_redone(Rewrite { history, jobs, covered, id, earlier, runs })
       }
 
       pile.founders = before.founders
@@ -175,6 +176,7 @@ fn Pile.take_out_redone(edit self, rewrite: Rewrite) -> List<RunId> {
 data Rewrite {
   history: read History,
   jobs: [Job],
+  covered: read Map<(RunId, RunId), Bool>,
   id: VersionId,
   earlier: VersionId,
   runs: List<RunId>,
@@ -205,7 +207,8 @@ fn Rewrite.is_rerun(self, later: RunId, run: RunId, made: VersionId) -> Bool {
   if @has_used_file(later) { return true }
 
   // With other inputs, or its output sent elsewhere, it may have been at work on another file.
-  job.covers(original) and not (is_redirected(before) and version.authorship.witnesses.is_empty())
+  covers = @covered.get((later, run)) else job.covers(original)
+  covers and not (is_redirected(before) and version.authorship.witnesses.is_empty())
 }
 
 fn Rewrite.has_used_file(self, run: RunId) -> Bool { @history.versions[@earlier].readers.has(run) }

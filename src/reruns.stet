@@ -76,6 +76,23 @@ pub fn Job.covers(self, earlier: Job) -> Bool {
     and earlier.streams.all(path => @streams.has(path) or @named.has(path))
 }
 
+// `covers` for each run and one of the same tool whose file it wrote over. Those may share
+// thousands of inputs and outputs, so they're compared once, and not for each file.
+pub fn coverage(history: History, jobs: [Job]) -> Map<(RunId, RunId), Bool> {
+  var found = Map<(RunId, RunId), Bool>()
+  for version in history.versions {
+    earlier = history.versions[version.overwrote else continue]
+    for later in version.authorship.running {
+      for run in earlier.authorship.running {
+        if jobs[Int(later)].tool != jobs[Int(run)].tool or found.has((later, run)) { continue }
+        found[(later, run)] = jobs[Int(later)].covers(jobs[Int(run)])
+      }
+    }
+  }
+
+  found
+}
+
 // Whether its command has a shell line that appends to a file, as `sh -c 'cat a >> b'` does.
 pub fn Job.appends_to(self, path: Str) -> Bool {
   not @appended.is_empty() and @appended.has(last_part(path))
