@@ -1,7 +1,9 @@
 # Notes
 
 ## Open questions about the spec
-None.
+- Is it enough that rule 9 holds from the moment that a run's end is noticed? A shell's own `echo x >> f`
+  straight after `wmtf run --out f true` comes sooner, and passes for the run's write. To close that,
+  the launcher would have to outlive the command, which puts rule 1 at risk. So it's left as a limit.
 
 ## Rules that must always hold
 1. My command's output, signals and exit status are what they'd be without the recorder, even when
