@@ -1,9 +1,9 @@
 # Notes
 
 ## Open questions about the spec
-- Is it enough that rule 9 holds from the moment that a run's end is noticed? A shell's own `echo x >> f`
-  straight after `wmtf run --out f true` comes sooner, and passes for the run's write. To close that,
-  the launcher would have to outlive the command, which puts rule 1 at risk. So it's left as a limit.
+- Should a move list a result when it really takes files away from a declared folder or pattern? That's so
+  if it breaks a link that the PATH went through, or takes the project out of a folder that was declared.
+  Rules 8 and 11 clash there. Rule 8 is kept, since a rerun wouldn't find those files.
 
 ## Rules that must always hold
 1. My command's output, signals and exit status are what they'd be without the recorder, even when
@@ -18,7 +18,10 @@
 7. No run is named as a file's maker or reader without the evidence for that.
 8. When a declared input is corrected, or a declared folder or pattern of inputs gains or loses a file,
    every result that comes from it is listed, however quick the run was.
-9. Declaring an output never explains or freshens a file that wasn't written during that run.
+9. Declaring an output never explains or freshens a file that wasn't written during that run. That
+   holds from when the run's end is noticed.
+10. Moving a project and watching it again loses none of its history.
+11. The move itself neither makes a result stale nor takes one off the list.
 
 ## Other rules
 Launching:
@@ -54,8 +57,8 @@ Files:
 - A file that's kept open adds under 20 KB a minute to the journal, however steadily it's written
   and read. One that's opened and closed for each line adds more.
 - A folder that can't be read is a gap. Its files are left out, with a warning, until a run or a question
-  finds it readable again. The same goes for a watched folder that's moved, or whose parent is. What a
-  run reads there meanwhile leaves no trace.
+  finds it readable again. The same goes for a watched folder that's moved, or whose parent is, until
+  it's back or is watched in its new place. What a run reads there meanwhile leaves no trace.
 - A change that causes no event, as from another machine, becomes a gap when a question finds it. What
   was made from the file then has a doubt, as the change may have come before it was read.
 - A source that's changed in place descends from its earlier version only if a run was seen appending
@@ -142,3 +145,21 @@ Declared outputs:
 - By rule 4, a file that changed in a gap during the declaring run stays partly unexplained.
 - The end of a run with `--out` is noticed at once, which usually takes under 1 ms. A write in that time
   can't be told from the run's own, and counts as during it.
+
+Moving a watched folder:
+- It's known by its inode and its time of creation, and not by its disk's number, which a reboot can change.
+  So a snapshot or a clone of a whole disk passes for it. If the disk doesn't keep that time, one of its
+  files has to be untouched too. If only an older build has watched it, that has to be a file at its top.
+- The old path has stayed vacant if nothing is there now, not even a link, and the recorder hasn't found
+  another folder there since. A folder that was unwatched isn't recognized.
+- The time until it's watched again is a gap. By rule 4, a file that's changed or created then is
+  unexplained, and so is one that was written in the last 30 ms before the move, or 2 s if it's still open.
+- If the new path was watched before, `history` lists the versions from then first. They don't bear on the
+  moved files, which replace them for whatever was made from them.
+- Reports show old commands and declared PATHs as they'd be typed after the move. Any word that spells a
+  path in the folder is taken for one. A command's relative name for something unwatched stays as it was
+  typed, so `sh ../../x.sh` is no rerun of `sh ../x.sh`.
+- An unwatched input that moved along with a parent stays at its old path, so it "can't be reached".
+- A link that the move broke is taken to lead where it did. But by rule 8, a declared folder or pattern
+  loses the files that it reached that way. And by rule 5, a link that leads to a new file at the old path
+  is a correction.
