@@ -1,9 +1,10 @@
 // Joins observations into a history of file versions and of the runs that could have made them.
-part terms/history
+part moving, terms/history
 
 import bytes { Bytes }
 import ./authorship { Authorship }
 import ./listings { Listing }
+import ./moves { Move }
 import ./observations { GapCause, Holder, Launch, Observation, ReadEvidence }
 import ./paths
 import ./stamps { Stamp, clock_tick }
@@ -93,7 +94,11 @@ pub data Gap { cause: GapCause, began: Moment?, ended: Moment, tick: Tick, runni
 pub data Rename { from: Text, to: Text, at: Moment }
 
 // The versions that a path has had, oldest first. If the path exists, it has the last of them.
-pub data Name { versions: List<VersionId> = [], exists: Bool = false }
+pub data Name {
+  versions: List<VersionId> = [],
+  exists: Bool = false,
+  seams: List<Size> = [],  // From each of these positions on, they came with a folder that moved.
+}
 
 pub type History {
   pub readonly folders: List<Text> = [],
@@ -271,7 +276,12 @@ pub fn History.apply(edit self, at: Moment, observation: Observation) -> Bool {
 
   // No gap is forgotten, nor that a version came from one. A restart is a gap.
   claim every node, version in old @versions { @versions.get(node)?.origin == version.origin }
-  claim (old @gaps).is_prefix_of(@gaps)
+  claim if observation is :folder_moved(move) {
+    @gaps == (old @gaps).map(gap => gap.moved(move))
+  } else {
+    (old @gaps).is_prefix_of(@gaps)
+  }
+
   claim if observation is :gap(_)
       or (observation is :recorder_started and not @folders.is_empty()) {
     @gaps.size == (old @gaps).size + 1
@@ -295,6 +305,7 @@ fn History.change(edit self, at: Moment, observation: Observation) -> Bool {
     :recorder_stopped => @was_stopped = true
     :folder_added(folder) => @folders.push_unique(folder)
     :folder_dropped(folder) => @folders.retain(other => other != folder)
+    :folder_moved(move) => @move_folder(move)
     :run_began(launch) => @begin_run(at, launch)
     :run_ended(run) => @end_run(at, run)
     :written(path) => return @add_write(at, path, none)

@@ -106,6 +106,7 @@ fn forerunners_in(history: History) -> Map<VersionId, VersionId> {
     for at in reverse 1..name.versions.size {
       (earlier, id) = (name.versions[at - 1], name.versions[at])
       later.add(id)
+      if name.seams.has(at) { continue }
       (before, version) = (history.versions[earlier], history.versions[id])
       carries_on = if version.origin is :gap(_) {
         (version.renames.first()?.from else version.path) == path
@@ -126,7 +127,8 @@ fn lost_results(history: History) -> Set<VersionId> {
   var found = Set<VersionId>()
   for _, name in history.names {
     var was_result = false
-    for id in name.versions {
+    for at, id in name.versions {
+      if name.seams.has(at) { was_result = false }
       match history.versions[id].origin {
         :already_there => was_result = false
         :written => was_result = not history.makers(id).is_empty()

@@ -28,7 +28,7 @@ pub fn Story.begin(
   words = command.split(' ').map(word => Text(word))
   @note(:run_began(Launch {
     command: words,
-    folder: "/p",
+    folder: @history.folders.first() else "/p",
     leader: no_leader,
     input_pipe,
     output_pipe,

@@ -53,6 +53,7 @@ pub data Use {
 
 pub data World {
   story: Story = Story {},
+  prefix: Text = "",  // What its paths begin with.
   files: Map<File, VersionId> = Map(),
   contents: Map<VersionId, Contents> = Map(),
   uses: List<Use> = [],
@@ -94,6 +95,8 @@ pub fn busy_steps(seed: u32) -> List<Step> {
   steps
 }
 
+fn World.path(self, file: File) -> Text { "{@prefix}{file}" }
+
 pub fn World.play(edit self, step: Step) {
   match step {
     :end(slot) => if @slots.swap_remove(slot) is some(run) { @story.end(run) }
@@ -112,26 +115,26 @@ pub fn World.play(edit self, step: Step) {
     :read(slot, file, how) => {
       version = @files.get(file) else return
       run = @run_in(slot)
-      @story.read(run, file.name, if how is :seen { :open } else { :named })
+      @story.read(run, @path(file), if how is :seen { :open } else { :named })
       @uses.push(Use { run, version, how, names: Set.of([file]) })
     }
     :write(slot, file, how, is_sampled) => @write(slot, file, how, is_sampled or how is :redirect)
     :write_in_gap(file) => {
       @story.note(:gap(:events_lost))
-      @story.note(:found(file.name, stamp_after(@contents.size)))
+      @story.note(:found(@path(file), stamp_after(@contents.size)))
       @put(file, Contents {
         going: @going(),
         is_from_gap: true,
-        residue: @story.version(file.name),
+        residue: @story.version(@path(file)),
       })
     }
     :edit_by_hand(file) => {
-      @story.save(file.name)
+      @story.save(@path(file))
       @put(file, @new_contents(over: @files.get(file)))
     }
     :rename(from, to) => if from != to {
       version = @files.swap_remove(from) else return
-      @story.note(:moved(from.name, to.name))
+      @story.note(:moved(@path(from), @path(to)))
       @place(to, version)
     }
     :rename_and_back(from, to) => {
@@ -140,7 +143,7 @@ pub fn World.play(edit self, step: Step) {
     }
     :remove(file) => {
       @files.swap_remove(file)
-      @story.note(:removed(file.name))
+      @story.note(:removed(@path(file)))
     }
   }
 }
@@ -162,7 +165,7 @@ pub fn World.feeds(self, from: RunId, to: RunId) -> Bool {
 }
 
 fn World.write(edit self, slot: Slot, file: File, how: Writing, is_sampled: Bool) {
-  path = if how is :through_temporary { "temporary" } else { file.name }
+  path = if how is :through_temporary { "temporary" } else { @path(file) }
   if how is :redirect {
     @play(:end(slot))
     @story.note(:written(path))
@@ -183,7 +186,7 @@ fn World.write(edit self, slot: Slot, file: File, how: Writing, is_sampled: Bool
   }
 
   @story.save(path)
-  if how is :through_temporary { @story.note(:moved(path, file.name)) }
+  if how is :through_temporary { @story.note(:moved(path, @path(file))) }
 
   earlier = if how is :through_temporary { none } else { @files.get(file) }
   var contents = Contents { ..@new_contents(over: earlier), author: run, is_sampled }
@@ -232,7 +235,7 @@ fn World.new_contents(self, over: VersionId?) -> Contents {
 }
 
 fn World.put(edit self, file: File, take contents: Contents) {
-  version = @story.version(file.name)
+  version = @story.version(@path(file))
   if @contents.get(version) is some(earlier) {
     // Two saves may be one version, but only if nothing depends on the first.
     expect earlier.going.size == 1 and not earlier.is_sampled and not earlier.is_from_gap

@@ -1,0 +1,56 @@
+// Carries a folder's history to its new place, as if it had always been there.
+part of history
+
+fn History.move_folder(edit self, move: Move) {
+  @folders = @folders.map(folder => move.path(folder))
+  @names = moved_names(@names, move)
+  @gaps = @gaps.map(gap => gap.moved(move))
+  for edit version in @versions { version.follow(move) }
+  for edit run in @runs { run.follow(move) }
+}
+
+// The new place may have a history of its own, from an earlier watch. That comes first.
+fn moved_names(names: Map<Text, Name>, move: Move) -> Map<Text, Name> {
+  var moved = Map<Text, Name>()
+  for path, name in names {
+    edit there = moved.get_or_insert(move.path(path), Name {})
+    later = if move.takes(path) { name } else { replace(edit there, name) }
+    there.append(later)
+  }
+
+  moved
+}
+
+fn Name.append(edit self, later: Name) {
+  if not @versions.is_empty() and not later.versions.is_empty() { @seams.push(@versions.size) }
+  for at in later.seams { @seams.push(@versions.size + at) }
+  @versions.extend(later.versions)
+  @exists = @exists or later.exists
+}
+
+fn Gap.moved(self, move: Move) -> Gap {
+  cause: GapCause = match @cause {
+    :not_watched(folder) => :not_watched(move.path(folder))
+    :unreachable(folder) => :unreachable(move.path(folder))
+    else => @cause
+  }
+
+  Gap { ..self, cause }
+}
+
+fn Version.follow(edit self, move: Move) {
+  @path = move.path(@path)
+  @renames = @renames.map(rename => {
+    Rename { from: move.path(rename.from), to: move.path(rename.to), at: rename.at }
+  })
+}
+
+fn Run.follow(edit self, move: Move) {
+  @launch.folder = move.path(@launch.folder)
+  @updates = Map.of_pairs(@updates.map((path, stamp) => (move.path(path), stamp)))
+  @reads = @reads.map(read => Read {
+    ..read,
+    path: move.path(read.path),
+    given_names: read.given_names.map(name => move.path(name)),
+  })
+}
