@@ -110,9 +110,10 @@ fn Daemon.answer(edit self, caller: Caller) -> Reply {
     fail Refusal { why: "the recorder didn't understand the request: {e}" }
   }
 
+  var moved_from: Text? = none
   match request {
     :begin(begin) => @recorder.begin(caller.pid, begin)
-    :watch(folder) => @recorder.watch(folder)
+    :watch(folder) => moved_from = @recorder.watch(folder)
     :unwatch(folder) => @recorder.unwatch(folder)
     :check(paths) => @recorder.check(paths)
     :stop => @is_stopping = true
@@ -122,5 +123,6 @@ fn Daemon.answer(edit self, caller: Caller) -> Reply {
     pid: Process.pid(),
     unreachable: @recorder.unreachable(),
     journal_size: @recorder.journal_size(),
+    moved_from,
   })
 }

@@ -8,6 +8,7 @@ import io
 import system
 import unix { Change }
 import ./history { History, VersionId }
+import ./identities
 import ./inodes { Inode, Inodes, Look }
 import ./journal { Journal }
 import ./observations { GapCause }
@@ -82,10 +83,18 @@ fn Files.is_excluded(self, path: Str) -> Bool {
   paths.is_within(path, @home) or path.split('/').has(".git")
 }
 
-pub fn Files.add_folder(edit self, edit journal: Journal, folder: Str) {
-  if @covers(journal.history, folder) { return }
+// If it's a watched folder that has moved, returns where it was.
+pub fn Files.add_folder(edit self, edit journal: Journal, folder: Str) -> ignorable Text? {
+  if @covers(journal.history, folder) { return none }
   if @is_excluded(folder) { fail io.error(system.any_path(folder), :denied) }
   @watcher.add(folder)
+  if identities.move_to(journal.history, folder) is some(move) {
+    @stop_watching(edit journal, move.from)
+    journal.note(:folder_moved(move))
+    @survey(edit journal, folder, :unreachable(folder))
+    return move.from
+  }
+
   for inner in journal.history.folders.filter(other => paths.is_within(other, folder)) {
     journal.note(:folder_dropped(inner))
     @tops.swap_remove(inner)
@@ -93,6 +102,7 @@ pub fn Files.add_folder(edit self, edit journal: Journal, folder: Str) {
 
   journal.note(:folder_added(folder))
   @survey(edit journal, folder, :not_watched(folder))
+  none
 }
 
 pub fn Files.drop_folder(edit self, edit journal: Journal, folder: Str) {
@@ -377,7 +387,7 @@ fn Files.survey_all(edit self, edit journal: Journal) {
   now = Clock.now()
   var blocked = List<Text>()
   for folder in copy journal.history.folders {
-    for (path, look) in @list_tree(journal.history, folder, edit blocked) {
+    for (path, look) in @list_tree(edit journal, folder, edit blocked) {
       @find(edit journal, path, look, now)
     }
   }
@@ -411,7 +421,7 @@ fn Files.find(edit self, edit journal: Journal, path: Str, look: Look, taken: Mo
 
 fn Files.explore(edit self, edit journal: Journal, top: Str) -> List<(Text, Look)> {
   var blocked = List<Text>()
-  found = @list_tree(journal.history, top, edit blocked)
+  found = @list_tree(edit journal, top, edit blocked)
   @note_blocked(edit journal, blocked)
   found
 }
@@ -425,16 +435,22 @@ fn Files.note_blocked(edit self, edit journal: Journal, blocked: [Text]) {
 // Watches a folder and all those below it, and returns their files.
 fn Files.list_tree(
   edit self,
-  history: History,
+  edit journal: Journal,
   top: Str,
   edit blocked: List<Text>,
 ) -> List<(Text, Look)> {
   var found = List<(Text, Look)>(), waiting: List<Text> = [top]
-  if history.folders.has(top) and inode_at(top) is some(inode) { @tops[top] = inode }
+  if journal.history.folders.has(top) and inode_at(top) is some(inode) {
+    @tops[top] = inode
+    if identities.identity_at(top) is some(identity) {
+      journal.note(:folder_identified(top, identity))
+    }
+  }
+
   while waiting.pop() is some(folder) {
     if @is_excluded(folder) { continue }
     names = @watch_and_list(folder) catch e {
-      if not is_gone(history, folder, e) { blocked.push(folder) }
+      if not is_gone(journal.history, folder, e) { blocked.push(folder) }
       continue
     }
 

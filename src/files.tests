@@ -193,6 +193,28 @@ test "whichever folder above it moves, a watch stays with its path, and the move
   expect rig.makers("/a/b/c/new") == [next]
 }
 
+test "a folder that's watched in its new place keeps the explanation of each untouched file" {
+  var rig = Rig.start()
+  io.make_folders("/a/b")
+  rig.files.add_folder(edit rig.journal, "/a/b")
+  run = rig.run(() => for name in ["same", "changed", "gone"] { io.save("/a/b/{name}", "x") })
+  (moved, top) = each(("/a", "/away/b"), ("/a/b", "/away"))
+  io.rename(system.any_path(moved), "/away")
+  for name in ["changed", "new"] { overwrite(system.any_path("{top}/{name}"), "y") }
+  io.remove(system.any_path("{top}/gone"))
+  if each(true, false) { rig = Rig.start() } else { rig.round() }
+  expect rig.files.add_folder(edit rig.journal, top) == "/a/b"
+  rig.settle()
+  if each(true, false) { rig = Rig.start() }
+
+  expect rig.journal.history.folders == ["/p", top] and rig.files.unreachable.is_empty()
+  expect rig.paths() == ["{top}/changed", "{top}/new", "{top}/same"]
+  expect rig.makers("{top}/same") == [run]
+  for name in ["changed", "new"] { expect rig.version("{top}/{name}").origin is :gap(_) }
+  next = rig.run(() => io.save(system.any_path("{top}/next"), "x"))
+  expect rig.makers("{top}/next") == [next]
+}
+
 test "a folder that can't be read is a gap, and its files are found again afterward" {
   var rig = Rig.start()
   io.make_folders("/p/shut/deep")

@@ -3,6 +3,7 @@ part moving, terms/history
 
 import bytes { Bytes }
 import ./authorship { Authorship }
+import ./identities { Identity }
 import ./listings { Listing }
 import ./moves { Move }
 import ./observations { GapCause, Holder, Launch, Observation, ReadEvidence }
@@ -102,6 +103,7 @@ pub data Name {
 
 pub type History {
   pub readonly folders: List<Text> = [],
+  pub readonly identities: Map<Text, Identity> = Map(),  // What was last found at each of those.
   pub readonly gaps: List<Gap> = [],
   pub readonly runs: List<Run> = [],
   pub readonly versions: List<Version> = [],
@@ -304,7 +306,11 @@ fn History.change(edit self, at: Moment, observation: Observation) -> Bool {
     }
     :recorder_stopped => @was_stopped = true
     :folder_added(folder) => @folders.push_unique(folder)
-    :folder_dropped(folder) => @folders.retain(other => other != folder)
+    :folder_dropped(folder) => {
+      @folders.retain(other => other != folder)
+      @identities.swap_remove(folder)
+    }
+    :folder_identified(folder, identity) => return @identities.put(folder, identity) != identity
     :folder_moved(move) => @move_folder(move)
     :run_began(launch) => @begin_run(at, launch)
     :run_ended(run) => @end_run(at, run)

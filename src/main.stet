@@ -8,6 +8,7 @@ import ./declaring { Given }
 import ./home { Home }
 import ./launch
 import ./questions
+import ./wording { printable }
 
 // Records which commands probably read and wrote each file, and traces a result's ancestry.
 type Action =
@@ -82,9 +83,9 @@ fn print(report: Str) { io.with_stdout(add => add(report)) }
 
 fn watch(home: Home, folder: Path) {
   if io.stat(folder)?.kind != :folder { fail io.error(folder, :not_folder) }
-  for missed in client.call(home, :watch(io.real_path(folder))).unreachable {
-    io.print_error("wmtf: {missed} can't be watched")
-  }
+  condition = client.call(home, :watch(io.real_path(folder)))
+  if condition.moved_from is some(from) { print("moved from {printable(from)}\n") }
+  for missed in condition.unreachable { io.print_error("wmtf: {missed} can't be watched") }
 }
 
 // The path that the history knows a file by, even if the file or its folders no longer exist.

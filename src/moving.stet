@@ -3,6 +3,7 @@ part of history
 
 fn History.move_folder(edit self, move: Move) {
   @folders = @folders.map(folder => move.path(folder))
+  if @identities.swap_remove(move.from) is some(identity) { @identities[move.to] = identity }
   @names = moved_names(@names, move)
   @gaps = @gaps.map(gap => gap.moved(move))
   for edit version in @versions { version.follow(move) }

@@ -2,6 +2,7 @@
 // out from them. Every path is absolute, and only an alias or a declared name has links in it.
 import ./declarations { Declarations }
 import ./history { RunId, VersionId }
+import ./identities { Identity }
 import ./moves { Move }
 import ./stamps { Stamp }
 
@@ -26,6 +27,7 @@ pub type Observation =
   | write_inferred(Text, modified: Moment)  // It has new contents, but no event showed a write.
   | updated(RunId, Text, Stamp)  // A file that the run was updating looked like this as it ended.
   | folder_moved(Move)  // A watched folder is now watched in another place.
+  | folder_identified(Text, Identity)  // This is the folder that a watched path leads to.
 
 // Why changes may have gone unobserved.
 pub type GapCause =

@@ -29,7 +29,12 @@ pub type CommandWords = List<Text> where not it.is_empty()
 
 pub type Reply = done(Condition) | refused(why: Text)
 
-pub data Condition { pid: Int, unreachable: List<Text>, journal_size: Int = 0 }
+pub data Condition {
+  pid: Int,
+  unreachable: List<Text>,
+  journal_size: Int = 0,
+  moved_from: Text? = none,  // Where the folder was, if `watch` has carried on its history.
+}
 
 pub Request is Json
 pub Reply is Json

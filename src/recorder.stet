@@ -206,14 +206,16 @@ fn Recorder.note_declared(edit self, run: RunId, declared: Declarations) {
   }
 }
 
-pub fn Recorder.watch(edit self, folder: Str) {
+// If it's a watched folder that has moved, returns where it was.
+pub fn Recorder.watch(edit self, folder: Str) -> Text? {
   @round()
-  @files.add_folder(edit @journal, folder) catch e {
+  moved_from = @files.add_folder(edit @journal, folder) catch e {
     fail Refusal { why: "{folder} can't be watched: {e.reason}" }
   }
 
   @settle()
   @sync()
+  moved_from
 }
 
 pub fn Recorder.unwatch(edit self, folder: Str) {
