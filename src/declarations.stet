@@ -1,6 +1,7 @@
 // What the user has said that a run reads and makes.
 import ./history { RunId }
 import ./listings { Covered, Listing }
+import ./moves { Move }
 import ./observations { Holder, Observation }
 import ./paths
 import ./patterns
@@ -43,6 +44,22 @@ pub fn Declarations.without_outputs(self, take listing: Listing) -> Listing {
   })
 
   listing
+}
+
+// `folder` is where the run began, before the move.
+pub fn Declarations.follow(edit self, move: Move, folder: Str) {
+  for edit input in @inputs {
+    input.given = move.spelling(folder, input.given)
+    input.listing.follow(move)
+  }
+
+  for start, found in replace(edit @outputs.patterns, Map()) {
+    @outputs.patterns.get_or_insert(move.path(start), []).extend(found)
+  }
+
+  @outputs.names = Set.of(@outputs.names.map(path => move.path(path)))
+  @redirected = Set.of(@redirected.map(path => move.path(path)))
+  @updated = Set.of(@updated.map(path => move.path(path)))
 }
 
 // What makes a declared file one of a run's inputs.

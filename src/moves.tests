@@ -62,3 +62,44 @@ test "what the new place once had is kept, and doesn't make a moved source pass 
   expect story.version("/last/a") == source and story.history.names["/last/a"].versions.size == 2
   expect story.listed() == "No result is known to be stale.\n"
 }
+
+const renamed = Move { from: "/w/rain", to: "/w/wet" }
+const deeper = Move { from: "/w/rain", to: "/w/2026/rain" }
+
+expect renamed.name("/w/paper/../rain/a") == "/w/paper/../wet/a"
+expect renamed.name("/w/rain/../rain2/a") == "/w/wet/../rain2/a"
+expect deeper.name("/w/rain/st/../../archive") == "/w/archive"
+expect deeper.name("/w/rain/st/../a") == "/w/2026/rain/st/../a"
+expect deeper.spelling("/w/rain", ".//st/*.csv") == ".//st/*.csv"
+expect deeper.spelling("/w/rain", "../archive/*/") == "../../archive/*/"
+expect renamed.spelling("/w/paper", "../paper/../rain") == "/w/paper/../wet"
+expect renamed.spelling("/w", "./rain/agg") == "./wet/agg"
+expect renamed.spelling("", "/w/rain") == "/w/wet" and renamed.spelling("", "rain") == "rain"
+
+type Part = w | rain | other | up
+
+fn spelled(parts: [Part]) -> Text {
+  parts.map(part => if part is :up { ".." } else { part.name }).join("/")
+}
+
+// Where a name leads on a disk that has no links.
+fn end_of(folder: Str, typed: Str) -> Text {
+  name = if typed.starts_with("/") { Text(typed) } else { "{folder}/{typed}" }
+  var parts = List<Str>()
+  for part in name.split('/') {
+    if part == ".." { _ = parts.pop() } else if part is not "" | "." { parts.push(part) }
+  }
+
+  "/" + parts.join("/")
+}
+
+test "a respelled PATH leads to the same thing, wherever that is now" (parts: List<Part>) {
+  move = Move { from: "/w/rain", to: each("/w/wet", "/w/2026/rain", "/old/rain", "/top") }
+  folder = each("/", "/w", "/w/rain", "/w/rain/other", "/w/other")
+  typed = each("", "/", "/w/rain/", "../") + spelled(parts.first_items(6))
+  expect end_of(move.path(folder), move.spelling(folder, typed)) == move.path(end_of(folder, typed))
+
+  // A listing made now has to give the very names that are on record.
+  name = listings.absolute(folder, typed) else panic("there's a folder")
+  expect listings.absolute(move.path(folder), move.spelling(folder, typed)) == move.name(name)
+}

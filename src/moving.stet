@@ -47,11 +47,12 @@ fn Version.follow(edit self, move: Move) {
 }
 
 fn Run.follow(edit self, move: Move) {
+  @launch.declared.follow(move, @launch.folder)
   @launch.folder = move.path(@launch.folder)
   @updates = Map.of_pairs(@updates.map((path, stamp) => (move.path(path), stamp)))
   @reads = @reads.map(read => Read {
     ..read,
     path: move.path(read.path),
-    given_names: read.given_names.map(name => move.path(name)),
+    given_names: read.given_names.map(name => move.name(name)),
   })
 }

@@ -25,6 +25,18 @@ pub fn below(path: Str, folder: Str) -> Str? {
   (try path.strip_prefix(folder.trim_suffix("/"))).strip_prefix("/")
 }
 
+// A name that leads to `path` from a folder whose path has no links.
+pub fn relative(path: Str, folder: Str) -> Text {
+  var shared = folder, parts = List<Str>()
+  while not is_within(path, shared) {
+    shared = parent(shared)
+    parts.push("..")
+  }
+
+  if path != shared and below(path, shared) is some(rest) { parts.push(rest) }
+  if parts.is_empty() { "." } else { parts.join("/") }
+}
+
 pub fn is_within(path: Str, folder: Str) -> Bool {
   path == folder or below(path, folder) is not none
 }
@@ -49,5 +61,7 @@ expect join("/", "a") == "/a" and join("/a", "b") == "/a/b"
 expect parent("/a/b") == "/a" and parent("/a") == "/"
 expect resolve("/a/b", "../.././c//d") == "/c/d" and resolve("/", "/b/../c") == "/b/../c"
 expect below("/a/b/c", "/a") == "b/c" and below("/a", "/") == "a"
+expect relative("/a/b", "/a/c/d") == "../../b" and relative("/", "/a") == ".."
+expect relative("/a", "/a") == "." and relative("/a/b", "/") == "a/b"
 expect is_within("/a", "/a") and not is_within("/ab", "/a") and not is_within("/a", "/a/b")
 expect is_within_any("/a/b/c", Set.of(["/a"])) and not is_within_any("/ab", Set.of(["/a"]))
