@@ -40,7 +40,10 @@ pub fn move_to(history: History, folder: Str) -> Move? {
     top == from or not (paths.is_within(top, folder) or paths.is_within(folder, top))
   })
 
-  if is_apart { Move { from, to: folder } } else { none }
+  if not is_apart { return none }
+  var parents = 0, above = paths.parent(from)
+  while is_vacant(above) { (parents, above) = (parents + 1, paths.parent(above)) }
+  Move { from, to: folder, parents }
 }
 
 fn is_vacant(path: Str) -> Bool {

@@ -2,7 +2,11 @@
 import ./listings
 import ./paths
 
-pub data Move { from: Text, to: Text }
+pub data Move {
+  from: Text,
+  to: Text,
+  parents: Size = 0,  // So many of the folders above it are gone too, and may have moved with it.
+}
 
 pub fn Move.takes(self, path: Str) -> Bool { paths.is_within(path, @from) }
 
@@ -37,11 +41,66 @@ pub fn Move.name(self, name: Str) -> Text {
 
 // What to type, once a working folder has followed the move, for what `typed` meant there before.
 pub fn Move.spelling(self, folder: Str, typed: Str) -> Text {
-  name = @name(listings.absolute(folder, typed) else return typed)
-  here = @path(folder)
+  name = listings.absolute(folder, typed) else return typed
+  respelled(typed, @path(folder), @name(name))
+}
+
+// Spells an absolute name in a working folder, in the manner of `typed`.
+fn respelled(typed: Str, here: Str, name: Str) -> Text {
   if listings.absolute(here, typed) == name { return typed }
   end = if typed.ends_with("/") or typed.ends_with("/.") { "/" } else { "" }
   relative = paths.relative(name, here)
   if typed.starts_with("/") or paths.resolve(here, relative) != name { return name + end }
   "{if typed.starts_with("./") { "./" } else { "" }}{relative}{end}"
+}
+
+// A command as it would be typed after the move.
+pub fn Move.command(self, folder: Str, command: [Text]) -> List<Text> {
+  here = @carried(folder)
+  List.filled_by(command.size, position => {
+    // A program with no slash in its name comes from PATH.
+    if position == 0 and not command[0].has('/') { return command[0] }
+    @with_words(command[position], word => {
+      name = listings.absolute(folder, word) else return word
+      respelled(word, here, if word.starts_with("/") { @name(name) } else { @carried(name) })
+    })
+  })
+}
+
+// Like `name`, but the parents move too. A relative name is still right if both its ends have
+// moved.
+fn Move.carried(self, name: Str) -> Text {
+  var move = copy self
+  while move.parents > 0 and not move.takes(name) {
+    move = Move {
+      from: paths.parent(move.from),
+      to: paths.parent(move.to),
+      parents: move.parents - 1,
+    }
+  }
+
+  move.name(name)
+}
+
+const separators = ascii_set(" \t\n;|&()<>'\"`=,")
+
+// Replaces each word in an argument, as in `--in=a.csv` or `sh -c 'sort a.csv'`. A separator that's
+// part of the old path doesn't end a word.
+fn Move.with_words(self, argument: Str, respell: fn(Str) -> Text) -> Text {
+  odd_parts = @from.split('/').filter(part => part.find_in(separators) is not none)
+  var text = "", start = 0, at = 0
+  while at < argument.size {
+    rest = argument.bytes[at..]
+    if odd_parts.filter(part => rest.starts_with(part)).map(part => part.size).max() is some(size) {
+      at += size
+    } else if separators.has(rest[0]) {
+      if start < at { text.add(respell(argument[start..at])) }
+      text.add(argument[at..at + 1])
+      (start, at) = (at + 1, at + 1)
+    } else {
+      at += 1
+    }
+  }
+
+  if start < at { text + respell(argument[start..]) } else { text }
 }

@@ -103,3 +103,21 @@ test "a respelled PATH leads to the same thing, wherever that is now" (parts: Li
   name = listings.absolute(folder, typed) else panic("there's a folder")
   expect listings.absolute(move.path(folder), move.spelling(folder, typed)) == move.name(name)
 }
+
+fn Move.line(self, folder: Str, line: Str) -> Text { @command(folder, ["sh", line])[1] }
+
+expect renamed.line("/w/rain", "/w/rain/agg --in=/w/rain/st /w/rain2 rain >'/w/rain/é'")
+  == "/w/wet/agg --in=/w/wet/st /w/rain2 rain >'/w/wet/é'"
+
+expect deeper.line("/w/rain", "../x.sh s/a//b/ host:/w/rain") == "../../x.sh s/a//b/ host:/w/rain"
+
+expect Move { from: "/w/my rain", to: "/w/wet" }.line("/w/paper", "cat '../my rain/a'")
+  == "cat '../wet/a'"
+
+expect renamed.command("/w", ["rain", "rain", ""]) == ["rain", "wet", ""]
+
+test "relative names are typed as before if a parent has taken both their ends along" {
+  line = "sort rain/a ../rain/a ../tools/a"
+  move = Move { from: "/top/w/rain", to: "/old/w/rain", parents: 2 }
+  expect move.line(each("/top/w", "/top/w/rain", "/top/w/paper"), line) == line
+}

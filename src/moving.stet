@@ -47,6 +47,7 @@ fn Version.follow(edit self, move: Move) {
 }
 
 fn Run.follow(edit self, move: Move) {
+  @launch.command = move.command(@launch.folder, @launch.command)
   @launch.declared.follow(move, @launch.folder)
   @launch.folder = move.path(@launch.folder)
   @updates = Map.of_pairs(@updates.map((path, stamp) => (move.path(path), stamp)))

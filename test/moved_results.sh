@@ -40,6 +40,16 @@ out/total: stale, as st/a.csv was replaced"
   chart
   same "$(listed)" "$nothing"
 
+  # It's still a rerun if the command spells out the folder's path.
+  new_rain
+  run --in "$PWD/st" --out out "$PWD/agg"
+  correct
+  catch_up
+  move "$place"
+  same "$(names)" "out/total "
+  run --in "$PWD/st" --out out "$PWD/agg"
+  same "$(listed)" "$nothing"
+
   # Patterns and links are looked up in the new place.
   new_rain
   agg out
@@ -73,3 +83,15 @@ sorted: probably stale, as latest now leads to b.csv"
   move "$place"
   same "$(listed)" "$nothing"
 done
+
+# A run that began in the parent can be rerun there, after that has moved too.
+new_rain
+script ../all 'cd "$1"; cat st/*.csv > out/total'
+(cd .. && run --in rain/st --out rain/out ./all rain)
+correct
+catch_up
+mv "$work" "$top/case/old"
+resume "$work/rain" "$top/case/old/rain"
+same "$(listed)" "out/total: stale, as st/a.csv was replaced"
+(cd .. && run --in rain/st --out rain/out ./all rain)
+same "$(listed)" "$nothing"
