@@ -3,9 +3,11 @@ import io
 import system
 import unix { FileInfo }
 import ./files
-import ./history { History }
+import ./history { History, Run }
+import ./listings
 import ./moves { Move }
 import ./paths
+import ./sampler
 
 // A removed folder's inode is soon used again, but not with the same time of creation. The device
 // is left out, since its number can change at a reboot.
@@ -43,7 +45,31 @@ pub fn move_to(history: History, folder: Str) -> Move? {
   if not is_apart { return none }
   var parents = 0, above = paths.parent(from)
   while is_vacant(above) { (parents, above) = (parents + 1, paths.parent(above)) }
-  Move { from, to: folder, parents }
+  Move { from, to: folder, parents, aliases: aliases_of(history, from) }
+}
+
+// A shell's $PWD often goes through a link, such as a home folder's.
+fn aliases_of(history: History, folder: Str) -> Set<Text> {
+  ending = folder[paths.parent(folder).size..]
+  var suspects = Set<Text>()
+  for run in history.runs {
+    for name in names_given_to(run) {
+      _ = paths.any_upward(name, above => {
+        if above.ends_with(ending) { suspects.add(above) }
+        false
+      })
+    }
+  }
+
+  suspects.filter(name => name != folder and listings.own_place(name) == folder)
+}
+
+fn names_given_to(run: Run) -> List<Text> {
+  inputs = run.launch.declared.inputs[..]
+  typed = sampler.possible_names(run.launch.command).keys() + inputs.map(input => input.given)
+  typed.filter_map(name => listings.absolute(run.launch.folder, name))
+    + inputs.flat_map(input => input.listing.files.map(file => file.name))
+    + run.reads.flat_map(read => read.given_names)
 }
 
 fn is_vacant(path: Str) -> Bool {

@@ -6,6 +6,7 @@ pub data Move {
   from: Text,
   to: Text,
   parents: Size = 0,  // So many of the folders above it are gone too, and may have moved with it.
+  aliases: Set<Text> = Set(),  // The other names on record for `from`, through links above it.
 }
 
 pub fn Move.takes(self, path: Str) -> Bool { paths.is_within(path, @from) }
@@ -16,15 +17,16 @@ pub fn Move.path(self, path: Str) -> Text {
   paths.join(@to, paths.below(path, @from) else return path)
 }
 
-// For an absolute name, which may use `..` on its way into the folder or out of it. It goes a part
-// at a time, so that a file's new name always begins with its folder's.
+// For an absolute name, which may enter the folder by an alias, or by `..`, or leave it again. It
+// goes a part at a time, so that a file's new name always begins with its folder's.
 pub fn Move.name(self, name: Str) -> Text {
-  if not name.contains("/..") { return @path(name) }
+  if @aliases.is_empty() and not name.contains("/..") { return @path(name) }
   above = paths.parent(@from)
-  var before = "/", after = "/"
+  var given = "/", before = "/", after = "/"
   for part in name.split('/').filter(part => not part.is_empty()) {
     is_leaving = part == ".." and before == @from
-    before = paths.resolve(before, part)
+    given = paths.join(given, part)
+    before = if @aliases.has(given) { @from } else { paths.resolve(before, part) }
     after = if is_leaving and paths.parent(@to) != above {
       before
     } else if part == ".." or before != @from {

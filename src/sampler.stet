@@ -109,7 +109,7 @@ const separators = ascii_set(" \t\n;|&()<'\"`=,")
 
 // Each argument, and each word inside one, as in `--in=a.csv` or `sh -c 'sort a.csv'`. A word after
 // `>` is an output, and a program with no slash in its name comes from PATH.
-fn possible_names(line: [Text]) -> Set<Text> {
+pub fn possible_names(line: [Text]) -> Set<Text> {
   var names = Set<Text>()
   for position, argument in line {
     if position == 0 and not argument.contains("/") { continue }
