@@ -112,7 +112,13 @@ pub fn open_mode(pid: Pid, descriptor: Int, inode: Int) -> OpenMode? {
 
 // The file that a name means to that process.
 pub fn named_file(pid: Pid, name: Str) -> Metadata? {
-  look_up(if name.starts_with("/") { name } else { "/proc/{pid}/cwd/{name}" })
+  if name.starts_with("/") { return look_up(name) }
+  follow("/proc/{pid}/cwd/{name}") catch e {
+    if is_our_fault(e) { fail e }
+
+    // A name that leads above the working folder has to start from its real path.
+    look_up("{try working_folder(pid)}/{name}")
+  }
 }
 
 // Its real path, unless it has none, as when it has been removed.

@@ -141,3 +141,13 @@ new_project redirected
 wmtf run sort < raw.csv > out
 ln -sf b.csv raw.csv
 same "$(listed)" "out: stale, as raw.csv now leads to b.csv"
+
+# A name may lead above the working folder, by itself or through a link.
+mkdir below
+echo 1 > above.csv
+ln -s ../above.csv below/up
+cd below
+for name in ../above.csv up; do
+  "$PROGRAM" run true "$name" > result
+  contains "$(wmtf why result)" "/above.csv #"
+done
