@@ -30,6 +30,7 @@ pub data Run {
   declared_at: Tick = 0,              // When its declared inputs were noted.
   first_blackout: GapId? = none,
   first_hidden: Tick? = none,  // When one of its processes first hid its files.
+  earlier_moves: Size,  // How many of the moves on record came before it.
   session: Int,  // How often the recorder had started. After a reboot, pipes reuse their inodes.
 }
 
@@ -112,6 +113,7 @@ pub type History {
   pub readonly destinations: Map<Text, Destination> = Map(),  // By name, once looked up.
   pub readonly listings: Map<(Text, Text), Listing> = Map(),  // The same, by folder and PATH.
   unreachable: List<Text> = [],  // The folders that couldn't be watched at that time.
+  moves: List<Move> = [],
   missed_runs: List<GapId> = [],
   unclosed: Set<VersionId> = Set(),
   holders: Map<VersionId, List<Holder>> = Map(),  // Who has each one's file open for writing.
@@ -230,19 +232,22 @@ pub fn History.repeated_by(self, observation: Observation) -> (VersionId, RunId?
 }
 
 // Links aren't watched, as they can be anywhere. So each question looks up where the inputs'
-// names lead now. `look_up` returns none for a name that leads to nothing.
-pub fn History.follow_names(edit self, look_up: fn(Str) -> Destination?) {
-  var names = Set<Text>()
+// names lead now. `look_up` also gets the moves since a name was first given, and returns none if
+// it leads to nothing.
+pub fn History.follow_names(edit self, look_up: fn(Str, [Move]) -> Destination?) {
+  var names = Map<Text, Size>()
   for run in @runs {
-    for read in run.reads { names.extend(read.names()) }
+    for read in run.reads {
+      for name in read.names() { _ = names.get_or_insert(name, run.earlier_moves) }
+    }
   }
 
   @destinations.clear()
-  for name in names {
+  for name, earlier_moves in names {
     // A path that has a file on record has no link in it.
     if @current(name) is some(id) and @versions[id].stamp is some(stamp) {
       @destinations[name] = Destination { path: name, stamp }
-    } else if look_up(name) is some(destination) {
+    } else if look_up(name, @moves[earlier_moves..]) is some(destination) {
       @destinations[name] = destination
     }
   }
@@ -342,7 +347,7 @@ fn History.change(edit self, at: Moment, observation: Observation) -> Bool {
 }
 
 fn History.begin_run(edit self, at: Moment, launch: Launch) {
-  @runs.push(Run { launch, began: at, session: @session })
+  @runs.push(Run { launch, began: at, earlier_moves: @moves.size, session: @session })
   run = RunId.at(@runs, @runs.size - 1)
   @active.push(run)
   @last_activity = @tick

@@ -5,6 +5,7 @@ import crc
 import io
 import ./history { Destination, History, RunId, VersionId }
 import ./listings { Listing }
+import ./moves { Move }
 import ./observations { Observation }
 
 data Batch { at: Moment, observations: List<Observation> }
@@ -25,7 +26,7 @@ pub type Replay { pub readonly history: History = History.new(), pub readonly en
 
 pub fn Replay.new() -> Replay { Replay {} }
 
-pub fn Replay.follow_names(edit self, look_up: fn(Str) -> Destination?) {
+pub fn Replay.follow_names(edit self, look_up: fn(Str, [Move]) -> Destination?) {
   @history.follow_names(look_up)
 }
 

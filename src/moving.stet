@@ -2,6 +2,7 @@
 part of history
 
 fn History.move_folder(edit self, move: Move) {
+  @moves.push(move)
   @folders = @folders.map(folder => move.path(folder))
   if @identities.swap_remove(move.from) is some(identity) { @identities[move.to] = identity }
   @names = moved_names(@names, move)

@@ -1,5 +1,6 @@
 // Answers a question from the journal, once the daemon has brought that up to date.
 import error
+import file_details
 import io
 import system
 import zone { Zone }
@@ -9,6 +10,7 @@ import ./history { Destination, History, VersionId }
 import ./home { Home }
 import ./journal { Replay }
 import ./listings
+import ./moves { Move }
 import ./paths
 import ./reports { Depth }
 import ./wording { Wording, number }
@@ -82,7 +84,7 @@ fn fresh_replay(home: Home, asked_about: [Text]) -> Replay {
     io.print_error("wmtf: {folder} can't be watched, so its files are left out")
   }
 
-  replay.follow_names(name => destination_of(name))
+  replay.follow_names((name, moves) => destination_of(name, moves))
   home_path = io.real_path(home.folder)
   replay.list_declared(
     condition.unreachable,
@@ -92,9 +94,41 @@ fn fresh_replay(home: Home, asked_about: [Text]) -> Replay {
 }
 
 // A name that can't be followed, as through a loop or a closed folder, is taken to lead to nothing.
-fn destination_of(name: Str) -> Destination? {
-  path = io.real_path(system.any_path(name)) catch _ { return none }
+fn destination_of(name: Str, moves: [Move]) -> Destination? {
+  path = io.real_path(system.any_path(name)) catch _ { try follow_across(name, moves) }
   Destination { stamp: (try files.look_at(path)).stamp, path }
+}
+
+const max_links = 40  // Linux follows no more in one name.
+
+// The real path that a name would lead to, if those moves had broken none of its links.
+fn follow_across(name: Str, moves: [Move]) -> Text? {
+  if moves.is_empty() { return none }
+  var path = "/", rest = Text(name), links = 0
+  while not rest.is_empty() {
+    (part, after) = rest.cut('/')
+    path = paths.resolve(path, part)
+    rest = Text(after else "")
+    target = file_details.link_target(system.any_path(path)) catch _ { continue }
+    links += 1
+    if links > max_links { return none }
+    leads_to = io.real_path(system.any_path(path)) catch _ {
+      former_target(path, system.decode_file_name(target), moves)
+    }
+
+    (path, rest) = ("/", "{leads_to}/{rest}")
+  }
+
+  path
+}
+
+// What a link named from where it was before those moves, by the name that that has now.
+fn former_target(link: Str, target: Str, moves: [Move]) -> Text {
+  var folder = Text(paths.parent(link))
+  for move in reverse moves { folder = Move { from: move.to, to: move.from }.path(folder) }
+  var name = listings.absolute(folder, target) else panic("the link is in a folder")
+  for move in moves { name = move.name(name) }
+  name
 }
 
 // Fails unless it gets as far as the daemon has saved, since an old history would pass for today's.
