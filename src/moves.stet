@@ -13,6 +13,8 @@ pub fn Move.takes(self, path: Str) -> Bool { paths.is_within(path, @from) }
 
 // For a real path.
 pub fn Move.path(self, path: Str) -> Text {
+  claim @takes(path) or result == path
+
   if path == @from { return @to }
   paths.join(@to, paths.below(path, @from) else return path)
 }

@@ -2,6 +2,20 @@
 part of history
 
 fn History.move_folder(edit self, move: Move) {
+  // Each version keeps its number, its makers, its evidence and its stamp, and gains no rename.
+  claim @versions.size == (old @versions).size and keeps_explanations(old @versions, @versions)
+  claim every at, version in old @versions {
+    @versions[at].path == move.path(version.path)
+      and @versions[at].renames.size == version.renames.size
+  }
+
+  // Each run has read the same versions, with the same evidence.
+  claim @runs.size == (old @runs).size
+  claim every at, run in old @runs { keeps_reads(run.reads, @runs[at].reads) }
+
+  // Every version that a path has had is on record at its new path.
+  claim every path, name in old @names { has_versions(@names, move.path(path), name) }
+
   @moves.push(move)
   @folders = @folders.map(folder => move.path(folder))
   if @identities.swap_remove(move.from) is some(identity) { @identities[move.to] = identity }
@@ -11,8 +25,20 @@ fn History.move_folder(edit self, move: Move) {
   for edit run in @runs { run.follow(move) }
 }
 
+spec fn keeps_reads(before: [Read], after: [Read]) -> Bool {
+  before.size == after.size and every at, read in before {
+    after[at] == Read { ..read, path: after[at].path, given_names: after[at].given_names }
+  }
+}
+
+spec fn has_versions(names: Map<Text, Name>, path: Str, name: Name) -> Bool {
+  names.get(path) is some(there) and every id in name.versions { there.versions.has(id) }
+}
+
 // The new place may have a history of its own, from an earlier watch. That comes first.
 fn moved_names(names: Map<Text, Name>, move: Move) -> Map<Text, Name> {
+  claim every path, name in names { has_versions(result, move.path(path), name) }
+
   var moved = Map<Text, Name>()
   for path, name in names {
     edit there = moved.get_or_insert(move.path(path), Name {})
