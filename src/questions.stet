@@ -103,7 +103,7 @@ const max_links = 40  // Linux follows no more in one name.
 
 // The real path that a name would lead to, if those moves had broken none of its links.
 fn follow_across(name: Str, moves: [Move]) -> Text? {
-  if moves.is_empty() { return none }
+  if moves.is_empty() or not stops_at_link(name) { return none }
   var path = "/", rest = Text(name), links = 0
   while not rest.is_empty() {
     (part, after) = rest.cut('/')
@@ -120,6 +120,17 @@ fn follow_across(name: Str, moves: [Move]) -> Text? {
   }
 
   path
+}
+
+// Most names that lead nowhere are just those of removed files, which this soon shows.
+fn stops_at_link(name: Str) -> Bool {
+  var last: system.Stat? = none
+  _ = paths.any_upward(name, above => {
+    last = io.stat_no_follow(system.any_path(above)) catch _ { none }
+    last is not none
+  })
+
+  last?.kind == :link
 }
 
 // What a link named from where it was before those moves, by the name that that has now.

@@ -37,3 +37,10 @@ same "$(wmtf trace launched | grep -c '^stations/')" 20000
 echo 2 > stations/19999
 same "$(wmtf why launched | grep -c ' read stations')" 2
 contains "$(wmtf stale launched)" "launched: stale, as stations/19999 was replaced"
+
+# It all moves with its folder.
+before=$(wmtf stale)
+mv ../project ../renamed
+cd "$top/renamed"
+same "$(wmtf watch .)" "moved from $top/project"
+[ "$(wmtf stale)" = "$before" ] || fail "the move changed what's listed"
