@@ -157,7 +157,7 @@ Moving a watched folder:
 - If the new path was watched before, `history` lists the versions from then first. They don't bear on the
   moved files, which replace them for whatever was made from them.
 - Reports show old commands and declared PATHs as they'd be typed after the move. Any word that spells a
-  path in the folder is taken for one. So is a relative name for something outside it.
+  path in the folder is taken for one. A relative name for something outside is respelled to reach it still.
 - An unwatched input that moved along with a parent stays at its old path, so it "can't be reached".
 - A link that the move broke is taken to lead where it did. But by rule 8, a declared folder or pattern
   loses the files that it reached that way. And by rule 5, a link that leads to a new file at the old path
