@@ -54,7 +54,15 @@ pub fn Declarations.follow(edit self, move: Move, folder: Str) {
   }
 
   for start, found in replace(edit @outputs.patterns, Map()) {
-    @outputs.patterns.get_or_insert(move.path(start), []).extend(found)
+    for parts in found {
+      // A pattern starts above the folder if a name in the old path looks like a wildcard.
+      if not move.takes(start)
+          and paths.below(paths.join(start, parts.join("/")), move.from) is some(rest) {
+        @outputs.patterns.get_or_insert(move.to, []).push(rest.split('/').map(part => Text(part)))
+      } else {
+        @outputs.patterns.get_or_insert(move.path(start), []).push(parts)
+      }
+    }
   }
 
   @outputs.names = Set.of(@outputs.names.map(path => move.path(path)))

@@ -95,3 +95,10 @@ resume "$work/rain" "$top/case/old/rain"
 same "$(listed)" "out/total: stale, as st/a.csv was replaced"
 (cd .. && run --in rain/st --out rain/out ./all rain)
 same "$(listed)" "$nothing"
+
+# The old name may look like a pattern.
+new_rain
+move 'rain [old]'
+run --in "$PWD/*/*" --out "$PWD/out/t*" ./agg
+move
+same "$(listed)" "$nothing"
