@@ -1,5 +1,170 @@
 # Reviews
 
+## 2027-01-07: a second look at the same code (0a05731), away from moves
+I ran the built program on ext4, with everyday tools and shell habits. These were right: a command's arguments,
+variables, limits and ignored signals; no lock or pipe is kept by a recorder that a run starts; nested runs
+under `make`; a loop of runs with one `>`; a crash during a run; corrections that keep the size and time
+(`cp -p`, `tar x`); 100 runs at once; a run with 100,000 outputs; 3,000 runs into one pipe; and 5,000 appends
+to one file. There was no panic in 742 random stories of runs, renames, links and restarts, whose answers I
+didn't compare with a model. I didn't try a reboot, a network disk or a user other than root. The seven bugs
+of 2027-01-06 are still open, and aren't repeated here.
+
+### Bugs, worst first
+Each starts afresh in bash, in the watched folder work/rain, with a pause of 0.3 s between lines. It has raw.csv
+(the lines 3, 1, 2), b.csv, st/a.csv, st/b.csv, an empty folder out, and ./agg, which runs
+`cat st/*.csv > out/total`. work/archive has normals.csv, and isn't watched. NOTHING is the answer
+"No result is known to be stale.", with no warning.
+
+**1. Once an input has been written during a run, later corrections to it can be missed for good.** This script
+sorts its input in place, and prints the sum:
+
+    cat > tidy.py <<'END'
+    import sys, time
+    with open(sys.argv[1]) as f: rows = sorted(f); time.sleep(.2)
+    with open(sys.argv[1], "w") as f: f.writelines(rows); time.sleep(.2)
+    print(sum(map(int, rows)))
+    END
+    wmtf run python3 tidy.py raw.csv > sum
+    echo 6 >> raw.csv
+    wmtf stale
+
+- Right: sum is listed, by rule 5. The run was seen reading raw.csv. Its own change is excused, but the
+  correction came after it had ended, and `history raw.csv` has that as "written outside any recorded run".
+- Seen: NOTHING. `why sum` says "read raw.csv #3", and nothing of any change since.
+
+It also happens to a script that never writes its input, if the user corrects that during two runs in a row:
+
+    echo 'read x < "$1"; sleep 1; echo $x' > model
+    wmtf run sh model raw.csv > s & sleep .4; echo 6 > raw.csv; wait
+    wmtf run sh model raw.csv > s & sleep .4; echo 7 > raw.csv; wait
+    echo 8 > raw.csv
+    wmtf stale
+
+- Right: s is listed. It holds 6, and raw.csv has been corrected twice since, once with no run going.
+- Seen: NOTHING, both before and after the last correction. `why s` says "probably replaced raw.csv #8 unread".
+
+**2. What comes through `<(…)` or a named pipe on the command line is lost, with no doubt.**
+
+    wmtf run paste <(wmtf run --in raw.csv sort raw.csv) <(wmtf run sort b.csv) > both
+    echo 6 >> raw.csv
+    wmtf stale
+
+- Right: both is listed, as every command was recorded and raw.csv was declared (rule 8). At the least it has
+  a doubt, as it would for an unrecorded `|`. README.md says that a run that "read a pipe that no recorded
+  run fed" has one.
+- Seen: NOTHING. `why both` gives no input, and says "No doubts are on record." It's the same if the pipe is
+  open for 0.5 s, and with `mkfifo p; wmtf run sort raw.csv > p & wmtf run cat p > both`.
+
+**3. Adding to a stale archive or database takes it off the list.**
+
+    wmtf run --in raw.csv --out all.zip zip -q all.zip raw.csv
+    echo 6 >> raw.csv
+    wmtf stale    # all.zip: stale
+    wmtf run --in b.csv zip -q all.zip b.csv
+    wmtf stale
+
+- Right: all.zip is still listed, by rule 5. It still holds the old raw.csv. The second command has another
+  input and never read raw.csv, so no owner would call it a rerun, though it meets NOTES.md's two-word test.
+- Seen: NOTHING. With nothing declared, these pairs lose raw.csv too, and `why` says "as a rerun":
+  - `sqlite3 db 'create table t(x)' '.import raw.csv t'`, and then `sqlite3 db 'create index i on t(x)'`
+  - `tar -cf all.tar raw.csv`, and then `tar -rf all.tar b.csv`
+  - `nice -n 10 sort -o t raw.csv`, and then `nice -n 10 sed -i s/1/one/ t`
+
+**4. An empty result in a folder that has just been made often has no maker, and is never listed.**
+
+    for i in $(seq 100); do mkdir d$i; wmtf run --in raw.csv --out d$i/x grep 99 raw.csv > d$i/x; done
+    echo 99 >> raw.csv
+    wmtf stale
+
+- Right: all 100 are listed, by rule 8. Each says that there's no bad reading, and now there is one. They're
+  all listed if they go in a folder that was already there.
+- Seen: it's a race, and only 29 to 34 were listed in five tries. The rest are "written outside any recorded
+  run". Without `--out`, 6 of 100 were missed.
+
+**5. Renaming a stale result, and then repeating a touch-up, takes it off the list.**
+
+    wmtf run sort raw.csv > s
+    wmtf run sed -i s/1/one/ s
+    echo 6 >> raw.csv
+    mv s final
+    wmtf stale    # final: possibly stale
+    wmtf run sed -i s/1/one/ final
+    wmtf stale
+
+- Right: final is still listed (rules 5 and 6), as s is if there's no rename. sort was never rerun.
+- Seen: NOTHING. `why final` says "probably replaced final #7 unread".
+
+**6. A source that's compressed and unpacked is stale against itself, and so is all that's made from it later.**
+
+    wmtf run gzip raw.csv
+    wmtf run gunzip raw.csv.gz
+    wmtf run sort raw.csv > s
+    wmtf stale
+
+- Right: nothing is listed. Nothing was corrected, and s has just been made from the current raw.csv.
+- Seen: "raw.csv: probably stale, as raw.csv was replaced by #7", where #7 is that very file, and the same for s.
+  Removing s and making it again doesn't clear it. With `--in` and `--out` it's plain "stale". Any update in two
+  steps does it, such as `wmtf run sort raw.csv > t; wmtf run uniq t > raw.csv`.
+
+**7. A stale result loses its history and leaves the list in two kinds of rename, with the recorder running.**
+
+    wmtf run sort raw.csv > out/s
+    ln out/s out/final
+    echo 6 >> raw.csv
+    mv out results
+    wmtf stale
+
+    wmtf run --in st --out out ./agg
+    echo 6 >> st/a.csv
+    mv out ../archive/
+    mv ../archive/out .
+    wmtf stale
+
+- Right: results/s, and out/total, are listed and keep their makers, by rule 6. Each is the same untouched file.
+- Seen: NOTHING. Each is a new version, "written outside any recorded run", though nothing wrote it.
+
+**8. A result is "piped from" a run that had nothing to do with it, if an earlier named pipe was used.**
+
+    mkfifo p; wmtf run sort raw.csv > p & wmtf run cat < p > A; wait; rm p
+    mkfifo q; wmtf run sort b.csv > q & wmtf run cat < q > B; wait; rm q
+    echo 6 >> raw.csv
+    wmtf stale
+
+- Right: only A is listed. B came through another pipe, made after the first was removed (rule 7).
+- Seen: B is listed too, and `why B` says "piped from run 2: sort raw.csv". That takes q's getting p's inode
+  number, as it did here. If one pipe is kept and used again, A is also "piped from" a run that began after it
+  was finished, and stays listed after it's made afresh from the corrected raw.csv.
+
+**9. An input with a space in its name is missed when it's an option's value.**
+
+    cp raw.csv 'station 1.csv'
+    wmtf run dd if='station 1.csv' status=none > s
+    echo 6 >> 'station 1.csv'
+    wmtf stale
+
+- Right: s is listed, as it is with `if=raw.csv`. README.md says to pass inputs as arguments to have them recorded.
+- Seen: NOTHING, and `why s` says "No doubts are on record." `grep --file='station 1.csv' raw.csv` and
+  `sh -c 'sort "station 1.csv" > s'` miss it too.
+
+### Limits that could hurt, for the owner to decide
+Most follow from README.md or NOTES.md, and I saw each happen. `stale` says NOTHING of a result that is stale:
+- after a header is added to it by hand with `sed -i`, or it goes through `git stash` and `git stash pop`, or
+  it's moved to a watched folder on another disk. Each gives it a new file.
+- if `wmtf run ./check > bad` printed nothing, though it had raw.csv open for 0.5 s. `why` shows no doubts.
+- if its input's folder was unwatched before the correction. `why` still gives that input, and shows no doubts.
+- if its input is outside the watched folders and undeclared, even when it's named by a link in the project,
+  and that link is repointed. `why` shows no doubts.
+- if the run had `--in st --out .`, which leaves out every input. Only `why` says that st covered no file.
+- if its input is a declared update, and is corrected by `wmtf run --in raw.csv --out raw.csv sed -i …`.
+- after one byte of the journal is damaged while the recorder is stopped. All the later runs are forgotten,
+  `status` says only that the recorder crashed, and the damage is told of in the log alone.
+
+And these:
+- One run for each of 2,000 stations, each with `--in st`, made a journal of 561 MB. The recorder then held
+  1.8 GB, and every question took 7 s, with other work on the machine. The journal is never trimmed.
+- Of 200 commands launched at once, 20 waited out the 5 s and were noted as gaps. Of 300, 115 were.
+- A bash script with no `#!` line that works when bash runs it is given to /bin/sh by `wmtf run`, so `[[` fails.
+
 ## 2027-01-06: after "Keep a project's history when I rename its folder" (0a05731)
 I ran the built program on ext4. These were right: close variants of the ticket's seven cases; two watched
 folders that move with one parent, watched again in either order; moves up and down a level; new names with
