@@ -220,3 +220,60 @@ test "remaking a result doesn't clear what was made from its stale contents" {
   story.quickly("python3 mk.py raw")
   expect story.is_listed("report") and not story.is_listed("out")
 }
+
+type Saving = unseen | seen | by_rename | by_reopened_temporary | in_place_then_by_rename
+
+type Work = pack(inputs: List<Source>, Saving) | correct(Source) | touch | rename
+
+type Source = a | b | c
+
+fn busy_work(seed: u32) -> List<Work> {
+  var rng = random.new(seed)
+  List.filled_by(rng.below(20), _ => match rng.below(10) {
+    0..=5 => Work.pack(Source.all.filter(_ => rng.below(2) == 0), Saving.all[rng.below(5)])
+    6 => :touch
+    7 => :rename
+    else => :correct(Source.all[rng.below(3)])
+  })
+}
+
+fn Story.pack(edit self, path: Str, inputs: [Source], saving: Saving) {
+  run = @launch((["./pack", "all", Text(path)] + inputs.map(input => Text(input.name))).join(" "))
+  if saving is :unseen | :in_place_then_by_rename { @save(path) }
+  if saving is :seen { @save_slowly(run, path) }
+  if saving is :by_reopened_temporary { @save_slowly(run, "temporary") }
+  if saving is not :unseen | :seen {
+    @save("temporary")
+    @note(:moved("temporary", path))
+  }
+
+  @end(run)
+}
+
+test "a file that a tool names holds each run's work, until a run is given all of that one's inputs" (
+  seed: u32,
+  more: List<Work>,
+) {
+  var story = Story.with_sources(Source.all.map(source => source.name)), path = "out"
+  var held = List<(List<Source>, Bool)>()  // Each run's inputs, and whether its work is stale.
+  for at, work in [Work.pack([:a], :unseen)] + busy_work(seed) + more {
+    match work {
+      :pack(inputs, saving) => {
+        story.pack(path, inputs, saving)
+        held.retain(((given, _)) => not given.all(source => inputs.has(source)))
+        held.push((inputs, false))
+      }
+      :correct(source) => {
+        story.save(source.name)
+        for edit entry in held { entry.1 = entry.1 or entry.0.has(source) }
+      }
+      :touch => story.save(path)
+      :rename => {
+        story.note(:moved(path, "out{at}"))
+        path = "out{at}"
+      }
+    }
+
+    expect story.is_listed(path) == held.any(((_, is_stale)) => is_stale)
+  }
+}
