@@ -13,7 +13,7 @@
 4. A file that changed during a gap never keeps its old explanation, and every gap is on record.
 5. When I correct an input, every result that's known to come from it is listed as stale, however
    many steps away it is. So it is when a name that I gave as an input leads to another file.
-   Touching or adding to a stale result never takes it off the list.
+   Touching, adding to or renaming a stale result never takes it off the list.
 6. A file keeps its explanation when it's renamed, and loses it when it's overwritten.
 7. No run is named as a file's maker or reader without the evidence for that.
 8. When a declared input is corrected, or a declared folder or pattern of inputs gains or loses a file,
@@ -80,7 +80,7 @@ Inputs and staleness, unless a declaration says otherwise:
 - A file that a run names and then replaces is a possible input, unless the run is a rerun. That's a
   command with the same first two words, options aside, and the same script as the one that made the
   file, or something that it may still hold. The script is the first word that begins with `./` or ends
-  like `.py` or `.R`. The earlier contents are then left out, and a doubt says so.
+  like `.py` or `.R`. If it replaces that work, the earlier contents are left out, and a doubt says so.
 - But a command that has once reworked another run's result, as `fix.py db` does, is taken to read that
   file at each rerun too.
 - Removing or renaming an input doesn't make a result stale, and nor does a run's reuse of its own
@@ -101,11 +101,14 @@ Inputs and staleness, unless a declaration says otherwise:
 - An input that's kept open and written to outdates the results that were finished before that write.
 - A result that's changed in place has its earlier version as a possible ancestor, with a doubt, until
   it's made afresh. A rerun replaces just its own earlier work, so what other commands added stays.
-- A rerun that doesn't name the file replaces its work only if it's given every input that the earlier
-  run was. So `add.py b` doesn't replace what `add.py a` wrote. Nor does it if a run that's new to the
-  file is also a candidate, or if the earlier run had the file by `>` and the rerun wasn't seen with it.
-- No rerun replaces what was seen being appended, or does so when it's seen appending or its own
-  command has `>> FILE`.
+  So it is if a run reads or names the file, and then saves a new one under its name, as `zip` does.
+- A rerun replaces the earlier run's work only if it's given every input that that was, apart from the
+  file itself. Those are the files that it named, declared or began with, even one that it only wrote,
+  unless `--out` named that. Any name that an input has had will do, and so will the same `--in` PATH.
+- One that doesn't name the file replaces nothing if a run that's new to the file is also a candidate,
+  or if the earlier run had the file by `>` and the rerun wasn't seen with it.
+- No rerun in place replaces what was seen being appended, or does so when it's seen appending or its
+  own command has `>> FILE`.
 - A result that changed in a gap is listed by `stale` as "can't tell", with all that's made from it.
   Changes in place don't clear that, apart from a rerun of the command that first made the file.
 - `stale` exits with 0 whatever it finds.

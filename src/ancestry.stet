@@ -7,6 +7,7 @@ import ./drift { Drift, drift_of }
 import ./history { GapId, History, RunId, Version, VersionId }
 import ./inputs { Confidence, Input, are_judged, inputs_by_run }
 import ./remains { Remains, is_afresh, keeps_contents, remains_by_version }
+import ./reruns { Reruns }
 import ./spread {
   Steps, has_edge, leads_in, leads_on, leads_to, paths_turn_around, reversed, spread,
 }
@@ -90,14 +91,15 @@ pub spec fn Ancestry.is_complete(self) -> Bool {
 pub fn Ancestry.of(history: History) -> Ancestry {
   claim result.is_complete()
   claim identical(result.history, history)
-    and identical(result.inputs, inputs_by_run(history, result.remains))
+    and identical(result.inputs, inputs_by_run(history, Reruns.of(history), result.remains))
   claim every node, parts in result.contributions {
     parts == contributions_to(history, result.inputs, history.versions[node])
       and result.unexplained_bases[node] == history.unexplained_base(history.versions[node])
   }
 
-  remains = remains_by_version(history)
-  inputs = inputs_by_run(history, remains)
+  reruns = Reruns.of(history)
+  remains = remains_by_version(history, reruns)
+  inputs = inputs_by_run(history, reruns, remains)
   contributions = history.versions.map(version => contributions_to(history, inputs, version))
   unexplained_bases = history.versions.map(version => history.unexplained_base(version))
   layers = remains.map(left => left.layers.map(layer => {
@@ -143,7 +145,7 @@ fn leftovers_of(
     for input in inputs[Int(part.run)][..part.count] {
       id = input.read.version
       if input.role != :source or not remains[Int(id)].is_result { continue }
-      is_same_file = history.versions[id].path == history.versions[made].path
+      is_same_file = history.versions[made].has_had(history.versions[id].path)
       if not is_same_file and history.makers(id) != [part.run] { ids.push(id) }
     }
   }

@@ -82,6 +82,7 @@ pub data Version {
   was_reopened: Bool = false,           // It was closed, and then written to again.
   was_closed_by_another: Bool = false,  // A witness's process still had it open after its close.
   readers: List<RunId> = [],
+  first_reads: List<Tick> = [],  // When each of those began.
   renames: List<Rename> = [],
 }
 
@@ -418,6 +419,7 @@ fn History.add_read(edit self, path: Str, holder: Holder, evidence: ReadEvidence
     })
 
     @versions[version].readers.push(holder.run)
+    @versions[version].first_reads.push(@tick)
   }
 
   if evidence is :declared { @runs[holder.run].declared_at = @tick }
@@ -583,6 +585,10 @@ fn History.hold_for_writing(edit self, path: Str, holder: Holder) -> Bool {
 // The last batch whose samples bear on it. A file that was opened just before the write may not
 // have been sampled until just after it.
 pub fn Version.horizon(self) -> Tick { max(@last_write + 1, @mapped_until) }
+
+pub fn Version.has_had(self, path: Str) -> Bool {
+  @path == path or @renames.any(rename => rename.from == path)
+}
 
 // A file can only be mapped if it's open for reading too.
 fn Version.may_be_mapped(self) -> Bool { @readers.any(run => @authorship.was_seen(run)) }

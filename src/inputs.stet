@@ -1,7 +1,7 @@
 // Decides which of a run's reads were inputs, and whether each has changed since.
 import ./history { Destination, History, Read, RunId, Tick, Version, VersionId }
 import ./remains { Remains }
-import ./reruns { is_rerun }
+import ./reruns { Reruns }
 
 // How far a link in an ancestry can be trusted.
 pub table Confidence | rank: Int {
@@ -48,7 +48,7 @@ pub table Difference | confidence: Confidence {
 // The paths at which each run updated a file.
 type Updates = Set<(RunId, Text)>
 
-pub fn inputs_by_run(history: History, remains: [Remains]) -> List<List<Input>> {
+pub fn inputs_by_run(history: History, reruns: Reruns, remains: [Remains]) -> List<List<Input>> {
   // No read is left out, and none is made up.
   claim result.size == history.runs.size
   claim every run, inputs in result { are_judged(history, run, inputs) }
@@ -57,7 +57,7 @@ pub fn inputs_by_run(history: History, remains: [Remains]) -> List<List<Input>> 
   for id: RunId, run in history.runs {
     invariant by_run.size == Int(id)
 
-    inputs = run.reads.map(read => judge(history, remains, updates, id, read))
+    inputs = run.reads.map(read => judge(history, reruns, remains, updates, id, read))
     for input in inputs {
       if input.role is :updated { updates.add((id, input.read.path)) }
     }
@@ -232,7 +232,14 @@ pub spec fn may_be_corrected(history: History, run: Size, read: Read) -> Bool {
     }
 }
 
-fn judge(history: History, remains: [Remains], updates: Updates, run: RunId, read: Read) -> Input {
+fn judge(
+  history: History,
+  reruns: Reruns,
+  remains: [Remains],
+  updates: Updates,
+  run: RunId,
+  read: Read,
+) -> Input {
   claim result.read == read and is_fair(history, Int(run), result)
 
   version = history.versions[read.version]
@@ -277,9 +284,10 @@ fn judge(history: History, remains: [Remains], updates: Updates, run: RunId, rea
     successor = successor_at(history, path, read.version) else continue
 
     // The run that this one repeats may have made what the file held before it was added to.
-    var originals = makers.filter(earlier => is_rerun(history, run, earlier))
+    Remains { repeated, redone, .. } = remains[Int(successor)]
+    var originals = makers.filter(earlier => reruns.repeats(run, earlier))
     if originals.is_empty() {
-      originals = remains[Int(successor)].redone.filter(earlier => is_rerun(history, run, earlier))
+      originals = repeated.filter(earlier => reruns.repeats(run, earlier))
     }
 
     // Either the run wrote the file itself, or someone changed it while the run was going. Timing
@@ -304,9 +312,12 @@ fn judge(history: History, remains: [Remains], updates: Updates, run: RunId, rea
       if read.evidence is :named and path == version.path {
         input.confidence = :possible
 
-        // A rerun is taken to treat the file as the run before it did.
+        // A rerun is taken to treat the file as the run before it did. With other inputs, it may
+        // have added to the file.
         if not originals.is_empty() and not originals.any(earlier => updates.has((earlier, path))) {
-          input.role = :output
+          is_rerun = redone.any(earlier => reruns.repeats(run, earlier))
+            or originals.any(earlier => reruns.covers(run, earlier, version))
+          input.role = if is_rerun { :output } else { :source }
         }
       }
 

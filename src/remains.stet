@@ -2,14 +2,15 @@
 // doesn't report whether a file was emptied, so they remain until something shows that they're
 // gone.
 import ./contributions { with_feeders }
-import ./history { History, RunId, Version, VersionId }
-import ./reruns { Job, coverage, jobs_by_run }
+import ./history { History, RunId, Tick, Version, VersionId }
+import ./reruns { Reruns }
 
 pub data Remains {
-  is_result: Bool = false,   // A run may have made it, or something that it was written over.
-  base: VersionId? = none,   // An earlier version that it may still hold, with all that that holds.
+  is_result: Bool = false,  // A run may have made it, or something that it was written over.
+  base: VersionId? = none,  // An earlier version that it may still hold, with all that that holds.
   layers: List<Layer> = [],  // What else it may hold, from between `base` and a rerun.
   redone: List<RunId> = [],  // The earlier runs whose work its own runs are taken to have replaced.
+  repeated: List<RunId> = [],  // The last of each of their tools' runs whose work the file had.
 }
 
 // What one run wrote in a version, without what that version was written over.
@@ -28,12 +29,11 @@ data Pile {
   last_rerun: VersionId? = none,
 }
 
-pub fn remains_by_version(history: History) -> List<Remains> {
+pub fn remains_by_version(history: History, reruns: Reruns) -> List<Remains> {
   claim result.size == history.versions.size
   claim every node, version in history.versions { keeps_contents(result, node, version) }
 
-  (jobs, forerunners, lost) = (jobs_by_run(history), forerunners_in(history), lost_results(history))
-  covered = coverage(history, jobs)
+  (forerunners, lost) = (forerunners_in(history), lost_results(history))
   var all = List<Remains>(), piles = Map<VersionId, Pile>()  // By each result's latest version.
   for id: VersionId, version in history.versions {
     invariant all.size == Int(id)
@@ -42,19 +42,28 @@ pub fn remains_by_version(history: History) -> List<Remains> {
     runs = with_feeders(history, history.makers(id))
     var remains = Remains { is_result: not runs.is_empty() or lost.has(id) }
     var pile = Pile { founders: runs }, making = Making { version: id, runs, left: runs }
-    if version.overwrote is some(earlier)
+    if (version.overwrote else forerunners.get(id)) is some(earlier)
+        and (version.overwrote is not none or version.origin is :written)
         and not is_afresh(version)
-        and all[Int(earlier)].is_result {
+        and all.get(Int(earlier))?.is_result == true {
       pile = piles.swap_remove(earlier) else pile
-      redone = pile.take_out_redone(Rewrite { history, jobs, covered, id, earlier, runs })
-      base = if redone.is_empty() { earlier } else { pile.whole.last()?.version }
-      remains = Remains { is_result: true, base, redone }
-    } else if forerunners.get(id) is some(earlier) and edit piles.get(earlier) is some(before) {
-      if version.origin is :written {
-        (pile.loose, pile.last_rerun) = (replace(edit before.loose, []), before.last_rerun)
-        _ = pile.take_out_redone(Rewrite { history, jobs, covered, id, earlier, runs })
+      if version.overwrote is none { pile.drop_drafts(history, id) }
+      var repeated = runs.filter_map(run => pile.last_repeated_by(run, reruns))
+      var redone = pile.take_out_redone(Rewrite { history, reruns, id, earlier, runs })
+      base = if redone.is_empty() and version.overwrote is not none {
+        earlier
+      } else {
+        pile.whole.last()?.version
       }
 
+      // A run's later drafts bear on the same earlier work as its first.
+      if not redone.is_empty() and history.makers(earlier) == history.makers(id) {
+        for run in all[Int(earlier)].redone { redone.push_unique(run) }
+        repeated = all[Int(earlier)].repeated
+      }
+
+      remains = Remains { is_result: true, base, redone, repeated }
+    } else if forerunners.get(id) is some(earlier) and piles.get(earlier) is some(before) {
       pile.founders = before.founders
       making.runs.extend(before.founders)
       remains.is_result = true
@@ -97,29 +106,55 @@ pub spec fn keeps_contents(all: [Remains], node: Size, version: Version) -> Bool
 }
 
 // Some versions carry on from the one whose name they took, though they weren't written in place:
-// one that's found after a gap, and one whose run read the file and saved it by a rename, as
-// `sed -i` does. A rerun of what first made the file replaces those too.
+// one that's found after a gap, and one whose run read the file and saved it by a rename, as `zip`
+// and `sed -i` do. A rerun of what first made the file replaces those too.
 fn forerunners_in(history: History) -> Map<VersionId, VersionId> {
   var found = Map<VersionId, VersionId>()
   for path, name in history.names {
-    var later = Set<VersionId>()
-    for at in reverse 1..name.versions.size {
+    var last_places = Map<VersionId, Size>()
+    for at, id in name.versions { last_places[id] = at }
+
+    // The runs that have read the file and may have made all that it has held since, and when.
+    var readers = Map<RunId, Tick>()
+    for at in 1..name.versions.size {
       (earlier, id) = (name.versions[at - 1], name.versions[at])
-      later.add(id)
-      if name.seams.has(at) { continue }
       (before, version) = (history.versions[earlier], history.versions[id])
+      for position, run in before.readers {
+        _ = readers.get_or_insert(run, before.first_reads[position])
+      }
+
+      makers = history.makers(id)
+      readers.retain((run, _) => makers.has(run))
+      if version.overwrote == earlier { continue }
+
+      draft = first_draft(history, id)
+      readers.retain((_, tick) => tick <= history.versions[draft].horizon())
       carries_on = if version.origin is :gap(_) {
         (version.renames.first()?.from else version.path) == path
       } else {
-        version.overwrote is none and history.makers(id).any(run => before.readers.has(run))
+        not readers.is_empty()
+          and history.versions[draft].overwrote is none
+          and not is_afresh(version)
       }
 
       // One that was moved away, or came back, has a life of its own.
-      if carries_on and before.path == path and not later.has(earlier) { found[id] = earlier }
+      is_gone = before.path == path and last_places[earlier] < at and not name.seams.has(at)
+      if carries_on and is_gone { found[draft] = earlier } else { readers.clear() }
     }
   }
 
   found
+}
+
+// A temporary file may have had several versions, as its run opened and closed it.
+fn first_draft(history: History, last: VersionId) -> VersionId {
+  var id = last
+  while history.versions[id].overwrote is some(earlier)
+      and history.makers(last).any(run => history.makers(earlier).has(run)) {
+    id = earlier
+  }
+
+  id
 }
 
 // A file that changed in a gap is taken for a source, unless a run was going or it was a result.
@@ -152,12 +187,37 @@ fn is_redirected(version: Version) -> Bool {
   version.authorship.witnesses.any(witness => witness.is_inherited)
 }
 
+// A new file leaves out what its run had put at that name and didn't read back.
+fn Pile.drop_drafts(edit self, history: History, id: VersionId) {
+  makers = history.makers(id)
+  while @whole.last()?.version is some(last)
+      and makers.any(run => history.makers(last).has(run))
+      and not makers.any(run => history.versions[last].readers.has(run)) {
+    _ = @whole.pop()
+    if @last_rerun == last { @last_rerun = id }
+  }
+}
+
+fn Pile.last_repeated_by(self, later: RunId, reruns: Reruns) -> RunId? {
+  for makings in [@whole[..], @loose[..]] {
+    for making in reverse makings {
+      if making.runs.last_where(run => reruns.repeats(later, run)) is some(run) { return run }
+    }
+  }
+
+  none
+}
+
 // Returns the runs whose work was taken out.
 fn Pile.take_out_redone(edit self, rewrite: Rewrite) -> List<RunId> {
   claim result.is_empty() or not rewrite.runs.is_empty()
 
   var redone = List<RunId>()
-  if rewrite.runs.is_empty() or rewrite.history.versions[rewrite.id].is_appended { return redone }
+  version = rewrite.history.versions[rewrite.id]
+  if rewrite.runs.is_empty() or (version.is_appended and version.overwrote is not none) {
+    return redone
+  }
+
   if @whole.find_where(making => rewrite.remakes(making)) is some(position) {
     @loose.append(@whole.split_off(position))
     @last_rerun = rewrite.id
@@ -174,11 +234,10 @@ fn Pile.take_out_redone(edit self, rewrite: Rewrite) -> List<RunId> {
   redone
 }
 
-// A version that was written over `earlier`, and the runs that may have made it or fed those.
+// A version that took the place of `earlier`, and the runs that may have made it or fed those.
 data Rewrite {
   history: read History,
-  jobs: [Job],
-  covered: read Map<(RunId, RunId), Bool>,
+  reruns: read Reruns,
   id: VersionId,
   earlier: VersionId,
   runs: List<RunId>,
@@ -200,17 +259,17 @@ fn Rewrite.redoes(self, run: RunId, made: VersionId) -> Bool {
   @runs.any(later => later == run or @is_rerun(later, run, made))
 }
 
-// A rerun is taken to treat the file as the run before it did, so not if either shows an append.
+// With other inputs, a run of the same tool may have added to the file, as `tar -r` does.
 fn Rewrite.is_rerun(self, later: RunId, run: RunId, made: VersionId) -> Bool {
-  (job, original) = (@jobs[Int(later)], @jobs[Int(run)])
-  if later == run or job.tool != original.tool { return false }
   (version, before) = (@history.versions[@id], @history.versions[made])
-  if before.is_surely_appended() or job.appends_to(version.path) { return false }
-  if @has_used_file(later) { return true }
+  if not @reruns.repeats(later, run) or not @reruns.covers(later, run, before) { return false }
+  if version.overwrote is none { return true }
 
-  // With other inputs, or its output sent elsewhere, it may have been at work on another file.
-  covers = @covered.get((later, run)) else job.covers(original)
-  covers and not (is_redirected(before) and version.authorship.witnesses.is_empty())
+  // A rerun is taken to treat the file as the run before it did, so not if either shows an append.
+  if before.is_surely_appended() or @reruns.appends_to(later, version.path) { return false }
+
+  // With its output sent elsewhere, it may have been at work on another file.
+  @has_used_file(later) or not (is_redirected(before) and version.authorship.witnesses.is_empty())
 }
 
 fn Rewrite.has_used_file(self, run: RunId) -> Bool { @history.versions[@earlier].readers.has(run) }
