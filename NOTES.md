@@ -42,8 +42,11 @@ Launching:
 - A run inside another overlaps it.
 - A run that's seen writing a file rules out the others that were going, unless there's a sign of a
   second writer. They're still named beside it.
-- A pipe counts as recorded if any run has had it as its output since the recorder started, even if
-  other programs write to it too, as they may to a named pipe that's used again.
+- A pipe is fed by each run that had it as standard output, since the recorder started and before its
+  reader ended. It then counts as recorded, even if other programs write to it too. A named pipe that
+  the reader opens for itself isn't fed by a run that had ended by its launch.
+- A pipe on the launch's command line is taken to be for reading, unless it's only open for writing or
+  follows a `>`. So a run that names one to write to, as `tee p` does, doesn't feed it, and has a doubt.
 
 Files:
 - Only regular files are recorded, outside `.git` and the recorder's own folder. A symbolic link stands

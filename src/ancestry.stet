@@ -555,11 +555,11 @@ fn Ancestry.own_doubts(self, id: VersionId) -> List<Doubt> {
   // So does each of its runs that wasn't followed all the way to its last write.
   claim every part in @contributions[Int(id)] { @has_run_doubts(result, made, part.run) }
 
-  // If one of them read from a pipe, that's either followed back to a run or doubted.
+  // Each pipe that one of them was given to read is either followed back to a run or doubted.
   claim every part in @contributions[Int(id)] {
-    @history.runs[part.run].launch.input_pipe is none
-      or not @history.feeders(part.run).is_empty()
-      or result.has(:unrecorded_pipe(part.run))
+    every pipe in @history.runs[part.run].launch.input_pipes() {
+      not @history.writers_to(part.run, pipe).is_empty() or result.has(:unrecorded_pipe(part.run))
+    }
   }
 
   version = @history.versions[id]

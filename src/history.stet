@@ -6,7 +6,7 @@ import ./authorship { Authorship }
 import ./identities { Identity }
 import ./listings { Listing }
 import ./moves { Move }
-import ./observations { GapCause, Holder, Launch, Observation, ReadEvidence }
+import ./observations { GapCause, Holder, InputPipe, Launch, Observation, ReadEvidence }
 import ./paths
 import ./stamps { Stamp, clock_tick }
 
@@ -24,6 +24,7 @@ pub data Run {
   launch: Launch,
   began: Moment,
   ended: Moment? = none,
+  first_tick: Tick = 0,
   last_tick: Tick? = none,            // When it ended.
   updates: Map<Text, Stamp> = Map(),  // What the files that it was updating looked like then.
   reads: List<Read> = [],             // In the order that they were first seen.
@@ -33,6 +34,8 @@ pub data Run {
   earlier_moves: Size,  // How many of the moves on record came before it.
   session: Int,  // How often the recorder had started. After a reboot, pipes reuse their inodes.
 }
+
+pub fn Run.ended_before(self, tick: Tick) -> Bool { @last_tick is some(last) and last < tick }
 
 pub data Read {
   version: VersionId,
@@ -204,13 +207,24 @@ pub fn History.missed_rivals(self, id: VersionId) -> List<GapId> {
 
 // The runs whose output was piped to this one.
 pub fn History.feeders(self, id: RunId) -> List<RunId> {
-  pipe = @runs[id].launch.input_pipe else return []
-  copy (@pipe_writers.get((@runs[id].session, pipe)) else return [])
+  var runs = Set<RunId>()
+  for pipe in @runs[id].launch.input_pipes() { runs.extend(@writers_to(id, pipe)) }
+  runs.keys()
 }
 
-// Whether a run's standard input is a pipe that no recorded run writes to.
+// A named pipe may be used again, or its inode may, and it holds nothing while it isn't open.
+pub fn History.writers_to(self, id: RunId, pipe: InputPipe) -> List<RunId> {
+  reader = @runs[id]
+  (@pipe_writers.get((reader.session, pipe.inode)) else return []).filter(other => {
+    writer = @runs[other]
+    (writer.launch.is_late or not reader.ended_before(writer.first_tick))
+      and (pipe.is_open or reader.launch.is_late or not writer.ended_before(reader.first_tick))
+  })
+}
+
+// Whether a run was given a pipe to read that no recorded run writes to.
 pub fn History.has_unrecorded_pipe(self, id: RunId) -> Bool {
-  @runs[id].launch.input_pipe is not none and @feeders(id).is_empty()
+  @runs[id].launch.input_pipes().any(pipe => @writers_to(id, pipe).is_empty())
 }
 
 // If an observation only says that an open file is still being written, or that a run is still
@@ -348,7 +362,14 @@ fn History.change(edit self, at: Moment, observation: Observation) -> Bool {
 }
 
 fn History.begin_run(edit self, at: Moment, launch: Launch) {
-  @runs.push(Run { launch, began: at, earlier_moves: @moves.size, session: @session })
+  @runs.push(Run {
+    launch,
+    began: at,
+    first_tick: @tick,
+    earlier_moves: @moves.size,
+    session: @session,
+  })
+
   run = RunId.at(@runs, @runs.size - 1)
   @active.push(run)
   @last_activity = @tick

@@ -1,5 +1,5 @@
 import ./observations { ReadEvidence }
-import ./stories { Story, stamp_after }
+import ./stories { Story, no_leader, stamp_after }
 import ./worlds { File, Step, World, busy_steps }
 
 test "a quick write is put down to every run that overlaps it, and to no other" {
@@ -234,6 +234,20 @@ test "runs are joined by a pipe in either order, but not across a restart" {
   later = story.begin("wc", input_pipe: 2)
   expect story.history.feeders(middle) == [first] and story.history.feeders(last) == [middle]
   expect story.history.feeders(later).is_empty()
+}
+
+test "a named pipe that's used again only joins the runs that could have met in it" {
+  var story = Story {}
+  is_open = each(true, false)
+  earlier = story.begin("earlier", output_pipe: 1)
+  story.end(earlier)
+  given_pipes: List<InputPipe> = [InputPipe { inode: 1, is_open }]
+  story.note(:run_began(Launch { command: ["cat"], folder: "/p", leader: no_leader, given_pipes }))
+  reader = story.history.active[0]
+  writer = story.begin("writer", output_pipe: 1)
+  story.end(reader)
+  _ = story.begin("later", output_pipe: 1)
+  expect story.history.feeders(reader) == if is_open { [earlier, writer] } else { [writer] }
 }
 
 test "a file's real author is named through any renames, and no run is named without evidence" (

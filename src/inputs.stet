@@ -1,5 +1,5 @@
 // Decides which of a run's reads were inputs, and whether each has changed since.
-import ./history { Destination, History, Read, RunId, Tick, Version, VersionId }
+import ./history { Destination, History, Read, RunId, Version, VersionId }
 import ./remains { Remains }
 import ./reruns { Reruns }
 
@@ -246,7 +246,7 @@ fn judge(
   makers = history.makers(read.version)
   var input = Input { read, confidence: if read.evidence is :named { :probable } else { :seen } }
   is_own = if read.evidence is :declared {
-    read.is_updated and makers.has(run) and not is_after_run(history, run, version.last_write)
+    read.is_updated and makers.has(run) and not history.runs[run].ended_before(version.last_write)
   } else {
     makers == [run] and version.authorship.was_seen(run)
   }
@@ -353,10 +353,6 @@ fn judge(
   }
 
   input
-}
-
-fn is_after_run(history: History, run: RunId, tick: Tick) -> Bool {
-  history.runs[run].last_tick is some(last) and last < tick
 }
 
 // Returns none if a declared input has only been put back, or updated by the run and later ones.

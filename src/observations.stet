@@ -48,6 +48,19 @@ pub data Launch {
   output_pipe: Int? = none,
   is_late: Bool = false,  // The command was already going when the recorder heard of it.
   declared: Declarations = Declarations {},
+  given_pipes: List<InputPipe> = [],  // Those that its command line gives it to read.
+}
+
+// A named pipe isn't open yet, unless the shell has opened it too.
+pub data InputPipe { inode: Int, is_open: Bool }
+
+pub fn Launch.input_pipes(self) -> List<InputPipe> {
+  claim if @input_pipe is some(inode) { result.has(InputPipe { inode, is_open: true }) }
+  claim every pipe in @given_pipes { result.has(pipe) }
+
+  var pipes = copy @given_pipes
+  if @input_pipe is some(inode) { pipes.push(InputPipe { inode, is_open: true }) }
+  pipes
 }
 
 // A run's first process, and the token that marks its descendants.

@@ -121,6 +121,26 @@ pub fn named_file(pid: Pid, name: Str) -> Metadata? {
   }
 }
 
+// The pipe that a name means to that process. The name may stand for one of its descriptors, as the
+// one that a shell makes for `<(…)` does.
+pub fn named_pipe(pid: Pid, name: Str) -> Metadata? {
+  file = try match descriptor_named(name) {
+    some(descriptor) => opened_file(pid, descriptor)
+    none => named_file(pid, name)
+  }
+
+  if file.kind is :pipe { file } else { none }
+}
+
+fn descriptor_named(name: Str) -> Int? {
+  match name {
+    "/dev/stdin" => 0
+    "/dev/stdout" => 1
+    "/dev/stderr" => 2
+    else => (try (name.strip_prefix("/dev/fd/") else name.strip_prefix("/proc/self/fd/"))).to_int()
+  }
+}
+
 // Its real path, unless it has none, as when it has been removed.
 pub fn working_folder(pid: Pid) -> Text? { real_path("/proc/{pid}/cwd") }
 

@@ -151,6 +151,7 @@ pub fn Recorder.begin(edit self, pid: Pid, request: Begin) {
     leader: Leader { pid, start: status.start, token: request.token },
     input_pipe: sampler.pipe_at(pid, 0),
     output_pipe: sampler.pipe_at(pid, 1),
+    given_pipes: sampler.given_pipes(pid, request.command),
     is_late: overdue > 0,
     declared: @with_standings(request.declared, is_late: overdue > 0),
   }

@@ -2,7 +2,7 @@
 import ./families { Families, Member }
 import ./history { RunId }
 import ./inodes { Inode, Inodes }
-import ./observations { Holder, Launch, ReadEvidence }
+import ./observations { Holder, InputPipe, Launch, ReadEvidence }
 import ./paths
 import ./procfs { Pid }
 
@@ -129,6 +129,23 @@ pub fn possible_names(line: [Text]) -> Set<Text> {
 pub fn pipe_at(pid: Pid, descriptor: Int) -> Int? {
   file = try procfs.opened_file(pid, descriptor)
   if file.kind is :pipe { file.inode } else { none }
+}
+
+// The pipes that a command line names, apart from those that the process only has open for writing.
+pub fn given_pipes(pid: Pid, line: [Text]) -> List<InputPipe> {
+  var pipes = List<InputPipe>()
+  for name in possible_names(line) {
+    file = procfs.named_pipe(pid, name) else continue
+    modes = procfs.open_files(pid).by_descriptor.filter_map(((descriptor, other)) => {
+      if other.is_same_file(file) { procfs.open_mode(pid, descriptor, file.inode) } else { none }
+    })
+
+    if modes.is_empty() or modes.any(mode => mode.reads) {
+      pipes.push_unique(InputPipe { inode: file.inode, is_open: not modes.is_empty() })
+    }
+  }
+
+  pipes
 }
 
 expect possible_names(["./plot", "a b", "--in=c"]).keys()
