@@ -4,6 +4,9 @@
 - Should a move list a result when it really takes files away from a declared folder or pattern? That's so
   if it breaks a link that the PATH went through, or takes the project out of a folder that was declared.
   Rules 8 and 11 clash there. Rule 8 is kept, since a rerun wouldn't find those files.
+- Should files that are packed and unpacked together be spared for each other's replacement? After one run
+  of `gzip a b` and one of `gunzip a.gz b.gz`, the new a also comes from the old b, and not by way of the
+  new b. So both are listed, as rule 5 asks. A run for each file avoids that.
 
 ## Rules that must always hold
 1. My command's output, signals and exit status are what they'd be without the recorder, even when
@@ -12,7 +15,8 @@
 3. A doubt about a file shows on everything that was derived from it.
 4. A file that changed during a gap never keeps its old explanation, and every gap is on record.
 5. When I correct an input, every result that's known to come from it is listed as stale, however
-   many steps away it is. So it is when a name that I gave as an input leads to another file.
+   many steps away it is, unless that's only by way of the version that took the input's place.
+   So it is when a name that I gave as an input leads to another file.
    Touching, adding to or renaming a stale result never takes it off the list.
 6. A file keeps its explanation when it's renamed, and loses it when it's overwritten.
 7. No run is named as a file's maker or reader without the evidence for that.
@@ -100,6 +104,9 @@ Inputs and staleness, unless a declaration says otherwise:
 - An input that's replaced during its run makes the results possibly stale, unless the run was seen
   replacing it, or it's scratch or a rerun's output. Holding it open for writing while another program
   opens and closes it doesn't count as being seen.
+- A version that descends from the one that it replaced isn't stale for that replacement, and nor is what
+  only comes from the old one by way of it. If its run was seen with it or declared it, and then wrote it
+  again, the last version counts as the replacement.
 - A change in place replaces the file for what was made from it before, even if it's only an append.
 - An input that's kept open and written to outdates the results that were finished before that write.
 - A result that's changed in place has its earlier version as a possible ancestor, with a doubt, until

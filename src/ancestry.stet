@@ -5,7 +5,7 @@ import ./contributions { Contribution, contributions_to, has_makers_inputs, is_w
 import ./declarations { DeclaredInput }
 import ./drift { Drift, drift_of }
 import ./history { GapId, History, RunId, Version, VersionId }
-import ./inputs { Confidence, Input, are_judged, inputs_by_run }
+import ./inputs { Change, Confidence, Input, are_judged, inputs_by_run }
 import ./remains { Remains, is_afresh, keeps_contents, remains_by_version }
 import ./reruns { Reruns }
 import ./spread {
@@ -43,6 +43,7 @@ pub type Ancestry {
   pub readonly layers: List<List<(VersionId, Contribution)>>,  // By version, from its remains.
   leftovers: List<List<VersionId>>,  // By version. Its remains hold these, or come from them.
   unexplained_bases: List<VersionId?>,  // By version.
+  last_drafts: Map<VersionId, VersionId>,
   first_nodes: List<Size>,  // By run, and then the number of nodes.
 }
   claim @inputs.size == @history.runs.size and @contributions.size == @history.versions.size
@@ -123,8 +124,34 @@ pub fn Ancestry.of(history: History) -> Ancestry {
     layers,
     leftovers,
     unexplained_bases,
+    last_drafts: last_drafts_in(history),
     first_nodes,
   }
+}
+
+// For each version that a run is known to have made and then replaced, what it left in the end.
+fn last_drafts_in(history: History) -> Map<VersionId, VersionId> {
+  var found = Map<VersionId, VersionId>()
+  for path, name in history.names {
+    for at in reverse 1..name.versions.size {
+      (id, next) = (name.versions[at - 1], name.versions[at])
+      if history.versions[id].path == path
+          and history.versions[id].authorship.is_attested()
+          and history.makers(id) == history.makers(next) {
+        last = found.get(next) else next
+        found[id] = last
+      }
+    }
+  }
+
+  found
+}
+
+// The node of the version that took a changed input's place. The change doesn't outdate that, or
+// anything by way of it.
+pub fn Ancestry.replacement(self, change: Change) -> Size? {
+  id = try change.successor
+  Int(@last_drafts.get(id) else id)
 }
 
 // A version's base, and the results that went into its layers. This leaves out the files that a
@@ -214,7 +241,7 @@ spec fn Ancestry.descends_in(
 }
 
 // What each node was derived from, by the links that can be trusted at least this far.
-fn Ancestry.edges(self, least: Confidence) -> List<List<Size>> {
+pub fn Ancestry.edges(self, least: Confidence) -> List<List<Size>> {
   claim @is_graph(result, least)
 
   var edges = List<List<Size>>()

@@ -4,6 +4,7 @@ part lemmas/promises
 import ./ancestry { Ancestry, descends_further, descent_is_inherited }
 import ./contributions { Contribution, is_within }
 import ./drift { Drift }
+import ./flood { Flood }
 import ./history { GapId, History, Read, RunId, VersionId }
 import ./inputs {
   Change, Confidence, Input, are_judged, is_corrected, is_declared_and_replaced, leads_elsewhere,
@@ -160,7 +161,31 @@ fn add_stale(ancestry: Ancestry, least: Confidence, edit found: Map<VersionId, F
         and confidence == least)
   }
 
-  pass_on(ancestry, least, directly_stale(ancestry, least), edit found)
+  changes_by_run = ancestry.inputs.map(inputs => changes_to(inputs, least))
+  var starts = List<Size>()
+  for id: VersionId, _ in ancestry.history.versions {
+    change = first_change(ancestry, changes_by_run, Int(id), least, []) else continue
+    if not found.has(id) { found[id] = :stale(least, change) }
+    starts.push(Int(id))
+  }
+
+  if starts.is_empty() { return }
+  var flood = Flood.of(ancestry.edges(least))
+  for node in reverse starts {
+    // What one change doesn't reach, for the replacement that's in its way, another may.
+    var tried = List<Size?>()
+    while not flood.is_done[node]
+        and first_change(ancestry, changes_by_run, node, least, tried) is some(change) {
+      barrier = ancestry.replacement(change)
+      for reached in flood.search(node, barrier) {
+        if reached >= ancestry.history.versions.size { continue }
+        id = VersionId.at(ancestry.history.versions, reached)
+        if not found.has(id) { found[id] = :stale(least, change) }
+      }
+
+      tried.push(barrier)
+    }
+  }
 }
 
 // Gives each finding to all that was derived from its version, and has no finding yet.
@@ -193,34 +218,13 @@ fn pass_on(
   }
 }
 
-fn directly_stale(ancestry: Ancestry, least: Confidence) -> Map<Size, Finding> {
-  claim every node: Size, change: Change {
-    if outdates(ancestry, change, node, least) { result.has(node) }
-  }
-
-  claim every node, finding in result {
-    node < ancestry.contributions.size
-      and finding is :stale(confidence, change)
-      and confidence == least
-      and outdates(ancestry, change, node, least)
-  }
-
-  changes_by_run = ancestry.inputs.map(inputs => changes_to(inputs, least))
-  var found = Map<Size, Finding>()
-  for node in 0..ancestry.contributions.size {
-    if first_change(ancestry, changes_by_run, node, least) is some(change) {
-      found[node] = :stale(least, change)
-    }
-  }
-
-  found
-}
-
+// Leaves out the changes whose replacements have been tried.
 fn first_change(
   ancestry: Ancestry,
   changes_by_run: [List<(Size, Change)>],
   node: Size,
   least: Confidence,
+  tried: [Size?],
 ) -> Change? {
   proved require changes_by_run.size == ancestry.inputs.size
   proved require every run, changes in changes_by_run {
@@ -232,15 +236,19 @@ fn first_change(
     none => every change: Change { not outdates(ancestry, change, node, least) }
   }
 
+  var skipped = copy tried
+  skipped.push(node)
   for part in ancestry.contributions[node] {
     changes = changes_by_run[Int(part.run)][..]
-    if first_change_through(ancestry, changes, part, node, least) is some(change) { return change }
+    if first_change_through(ancestry, changes, part, node, least, skipped) is some(change) {
+      return change
+    }
   }
 
   if least != :possible { return none }
   for (made, part) in ancestry.layers[node] {
     changes = changes_by_run[Int(part.run)][..]
-    if first_change_through(ancestry, changes, part, Int(made), least) is some(change) {
+    if first_change_through(ancestry, changes, part, Int(made), least, skipped) is some(change) {
       return change
     }
   }
@@ -254,6 +262,7 @@ fn first_change_through(
   part: Contribution,
   node: Size,
   least: Confidence,
+  skipped: [Size?],
 ) -> Change? {
   proved require is_within(part, ancestry.inputs)
   proved require lists_changes(
@@ -272,11 +281,14 @@ fn first_change_through(
   inputs = ancestry.inputs[Int(part.run)][..]
   for (position, change) in changes {
     if position >= part.count { break }
+    if skipped.has(ancestry.replacement(change)) { continue }
     if not is_spared(ancestry.history, inputs[position].read, change, node) { return change }
   }
 
   for (_, change) in ancestry.drifts[Int(part.run)].changes {
-    if change.confidence.rank >= least.rank { return change }
+    if change.confidence.rank >= least.rank and not skipped.has(ancestry.replacement(change)) {
+      return change
+    }
   }
 
   none

@@ -33,4 +33,4 @@ run gzip raw.csv
 run sh -c 'exec 3> raw.csv; "$PROGRAM" status; zcat raw.csv.gz >&3; exec 3>&-
   "$PROGRAM" status; touch -d 2020-01-01 raw.csv' > /dev/null
 same "$(wmtf history raw.csv | grep -c '^raw')" 3
-lists
+lists raw.csv.gz
