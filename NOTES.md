@@ -6,7 +6,8 @@
   Rules 8 and 11 clash there. Rule 8 is kept, since a rerun wouldn't find those files.
 - Should files that are packed and unpacked together be spared for each other's replacement? After one run
   of `gzip a b` and one of `gunzip a.gz b.gz`, the new a also comes from the old b, and not by way of the
-  new b. So both are listed, as rule 5 asks. A run for each file avoids that.
+  new b. So both are listed, as rule 5 asks. A run for each file avoids that. Likewise if one run tidies a
+  and b in place, and a is then corrected: b is one of its other results, and stays listed through reruns.
 
 ## Rules that must always hold
 1. My command's output, signals and exit status are what they'd be without the recorder, even when
@@ -104,6 +105,11 @@ Inputs and staleness, unless a declaration says otherwise:
 - An input that's replaced during its run makes the results possibly stale, unless the run was seen
   replacing it, or it's scratch or a rerun's output. Holding it open for writing while another program
   opens and closes it doesn't count as being seen.
+- If that's excused and the file changes again, under any name, the run's other results are possibly stale
+  in two cases. The run was seen reading contents that it hadn't written, and the change isn't a rerun's.
+  Or it named the file, which was there at launch, and no recorded run was going at the change. That's so
+  even if the file was taken for an output, or `--out` named it.
+- Moving a file over it by hand is such a change, unless that was made by an excused run that read it.
 - A version that descends from the one that it replaced isn't stale for that replacement, and nor is what
   only comes from the old one by way of it. If its run was seen with it or declared it, and then wrote it
   again, the last version counts as the replacement.
@@ -153,7 +159,7 @@ Declared outputs:
 - A write during the run to a file that `--out` covers is evidence, but rules out no other candidate.
   So is renaming a file there that was written during the run. Moving or linking an older file in isn't.
 - A file that `--out` gives by its own name is made afresh by such a write, unless it's being updated or
-  is seen being appended to, or a run that was seen writing it rules this one out. It's then no input
+  is seen being appended to, or a run that was seen writing it rules this one out. It's then no ancestor
   for being on the command line, but it's still one if the run was seen reading it.
 - By rule 4, a file that changed in a gap during the declaring run stays partly unexplained.
 - The end of a run with `--out` is noticed at once, which usually takes under 1 ms. A write in that time

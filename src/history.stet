@@ -47,8 +47,9 @@ pub data Read {
   is_from_launch: Bool = false,  // The run began with it, so no sample could have missed it.
   first: Tick,
   last: Tick,
-  was_gone_at_end: Bool = false,  // When the run ended, there was no file at the path.
-  is_updated: Bool = false,       // It was declared as an output too.
+  was_there_at_launch: Bool = false,  // The path has had a file since before the run began.
+  was_gone_at_end: Bool = false,      // When the run ended, there was no file at the path.
+  is_updated: Bool = false,           // It was declared as an output too.
 }
 
 // The names that stand for it. If no command line gave one, that's its path.
@@ -97,12 +98,13 @@ pub type Origin =
 // A stretch of time in which changes may have gone unobserved.
 pub data Gap { cause: GapCause, began: Moment?, ended: Moment, tick: Tick, running: List<RunId> }
 
-pub data Rename { from: Text, to: Text, at: Moment }
+pub data Rename { from: Text, to: Text, at: Moment, running: List<RunId> = [] }
 
 // The versions that a path has had, oldest first. If the path exists, it has the last of them.
 pub data Name {
   versions: List<VersionId> = [],
   exists: Bool = false,
+  earlier_runs: Size = 0,  // How many runs had begun when it last came to exist.
   seams: List<Size> = [],  // From each of these positions on, they came with a folder that moved.
 }
 
@@ -160,6 +162,19 @@ pub fn History.current(self, path: Str) -> VersionId? {
 
 // The version that's at a path now, or else the one that was there last.
 pub fn History.latest(self, path: Str) -> VersionId? { (try @names.get(path)).versions.last() }
+
+// The version that took this one's place at a path. Removing an input doesn't replace it.
+pub fn History.successor_at(self, path: Str, version: VersionId) -> VersionId? {
+  claim @names.has(path) and @names[path].versions.has(version)
+  claim match result {
+    some(next) => @follows(path, version, next)
+    none => @names[path].versions.last() == version
+  }
+
+  versions = @names[path].versions
+  position = versions.find_last_where(other => other == version) else panic("it was at that path")
+  versions.get(position + 1)
+}
 
 // The paths that exist now in a folder or below it.
 pub fn History.files_within(self, folder: Str) -> List<Text> {
@@ -434,6 +449,7 @@ fn History.add_read(edit self, path: Str, holder: Holder, evidence: ReadEvidence
       process: holder.process,
       given_names: if name is some(given) { [given] } else { [] },
       is_from_launch: holder.is_inherited,
+      was_there_at_launch: @names[path].earlier_runs <= Int(holder.run),
       is_updated: evidence is :declared and is_updated,
       first: @tick,
       last: @tick,
@@ -611,6 +627,34 @@ pub fn Version.has_had(self, path: Str) -> Bool {
   @path == path or @renames.any(rename => rename.from == path)
 }
 
+// Which of its renames first brought it to a path, or none if it began there.
+pub fn Version.arrival_at(self, path: Str) -> Size? {
+  if @renames.first()?.from == path {
+    none
+  } else {
+    @renames.find_where(rename => rename.to == path)
+  }
+}
+
+// A path that it had, and those that its later renames gave it. Going back to an earlier name
+// undoes the renames in between.
+pub fn Version.names_since(self, path: Str, earlier_renames: Size) -> List<Text> {
+  claim result.first() == path
+  claim every name in result {
+    name == path or any rename in @renames { rename.to == name }
+  }
+
+  var names: List<Text> = [path]
+  for rename in @renames[earlier_renames..] {
+    match names.find(rename.to) {
+      some(earlier) => names.truncate(earlier + 1)
+      none => names.push(rename.to)
+    }
+  }
+
+  names
+}
+
 // A file can only be mapped if it's open for reading too.
 fn Version.may_be_mapped(self) -> Bool { @readers.any(run => @authorship.was_seen(run)) }
 
@@ -674,7 +718,7 @@ fn History.rename(edit self, at: Moment, id: VersionId, to: Str) {
   claim @runs == old @runs
 
   from = replace(edit @versions[id].path, to)
-  @versions[id].renames.push(Rename { from, to, at })
+  @versions[id].renames.push(Rename { from, to, at, running: @active })
   @place(id)
 }
 
@@ -757,6 +801,7 @@ fn History.place(edit self, id: VersionId) {
   if @current(@versions[id].path) is some(displaced) { @forget_writers(displaced) }
   edit name = @names.get_or_insert(@versions[id].path, Name {})
   if name.versions.last() != id { name.versions.push(id) }
+  if not name.exists { name.earlier_runs = @runs.size }
   name.exists = true
 }
 

@@ -1,4 +1,5 @@
 // Decides which of a run's reads were inputs, and whether each has changed since.
+import ./corrections { Corrections, Excused, Place }
 import ./history { Destination, History, Read, RunId, Version, VersionId }
 import ./remains { Remains }
 import ./reruns { Reruns }
@@ -27,16 +28,25 @@ pub fn Input.counts(self, least: Confidence) -> Bool {
   @role != :output and @confidence.rank >= least.rank
 }
 
+// Whether a change to it outdates the run's results, at least this surely. A file that was taken
+// for an output may have been an input after all, if it's corrected afterward.
+pub fn Input.is_outdated_by(self, change: Change, least: Confidence) -> Bool {
+  (@role != :output or change.rewritten is not none)
+    and min(@confidence.rank, change.confidence.rank) >= least.rank
+}
+
 // What has happened to an input since it was read. `successor` is the version that took its place
 // at `path`, or none if the same version was written to again. But if there's a `destination`, then
 // `path` is a name that now leads there, and `successor` is what the run may have put there. And if
-// there's a `difference`, then `path` is a name that a declaration covers, or did.
+// there's a `difference`, then `path` is a name that a declaration covers, or did. If the input was
+// `rewritten` at a path during its run, then `successor` is a later change to what was left there.
 pub data Change {
   path: Text,
   successor: VersionId?,
   confidence: Confidence,
   destination: Text? = none,
   difference: Difference? = none,
+  rewritten: Text? = none,
 }
 
 pub table Difference | confidence: Confidence {
@@ -53,11 +63,12 @@ pub fn inputs_by_run(history: History, reruns: Reruns, remains: [Remains]) -> Li
   claim result.size == history.runs.size
   claim every run, inputs in result { are_judged(history, run, inputs) }
 
-  var by_run = List<List<Input>>(), updates = Updates()
+  var by_run = List<List<Input>>(), updates = Updates(), corrections = Corrections.new()
   for id: RunId, run in history.runs {
     invariant by_run.size == Int(id)
 
-    inputs = run.reads.map(read => judge(history, reruns, remains, updates, id, read))
+    inputs =
+      run.reads.map(read => judge(history, reruns, remains, updates, edit corrections, id, read))
     for input in inputs {
       if input.role is :updated { updates.add((id, input.read.path)) }
     }
@@ -91,9 +102,11 @@ spec fn are_grounded(history: History, read: Read, changes: [Change]) -> Bool {
   every change in changes {
     match (change.destination, change.successor) {
       (some(_), _) => is_repointing(history, read, change)
+      (none, some(next)) if change.rewritten is not none =>
+        history.names.get(change.path) is some(name) and name.versions.has(next)
       (none, some(next)) if read.evidence is :declared =>
         comes_after(history, change.path, read.version, next)
-      (none, some(next)) => follows(history, change.path, read.version, next)
+      (none, some(next)) => history.follows(change.path, read.version, next)
       (none, none) => version.last_write > read.first
     }
   }
@@ -172,13 +185,6 @@ pub spec fn was_seen_writing(version: Version, run: Size) -> Bool {
   any witness in version.authorship.witnesses { Int(witness.run) == run }
 }
 
-pub spec fn follows(history: History, path: Str, earlier: VersionId, later: VersionId) -> Bool {
-  name = history.names.get(path) else return false
-  later != earlier and any at in 1..name.versions.size {
-    name.versions[at - 1] == earlier and name.versions[at] == later
-  }
-}
-
 spec fn comes_after(history: History, path: Str, earlier: VersionId, later: VersionId) -> Bool {
   name = history.names.get(path) else return false
   position = name.versions.find_last_where(id => id == earlier) else return false
@@ -237,6 +243,7 @@ fn judge(
   reruns: Reruns,
   remains: [Remains],
   updates: Updates,
+  edit corrections: Corrections,
   run: RunId,
   read: Read,
 ) -> Input {
@@ -245,10 +252,14 @@ fn judge(
   version = history.versions[read.version]
   makers = history.makers(read.version)
   var input = Input { read, confidence: if read.evidence is :named { :probable } else { :seen } }
+  excused = excused_after_run(history, reruns, run, read)
+  is_written_after_run = history.runs[run].ended_before(version.last_write)
   is_own = if read.evidence is :declared {
-    read.is_updated and makers.has(run) and not history.runs[run].ended_before(version.last_write)
+    read.is_updated and makers.has(run) and not is_written_after_run
   } else {
-    makers == [run] and version.authorship.was_seen(run)
+    makers == [run]
+      and version.authorship.was_seen(run)
+      and (excused is none or not is_written_after_run)
   }
 
   if version.last_write > read.first and not is_own {
@@ -257,22 +268,10 @@ fn judge(
     input.changes.push(Change { path: version.path, successor: none, confidence })
   }
 
-  // If it has been renamed since, it can be replaced under any of those names. Going back to an
-  // earlier name undoes the renames in between.
-  var paths: List<Str> = [read.path]
+  // If it has been renamed since, it can be replaced under any of those names.
+  paths = version.names_since(read.path, read.earlier_renames)
   renames = version.renames[read.earlier_renames..]
-  for rename in renames {
-    invariant paths.first() == read.path
-    invariant every path in paths {
-      path == read.path or any other in version.renames { other.to == path }
-    }
-
-    match paths.find_where(path => path == rename.to) {
-      some(earlier) => paths.truncate(earlier + 1)
-      none => paths.push(rename.to)
-    }
-  }
-
+  var rewritten = List<Place>()  // Where it was replaced by a change that's excused.
   for at, path in paths {
     invariant are_grounded(history, read, input.changes)
     invariant at == 0 or notices_corrections(history, Int(run), read, input.changes)
@@ -281,7 +280,7 @@ fn judge(
     // A scratch file's name may be used again, by this run or another, with no effect on a result.
     may_be_scratch =
       read.was_gone_at_end and makers.has(run) and not renames.any(rename => rename.to == path)
-    successor = successor_at(history, path, read.version) else continue
+    successor = history.successor_at(path, read.version) else continue
 
     // The run that this one repeats may have made what the file held before it was added to.
     Remains { repeated, redone, .. } = remains[Int(successor)]
@@ -322,11 +321,13 @@ fn judge(
       }
 
       if is_remade and path == read.path { input.role = :output }
+      rewritten.push(Place { version: read.version, path })
       continue
     }
 
     if makers == [run]
         and (may_be_scratch or (may_be_output and was_reworked(history, run, read, path))) {
+      rewritten.push(Place { version: read.version, path })
       continue
     }
 
@@ -349,10 +350,34 @@ fn judge(
     if paths.has(destination.path) { continue }
     if repointing(history, run, read, name, destination) is some(change) {
       input.changes.push(change)
+    } else if destination.path == name and made_at(history, run, name) is some(id) {
+      rewritten.push(Place { version: id, path: name })
+    }
+  }
+
+  whose = excused else return input
+  for start in rewritten {
+    for Place { version: last, path } in corrections.after(history, reruns, start, whose) {
+      successor = history.successor_at(path, last) else panic("a correction has replaced it")
+      input.changes.push(Change { path, successor, confidence: :possible, rewritten: start.path })
     }
   }
 
   input
+}
+
+// If an input is rewritten during its run, whose later changes are no correction either. It's none
+// if nobody's are, as for a scratch file. A declared input has its own rules.
+fn excused_after_run(history: History, reruns: Reruns, run: RunId, read: Read) -> Excused? {
+  is_own_work = history.makers(read.version).has(run)
+    and history.versions[read.version].authorship.throughout.has(run)
+  match read.evidence {
+    :declared => none
+    :open if not is_own_work => :runs_of(reruns.tool(run))
+    _ if not read.given_names.is_empty() and (read.was_there_at_launch or not is_own_work) =>
+      :any_run
+    else => none
+  }
 }
 
 // Returns none if a declared input has only been put back, or updated by the run and later ones.
@@ -456,17 +481,4 @@ fn was_reworked(history: History, run: RunId, read: Read, path: Str) -> Bool {
   latest = history.latest(path) else panic("the file was at that path")
   history.runs[run].ended is not none
     and (read.evidence is :named or history.versions[latest].readers.has(run))
-}
-
-// The version that took this one's place at a path. Removing an input doesn't replace it.
-fn successor_at(history: History, path: Str, version: VersionId) -> VersionId? {
-  claim history.names.has(path) and history.names[path].versions.has(version)
-  claim match result {
-    some(next) => follows(history, path, version, next)
-    none => history.names[path].versions.last() == version
-  }
-
-  versions = history.names[path].versions
-  position = versions.find_last_where(other => other == version) else panic("it was at that path")
-  versions.get(position + 1)
 }

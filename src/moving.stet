@@ -53,6 +53,7 @@ fn Name.append(edit self, later: Name) {
   if not @versions.is_empty() and not later.versions.is_empty() { @seams.push(@versions.size) }
   for at in later.seams { @seams.push(@versions.size + at) }
   @versions.extend(later.versions)
+  if later.exists { @earlier_runs = later.earlier_runs }
   @exists = @exists or later.exists
 }
 
@@ -69,7 +70,7 @@ fn Gap.moved(self, move: Move) -> Gap {
 fn Version.follow(edit self, move: Move) {
   @path = move.path(@path)
   @renames = @renames.map(rename => {
-    Rename { from: move.path(rename.from), to: move.path(rename.to), at: rename.at }
+    Rename { ..rename, from: move.path(rename.from), to: move.path(rename.to) }
   })
 }
 

@@ -91,8 +91,9 @@ fn Page.add_layer(edit self, made: VersionId, part: Contribution) {
   words = @words
   @add(1, "may still hold what {words.runs([part.run])} put in #{number(Int(made))}")
   for input in @ancestry.inputs[Int(part.run)][..part.count] {
-    if input.role is :output or input.read.version == made { continue }
+    if input.read.version == made { continue }
     for change in input.changes {
+      if not input.is_outdated_by(change, :possible) { continue }
       if staleness.is_update_of(words.history, input.read, change, Int(made)) { continue }
       if change.successor != made { @add(2, "since then, {words.change(change)}") }
     }

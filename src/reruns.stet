@@ -30,9 +30,11 @@ pub fn Reruns.of(history: History) -> Reruns {
   reruns
 }
 
+pub fn Reruns.tool(self, run: RunId) -> Size { @jobs[Int(run)].tool }
+
 // Whether they're two runs of one tool, whatever their options and inputs.
 pub fn Reruns.repeats(self, later: RunId, earlier: RunId) -> Bool {
-  later != earlier and @jobs[Int(later)].tool == @jobs[Int(earlier)].tool
+  later != earlier and @tool(later) == @tool(earlier)
 }
 
 // Whether a run was given every input that an earlier one was, apart from a file that that made.

@@ -116,9 +116,8 @@ spec fn has_drifted(drift: Drift, change: Change, least: Confidence) -> Bool {
 
 spec fn has_change(inputs: [Input], position: Size, change: Change, least: Confidence) -> Bool {
   position < inputs.size
-    and inputs[position].counts(least)
     and inputs[position].changes.has(change)
-    and change.confidence.rank >= least.rank
+    and inputs[position].is_outdated_by(change, least)
 }
 
 // A file that's updated in place isn't out of date for having replaced its own input, and one that
@@ -132,8 +131,9 @@ fn is_spared(history: History, read: Read, change: Change, node: Size) -> Bool {
   }
 }
 
-// What comes after a declared update outdates the run's other results, but not the updated file.
+// What comes after an update outdates the run's other results, but not the updated file.
 pub fn is_update_of(history: History, read: Read, change: Change, node: Size) -> Bool {
+  if change.rewritten is some(path) { return history.versions.get(node)?.has_had(path) == true }
   read.is_updated
     and change.path == read.path
     and history.names.get(read.path) is some(name)
@@ -300,8 +300,7 @@ fn changes_to(inputs: [Input], least: Confidence) -> List<(Size, Change)> {
 
   var changes = List<(Size, Change)>()
   for position, input in inputs {
-    if not input.counts(least) { continue }
-    trusted = input.changes.filter(change => change.confidence.rank >= least.rank)
+    trusted = input.changes.filter(change => input.is_outdated_by(change, least))
     changes.append(trusted.map(change => (Size(position), change)))
   }
 

@@ -454,6 +454,18 @@ test "no result is called stale unless an input was replaced, or surely so unles
           world.contents[other].is_sampled and world.story.history.makers(other).size > 1
         })
       }
+      // The run may have rewritten its input, and then something else replaced that.
+      :stale(confidence, Change { successor: some(next), rewritten: some(_), .. }) => {
+        expect confidence is :possible
+        expect world.conceivable_ancestry(id).any(ancestor => {
+          world.uses_behind(ancestor, false).any(used => {
+            (used.successors + used.later_successors).has(next)
+              and (used.successors + [used.version]).any(
+                other => world.contents[other].going.has(used.run)
+              )
+          })
+        })
+      }
       :stale(confidence, change) => {
         is_sure = confidence is :seen
         expect world.conceivable_ancestry(id, is_sure).any(ancestor => {

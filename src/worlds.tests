@@ -49,6 +49,9 @@ pub data Use {
   how: Reading,
   names: Set<File>,
   successors: List<VersionId> = [],
+  // The same, for the names that those successors have had, and theirs.
+  later_names: Set<File> = Set(),
+  later_successors: List<VersionId> = [],
 }
 
 pub data World {
@@ -257,6 +260,11 @@ fn World.place(edit self, file: File, version: VersionId) {
       used.names.add(file)
     } else if used.names.has(file) {
       used.successors.push(version)
+    }
+
+    if used.later_names.has(file) { used.later_successors.push_unique(version) }
+    if used.successors.has(version) or used.later_successors.has(version) {
+      used.later_names.add(file)
     }
   }
 }

@@ -16,17 +16,16 @@ END
 tidy() { run sh tidy.sh raw.csv > "$1"; }
 
 new_tidy_project tidied
-for _ in 1 2; do
-  tidy sum
-  run sort sum > sum2
-  lists
-  [ -e corrected ] && break
-  correct
-  same "$(wmtf stale . | sed 's/ by #.*//')" "sum2: possibly stale, as raw.csv was replaced
+tidy sum
+run sort sum > sum2
+lists
+correct
+same "$(wmtf stale . | sed 's/ by #.*//')" "sum2: possibly stale, as raw.csv was replaced
 sum: possibly stale, as raw.csv was replaced"
-  contains "$(wmtf why sum)" "since then, raw.csv was replaced"
-  touch corrected
-done
+contains "$(wmtf why sum)" "since then, raw.csv was replaced"
+tidy sum
+run sort sum > sum2
+lists
 tidy again
 lists
 run sed -i s/1/9/ raw.csv
@@ -45,6 +44,14 @@ run sh tidy.sh b.csv > /dev/null
 tidy sum
 mv b.csv raw.csv
 lists sum
+
+# The run may have put a file in place of the link that it was given.
+new_project link
+ln -s raw.csv latest
+run sh -c 'exec 3> new; "$PROGRAM" status; sort "$0" >&3; mv new "$0"' latest > log
+lists
+correct latest
+lists log
 
 # The script never writes its input, but that's corrected during two runs in a row.
 new_project corrected_twice
