@@ -1,8 +1,10 @@
 import system { Disks, FakeDisk }
 import tasks
 import unix { FakeWatch, Watch }
+import ./ancestry { Ancestry }
 import ./history { RunId }
-import ./observations { Launch }
+import ./observations { Holder, Launch }
+import ./staleness { Finding }
 import ./stories { no_leader }
 
 with Fs, Disk, Disks, FileInfo, FileControl = FakeDisk.new(), Watch = FakeWatch.new()
@@ -407,4 +409,87 @@ test "a busy file never keeps its explanation if it changed in a gap, and does i
   } else if rest >= enough_rest {
     expect rig.makers("/p/log") == [run]
   }
+}
+
+fn Rig.derive(edit self, input: Str, output: Str) -> RunId {
+  run = @begin()
+  @journal.note(:read(input, Holder { run, process: "tool" }, :open))
+  overwrite(system.any_path(output), "x")
+  @round()
+  @journal.note(:run_ended(run))
+  @settle()
+  run
+}
+
+fn Rig.finding(self, path: Str) -> Finding? {
+  id = @journal.history.current(path) else panic("{path} has no version")
+  staleness.findings(Ancestry.of(@journal.history)).get(id)
+}
+
+table Item {
+  corrected
+  source
+  stale
+  fresh
+}
+
+type Unseen = watched | crash | lost_events | unwatched
+type Renaming = file(Item, to_folder_of: Item) | folder(Item) | swap_folders(Item, Item)
+
+test "however files are renamed, in a gap or not, no result is lost and no input is corrected" (
+  rounds: List<(Unseen, List<Renaming>)>,
+) {
+  var rig = Rig.start()
+  var paths = Map.of(Item.all, item => (item, "/p/{item}/{item}")), count = 0
+  for item in Item.all { io.make_folders("/p/{item.name}") }
+  for item in [Item.corrected, :source] { overwrite(system.any_path(paths[item]), "x") }
+  rig.settle()
+  _ = rig.derive(paths[:corrected], paths[:stale])
+  maker = rig.derive(paths[:source], paths[:fresh])
+  if each(true, false) {
+    file_details.make_hard_link("/p/stale/stale", "/p/stale/link")
+  }
+
+  overwrite(system.any_path(paths[:corrected]), "longer")
+  rig.settle()
+
+  for (unseen, renamings) in rounds.first_items(3) {
+    if unseen is :unwatched { rig.files.drop_folder(edit rig.journal, "/p") }
+    if unseen is :lost_events { rig.files.keep([Change { id: -1, kind: :events_lost }]) }
+    for renaming in renamings.first_items(4) {
+      count += 1
+      folder = Map.of(Item.all, item => (item, Text(paths[item].cut_last('/').0)))
+      moves: List<(Text, Text)> = match renaming {
+        :file(item, other) => [(paths[item], "{folder[other]}/{count}")]
+        :folder(item) => [(folder[item], "/p/{count}")]
+        :swap_folders(a, b) if folder[a] != folder[b] => [
+          (folder[a], "/p/aside"),
+          (folder[b], folder[a]),
+          ("/p/aside", folder[b]),
+        ]
+        :swap_folders(_, _) => []
+      }
+
+      for (from, to) in moves {
+        io.rename(system.any_path(from), system.any_path(to))
+        for _, edit path in paths {
+          if "{path}/".starts_with("{from}/") { path = "{to}{path[from.size..]}" }
+        }
+      }
+    }
+
+    if unseen is :crash { rig = Rig.start() }
+    if unseen is :unwatched { rig.files.add_folder(edit rig.journal, "/p") }
+    rig.settle()
+    expect rig.finding(paths[:stale]) is not none
+    expect rig.finding(paths[:source]) is none and rig.finding(paths[:corrected]) is none
+    expect match rig.finding(paths[:fresh]) {
+      none => rig.makers(paths[:fresh]) == [maker]
+      some(finding) => finding is :unknown(_)
+    }
+  }
+
+  overwrite(system.any_path(paths[:source]), "longer")
+  rig.settle()
+  expect rig.finding(paths[:fresh]) is not none
 }
