@@ -1,9 +1,6 @@
 # Notes
 
 ## Open questions about the spec
-- Should a move list a result when it really takes files away from a declared folder or pattern? That's so
-  if it breaks a link that the PATH went through, or takes the project out of a folder that was declared.
-  Rules 8 and 11 clash there. Rule 8 is kept, since a rerun wouldn't find those files.
 - Should files that are packed and unpacked together be spared for each other's replacement? After one run
   of `gzip a b` and one of `gunzip a.gz b.gz`, the new a also comes from the old b, and not by way of the
   new b. So both are listed, as rule 5 asks. A run for each file avoids that. Likewise if one run tidies a
@@ -26,7 +23,9 @@
 9. Declaring an output never explains or freshens a file that wasn't written during that run. That
    holds from when the run's end is noticed.
 10. Moving a project and watching it again loses none of its history.
-11. The move itself neither makes a result stale nor takes one off the list.
+11. The move itself neither makes a result stale nor takes one off the list. But rule 8 wins when a move
+    really takes files from a declared folder or pattern, by breaking a link that the PATH went through
+    or by taking the project out of a folder that was declared.
 
 ## Other rules
 Launching:
@@ -58,6 +57,11 @@ Files:
   for its target. One that's removed within a few ms of being made may be taken for a file.
 - Contents aren't read. Saving the same bytes again, or `touch`, makes a new version. A rename or a
   change of mode doesn't, unless it's in a gap.
+- A file that's renamed in a gap, within the watched folders, is known by its inode. It keeps its version
+  if only its folder was renamed. Otherwise a change may be hidden, so it gets a new, unexplained one. A
+  result is then "can't tell". For an input that's no correction, but a later change to the file is.
+- If its size or time of modification has changed too, it's only known on a disk that keeps times of
+  creation, and it then counts as renamed and replaced. One that was too new to have a stamp isn't known.
 - A file whose folder is renamed within a few ms of a write gets a new version, put down to timing.
   Swapping two files in one step is a gap for both.
 - A file that was written in the last 30 ms before a crash or lost events counts as changed in the gap.

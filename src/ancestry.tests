@@ -225,6 +225,18 @@ test "a change in place that may have been a quick append or update has a doubt 
   expect ancestors(story, "chart").has("station") == (how != "redirected")
 }
 
+test "a new file doesn't hold what its run only read once that was finished" {
+  var story = Story.with_sources(["out"])
+  (run, _) = (story.begin("make"), story.begin("bystander"))
+  story.read(run, "out")
+  story.save("out")
+  unread = story.version("out")
+  story.save_slowly(run, "temporary")
+  story.read(run, "out")
+  story.note(:moved("temporary", "out"))
+  expect not Ancestry.of(story.history).lineage(story.version("out")).versions.has(unread)
+}
+
 test "a source that a run writes over isn't followed, and a doubt says so" {
   var story = Story.with_sources(["db"])
   earlier = story.version("db")

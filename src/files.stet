@@ -13,6 +13,7 @@ import ./inodes { Inode, Inodes, Look }
 import ./journal { Journal }
 import ./observations { GapCause }
 import ./paths
+import ./strays
 import ./watcher { Event, Watcher }
 
 // New folders are listed until no more appear, but a program that keeps making them isn't waited
@@ -43,7 +44,8 @@ data Round {
   written: Set<Text> = Set(),
   new_folders: List<Text> = [],
   arrivals: Set<Text> = Set(),
-  departures: Map<Inode, (VersionId, Look)> = Map(),
+  departures: Map<Inode, List<(VersionId, Look)>> = Map(),
+  departed_names: Set<Text> = Set(),  // The last parts of their paths.
 }
 
 // Starts watching the journal's folders, and notes how they've changed since its latest gap began.
@@ -158,7 +160,11 @@ pub fn Files.catch_up(edit self, edit journal: Journal) -> Bool {
 // Ends a round. Until then, no inode has a new path except by a rename.
 pub fn Files.finish_round(edit self, edit journal: Journal) {
   @confirm(edit journal)
-  for path in replace(edit @round.arrivals, Set()) { @place_arrival(edit journal, path) }
+
+  // If a file has hard links, those that have kept their names are matched first.
+  arrivals =
+    @round.arrivals.keys().sorted_by(path => not @round.departed_names.has(paths.last_part(path)))
+  for path in arrivals { @place_arrival(edit journal, path) }
   @round = Round {}
   @check_tops(edit journal)
 
@@ -298,7 +304,8 @@ fn Files.remove(edit self, edit journal: Journal, path: Str) {
 fn Files.depart(edit self, edit journal: Journal, path: Str) {
   if (journal.history.current(path), @inodes.look_at(path)) is (some(id), some(look)) {
     // The look is out of date after a write, and `place_arrival` then notes that write again.
-    @round.departures[look.inode] = (id, look)
+    @round.departures.get_or_insert(look.inode, []).push((id, look))
+    @round.departed_names.add(paths.last_part(path))
   }
 
   @remove(edit journal, path)
@@ -317,7 +324,12 @@ fn Files.place_arrival(edit self, edit journal: Journal, path: Str) {
   if journal.history.current(path) is not none { return }
   look = look_at(path) else return
   @examine(path)
-  if @round.departures.swap_remove(look.inode) is some((id, before)) {
+  if edit @round.departures.get(look.inode) is some(departed) and not departed.is_empty() {
+    namesake = departed.find_where(((id, _)) => {
+      paths.last_part(journal.history.versions[id].path) == paths.last_part(path)
+    })
+
+    (id, before) = departed.remove(namesake else 0)
     journal.note(:returned(id, path))
     if before.stamp.has_same_contents(look.stamp) { return }
   }
@@ -385,13 +397,10 @@ fn Files.survey_all(edit self, edit journal: Journal) {
   (@inodes, @round) = (Inodes.new(), Round {})
   (@unreachable, @unexamined, @unconfirmed) = (Set(), Set(), Map())
   now = Clock.now()
-  var blocked = List<Text>()
-  for folder in copy journal.history.folders {
-    for (path, look) in @list_tree(edit journal, folder, edit blocked) {
-      @find(edit journal, path, look, now)
-    }
-  }
-
+  var found = List<(Text, Look)>(), blocked = List<Text>()
+  folders = copy journal.history.folders
+  for folder in folders { found.append(@list_tree(edit journal, folder, edit blocked)) }
+  @find_all(edit journal, found, folders, now)
   for path in journal.history.files_within("/") {
     if @inodes.look_at(path) is none { journal.note(:removed(path)) }
   }
@@ -402,15 +411,55 @@ fn Files.survey_all(edit self, edit journal: Journal) {
 // Adds the files of a folder that wasn't being watched.
 fn Files.survey(edit self, edit journal: Journal, folder: Str, cause: GapCause) {
   now = Clock.now()
-  found = @explore(edit journal, folder)
+  var found = @explore(edit journal, folder)
+  found.retain(((path, _)) => journal.history.current(path) is none)
   journal.note(:gap(cause))
-  for (path, look) in found {
-    if journal.history.current(path) is none { @find(edit journal, path, look, now) }
+
+  // What's moved into a folder before that's watched leaves its history behind.
+  sources: List<Text> = if cause is :not_watched(_) {
+    [folder]
+  } else {
+    copy journal.history.folders
   }
+
+  @find_all(edit journal, found, sources, now)
 }
 
-fn Files.find(edit self, edit journal: Journal, path: Str, look: Look, taken: Moment) {
-  journal.note(:found(path, look.stamp))
+// Notes the files that are there after a gap, in which they may have been moved from `sources`.
+fn Files.find_all(
+  edit self,
+  edit journal: Journal,
+  found: [(Text, Look)],
+  sources: [Text],
+  taken: Moment,
+) {
+  former = strays.former_versions(journal.history, found, sources)
+  for _, id in former {
+    @remove(edit journal, copy journal.history.versions[id].path)
+  }
+
+  for (path, look) in found { @find(edit journal, path, look, former.get(path), taken) }
+}
+
+fn Files.find(
+  edit self,
+  edit journal: Journal,
+  path: Str,
+  look: Look,
+  former: VersionId?,
+  taken: Moment,
+) {
+  // A file's own rename changes its stamp, just as a change that keeps its size and time would.
+  if former is some(id)
+      and journal.history.versions[id].stamp is some(before)
+      and before != look.stamp
+      and before.has_same_contents(look.stamp) {
+    journal.note(:found_renamed(id, path, look.stamp))
+  } else {
+    if former is some(id) { journal.note(:returned(id, path)) }
+    journal.note(:found(path, look.stamp))
+  }
+
   id = journal.history.current(path) else panic("a file that's found has a version")
   if journal.history.versions[id].stamp is none {
     @hold(journal.history, path, look, taken)

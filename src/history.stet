@@ -82,6 +82,11 @@ pub data Version {
   overwrote: VersionId? = none,   // What the same file held before, if it was changed in place.
   gap_base: VersionId? = none,    // It was found as this after a gap, and changed in place since.
   fills_vacancy: Bool = false,    // It was found after a gap, at a path that had had no file.
+  // A rename in a gap can hide a change, so the file gets a new version. That's the old one's
+  // `twin`.
+  former: VersionId? = none,
+  original: VersionId? = none,  // The first in that line of twins.
+  twin: VersionId? = none,
   is_appended: Bool = false,
   was_reopened: Bool = false,           // It was closed, and then written to again.
   was_closed_by_another: Bool = false,  // A witness's process still had it open after its close.
@@ -163,17 +168,26 @@ pub fn History.current(self, path: Str) -> VersionId? {
 // The version that's at a path now, or else the one that was there last.
 pub fn History.latest(self, path: Str) -> VersionId? { (try @names.get(path)).versions.last() }
 
-// The version that took this one's place at a path. Removing an input doesn't replace it.
+// The version that took this one's place at a path. Removing an input doesn't replace it, and
+// nor does its own return.
 pub fn History.successor_at(self, path: Str, version: VersionId) -> VersionId? {
   claim @names.has(path) and @names[path].versions.has(version)
   claim match result {
     some(next) => @follows(path, version, next)
-    none => @names[path].versions.last() == version
+    none =>
+      @names[path].versions.last() is some(last) and (last == version or @is_twin(last, version))
   }
 
   versions = @names[path].versions
   position = versions.find_last_where(other => other == version) else panic("it was at that path")
-  versions.get(position + 1)
+  versions[position + 1..].first_where(id => not @is_twin(id, version))
+}
+
+// Whether a version seems to be an earlier one that was only renamed, in one gap or several.
+pub fn History.is_twin(self, id: VersionId, of: VersionId) -> Bool {
+  later = @versions.get(Int(id)) else return false
+  earlier = @versions.get(Int(of)) else return false
+  later.original is some(first) and first == (earlier.original else of)
 }
 
 // The paths that exist now in a folder or below it.
@@ -365,7 +379,8 @@ fn History.change(edit self, at: Moment, observation: Observation) -> Bool {
     :read(path, holder, evidence) => return @add_read(path, holder, evidence)
     :stamped(path, stamp) => return @set_stamp(path, stamp)
     :gap(cause) => @add_gap(at, cause)
-    :found(path, stamp) => return @find(at, path, stamp)
+    :found(path, stamp) => return @find(at, path, stamp, none)
+    :found_renamed(former, path, stamp) => return @find(at, path, stamp, former)
     :updated(run, path, stamp) => @runs[run].updates[path] = stamp
     :process_hidden(run) => {
       if @runs[run].first_hidden is not none { return false }
@@ -623,17 +638,19 @@ fn History.hold_for_writing(edit self, path: Str, holder: Holder) -> Bool {
 // have been sampled until just after it.
 pub fn Version.horizon(self) -> Tick { max(@last_write + 1, @mapped_until) }
 
+pub fn Version.was_read_by(self, run: RunId, tick: Tick) -> Bool {
+  @readers.find(run) is some(position) and @first_reads[position] <= tick
+}
+
+pub fn Version.first_path(self) -> Text { @renames.first()?.from else @path }
+
 pub fn Version.has_had(self, path: Str) -> Bool {
   @path == path or @renames.any(rename => rename.from == path)
 }
 
 // Which of its renames first brought it to a path, or none if it began there.
 pub fn Version.arrival_at(self, path: Str) -> Size? {
-  if @renames.first()?.from == path {
-    none
-  } else {
-    @renames.find_where(rename => rename.to == path)
-  }
+  if @first_path() == path { none } else { @renames.find_where(rename => rename.to == path) }
 }
 
 // A path that it had, and those that its later renames gave it. Going back to an earlier name
@@ -763,7 +780,7 @@ fn History.add_gap(edit self, at: Moment, cause: GapCause) {
   }
 }
 
-fn History.find(edit self, at: Moment, path: Str, stamp: Stamp) -> Bool {
+fn History.find(edit self, at: Moment, path: Str, stamp: Stamp, former: VersionId?) -> Bool {
   // The file keeps an old explanation only if it has the very stamp that was recorded with it.
   claim @current(path) is some(id)
     and if Int(id) < (old @versions).size {
@@ -778,10 +795,21 @@ fn History.find(edit self, at: Moment, path: Str, stamp: Stamp) -> Bool {
   }
 
   gap = GapId.at(@gaps, @gaps.size - 1)
-  is_first_look = known is none and @gaps[gap].cause is :not_watched(_)
+  is_first_look = known is none and former is none and @gaps[gap].cause is :not_watched(_)
   origin: Origin = if is_first_look { :already_there } else { :gap(gap) }
   fills_vacancy = @current(path) is none and is_blackout(@gaps[gap].cause)
-  _ = @add_version(Version { path, began: at, last_write: @tick, origin, fills_vacancy })
+  original = former.map(earlier => @versions[earlier].original else earlier)
+  id = @add_version(Version {
+    path,
+    began: at,
+    last_write: @tick,
+    origin,
+    fills_vacancy,
+    former,
+    original,
+  })
+
+  if former is some(earlier) { @versions[earlier].twin = id }
   true
 }
 

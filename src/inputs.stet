@@ -1,5 +1,5 @@
 // Decides which of a run's reads were inputs, and whether each has changed since.
-import ./corrections { Corrections, Excused, Place }
+import ./corrections { Corrections, Excused, Place, places_of_twins }
 import ./history { Destination, History, Read, RunId, Version, VersionId }
 import ./remains { Remains }
 import ./reruns { Reruns }
@@ -102,7 +102,7 @@ spec fn are_grounded(history: History, read: Read, changes: [Change]) -> Bool {
   every change in changes {
     match (change.destination, change.successor) {
       (some(_), _) => is_repointing(history, read, change)
-      (none, some(next)) if change.rewritten is not none =>
+      (none, some(next)) if change.rewritten is not none or version.twin is not none =>
         history.names.get(change.path) is some(name) and name.versions.has(next)
       (none, some(next)) if read.evidence is :declared =>
         comes_after(history, change.path, read.version, next)
@@ -191,16 +191,18 @@ spec fn comes_after(history: History, path: Str, earlier: VersionId, later: Vers
   name.versions[position + 1..].has(later)
 }
 
-// Whether a declared input's path has the very file that it had, which left and came back.
+// Whether an input's path has the very file that it had, which left and came back. Unless it was
+// declared, that's only known of one that was renamed in a gap.
 spec fn is_back(history: History, read: Read) -> Bool {
   name = history.names.get(read.path) else return false
   latest_id = name.versions.last() else return false
   latest = history.versions.get(Int(latest_id)) else return false
   original = history.versions.get(Int(read.version)) else return false
-  read.evidence is :declared
-    and (latest.fills_vacancy or latest.overwrote is none)
-    and (original.stamp, latest.stamp) is (some(before), some(after))
-    and before.has_same_contents(after)
+  history.is_twin(latest_id, read.version)
+    or (read.evidence is :declared
+      and (latest.fills_vacancy or latest.overwrote is none)
+      and (original.stamp, latest.stamp) is (some(before), some(after))
+      and before.has_same_contents(after))
 }
 
 // Whether a declared input that wasn't being updated has another version now, whoever made it.
@@ -230,6 +232,7 @@ pub spec fn may_be_corrected(history: History, run: Size, read: Read) -> Bool {
   latest = name.versions.last() else return false
   read.evidence is :open
     and latest != read.version
+    and not is_back(history, read)
     and not read.was_gone_at_end
     and Int(latest) < history.versions.size
     and not history.versions[latest].readers.any(reader => Int(reader) == run)
@@ -353,6 +356,12 @@ fn judge(
     } else if destination.path == name and made_at(history, run, name) is some(id) {
       rewritten.push(Place { version: id, path: name })
     }
+  }
+
+  for Place { version: twin, path } in places_of_twins(history, read.version) {
+    if paths.has(path) { continue }
+    successor = history.successor_at(path, twin) else continue
+    input.changes.push(Change { path, successor, confidence: :probable })
   }
 
   whose = excused else return input

@@ -28,6 +28,7 @@ pub type Observation =
   | updated(RunId, Text, Stamp)  // A file that the run was updating looked like this as it ended.
   | folder_moved(Move)  // A watched folder is now watched in another place.
   | folder_identified(Text, Identity)  // This is the folder that a watched path leads to.
+  | found_renamed(VersionId, Text, Stamp)  // As `found`, but it seems to be that version's file.
 
 // Why changes may have gone unobserved.
 pub type GapCause =

@@ -7,6 +7,8 @@ pub fn parent(path: Str) -> Str {
   if folder.is_empty() { "/" } else { folder }
 }
 
+pub fn last_part(path: Str) -> Str { path.cut_last('/').1 else path }
+
 // Where a name leads from a folder whose path has no links. After a part that may be a link, `..`
 // stays.
 pub fn resolve(folder: Str, name: Str) -> Text {

@@ -107,7 +107,8 @@ pub spec fn keeps_contents(all: [Remains], node: Size, version: Version) -> Bool
 
 // Some versions carry on from the one whose name they took, though they weren't written in place:
 // one that's found after a gap, and one whose run read the file and saved it by a rename, as `zip`
-// and `sed -i` do. A rerun of what first made the file replaces those too.
+// and `sed -i` do. So does one that was renamed in a gap, from the one that it was. A rerun of what
+// first made the file replaces those too.
 fn forerunners_in(history: History) -> Map<VersionId, VersionId> {
   var found = Map<VersionId, VersionId>()
   for path, name in history.names {
@@ -130,7 +131,7 @@ fn forerunners_in(history: History) -> Map<VersionId, VersionId> {
       draft = first_draft(history, id)
       readers.retain((_, tick) => tick <= history.versions[draft].horizon())
       carries_on = if version.origin is :gap(_) {
-        (version.renames.first()?.from else version.path) == path
+        version.first_path() == path
       } else {
         not readers.is_empty()
           and history.versions[draft].overwrote is none
@@ -141,6 +142,10 @@ fn forerunners_in(history: History) -> Map<VersionId, VersionId> {
       is_gone = before.path == path and last_places[earlier] < at and not name.seams.has(at)
       if carries_on and is_gone { found[draft] = earlier } else { readers.clear() }
     }
+  }
+
+  for id: VersionId, version in history.versions {
+    if version.former is some(earlier) { found[id] = earlier }
   }
 
   found
@@ -187,12 +192,12 @@ fn is_redirected(version: Version) -> Bool {
   version.authorship.witnesses.any(witness => witness.is_inherited)
 }
 
-// A new file leaves out what its run had put at that name and didn't read back.
+// A new file leaves out what its run had put at that name and hadn't read back.
 fn Pile.drop_drafts(edit self, history: History, id: VersionId) {
-  makers = history.makers(id)
+  (makers, horizon) = (history.makers(id), history.versions[id].horizon())
   while @whole.last()?.version is some(last)
       and makers.any(run => history.makers(last).has(run))
-      and not makers.any(run => history.versions[last].readers.has(run)) {
+      and not makers.any(run => history.versions[last].was_read_by(run, horizon)) {
     _ = @whole.pop()
     if @last_rerun == last { @last_rerun = id }
   }

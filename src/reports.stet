@@ -60,6 +60,10 @@ fn Page.add_version(edit self, id: VersionId) {
     @add(1, "renamed from {words.path(rename.from)} at {words.time(rename.at)}")
   }
 
+  if version.former is some(earlier) {
+    @add(1, "probably renamed in a gap from {words.version(earlier)}, which may hide a change")
+  }
+
   if version.overwrote is some(earlier) {
     how = match (version.is_appended, version.is_surely_appended()) {
       (_, true) => "appended to"

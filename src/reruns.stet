@@ -1,6 +1,7 @@
 // Tells whether one run does again what an earlier one did.
 import ./history { History, Read, Run, RunId, Version }
 import ./listings
+import ./paths { last_part }
 
 pub type Reruns {
   history: read History,
@@ -165,8 +166,6 @@ fn names_after(sign: Str, line: Str) -> List<Text> {
     Text(last_part(try rest.split_in(word_ends).first_where(word => not word.is_empty())))
   })
 }
-
-fn last_part(path: Str) -> Str { path.cut_last('/').1 else path }
 
 expect tool_of(["sh", "-c", "sort -n a > b"]) == ["sh", "sort"]
 expect tool_of(["python3", "plot.py", "--color", "red"]) == ["python3", "plot.py"]

@@ -1,0 +1,79 @@
+// Recognizes the files that were renamed during a gap, by their inodes.
+import file_details
+import system
+import unix { FileInfo }
+import ./files
+import ./history { History, VersionId }
+import ./inodes { Look }
+import ./paths
+import ./stamps { Stamp }
+
+// A version that's no longer at its last path.
+data Stray { id: VersionId, path: Text, stamp: Stamp, was_there: Bool }
+
+// For each file that's new at its path, the version that it had under another name in `folders`.
+pub fn former_versions(
+  history: History,
+  found: [(Text, Look)],
+  folders: [Text],
+) -> Map<Text, VersionId> {
+  var newcomers = Map<Int, List<(Text, Stamp)>>()
+  for (path, Look { stamp, .. }) in found {
+    is_known = history.latest(path) is some(id)
+      and history.versions[id].path == path
+      and history.versions[id].twin is none
+      and history.versions[id].stamp?.inode == stamp.inode
+    if not is_known { newcomers.get_or_insert(stamp.inode, []).push((path, stamp)) }
+  }
+
+  var strays = Map<Int, List<Stray>>()
+  for path, name in history.names {
+    if newcomers.is_empty() { break }
+    id = name.versions.last() else panic("a path on record has a version")
+    version = history.versions[id]
+    stamp = version.stamp else continue
+    if not newcomers.has(stamp.inode) or version.path != path or version.twin is not none {
+      continue
+    }
+
+    if folders.any(folder => paths.is_within(path, folder))
+        and files.look_at(path)?.stamp.inode != stamp.inode {
+      strays.get_or_insert(stamp.inode, []).push(Stray { id, path, stamp, was_there: name.exists })
+    }
+  }
+
+  var former = Map<Text, VersionId>()
+  for inode, edit left in strays {
+    // A file with hard links has several of each, and those that kept their names go together.
+    for is_same_name in [true, false] {
+      for (path, stamp) in newcomers[inode] {
+        if former.has(path) { continue }
+        fits = left.filter(stray => {
+          (not is_same_name or paths.last_part(stray.path) == paths.last_part(path))
+            and is_same_file(stray.stamp, path, stamp)
+        })
+
+        best = fits.min_by(stray => {
+          (not stray.stamp.has_same_contents(stamp), not stray.was_there, Int(stray.id))
+        }) else continue
+
+        former[path] = best.id
+        left.retain(stray => stray.id != best.id)
+      }
+    }
+  }
+
+  former
+}
+
+// A removed file's inode is soon used again, but only by one that's created later.
+fn is_same_file(before: Stamp, path: Str, now: Stamp) -> Bool {
+  before.has_same_contents(now) or (created_at(path) is some(created) and created <= before.changed)
+}
+
+// Returns none if the disk doesn't keep that time, or this user can't read the file.
+fn created_at(path: Str) -> system.FileTime? {
+  file = file_details.open_regular_file(system.any_path(path)) catch _ { return none }
+  :ok(id) = FileInfo.id_of(file.handle) else return none
+  if id.created == 0 { none } else { system.FileTime.from_nanos(try id.created) }
+}
