@@ -237,6 +237,19 @@ test "a new file doesn't hold what its run only read once that was finished" {
   expect not Ancestry.of(story.history).lineage(story.version("out")).versions.has(unread)
 }
 
+test "nor does it hold what another run may have written since its own run read the file" {
+  var story = Story.with_sources(["out"])
+  (run, other) = (story.begin("make"), story.begin("other"))
+  story.read(run, "out")
+  story.save("out")
+  story.end(other)
+  _ = story.begin("third")
+  story.save("out")
+  story.save_slowly(run, "temporary")
+  story.note(:moved("temporary", "out"))
+  expect not doubts(story, "out").any(doubt => doubt is :several_makers(_))
+}
+
 test "a source that a run writes over isn't followed, and a doubt says so" {
   var story = Story.with_sources(["db"])
   earlier = story.version("db")

@@ -221,7 +221,13 @@ test "remaking a result doesn't clear what was made from its stale contents" {
   expect story.is_listed("report") and not story.is_listed("out")
 }
 
-type Saving = unseen | seen | by_rename | by_reopened_temporary | in_place_then_by_rename
+type Saving =
+  | unseen
+  | seen
+  | by_rename
+  | by_reopened_temporary
+  | by_redirected_temporary
+  | in_place_then_by_rename
 
 type Work = pack(inputs: List<Source>, Saving) | correct(Source) | touch | rename
 
@@ -230,7 +236,7 @@ type Source = a | b | c
 fn busy_work(seed: u32) -> List<Work> {
   var rng = random.new(seed)
   List.filled_by(rng.below(20), _ => match rng.below(10) {
-    0..=5 => Work.pack(Source.all.filter(_ => rng.below(2) == 0), Saving.all[rng.below(5)])
+    0..=5 => Work.pack(Source.all.filter(_ => rng.below(2) == 0), Saving.all[rng.below(6)])
     6 => :touch
     7 => :rename
     else => :correct(Source.all[rng.below(3)])
@@ -242,6 +248,11 @@ fn Story.pack(edit self, path: Str, inputs: [Source], saving: Saving) {
   if saving is :unseen | :in_place_then_by_rename { @save(path) }
   if saving is :seen { @save_slowly(run, path) }
   if saving is :by_reopened_temporary { @save_slowly(run, "temporary") }
+  if saving is :by_redirected_temporary {
+    @note(:written("temporary"))
+    @note(:held_for_writing("temporary", Holder { run, process: "tool", is_inherited: true }))
+  }
+
   if saving is not :unseen | :seen {
     @save("temporary")
     @note(:moved("temporary", path))

@@ -318,7 +318,8 @@ fn judge(
         // have added to the file.
         if not originals.is_empty() and not originals.any(earlier => updates.has((earlier, path))) {
           is_rerun = redone.any(earlier => reruns.repeats(run, earlier))
-            or originals.any(earlier => reruns.covers(run, earlier, version))
+            or (history.versions[successor].overwrote == read.version
+              and originals.any(earlier => reruns.covers(run, earlier, version)))
           input.role = if is_rerun { :output } else { :source }
         }
       }

@@ -2,7 +2,7 @@
 // doesn't report whether a file was emptied, so they remain until something shows that they're
 // gone.
 import ./contributions { with_feeders }
-import ./history { History, RunId, Tick, Version, VersionId }
+import ./history { History, RunId, Version, VersionId }
 import ./reruns { Reruns }
 
 pub data Remains {
@@ -42,28 +42,24 @@ pub fn remains_by_version(history: History, reruns: Reruns) -> List<Remains> {
     runs = with_feeders(history, history.makers(id))
     var remains = Remains { is_result: not runs.is_empty() or lost.has(id) }
     var pile = Pile { founders: runs }, making = Making { version: id, runs, left: runs }
-    if (version.overwrote else forerunners.get(id)) is some(earlier)
-        and (version.overwrote is not none or version.origin is :written)
+    if version.overwrote is some(earlier)
         and not is_afresh(version)
-        and all.get(Int(earlier))?.is_result == true {
+        and all[Int(earlier)].is_result {
       pile = piles.swap_remove(earlier) else pile
-      if version.overwrote is none { pile.drop_drafts(history, id) }
-      var repeated = runs.filter_map(run => pile.last_repeated_by(run, reruns))
-      var redone = pile.take_out_redone(Rewrite { history, reruns, id, earlier, runs })
-      base = if redone.is_empty() and version.overwrote is not none {
-        earlier
-      } else {
-        pile.whole.last()?.version
+      remains = pile.rewrite(Rewrite { history, reruns, id, earlier, runs })
+      if remains.redone.is_empty() {
+        remains.base = earlier
+      } else if history.makers(earlier) == history.makers(id) {
+        // A run's later drafts bear on the same earlier work as its first.
+        for run in all[Int(earlier)].redone { remains.redone.push_unique(run) }
+        remains.repeated = all[Int(earlier)].repeated
       }
-
-      // A run's later drafts bear on the same earlier work as its first.
-      if not redone.is_empty() and history.makers(earlier) == history.makers(id) {
-        for run in all[Int(earlier)].redone { redone.push_unique(run) }
-        repeated = all[Int(earlier)].repeated
-      }
-
-      remains = Remains { is_result: true, base, redone, repeated }
-    } else if forerunners.get(id) is some(earlier) and piles.get(earlier) is some(before) {
+    } else if forerunners.get(id) is some(Forerunner { earlier, last_read: some(kept) })
+        and piles.swap_remove(earlier) is some(before) {
+      pile = before
+      pile.drop_after(kept, id)
+      remains = pile.rewrite(Rewrite { history, reruns, id, earlier, runs })
+    } else if forerunners.get(id)?.earlier is some(earlier) and piles.get(earlier) is some(before) {
       pile.founders = before.founders
       making.runs.extend(before.founders)
       remains.is_result = true
@@ -105,50 +101,60 @@ pub spec fn keeps_contents(all: [Remains], node: Size, version: Version) -> Bool
     }
 }
 
-// Some versions carry on from the one whose name they took, though they weren't written in place:
-// one that's found after a gap, and one whose run read the file and saved it by a rename, as `zip`
-// and `sed -i` do. So does one that was renamed in a gap, from the one that it was. A rerun of what
-// first made the file replaces those too.
-fn forerunners_in(history: History) -> Map<VersionId, VersionId> {
-  var found = Map<VersionId, VersionId>()
-  for path, name in history.names {
-    var last_places = Map<VersionId, Size>()
-    for at, id in name.versions { last_places[id] = at }
+// Some versions carry on from an earlier one, though they weren't written in place: one that's
+// found after a gap, and one whose run read the file and saved it by a rename, as `zip` and
+// `sed -i` do. That run may have written the file since it `last_read` it.
+data Forerunner { earlier: VersionId, last_read: VersionId? = none }
 
-    // The runs that have read the file and may have made all that it has held since, and when.
-    var readers = Map<RunId, Tick>()
+fn forerunners_in(history: History) -> Map<VersionId, Forerunner> {
+  var found = Map<VersionId, Forerunner>()
+  for path, name in history.names {
+    var last_places = Map<VersionId, Size>(), last_read: VersionId? = none
+    for at, id in name.versions { last_places[id] = at }
     for at in 1..name.versions.size {
       (earlier, id) = (name.versions[at - 1], name.versions[at])
-      (before, version) = (history.versions[earlier], history.versions[id])
-      for position, run in before.readers {
-        _ = readers.get_or_insert(run, before.first_reads[position])
-      }
-
-      makers = history.makers(id)
-      readers.retain((run, _) => makers.has(run))
-      if version.overwrote == earlier { continue }
-
-      draft = first_draft(history, id)
-      readers.retain((_, tick) => tick <= history.versions[draft].horizon())
-      carries_on = if version.origin is :gap(_) {
-        version.first_path() == path
-      } else {
-        not readers.is_empty()
-          and history.versions[draft].overwrote is none
-          and not is_afresh(version)
+      version = history.versions[id]
+      if version.overwrote == earlier {
+        last_read = last_read_by(history, id, earlier, last_read)
+        continue
       }
 
       // One that was moved away, or came back, has a life of its own.
-      is_gone = before.path == path and last_places[earlier] < at and not name.seams.has(at)
-      if carries_on and is_gone { found[draft] = earlier } else { readers.clear() }
+      is_replaced = history.versions[earlier].path == path
+        and last_places[earlier] < at
+        and not name.seams.has(at)
+      if is_replaced and version.origin is :gap(_) and version.first_path() == path {
+        found[id] = Forerunner { earlier }
+      }
+
+      draft = first_draft(history, id)
+      is_saved =
+        is_replaced and history.versions[draft].overwrote is none and version.remakers().is_empty()
+      last_read = if is_saved { last_read_by(history, draft, earlier, last_read) } else { none }
+      if last_read is not none { found[draft] = Forerunner { earlier, last_read } }
     }
   }
 
   for id: VersionId, version in history.versions {
-    if version.former is some(earlier) { found[id] = earlier }
+    if version.former is some(earlier) { found[id] = Forerunner { earlier } }
   }
 
   found
+}
+
+// What a version's makers had last read at its path. That's either the version before it, or the
+// one that they had read when they made that.
+fn last_read_by(
+  history: History,
+  id: VersionId,
+  earlier: VersionId,
+  before: VersionId?,
+) -> VersionId? {
+  (makers, horizon) = (history.makers(id), history.versions[id].horizon())
+  if makers.any(run => history.versions[earlier].was_read_by(run, horizon)) { return earlier }
+  older = history.versions[try before]
+  is_own = makers.any(run => history.makers(earlier).has(run) and older.was_read_by(run, horizon))
+  if is_own { before } else { none }
 }
 
 // A temporary file may have had several versions, as its run opened and closed it.
@@ -192,15 +198,19 @@ fn is_redirected(version: Version) -> Bool {
   version.authorship.witnesses.any(witness => witness.is_inherited)
 }
 
-// A new file leaves out what its run had put at that name and hadn't read back.
-fn Pile.drop_drafts(edit self, history: History, id: VersionId) {
-  (makers, horizon) = (history.makers(id), history.versions[id].horizon())
-  while @whole.last()?.version is some(last)
-      and makers.any(run => history.makers(last).has(run))
-      and not makers.any(run => history.versions[last].was_read_by(run, horizon)) {
-    _ = @whole.pop()
-    if @last_rerun == last { @last_rerun = id }
-  }
+// A new file leaves out what came after the version that its run read.
+fn Pile.drop_after(edit self, kept: VersionId, id: VersionId) {
+  while @whole.last()?.version is some(last) and Int(last) > Int(kept) { _ = @whole.pop() }
+  @loose.retain(making => Int(making.version) <= Int(kept))
+  if @last_rerun is some(last) and Int(last) > Int(kept) { @last_rerun = id }
+}
+
+fn Pile.rewrite(edit self, rewrite: Rewrite) -> Remains {
+  claim result.is_result and (result.redone.is_empty() or not rewrite.runs.is_empty())
+
+  repeated = rewrite.runs.filter_map(run => @last_repeated_by(run, rewrite.reruns))
+  redone = @take_out_redone(rewrite)
+  Remains { is_result: true, base: @whole.last()?.version, redone, repeated }
 }
 
 fn Pile.last_repeated_by(self, later: RunId, reruns: Reruns) -> RunId? {
