@@ -78,6 +78,7 @@ spec fn are_numbered(inputs: [List<Input>], first_nodes: [Size], from: Int) -> B
 pub spec fn Ancestry.is_complete(self) -> Bool {
   (every run, inputs in @inputs { are_judged(@history, run, inputs) })
     and (every node, version in @history.versions { keeps_contents(@remains, node, version) })
+    and (every drift in @drifts { drift.has_no_successor() })
     and (every node, remains in @remains {
       if remains.base is some(base) { @leftovers[node].has(base) }
     })
@@ -150,8 +151,13 @@ fn last_drafts_in(history: History) -> Map<VersionId, VersionId> {
 // The node of the version that took a changed input's place. The change doesn't outdate that, or
 // anything by way of it.
 pub fn Ancestry.replacement(self, change: Change) -> Size? {
-  id = try change.successor
-  Int(@last_drafts.get(id) else id)
+  claim @is_version(result) and (result is none or change.successor is not none)
+
+  successor = try change.successor
+  id = @last_drafts.get(successor) else successor
+
+  // The claims ask this of every conceivable change, so a panic here would make them say nothing.
+  if Int(id) < @history.versions.size { Int(id) } else { none }
 }
 
 // A version's base, and the results that went into its layers. This leaves out the files that a
@@ -221,10 +227,16 @@ spec fn Ancestry.brings(self, part: Contribution, version: Size, least: Confiden
     }
 }
 
-// The same, in any number of steps, including none.
-pub spec fn Ancestry.descends(self, child: Size, ancestor: Size, least: Confidence) -> Bool {
+// The same, in any number of steps, including none. What went into the barrier doesn't count.
+pub spec fn Ancestry.descends(
+  self,
+  child: Size,
+  ancestor: Size,
+  least: Confidence,
+  barrier: Size?,
+) -> Bool {
   opaque
-  any steps: Steps { @descends_in(child, ancestor, least, steps.count) }
+  any steps: Steps { @descends_in(child, ancestor, least, steps.count, barrier) }
 }
 
 spec fn Ancestry.descends_in(
@@ -233,10 +245,13 @@ spec fn Ancestry.descends_in(
   ancestor: Size,
   least: Confidence,
   steps: Int,
+  barrier: Size?,
 ) -> Bool {
   if steps <= 0 { return child == ancestor }
   any between: Size {
-    @is_made_from(between, ancestor, least) and @descends_in(child, between, least, steps - 1)
+    between != barrier
+      and @is_made_from(between, ancestor, least)
+      and @descends_in(child, between, least, steps - 1, barrier)
   }
 }
 
@@ -297,8 +312,8 @@ pub fn Ancestry.find_ancestors_among(self, suspects: [Size], least: Confidence) 
   claim result.size >= @contributions.size
   claim every node in 0..@contributions.size {
     match result[node] {
-      some(suspect) => suspects.has(suspect) and @descends(node, suspect, least)
-      none => every suspect in suspects { not @descends(node, suspect, least) }
+      some(suspect) => suspects.has(suspect) and @descends(node, suspect, least, none)
+      none => every suspect in suspects { not @descends(node, suspect, least, none) }
     }
   }
 
@@ -306,10 +321,10 @@ pub fn Ancestry.find_ancestors_among(self, suspects: [Size], least: Confidence) 
   users = reversed(edges)
   prove every node in 0..@contributions.size {
     every suspect in suspects {
-      leads_to(users, suspect, node) == @descends(node, suspect, least)
+      leads_to(users, suspect, node, none) == @descends(node, suspect, least, none)
     }
   } by {
-    paths_are_descent(self, edges, least, node, suspect)
+    paths_are_descent(self, edges, least, node, suspect, none)
     paths_turn_around(edges, users, node, suspect)
   }
 
@@ -327,7 +342,7 @@ pub fn Ancestry.lineage(self, start: VersionId) -> Lineage {
   claim result.versions.first() == start
   claim every id: VersionId {
     result.versions.has(id)
-      == (Int(id) < @history.versions.size and @descends(Int(start), Int(id), :possible))
+      == (Int(id) < @history.versions.size and @descends(Int(start), Int(id), :possible, none))
   }
 
   // A doubt about any ancestor, or about what its makers read, is a doubt about the result.
@@ -451,15 +466,15 @@ fn Ancestry.ancestors(self, start: VersionId) -> List<VersionId> {
   claim result.first() == start
   claim every id: VersionId {
     result.has(id)
-      == (Int(id) < @history.versions.size and @descends(Int(start), Int(id), :possible))
+      == (Int(id) < @history.versions.size and @descends(Int(start), Int(id), :possible, none))
   }
 
   edges = @edges(:possible)
   reached = spread(edges, [Int(start)])
   prove every node in 0..@history.versions.size {
-    (reached[node] is not none) == @descends(Int(start), node, :possible)
+    (reached[node] is not none) == @descends(Int(start), node, :possible, none)
   } by {
-    paths_are_descent(self, edges, :possible, Int(start), node)
+    paths_are_descent(self, edges, :possible, Int(start), node, none)
   }
 
   var versions: List<VersionId> = [start]

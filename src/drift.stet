@@ -8,7 +8,13 @@ import ./paths
 // Each is by the position of its declaration.
 pub data Drift { changes: List<(Size, Change)> = [], unreachable: List<Size> = [] }
 
+pub spec fn Drift.has_no_successor(self) -> Bool {
+  every entry in @changes { entry.1.successor is none }
+}
+
 pub fn drift_of(history: History, run: Run) -> Drift {
+  claim result.has_no_successor()
+
   var drift = Drift {}
   for position, input in run.launch.declared.inputs {
     found = history.listings.get((run.launch.folder, input.given)) else continue
@@ -34,6 +40,8 @@ fn compare(history: History, run: Run, then: Listing, now: Listing) -> Compariso
   claim if result.changes.is_empty() and not then.is_own_name() {
     has_names_of(then, now) and (result.is_partial or has_names_of(now, then))
   }
+
+  claim every change in result.changes { change.successor is none }
 
   if is_unplugged(history, then, now) { return Comparison { is_partial: true } }
   var changes = List<Change>()

@@ -236,6 +236,10 @@ pub fn History.missed_rivals(self, id: VersionId) -> List<GapId> {
 
 // The runs whose output was piped to this one.
 pub fn History.feeders(self, id: RunId) -> List<RunId> {
+  claim every pipe in @runs[id].launch.input_pipes() {
+    every run in @writers_to(id, pipe) { result.has(run) }
+  }
+
   var runs = Set<RunId>()
   for pipe in @runs[id].launch.input_pipes() { runs.extend(@writers_to(id, pipe)) }
   runs.keys()

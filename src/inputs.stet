@@ -102,14 +102,22 @@ spec fn are_grounded(history: History, read: Read, changes: [Change]) -> Bool {
   every change in changes {
     match (change.destination, change.successor) {
       (some(_), _) => is_repointing(history, read, change)
-      (none, some(next)) if change.rewritten is not none or version.twin is not none =>
-        history.names.get(change.path) is some(name) and name.versions.has(next)
+      (none, some(_)) if change.rewritten is not none or version.twin is not none =>
+        is_on_record(history, change)
       (none, some(next)) if read.evidence is :declared =>
         comes_after(history, change.path, read.version, next)
       (none, some(next)) => history.follows(change.path, read.version, next)
       (none, none) => version.last_write > read.first
     }
   }
+}
+
+// Whether its successor has been at its path.
+spec fn is_on_record(history: History, change: Change) -> Bool {
+  change.destination is none
+    and change.successor is some(next)
+    and history.names.get(change.path) is some(name)
+    and name.versions.has(next)
 }
 
 spec fn is_repointing(history: History, read: Read, change: Change) -> Bool {
@@ -171,6 +179,7 @@ spec fn has_replacement(changes: [Change], read: Read, least: Confidence) -> Boo
       and change.path == read.path
       and change.successor is not none
       and change.destination is none
+      and change.rewritten is none
   }
 }
 
@@ -359,21 +368,51 @@ fn judge(
     }
   }
 
-  for Place { version: twin, path } in places_of_twins(history, read.version) {
-    if paths.has(path) { continue }
-    successor = history.successor_at(path, twin) else continue
-    input.changes.push(Change { path, successor, confidence: :probable })
+  later = changes_to_twins(history, read.version, paths)
+    + changes_after_run(history, reruns, edit corrections, rewritten, excused)
+  prove are_grounded(history, read, later)
+  input.changes.append(later)
+  input
+}
+
+// An input that was renamed in a gap can be replaced under the names that it has had since, too.
+fn changes_to_twins(history: History, id: VersionId, judged_paths: [Text]) -> List<Change> {
+  claim every change in result {
+    is_on_record(history, change) and history.versions[id].twin is not none
   }
 
-  whose = excused else return input
+  var changes = List<Change>()
+  if history.versions[id].twin is none { return changes }
+  for Place { version: twin, path } in places_of_twins(history, id) {
+    if judged_paths.has(path) { continue }
+    successor = history.successor_at(path, twin) else continue
+    changes.push(Change { path, successor, confidence: :probable })
+  }
+
+  changes
+}
+
+fn changes_after_run(
+  history: History,
+  reruns: Reruns,
+  edit corrections: Corrections,
+  rewritten: [Place],
+  excused: Excused?,
+) -> List<Change> {
+  claim every change in result {
+    is_on_record(history, change) and change.rewritten is not none
+  }
+
+  var changes = List<Change>()
+  whose = excused else return changes
   for start in rewritten {
     for Place { version: last, path } in corrections.after(history, reruns, start, whose) {
       successor = history.successor_at(path, last) else panic("a correction has replaced it")
-      input.changes.push(Change { path, successor, confidence: :possible, rewritten: start.path })
+      changes.push(Change { path, successor, confidence: :possible, rewritten: start.path })
     }
   }
 
-  input
+  changes
 }
 
 // If an input is rewritten during its run, whose later changes are no correction either. It's none
@@ -395,6 +434,7 @@ fn declared_change(history: History, run: RunId, read: Read, path: Str) -> Chang
   claim if result is some(change) {
     change.path == path
       and change.destination is none
+      and change.rewritten is none
       and change.successor is some(next)
       and comes_after(history, path, read.version, next)
   }

@@ -50,6 +50,8 @@ fn moved_names(names: Map<Text, Name>, move: Move) -> Map<Text, Name> {
 }
 
 fn Name.append(edit self, later: Name) {
+  claim @versions == old @versions + later.versions
+
   if not @versions.is_empty() and not later.versions.is_empty() { @seams.push(@versions.size) }
   for at in later.seams { @seams.push(@versions.size + at) }
   @versions.extend(later.versions)

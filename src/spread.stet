@@ -11,7 +11,7 @@ pub fn spread(edges: [List<Size>], starts: [Size]) -> List<Size?> {
   claim every node in 0..edges.size { result[node] is none or all_reached(result, edges[node]) }
   claim every start in starts {
     every node in 0..edges.size {
-      if leads_to(edges, start, node) { result[node] is not none }
+      if leads_to(edges, start, node, none) { result[node] is not none }
     }
   } by {
     reaches_all_it_leads_to(edges, result, start)
@@ -46,7 +46,7 @@ pub fn spread(edges: [List<Size>], starts: [Size]) -> List<Size?> {
       }
 
       if sources[next] is none {
-        proof leads_on(edges, source, node, next)
+        proof leads_on(edges, source, node, next, none)
         sources[next] = source
         waiting.push(next)
       }
@@ -68,21 +68,30 @@ spec fn comes_from(sources: [Size?], starts: [Size]) -> Bool {
 
 spec fn are_led_to(edges: [List<Size>], sources: [Size?]) -> Bool {
   every node, source in sources {
-    if source is some(start) { leads_to(edges, start, node) }
+    if source is some(start) { leads_to(edges, start, node, none) }
   }
 }
 
 pub spec data Steps { count: Int }
 
-pub spec fn leads_to(edges: [List<Size>], from: Size, to: Size) -> Bool {
+// No edge that leaves the barrier counts.
+pub spec fn leads_to(edges: [List<Size>], from: Size, to: Size, barrier: Size?) -> Bool {
   opaque
-  any steps: Steps { leads_in(edges, from, to, steps.count) }
+  any steps: Steps { leads_in(edges, from, to, steps.count, barrier) }
 }
 
-pub spec fn leads_in(edges: [List<Size>], from: Size, to: Size, steps: Int) -> Bool {
+pub spec fn leads_in(
+  edges: [List<Size>],
+  from: Size,
+  to: Size,
+  steps: Int,
+  barrier: Size?,
+) -> Bool {
   if steps <= 0 { return from == to }
   any node: Size {
-    has_edge(edges, node, to) and leads_in(edges, from, node, steps - 1)
+    node != barrier
+      and has_edge(edges, node, to)
+      and leads_in(edges, from, node, steps - 1, barrier)
   }
 }
 

@@ -1,16 +1,19 @@
 // Finds the results that were made from something that has since changed.
 part lemmas/promises
 
-import ./ancestry { Ancestry, descends_further, descent_is_inherited }
+import ./ancestry {
+  Ancestry, descends_from_itself, descends_further, descent_is_inherited, paths_are_descent,
+}
 import ./contributions { Contribution, is_within }
 import ./drift { Drift }
-import ./flood { Flood }
+import ./flood { Flood, has_found_all }
 import ./history { GapId, History, Read, RunId, VersionId }
 import ./inputs {
   Change, Confidence, Input, are_judged, is_corrected, is_declared_and_replaced, leads_elsewhere,
   may_be_corrected, was_seen_writing,
 }
 import ./remains { is_afresh }
+import ./spread { leads_to }
 
 pub type Finding =
   | stale(Confidence, Change)
@@ -20,7 +23,8 @@ pub type Finding =
 // Has an entry for each version that's stale or may be, including those that no longer exist. The
 // confidence is that of the weakest link in the best chain from a changed input.
 pub fn findings(ancestry: Ancestry) -> Map<VersionId, Finding> {
-  // All that descends from an outdated version is stale, and as surely as its best chain allows.
+  // All that descends from an outdated version, other than by way of the changed input's
+  // replacement, is stale, and as surely as its best chain allows.
   claim every least: Confidence { misses_nothing(ancestry, result, least) }
 
   // Nothing else is, and the change that's blamed is really behind it.
@@ -30,7 +34,9 @@ pub fn findings(ancestry: Ancestry) -> Map<VersionId, Finding> {
   add_stale(ancestry, :seen, edit found)
   add_stale(ancestry, :probable, edit found)
   add_stale(ancestry, :possible, edit found)
+  prove every id, finding in found { is_justified(ancestry, Int(id), finding) }
   pass_on(ancestry, :possible, lost_in_gaps(ancestry), edit found)
+  prove every id, finding in found { is_justified(ancestry, Int(id), finding) }
   pass_on(ancestry, :possible, out_of_reach(ancestry), edit found)
   found
 }
@@ -42,7 +48,7 @@ spec fn misses_nothing(
 ) -> Bool {
   every id: VersionId, ancestor: Size, change: Change {
     if Int(id) < ancestry.contributions.size
-        and ancestry.descends(Int(id), ancestor, least)
+        and ancestry.descends(Int(id), ancestor, least, ancestry.replacement(change))
         and outdates(ancestry, change, ancestor, least) {
       found.get(id) is some(:stale(confidence, _)) and confidence.rank >= least.rank
     }
@@ -50,15 +56,16 @@ spec fn misses_nothing(
 }
 
 spec fn is_justified(ancestry: Ancestry, node: Size, finding: Finding) -> Bool {
+  opaque
   match finding {
     :stale(confidence, change) => any ancestor: Size {
-      ancestry.descends(node, ancestor, confidence)
+      ancestry.descends(node, ancestor, confidence, ancestry.replacement(change))
         and outdates(ancestry, change, ancestor, confidence)
     }
     :unknown(lost) =>
-      is_from_gap(ancestry.history, lost) and ancestry.descends(node, Int(lost), :possible)
+      is_from_gap(ancestry.history, lost) and ancestry.descends(node, Int(lost), :possible, none)
     :unreachable(run, position) => any ancestor: Size {
-      ancestry.descends(node, ancestor, :possible)
+      ancestry.descends(node, ancestor, :possible, none)
         and is_out_of_reach(ancestry, ancestor, run, position)
     }
   }
@@ -81,6 +88,7 @@ spec fn is_from_gap(history: History, id: VersionId) -> Bool {
 spec fn outdates(ancestry: Ancestry, change: Change, node: Size, least: Confidence) -> Bool {
   opaque
   node < ancestry.contributions.size
+    and ancestry.replacement(change) != node
     and ((any part in ancestry.contributions[node] {
       outdates_through(ancestry, part, change, node, least)
     })
@@ -164,27 +172,150 @@ fn add_stale(ancestry: Ancestry, least: Confidence, edit found: Map<VersionId, F
   changes_by_run = ancestry.inputs.map(inputs => changes_to(inputs, least))
   var starts = List<Size>()
   for id: VersionId, _ in ancestry.history.versions {
+    invariant adds_stale(ancestry, least, old found, found)
+    invariant every node in 0..Int(id) {
+      starts.has(node) or every change: Change { not outdates(ancestry, change, node, least) }
+    }
+
     change = first_change(ancestry, changes_by_run, Int(id), least, []) else continue
+    proof descends_from_itself(ancestry, Int(id), least, ancestry.replacement(change))
     if not found.has(id) { found[id] = :stale(least, change) }
     starts.push(Int(id))
   }
 
   if starts.is_empty() { return }
   var flood = Flood.of(ancestry.edges(least))
-  for node in reverse starts {
-    // What one change doesn't reach, for the replacement that's in its way, another may.
-    var tried = List<Size?>()
-    while not flood.is_done[node]
-        and first_change(ancestry, changes_by_run, node, least, tried) is some(change) {
-      barrier = ancestry.replacement(change)
-      for reached in flood.search(node, barrier) {
-        if reached >= ancestry.history.versions.size { continue }
-        id = VersionId.at(ancestry.history.versions, reached)
-        if not found.has(id) { found[id] = :stale(least, change) }
-      }
+  for at, node in reverse starts {
+    invariant adds_stale(ancestry, least, old found, found)
+    invariant is_recorded(ancestry, least, flood, found)
+    invariant every done in starts[at..] { is_passed_on(ancestry, done, least, found) }
 
-      tried.push(barrier)
+    pass_on_changes(ancestry, changes_by_run, node, least, edit flood, edit found)
+  }
+}
+
+// Whether the only difference is in new findings that are justified, and of this confidence.
+spec fn adds_stale(
+  ancestry: Ancestry,
+  least: Confidence,
+  before: Map<VersionId, Finding>,
+  after: Map<VersionId, Finding>,
+) -> Bool {
+  (every id, finding in before { after.get(id) == finding }) and every id, finding in after {
+    before.has(id)
+      or (is_justified(ancestry, Int(id), finding)
+        and finding is :stale(confidence, _)
+        and confidence == least)
+  }
+}
+
+// Whether the flood is over the ancestry's graph, and each version that it has found has a finding.
+spec fn is_recorded(
+  ancestry: Ancestry,
+  least: Confidence,
+  flood: Flood,
+  found: Map<VersionId, Finding>,
+) -> Bool {
+  ancestry.is_graph(flood.edges, least) and every id: VersionId {
+    if Int(id) < ancestry.contributions.size and flood.has_found(Int(id)) { found.has(id) }
+  }
+}
+
+spec fn is_passed_on(
+  ancestry: Ancestry,
+  node: Size,
+  least: Confidence,
+  found: Map<VersionId, Finding>,
+) -> Bool {
+  every change: Change {
+    if outdates(ancestry, change, node, least) {
+      has_descendants(ancestry, node, least, ancestry.replacement(change), found)
     }
+  }
+}
+
+spec fn has_descendants(
+  ancestry: Ancestry,
+  node: Size,
+  least: Confidence,
+  barrier: Size?,
+  found: Map<VersionId, Finding>,
+) -> Bool {
+  every id: VersionId {
+    if Int(id) < ancestry.contributions.size and ancestry.descends(Int(id), node, least, barrier) {
+      found.has(id)
+    }
+  }
+}
+
+// What one change to a version's inputs doesn't reach, for the replacement that's in its way,
+// another may.
+fn pass_on_changes(
+  ancestry: Ancestry,
+  changes_by_run: [List<(Size, Change)>],
+  node: Size,
+  least: Confidence,
+  edit flood: Flood,
+  edit found: Map<VersionId, Finding>,
+) {
+  require node < ancestry.contributions.size
+  proved require lists_all_changes(changes_by_run, ancestry, least)
+  proved require is_recorded(ancestry, least, flood, found)
+  claim is_recorded(ancestry, least, flood, found) and is_passed_on(ancestry, node, least, found)
+  claim adds_stale(ancestry, least, old found, found)
+
+  var tried = List<Size?>()
+  while not flood.is_done[node] {
+    invariant is_recorded(ancestry, least, flood, found)
+    invariant adds_stale(ancestry, least, old found, found)
+    invariant every barrier in tried { has_descendants(ancestry, node, least, barrier, found) }
+
+    change = first_change(ancestry, changes_by_run, node, least, tried) else return
+    pass_on_change(ancestry, change, node, least, edit flood, edit found)
+    tried.push(ancestry.replacement(change))
+  }
+
+  prove every change: Change, id: VersionId {
+    if Int(id) < ancestry.contributions.size
+        and ancestry.descends(Int(id), node, least, ancestry.replacement(change)) {
+      found.has(id)
+    }
+  } by {
+    has_found_all(flood, node, ancestry.replacement(change))
+    paths_are_descent(ancestry, flood.edges, least, Int(id), node, ancestry.replacement(change))
+  }
+}
+
+fn pass_on_change(
+  ancestry: Ancestry,
+  change: Change,
+  node: Size,
+  least: Confidence,
+  edit flood: Flood,
+  edit found: Map<VersionId, Finding>,
+) {
+  proved require outdates(ancestry, change, node, least)
+  proved require is_recorded(ancestry, least, flood, found)
+  claim is_recorded(ancestry, least, flood, found) and adds_stale(ancestry, least, old found, found)
+  claim has_descendants(ancestry, node, least, ancestry.replacement(change), found)
+
+  barrier = ancestry.replacement(change)
+  reached = flood.search(node, barrier)
+  prove every other in 0..ancestry.contributions.size {
+    leads_to(flood.edges, other, node, barrier) == ancestry.descends(other, node, least, barrier)
+  } by {
+    paths_are_descent(ancestry, flood.edges, least, other, node, barrier)
+  }
+
+  for at, other in reached {
+    invariant adds_stale(ancestry, least, old found, found)
+    invariant every id: VersionId {
+      if Int(id) < ancestry.contributions.size and reached[..at].has(Int(id)) { found.has(id) }
+    }
+
+    if other >= ancestry.history.versions.size { continue }
+    id = VersionId.at(ancestry.history.versions, other)
+    if not found.has(id) { found[id] = :stale(least, change) }
   }
 }
 
@@ -200,14 +331,14 @@ fn pass_on(
   claim every id: VersionId, start: Size {
     if Int(id) < ancestry.contributions.size
         and starts.has(start)
-        and ancestry.descends(Int(id), start, least) {
+        and ancestry.descends(Int(id), start, least, none) {
       found.has(id)
     }
   }
 
   claim every id, finding in found {
     (old found).has(id) or any start: Size {
-      starts.get(start) == finding and ancestry.descends(Int(id), start, least)
+      starts.get(start) == finding and ancestry.descends(Int(id), start, least, none)
     }
   }
 
@@ -226,14 +357,13 @@ fn first_change(
   least: Confidence,
   tried: [Size?],
 ) -> Change? {
-  proved require changes_by_run.size == ancestry.inputs.size
-  proved require every run, changes in changes_by_run {
-    lists_changes(changes, ancestry.inputs[run], ancestry.inputs[run].size, least)
-  }
+  proved require lists_all_changes(changes_by_run, ancestry, least)
 
   claim match result {
     some(change) => outdates(ancestry, change, node, least)
-    none => every change: Change { not outdates(ancestry, change, node, least) }
+    none => every change: Change {
+      if outdates(ancestry, change, node, least) { tried.has(ancestry.replacement(change)) }
+    }
   }
 
   var skipped = copy tried
@@ -274,7 +404,12 @@ fn first_change_through(
 
   claim match result {
     some(change) => outdates_through(ancestry, part, change, node, least)
-    none => every change: Change { not outdates_through(ancestry, part, change, node, least) }
+      and not skipped.has(ancestry.replacement(change))
+    none => every change: Change {
+      if outdates_through(ancestry, part, change, node, least) {
+        skipped.has(ancestry.replacement(change))
+      }
+    }
   }
 
   if part.confidence.rank < least.rank { return none }
@@ -305,6 +440,16 @@ fn changes_to(inputs: [Input], least: Confidence) -> List<(Size, Change)> {
   }
 
   changes
+}
+
+spec fn lists_all_changes(
+  by_run: [List<(Size, Change)>],
+  ancestry: Ancestry,
+  least: Confidence,
+) -> Bool {
+  by_run.size == ancestry.inputs.size and every run, changes in by_run {
+    lists_changes(changes, ancestry.inputs[run], ancestry.inputs[run].size, least)
+  }
 }
 
 // Whether these are the changes to the first inputs, in order.

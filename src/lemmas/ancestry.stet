@@ -53,29 +53,38 @@ spec fn Ancestry.are_input_edges(
   }
 }
 
+pub spec fn Ancestry.is_version(self, barrier: Size?) -> Bool {
+  if barrier is some(node) { node < @history.versions.size }
+}
+
 pub proof fn paths_are_descent(
   ancestry: Ancestry,
   edges: [List<Size>],
   least: Confidence,
   child: Size,
   ancestor: Size,
+  barrier: Size?,
 ) {
   require ancestry.is_graph(edges, least)
   require child < ancestry.history.versions.size and ancestor < ancestry.history.versions.size
-  claim leads_to(edges, child, ancestor) == ancestry.descends(child, ancestor, least)
+  require ancestry.is_version(barrier)
+  claim leads_to(edges, child, ancestor, barrier)
+    == ancestry.descends(child, ancestor, least, barrier)
 
   prove every steps: Steps {
-    if ancestry.descends_in(child, ancestor, least, steps.count) {
-      leads_to(edges, child, ancestor)
+    if ancestry.descends_in(child, ancestor, least, steps.count, barrier) {
+      leads_to(edges, child, ancestor, barrier)
     }
   } by {
-    descent_is_a_path(ancestry, edges, least, child, ancestor, steps.count)
+    descent_is_a_path(ancestry, edges, least, child, ancestor, steps.count, barrier)
   }
 
   prove every steps: Steps {
-    if leads_in(edges, child, ancestor, steps.count) { ancestry.descends(child, ancestor, least) }
+    if leads_in(edges, child, ancestor, steps.count, barrier) {
+      ancestry.descends(child, ancestor, least, barrier)
+    }
   } by {
-    path_is_descent(ancestry, edges, least, child, ancestor, steps.count)
+    path_is_descent(ancestry, edges, least, child, ancestor, steps.count, barrier)
   }
 }
 
@@ -86,19 +95,23 @@ proof fn descent_is_a_path(
   child: Size,
   ancestor: Size,
   steps: Int,
+  barrier: Size?,
 ) {
-  require ancestry.is_graph(edges, least) and ancestry.descends_in(child, ancestor, least, steps)
-  claim leads_to(edges, child, ancestor)
+  require ancestry.is_graph(edges, least)
+    and ancestry.descends_in(child, ancestor, least, steps, barrier)
+  require ancestry.is_version(barrier)
+  claim leads_to(edges, child, ancestor, barrier)
 
   if steps > 0 {
     prove every between: Size {
-      if ancestry.is_made_from(between, ancestor, least)
-          and ancestry.descends_in(child, between, least, steps - 1) {
-        leads_to(edges, child, ancestor)
+      if between != barrier
+          and ancestry.is_made_from(between, ancestor, least)
+          and ancestry.descends_in(child, between, least, steps - 1, barrier) {
+        leads_to(edges, child, ancestor, barrier)
       }
     } by {
-      descent_is_a_path(ancestry, edges, least, child, between, steps - 1)
-      link_is_a_path(ancestry, edges, least, child, between, ancestor)
+      descent_is_a_path(ancestry, edges, least, child, between, steps - 1, barrier)
+      link_is_a_path(ancestry, edges, least, child, between, ancestor, barrier)
     }
   }
 }
@@ -110,22 +123,24 @@ proof fn link_is_a_path(
   start: Size,
   child: Size,
   parent: Size,
+  barrier: Size?,
 ) {
   require ancestry.is_graph(edges, least)
-  require leads_to(edges, start, child) and ancestry.is_made_from(child, parent, least)
-  claim leads_to(edges, start, parent)
+  require leads_to(edges, start, child, barrier) and ancestry.is_made_from(child, parent, least)
+  require child != barrier and ancestry.is_version(barrier)
+  claim leads_to(edges, start, parent, barrier)
 
   prove ancestry.are_version_edges(edges[child], child, least)
 
   if ancestry.keeps(child, parent, least) {
-    leads_on(edges, start, child, parent)
+    leads_on(edges, start, child, parent, barrier)
   } else {
     prove every part in ancestry.contributions[child] {
-      if ancestry.brings(part, parent, least) { leads_to(edges, start, parent) }
+      if ancestry.brings(part, parent, least) { leads_to(edges, start, parent, barrier) }
     } by {
       last = ancestry.first_nodes[Int(part.run)] + part.count - 1
       prove ancestry.enters_at(part, last, least)
-      inputs_are_chained(ancestry, edges, least, start, part, parent)
+      inputs_are_chained(ancestry, edges, least, start, part, parent, barrier)
     }
   }
 }
@@ -137,17 +152,19 @@ proof fn inputs_are_chained(
   start: Size,
   part: Contribution,
   parent: Size,
+  barrier: Size?,
 ) {
   require ancestry.is_graph(edges, least) and ancestry.brings(part, parent, least)
-  require leads_to(edges, start, ancestry.first_nodes[Int(part.run)] + part.count - 1)
-  claim leads_to(edges, start, parent)
+  require ancestry.is_version(barrier)
+  require leads_to(edges, start, ancestry.first_nodes[Int(part.run)] + part.count - 1, barrier)
+  claim leads_to(edges, start, parent, barrier)
   decreases part.count
 
   node = ancestry.first_nodes[Int(part.run)] + part.count - 1
   input = ancestry.inputs[Int(part.run)][part.count - 1]
   if input.counts(least) and Int(input.read.version) == parent {
     prove edges[node].has(parent)
-    leads_on(edges, start, node, parent)
+    leads_on(edges, start, node, parent, barrier)
   } else {
     prove edges[node].has(node - 1)
     inputs_are_chained(
@@ -157,15 +174,23 @@ proof fn inputs_are_chained(
       start,
       Contribution { ..part, count: part.count - 1 },
       parent,
+      barrier,
     )
   }
 }
 
 // A node on a path from a version is an ancestor, or else an input that was contributed to one.
-spec fn Ancestry.is_behind(self, child: Size, node: Size, least: Confidence) -> Bool {
-  if node < @contributions.size { return @descends(child, node, least) }
+spec fn Ancestry.is_behind(
+  self,
+  child: Size,
+  node: Size,
+  least: Confidence,
+  barrier: Size?,
+) -> Bool {
+  if node < @contributions.size { return @descends(child, node, least, barrier) }
   any ancestor in 0..@contributions.size {
-    @descends(child, ancestor, least)
+    ancestor != barrier
+      and @descends(child, ancestor, least, barrier)
       and any part in @contributions[ancestor] { @covers(part, node, least) }
   }
 }
@@ -183,19 +208,22 @@ proof fn path_is_descent(
   child: Size,
   to: Size,
   steps: Int,
+  barrier: Size?,
 ) {
   require ancestry.is_graph(edges, least) and child < ancestry.history.versions.size
-  require leads_in(edges, child, to, steps)
-  claim ancestry.is_behind(child, to, least)
+  require leads_in(edges, child, to, steps, barrier)
+  claim ancestry.is_behind(child, to, least, barrier)
 
   if steps > 0 {
     prove every node: Size {
-      if has_edge(edges, node, to) and leads_in(edges, child, node, steps - 1) {
-        ancestry.is_behind(child, to, least)
+      if node != barrier
+          and has_edge(edges, node, to)
+          and leads_in(edges, child, node, steps - 1, barrier) {
+        ancestry.is_behind(child, to, least, barrier)
       }
     } by {
-      path_is_descent(ancestry, edges, least, child, node, steps - 1)
-      edge_stays_behind(ancestry, edges, least, child, node, to)
+      path_is_descent(ancestry, edges, least, child, node, steps - 1, barrier)
+      edge_stays_behind(ancestry, edges, least, child, node, to, barrier)
     }
   }
 }
@@ -207,10 +235,13 @@ proof fn edge_stays_behind(
   child: Size,
   node: Size,
   to: Size,
+  barrier: Size?,
 ) {
   require ancestry.is_graph(edges, least)
-  require ancestry.is_behind(child, node, least) and has_edge(edges, node, to)
-  claim ancestry.is_behind(child, to, least)
+  require ancestry.is_behind(child, node, least, barrier)
+    and node != barrier
+    and has_edge(edges, node, to)
+  claim ancestry.is_behind(child, to, least, barrier)
 
   prove edges[node].has(to)
 
@@ -218,7 +249,7 @@ proof fn edge_stays_behind(
     // A version leads to its earlier contents, or to a contribution's last input.
     prove ancestry.are_version_edges(edges[node], node, least)
     if ancestry.keeps(node, to, least) {
-      descends_further(ancestry, child, node, to, least)
+      descends_further(ancestry, child, node, to, least, barrier)
     } else {
       prove any part in ancestry.contributions[node] { ancestry.covers(part, to, least) }
     }
@@ -226,8 +257,10 @@ proof fn edge_stays_behind(
     // An input leads to the one before it, or to the version that was read.
     prove every ancestor in 0..ancestry.contributions.size {
       every part in ancestry.contributions[ancestor] {
-        if ancestry.descends(child, ancestor, least) and ancestry.covers(part, node, least) {
-          ancestry.is_behind(child, to, least)
+        if ancestor != barrier
+            and ancestry.descends(child, ancestor, least, barrier)
+            and ancestry.covers(part, node, least) {
+          ancestry.is_behind(child, to, least, barrier)
         }
       }
     } by {
@@ -237,10 +270,21 @@ proof fn edge_stays_behind(
         prove ancestry.covers(part, to, least)
       } else {
         prove ancestry.brings(part, to, least)
-        descends_further(ancestry, child, ancestor, to, least)
+        descends_further(ancestry, child, ancestor, to, least, barrier)
       }
     }
   }
+}
+
+pub proof fn descends_from_itself(
+  ancestry: Ancestry,
+  node: Size,
+  least: Confidence,
+  barrier: Size?,
+) {
+  claim ancestry.descends(node, node, least, barrier)
+
+  prove ancestry.descends_in(node, node, least, Steps { count: 0 }.count, barrier)
 }
 
 pub proof fn descends_further(
@@ -249,14 +293,22 @@ pub proof fn descends_further(
   ancestor: Size,
   parent: Size,
   least: Confidence,
+  barrier: Size?,
 ) {
-  require ancestry.descends(child, ancestor, least)
+  require ancestry.descends(child, ancestor, least, barrier)
+    and ancestor != barrier
     and ancestry.is_made_from(ancestor, parent, least)
-  claim ancestry.descends(child, parent, least)
+  claim ancestry.descends(child, parent, least, barrier)
 
   prove every steps: Steps {
-    if ancestry.descends_in(child, ancestor, least, steps.count) {
-      ancestry.descends_in(child, parent, least, Steps { count: max(steps.count, 0) + 1 }.count)
+    if ancestry.descends_in(child, ancestor, least, steps.count, barrier) {
+      ancestry.descends_in(
+        child,
+        parent,
+        least,
+        Steps { count: max(steps.count, 0) + 1 }.count,
+        barrier,
+      )
     }
   }
 }
@@ -268,17 +320,18 @@ pub proof fn descent_is_inherited(
   parent: Size,
   ancestor: Size,
   least: Confidence,
+  barrier: Size?,
 ) {
-  require ancestry.is_made_from(child, parent, :possible)
-  require ancestry.descends(parent, ancestor, least)
-  claim ancestry.descends(child, ancestor, :possible)
+  require child != barrier and ancestry.is_made_from(child, parent, :possible)
+  require ancestry.descends(parent, ancestor, least, barrier)
+  claim ancestry.descends(child, ancestor, :possible, barrier)
 
   prove every steps: Steps {
-    if ancestry.descends_in(parent, ancestor, least, steps.count) {
-      ancestry.descends(child, ancestor, :possible)
+    if ancestry.descends_in(parent, ancestor, least, steps.count, barrier) {
+      ancestry.descends(child, ancestor, :possible, barrier)
     }
   } by {
-    steps_are_inherited(ancestry, child, parent, ancestor, least, steps.count)
+    steps_are_inherited(ancestry, child, parent, ancestor, least, steps.count, barrier)
   }
 }
 
@@ -289,23 +342,25 @@ proof fn steps_are_inherited(
   ancestor: Size,
   least: Confidence,
   steps: Int,
+  barrier: Size?,
 ) {
-  require ancestry.is_made_from(child, parent, :possible)
-  require ancestry.descends_in(parent, ancestor, least, steps)
-  claim ancestry.descends(child, ancestor, :possible)
+  require child != barrier and ancestry.is_made_from(child, parent, :possible)
+  require ancestry.descends_in(parent, ancestor, least, steps, barrier)
+  claim ancestry.descends(child, ancestor, :possible, barrier)
 
   if steps <= 0 {
-    descends_further(ancestry, child, child, parent, :possible)
+    descends_further(ancestry, child, child, parent, :possible, barrier)
   } else {
     prove every between: Size {
-      if ancestry.is_made_from(between, ancestor, least)
-          and ancestry.descends_in(parent, between, least, steps - 1) {
-        ancestry.descends(child, ancestor, :possible)
+      if between != barrier
+          and ancestry.is_made_from(between, ancestor, least)
+          and ancestry.descends_in(parent, between, least, steps - 1, barrier) {
+        ancestry.descends(child, ancestor, :possible, barrier)
       }
     } by {
       // The last link is added to a shorter line.
-      steps_are_inherited(ancestry, child, parent, between, least, steps - 1)
-      descends_further(ancestry, child, between, ancestor, :possible)
+      steps_are_inherited(ancestry, child, parent, between, least, steps - 1, barrier)
+      descends_further(ancestry, child, between, ancestor, :possible, barrier)
     }
   }
 }

@@ -39,6 +39,17 @@ spec fn has_changed_since(history: History, made: VersionId, run: RunId, read: R
     or any name in read.given_names { leads_elsewhere(history, Int(run), read, name) }
 }
 
+// Whether a version descends from another without going through a changed input's replacement.
+spec fn goes_around(
+  ancestry: Ancestry,
+  derived: VersionId,
+  made: VersionId,
+  change: Change,
+) -> Bool {
+  barrier = ancestry.replacement(change)
+  barrier != Int(made) and ancestry.descends(Int(derived), Int(made), :possible, barrier)
+}
+
 pub proof fn no_correction_is_missed(
   ancestry: Ancestry,
   made: VersionId,
@@ -50,7 +61,10 @@ pub proof fn no_correction_is_missed(
   require was_fed(ancestry.history, made, run, position) and ancestry.history.makers(made).has(run)
   require has_changed_since(ancestry.history, made, run, ancestry.history.runs[run].reads[position])
   require Int(derived) < ancestry.history.versions.size
-  require ancestry.descends(Int(derived), Int(made), :possible)
+  require ancestry.descends(Int(derived), Int(made), :possible, none)
+  require ancestry.inputs[Int(run)].get(position) is some(judged)
+    and every change in judged.changes { goes_around(ancestry, derived, made, change) }
+
   claim if findings(ancestry) returns found { found.get(derived) is some(:stale(_, _)) }
 
   prove are_judged(ancestry.history, Int(run), ancestry.inputs[Int(run)])
@@ -78,7 +92,7 @@ pub proof fn no_drift_is_missed(
 ) {
   require ancestry.is_complete() and max(Int(made), Int(derived)) < ancestry.history.versions.size
   require Int(run) < ancestry.drifts.size and ancestry.history.makers(made).has(run)
-  require ancestry.descends(Int(derived), Int(made), :possible)
+  require ancestry.descends(Int(derived), Int(made), :possible, none)
   require not ancestry.drifts[Int(run)].changes.is_empty()
   claim if findings(ancestry) returns found { found.get(derived) is some(:stale(_, _)) }
 
@@ -97,17 +111,17 @@ pub proof fn no_write_hides_a_gap(
   require ancestry.history.is_written_across_gap(ancestry.history.versions[made])
   require ancestry.history.versions[made].gap_base == base
   require ancestry.history.versions[base].origin == :gap(gap)
-  require ancestry.descends(Int(derived), Int(made), :possible)
+  require ancestry.descends(Int(derived), Int(made), :possible, none)
   claim if ancestry.lineage(derived) returns lineage {
     lineage.doubts.has(:changed_in_gap(base, gap))
   }
 
-  descends_further(ancestry, Int(derived), Int(made), Int(base), :possible)
+  descends_further(ancestry, Int(derived), Int(made), Int(base), :possible, none)
 }
 
 // A stale result is still listed after a change in place that's outside any run, or by runs that
 // aren't taken for reruns or to make it afresh. It's still a result too, so that goes for any
-// number of them.
+// number of them. But it isn't stale for taking its own input's place.
 pub proof fn no_change_in_place_clears(ancestry: Ancestry, earlier: VersionId, later: VersionId) {
   require ancestry.is_complete() and max(Int(earlier), Int(later)) < ancestry.history.versions.size
   require ancestry.history.versions[later].overwrote == earlier
@@ -117,16 +131,18 @@ pub proof fn no_change_in_place_clears(ancestry: Ancestry, earlier: VersionId, l
   require ancestry.history.makers(later).is_empty()
     or ancestry.remains[Int(later)].redone.is_empty()
   claim ancestry.remains[Int(later)].is_result
-  claim if findings(ancestry) returns found and found.get(earlier) is some(:stale(_, _)) {
+  claim if findings(ancestry) returns found
+      and found.get(earlier) is some(:stale(_, change))
+      and ancestry.replacement(change) != Int(later) {
     found.get(later) is some(:stale(_, _))
   }
 
-  prove every least: Confidence, ancestor: Size {
-    if ancestry.descends(Int(earlier), ancestor, least) {
-      ancestry.descends(Int(later), ancestor, :possible)
+  prove every least: Confidence, ancestor: Size, barrier: Size? {
+    if barrier != Int(later) and ancestry.descends(Int(earlier), ancestor, least, barrier) {
+      ancestry.descends(Int(later), ancestor, :possible, barrier)
     }
   } by {
-    descent_is_inherited(ancestry, Int(later), Int(earlier), ancestor, least)
+    descent_is_inherited(ancestry, Int(later), Int(earlier), ancestor, least, barrier)
   }
 
   prove every least: Confidence, ancestor: Size, change: Change {
