@@ -1,4 +1,6 @@
 # Reviews
+Fixed since: bugs 1, 2, 3, 5 and 6 of 2027-01-07, the hard link in its bug 7, and bug 3 of 2027-01-06. So is
+bug 8 for a pipe that's named on the command line, but not for one on standard input.
 
 ## 2027-01-07: a second look at the same code (0a05731), away from moves
 I ran the built program on ext4, with everyday tools and shell habits. These were right: a command's arguments,

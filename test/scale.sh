@@ -26,6 +26,15 @@ echo 2 > step0
 same "$(wmtf stale charts | grep -c ': probably stale')" 10000
 same "$(wmtf stale | grep -c '^step.*: stale')" 300
 
+# They stay listed if they're renamed in a gap, with their folder or each by itself.
+wmtf stop
+mv charts plots
+same "$(wmtf stale plots | grep -c ': probably stale')" 10000
+wmtf stop
+mkdir charts
+mv plots/* charts
+same "$(wmtf stale charts | grep -c ": can't tell")" 10000
+
 # Declaring 20,000 files delays a launch by under a second. A busy machine gets more tries.
 is_launch_quick() {
   began=$(date +%s%N)
