@@ -76,7 +76,6 @@ fn walk(
   claim every node in seen { (old seen).has(node) or result.has(node) }
 
   var found = List<Size>(), position = 0
-  prove leads_in(edges, start, start, Steps { count: 0 }.count, barrier)
   if not is_done[start] and seen.add(start) { found.push(start) }
   while position < found.size {
     invariant every from: Size, to: Size {

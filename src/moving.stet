@@ -13,6 +13,8 @@ fn History.move_folder(edit self, move: Move) {
   claim @runs.size == (old @runs).size
   claim every at, run in old @runs { keeps_reads(run.reads, @runs[at].reads) }
 
+  claim @gaps == (old @gaps).map(gap => gap.moved(move))
+
   // Every version that a path has had is on record at its new path.
   claim every path, name in old @names { has_versions(@names, move.path(path), name) }
 

@@ -172,7 +172,6 @@ fn add_stale(ancestry: Ancestry, least: Confidence, edit found: Map<VersionId, F
   changes_by_run = ancestry.inputs.map(inputs => changes_to(inputs, least))
   var starts = List<Size>()
   for id: VersionId, _ in ancestry.history.versions {
-    invariant adds_stale(ancestry, least, old found, found)
     invariant every node in 0..Int(id) {
       starts.has(node) or every change: Change { not outdates(ancestry, change, node, least) }
     }
@@ -187,7 +186,6 @@ fn add_stale(ancestry: Ancestry, least: Confidence, edit found: Map<VersionId, F
   var flood = Flood.of(ancestry.edges(least))
   for at, node in reverse starts {
     invariant adds_stale(ancestry, least, old found, found)
-    invariant is_recorded(ancestry, least, flood, found)
     invariant every done in starts[at..] { is_passed_on(ancestry, done, least, found) }
 
     pass_on_changes(ancestry, changes_by_run, node, least, edit flood, edit found)
@@ -266,7 +264,6 @@ fn pass_on_changes(
 
   var tried = List<Size?>()
   while not flood.is_done[node] {
-    invariant is_recorded(ancestry, least, flood, found)
     invariant adds_stale(ancestry, least, old found, found)
     invariant every barrier in tried { has_descendants(ancestry, node, least, barrier, found) }
 

@@ -267,6 +267,7 @@ proof fn edge_stays_behind(
       position = node - ancestry.first_nodes[Int(part.run)]
       prove ancestry.are_input_edges(edges[node], Int(part.run), position, least)
       if position > 0 and to == node - 1 {
+        // It's still among the same run's inputs.
         prove ancestry.covers(part, to, least)
       } else {
         prove ancestry.brings(part, to, least)
@@ -283,8 +284,6 @@ pub proof fn descends_from_itself(
   barrier: Size?,
 ) {
   claim ancestry.descends(node, node, least, barrier)
-
-  prove ancestry.descends_in(node, node, least, Steps { count: 0 }.count, barrier)
 }
 
 pub proof fn descends_further(
