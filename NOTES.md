@@ -19,7 +19,7 @@
 6. A file keeps its explanation when it's renamed, and loses it when it's overwritten.
 7. No run is named as a file's maker or reader without the evidence for that.
 8. When a declared input is corrected, or a declared folder or pattern of inputs gains or loses a file,
-   every result that comes from it is listed, however quick the run was.
+   every result that comes from it is listed, however quick the run was, with rule 5's one exception.
 9. Declaring an output never explains or freshens a file that wasn't written during that run. That
    holds from when the run's end is noticed.
 10. Moving a project and watching it again loses none of its history.

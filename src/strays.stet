@@ -19,11 +19,9 @@ pub fn former_versions(
 ) -> Map<Text, VersionId> {
   var newcomers = Map<Int, List<(Text, Stamp)>>()
   for (path, Look { stamp, .. }) in found {
-    is_known = history.latest(path) is some(id)
-      and history.versions[id].path == path
-      and history.versions[id].twin is none
-      and history.versions[id].stamp?.inode == stamp.inode
-    if not is_known { newcomers.get_or_insert(stamp.inode, []).push((path, stamp)) }
+    if not is_in_place(history, path, stamp) {
+      newcomers.get_or_insert(stamp.inode, []).push((path, stamp))
+    }
   }
 
   var strays = Map<Int, List<Stray>>()
@@ -64,6 +62,14 @@ pub fn former_versions(
   }
 
   former
+}
+
+// Whether a path still has the file that it had. If that was removed, another may have its inode.
+fn is_in_place(history: History, path: Str, now: Stamp) -> Bool {
+  version = history.versions[history.latest(path) else return false]
+  before = version.stamp else return false
+  if history.current(path) is not none { return before.inode == now.inode }
+  version.path == path and version.twin is none and before.has_same_contents(now)
 }
 
 // A removed file's inode is soon used again, but only by one that's created later.

@@ -61,6 +61,17 @@ rm crashed/unwatched
 echo 1 > new
 lists
 
+# A result may have got the inode of the removed file whose name it takes.
+new_project reused
+catch_up
+rm b.csv
+run sort raw.csv > s
+correct
+wmtf stop
+mv s b.csv
+lists b.csv
+rm b.csv
+
 # It takes a disk that keeps times of creation to know a file that has been added to as well.
 run sort raw.csv > s
 correct
