@@ -19,6 +19,13 @@ pub fn run(program: Str, arguments: [Text], paths: Given) -> u8 {
   claim become called
   claim before become(started, given, _) { started == program and given == arguments }
 
+  // Until then, it writes only to a terminal. The runtime has warnings of its own about changes to
+  // files, which go to standard error too, so it makes none.
+  claim never uses Stdout
+  claim never uses Log except [io.print_error, become]
+  claim before io.print_error(_) { last Terminal.is_terminal(:error) returned true }
+  claim never uses files except [files.read, exec.run, become]
+
   var command: List<Text> = [program]
   command.extend(arguments)
   token = codec.hex(Random.bytes(16))
