@@ -8,7 +8,8 @@
 
 ## Rules that must always hold
 1. My command's output, signals and exit status are what they'd be without the recorder, even when
-   recording fails.
+   recording fails. Unless its standard error is a terminal, `wmtf run` adds nothing to either stream
+   of a command that it starts, whatever the state of the recorder's folder.
 2. When overlapping runs could each have made a file, I'm told of all of them.
 3. A doubt about a file shows on everything that was derived from it.
 4. A file that changed during a gap never keeps its old explanation, and every gap is on record.
@@ -29,7 +30,8 @@
 
 ## Other rules
 Launching:
-- The launcher says that recording failed only when standard error is a terminal.
+- The launcher says that recording failed only when standard error is a terminal. It never warns that
+  others can read the recorder's folder, though the other commands do.
 - A command waits up to 5 s for the recorder, and then starts anyway. One that can't be started exits
   with 127 or 126, as in a shell. Other commands exit with 1 on a failure, and 2 for bad arguments.
 - If the recorder hears of a command too late, or can't see it, the time since its launch is a gap. Each

@@ -22,12 +22,24 @@ pub fn call(home: Home, request: Request) -> Condition {
 // Returns once the daemon is listening, which is before it has looked through the folders.
 pub fn start(home: Home) { _ = connect_or_start(home) }
 
-// Has another process start the daemon. If it were this one's child, a command that this process
-// turned into would never finish waiting for all its children. The request is sent before the
-// daemon is ready, so that it's heard even if the launcher gives up waiting.
+// Has another process do `start`, and keeps what that prints out of this one's streams. And if the
+// daemon were this one's child, a command that this process turned into would never finish waiting
+// for all its children.
+pub fn start_elsewhere() {
+  starter = exec.run("/proc/self/exe start --no-wait")
+  if starter.status == :exited(0) { return }
+
+  // Any warnings come before its reason.
+  said = starter.error.utf8_lossy()
+  why = said.lines().last()?.strip_prefix("wmtf: ") else "the recorder couldn't be started"
+  fail error.other(system.unquoted_line(why))
+}
+
+// The request is sent before the daemon is ready, so that it's heard even if the launcher gives up
+// waiting.
 pub fn call_as_launcher(home: Home, request: Request) -> Condition {
   call_by(home, request, () => connect(home) else {
-    _ = exec.run("/proc/self/exe start --no-wait")
+    start_elsewhere()
     connect(home) else fail failure(home)
   })
 }

@@ -7,8 +7,25 @@ import unix { Process }
 
 pub type Home { pub readonly folder: Path }
 
-// Makes the folder if it's missing.
+// Makes the folder if it's missing. The runtime may warn about it on standard error.
 pub fn Home.open() -> Home {
+  folder = chosen_folder()
+  io.make_private_folders(folder)
+  checked(folder)
+}
+
+// Only looks, so that the runtime has nothing to warn about. It would also warn on connecting
+// through a link that it won't follow. So unless the socket is there, with no link on the way to
+// it, `try_elsewhere` has another process open the folder and connect first.
+pub fn Home.open_quietly<E>(try_elsewhere: fn() fails E) -> Home {
+  folder = chosen_folder()
+  socket = Home { folder }.socket()
+  is_direct = (io.real_path(socket) == socket.display()) catch _ { false }
+  if not is_direct { try_elsewhere() }
+  checked(folder)
+}
+
+fn chosen_folder() -> Path {
   folder = settings.path("WMTF_HOME")
     else settings.path("XDG_STATE_HOME/wmtf")
     else settings.path("HOME/.local/state/wmtf")
@@ -19,7 +36,10 @@ pub fn Home.open() -> Home {
     fail error.other("the recorder's folder, {folder.display()}, has to be an absolute path")
   }
 
-  io.make_private_folders(folder)
+  folder
+}
+
+fn checked(folder: Path) -> Home {
   details = file_details.metadata(folder, follow: true) else fail io.error(folder, :missing)
   if details.user != Process.user() or (details.mode & 0o022) != 0 {
     fail error.other("other users can write to the recorder's folder, {folder.display()}")

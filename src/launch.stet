@@ -30,7 +30,7 @@ pub fn run(program: Str, arguments: [Text], paths: Given) -> u8 {
   command.extend(arguments)
   token = codec.hex(Random.bytes(16))
   tasks.isolated(() => {
-    home = tasks.limit_waits(patience, () => Home.open())
+    home = tasks.limit_waits(patience, () => Home.open_quietly(client.start_elsewhere))
     folder = tasks.limit_waits(patience, () => io.real_path(".")) catch _ { "" }
     declared = declare(home, folder, paths)
     tasks.limit_waits(patience, () => announce(home, command, folder, declared, token))
