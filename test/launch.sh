@@ -53,6 +53,20 @@ wmtf stop
 same "$(trap '' INT HUP PIPE; wmtf run sh -c "$inherited")" \
   "$(trap '' INT HUP PIPE; sh -c "$inherited")"
 
+# However few files it may open, nothing is added, whether or not the recorder is running.
+for limit in $(seq 6 24); do
+  for action in stop start; do
+    wmtf "$action"
+    same "$(prlimit --nofile="$limit" "$PROGRAM" run --in . /bin/echo hi 2>&1)" hi
+  done
+done
+
+# The 20 that POSIX promises are enough to be recorded.
+runs() { wmtf status | sed -n 's/.*\b\([0-9][0-9]*\) runs on record.*/\1/p'; }
+before=$(runs)
+prlimit --nofile=20 "$PROGRAM" run true
+same "$(runs)" $((before + 1))
+
 # A command that can't be started ends as it would in a shell.
 same "$(code_of wmtf run no-such-command)" 127
 echo 'echo "plain $1"' > script
