@@ -40,6 +40,8 @@ Launching:
 - A command gets one more variable, `WMTF_RUN`. Stet's runtime also reopens a closed standard stream
   on /dev/null, and stops ignoring SIGCHLD and SIGXFSZ if the caller did. Under a very low limit, such
   as `ulimit -d 50000`, the launcher exits with 102 and the command isn't started.
+- A command goes unrecorded if the hard limit on open files is below 20. The runtime warns on standard
+  error if it runs out of them, which can still happen if the launcher inherits nearly all that it may have.
 - If no recorder can be started, a command is never recorded, even once one has come back.
 - A run lasts until its last descendant exits, so one that leaves a server behind stays a candidate.
 - A run's end is noticed at the next sample, so it can be a candidate for a write a few ms after it.

@@ -1,6 +1,7 @@
 // Starts the user's command. This process turns into the command, so that nothing stands between it
 // and its terminal, its signals or whoever waits for its exit status.
 import codec
+import error
 import exec
 import io
 import system
@@ -12,6 +13,10 @@ import ./declaring { Given, declare }
 import ./families
 import ./home { Home }
 import ./protocol { Begin, patience }
+
+// The runtime warns on standard error if it runs out of descriptors. Calling the recorder takes
+// about half of this many, which is the least that POSIX promises.
+const min_open_files = 20
 
 // Returns only if the command can't be started, with the exit code that a shell would give.
 pub fn run(program: Str, arguments: [Text], paths: Given) -> u8 {
@@ -30,6 +35,10 @@ pub fn run(program: Str, arguments: [Text], paths: Given) -> u8 {
   command.extend(arguments)
   token = codec.hex(Random.bytes(16))
   tasks.isolated(() => {
+    if Process.resource_limit(:files) is :ok(limit, _) and limit < min_open_files {
+      fail error.other("the limit on open files is below {min_open_files}")
+    }
+
     home = tasks.limit_waits(patience, () => Home.open_quietly(client.start_elsewhere))
     folder = tasks.limit_waits(patience, () => io.real_path(".")) catch _ { "" }
     declared = declare(home, folder, paths)
