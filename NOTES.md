@@ -1,10 +1,7 @@
 # Notes
 
 ## Open questions about the spec
-- Should files that are packed and unpacked together be spared for each other's replacement? After one run
-  of `gzip a b` and one of `gunzip a.gz b.gz`, the new a also comes from the old b, and not by way of the
-  new b. So both are listed, as rule 5 asks. A run for each file avoids that. Likewise if one run tidies a
-  and b in place, and a is then corrected: b is one of its other results, and stays listed through reruns.
+None.
 
 ## Rules that must always hold
 1. My command's output, signals and exit status are what they'd be without the recorder, even when

@@ -34,3 +34,33 @@ run sh -c 'exec 3> raw.csv; "$PROGRAM" status; zcat raw.csv.gz >&3; exec 3>&-
   "$PROGRAM" status; touch -d 2020-01-01 raw.csv' > /dev/null
 same "$(wmtf history raw.csv | grep -c '^raw')" 3
 lists raw.csv.gz
+
+# Nothing shows which of the files that one run handles went into which, so none is spared.
+pack() {
+  run gzip "$@"
+  run gunzip $(printf '%s.gz ' "$@")
+}
+
+rewrite() { run sed -i s/1/one/ "$@"; }
+
+for handle in pack rewrite; do
+  new_project "${handle}_together"
+  "$handle" raw.csv b.csv
+  run sort raw.csv > s
+  lists b.csv raw.csv s
+
+  # A copy by hand clears that, and has no ancestry.
+  for file in raw.csv b.csv; do
+    cp "$file" new
+    mv new "$file"
+  done
+  lists s
+  lacks "$(wmtf trace raw.csv)" b.csv
+  run sort raw.csv > s
+  lists
+
+  new_project "${handle}_apart"
+  for file in raw.csv b.csv; do "$handle" "$file"; done
+  run sort raw.csv > s
+  lists
+done
