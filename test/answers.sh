@@ -1,19 +1,16 @@
 #!/bin/sh
 # The words of some answers that no other script reads.
 set -eu
-. "$(dirname "$0")/analysis_helpers.sh"
+. "$(dirname "$0")/helpers.sh"
 
+# The numbers of runs and versions start again in each.
 new_case() {
-  crash
-  rm -f "$WMTF_HOME/journal"
-  mkdir -p "$top/$1/out"
-  cd "$top/$1"
-  for file in raw.csv b.csv ${2:-}; do printf '3\n1\n2\n' > "$file"; done
-  wmtf watch .
+  forget_all
+  new_project "$@"
 }
 
 # `why` gives ten doubts, and `trace` gives them all.
-new_case many_doubts "$(seq -f f%g 12)"
+new_case many_doubts $(seq -f f%g 12)
 run echo $(seq -f f%g 12) > r
 same "$(wmtf why r | grep -c "wasn't seen reading")" 10
 same "$(wmtf why r | grep -A 1 "wasn't seen reading" | tail -n 1)" \
@@ -54,7 +51,7 @@ wmtf unwatch .
 wmtf watch out
 run sort raw.csv > out/s
 wmtf watch .
-same "$(wmtf status | sed -n '/^Watched folders/,/^Gaps/s/^  //p')" .
+same "$(watched)" .
 contains "$(wmtf why out/s)" "made by run 1"
 same "$(code_of wmtf unwatch out)" 1
 

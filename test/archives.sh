@@ -5,7 +5,7 @@ if ! command -v zip > /dev/null || ! command -v sqlite3 > /dev/null; then
   echo "it needs zip and sqlite3" > "$SKIP_FILE"
   exit 0
 fi
-. "$(dirname "$0")/analysis_helpers.sh"
+. "$(dirname "$0")/helpers.sh"
 
 new_project archives
 run --in raw.csv --out all.zip zip -q all.zip raw.csv

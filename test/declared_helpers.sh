@@ -2,24 +2,20 @@
 # that no sample can catch them with a file.
 . "$(dirname "$0")/helpers.sh"
 
-nothing="No result is known to be stale."
-listed() { wmtf stale . | sed 's/ by #[0-9]*//'; }
-correct() { echo 6 >> st/a.csv; }
-
 # script NAME LINE
 script() {
   printf '#!/bin/sh\nkill -STOP $RECORDER\n%s\nkill -CONT $RECORDER\n' "$2" > "$1"
   chmod +x "$1"
 }
 
-# Returns once the recorder has seen the run end.
-run() {
+# As `run`, with the recorder up to date first, and its pid in $RECORDER for those scripts.
+run_unseen() {
   wmtf start
-  RECORDER=$(daemon_pid) "$PROGRAM" run "$@" < /dev/null
-  catch_up
+  (export RECORDER="$(daemon_pid)" && run "$@")
 }
 
-new_project() {
+# A project with station records in st, and the scripts that make a total and a chart of them.
+new_stations() {
   mkdir -p "$top/$1/st" "$top/$1/out"
   cd "$top/$1"
   for file in raw.csv st/a.csv st/b.csv st/notes.txt; do echo 1 > "$file"; done
@@ -37,5 +33,5 @@ both() {
 out/total: $1"
 }
 
-agg() { run --in 'st/*.csv' --out "${1:-out/total}" ./agg; }
-plot() { run --in out/total --out out/chart "${1:-./plot}"; }
+agg() { run_unseen --in 'st/*.csv' --out "${1:-out/total}" ./agg; }
+plot() { run_unseen --in out/total --out out/chart "${1:-./plot}"; }

@@ -5,11 +5,11 @@ needs_refusals=yes
 . "$(dirname "$0")/declared_helpers.sh"
 
 derive_from() {
-  run --in "$1" echo 1 > out/total
-  run cat out/total > out/chart
+  run_unseen --in "$1" echo 1 > out/total
+  run_unseen cat out/total > out/chart
 }
 
-new_project project
+new_stations project
 ln -s ../../archive/normals.csv st/normals.link
 for given in ../archive/normals.csv ../archive '../archive/*.csv' 'st/*.link'; do
   rm -rf ../archive
@@ -38,8 +38,8 @@ for given in ../archive/normals.csv ../archive '../archive/*.csv' 'st/*.link'; d
   both "probably stale, as $name has changed"
 done
 
-run --in ../archive echo 1 > out/total
-run --in out/total echo 1 > out/chart
+run_unseen --in ../archive echo 1 > out/total
+run_unseen --in out/total echo 1 > out/chart
 mv ../archive/normals.csv ..
 both "stale, as $top/archive/normals.csv was removed"
 
@@ -72,10 +72,10 @@ kill -STOP "$pid"
 "$PROGRAM" run --in st sh -c ': > ../began; read _ < ../go; echo 1 > late' &
 held=$!
 eventually test -e ../began
-correct
+echo 6 >> st/a.csv
 kill -CONT "$pid"
 catch_up
 echo > ../go
 wait "$held"
 held=
-same "$(listed | sed 's/probably //')" "late: stale, as st/a.csv has changed"
+same "$(listed_however_sure)" "late: stale, as st/a.csv has changed"

@@ -1,7 +1,7 @@
 #!/bin/bash
 # A pipe that's on a run's command line counts as one on its standard input does.
 set -eu
-. "$(dirname "$0")/analysis_helpers.sh"
+. "$(dirname "$0")/helpers.sh"
 
 doubt="from an unrecorded pipe"
 

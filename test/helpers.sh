@@ -1,6 +1,9 @@
 # What the scripts share. Each one starts in an empty folder, with the built program in $PROGRAM.
 wmtf() { "$PROGRAM" "$@"; }
 
+# A pipe on standard input would give every run a doubt.
+exec < /dev/null
+
 fail() {
   echo "FAILED: $*" >&2
   exit 1
@@ -85,3 +88,51 @@ release() {
 
 # Returns once the recorder has taken a sample and caught up with every event.
 catch_up() { wmtf status > /dev/null; }
+
+# Starts again with an empty journal.
+forget_all() {
+  crash
+  rm -f "$WMTF_HOME/journal"
+}
+
+# new_project NAME [FILE...]: makes a watched folder and goes there. It has the empty folder out,
+# and the sources raw.csv, b.csv and each FILE.
+new_project() {
+  mkdir -p "$top/$1/out"
+  cd "$top/$1"
+  shift
+  for file in raw.csv b.csv "$@"; do printf '3\n1\n2\n' > "$file"; done
+  wmtf watch .
+}
+
+# Makes plot.sh, for `sh plot.sh INPUT CHART`.
+write_plot() { echo 'read x < "$1"; echo $x > "$2"' > plot.sh; }
+
+# Returns once the recorder has seen the run end.
+run() {
+  "$PROGRAM" run "$@"
+  catch_up
+}
+
+# correct [FILE]: adds a line to it, or to raw.csv, and returns once the recorder has seen that.
+correct() {
+  echo 6 >> "${1:-raw.csv}"
+  catch_up
+}
+
+# What `stale` says of the working folder, without the versions' numbers.
+listed() { wmtf stale . | sed 's/ by #[0-9]*//'; }
+nothing="No result is known to be stale."
+
+# The same without "probably", for a quick command that's only sometimes seen reading.
+listed_however_sure() { listed | sed 's/probably //'; }
+
+# lists_in FOLDER FILE...: these are listed there, in this order, and nothing else is.
+lists_in() {
+  within=$1
+  shift
+  same "$(wmtf stale "$within" | sed -n 's/: .*//p' | xargs)" "$*"
+}
+
+lists() { lists_in . "$@"; }
+watched() { wmtf status | sed -n '/^Watched folders/,/^Gaps/s/^  //p'; }

@@ -2,7 +2,7 @@
 # Whatever state the recorder's folder is in, a command's streams and exit status are its own, and
 # the folder is used just when it's safe.
 set -eu
-. "$(dirname "$0")/analysis_helpers.sh"
+. "$(dirname "$0")/helpers.sh"
 
 base=$WMTF_HOME
 command='echo out; echo err >&2; exit 3'

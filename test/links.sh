@@ -3,52 +3,40 @@
 set -eu
 . "$(dirname "$0")/helpers.sh"
 
-nothing="No result is known to be stale."
-new_project() {
-  mkdir "$top/$1"
-  cd "$top/$1"
-  printf '2\n1\n' > raw.csv
-  printf '4\n3\n' > b.csv
-  wmtf watch .
-}
-
-# sort is only sometimes seen reading, so this leaves out whether it's "probably" stale.
-listed() { wmtf stale . | sed 's/probably //'; }
-
 new_project repointed
 ln -s raw.csv latest
-wmtf run sort latest > out
-wmtf run sort out > out2
+wmtf run sort latest > res
+wmtf run sort res > res2
 wmtf run sort raw.csv > direct
 ln -sfn b.csv latest
-same "$(listed)" "out2: stale, as latest now leads to b.csv
-out: stale, as latest now leads to b.csv"
-for question in why trace; do contains "$(wmtf $question out2)" "stale, as latest now leads to"; done
+same "$(listed_however_sure)" "res2: stale, as latest now leads to b.csv
+res: stale, as latest now leads to b.csv"
+for question in why trace; do contains "$(wmtf $question res2)" "stale, as latest now leads to"; done
 ln -sfn raw.csv latest
-same "$(listed)" "$nothing"
+same "$(listed_however_sure)" "$nothing"
 
 new_project folder
 mkdir v1 v2
 echo 1 > v1/s
 echo 2 > v2/s
 ln -s v1 cur
-wmtf run sort cur/s > out
+wmtf run sort cur/s > res
 wmtf stop
 ln -sfn v2 cur
-same "$(listed)" "out: stale, as cur/s now leads to v2/s"
-wmtf run sort cur/s > out
-same "$(listed)" "$nothing"
+same "$(listed_however_sure)" "res: stale, as cur/s now leads to v2/s"
+wmtf run sort cur/s > res
+same "$(listed_however_sure)" "$nothing"
 
 new_project replaced
-wmtf run sort raw.csv > out
+wmtf run sort raw.csv > res
 mkdir store
 mv raw.csv store/
 ln -s store/raw.csv raw.csv
-same "$(listed)" "$nothing"
+same "$(listed_however_sure)" "$nothing"
 rm raw.csv
-same "$(listed)" "$nothing"
+same "$(listed_however_sure)" "$nothing"
 ln -s b.csv raw.csv
-same "$(listed)" "out: stale, as raw.csv now leads to b.csv"
+same "$(listed_however_sure)" "res: stale, as raw.csv now leads to b.csv"
 
 # Each way to name an input, each thing that the name may come to lead to, and each state of the
 # recorder meanwhile. The result is listed just if the name now gives other contents.
@@ -88,10 +76,10 @@ for way in plain link chain unwatched folder; do
 
       # Every other one is named only by a child in another folder, which waits to be sampled.
       if [ $((count % 2)) = 0 ]; then
-        wmtf run cat "$name" > out
+        wmtf run cat "$name" > res
       else
         (cd v1 && NAME=$name WAIT='"$PROGRAM" status > /dev/null; cat "$1"' \
-          "$PROGRAM" run sh -c 'cd ..; sh -c "$WAIT" sh "$NAME"' > ../out)
+          "$PROGRAM" run sh -c 'cd ..; sh -c "$WAIT" sh "$NAME"' > ../res)
       fi
 
       catch_up
@@ -113,11 +101,12 @@ for way in plain link chain unwatched folder; do
 
       [ $recorder != paused ] || kill -CONT "$pid"
       case $(cat "$name" 2> /dev/null || true) in
-        new) expected="out: stale" ;;
+        new) expected="res: stale" ;;
         *) expected=$nothing ;;
       esac
 
-      same "$way $fate $recorder: $(listed | cut -d, -f1)" "$way $fate $recorder: $expected"
+      said=$(listed_however_sure | cut -d, -f1)
+      same "$way $fate $recorder: $said" "$way $fate $recorder: $expected"
       cd ..
     done
   done
@@ -130,17 +119,17 @@ ln -s b.csv over
 echo 'rows=$(cat "$1"); echo "$rows, fixed" > "$1"' > "$top/fix.sh"
 for _ in 1 2; do
   wmtf run sh "$top/fix.sh" through
-  wmtf run sed -i s/4/5/ over
+  wmtf run sed -i s/3/5/ over
 done
 mv raw.csv kept
 ln -sfn kept through
-same "$(listed)" "$nothing"
+same "$(listed_however_sure)" "$nothing"
 
 # A link that takes an input's own path is noticed even if no command line named that.
 new_project redirected
-wmtf run sort < raw.csv > out
+wmtf run sort < raw.csv > res
 ln -sf b.csv raw.csv
-same "$(listed)" "out: stale, as raw.csv now leads to b.csv"
+same "$(listed_however_sure)" "res: stale, as raw.csv now leads to b.csv"
 
 # A name may lead above the working folder, by itself or through a link.
 mkdir below

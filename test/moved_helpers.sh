@@ -4,8 +4,8 @@
 # Starts again with an empty journal, in the watched folder $work/rain.
 new_rain() {
   cd "$top"
-  crash
-  rm -rf "$WMTF_HOME/journal" case
+  forget_all
+  rm -rf case
   work=$top/case/work
   mkdir -p "$work/rain/st" "$work/rain/out" "$work/paper" "$work/archive" "$work/2026"
   cd "$work/rain"
@@ -15,7 +15,7 @@ new_rain() {
   wmtf watch .
 }
 
-chart() { run sort out/total > chart; }
+chart() { run_unseen sort out/total > chart; }
 
 # resume OLD NEW: watches the folder in its new place, and goes there.
 resume() {
@@ -32,7 +32,6 @@ move() {
   resume "$from" "$work/${1:-rain-2026}"
 }
 
-watched() { wmtf status | sed -n '/^Watched folders/,/^Gaps/s/^  //p'; }
 is_new() {
   same "$(wmtf watch "$1" 2> /dev/null)" ""
   contains "$(wmtf why "$1/chart" 2> /dev/null)" "already there when the watch began"

@@ -8,16 +8,16 @@ for place in rain-2026 2026/rain; do
   new_rain
   ln -s work "$top/case/home"
   cd "$top/case/home/rain"
-  run --in "$PWD/st/*.csv" --out out "$PWD/agg"
-  run sort "$PWD/latest" > sorted
+  run_unseen --in "$PWD/st/*.csv" --out out "$PWD/agg"
+  run_unseen sort "$PWD/latest" > sorted
   move "$place"
   same "$(listed)" "$nothing"
-  correct
+  echo 6 >> st/a.csv
   ln -sfn b.csv latest
   same "$(listed)" "out/total: stale, as st/a.csv was replaced
 sorted: probably stale, as $top/case/home/$place/latest now leads to b.csv"
   cd "$top/case/home/$place"
-  run --in "$PWD/st/*.csv" --out out "$PWD/agg"
+  run_unseen --in "$PWD/st/*.csv" --out out "$PWD/agg"
   lacks "$(listed)" out/total
 done
 
@@ -28,8 +28,8 @@ for target in "$work/rain" ../rain ../archive; do
   wmtf watch ../archive
   ln -sfn "$target/raw.csv" latest
   ln -s "$target" steady
-  run sort latest > sorted
-  run sort steady/raw.csv > fresh
+  run_unseen sort latest > sorted
+  run_unseen sort steady/raw.csv > fresh
   ln -sfn "$target/b.csv" latest
   for place in rain-2026 2026/rain; do
     move "$place"

@@ -4,7 +4,6 @@ set -eu
 . "$(dirname "$0")/moved_helpers.sh"
 
 answers() { wmtf trace chart && wmtf history out/total; }
-names() { wmtf stale | cut -d : -f 1 | tr '\n' ' '; }
 
 for place in rain-2026 '2026/rain [old]'; do
   new_rain
@@ -30,30 +29,28 @@ for place in rain-2026 '2026/rain [old]'; do
   new_rain
   agg out
   chart
-  correct
-  catch_up
+  correct st/a.csv
   move "$place"
   same "$(listed)" "chart: probably stale, as st/a.csv was replaced
 out/total: stale, as st/a.csv was replaced"
   agg out
-  same "$(names)" "chart "
+  lists_in / chart
   chart
   same "$(listed)" "$nothing"
 
   # It's still a rerun if the command spells out the folder's path.
   new_rain
-  run --in "$PWD/st" --out out "$PWD/agg"
-  correct
-  catch_up
+  run_unseen --in "$PWD/st" --out out "$PWD/agg"
+  correct st/a.csv
   move "$place"
-  same "$(names)" "out/total "
-  run --in "$PWD/st" --out out "$PWD/agg"
+  lists_in / out/total
+  run_unseen --in "$PWD/st" --out out "$PWD/agg"
   same "$(listed)" "$nothing"
 
   # Patterns and links are looked up in the new place.
   new_rain
   agg out
-  run sort latest > sorted
+  run_unseen sort latest > sorted
   move "$place"
   echo 1 > st/c.csv
   ln -sfn b.csv latest
@@ -65,21 +62,21 @@ sorted: probably stale, as latest now leads to b.csv"
   wmtf watch ../paper
   agg out
   chart
-  run sort chart > ../paper/fig
-  run --in ../archive/normals.csv cat ../archive/normals.csv > n
-  run --in "$PWD/../archive" echo 1 > normals
-  (cd ../paper && run --in '../rain/st/*.csv' --in "$work/rain/st" echo 1 > table)
+  run_unseen sort chart > ../paper/fig
+  run_unseen --in ../archive/normals.csv cat ../archive/normals.csv > n
+  run_unseen --in "$PWD/../archive" echo 1 > normals
+  (cd ../paper && run_unseen --in '../rain/st/*.csv' --in "$work/rain/st" echo 1 > table)
   move "$place"
   same "$(wmtf stale)" "$nothing"
   contains "$(cd / && wmtf trace "$work/paper/fig")" "$work/$place/st/a.csv #"
-  correct
-  same "$(names)" "$work/paper/fig $work/paper/table chart out/total "
+  echo 6 >> st/a.csv
+  lists_in / "$work/paper/fig" "$work/paper/table" chart out/total
   echo 2 >> "$work/archive/normals.csv"
-  same "$(names)" "$work/paper/fig $work/paper/table chart n normals out/total "
+  lists_in / "$work/paper/fig" "$work/paper/table" chart n normals out/total
 
   # A declared folder still leaves out the run's outputs, and an update is still its own.
   new_rain
-  run --in . --in raw.csv --out raw.csv --out 'out/t*' sh -c './agg; echo 2 >> raw.csv' > log
+  run_unseen --in . --in raw.csv --out raw.csv --out 'out/t*' sh -c './agg; echo 2 >> raw.csv' > log
   move "$place"
   same "$(listed)" "$nothing"
 done
@@ -87,18 +84,17 @@ done
 # A run that began in the parent can be rerun there, after that has moved too.
 new_rain
 script ../all 'cd "$1"; cat st/*.csv > out/total'
-(cd .. && run --in rain/st --out rain/out ./all rain)
-correct
-catch_up
+(cd .. && run_unseen --in rain/st --out rain/out ./all rain)
+correct st/a.csv
 mv "$work" "$top/case/old"
 resume "$work/rain" "$top/case/old/rain"
 same "$(listed)" "out/total: stale, as st/a.csv was replaced"
-(cd .. && run --in rain/st --out rain/out ./all rain)
+(cd .. && run_unseen --in rain/st --out rain/out ./all rain)
 same "$(listed)" "$nothing"
 
 # The old name may look like a pattern.
 new_rain
 move 'rain [old]'
-run --in "$PWD/*/*" --out "$PWD/out/t*" ./agg
+run_unseen --in "$PWD/*/*" --out "$PWD/out/t*" ./agg
 move
 same "$(listed)" "$nothing"

@@ -1,7 +1,7 @@
 #!/bin/sh
 # The recorder's folder may have been made by hand, and be open to other users.
 set -eu
-. "$(dirname "$0")/analysis_helpers.sh"
+. "$(dirname "$0")/helpers.sh"
 
 new_home() {
   crash

@@ -1,7 +1,7 @@
 #!/bin/bash
 # However a pipe reaches a run, its data is traced if its writer was recorded, and doubted if not.
 set -eu
-. "$(dirname "$0")/analysis_helpers.sh"
+. "$(dirname "$0")/helpers.sh"
 
 new_project routes
 ln -s fifo link

@@ -13,7 +13,7 @@ wmtf run sort out > out2 < /dev/null
 for name in out out2; do
   contains "$(wmtf why $name)" "run 1 may have had other inputs, from an unrecorded pipe"
 done
-same "$(wmtf stale)" "No result is known to be stale."
+same "$(wmtf stale)" "$nothing"
 
 wmtf run sort < raw.csv > out3
 wmtf run cat raw.csv < /dev/null | wmtf run sort > out4

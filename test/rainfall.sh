@@ -38,7 +38,7 @@ contains "$report" "it began with the file open for writing"
 contains "$report" "read $top/data/station.csv #"
 lacks "$report" "also going"
 lacks "$(wmtf why chart.svg)" "station.csv"
-same "$(wmtf stale)" "No result is known to be stale."
+same "$(wmtf stale)" "$nothing"
 
 # sed saves the correction by a rename.
 sed -i s/3/4/ ../data/station.csv
@@ -47,7 +47,7 @@ clean.csv: stale"
 clean
 contains "$(wmtf stale)" "chart.svg: stale, as clean.csv was replaced"
 wmtf run ./plot
-same "$(wmtf stale)" "No result is known to be stale."
+same "$(wmtf stale)" "$nothing"
 
 # Commands that are too quick to sample, made twice, and commands that are joined by a pipe.
 for _ in 1 2; do wmtf run cp clean.csv copy.csv; done
@@ -56,7 +56,7 @@ contains "$(wmtf why copy.csv)" "made by run 6: cp clean.csv copy.csv"
 contains "$(wmtf why count)" "piped from run"
 "$PROGRAM" run cat ../data/style >> count
 contains "$(wmtf why count)" "appended to #"
-same "$(wmtf stale)" "No result is known to be stale."
+same "$(wmtf stale)" "$nothing"
 echo 5 >> ../data/station.csv
 same "$(wmtf stale | cut -d: -f1 | xargs)" "chart.svg clean.csv copy.csv count"
 

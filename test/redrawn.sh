@@ -1,10 +1,11 @@
 #!/bin/sh
 # A run only replaces an earlier one's work if it's given all the same inputs.
 set -eu
-. "$(dirname "$0")/analysis_helpers.sh"
+. "$(dirname "$0")/helpers.sh"
 
 for saving in in_place by_rename; do
   new_project $saving
+  write_plot
   [ $saving = in_place ] || echo 'read x < "$1"; echo $x > new; mv new "$2"' > plot.sh
   run sh plot.sh raw.csv chart
   correct
@@ -38,6 +39,7 @@ lists
 
 # A declared folder is the same input, whatever it has lost.
 new_project folder
+write_plot
 cp b.csv out
 run --in out sh plot.sh raw.csv chart
 rm out/b.csv

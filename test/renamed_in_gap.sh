@@ -1,7 +1,7 @@
 #!/bin/sh
 # A result that's renamed while the recorder can't see it stays on the list.
 set -eu
-. "$(dirname "$0")/analysis_helpers.sh"
+. "$(dirname "$0")/helpers.sh"
 
 new_project stopped
 run sort raw.csv > out/s

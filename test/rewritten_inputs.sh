@@ -1,7 +1,7 @@
 #!/bin/sh
 # A correction counts though the input was written during the run too.
 set -eu
-. "$(dirname "$0")/analysis_helpers.sh"
+. "$(dirname "$0")/helpers.sh"
 
 # It holds the file until the recorder has answered a question, so that it's surely seen.
 new_tidy_project() {
@@ -20,7 +20,7 @@ tidy sum
 run sort sum > sum2
 lists
 correct
-same "$(wmtf stale . | sed 's/ by #.*//')" "sum2: possibly stale, as raw.csv was replaced
+same "$(listed)" "sum2: possibly stale, as raw.csv was replaced
 sum: possibly stale, as raw.csv was replaced"
 contains "$(wmtf why sum)" "since then, raw.csv was replaced"
 tidy sum
@@ -29,7 +29,7 @@ lists
 tidy again
 lists
 run sed -i s/1/9/ raw.csv
-lists again sum sum2
+lists again sum2 sum
 
 # A correction may be made under a new name, or be moved into place.
 new_tidy_project renamed
@@ -55,6 +55,7 @@ lists log
 
 # The script never writes its input, but that's corrected during two runs in a row.
 new_project corrected_twice
+write_plot
 mkfifo "$top/read" "$top/go"
 echo "read x < \"\$1\"; echo > $top/read; read _ < $top/go; echo \$x" > model
 model() {

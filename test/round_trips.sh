@@ -1,7 +1,7 @@
 #!/bin/sh
 # A file isn't stale for having replaced the version that it descends from.
 set -eu
-. "$(dirname "$0")/analysis_helpers.sh"
+. "$(dirname "$0")/helpers.sh"
 
 for is_declared in "" yes; do
   new_project "unpacked$is_declared"
