@@ -5,12 +5,12 @@ import ./wording { Wording }
 import ./worlds { Step, World, busy_steps }
 
 fn ancestors(story: Story, path: Str) -> List<Text> {
-  lineage = Ancestry.of(story.history).lineage(story.version(path))
+  lineage = story.ancestry().lineage(story.version(path))
   lineage.versions[1..].map(id => story.history.versions[id].path)
 }
 
 fn doubts(story: Story, path: Str) -> List<Doubt> {
-  Ancestry.of(story.history).lineage(story.version(path)).doubts.keys()
+  story.ancestry().lineage(story.version(path)).doubts.keys()
 }
 
 test "an ancestry goes back through every step, and has no doubts if all was seen" {
@@ -234,7 +234,7 @@ test "a new file doesn't hold what its run only read once that was finished" {
   story.save_slowly(run, "temporary")
   story.read(run, "out")
   story.note(:moved("temporary", "out"))
-  expect not Ancestry.of(story.history).lineage(story.version("out")).versions.has(unread)
+  expect not story.ancestry().lineage(story.version("out")).versions.has(unread)
 }
 
 test "nor does it hold what another run may have written since its own run read the file" {
@@ -287,7 +287,7 @@ test "an ancestry has all that was seen, nothing without evidence, and a doubt w
   steps: List<Step>,
 ) {
   world = World.after(busy_steps(seed) + steps)
-  ancestry = Ancestry.of(world.story.history)
+  ancestry = world.story.ancestry()
   for id, _ in world.contents {
     lineage = ancestry.lineage(id)
     expect Set.of(lineage.versions).has_all(Set.of(world.known_ancestry(id)))
@@ -331,7 +331,7 @@ test "a result has every doubt that its ancestors deserve, and none about anothe
   steps: List<Step>,
 ) {
   world = World.after(busy_steps(seed) + steps)
-  ancestry = Ancestry.of(world.story.history)
+  ancestry = world.story.ancestry()
   for _, id in world.files {
     lineage = ancestry.lineage(id)
     for other, _ in world.contents {
@@ -353,7 +353,7 @@ test "a doubt names just the runs through which unrecorded data may have reached
   steps: List<Step>,
 ) {
   world = World.after(busy_steps(seed) + steps)
-  (history, ancestry) = (world.story.history, Ancestry.of(world.story.history))
+  (history, ancestry) = (world.story.history, world.story.ancestry())
   words = Wording { history, here: "/p", zone: Zone.new_utc() }
   for _, id in world.files {
     lineage = ancestry.lineage(id)

@@ -1,8 +1,6 @@
 // What `stale` says of a run's other results, when an input that it rewrote changes again.
-import ./ancestry { Ancestry }
 import ./history { RunId }
 import ./observations { Holder, ReadEvidence }
-import ./staleness
 import ./stories { Story, stamp_after }
 
 type Reading = seen | named | named_by_child | named_after_writing
@@ -27,10 +25,6 @@ fn Story.tidy(edit self, path: Str, reading: Reading, saving: Saving, result: St
 fn Story.put_in_place(edit self, run: RunId, path: Str) {
   @save_slowly(run, "temporary")
   @note(:moved("temporary", path))
-}
-
-fn Story.is_listed(self, path: Str) -> Bool {
-  staleness.findings(Ancestry.of(@history)).has(@version(path))
 }
 
 type Later =

@@ -1,11 +1,9 @@
 // What the answers say of runs with declarations.
 import random
-import ./ancestry { Ancestry }
 import ./declarations { Declarations, DeclaredInput, Outputs }
 import ./history { RunId }
 import ./listings { Covered, Listing, Root }
 import ./observations { Holder, Launch }
-import ./staleness
 import ./stories { Story, no_leader, stamp_after }
 
 // What a file's or a folder's name covers, going by the history.
@@ -48,7 +46,7 @@ fn with_stale_total() -> Story {
 }
 
 fn Story.verdict(self, path: Str) -> Text {
-  match staleness.findings(Ancestry.of(@history)).get(@version(path)) {
+  match @findings().get(@version(path)) {
     none => "fresh"
     some(:stale(confidence, _)) => confidence.name
     some(_) => "can't tell"

@@ -38,10 +38,14 @@ fn Rig.settle(edit self) {
   expect @files.is_settled()
 }
 
+fn Rig.begin(edit self) -> RunId {
+  @journal.note(:run_began(Launch { command: ["tool"], folder: "/p", leader: no_leader }))
+  @journal.history.active.last() else panic("a run has just begun")
+}
+
 fn Rig.run(edit self, work: fn() fails io.Error) -> RunId {
   @round()
-  @journal.note(:run_began(Launch { command: ["tool"], folder: "/p", leader: no_leader }))
-  run = @journal.history.active[0]
+  run = @begin()
   work()
   @round()
   @journal.note(:run_ended(run))
@@ -112,7 +116,7 @@ test "a restart keeps the explanation of an untouched file, and of no other" {
 
 test "a look that's ahead of the events isn't recorded if those are then lost" {
   var rig = Rig.start()
-  rig.journal.note(:run_began(Launch { command: ["tool"], folder: "/p", leader: no_leader }))
+  _ = rig.begin()
   overwrite("/p/out", "x")
   _ = rig.files.catch_up(edit rig.journal)
   overwrite("/p/out", "y")
@@ -312,8 +316,7 @@ test "whatever happens, the history ends up with the disk's files and their true
 ) {
   var rig = Rig.start()
   for steps in runs.first_items(3) {
-    rig.journal.note(:run_began(Launch { command: ["tool"], folder: "/p", leader: no_leader }))
-    run = rig.journal.history.active[0]
+    run = rig.begin()
     for step in steps {
       match step {
         // A file holds the number of the run that wrote it.
@@ -359,11 +362,6 @@ fn Rig.pass(edit self, time: Duration) {
     @round()
     _ = tasks.sleep(25ms)
   }
-}
-
-fn Rig.begin(edit self) -> RunId {
-  @journal.note(:run_began(Launch { command: ["tool"], folder: "/p", leader: no_leader }))
-  @journal.history.active.last() else panic("a run has just begun")
 }
 
 test "at any pace, a file that's kept open adds under 20 KB a minute to the journal" {

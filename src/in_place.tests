@@ -1,15 +1,9 @@
 // What `stale` says of a result that's changed in place, against models of what the file holds.
 import random
-import ./ancestry { Ancestry }
 import ./history { RunId, VersionId }
 import ./observations { Holder }
-import ./staleness
 import ./stories { Story, stamp_after }
 import ./worlds { File, Step, World, busy_steps }
-
-fn Story.is_listed(self, path: Str) -> Bool {
-  staleness.findings(Ancestry.of(@history)).has(@version(path))
-}
 
 // Begins a run, with the files that its command line names.
 fn Story.launch(edit self, command: Str) -> RunId {

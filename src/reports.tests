@@ -86,7 +86,7 @@ test "a name can't add a line to a report, or control the terminal" {
 
 test "the reports print every ancestor, doubt, candidate and stale result" (seed: u32) {
   world = World.after(busy_steps(seed))
-  (words, ancestry) = (world.story.words(), Ancestry.of(world.story.history))
+  (words, ancestry) = (world.story.words(), world.story.ancestry())
   found = staleness.findings(ancestry)
   for file, id in world.files {
     report = explain(words, id, :every_step)

@@ -1,9 +1,7 @@
 // What `stale` says when files are made from each other in circles, against a model of what each
 // one holds.
 import random
-import ./ancestry { Ancestry }
 import ./history { VersionId }
-import ./staleness
 import ./stories { Story }
 import ./worlds { File }
 
@@ -57,7 +55,7 @@ test "a file is listed just if it holds an old version other than through that o
       }
     }
 
-    found = staleness.findings(Ancestry.of(story.history))
+    found = story.findings()
     for file in File.all {
       id = story.history.current(file.name) else continue
       expect found.has(id) == (held.get(file)?.has_any(replaced) else false)

@@ -4,7 +4,7 @@ import ./worlds { File, Step, Use, World, busy_steps }
 
 // The findings about the files that exist, such as "chart: seen from station".
 fn summary(story: Story) -> List<Text> {
-  findings(Ancestry.of(story.history))
+  story.findings()
     .filter_map((id, finding) => {
       if not story.history.is_current(id) { return none }
       path = story.history.versions[id].path
@@ -118,7 +118,7 @@ test "a correction counts whenever it's made, wherever the file came from, and w
   }
 
   if end == "after it" { story.end(run) }
-  expect findings(Ancestry.of(story.history)).get(story.version("chart")) is some(:stale(_, _))
+  expect story.findings().get(story.version("chart")) is some(:stale(_, _))
 }
 
 fn Story.write(edit self, path: Str, is_kept_open: Bool) {
@@ -420,7 +420,7 @@ test "a correction reaches all that's known to come from it" (seed: u32, steps: 
   corrected = each(File.all)
   source = world.files.get(corrected) else return
   world.play(:edit_by_hand(corrected))
-  ancestry = Ancestry.of(world.story.history)
+  ancestry = world.story.ancestry()
   found = findings(ancestry)
   for file, id in world.files {
     if file == corrected { continue }  // It may still hold the version that it replaced.
@@ -445,7 +445,7 @@ test "no result is called stale unless an input was replaced, or surely so unles
   steps: List<Step>,
 ) {
   world = World.after(busy_steps(seed) + steps)
-  for id, finding in findings(Ancestry.of(world.story.history)) {
+  for id, finding in world.story.findings() {
     match finding {
       // Here a file is only written after it's read by its own maker, which may be in doubt.
       :stale(confidence, Change { successor: none, .. }) => {

@@ -1,8 +1,10 @@
 // Builds a history in the words of a story, for the tests of every module.
 import system { FileTime }
-import ./stamps { Stamp }
+import ./ancestry { Ancestry }
 import ./history { History, RunId, VersionId }
 import ./observations { Holder, Launch, Leader, Observation, ReadEvidence }
+import ./staleness { Finding }
+import ./stamps { Stamp }
 
 pub const no_leader = Leader { pid: 0, start: 0, token: "" }
 
@@ -65,6 +67,9 @@ pub fn Story.version(self, path: Str) -> VersionId {
 }
 
 pub fn Story.makers(self, path: Str) -> List<RunId> { @history.makers(@version(path)) }
+pub fn Story.ancestry(self) -> Ancestry { Ancestry.of(@history) }
+pub fn Story.findings(self) -> Map<VersionId, Finding> { staleness.findings(@ancestry()) }
+pub fn Story.is_listed(self, path: Str) -> Bool { @findings().has(@version(path)) }
 
 // A whole run, in which every read and the write are sampled.
 pub fn Story.derive(edit self, inputs: [Str], output: Str) -> ignorable RunId {
