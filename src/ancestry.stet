@@ -1,11 +1,12 @@
 // Works out what went into each version, and the doubts about that.
 part lemmas/ancestry
 
+import ./changes { Change }
 import ./contributions { Contribution, contributions_to, has_makers_inputs, is_within }
 import ./declarations { DeclaredInput }
 import ./drift { Drift, drift_of }
 import ./history { GapId, History, RunId, Version, VersionId }
-import ./inputs { Change, Confidence, Input, are_judged, inputs_by_run }
+import ./inputs { Confidence, Input, are_judged, inputs_by_run }
 import ./remains { Remains, is_afresh, keeps_contents, remains_by_version }
 import ./reruns { Reruns }
 import ./spread {
@@ -151,9 +152,9 @@ fn last_drafts_in(history: History) -> Map<VersionId, VersionId> {
 // The node of the version that took a changed input's place. The change doesn't outdate that, or
 // anything by way of it.
 pub fn Ancestry.replacement(self, change: Change) -> Size? {
-  claim @is_version(result) and (result is none or change.successor is not none)
+  claim @is_version(result) and (result is none or change.successor() is not none)
 
-  successor = try change.successor
+  successor = try change.successor()
   id = @last_drafts.get(successor) else successor
 
   // The claims ask this of every conceivable change, so a panic here would make them say nothing.
@@ -533,7 +534,7 @@ fn Ancestry.add_input_doubts(
 }
 
 fn Ancestry.unreported_change(self, input: Input) -> GapId? {
-  for successor in input.changes.filter_map(change => change.successor) {
+  for successor in input.changes.filter_map(change => change.successor()) {
     :gap(gap) = @history.versions[successor].origin else continue
     if @history.gaps[gap].cause is :unreported { return gap }
   }

@@ -1,7 +1,7 @@
 // Compares what a run's declared inputs covered at launch with what they cover now. What has become
 // of a file that the history has a version for is judged with the run's other inputs.
+import ./changes { Change, Difference }
 import ./history { History, Run }
-import ./inputs { Change, Difference }
 import ./listings { Covered, Listing }
 import ./paths
 
@@ -9,7 +9,7 @@ import ./paths
 pub data Drift { changes: List<(Size, Change)> = [], unreachable: List<Size> = [] }
 
 pub spec fn Drift.has_no_successor(self) -> Bool {
-  every entry in @changes { entry.1.successor is none }
+  every entry in @changes { entry.1.successor() is none }
 }
 
 pub fn drift_of(history: History, run: Run) -> Drift {
@@ -41,7 +41,7 @@ fn compare(history: History, run: Run, then: Listing, now: Listing) -> Compariso
     has_names_of(then, now) and (result.is_partial or has_names_of(now, then))
   }
 
-  claim every change in result.changes { change.successor is none }
+  claim every change in result.changes { change.successor() is none }
 
   if is_unplugged(history, then, now) { return Comparison { is_partial: true } }
   var changes = List<Change>()
@@ -99,5 +99,5 @@ fn positions_by_name(listing: Listing) -> Map<Text, Size> {
 }
 
 fn difference_at(name: Str, difference: Difference) -> Change {
-  Change { path: name, successor: none, confidence: difference.confidence, difference }
+  Change { name, kind: :drifted(difference), confidence: difference.confidence }
 }

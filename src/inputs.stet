@@ -1,4 +1,5 @@
 // Decides which of a run's reads were inputs, and whether each has changed since.
+import ./changes { Change, ChangeKind }
 import ./corrections { Corrections, Excused, Place, places_of_twins }
 import ./history { Destination, History, Read, RunId, Version, VersionId }
 import ./remains { Remains }
@@ -31,28 +32,8 @@ pub fn Input.counts(self, least: Confidence) -> Bool {
 // Whether a change to it outdates the run's results, at least this surely. A file that was taken
 // for an output may have been an input after all, if it's corrected afterward.
 pub fn Input.is_outdated_by(self, change: Change, least: Confidence) -> Bool {
-  (@role != :output or change.rewritten is not none)
+  (@role != :output or change.kind is :corrected_later(_, _))
     and min(@confidence.rank, change.confidence.rank) >= least.rank
-}
-
-// What has happened to an input since it was read. `successor` is the version that took its place
-// at `path`, or none if the same version was written to again. But if there's a `destination`, then
-// `path` is a name that now leads there, and `successor` is what the run may have put there. And if
-// there's a `difference`, then `path` is a name that a declaration covers, or did. If the input was
-// `rewritten` at a path during its run, then `successor` is a later change to what was left there.
-pub data Change {
-  path: Text,
-  successor: VersionId?,
-  confidence: Confidence,
-  destination: Text? = none,
-  difference: Difference? = none,
-  rewritten: Text? = none,
-}
-
-pub table Difference | confidence: Confidence {
-  added              | :seen
-  removed            | :seen
-  changed            | :probable  // Nothing watched the file, so this goes by its stamp.
 }
 
 // The paths at which each run updated a file.
@@ -100,31 +81,26 @@ spec fn is_fair(history: History, run: Size, input: Input) -> Bool {
 spec fn are_grounded(history: History, read: Read, changes: [Change]) -> Bool {
   version = history.versions.get(Int(read.version)) else return false
   every change in changes {
-    match (change.destination, change.successor) {
-      (some(_), _) => is_repointing(history, read, change)
-      (none, some(_)) if change.rewritten is not none or version.twin is not none =>
-        is_on_record(history, change)
-      (none, some(next)) if read.evidence is :declared =>
-        comes_after(history, change.path, read.version, next)
-      (none, some(next)) => history.follows(change.path, read.version, next)
-      (none, none) => version.last_write > read.first
+    match change.kind {
+      :written_again => version.last_write > read.first
+      :replaced(next) if version.twin is not none => has_been_at(history, change.name, next)
+      :replaced(next) if read.evidence is :declared =>
+        comes_after(history, change.name, read.version, next)
+      :replaced(next) => history.follows(change.name, read.version, next)
+      :corrected_later(next, _) => has_been_at(history, change.name, next)
+      :repointed(to, _) => is_repointing(history, read, change.name, to)
+      :drifted(_) => false
     }
   }
 }
 
-// Whether its successor has been at its path.
-spec fn is_on_record(history: History, change: Change) -> Bool {
-  change.destination is none
-    and change.successor is some(next)
-    and history.names.get(change.path) is some(name)
-    and name.versions.has(next)
+spec fn has_been_at(history: History, path: Str, id: VersionId) -> Bool {
+  history.names.get(path) is some(name) and name.versions.has(id)
 }
 
-spec fn is_repointing(history: History, read: Read, change: Change) -> Bool {
-  destination = history.destinations.get(change.path) else return false
-  read.names().has(change.path)
-    and change.destination == destination.path
-    and destination.path != read.path
+spec fn is_repointing(history: History, read: Read, name: Str, to: Str) -> Bool {
+  destination = history.destinations.get(name) else return false
+  read.names().has(name) and to == destination.path and to != read.path
 }
 
 spec fn notices_repointing(history: History, run: Size, read: Read, changes: [Change]) -> Bool {
@@ -139,10 +115,7 @@ spec fn notices_name(
   changes: [Change],
 ) -> Bool {
   not leads_elsewhere(history, run, read, name) or any change in changes {
-    change.path == name
-      and change.destination is not none
-      and change.successor is none
-      and change.confidence is :seen
+    change.name == name and change.kind is :repointed(_, none) and change.confidence is :seen
   }
 }
 
@@ -176,10 +149,8 @@ spec fn notices_corrections(history: History, run: Size, read: Read, changes: [C
 spec fn has_replacement(changes: [Change], read: Read, least: Confidence) -> Bool {
   any change in changes {
     change.confidence.rank >= least.rank
-      and change.path == read.path
-      and change.successor is not none
-      and change.destination is none
-      and change.rewritten is none
+      and change.name == read.path
+      and change.kind is :replaced(_)
   }
 }
 
@@ -187,7 +158,7 @@ spec fn notices_later_write(history: History, run: Size, read: Read, changes: [C
   version = history.versions.get(Int(read.version)) else return false
   version.last_write <= read.first
     or (if read.evidence is :declared { read.is_updated } else { was_seen_writing(version, run) })
-    or any change in changes { change.successor is none and change.destination is none }
+    or any change in changes { change.kind is :written_again }
 }
 
 pub spec fn was_seen_writing(version: Version, run: Size) -> Bool {
@@ -277,7 +248,7 @@ fn judge(
   if version.last_write > read.first and not is_own {
     // If the run is a candidate, the later write may well have been its own.
     confidence: Confidence = if makers.has(run) { :possible } else { :probable }
-    input.changes.push(Change { path: version.path, successor: none, confidence })
+    input.changes.push(Change { name: version.path, kind: :written_again, confidence })
   }
 
   // If it has been renamed since, it can be replaced under any of those names.
@@ -346,7 +317,7 @@ fn judge(
 
     if may_be_output and read.evidence is :named { input.confidence = :possible }
     confidence: Confidence = if may_be_output or may_be_scratch { :possible } else { :seen }
-    input.changes.push(Change { path, successor, confidence })
+    input.changes.push(Change { name: path, kind: :replaced(successor), confidence })
   }
 
   // What has happened at the input's own paths has been judged above.
@@ -378,7 +349,9 @@ fn judge(
 // An input that was renamed in a gap can be replaced under the names that it has had since, too.
 fn changes_to_twins(history: History, id: VersionId, judged_paths: [Text]) -> List<Change> {
   claim every change in result {
-    is_on_record(history, change) and history.versions[id].twin is not none
+    change.kind is :replaced(next)
+      and has_been_at(history, change.name, next)
+      and history.versions[id].twin is not none
   }
 
   var changes = List<Change>()
@@ -386,7 +359,7 @@ fn changes_to_twins(history: History, id: VersionId, judged_paths: [Text]) -> Li
   for Place { version: twin, path } in places_of_twins(history, id) {
     if judged_paths.has(path) { continue }
     successor = history.successor_at(path, twin) else continue
-    changes.push(Change { path, successor, confidence: :probable })
+    changes.push(Change { name: path, kind: :replaced(successor), confidence: :probable })
   }
 
   changes
@@ -400,7 +373,7 @@ fn changes_after_run(
   excused: Excused?,
 ) -> List<Change> {
   claim every change in result {
-    is_on_record(history, change) and change.rewritten is not none
+    change.kind is :corrected_later(next, _) and has_been_at(history, change.name, next)
   }
 
   var changes = List<Change>()
@@ -408,7 +381,8 @@ fn changes_after_run(
   for start in rewritten {
     for Place { version: last, path } in corrections.after(history, reruns, start, whose) {
       successor = history.successor_at(path, last) else panic("a correction has replaced it")
-      changes.push(Change { path, successor, confidence: :possible, rewritten: start.path })
+      kind = ChangeKind.corrected_later(successor, rewritten_at: start.path)
+      changes.push(Change { name: path, kind, confidence: :possible })
     }
   }
 
@@ -432,10 +406,8 @@ fn excused_after_run(history: History, reruns: Reruns, run: RunId, read: Read) -
 // Returns none if a declared input has only been put back, or updated by the run and later ones.
 fn declared_change(history: History, run: RunId, read: Read, path: Str) -> Change? {
   claim if result is some(change) {
-    change.path == path
-      and change.destination is none
-      and change.rewritten is none
-      and change.successor is some(next)
+    change.name == path
+      and change.kind is :replaced(next)
       and comes_after(history, path, read.version, next)
   }
 
@@ -454,14 +426,18 @@ fn declared_change(history: History, run: RunId, read: Read, path: Str) -> Chang
   // If the file was still open at launch, the update is part of the version that was read.
   has_written = may_be_own or history.makers(read.version).has(run)
   if not (read.is_updated and path == read.path and has_written) {
-    return Change { path, successor, confidence: if may_be_own { :possible } else { :seen } }
+    return Change {
+      name: path,
+      kind: :replaced(successor),
+      confidence: if may_be_own { :possible } else { :seen },
+    }
   }
 
   correction = try later.first_where(id => {
     not history.makers(id).any(maker => history.runs[maker].launch.declared.updated.has(path))
   })
 
-  Change { path, successor: correction, confidence: :seen }
+  Change { name: path, kind: :replaced(correction), confidence: :seen }
 }
 
 // A file gets a new version if it comes back from outside the watched folders, or moves in a gap.
@@ -507,7 +483,7 @@ fn repointing(
 
   if is_own_change { return none }
   confidence: Confidence = if successor is none { :seen } else { :possible }
-  Change { path: name, successor, confidence, destination: destination.path }
+  Change { name, kind: :repointed(destination.path, successor), confidence }
 }
 
 // The first version at a path that a run may have made.

@@ -99,7 +99,7 @@ fn Page.add_layer(edit self, made: VersionId, part: Contribution) {
     for change in input.changes {
       if not input.is_outdated_by(change, :possible) { continue }
       if staleness.is_update_of(words.history, input.read, change, Int(made)) { continue }
-      if change.successor != made { @add(2, "since then, {words.change(change)}") }
+      if change.successor() != made { @add(2, "since then, {words.change(change)}") }
     }
   }
 

@@ -4,12 +4,13 @@ part lemmas/promises
 import ./ancestry {
   Ancestry, descends_from_itself, descends_further, descent_is_inherited, paths_are_descent,
 }
+import ./changes { Change }
 import ./contributions { Contribution, is_within }
 import ./drift { Drift }
 import ./flood { Flood, has_found_all }
 import ./history { GapId, History, Read, RunId, VersionId }
 import ./inputs {
-  Change, Confidence, Input, are_judged, is_corrected, is_declared_and_replaced, leads_elsewhere,
+  Confidence, Input, are_judged, is_corrected, is_declared_and_replaced, leads_elsewhere,
   may_be_corrected, was_seen_writing,
 }
 import ./remains { is_afresh }
@@ -131,19 +132,22 @@ spec fn has_change(inputs: [Input], position: Size, change: Change, least: Confi
 // A file that's updated in place isn't out of date for having replaced its own input, and one that
 // was open for reading as it was made isn't its own input.
 fn is_spared(history: History, read: Read, change: Change, node: Size) -> Bool {
-  Int(read.version) == node or match change.successor {
-    some(id) => Int(id) == node or is_update_of(history, read, change, node)
-    none => change.destination is none
-      and read.evidence != :declared
-      and has_caught_up(history, read, node)
+  if Int(read.version) == node { return true }
+  if change.kind is :written_again {
+    return read.evidence != :declared and has_caught_up(history, read, node)
   }
+
+  change.successor() is some(id) and (Int(id) == node or is_update_of(history, read, change, node))
 }
 
 // What comes after an update outdates the run's other results, but not the updated file.
 pub fn is_update_of(history: History, read: Read, change: Change, node: Size) -> Bool {
-  if change.rewritten is some(path) { return history.versions.get(node)?.has_had(path) == true }
+  if change.kind is :corrected_later(_, rewritten_at) {
+    return history.versions.get(node)?.has_had(rewritten_at) == true
+  }
+
   read.is_updated
-    and change.path == read.path
+    and change.name == read.path
     and history.names.get(read.path) is some(name)
     and name.versions.any(id => Int(id) == node)
 }

@@ -9,7 +9,7 @@ fn summary(story: Story) -> List<Text> {
       if not story.history.is_current(id) { return none }
       path = story.history.versions[id].path
       match finding {
-        :stale(confidence, change) => "{path}: {confidence} from {change.path}"
+        :stale(confidence, change) => "{path}: {confidence} from {change.name}"
         :unknown(_) => "{path}: unknown"
         :unreachable(_, _) => "{path}: unreachable"
       }
@@ -448,14 +448,14 @@ test "no result is called stale unless an input was replaced, or surely so unles
   for id, finding in world.story.findings() {
     match finding {
       // Here a file is only written after it's read by its own maker, which may be in doubt.
-      :stale(confidence, Change { successor: none, .. }) => {
+      :stale(confidence, Change { kind: :written_again, .. }) => {
         expect confidence is :possible
         expect world.conceivable_ancestry(id).any(other => {
           world.contents[other].is_sampled and world.story.history.makers(other).size > 1
         })
       }
       // The run may have rewritten its input, and then something else replaced that.
-      :stale(confidence, Change { successor: some(next), rewritten: some(_), .. }) => {
+      :stale(confidence, Change { kind: :corrected_later(next, _), .. }) => {
         expect confidence is :possible
         expect world.conceivable_ancestry(id).any(ancestor => {
           world.uses_behind(ancestor, false).any(used => {
@@ -471,7 +471,7 @@ test "no result is called stale unless an input was replaced, or surely so unles
         expect world.conceivable_ancestry(id, is_sure).any(ancestor => {
           world.uses_behind(ancestor, is_sure).any(used => {
             world.is_outdated(used, ancestor)
-              and used.successors.any(next => next == change.successor)
+              and used.successors.any(next => next == change.successor())
           })
         })
       }

@@ -3,8 +3,9 @@ import printf
 import shlex
 import zone { Zone }
 import ./ancestry { Doubt }
+import ./changes { Change, Difference }
 import ./history { GapId, History, RunId, VersionId }
-import ./inputs { Change, Confidence, Difference }
+import ./inputs { Confidence }
 import ./paths
 import ./staleness { Finding }
 
@@ -93,13 +94,13 @@ fn Wording.declared(self, run: RunId, given: Str) -> Text {
 }
 
 pub fn Wording.change(self, change: Change) -> Text {
-  name = @path(change.path)
-  if change.difference is some(difference) { return "{name} {difference_label(difference)}" }
-  match (change.destination, change.successor) {
-    (some(path), _) if path == change.path => "{name} is now another file"
-    (some(path), _) => "{name} now leads to {@path(path)}"
-    (none, some(id)) => "{name} was replaced by #{number(Int(id))}"
-    (none, none) => "{name} was written to again"
+  name = @path(change.name)
+  match change.kind {
+    :written_again => "{name} was written to again"
+    :replaced(id) | :corrected_later(id, _) => "{name} was replaced by #{number(Int(id))}"
+    :repointed(path, _) if path == change.name => "{name} is now another file"
+    :repointed(path, _) => "{name} now leads to {@path(path)}"
+    :drifted(difference) => "{name} {difference_label(difference)}"
   }
 }
 
