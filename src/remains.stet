@@ -274,7 +274,8 @@ fn Rewrite.redoes(self, run: RunId, made: VersionId) -> Bool {
   @runs.any(later => later == run or @is_rerun(later, run, made))
 }
 
-// With other inputs, a run of the same tool may have added to the file, as `tar -r` does.
+// With other inputs, a run of the same tool may have added to the file, as `tar -r` does. A yes
+// takes work out of the file, so this asks for more than `Reading.writes_again_unread` does.
 fn Rewrite.is_rerun(self, later: RunId, run: RunId, made: VersionId) -> Bool {
   (version, before) = (@history.versions[@id], @history.versions[made])
   if not @reruns.repeats(later, run) or not @reruns.covers(later, run, before) { return false }

@@ -20,18 +20,21 @@ spec fn is_fair(history: History, run: Size, input: Input) -> Bool {
 }
 
 spec fn are_grounded(history: History, read: Read, changes: [Change]) -> Bool {
+  Int(read.version) < history.versions.size
+    and every change in changes { is_grounded(history, read, change) }
+}
+
+spec fn is_grounded(history: History, read: Read, change: Change) -> Bool {
   version = history.versions.get(Int(read.version)) else return false
-  every change in changes {
-    match change.kind {
-      :written_again => version.last_write > read.first
-      :replaced(next) if version.twin is not none => has_been_at(history, change.name, next)
-      :replaced(next) if read.evidence is :declared =>
-        comes_after(history, change.name, read.version, next)
-      :replaced(next) => history.follows(change.name, read.version, next)
-      :corrected_later(next, _) => has_been_at(history, change.name, next)
-      :repointed(to, _) => is_repointing(history, read, change.name, to)
-      :drifted(_) => false
-    }
+  match change.kind {
+    :written_again => version.last_write > read.first
+    :replaced(next) if version.twin is not none => has_been_at(history, change.name, next)
+    :replaced(next) if read.evidence is :declared =>
+      comes_after(history, change.name, read.version, next)
+    :replaced(next) => history.follows(change.name, read.version, next)
+    :corrected_later(next, _) => has_been_at(history, change.name, next)
+    :repointed(to, _) => is_repointing(history, read, change.name, to)
+    :drifted(_) => false
   }
 }
 
@@ -85,6 +88,19 @@ spec fn notices_corrections(history: History, run: Size, read: Read, changes: [C
   (has_replacement(changes, read, :seen) or not is_corrected(history, run, read))
     and (has_replacement(changes, read, :possible)
       or not (may_be_corrected(history, run, read) or is_declared_and_replaced(history, read)))
+}
+
+// The same of an input's replacements, of which the first is at the path that was read.
+spec fn begins_with_correction(
+  history: History,
+  run: Size,
+  read: Read,
+  replacements: [Replacement],
+) -> Bool {
+  match replacements.first()?.verdict {
+    some(:correction(change)) => notices_corrections(history, run, read, [change])
+    else => notices_corrections(history, run, read, [])
+  }
 }
 
 spec fn has_replacement(changes: [Change], read: Read, least: Confidence) -> Bool {
