@@ -307,25 +307,25 @@ fn Ancestry.version_edges(self, node: Size, least: Confidence) -> List<Size> {
   sources
 }
 
-// Returns, for each version, one of `suspects` that it descends from, or none if there's none.
-pub fn Ancestry.find_ancestors_among(self, suspects: [Size], least: Confidence) -> List<Size?> {
+// Returns, for each version, one of `suspects` that it may descend from, or none if there's none.
+pub fn Ancestry.find_ancestors_among(self, suspects: [Size]) -> List<Size?> {
   proved require every suspect in suspects { suspect < @contributions.size }
   claim result.size >= @contributions.size
   claim every node in 0..@contributions.size {
     match result[node] {
-      some(suspect) => suspects.has(suspect) and @descends(node, suspect, least, none)
-      none => every suspect in suspects { not @descends(node, suspect, least, none) }
+      some(suspect) => suspects.has(suspect) and @descends(node, suspect, :possible, none)
+      none => every suspect in suspects { not @descends(node, suspect, :possible, none) }
     }
   }
 
-  edges = @edges(least)
+  edges = @edges(:possible)
   users = reversed(edges)
   prove every node in 0..@contributions.size {
     every suspect in suspects {
-      leads_to(users, suspect, node, none) == @descends(node, suspect, least, none)
+      leads_to(users, suspect, node, none) == @descends(node, suspect, :possible, none)
     }
   } by {
-    paths_are_descent(self, edges, least, node, suspect, none)
+    paths_are_descent(self, edges, :possible, node, suspect, none)
     paths_turn_around(edges, users, node, suspect)
   }
 

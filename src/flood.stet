@@ -1,5 +1,6 @@
 // Finds what's derived from many nodes in turn, where each search has a node that it can't enter.
 // What an earlier search has dealt with for good is skipped, so they seldom cost more than one.
+// Where there's no such node, spread.stet has a simpler search.
 import ./spread { Steps, are_opposite, has_edge, leads_back, leads_in, leads_to, reversed }
 
 pub type Flood {

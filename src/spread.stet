@@ -1,4 +1,6 @@
-// The one search that ancestry, doubt and staleness all travel by.
+// A plain search of a graph, from many nodes at once. It finds a version's ancestors, and the
+// results that are "can't tell". Staleness has a node to go around, so it uses flood.stet's search.
+// The claims of both are in terms of `leads_to`, below.
 part lemmas/spread
 
 // Returns, for each node, one of `starts` that leads to it, or none if none does. A node is a

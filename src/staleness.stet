@@ -36,9 +36,9 @@ pub fn findings(ancestry: Ancestry) -> Map<VersionId, Finding> {
   add_stale(ancestry, :probable, edit found)
   add_stale(ancestry, :possible, edit found)
   prove every id, finding in found { is_justified(ancestry, Int(id), finding) }
-  pass_on(ancestry, :possible, lost_in_gaps(ancestry), edit found)
+  add_cant_tell(ancestry, lost_in_gaps(ancestry), edit found)
   prove every id, finding in found { is_justified(ancestry, Int(id), finding) }
-  pass_on(ancestry, :possible, out_of_reach(ancestry), edit found)
+  add_cant_tell(ancestry, out_of_reach(ancestry), edit found)
   found
 }
 
@@ -159,19 +159,14 @@ fn has_caught_up(history: History, read: Read, node: Size) -> Bool {
     and input.last_write <= min(read.last, output.last_write)
 }
 
+// Adds the versions that are stale by links that can all be trusted at least this far.
 fn add_stale(ancestry: Ancestry, least: Confidence, edit found: Map<VersionId, Finding>) {
   proved require every _, finding in found {
     finding is :stale(confidence, _) and confidence.rank >= least.rank
   }
 
   claim misses_nothing(ancestry, found, least)
-  claim every id, finding in old found { found.get(id) == finding }
-  claim every id, finding in found {
-    (old found).has(id)
-      or (is_justified(ancestry, Int(id), finding)
-        and finding is :stale(confidence, _)
-        and confidence == least)
-  }
+  claim adds_stale(ancestry, least, old found, found)
 
   changes_by_run = ancestry.inputs.map(inputs => changes_to(inputs, least))
   var starts = List<Size>()
@@ -190,9 +185,9 @@ fn add_stale(ancestry: Ancestry, least: Confidence, edit found: Map<VersionId, F
   var flood = Flood.of(ancestry.edges(least))
   for at, node in reverse starts {
     invariant adds_stale(ancestry, least, old found, found)
-    invariant every done in starts[at..] { is_passed_on(ancestry, done, least, found) }
+    invariant every done in starts[at..] { has_all_stale_from(ancestry, done, least, found) }
 
-    pass_on_changes(ancestry, changes_by_run, node, least, edit flood, edit found)
+    add_stale_from_version(ancestry, changes_by_run, node, least, edit flood, edit found)
   }
 }
 
@@ -223,7 +218,7 @@ spec fn is_recorded(
   }
 }
 
-spec fn is_passed_on(
+spec fn has_all_stale_from(
   ancestry: Ancestry,
   node: Size,
   least: Confidence,
@@ -250,9 +245,9 @@ spec fn has_descendants(
   }
 }
 
-// What one change to a version's inputs doesn't reach, for the replacement that's in its way,
-// another may.
-fn pass_on_changes(
+// Adds what's stale for any change to one version's inputs. What one change doesn't reach, for the
+// replacement that's in its way, another may.
+fn add_stale_from_version(
   ancestry: Ancestry,
   changes_by_run: [List<(Size, Change)>],
   node: Size,
@@ -263,7 +258,8 @@ fn pass_on_changes(
   require node < ancestry.contributions.size
   proved require lists_all_changes(changes_by_run, ancestry, least)
   proved require is_recorded(ancestry, least, flood, found)
-  claim is_recorded(ancestry, least, flood, found) and is_passed_on(ancestry, node, least, found)
+  claim is_recorded(ancestry, least, flood, found)
+    and has_all_stale_from(ancestry, node, least, found)
   claim adds_stale(ancestry, least, old found, found)
 
   var tried = List<Size?>()
@@ -272,7 +268,7 @@ fn pass_on_changes(
     invariant every barrier in tried { has_descendants(ancestry, node, least, barrier, found) }
 
     change = first_change(ancestry, changes_by_run, node, least, tried) else return
-    pass_on_change(ancestry, change, node, least, edit flood, edit found)
+    add_stale_from_change(ancestry, change, node, least, edit flood, edit found)
     tried.push(ancestry.replacement(change))
   }
 
@@ -287,7 +283,8 @@ fn pass_on_changes(
   }
 }
 
-fn pass_on_change(
+// Adds what's stale for one of those changes.
+fn add_stale_from_change(
   ancestry: Ancestry,
   change: Change,
   node: Size,
@@ -320,10 +317,10 @@ fn pass_on_change(
   }
 }
 
-// Gives each finding to all that was derived from its version, and has no finding yet.
-fn pass_on(
+// Gives each "can't tell" to all that may have been derived from its version, and has no finding
+// yet.
+fn add_cant_tell(
   ancestry: Ancestry,
-  least: Confidence,
   starts: Map<Size, Finding>,
   edit found: Map<VersionId, Finding>,
 ) {
@@ -332,19 +329,19 @@ fn pass_on(
   claim every id: VersionId, start: Size {
     if Int(id) < ancestry.contributions.size
         and starts.has(start)
-        and ancestry.descends(Int(id), start, least, none) {
+        and ancestry.descends(Int(id), start, :possible, none) {
       found.has(id)
     }
   }
 
   claim every id, finding in found {
     (old found).has(id) or any start: Size {
-      starts.get(start) == finding and ancestry.descends(Int(id), start, least, none)
+      starts.get(start) == finding and ancestry.descends(Int(id), start, :possible, none)
     }
   }
 
   if starts.is_empty() { return }
-  sources = ancestry.find_ancestors_among(starts.keys(), least)
+  sources = ancestry.find_ancestors_among(starts.keys())
   for id: VersionId, _ in ancestry.history.versions {
     if sources[Int(id)] is some(start) and not found.has(id) { found[id] = starts[start] }
   }
