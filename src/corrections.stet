@@ -60,19 +60,19 @@ fn places_since(history: History, id: VersionId, path: Str) -> List<Place> {
   version = history.versions[id]
   earlier_renames = if version.arrival_at(path) is some(position) { position + 1 } else { 0 }
   version.names_since(path, earlier_renames).map(name => Place { version: id, path: name })
-    + places_of_twins(history, id)
+    + places_after_gap_renames(history, id)
 }
 
 // Where a version's file seems to have been since it was renamed in a gap.
-pub fn places_of_twins(history: History, id: VersionId) -> List<Place> {
+pub fn places_after_gap_renames(history: History, id: VersionId) -> List<Place> {
   var places = List<Place>(), last = id
-  while history.versions[last].twin is some(twin) {
-    version = history.versions[twin]
+  while history.versions[last].after_gap_rename is some(renamed) {
+    version = history.versions[renamed]
     for path in version.names_since(version.first_path(), 0) {
-      places.push(Place { version: twin, path })
+      places.push(Place { version: renamed, path })
     }
 
-    last = twin
+    last = renamed
   }
 
   places

@@ -7,13 +7,13 @@ import file_details
 import io
 import system
 import unix { Change }
+import ./gap_renames
 import ./history { History, VersionId }
 import ./identities
 import ./inodes { Inode, Inodes, Look }
 import ./journal { Journal }
 import ./observations { GapCause }
 import ./paths
-import ./strays
 import ./watcher { Event, Watcher }
 
 // New folders are listed until no more appear, but a program that keeps making them isn't waited
@@ -433,12 +433,12 @@ fn Files.find_all(
   sources: [Text],
   taken: Moment,
 ) {
-  former = strays.former_versions(journal.history, found, sources)
-  for _, id in former {
+  earlier = gap_renames.earlier_versions(journal.history, found, sources)
+  for _, id in earlier {
     @remove(edit journal, copy journal.history.versions[id].path)
   }
 
-  for (path, look) in found { @find(edit journal, path, look, former.get(path), taken) }
+  for (path, look) in found { @find(edit journal, path, look, earlier.get(path), taken) }
 }
 
 fn Files.find(
@@ -446,17 +446,17 @@ fn Files.find(
   edit journal: Journal,
   path: Str,
   look: Look,
-  former: VersionId?,
+  earlier: VersionId?,
   taken: Moment,
 ) {
   // A file's own rename changes its stamp, just as a change that keeps its size and time would.
-  if former is some(id)
+  if earlier is some(id)
       and journal.history.versions[id].stamp is some(before)
       and before != look.stamp
       and before.has_same_contents(look.stamp) {
     journal.note(:found_renamed(id, path, look.stamp))
   } else {
-    if former is some(id) { journal.note(:returned(id, path)) }
+    if earlier is some(id) { journal.note(:returned(id, path)) }
     journal.note(:found(path, look.stamp))
   }
 

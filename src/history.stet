@@ -82,11 +82,10 @@ pub data Version {
   overwrote: VersionId? = none,   // What the same file held before, if it was changed in place.
   gap_base: VersionId? = none,    // It was found as this after a gap, and changed in place since.
   fills_vacancy: Bool = false,    // It was found after a gap, at a path that had had no file.
-  // A rename in a gap can hide a change, so the file gets a new version. That's the old one's
-  // `twin`.
-  former: VersionId? = none,
-  original: VersionId? = none,  // The first in that line of twins.
-  twin: VersionId? = none,
+  // A rename in a gap can hide a change, so the file gets a new version. These join the two.
+  before_gap_rename: VersionId? = none,
+  after_gap_rename: VersionId? = none,
+  before_all_gap_renames: VersionId? = none,  // Where a line of such versions begins.
   is_appended: Bool = false,
   was_reopened: Bool = false,           // It was closed, and then written to again.
   was_closed_by_another: Bool = false,  // A witness's process still had it open after its close.
@@ -174,20 +173,20 @@ pub fn History.successor_at(self, path: Str, version: VersionId) -> VersionId? {
   claim @names.has(path) and @names[path].versions.has(version)
   claim match result {
     some(next) => @follows(path, version, next)
-    none =>
-      @names[path].versions.last() is some(last) and (last == version or @is_twin(last, version))
+    none => @names[path].versions.last() is some(last)
+      and (last == version or @is_gap_rename_of(last, version))
   }
 
   versions = @names[path].versions
   position = versions.find_last_where(other => other == version) else panic("it was at that path")
-  versions[position + 1..].first_where(id => not @is_twin(id, version))
+  versions[position + 1..].first_where(id => not @is_gap_rename_of(id, version))
 }
 
 // Whether a version seems to be an earlier one that was only renamed, in one gap or several.
-pub fn History.is_twin(self, id: VersionId, of: VersionId) -> Bool {
+pub fn History.is_gap_rename_of(self, id: VersionId, of: VersionId) -> Bool {
   later = @versions.get(Int(id)) else return false
   earlier = @versions.get(Int(of)) else return false
-  later.original is some(first) and first == (earlier.original else of)
+  later.before_all_gap_renames is some(first) and first == (earlier.before_all_gap_renames else of)
 }
 
 // The paths that exist now in a folder or below it.
@@ -384,7 +383,7 @@ fn History.change(edit self, at: Moment, observation: Observation) -> Bool {
     :stamped(path, stamp) => return @set_stamp(path, stamp)
     :gap(cause) => @add_gap(at, cause)
     :found(path, stamp) => return @find(at, path, stamp, none)
-    :found_renamed(former, path, stamp) => return @find(at, path, stamp, former)
+    :found_renamed(earlier, path, stamp) => return @find(at, path, stamp, earlier)
     :updated(run, path, stamp) => @runs[run].updates[path] = stamp
     :process_hidden(run) => {
       if @runs[run].first_hidden is not none { return false }
@@ -784,7 +783,13 @@ fn History.add_gap(edit self, at: Moment, cause: GapCause) {
   }
 }
 
-fn History.find(edit self, at: Moment, path: Str, stamp: Stamp, former: VersionId?) -> Bool {
+fn History.find(
+  edit self,
+  at: Moment,
+  path: Str,
+  stamp: Stamp,
+  before_gap_rename: VersionId?,
+) -> Bool {
   // The file keeps an old explanation only if it has the very stamp that was recorded with it.
   claim @current(path) is some(id)
     and if Int(id) < (old @versions).size {
@@ -799,21 +804,23 @@ fn History.find(edit self, at: Moment, path: Str, stamp: Stamp, former: VersionI
   }
 
   gap = GapId.at(@gaps, @gaps.size - 1)
-  is_first_look = known is none and former is none and @gaps[gap].cause is :not_watched(_)
+  is_first_look =
+    known is none and before_gap_rename is none and @gaps[gap].cause is :not_watched(_)
   origin: Origin = if is_first_look { :already_there } else { :gap(gap) }
   fills_vacancy = @current(path) is none and is_blackout(@gaps[gap].cause)
-  original = former.map(earlier => @versions[earlier].original else earlier)
   id = @add_version(Version {
     path,
     began: at,
     last_write: @tick,
     origin,
     fills_vacancy,
-    former,
-    original,
+    before_gap_rename,
+    before_all_gap_renames: before_gap_rename.map(
+      earlier => @versions[earlier].before_all_gap_renames else earlier
+    ),
   })
 
-  if former is some(earlier) { @versions[earlier].twin = id }
+  if before_gap_rename is some(earlier) { @versions[earlier].after_gap_rename = id }
   true
 }
 

@@ -2,7 +2,7 @@
 part replacements, repointings, terms/inputs
 
 import ./changes { Change, ChangeKind }
-import ./corrections { Corrections, Excused, Place, places_of_twins }
+import ./corrections { Corrections, Excused, Place, places_after_gap_renames }
 import ./history { Destination, History, Read, RunId, Version, VersionId }
 import ./remains { Remains }
 import ./reruns { Reruns }
@@ -92,7 +92,7 @@ fn Reading.judge(self, edit corrections: Corrections) -> Input {
   var changes = @later_writes(excused)
   changes.append(corrections_among(replacements))
   changes.append(repointings)
-  changes.append(@changes_to_twins(paths))
+  changes.append(@changes_after_gap_renames(paths))
   changes.append(@changes_after_run(edit corrections, rewritten, excused))
   Input { read: @read, confidence: @confidence(replacements), role: @role(replacements), changes }
 }
@@ -139,18 +139,18 @@ fn Reading.made_last_write(self, excused: Excused?) -> Bool {
 }
 
 // An input that was renamed in a gap can be replaced under the names that it has had since, too.
-fn Reading.changes_to_twins(self, judged_paths: [Text]) -> List<Change> {
+fn Reading.changes_after_gap_renames(self, judged_paths: [Text]) -> List<Change> {
   claim every change in result {
     change.kind is :replaced(next)
       and has_been_at(@history, change.name, next)
-      and @version().twin is not none
+      and @version().after_gap_rename is not none
   }
 
   var changes = List<Change>()
-  if @version().twin is none { return changes }
-  for Place { version: twin, path } in places_of_twins(@history, @read.version) {
+  if @version().after_gap_rename is none { return changes }
+  for Place { version: renamed, path } in places_after_gap_renames(@history, @read.version) {
     if judged_paths.has(path) { continue }
-    successor = @history.successor_at(path, twin) else continue
+    successor = @history.successor_at(path, renamed) else continue
     changes.push(Change { name: path, kind: :replaced(successor), confidence: :probable })
   }
 

@@ -113,7 +113,7 @@ fn follow_across(name: Str, moves: [Move]) -> Text? {
     links += 1
     if links > max_links { return none }
     leads_to = io.real_path(system.any_path(path)) catch _ {
-      former_target(path, system.decode_file_name(target), moves)
+      target_before_moves(path, system.decode_file_name(target), moves)
     }
 
     (path, rest) = ("/", "{leads_to}/{rest}")
@@ -134,7 +134,7 @@ fn stops_at_link(name: Str) -> Bool {
 }
 
 // What a link named from where it was before those moves, by the name that that has now.
-fn former_target(link: Str, target: Str, moves: [Move]) -> Text {
+fn target_before_moves(link: Str, target: Str, moves: [Move]) -> Text {
   var folder = Text(paths.parent(link))
   for move in reverse moves { folder = Move { from: move.to, to: move.from }.path(folder) }
   var name = listings.absolute(folder, target) else panic("the link is in a folder")

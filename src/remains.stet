@@ -136,7 +136,7 @@ fn forerunners_in(history: History) -> Map<VersionId, Forerunner> {
   }
 
   for id: VersionId, version in history.versions {
-    if version.former is some(earlier) { found[id] = Forerunner { earlier } }
+    if version.before_gap_rename is some(earlier) { found[id] = Forerunner { earlier } }
   }
 
   found

@@ -60,7 +60,7 @@ fn Page.add_version(edit self, id: VersionId) {
     @add(1, "renamed from {words.path(rename.from)} at {words.time(rename.at)}")
   }
 
-  if version.former is some(earlier) {
+  if version.before_gap_rename is some(earlier) {
     @add(1, "probably renamed in a gap from {words.version(earlier)}, which may hide a change")
   }
 

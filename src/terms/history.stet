@@ -83,7 +83,7 @@ pub spec fn History.is_written_across_gap(self, version: Version) -> Bool {
 pub spec fn History.follows(self, path: Str, earlier: VersionId, later: VersionId) -> Bool {
   name = @names.get(path) else return false
   later != earlier and any at in 1..name.versions.size {
-    (name.versions[at - 1] == earlier or @is_twin(name.versions[at - 1], earlier))
+    (name.versions[at - 1] == earlier or @is_gap_rename_of(name.versions[at - 1], earlier))
       and name.versions[at] == later
   }
 }

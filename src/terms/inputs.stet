@@ -28,7 +28,8 @@ spec fn is_grounded(history: History, read: Read, change: Change) -> Bool {
   version = history.versions.get(Int(read.version)) else return false
   match change.kind {
     :written_again => version.last_write > read.first
-    :replaced(next) if version.twin is not none => has_been_at(history, change.name, next)
+    :replaced(next) if version.after_gap_rename is not none =>
+      has_been_at(history, change.name, next)
     :replaced(next) if read.evidence is :declared =>
       comes_after(history, change.name, read.version, next)
     :replaced(next) => history.follows(change.name, read.version, next)
@@ -134,11 +135,11 @@ spec fn is_back(history: History, read: Read) -> Bool {
   name = history.names.get(read.path) else return false
   latest_id = name.versions.last() else return false
   latest = history.versions.get(Int(latest_id)) else return false
-  original = history.versions.get(Int(read.version)) else return false
-  history.is_twin(latest_id, read.version)
+  earlier = history.versions.get(Int(read.version)) else return false
+  history.is_gap_rename_of(latest_id, read.version)
     or (read.evidence is :declared
       and (latest.fills_vacancy or latest.overwrote is none)
-      and (original.stamp, latest.stamp) is (some(before), some(after))
+      and (earlier.stamp, latest.stamp) is (some(before), some(after))
       and before.has_same_contents(after))
 }
 

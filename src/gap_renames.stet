@@ -9,59 +9,62 @@ import ./paths
 import ./stamps { Stamp }
 
 // A version that's no longer at its last path.
-data Stray { id: VersionId, path: Text, stamp: Stamp, was_there: Bool }
+data Departure { id: VersionId, path: Text, stamp: Stamp, was_there: Bool }
 
 // For each file that's new at its path, the version that it had under another name in `folders`.
-pub fn former_versions(
+pub fn earlier_versions(
   history: History,
   found: [(Text, Look)],
   folders: [Text],
 ) -> Map<Text, VersionId> {
-  var newcomers = Map<Int, List<(Text, Stamp)>>()
+  var arrivals = Map<Int, List<(Text, Stamp)>>()
   for (path, Look { stamp, .. }) in found {
     if not is_in_place(history, path, stamp) {
-      newcomers.get_or_insert(stamp.inode, []).push((path, stamp))
+      arrivals.get_or_insert(stamp.inode, []).push((path, stamp))
     }
   }
 
-  var strays = Map<Int, List<Stray>>()
+  var departures = Map<Int, List<Departure>>()
   for path, name in history.names {
-    if newcomers.is_empty() { break }
+    if arrivals.is_empty() { break }
     id = name.versions.last() else panic("a path on record has a version")
     version = history.versions[id]
     stamp = version.stamp else continue
-    if not newcomers.has(stamp.inode) or version.path != path or version.twin is not none {
+    if not arrivals.has(stamp.inode)
+        or version.path != path
+        or version.after_gap_rename is not none {
       continue
     }
 
     if folders.any(folder => paths.is_within(path, folder))
         and files.look_at(path)?.stamp.inode != stamp.inode {
-      strays.get_or_insert(stamp.inode, []).push(Stray { id, path, stamp, was_there: name.exists })
+      departures.get_or_insert(stamp.inode, [])
+        .push(Departure { id, path, stamp, was_there: name.exists })
     }
   }
 
-  var former = Map<Text, VersionId>()
-  for inode, edit left in strays {
+  var earlier = Map<Text, VersionId>()
+  for inode, edit left in departures {
     // A file with hard links has several of each, and those that kept their names go together.
     for is_same_name in [true, false] {
-      for (path, stamp) in newcomers[inode] {
-        if former.has(path) { continue }
-        fits = left.filter(stray => {
-          (not is_same_name or paths.last_part(stray.path) == paths.last_part(path))
-            and is_same_file(stray.stamp, path, stamp)
+      for (path, stamp) in arrivals[inode] {
+        if earlier.has(path) { continue }
+        fits = left.filter(departure => {
+          (not is_same_name or paths.last_part(departure.path) == paths.last_part(path))
+            and is_same_file(departure.stamp, path, stamp)
         })
 
-        best = fits.min_by(stray => {
-          (not stray.stamp.has_same_contents(stamp), not stray.was_there, Int(stray.id))
+        best = fits.min_by(departure => {
+          (not departure.stamp.has_same_contents(stamp), not departure.was_there, Int(departure.id))
         }) else continue
 
-        former[path] = best.id
-        left.retain(stray => stray.id != best.id)
+        earlier[path] = best.id
+        left.retain(departure => departure.id != best.id)
       }
     }
   }
 
-  former
+  earlier
 }
 
 // Whether a path still has the file that it had. If that was removed, another may have its inode.
@@ -69,7 +72,7 @@ fn is_in_place(history: History, path: Str, now: Stamp) -> Bool {
   version = history.versions[history.latest(path) else return false]
   before = version.stamp else return false
   if history.current(path) is not none { return before.inode == now.inode }
-  version.path == path and version.twin is none and before.has_same_contents(now)
+  version.path == path and version.after_gap_rename is none and before.has_same_contents(now)
 }
 
 // A removed file's inode is soon used again, but only by one that's created later.
