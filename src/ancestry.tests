@@ -52,7 +52,7 @@ test "an output that may be mapped has the inputs that were read before it was c
   story.read(run, if is_readable { name } else { "before" })
   evidence = each(ReadEvidence.all)
   story.read(run, "during", evidence)
-  if name != "grid" { story.note(:moved(name, "grid")) }
+  if name != "grid" { story.note(:renamed(name, "grid")) }
   story.note(:closed("grid"))
   story.save("log")
   story.read(run, "after")
@@ -233,7 +233,7 @@ test "a new file doesn't hold what its run only read once that was finished" {
   unread = story.version("out")
   story.save_slowly(run, "temporary")
   story.read(run, "out")
-  story.note(:moved("temporary", "out"))
+  story.note(:renamed("temporary", "out"))
   expect not story.ancestry().lineage(story.version("out")).versions.has(unread)
 }
 
@@ -246,7 +246,7 @@ test "nor does it hold what another run may have written since its own run read 
   _ = story.begin("third")
   story.save("out")
   story.save_slowly(run, "temporary")
-  story.note(:moved("temporary", "out"))
+  story.note(:renamed("temporary", "out"))
   expect not doubts(story, "out").any(doubt => doubt is :several_makers(_))
 }
 

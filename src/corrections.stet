@@ -89,11 +89,12 @@ fn is_excused(
   var authors =
     history.makers(next).filter(run => not history.runs[run].ended_before(version.last_write))
 
-  // Moving a file in by hand is a correction, unless it was made from the one that it replaces.
+  // Renaming a file over it by hand is a correction, unless it was made from the one that it
+  // replaces.
   if version.arrival_at(place.path) is some(position) {
-    movers = version.renames[position].running[..]
-    if excused is :any_run and not movers.is_empty() { return true }
-    authors.retain(run => movers.has(run) or history.versions[place.version].readers.has(run))
+    renamers = version.renames[position].running[..]
+    if excused is :any_run and not renamers.is_empty() { return true }
+    authors.retain(run => renamers.has(run) or history.versions[place.version].readers.has(run))
   }
 
   match excused {

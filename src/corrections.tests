@@ -24,7 +24,7 @@ fn Story.tidy(edit self, path: Str, reading: Reading, saving: Saving, result: St
 
 fn Story.put_in_place(edit self, run: RunId, path: Str) {
   @save_slowly(run, "temporary")
-  @note(:moved("temporary", path))
+  @note(:renamed("temporary", path))
 }
 
 type Later =
@@ -67,19 +67,19 @@ test "however an input was rewritten during its run, a later correction lists th
       :moved_in_by_hand => {
         story.save("other")
         story.tidy("other", :seen, :seen, "other sum")
-        story.note(:moved("other", path))
+        story.note(:renamed("other", path))
       }
       :in_a_gap => {
         story.note(:gap(:stopped))
         story.note(:found(path, stamp_after(at + 1)))
       }
       :rename => {
-        story.note(:moved(path, "raw{at}"))
+        story.note(:renamed(path, "raw{at}"))
         path = "raw{at}"
       }
       :rename_and_back => {
-        story.note(:moved(path, "aside"))
-        story.note(:moved("aside", path))
+        story.note(:renamed(path, "aside"))
+        story.note(:renamed("aside", path))
       }
     }
 

@@ -190,11 +190,11 @@ test "a result is listed just if the declared folder isn't as it was when that w
         truth.stations[station] = time
       }
       :withdraw => if truth.stations.swap_remove(station) is some(contents) {
-        story.note(:moved(path, aside))
+        story.note(:renamed(path, aside))
         truth.withdrawn[station] = contents
       }
       :put_back => if truth.withdrawn.swap_remove(station) is some(contents) {
-        story.note(:moved(aside, path))
+        story.note(:renamed(aside, path))
         truth.stations[station] = contents
       }
       :remove => {

@@ -216,12 +216,12 @@ fn Files.apply(edit self, edit journal: Journal, event: Event) {
       if @check_for_write(edit journal, path) and was_closed { journal.note(:closed(path)) }
     }
     :removed(path) => @remove(edit journal, path)
-    :moved(from, to) => if journal.history.current(from) is none {
+    :renamed(from, to) => if journal.history.current(from) is none {
       @arrive(edit journal, to)
     } else if @was_link(journal.history, from, to) {
       for path in [from, to] { @remove(edit journal, path) }
     } else {
-      journal.note(:moved(from, to))
+      journal.note(:renamed(from, to))
       @inodes.rename(from, to)
       if @round.written.swap_remove(from) { @round.written.add(to) }
       for path in [from, to] { @examine(path) }
@@ -299,8 +299,8 @@ fn Files.remove(edit self, edit journal: Journal, path: Str) {
   @unexamined.swap_remove(path)
 }
 
-// A file seems to leave if its folder is renamed, or it's moved to a folder that's too new to have
-// a watch. It's then recognized by its inode when it arrives.
+// A file seems to leave if its folder is renamed, or it goes to a folder that's too new to have a
+// watch. It's then recognized by its inode when it arrives.
 fn Files.depart(edit self, edit journal: Journal, path: Str) {
   if (journal.history.current(path), @inodes.look_at(path)) is (some(id), some(look)) {
     // The look is out of date after a write, and `place_arrival` then notes that write again.
@@ -425,7 +425,7 @@ fn Files.survey(edit self, edit journal: Journal, folder: Str, cause: GapCause) 
   @find_all(edit journal, found, sources, now)
 }
 
-// Notes the files that are there after a gap, in which they may have been moved from `sources`.
+// Notes the files that are there after a gap, in which they may have come from `sources`.
 fn Files.find_all(
   edit self,
   edit journal: Journal,

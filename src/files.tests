@@ -457,7 +457,7 @@ test "however files are renamed, in a gap or not, no result is lost and no input
     for renaming in renamings.first_items(4) {
       count += 1
       folder = Map.of(Item.all, item => (item, Text(paths[item].cut_last('/').0)))
-      moves: List<(Text, Text)> = match renaming {
+      renames: List<(Text, Text)> = match renaming {
         :file(item, other) => [(paths[item], "{folder[other]}/{count}")]
         :folder(item) => [(folder[item], "/p/{count}")]
         :swap_folders(a, b) if folder[a] != folder[b] => [
@@ -468,7 +468,7 @@ test "however files are renamed, in a gap or not, no result is lost and no input
         :swap_folders(_, _) => []
       }
 
-      for (from, to) in moves {
+      for (from, to) in renames {
         io.rename(system.any_path(from), system.any_path(to))
         for _, edit path in paths {
           if "{path}/".starts_with("{from}/") { path = "{to}{path[from.size..]}" }

@@ -369,13 +369,13 @@ fn History.change(edit self, at: Moment, observation: Observation) -> Bool {
     :written(path) => return @add_write(at, path, none)
     :write_inferred(path, modified) => return @add_write(at, path, modified)
     :closed(path) => return @close(path)
-    :moved(from, to) => {
-      if not @move(at, from, to) { return false }
+    :renamed(from, to) => {
+      if not @rename(at, from, to) { return false }
       @credit_declarers(to)
     }
     :removed(path) => return @remove(path)
     :returned(id, path) => {
-      @rename(at, id, path)
+      @rename_version(at, id, path)
       @credit_declarers(path)
     }
     :held_for_writing(path, holder) => return @hold_for_writing(path, holder)
@@ -709,7 +709,7 @@ fn History.contest(edit self, id: VersionId) -> Bool {
   true
 }
 
-fn History.move(edit self, at: Moment, from: Str, to: Str) -> Bool {
+fn History.rename(edit self, at: Moment, from: Str, to: Str) -> Bool {
   // The version goes to the new name, and no other name is affected.
   claim every path: Text {
     @current(path)
@@ -725,11 +725,11 @@ fn History.move(edit self, at: Moment, from: Str, to: Str) -> Bool {
 
   id = @current(from) else return false
   @names[from].exists = false
-  @rename(at, id, to)
+  @rename_version(at, id, to)
   true
 }
 
-fn History.rename(edit self, at: Moment, id: VersionId, to: Str) {
+fn History.rename_version(edit self, at: Moment, id: VersionId, to: Str) {
   claim every path: Text {
     @current(path) == if path == to { id } else { (old self).current(path) }
   }

@@ -82,7 +82,7 @@ test "a version follows its file through renames, and an overwrite replaces it" 
   story.note(:written("tmp"))
   story.hold(run, "tmp")
   made = story.version("tmp")
-  story.note(:moved("tmp", "out"))
+  story.note(:renamed("tmp", "out"))
   story.save("out")
   story.end(run)
   expect story.version("out") == made and story.history.current("tmp") is none

@@ -148,7 +148,7 @@ test "running a pipeline again clears its result, however each step saves it" {
       "named, by a rename" => {
         run = story.launch("python3 fix.py out")
         story.save("temporary")
-        story.note(:moved("temporary", "out"))
+        story.note(:renamed("temporary", "out"))
         story.end(run)
       }
       else => {
@@ -249,7 +249,7 @@ fn Story.pack(edit self, path: Str, inputs: [Source], saving: Saving) {
 
   if saving is not :unseen | :seen {
     @save("temporary")
-    @note(:moved("temporary", path))
+    @note(:renamed("temporary", path))
   }
 
   @end(run)
@@ -274,7 +274,7 @@ test "a file that a tool names holds each run's work, until a run is given all o
       }
       :touch => story.save(path)
       :rename => {
-        story.note(:moved(path, "out{at}"))
+        story.note(:renamed(path, "out{at}"))
         path = "out{at}"
       }
     }

@@ -1,5 +1,6 @@
 // What the recorder has noticed. These are the only facts that it keeps, and the history is worked
 // out from them. Every path is absolute, and only an alias or a declared name has links in it.
+import bytes { Bytes }
 import ./declarations { Declarations }
 import ./history { RunId, VersionId }
 import ./identities { Identity }
@@ -15,9 +16,9 @@ pub type Observation =
   | run_ended(RunId)
   | written(Text)  // The file was created, or written to.
   | closed(Text)   // Someone who had the file open for writing closed it.
-  | moved(from: Text, to: Text)
+  | renamed(from: Text, to: Text)
   | removed(Text)
-  | returned(VersionId, Text)  // A file that seemed to be removed was moved here.
+  | returned(VersionId, Text)  // A file that seemed to be removed was renamed to this.
   | held_for_writing(Text, Holder)
   | read(Text, Holder, ReadEvidence)
   | stamped(Text, Stamp)  // Every change to the file so far is on record, and it looks like this.
@@ -29,6 +30,9 @@ pub type Observation =
   | folder_moved(Move)  // A watched folder is now watched in another place.
   | folder_identified(Text, Identity)  // This is the folder that a watched path leads to.
   | found_renamed(VersionId, Text, Stamp)  // As `found`, but it seems to be that version's file.
+
+// A file is renamed, and a watched folder moves. But journals have always had this name for it.
+pub Observation is Bytes { renamed as "moved" }
 
 // Why changes may have gone unobserved.
 pub type GapCause =

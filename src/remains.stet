@@ -119,7 +119,7 @@ fn forerunners_in(history: History) -> Map<VersionId, Forerunner> {
         continue
       }
 
-      // One that was moved away, or came back, has a life of its own.
+      // One that was renamed away, or came back, has a life of its own.
       is_replaced = history.versions[earlier].path == path
         and last_places[earlier] < at
         and not name.seams.has(at)

@@ -18,7 +18,7 @@ fn rainfall() -> Story {
   plot = story.begin("plot")
   story.read(plot, "/p/clean.csv")
   story.save_slowly(plot, "/p/tmp")
-  story.note(:moved("/p/tmp", "/p/out/chart.svg"))
+  story.note(:renamed("/p/tmp", "/p/out/chart.svg"))
   for run in [plot, other] { story.end(run) }
   story.note(:gap(:crashed))
   story.note(:found("/p/station.csv", stamp_after(1)))

@@ -39,7 +39,7 @@ test "a file is listed just if it holds an old version other than through that o
 
         earlier = story.history.latest(file.name) else panic("each file was there at first")
         story.save_slowly(run, "temporary")
-        story.note(:moved("temporary", file.name))
+        story.note(:renamed("temporary", file.name))
         story.end(run)
         replaced.add(earlier)
         sources.swap_remove(earlier)

@@ -51,10 +51,10 @@ test "a correction counts however it's saved" {
   match correction {
     :renamed_over => {
       story.save("temporary")
-      story.note(:moved("temporary", "station"))
+      story.note(:renamed("temporary", "station"))
     }
     :moved_to_backup => {
-      story.note(:moved("station", "station~"))
+      story.note(:renamed("station", "station~"))
       story.save("station")
     }
     :removed_first => {
@@ -62,12 +62,12 @@ test "a correction counts however it's saved" {
       story.save("station")
     }
     :renamed_first => {
-      story.note(:moved("station", "renamed"))
+      story.note(:renamed("station", "renamed"))
       story.save("renamed")
     }
     :renamed_and_backed_up => {
-      story.note(:moved("station", "renamed"))
-      story.note(:moved("renamed", "renamed~"))
+      story.note(:renamed("station", "renamed"))
+      story.note(:renamed("renamed", "renamed~"))
       story.save("renamed")
     }
     :in_a_gap => {
@@ -134,7 +134,7 @@ test "a result that took its input's name goes stale when that input is correcte
   var story = Story.with_sources(["data"])
   run = story.begin("tidy")
   story.read(run, "data")
-  story.note(:moved("data", "data.raw"))
+  story.note(:renamed("data", "data.raw"))
   story.save_slowly(run, "data")
   story.end(run)
   expect summary(story).is_empty()
@@ -149,7 +149,7 @@ test "a result that was open for reading as it was made isn't stale when its nam
   story.read(run, "out")
   story.save_slowly(run, "out")
   story.end(run)
-  story.note(:moved("out", "kept"))
+  story.note(:renamed("out", "kept"))
   story.derive([], "out")
   expect summary(story).is_empty()
 }
@@ -170,24 +170,24 @@ test "a file that's put back after its run has ended wasn't a scratch file" {
   story.save_slowly(run, "table")
   story.read(run, "table")
   story.save_slowly(run, "chart")
-  story.note(:moved("table", "aside"))
+  story.note(:renamed("table", "aside"))
   story.end(run)
-  story.note(:moved("aside", "table"))
+  story.note(:renamed("aside", "table"))
   story.save("table")
   expect summary(story) == ["chart: seen from table"]
 }
 
 test "renaming or removing an input isn't a correction" {
   var story = rainfall()
-  story.note(:moved("station", "archive"))
+  story.note(:renamed("station", "archive"))
   story.note(:removed("clean"))
   expect summary(story).is_empty()
 }
 
 test "a name that an input only borrowed can be used again" {
   var story = rainfall()
-  story.note(:moved("station", "aside"))
-  story.note(:moved("aside", "station"))
+  story.note(:renamed("station", "aside"))
+  story.note(:renamed("aside", "station"))
   story.save("aside")
   expect summary(story).is_empty()
 }
@@ -307,7 +307,7 @@ test "a result stays tied to its input, however often it's quickly read and rewr
     run = story.begin("python3 fix.py db")
     story.read(run, "db", :named)
     if is_sampled { story.save_slowly(run, saved_as) } else { story.save(saved_as) }
-    if saved_as != "db" { story.note(:moved(saved_as, "db")) }
+    if saved_as != "db" { story.note(:renamed(saved_as, "db")) }
     story.end(run)
   }
 

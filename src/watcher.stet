@@ -13,9 +13,9 @@ pub type Event =
   | closed(Text)
   | touched(Text)  // Its mode, owner or times changed.
   | removed(Text)
-  | moved(from: Text, to: Text)
-  | arrived(Text)   // It was moved here from a place that wasn't watched.
-  | departed(Text)  // It was moved to such a place.
+  | renamed(from: Text, to: Text)
+  | arrived(Text)   // It was renamed from a place that wasn't watched.
+  | departed(Text)  // It was renamed to such a place.
   | folder_arrived(Text)
   | folder_departed(Text)
   | folder_ended(Text)  // Its watch has ended, as when it's removed or unmounted.
@@ -124,7 +124,7 @@ fn Watcher.translate(edit self, changes: [Change]) -> List<Event> {
         events.push(:departed(path))
       }
       (:moved_here, _) => match departures.swap_remove(change.move_id) {
-        some((position, from)) => events[position] = :moved(from, path)
+        some((position, from)) => events[position] = :renamed(from, path)
         none => events.push(:arrived(path))
       }
     }

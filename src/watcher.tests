@@ -21,7 +21,7 @@ test "the halves of a rename are joined, even between folders and around other e
     change(11, :moved_away, "gone", move_id: 8),
     change(12, :moved_here, "out", move_id: 7),
     change(12, :moved_here, "new", move_id: 9),
-  ]) == [:moved("/a/tmp", "/b/out"), :departed("/a/gone"), :arrived("/b/new")]
+  ]) == [:renamed("/a/tmp", "/b/out"), :departed("/a/gone"), :arrived("/b/new")]
 }
 
 test "nothing is reported under the old name of a folder that has moved" {

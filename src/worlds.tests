@@ -137,7 +137,7 @@ pub fn World.play(edit self, step: Step) {
     }
     :rename(from, to) => if from != to {
       version = @files.swap_remove(from) else return
-      @story.note(:moved(@path(from), @path(to)))
+      @story.note(:renamed(@path(from), @path(to)))
       @place(to, version)
     }
     :rename_and_back(from, to) => {
@@ -189,7 +189,7 @@ fn World.write(edit self, slot: Slot, file: File, how: Writing, is_sampled: Bool
   }
 
   @story.save(path)
-  if how is :through_temporary { @story.note(:moved(path, @path(file))) }
+  if how is :through_temporary { @story.note(:renamed(path, @path(file))) }
 
   earlier = if how is :through_temporary { none } else { @files.get(file) }
   var contents = Contents { ..@new_contents(over: earlier), author: run, is_sampled }
