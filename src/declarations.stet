@@ -1,7 +1,6 @@
 // What the user has said that a run reads and makes.
 import ./history { RunId }
 import ./listings { Covered, Listing }
-import ./moves { Move }
 import ./observations { Holder, Observation }
 import ./paths
 import ./patterns
@@ -44,30 +43,6 @@ pub fn Declarations.without_outputs(self, take listing: Listing) -> Listing {
   })
 
   listing
-}
-
-// `folder` is where the run began, before the move.
-pub fn Declarations.follow(edit self, move: Move, folder: Str) {
-  for edit input in @inputs {
-    input.given = move.spelling(folder, input.given)
-    input.listing.follow(move)
-  }
-
-  for start, found in replace(edit @outputs.patterns, Map()) {
-    for parts in found {
-      // A pattern starts above the folder if a name in the old path looks like a wildcard.
-      if not move.takes(start)
-          and paths.below(paths.join(start, parts.join("/")), move.from) is some(rest) {
-        @outputs.patterns.get_or_insert(move.to, []).push(rest.split('/').map(part => Text(part)))
-      } else {
-        @outputs.patterns.get_or_insert(move.path(start), []).push(parts)
-      }
-    }
-  }
-
-  @outputs.names = Set.of(@outputs.names.map(path => move.path(path)))
-  @redirected = Set.of(@redirected.map(path => move.path(path)))
-  @updated = Set.of(@updated.map(path => move.path(path)))
 }
 
 // What makes a declared file one of a run's inputs.

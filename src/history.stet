@@ -1,11 +1,11 @@
 // Joins observations into a history of file versions and of the runs that could have made them.
-part moving, terms/history
+part terms/history
 
 import bytes { Bytes }
 import ./authorship { Authorship }
 import ./identities { Identity }
 import ./listings { Listing }
-import ./moves { Move }
+import ./moves { Move, has_versions }
 import ./observations { GapCause, Holder, InputPipe, Launch, Observation, ReadEvidence }
 import ./paths
 import ./stamps { Stamp, clock_tick }
@@ -331,7 +331,7 @@ pub fn History.apply(edit self, at: Moment, observation: Observation) -> Bool {
   // No gap is forgotten, nor that a version came from one. A restart is a gap.
   claim every node, version in old @versions { @versions.get(node)?.origin == version.origin }
   claim if observation is :folder_moved(move) {
-    @gaps == (old @gaps).map(gap => gap.moved(move))
+    @gaps == (old @gaps).map(gap => move.gap(gap))
   } else {
     (old @gaps).is_prefix_of(@gaps)
   }
@@ -392,6 +392,33 @@ fn History.change(edit self, at: Moment, observation: Observation) -> Bool {
   }
 
   true
+}
+
+// Carries a folder's history to its new place, as if it had always been there.
+fn History.move_folder(edit self, move: Move) {
+  // Each version keeps its number, its makers, its evidence and its stamp, and gains no rename.
+  claim @versions.size == (old @versions).size and keeps_explanations(old @versions, @versions)
+  claim every at, version in old @versions {
+    @versions[at].path == move.path(version.path)
+      and @versions[at].renames.size == version.renames.size
+  }
+
+  // Each run has read the same versions, with the same evidence.
+  claim @runs.size == (old @runs).size
+  claim every at, run in old @runs { keeps_reads(run.reads, @runs[at].reads) }
+
+  claim @gaps == (old @gaps).map(gap => move.gap(gap))
+
+  // Every version that a path has had is on record at its new path.
+  claim every path, name in old @names { has_versions(@names, move.path(path), name) }
+
+  @moves.push(move)
+  @folders = @folders.map(folder => move.path(folder))
+  if @identities.swap_remove(move.from) is some(identity) { @identities[move.to] = identity }
+  @names = move.names(@names)
+  @gaps = @gaps.map(gap => move.gap(gap))
+  for edit version in @versions { move.apply_to_version(edit version) }
+  for edit run in @runs { move.apply_to_run(edit run) }
 }
 
 fn History.begin_run(edit self, at: Moment, launch: Launch) {

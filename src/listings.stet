@@ -3,7 +3,6 @@ import file_details
 import io
 import system
 import unix { Metadata }
-import ./moves { Move }
 import ./paths
 import ./patterns
 import ./stamps { Stamp }
@@ -37,17 +36,6 @@ pub fn Covered.path(self) -> Str { @target else @name }
 
 // Whether the PATH was a file's own name, and not a folder or a pattern.
 pub fn Listing.is_own_name(self) -> Bool { @root is some(root) and root.is_file }
-
-pub fn Listing.follow(edit self, move: Move) {
-  if edit @root is some(root) { root.path = move.path(root.path) }
-  @unreadable = @unreadable.map(name => move.name(name))
-  @broken_links = @broken_links.map(name => move.name(name))
-  for edit file in @files {
-    file.name = move.name(file.name)
-    file.target = file.target.map(path => move.path(path))
-    file.link = file.link.map(path => move.path(path))
-  }
-}
 
 // `folder` is the real path that `given` is relative to, or is empty if there was none. `home` is
 // the recorder's own folder, which is left out.

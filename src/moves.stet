@@ -1,5 +1,9 @@
-// Where the paths on record are after a watched folder has moved.
-import ./listings
+// What becomes of the paths on record when a watched folder moves. A single file never "moves" in
+// this sense, but is renamed.
+import ./declarations { Declarations }
+import ./history { Gap, Name, Read, Rename, Run, Version }
+import ./listings { Listing }
+import ./observations { GapCause }
 import ./paths
 
 pub data Move {
@@ -43,7 +47,7 @@ pub fn Move.name(self, name: Str) -> Text {
   paths.resolve("/", after)
 }
 
-// What to type, once a working folder has followed the move, for what `typed` meant there before.
+// What to type, once a working folder has moved too, for what `typed` meant there before.
 pub fn Move.spelling(self, folder: Str, typed: Str) -> Text {
   name = listings.absolute(folder, typed) else return typed
   respelled(typed, @path(folder), @name(name))
@@ -107,4 +111,99 @@ fn Move.with_words(self, argument: Str, respell: fn(Str) -> Text) -> Text {
   }
 
   if start < at { text + respell(argument[start..]) } else { text }
+}
+
+// The new place may have a history of its own, from an earlier watch. That comes first.
+pub fn Move.names(self, names: Map<Text, Name>) -> Map<Text, Name> {
+  claim every path, name in names { has_versions(result, @path(path), name) }
+
+  var moved = Map<Text, Name>()
+  for path, name in names {
+    edit there = moved.get_or_insert(@path(path), Name {})
+    later = if @takes(path) { name } else { replace(edit there, name) }
+    append_name(edit there, later)
+  }
+
+  moved
+}
+
+pub spec fn has_versions(names: Map<Text, Name>, path: Str, name: Name) -> Bool {
+  names.get(path) is some(there) and every id in name.versions { there.versions.has(id) }
+}
+
+fn append_name(edit name: Name, later: Name) {
+  claim name.versions == old name.versions + later.versions
+
+  known = name.versions.size
+  if known > 0 and not later.versions.is_empty() { name.seams.push(known) }
+  for at in later.seams { name.seams.push(known + at) }
+  name.versions.extend(later.versions)
+  if later.exists { name.earlier_runs = later.earlier_runs }
+  name.exists = name.exists or later.exists
+}
+
+pub fn Move.gap(self, gap: Gap) -> Gap {
+  cause: GapCause = match gap.cause {
+    :not_watched(folder) => :not_watched(@path(folder))
+    :unreachable(folder) => :unreachable(@path(folder))
+    else => gap.cause
+  }
+
+  Gap { ..gap, cause }
+}
+
+pub fn Move.apply_to_version(self, edit version: Version) {
+  version.path = @path(version.path)
+  version.renames = version.renames.map(rename => {
+    Rename { ..rename, from: @path(rename.from), to: @path(rename.to) }
+  })
+}
+
+pub fn Move.apply_to_run(self, edit run: Run) {
+  edit launch = run.launch
+  launch.command = @command(launch.folder, launch.command)
+  @apply_to_declarations(edit launch.declared, launch.folder)
+  launch.folder = @path(launch.folder)
+  run.updates = Map.of_pairs(run.updates.map((path, stamp) => (@path(path), stamp)))
+  run.reads = run.reads.map(read => Read {
+    ..read,
+    path: @path(read.path),
+    given_names: read.given_names.map(name => @name(name)),
+  })
+}
+
+// `folder` is where the run began, before the @
+fn Move.apply_to_declarations(self, edit declared: Declarations, folder: Str) {
+  for edit input in declared.inputs {
+    input.given = @spelling(folder, input.given)
+    @apply_to_listing(edit input.listing)
+  }
+
+  for start, found in replace(edit declared.outputs.patterns, Map()) {
+    for parts in found {
+      // A pattern starts above the folder if a name in the old path looks like a wildcard.
+      if not @takes(start)
+          and paths.below(paths.join(start, parts.join("/")), @from) is some(rest) {
+        declared.outputs.patterns.get_or_insert(@to, [])
+          .push(rest.split('/').map(part => Text(part)))
+      } else {
+        declared.outputs.patterns.get_or_insert(@path(start), []).push(parts)
+      }
+    }
+  }
+
+  declared.outputs.names = Set.of(declared.outputs.names.map(path => @path(path)))
+  declared.redirected = Set.of(declared.redirected.map(path => @path(path)))
+  declared.updated = Set.of(declared.updated.map(path => @path(path)))
+}
+
+fn Move.apply_to_listing(self, edit listing: Listing) {
+  if edit listing.root is some(root) { root.path = @path(root.path) }
+  listing.unreadable = listing.unreadable.map(name => @name(name))
+  listing.broken_links = listing.broken_links.map(name => @name(name))
+  for edit file in listing.files {
+    file.name = @name(file.name)
+    file.target = file.target.map(path => @path(path))
+    file.link = file.link.map(path => @path(path))
+  }
 }

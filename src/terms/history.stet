@@ -61,6 +61,12 @@ spec fn are_positions(positions: Map<VersionId, Size>, reads: [Read]) -> Bool {
   every id, position in positions { position < reads.size and reads[position].version == id }
 }
 
+spec fn keeps_reads(before: [Read], after: [Read]) -> Bool {
+  before.size == after.size and every at, read in before {
+    after[at] == Read { ..read, path: after[at].path, given_names: after[at].given_names }
+  }
+}
+
 spec fn adds_only(holders: [Holder], before: Authorship, after: Authorship) -> Bool {
   (every run in before.running { after.running.has(run) })
     and (every run in after.running {
