@@ -21,7 +21,7 @@ pub type Doubt =
   | changed_outside_runs(VersionId)
   | missed_rival(VersionId, GapId)
   | may_keep_contents(VersionId, of: VersionId)
-  | may_hold(VersionId, of: VersionId)  // The same, but the earlier contents are followed.
+  | may_hold(VersionId, of: VersionId)  // The same, but the earlier contents are traced.
   | interrupted(RunId, GapId)
   | recorded_late(RunId)
   | hidden_process(RunId)
@@ -542,7 +542,7 @@ fn Ancestry.unreported_change(self, input: Input) -> GapId? {
   none
 }
 
-// Whether there's a doubt about each of a run's first inputs that wasn't seen, or isn't followed.
+// Whether there's a doubt about each of a run's first inputs that wasn't seen, or isn't traced.
 spec fn Ancestry.has_input_doubts(
   self,
   doubts: Set<Doubt>,
@@ -595,10 +595,10 @@ fn Ancestry.own_doubts(self, id: VersionId) -> List<Doubt> {
       or any witness in made.authorship.witnesses { witness.is_inherited }
   }
 
-  // So does each of its runs that wasn't followed all the way to its last write.
+  // So does each of its runs that wasn't tracked all the way to its last write.
   claim every part in @contributions[Int(id)] { @has_run_doubts(result, made, part.run) }
 
-  // Each pipe that one of them was given to read is either followed back to a run or doubted.
+  // Each pipe that one of them was given to read is either traced back to a run or doubted.
   claim every part in @contributions[Int(id)] {
     every pipe in @history.runs[part.run].launch.input_pipes() {
       not @history.writers_to(part.run, pipe).is_empty() or result.has(:unrecorded_pipe(part.run))

@@ -44,7 +44,7 @@ pub fn contributions_to(
   proved require every found in inputs { are_in_order(found) }
   claim every part in result { is_within(part, inputs) }
 
-  // The runs that are named as makers are the candidates, and a pipe is followed all the way back.
+  // The runs that are named as makers are the candidates, and a pipe is traced all the way back.
   claim every run in version.authorship.candidates() {
     any part in result { part.run == run and not part.is_piped }
   }

@@ -1,4 +1,4 @@
-// Follows a file past the changes that are excused, such as a run's own, to one that isn't.
+// Traces a file past the changes that are excused, such as a run's own, to one that isn't.
 import ./history { History, RunId, VersionId }
 import ./reruns { Reruns }
 

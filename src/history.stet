@@ -69,7 +69,7 @@ fn given_name(path: Str, holder: Holder, evidence: ReadEvidence) -> Text? {
 // Where a name leads, with its links followed.
 pub data Destination { path: Text, stamp: Stamp }
 
-// What a file held from one burst of writing to the next. It follows the file through renames.
+// What a file held from one burst of writing to the next. It stays with a renamed file.
 pub data Version {
   path: Text,  // The last name that it had.
   began: Moment,
@@ -172,7 +172,7 @@ pub fn History.latest(self, path: Str) -> VersionId? { (try @names.get(path)).ve
 pub fn History.successor_at(self, path: Str, version: VersionId) -> VersionId? {
   claim @names.has(path) and @names[path].versions.has(version)
   claim match result {
-    some(next) => @follows(path, version, next)
+    some(next) => @comes_next(path, version, next)
     none => @names[path].versions.last() is some(last)
       and (last == version or @is_gap_rename_of(last, version))
   }
@@ -225,7 +225,7 @@ fn History.may_span(self, run: RunId, gap: GapId) -> Bool {
   @gaps[gap].running.has(run) or @runs[run].launch.is_late
 }
 
-// The commands that were going unfollowed when a version was first written.
+// The commands that were going untracked when a version was first written.
 pub fn History.missed_rivals(self, id: VersionId) -> List<GapId> {
   Version { origin, began, .. } = @versions[id]
   @missed_runs.filter(gap => {

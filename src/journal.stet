@@ -75,9 +75,10 @@ pub type Journal {
   pub readonly size: Size,  // How much has been saved.
   unsaved: Batch? = none,
   records: List<u8> = [],  // Batches that have ended, and that the next save will write.
-  // While a run follows a growing file, each write makes the next read news, and each read the next
-  // write. Only the last of each matters, so they're held back until something else happens. A
-  // crash loses them, but their files have no stamps, and so count as changed in that gap.
+  // While a run keeps reading a growing file, each write makes the next read news, and each read
+  // the next write. Only the last of each matters, so they're held back until something else
+  // happens. A crash loses them, but their files have no stamps, and so count as changed in that
+  // gap.
   repeats: Map<(VersionId, RunId?), Repeat>? = none,
   saves: Int = 0,
   pub readonly is_synced: Bool = true,

@@ -94,8 +94,8 @@ table OpenFile {
 }
 
 // A run keeps reading the first two files, which a logger writes, and writes the others.
-fn begin_following(edit journal: Journal) -> Holder {
-  for (command, files) in [("logger", OpenFile.all[..2]), ("follower", OpenFile.all[2..])] {
+fn begin_tailing(edit journal: Journal) -> Holder {
+  for (command, files) in [("logger", OpenFile.all[..2]), ("tailer", OpenFile.all[2..])] {
     journal.note(:run_began(Launch { command: [command], folder: "/p", leader: no_leader }))
     run = journal.history.active.last() else panic("a run has just begun")
     for file in files {
@@ -106,17 +106,17 @@ fn begin_following(edit journal: Journal) -> Holder {
     journal.save()
   }
 
-  follower = Holder { run: journal.history.active[1], process: "follower" }
-  follow(edit journal, follower, [])
-  follow(edit journal, follower, OpenFile.all)
-  follower
+  tailer = Holder { run: journal.history.active[1], process: "tailer" }
+  tail_round(edit journal, tailer, [])
+  tail_round(edit journal, tailer, OpenFile.all)
+  tailer
 }
 
-fn follow(edit journal: Journal, follower: Holder, written: [OpenFile]) {
-  for file in OpenFile.all[2..] { journal.note(:held_for_writing(file.name, follower)) }
+fn tail_round(edit journal: Journal, tailer: Holder, written: [OpenFile]) {
+  for file in OpenFile.all[2..] { journal.note(:held_for_writing(file.name, tailer)) }
   for file in written { journal.note(:written(file.name)) }
-  journal.note(:read("gauge", follower, :open))
-  journal.note(:read("log", follower, :named))  // As by a loop that keeps starting `tail log`.
+  journal.note(:read("gauge", tailer, :open))
+  journal.note(:read("log", tailer, :named))  // As by a loop that keeps starting `tail log`.
   journal.save()
 }
 
@@ -124,24 +124,24 @@ test "open files that are written and read in turn stop adding to the journal" (
   cycle: List<List<OpenFile>>,
 ) {
   var journal = Journal.open(".")
-  follower = begin_following(edit journal)
-  for written in cycle { follow(edit journal, follower, written) }
+  tailer = begin_tailing(edit journal)
+  for written in cycle { tail_round(edit journal, tailer, written) }
   size = journal.size
-  for written in cycle + cycle { follow(edit journal, follower, written) }
+  for written in cycle + cycle { tail_round(edit journal, tailer, written) }
   expect journal.size == size
 }
 
 test "it's still known which of them was written last" (rounds: List<(List<OpenFile>, Bool)>) {
   var journal = Journal.open(".")
-  follower = begin_following(edit journal)
+  tailer = begin_tailing(edit journal)
   var last_writes = Map.of(OpenFile.all, file => (file, -1))
   for round, (written, is_interrupted) in rounds {
     if is_interrupted { journal.note(:written("other {round}")) }
-    follow(edit journal, follower, written)
+    tail_round(edit journal, tailer, written)
     for file in written { last_writes[file] = round }
   }
 
-  journal.note(:run_ended(follower.run))
+  journal.note(:run_ended(tailer.run))
   journal.save()
   var replay = Replay.new()
   replay.read_on(io.open("journal"))

@@ -42,7 +42,7 @@ pub type GapCause =
   | not_watched(folder: Text)
   | unreachable(folder: Text)
   | unreported
-  | run_missed(command: List<Text>, since: Moment)  // It went ahead without being followed.
+  | run_missed(command: List<Text>, since: Moment)  // It went ahead without being tracked.
 
 // A command that was started through the recorder.
 pub data Launch {

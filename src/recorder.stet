@@ -34,7 +34,7 @@ pub fn Recorder.open(home: Home) -> Recorder {
   var journal = Journal.open(home.folder)
   journal.note(:recorder_started)
   var sampler = Sampler.new(Process.pid())
-  for run in journal.history.active { sampler.follow(run, journal.history.runs[run].launch) }
+  for run in journal.history.active { sampler.track(run, journal.history.runs[run].launch) }
 
   // A run that's over before the watches begin can't be behind any of their events.
   departed = sampler.ended_runs()
@@ -158,7 +158,7 @@ pub fn Recorder.begin(edit self, pid: Pid, request: Begin) {
 
   @journal.note(:run_began(launch))
   run = @journal.history.active.last() else panic("a run has just begun")
-  @sampler.follow(run, launch)
+  @sampler.track(run, launch)
   @note_declared(run, launch.declared)
   if not launch.is_late {
     sample = @sampler.first_sample(run, launch, @files.inodes)

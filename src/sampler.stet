@@ -17,10 +17,10 @@ pub type Sampler { families: Families, command_lines: Map<Pid, List<Text>> = Map
 
 pub fn Sampler.new(own_pid: Pid) -> Sampler { Sampler { families: Families.new(own_pid) } }
 
-// Follows a run from now on. That may be one that began before the recorder was restarted.
-pub fn Sampler.follow(edit self, run: RunId, launch: Launch) { @families.add(run, launch.leader) }
+// Tracks a run from now on. That may be one that began before the recorder was restarted.
+pub fn Sampler.track(edit self, run: RunId, launch: Launch) { @families.add(run, launch.leader) }
 
-// Returns the runs that have no process left, and stops following them.
+// Returns the runs that have no process left, and stops tracking them.
 pub fn Sampler.ended_runs(edit self) -> List<RunId> { @families.refresh() }
 
 // A process that has to exit before the run can end.

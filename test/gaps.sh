@@ -79,7 +79,7 @@ tamper
 check_gap "the recorder crashed"
 same "$(cat "$WMTF_HOME"/journal.damaged-*)" "torn record"
 
-# A run that outlasts a crash is followed again, with a doubt about what it may have read meanwhile.
+# A run that outlasts a crash is tracked again, with a doubt about what it may have read meanwhile.
 hold long 'echo 1 > after'
 crash
 wmtf start

@@ -86,7 +86,7 @@ pub spec fn History.is_written_across_gap(self, version: Version) -> Bool {
     and any run in version.authorship.candidates() { gap.running.has(run) }
 }
 
-pub spec fn History.follows(self, path: Str, earlier: VersionId, later: VersionId) -> Bool {
+pub spec fn History.comes_next(self, path: Str, earlier: VersionId, later: VersionId) -> Bool {
   name = @names.get(path) else return false
   later != earlier and any at in 1..name.versions.size {
     (name.versions[at - 1] == earlier or @is_gap_rename_of(name.versions[at - 1], earlier))

@@ -32,7 +32,7 @@ spec fn is_grounded(history: History, read: Read, change: Change) -> Bool {
       has_been_at(history, change.name, next)
     :replaced(next) if read.evidence is :declared =>
       comes_after(history, change.name, read.version, next)
-    :replaced(next) => history.follows(change.name, read.version, next)
+    :replaced(next) => history.comes_next(change.name, read.version, next)
     :corrected_later(next, _) => has_been_at(history, change.name, next)
     :repointed(to, _) => is_repointing(history, read, change.name, to)
     :drifted(_) => false
