@@ -10,7 +10,7 @@ import unix { Change }
 import ./gap_renames
 import ./history { History, VersionId }
 import ./identities
-import ./inodes { Inode, Inodes, Look }
+import ./inodes { Inode, Inodes, Look, is_same_link }
 import ./journal { Journal }
 import ./observations { GapCause }
 import ./paths
@@ -161,7 +161,7 @@ pub fn Files.catch_up(edit self, edit journal: Journal) -> Bool {
 pub fn Files.finish_round(edit self, edit journal: Journal) {
   @confirm(edit journal)
 
-  // If a file has hard links, those that have kept their names are matched first.
+  // Those that may be the same link go first, so that no other takes their departures.
   arrivals =
     @round.arrivals.keys().sorted_by(path => not @round.departed_names.has(paths.last_part(path)))
   for path in arrivals { @place_arrival(edit journal, path) }
@@ -325,11 +325,9 @@ fn Files.place_arrival(edit self, edit journal: Journal, path: Str) {
   look = look_at(path) else return
   @examine(path)
   if edit @round.departures.get(look.inode) is some(departed) and not departed.is_empty() {
-    namesake = departed.find_where(((id, _)) => {
-      paths.last_part(journal.history.versions[id].path) == paths.last_part(path)
-    })
-
-    (id, before) = departed.remove(namesake else 0)
+    // These have only just left, so unlike after a gap, the inode is enough to know the file.
+    same = departed.find_where(((id, _)) => is_same_link(journal.history.versions[id].path, path))
+    (id, before) = departed.remove(same else 0)
     journal.note(:returned(id, path))
     if before.stamp.has_same_contents(look.stamp) { return }
   }

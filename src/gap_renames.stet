@@ -4,7 +4,7 @@ import system
 import unix { FileInfo }
 import ./files
 import ./history { History, VersionId }
-import ./inodes { Look }
+import ./inodes { Look, is_same_link }
 import ./paths
 import ./stamps { Stamp }
 
@@ -45,12 +45,12 @@ pub fn earlier_versions(
 
   var earlier = Map<Text, VersionId>()
   for inode, edit left in departures {
-    // A file with hard links has several of each, and those that kept their names go together.
-    for is_same_name in [true, false] {
+    // A file with hard links has several of each.
+    for needs_same_link in [true, false] {
       for (path, stamp) in arrivals[inode] {
         if earlier.has(path) { continue }
         fits = left.filter(departure => {
-          (not is_same_name or paths.last_part(departure.path) == paths.last_part(path))
+          (not needs_same_link or is_same_link(departure.path, path))
             and is_same_file(departure.stamp, path, stamp)
         })
 

@@ -177,9 +177,14 @@ pub fn History.successor_at(self, path: Str, version: VersionId) -> VersionId? {
       and (last == version or @is_gap_rename_of(last, version))
   }
 
-  versions = @names[path].versions
+  @versions_after(path, version).first_where(id => not @is_gap_rename_of(id, version))
+}
+
+// The versions that a path has had since it last had this one.
+pub fn History.versions_after(self, path: Str, version: VersionId) -> [VersionId] {
+  versions = @names[path].versions[..]
   position = versions.find_last_where(other => other == version) else panic("it was at that path")
-  versions[position + 1..].first_where(id => not @is_gap_rename_of(id, version))
+  versions[position + 1..]
 }
 
 // Whether a version seems to be an earlier one that was only renamed, in one gap or several.

@@ -1,6 +1,7 @@
 // What each watched file looked like when it was last examined, by path and by inode. A descriptor
 // in /proc is matched to a path by its inode, which holds good through renames.
 import unix { Metadata }
+import ./paths { last_part }
 import ./stamps { Stamp }
 
 pub data Inode { device: Int, number: Int }
@@ -8,6 +9,12 @@ pub data Look { inode: Inode, stamp: Stamp }
 
 pub fn Inode.of(file: Metadata) -> Inode { Inode { device: file.device, number: file.inode } }
 pub fn Look.of(file: Metadata) -> Look { Look { inode: Inode.of(file), stamp: Stamp.of(file) } }
+
+// A file's hard links share an inode, so that can't show which of them has turned up at a new path.
+// Renaming a folder keeps the names in it, so one that had the same name is tried first.
+pub fn is_same_link(old_path: Str, new_path: Str) -> Bool {
+  last_part(old_path) == last_part(new_path)
+}
 
 pub type Inodes { looks: Map<Text, Look> = Map(), paths: Map<Inode, List<Text>> = Map() }
 

@@ -194,7 +194,7 @@ fn Reading.declared_change(self, path: Str) -> Change? {
 
 // The versions that have come after one at a path, apart from any that's the same file put back.
 fn newer_contents(history: History, path: Str, earlier: VersionId) -> List<VersionId> {
-  versions_after(history, path, earlier)
+  history.versions_after(path, earlier)
     .filter(id => not is_put_back(history.versions[earlier], history.versions[id]))
 }
 
@@ -205,10 +205,4 @@ fn is_put_back(earlier: Version, later: Version) -> Bool {
   has_arrived
     and (earlier.stamp, later.stamp) is (some(before), some(after))
     and before.has_same_contents(after)
-}
-
-fn versions_after(history: History, path: Str, version: VersionId) -> [VersionId] {
-  versions = history.names[path].versions[..]
-  position = versions.find_last_where(other => other == version) else panic("it was at that path")
-  versions[position + 1..]
 }
