@@ -5,6 +5,7 @@ import ./history { Gap, Name, Read, Rename, Run, Version }
 import ./listings { Listing }
 import ./observations { GapCause }
 import ./paths
+import ./separators { around_paths }
 
 pub data Move {
   from: Text,
@@ -90,18 +91,16 @@ fn Move.carried(self, name: Str) -> Text {
   move.name(name)
 }
 
-const separators = ascii_set(" \t\n;|&()<>'\"`=,")
-
 // Replaces each word in an argument, as in `--in=a.csv` or `sh -c 'sort a.csv'`. A separator that's
 // part of the old path doesn't end a word.
 fn Move.with_words(self, argument: Str, respell: fn(Str) -> Text) -> Text {
-  odd_parts = @from.split('/').filter(part => part.find_in(separators) is not none)
+  odd_parts = @from.split('/').filter(part => part.find_in(around_paths) is not none)
   var text = "", start = 0, at = 0
   while at < argument.size {
     rest = argument.bytes[at..]
     if odd_parts.filter(part => rest.starts_with(part)).map(part => part.size).max() is some(size) {
       at += size
-    } else if separators.has(rest[0]) {
+    } else if around_paths.has(rest[0]) {
       if start < at { text.add(respell(argument[start..at])) }
       text.add(argument[at..at + 1])
       (start, at) = (at + 1, at + 1)

@@ -2,6 +2,7 @@
 import ./history { History, Read, Run, RunId, Version }
 import ./listings
 import ./paths { last_part }
+import ./separators { after_redirection }
 
 pub type Reruns {
   history: read History,
@@ -83,6 +84,7 @@ pub fn Reruns.appends_to(self, run: RunId, path: Str) -> Bool {
 
 // The start of a command, such as `python3 plot.py`, by which a rerun is recognized even if its
 // options have changed. The script counts too, as it may come after a launcher such as `uv run`.
+// Only spaces end these words, so that an option is left out whole, with any `=value`.
 fn tool_of(command: [Text]) -> List<Text> {
   line = command.join(" ")
   words = line.words().filter(word => not word.starts_with("-"))
@@ -159,14 +161,13 @@ fn appended_names(line: Str) -> List<Text> {
   names_after(">>", line).filter(name => not emptied.has(name))
 }
 
-const word_ends = ascii_set(" \t\n;|&)<>'\"")
-
 fn names_after(sign: Str, line: Str) -> List<Text> {
   line.split_text(sign).list()[1..].filter_map(rest => {
-    Text(last_part(try rest.split_in(word_ends).first_where(word => not word.is_empty())))
+    Text(last_part(try rest.split_in(after_redirection).first_where(word => not word.is_empty())))
   })
 }
 
 expect tool_of(["sh", "-c", "sort -n a > b"]) == ["sh", "sort"]
 expect tool_of(["python3", "plot.py", "--color", "red"]) == ["python3", "plot.py"]
 expect appended_names("sh -c echo h >a; cat x >> a; cat y >>'d/b' 2> /dev/null") == ["b"]
+expect appended_names("sh -c cat x >> n=1,2; tee >(sort) >> sort") == ["n=1,2", "sort"]

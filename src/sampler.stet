@@ -5,6 +5,7 @@ import ./inodes { Inode, Inodes }
 import ./observations { Holder, InputPipe, Launch, ReadEvidence }
 import ./paths
 import ./procfs { Pid }
+import ./separators { around_inputs }
 
 pub data Sample {
   writes: List<(Inode, Holder)> = [],
@@ -105,8 +106,6 @@ fn alias_of(folder: Str?, name: Str, real_paths: [Text]) -> Text? {
   if real_paths.has(path) { none } else { path }
 }
 
-const separators = ascii_set(" \t\n;|&()<'\"`=,")
-
 // Each argument, and each word inside one, as in `--in=a.csv` or `sh -c 'sort a.csv'`. A word after
 // `>` is an output, and a program with no slash in its name comes from PATH.
 pub fn possible_names(line: [Text]) -> Set<Text> {
@@ -115,7 +114,7 @@ pub fn possible_names(line: [Text]) -> Set<Text> {
     if position == 0 and not argument.contains("/") { continue }
     names.add(argument)
     var is_output = false
-    for word in argument.replace(">>", " ").replace(">", " > ").split_in(separators) {
+    for word in argument.replace(">>", " ").replace(">", " > ").split_in(around_inputs) {
       if word.is_empty() { continue }
       if not is_output and word != ">" { names.add(word) }
       is_output = word == ">"
