@@ -7,6 +7,7 @@ import ./declarations { DeclaredInput }
 import ./drift { Drift, drift_of }
 import ./history { GapId, History, RunId, Version, VersionId }
 import ./inputs { Confidence, Input, are_judged, inputs_by_run }
+import ./lookups { Lookups }
 import ./remains { Remains, is_afresh, keeps_contents, remains_by_version }
 import ./reruns { Reruns }
 import ./spread {
@@ -37,6 +38,7 @@ pub type Doubt =
 // many outputs doesn't need an edge for every pair.
 pub type Ancestry {
   pub readonly history: read History,
+  pub readonly lookups: read Lookups,
   pub readonly inputs: List<List<Input>>,  // By run.
   pub readonly drifts: List<Drift>,  // By run.
   pub readonly contributions: List<List<Contribution>>,  // By version.
@@ -77,7 +79,7 @@ spec fn are_numbered(inputs: [List<Input>], first_nodes: [Size], from: Int) -> B
 
 // Whether it has all the links that its history calls for.
 pub spec fn Ancestry.is_complete(self) -> Bool {
-  (every run, inputs in @inputs { are_judged(@history, run, inputs) })
+  (every run, inputs in @inputs { are_judged(@history, @lookups, run, inputs) })
     and (every node, version in @history.versions { keeps_contents(@remains, node, version) })
     and (every drift in @drifts { drift.has_no_successor() })
     and (every node, remains in @remains {
@@ -91,10 +93,14 @@ pub spec fn Ancestry.is_complete(self) -> Bool {
     }
 }
 
-pub fn Ancestry.of(history: History) -> Ancestry {
+pub fn Ancestry.of(history: History, lookups: Lookups) -> Ancestry {
   claim result.is_complete()
   claim identical(result.history, history)
-    and identical(result.inputs, inputs_by_run(history, Reruns.of(history), result.remains))
+    and identical(result.lookups, lookups)
+    and identical(
+      result.inputs,
+      inputs_by_run(history, lookups, Reruns.of(history), result.remains),
+    )
   claim every node, parts in result.contributions {
     parts == contributions_to(history, result.inputs, history.versions[node])
       and result.unexplained_bases[node] == history.unexplained_base(history.versions[node])
@@ -102,7 +108,7 @@ pub fn Ancestry.of(history: History) -> Ancestry {
 
   reruns = Reruns.of(history)
   remains = remains_by_version(history, reruns)
-  inputs = inputs_by_run(history, reruns, remains)
+  inputs = inputs_by_run(history, lookups, reruns, remains)
   contributions = history.versions.map(version => contributions_to(history, inputs, version))
   unexplained_bases = history.versions.map(version => history.unexplained_base(version))
   layers = remains.map(left => left.layers.map(layer => {
@@ -119,8 +125,9 @@ pub fn Ancestry.of(history: History) -> Ancestry {
 
   Ancestry {
     history,
+    lookups,
     inputs,
-    drifts: history.runs.map(run => drift_of(history, run)),
+    drifts: history.runs.map(run => drift_of(lookups, run)),
     contributions,
     remains,
     layers,

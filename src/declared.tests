@@ -3,6 +3,7 @@ import random
 import ./declarations { Declarations, DeclaredInput, Outputs }
 import ./history { RunId }
 import ./listings { Covered, Listing, Root }
+import ./lookups { Lookups }
 import ./observations { Holder, Launch }
 import ./stories { Story, no_leader, stamp_after }
 
@@ -220,7 +221,7 @@ test "a result is listed just if the declared folder isn't as it was when that w
     if step is :aggregate | :update | :touch { truth.total = time }
     if time < first_steps.size { continue }
     now = Map.of(["/st", "/out/total"], given => (Text(given), story.listing(given)))
-    story.history.list_declared([], (_, given) => now[given])
+    story.lookups = Lookups.of(story.history, [], (_, _) => none, (_, given) => now[given])
     is_stale = truth.totaled != truth.stations
     expect (story.verdict("/out/total") != "fresh") == is_stale
     expect (story.verdict("/out/chart") != "fresh") == (is_stale or truth.plotted != truth.total)

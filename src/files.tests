@@ -3,6 +3,7 @@ import tasks
 import unix { FakeWatch, Watch }
 import ./ancestry { Ancestry }
 import ./history { RunId }
+import ./lookups { Lookups }
 import ./observations { Holder, Launch }
 import ./staleness { Finding }
 import ./stories { no_leader }
@@ -421,7 +422,7 @@ fn Rig.derive(edit self, input: Str, output: Str) -> RunId {
 
 fn Rig.finding(self, path: Str) -> Finding? {
   id = @journal.history.current(path) else panic("{path} has no version")
-  staleness.findings(Ancestry.of(@journal.history)).get(id)
+  staleness.findings(Ancestry.of(@journal.history, Lookups.empty())).get(id)
 }
 
 table Item {

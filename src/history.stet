@@ -4,7 +4,6 @@ part terms/history
 import bytes { Bytes }
 import ./authorship { Authorship }
 import ./identities { Identity }
-import ./listings { Listing }
 import ./moves { Move, has_versions }
 import ./observations { GapCause, Holder, InputPipe, Launch, Observation, ReadEvidence }
 import ./paths
@@ -66,9 +65,6 @@ fn given_name(path: Str, holder: Holder, evidence: ReadEvidence) -> Text? {
   if evidence is :open { none } else { holder.alias else Text(path) }
 }
 
-// Where a name leads, with its links followed.
-pub data Destination { path: Text, stamp: Stamp }
-
 // What a file held from one burst of writing to the next. It stays with a renamed file.
 pub data Version {
   path: Text,  // The last name that it had.
@@ -120,10 +116,7 @@ pub type History {
   pub readonly versions: List<Version> = [],
   pub readonly names: Map<Text, Name> = Map(),
   pub readonly active: List<RunId> = [],
-  pub readonly destinations: Map<Text, Destination> = Map(),  // By name, once looked up.
-  pub readonly listings: Map<(Text, Text), Listing> = Map(),  // The same, by folder and PATH.
-  unreachable: List<Text> = [],  // The folders that couldn't be watched at that time.
-  moves: List<Move> = [],
+  pub readonly moves: List<Move> = [],
   missed_runs: List<GapId> = [],
   unclosed: Set<VersionId> = Set(),
   holders: Map<VersionId, List<Holder>> = Map(),  // Who has each one's file open for writing.
@@ -281,46 +274,6 @@ pub fn History.repeated_by(self, observation: Observation) -> (VersionId, RunId?
     }
     else => none
   }
-}
-
-// Links aren't watched, as they can be anywhere. So each question looks up where the inputs'
-// names lead now. `look_up` also gets the moves since a name was first given, and returns none if
-// it leads to nothing.
-pub fn History.follow_names(edit self, look_up: fn(Str, [Move]) -> Destination?) {
-  var names = Map<Text, Size>()
-  for run in @runs {
-    for read in run.reads {
-      for name in read.names() { _ = names.get_or_insert(name, run.earlier_moves) }
-    }
-  }
-
-  @destinations.clear()
-  for name, earlier_moves in names {
-    // A path that has a file on record has no link in it.
-    if @current(name) is some(id) and @versions[id].stamp is some(stamp) {
-      @destinations[name] = Destination { path: name, stamp }
-    } else if look_up(name, @moves[earlier_moves..]) is some(destination) {
-      @destinations[name] = destination
-    }
-  }
-}
-
-// Each question also looks up what the declared inputs cover now. `list` takes the folder that a
-// run began in, and a PATH.
-pub fn History.list_declared(edit self, unreachable: [Text], list: fn(Str, Str) -> Listing) {
-  @unreachable = copy unreachable
-  @listings.clear()
-  for run in @runs {
-    for input in run.launch.declared.inputs {
-      key = (run.launch.folder, input.given)
-      if not @listings.has(key) { @listings[key] = list(key.0, key.1) }
-    }
-  }
-}
-
-pub fn History.is_watched(self, path: Str) -> Bool {
-  @folders.any(folder => paths.is_within(path, folder))
-    and not @unreachable.any(folder => paths.is_within(path, folder))
 }
 
 pub fn History.end_batch(edit self) { @tick += 1 }

@@ -3,7 +3,8 @@ part replacements, repointings, terms/inputs
 
 import ./changes { Change, ChangeKind }
 import ./corrections { Corrections, Excused, Place, places_after_gap_renames }
-import ./history { Destination, History, Read, RunId, Version, VersionId }
+import ./history { History, Read, RunId, Version, VersionId }
+import ./lookups { Destination, Lookups }
 import ./remains { Remains }
 import ./reruns { Reruns }
 
@@ -41,17 +42,22 @@ pub fn Input.is_outdated_by(self, change: Change, least: Confidence) -> Bool {
 // The paths at which each run updated a file.
 type Updates = Set<(RunId, Text)>
 
-pub fn inputs_by_run(history: History, reruns: Reruns, remains: [Remains]) -> List<List<Input>> {
+pub fn inputs_by_run(
+  history: History,
+  lookups: Lookups,
+  reruns: Reruns,
+  remains: [Remains],
+) -> List<List<Input>> {
   // No read is left out, and none is made up.
   claim result.size == history.runs.size
-  claim every run, inputs in result { are_judged(history, run, inputs) }
+  claim every run, inputs in result { are_judged(history, lookups, run, inputs) }
 
   var by_run = List<List<Input>>(), updates = Updates(), corrections = Corrections.new()
   for id: RunId, run in history.runs {
     invariant by_run.size == Int(id)
 
     inputs = run.reads.map(read => {
-      Reading { history, reruns, remains, updates, run: id, read }.judge(edit corrections)
+      Reading { history, lookups, reruns, remains, updates, run: id, read }.judge(edit corrections)
     })
 
     for input in inputs {
@@ -67,6 +73,7 @@ pub fn inputs_by_run(history: History, reruns: Reruns, remains: [Remains]) -> Li
 // One of a run's reads, with all that it's judged by.
 data Reading {
   history: read History,
+  lookups: read Lookups,
   reruns: read Reruns,
   remains: [Remains],     // By version.
   updates: read Updates,  // Those of the earlier runs.
@@ -79,7 +86,7 @@ fn Reading.makers(self) -> List<RunId> { @history.makers(@read.version) }
 fn Reading.may_have_made(self, id: VersionId) -> Bool { @history.makers(id).has(@run) }
 
 fn Reading.judge(self, edit corrections: Corrections) -> Input {
-  claim result.read == @read and is_fair(@history, Int(@run), result)
+  claim result.read == @read and is_fair(@history, @lookups, Int(@run), result)
 
   // If it has been renamed since, it can be replaced under any of those names.
   paths = @version().names_since(@read.path, @read.earlier_renames)
@@ -116,7 +123,7 @@ fn Reading.role(self, replacements: [Replacement]) -> Role {
 
 // There's one if the version that was read has been written to again, other than by the run.
 fn Reading.later_writes(self, excused: Excused?) -> List<Change> {
-  claim are_grounded(@history, @read, result)
+  claim are_grounded(@history, @lookups, @read, result)
   claim notices_later_write(@history, Int(@run), @read, result)
 
   if @version().last_write <= @read.first or @made_last_write(excused) { return [] }

@@ -3,9 +3,7 @@
 import bytes { Bytes }
 import crc
 import io
-import ./history { Destination, History, RunId, VersionId }
-import ./listings { Listing }
-import ./moves { Move }
+import ./history { History, RunId, VersionId }
 import ./observations { Observation }
 
 data Batch { at: Moment, observations: List<Observation> }
@@ -25,14 +23,6 @@ FromNewerVersion is Shown {
 pub type Replay { pub readonly history: History = History.new(), pub readonly end: Size = 0 }
 
 pub fn Replay.new() -> Replay { Replay {} }
-
-pub fn Replay.follow_names(edit self, look_up: fn(Str, [Move]) -> Destination?) {
-  @history.follow_names(look_up)
-}
-
-pub fn Replay.list_declared(edit self, unreachable: [Text], list: fn(Str, Str) -> Listing) {
-  @history.list_declared(unreachable, list)
-}
 
 // Applies the records that have been added since the last call, up to the first that isn't whole.
 pub fn Replay.read_on(edit self, file: io.File) {

@@ -9,8 +9,11 @@ import ./worlds { World, busy_steps }
 fn Story.answers(self, here: Str) -> List<Text> {
   words = Wording { history: @history, here, zone: Zone.new_utc() }
   var answers = @history.names.map((path, _) => reports.versions(words, path))
-  for id: VersionId, _ in @history.versions { answers.push(reports.explain(words, id, :one_step)) }
-  answers + [reports.stale(words, "/")]
+  for id: VersionId, _ in @history.versions {
+    answers.push(reports.explain(words, @lookups, id, :one_step))
+  }
+
+  answers + [reports.stale(words, @lookups, "/")]
 }
 
 fn Story.listed(self) -> Text { @answers("/").last() else panic("`stale` is always asked") }

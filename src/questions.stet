@@ -6,10 +6,11 @@ import system
 import zone { Zone }
 import ./client
 import ./files
-import ./history { Destination, History, VersionId }
+import ./history { History, VersionId }
 import ./home { Home }
 import ./journal { Replay }
 import ./listings
+import ./lookups { Destination, Lookups }
 import ./moves { Move }
 import ./paths
 import ./reports { Depth }
@@ -17,7 +18,7 @@ import ./wording { Wording, number }
 
 // `wanted` is the number of an earlier version of the file.
 pub fn explain(home: Home, path: Str, wanted: Int?, depth: Depth) -> Text {
-  replay = fresh_replay(home, [path])
+  (replay, unreachable) = fresh_replay(home, [path])
   ids = versions_at(replay.history, path)
   id = match wanted {
     some(n) => ids.first_where(id => number(Int(id)) == n)
@@ -25,17 +26,17 @@ pub fn explain(home: Home, path: Str, wanted: Int?, depth: Depth) -> Text {
     none => ids.last() else panic("a path on record has a version")
   }
 
-  reports.explain(words(replay.history), id, depth)
+  reports.explain(words(replay.history), look_up(home, replay.history, unreachable), id, depth)
 }
 
 pub fn versions(home: Home, path: Str) -> Text {
-  replay = fresh_replay(home, [path])
+  (replay, _) = fresh_replay(home, [path])
   _ = versions_at(replay.history, path)
   reports.versions(words(replay.history), path)
 }
 
 pub fn stale(home: Home, within: Str) -> Text {
-  replay = fresh_replay(home, [])
+  (replay, unreachable) = fresh_replay(home, [])
   if not replay.history.folders.any(
     top => paths.is_within(within, top) or paths.is_within(top, within)
   ) {
@@ -47,7 +48,7 @@ pub fn stale(home: Home, within: Str) -> Text {
     fail error.other("there's no record of a file or folder at {within}")
   }
 
-  reports.stale(words(replay.history), within)
+  reports.stale(words(replay.history), look_up(home, replay.history, unreachable), within)
 }
 
 // Unlike the other questions, this doesn't start the daemon.
@@ -70,7 +71,8 @@ fn versions_at(history: History, path: Str) -> [VersionId] {
   (history.names.get(path) else fail error.other("there's no record of a file at {path}")).versions
 }
 
-fn fresh_replay(home: Home, asked_about: [Text]) -> Replay {
+// Also returns the folders that can't be watched.
+fn fresh_replay(home: Home, asked_about: [Text]) -> (Replay, List<Text>) {
   var condition = client.call(home, :check(asked_about))
   var replay = Replay.new()
   read_on(home, edit replay, condition.journal_size)
@@ -84,13 +86,17 @@ fn fresh_replay(home: Home, asked_about: [Text]) -> Replay {
     io.print_error("wmtf: {folder} can't be watched, so its files are left out")
   }
 
-  replay.follow_names((name, moves) => destination_of(name, moves))
+  (replay, condition.unreachable)
+}
+
+fn look_up(home: Home, history: History, unreachable: [Text]) -> Lookups {
   home_path = io.real_path(home.folder)
-  replay.list_declared(
-    condition.unreachable,
+  Lookups.of(
+    history,
+    unreachable,
+    (name, moves) => destination_of(name, moves),
     (folder, given) => listings.list(folder, given, home_path),
   )
-  replay
 }
 
 // A name that can't be followed, as through a loop or a closed folder, is taken to lead to nothing.

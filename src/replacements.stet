@@ -13,7 +13,7 @@ type Verdict =
 fn Reading.replacements_at(self, paths: [Text]) -> List<Replacement> {
   proved require Int(@read.version) < @history.versions.size and paths.first() == @read.path
   claim every replacement in result {
-    if replacement.verdict is :correction(change) { is_grounded(@history, @read, change) }
+    if replacement.verdict is :correction(change) { is_grounded(@history, @lookups, @read, change) }
   }
 
   claim begins_with_correction(@history, Int(@run), @read, result)

@@ -6,13 +6,13 @@ fn Reading.names_that_lead_away(self, paths: [Text]) -> List<Text> {
   claim every name: Text {
     result.has(name)
       == (@read.names().has(name)
-        and @history.destinations.get(name) is some(destination)
+        and @lookups.destinations.get(name) is some(destination)
         and not paths.has(destination.path))
   }
 
   var names = @read.names()
   names.retain(name => {
-    @history.destinations.get(name) is some(destination) and not paths.has(destination.path)
+    @lookups.destinations.get(name) is some(destination) and not paths.has(destination.path)
   })
 
   names
@@ -22,18 +22,20 @@ fn Reading.repointings(self, diverted: [Text]) -> List<Change> {
   claim every change in result {
     diverted.has(change.name)
       and change.kind is :repointed(to, _)
-      and @history.destinations.get(change.name)?.path == to
+      and @lookups.destinations.get(change.name)?.path == to
   }
 
-  claim every name in diverted { notices_name(@history, Int(@run), @read, name, result) }
+  claim every name in diverted {
+    notices_name(@history, @lookups, Int(@run), @read, name, result)
+  }
 
   var changes = List<Change>()
   for at, name in diverted {
     invariant every done in diverted[..at] {
-      notices_name(@history, Int(@run), @read, done, changes)
+      notices_name(@history, @lookups, Int(@run), @read, done, changes)
     }
 
-    if @repointing(name, @history.destinations[name]) is some(change) { changes.push(change) }
+    if @repointing(name, @lookups.destinations[name]) is some(change) { changes.push(change) }
   }
 
   changes
@@ -69,7 +71,7 @@ fn Reading.repointing(self, name: Str, destination: Destination) -> Change? {
 // excused, but a later change may still be a correction.
 fn Reading.links_written_over(self, diverted: [Text], repointings: [Change]) -> List<Place> {
   diverted.filter_map(name => {
-    is_link = @history.destinations[name].path != name
+    is_link = @lookups.destinations[name].path != name
     if is_link or repointings.any(change => change.name == name) { return none }
     Place { version: try @first_made_at(name), path: name }
   })

@@ -5,6 +5,7 @@ import ./declarations { DeclaredInput }
 import ./history { GapId, RunId, Version, VersionId }
 import ./inputs { Confidence, Input }
 import ./listings { Covered, Standing }
+import ./lookups { Lookups }
 import ./paths
 import ./staleness
 import ./wording { Wording, number, printable }
@@ -14,8 +15,8 @@ const brief_doubts = 10
 
 pub type Depth = one_step | every_step
 
-pub fn explain(words: Wording, id: VersionId, depth: Depth) -> Text {
-  ancestry = Ancestry.of(words.history)
+pub fn explain(words: Wording, lookups: Lookups, id: VersionId, depth: Depth) -> Text {
+  ancestry = Ancestry.of(words.history, lookups)
   lineage = ancestry.lineage(id)
   var page = Page { words, ancestry, depth }
   for version in if depth is :every_step { lineage.versions[..] } else { lineage.versions[..1] } {
@@ -269,8 +270,8 @@ pub fn versions(words: Wording, path: Str) -> Text {
 }
 
 // The results that are stale or may be, at a path or below it.
-pub fn stale(words: Wording, within: Str) -> Text {
-  lines = staleness.findings(Ancestry.of(words.history)).filter_map((id, finding) => {
+pub fn stale(words: Wording, lookups: Lookups, within: Str) -> Text {
+  lines = staleness.findings(Ancestry.of(words.history, lookups)).filter_map((id, finding) => {
     path = words.history.versions[id].path
     if not words.history.is_current(id) or not paths.is_within(path, within) { return none }
     "{words.path(path)}: {words.finding(finding)}\n"

@@ -27,7 +27,9 @@ fn rainfall() -> Story {
 
 test "a trace has every step, with its evidence and its doubts" {
   story = rainfall()
-  expect short(explain(story.words(), story.version("/p/out/chart.svg"), :every_step)) == """
+  expect short(
+    explain(story.words(), story.lookups, story.version("/p/out/chart.svg"), :every_step)
+  ) == """
     out/chart.svg #3 (written T)
       renamed from tmp at T
       made by run 3: plot
@@ -60,7 +62,7 @@ test "a trace has every step, with its evidence and its doubts" {
 
 test "one step still has the doubts from further back" {
   story = rainfall()
-  report = explain(story.words(), story.version("/p/out/chart.svg"), :one_step)
+  report = explain(story.words(), story.lookups, story.version("/p/out/chart.svg"), :one_step)
   expect report.contains("any of runs 1, 2") and not report.contains("candidate")
 }
 
@@ -72,15 +74,15 @@ test "a path's versions, and what's stale in a folder" {
     station.csv #4 (found T)
       unexplained, because of gap 2: the recorder crashed, between T and T
     """
-  expect stale(story.words(), "/p/out")
+  expect stale(story.words(), story.lookups, "/p/out")
     == "out/chart.svg: possibly stale, as station.csv was replaced by #4\n"
-  expect stale(story.words(), "/q") == "No result is known to be stale.\n"
+  expect stale(story.words(), story.lookups, "/q") == "No result is known to be stale.\n"
 }
 
 test "a name can't add a line to a report, or control the terminal" {
   var story = Story {}
   story.derive([], "/p/a\nb\u{1b}c")
-  report = explain(story.words(), story.version("/p/a\nb\u{1b}c"), :every_step)
+  report = explain(story.words(), story.lookups, story.version("/p/a\nb\u{1b}c"), :every_step)
   expect not report.contains("\u{1b}") and report.starts_with(`a\nb`)
 }
 
@@ -89,7 +91,7 @@ test "the reports print every ancestor, doubt, candidate and stale result" (seed
   (words, ancestry) = (world.story.words(), world.story.ancestry())
   found = staleness.findings(ancestry)
   for file, id in world.files {
-    report = explain(words, id, :every_step)
+    report = explain(words, world.story.lookups, id, :every_step)
     lineage = ancestry.lineage(id)
     for ancestor in lineage.versions {
       expect report.lines().any(line => line.starts_with("{words.version(ancestor)} ("))
@@ -97,10 +99,10 @@ test "the reports print every ancestor, doubt, candidate and stale result" (seed
 
     for doubt in lineage.doubts { expect report.lines().has("  {words.doubt(doubt)}") }
     expect report.contains("No doubts") == lineage.doubts.is_empty()
-    expect stale(words, file.name).starts_with("{file}: ") == found.has(id)
+    expect stale(words, world.story.lookups, file.name).starts_with("{file}: ") == found.has(id)
 
     contents = world.contents[id]
-    brief = explain(words, id, :one_step).lines()
+    brief = explain(words, world.story.lookups, id, :one_step).lines()
     for run: RunId, _ in world.story.history.runs {
       is_suspect = not contents.is_sampled and not contents.is_from_gap and contents.going.has(run)
       expect brief.has("  made by {words.run(run)}")
@@ -122,7 +124,7 @@ test "a trace shows what a changed file may still hold, and why that's stale" {
   }
 
   for path in ["/p/out", "/p/b"] { story.save(path) }
-  expect short(explain(story.words(), story.version("/p/out"), :every_step)) == """
+  expect short(explain(story.words(), story.lookups, story.version("/p/out"), :every_step)) == """
     out #6 (written T)
       written in place over #5
       written outside any recorded run

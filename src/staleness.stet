@@ -13,6 +13,7 @@ import ./inputs {
   Confidence, Input, are_judged, is_corrected, is_declared_and_replaced, leads_elsewhere,
   may_be_corrected, was_seen_writing,
 }
+import ./lookups { Lookups }
 import ./remains { is_afresh }
 import ./spread { leads_to }
 

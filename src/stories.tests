@@ -2,13 +2,14 @@
 import system { FileTime }
 import ./ancestry { Ancestry }
 import ./history { History, RunId, VersionId }
+import ./lookups { Lookups }
 import ./observations { Holder, Launch, Leader, Observation, ReadEvidence }
 import ./staleness { Finding }
 import ./stamps { Stamp }
 
 pub const no_leader = Leader { pid: 0, start: 0, token: "" }
 
-pub data Story { history: History = History.new() }
+pub data Story { history: History = History.new(), lookups: Lookups = Lookups.empty() }
 
 // A file's stamp after a number of changes that kept its size and its time of modification.
 pub fn stamp_after(changes: Int) -> Stamp {
@@ -67,7 +68,7 @@ pub fn Story.version(self, path: Str) -> VersionId {
 }
 
 pub fn Story.makers(self, path: Str) -> List<RunId> { @history.makers(@version(path)) }
-pub fn Story.ancestry(self) -> Ancestry { Ancestry.of(@history) }
+pub fn Story.ancestry(self) -> Ancestry { Ancestry.of(@history, @lookups) }
 pub fn Story.findings(self) -> Map<VersionId, Finding> { staleness.findings(@ancestry()) }
 pub fn Story.is_listed(self, path: Str) -> Bool { @findings().has(@version(path)) }
 

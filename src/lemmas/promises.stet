@@ -25,7 +25,13 @@ pub proof fn no_input_is_left_out(ancestry: Ancestry, made: VersionId, run: RunI
 
 // Whether someone else may have replaced an input, written to it after a result was finished, or
 // made the name that it was given by lead to another file.
-spec fn has_changed_since(history: History, made: VersionId, run: RunId, read: Read) -> Bool {
+spec fn has_changed_since(
+  history: History,
+  lookups: Lookups,
+  made: VersionId,
+  run: RunId,
+  read: Read,
+) -> Bool {
   output = history.versions.get(Int(made)) else return false
   input = history.versions.get(Int(read.version)) else return false
   is_corrected(history, Int(run), read)
@@ -36,7 +42,7 @@ spec fn has_changed_since(history: History, made: VersionId, run: RunId, read: R
     } else {
       input.last_write > output.last_write and not was_seen_writing(input, Int(run))
     })
-    or any name in read.given_names { leads_elsewhere(history, Int(run), read, name) }
+    or any name in read.given_names { leads_elsewhere(history, lookups, Int(run), read, name) }
 }
 
 // Whether a version descends from another without going through a changed input's replacement.
@@ -59,7 +65,13 @@ pub proof fn no_correction_is_missed(
 ) {
   require ancestry.is_complete()
   require was_fed(ancestry.history, made, run, position) and ancestry.history.makers(made).has(run)
-  require has_changed_since(ancestry.history, made, run, ancestry.history.runs[run].reads[position])
+  require has_changed_since(
+    ancestry.history,
+    ancestry.lookups,
+    made,
+    run,
+    ancestry.history.runs[run].reads[position],
+  )
   require Int(derived) < ancestry.history.versions.size
   require ancestry.descends(Int(derived), Int(made), :possible, none)
   require ancestry.inputs[Int(run)].get(position) is some(judged)
@@ -67,7 +79,7 @@ pub proof fn no_correction_is_missed(
 
   claim if findings(ancestry) returns found { found.get(derived) is some(:stale(_, _)) }
 
-  prove are_judged(ancestry.history, Int(run), ancestry.inputs[Int(run)])
+  prove are_judged(ancestry.history, ancestry.lookups, Int(run), ancestry.inputs[Int(run)])
 
   input = ancestry.inputs[Int(run)][position]
   prove any part in ancestry.contributions[Int(made)] { part.run == run and position < part.count }

@@ -1,30 +1,30 @@
 // The terms that the claims about inputs use. They're kept apart from the code that they check.
 part of inputs
 
-pub spec fn are_judged(history: History, run: Size, inputs: [Input]) -> Bool {
+pub spec fn are_judged(history: History, lookups: Lookups, run: Size, inputs: [Input]) -> Bool {
   run < history.runs.size
     and inputs.size == history.runs[run].reads.size
     and every position, input in inputs {
-      input.read == history.runs[run].reads[position] and is_fair(history, run, input)
+      input.read == history.runs[run].reads[position] and is_fair(history, lookups, run, input)
     }
 }
 
 // An input is a sure link just if it was seen open or declared, no change to it is made up, and no
 // correction is missed.
-spec fn is_fair(history: History, run: Size, input: Input) -> Bool {
+spec fn is_fair(history: History, lookups: Lookups, run: Size, input: Input) -> Bool {
   input.counts(:seen) == (input.read.evidence is :open | :declared)
-    and are_grounded(history, input.read, input.changes)
+    and are_grounded(history, lookups, input.read, input.changes)
     and notices_corrections(history, run, input.read, input.changes)
     and notices_later_write(history, run, input.read, input.changes)
-    and notices_repointing(history, run, input.read, input.changes)
+    and notices_repointing(history, lookups, run, input.read, input.changes)
 }
 
-spec fn are_grounded(history: History, read: Read, changes: [Change]) -> Bool {
+spec fn are_grounded(history: History, lookups: Lookups, read: Read, changes: [Change]) -> Bool {
   Int(read.version) < history.versions.size
-    and every change in changes { is_grounded(history, read, change) }
+    and every change in changes { is_grounded(history, lookups, read, change) }
 }
 
-spec fn is_grounded(history: History, read: Read, change: Change) -> Bool {
+spec fn is_grounded(history: History, lookups: Lookups, read: Read, change: Change) -> Bool {
   version = history.versions.get(Int(read.version)) else return false
   match change.kind {
     :written_again => version.last_write > read.first
@@ -34,7 +34,7 @@ spec fn is_grounded(history: History, read: Read, change: Change) -> Bool {
       comes_after(history, change.name, read.version, next)
     :replaced(next) => history.comes_next(change.name, read.version, next)
     :corrected_later(next, _) => has_been_at(history, change.name, next)
-    :repointed(to, _) => is_repointing(history, read, change.name, to)
+    :repointed(to, _) => is_repointing(lookups, read, change.name, to)
     :drifted(_) => false
   }
 }
@@ -43,31 +43,44 @@ spec fn has_been_at(history: History, path: Str, id: VersionId) -> Bool {
   history.names.get(path) is some(name) and name.versions.has(id)
 }
 
-spec fn is_repointing(history: History, read: Read, name: Str, to: Str) -> Bool {
-  destination = history.destinations.get(name) else return false
+spec fn is_repointing(lookups: Lookups, read: Read, name: Str, to: Str) -> Bool {
+  destination = lookups.destinations.get(name) else return false
   read.names().has(name) and to == destination.path and to != read.path
 }
 
-spec fn notices_repointing(history: History, run: Size, read: Read, changes: [Change]) -> Bool {
-  every name in read.names() { notices_name(history, run, read, name, changes) }
+spec fn notices_repointing(
+  history: History,
+  lookups: Lookups,
+  run: Size,
+  read: Read,
+  changes: [Change],
+) -> Bool {
+  every name in read.names() { notices_name(history, lookups, run, read, name, changes) }
 }
 
 spec fn notices_name(
   history: History,
+  lookups: Lookups,
   run: Size,
   read: Read,
   name: Str,
   changes: [Change],
 ) -> Bool {
-  not leads_elsewhere(history, run, read, name) or any change in changes {
+  not leads_elsewhere(history, lookups, run, read, name) or any change in changes {
     change.name == name and change.kind is :repointed(_, none) and change.confidence is :seen
   }
 }
 
 // Whether a given name leads to a path that the input has never had, and at which the run
 // overlapped no write, and the file there isn't one that has been at the input's path.
-pub spec fn leads_elsewhere(history: History, run: Size, read: Read, name: Str) -> Bool {
-  destination = history.destinations.get(name) else return false
+pub spec fn leads_elsewhere(
+  history: History,
+  lookups: Lookups,
+  run: Size,
+  read: Read,
+  name: Str,
+) -> Bool {
+  destination = lookups.destinations.get(name) else return false
   version = history.versions.get(Int(read.version)) else return false
   origin = history.names.get(read.path) else return false
   read.given_names.has(name)
