@@ -2,6 +2,7 @@
 import ./ancestry { Ancestry }
 import ./contributions { Contribution }
 import ./declarations { DeclaredInput }
+import ./doubts { lineage_of }
 import ./history { GapId, RunId, Version, VersionId }
 import ./inputs { Confidence, Input }
 import ./listings { Covered, Standing }
@@ -17,7 +18,7 @@ pub type Depth = one_step | every_step
 
 pub fn explain(words: Wording, lookups: Lookups, id: VersionId, depth: Depth) -> Text {
   ancestry = Ancestry.of(words.history, lookups)
-  lineage = ancestry.lineage(id)
+  lineage = lineage_of(ancestry, id)
   var page = Page { words, ancestry, depth }
   for version in if depth is :every_step { lineage.versions[..] } else { lineage.versions[..1] } {
     page.add_version(version)

@@ -92,7 +92,7 @@ test "the reports print every ancestor, doubt, candidate and stale result" (seed
   found = staleness.findings(ancestry)
   for file, id in world.files {
     report = explain(words, world.story.lookups, id, :every_step)
-    lineage = ancestry.lineage(id)
+    lineage = lineage_of(ancestry, id)
     for ancestor in lineage.versions {
       expect report.lines().any(line => line.starts_with("{words.version(ancestor)} ("))
     }

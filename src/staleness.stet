@@ -6,6 +6,7 @@ import ./ancestry {
 }
 import ./changes { Change }
 import ./contributions { Contribution, is_within }
+import ./doubts { lineage_of }
 import ./drift { Drift }
 import ./flood { Flood, has_found_all }
 import ./history { GapId, History, Read, RunId, VersionId }

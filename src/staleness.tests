@@ -424,7 +424,7 @@ test "a correction reaches all that's known to come from it" (seed: u32, steps: 
   found = findings(ancestry)
   for file, id in world.files {
     if file == corrected { continue }  // It may still hold the version that it replaced.
-    if world.known_ancestry(id).has(source) or ancestry.lineage(id).versions.has(source) {
+    if world.known_ancestry(id).has(source) or lineage_of(ancestry, id).versions.has(source) {
       expect found.get(id) is some(:stale(_, _))
     }
   }

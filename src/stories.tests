@@ -72,6 +72,11 @@ pub fn Story.ancestry(self) -> Ancestry { Ancestry.of(@history, @lookups) }
 pub fn Story.findings(self) -> Map<VersionId, Finding> { staleness.findings(@ancestry()) }
 pub fn Story.is_listed(self, path: Str) -> Bool { @findings().has(@version(path)) }
 
+// The paths of all that a file may have been derived from, newest first.
+pub fn Story.ancestors(self, path: Str) -> List<Text> {
+  @ancestry().ancestors(@version(path))[1..].map(id => @history.versions[id].path)
+}
+
 // A whole run, in which every read and the write are sampled.
 pub fn Story.derive(edit self, inputs: [Str], output: Str) -> ignorable RunId {
   run = @begin("make {output}")

@@ -2,8 +2,8 @@
 import printf
 import shlex
 import zone { Zone }
-import ./ancestry { Doubt }
 import ./changes { Change, Difference }
+import ./doubts { Doubt }
 import ./history { GapId, History, RunId, VersionId }
 import ./inputs { Confidence }
 import ./paths

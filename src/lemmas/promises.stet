@@ -124,7 +124,7 @@ pub proof fn no_write_hides_a_gap(
   require ancestry.history.versions[made].gap_base == base
   require ancestry.history.versions[base].origin == :gap(gap)
   require ancestry.descends(Int(derived), Int(made), :possible, none)
-  claim if ancestry.lineage(derived) returns lineage {
+  claim if lineage_of(ancestry, derived) returns lineage {
     lineage.doubts.has(:changed_in_gap(base, gap))
   }
 
