@@ -116,3 +116,9 @@ pub fn Authorship.candidates(self) -> List<RunId> {
   is_settled = @is_witnessed() and not @has_second_writer
   @running.filter(run => not is_settled or @was_seen(run))
 }
+
+pub fn Authorship.is_candidate(self, run: RunId) -> Bool {
+  claim result == @candidates().has(run)
+
+  @running.has(run) and (@was_seen(run) or @has_second_writer or not @is_witnessed())
+}

@@ -422,7 +422,7 @@ fn Rig.derive(edit self, input: Str, output: Str) -> RunId {
 
 fn Rig.finding(self, path: Str) -> Finding? {
   id = @journal.history.current(path) else panic("{path} has no version")
-  staleness.findings(Ancestry.of(@journal.history, Lookups.empty())).get(id)
+  staleness.findings(Ancestry.of(@journal.history, Lookups {})).get(id)
 }
 
 table Item {

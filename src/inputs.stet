@@ -83,7 +83,12 @@ data Reading {
 
 fn Reading.version(self) -> read Version { @history.versions[@read.version] }
 fn Reading.makers(self) -> List<RunId> { @history.makers(@read.version) }
-fn Reading.may_have_made(self, id: VersionId) -> Bool { @history.makers(id).has(@run) }
+
+fn Reading.may_have_made(self, id: VersionId) -> Bool {
+  @history.versions[id].authorship.is_candidate(@run)
+}
+
+fn Reading.is_only_maker(self) -> Bool { @may_have_made(@read.version) and @makers() == [@run] }
 
 fn Reading.judge(self, edit corrections: Corrections) -> Input {
   claim result.read == @read and is_fair(@history, @lookups, Int(@run), result)
@@ -96,12 +101,13 @@ fn Reading.judge(self, edit corrections: Corrections) -> Input {
 
   excused = @excused_after_run()
   rewritten = @rewritten_places(replacements) + @links_written_over(diverted, repointings)
+  (confidence, role) = (@confidence(replacements), @role(replacements))
   var changes = @later_writes(excused)
   changes.append(corrections_among(replacements))
   changes.append(repointings)
   changes.append(@changes_after_gap_renames(paths))
   changes.append(@changes_after_run(edit corrections, rewritten, excused))
-  Input { read: @read, confidence: @confidence(replacements), role: @role(replacements), changes }
+  Input { read: @read, confidence, role, changes }
 }
 
 // A file that was only named is a weaker link if the run may have named it in order to write it.
@@ -140,7 +146,7 @@ fn Reading.made_last_write(self, excused: Excused?) -> Bool {
     return @read.is_updated and @may_have_made(@read.version) and not is_after_run
   }
 
-  @makers() == [@run]
+  @is_only_maker()
     and @version().authorship.was_seen(@run)
     and (excused is none or not is_after_run)
 }

@@ -147,7 +147,7 @@ test "it's still known which of them was written last" (rounds: List<(List<OpenF
   var replay = Replay.new()
   replay.read_on(io.open("journal"))
   expect replay.history == journal.history
-  found = staleness.findings(Ancestry.of(replay.history, Lookups.empty()))
+  found = staleness.findings(Ancestry.of(replay.history, Lookups {}))
   for output in OpenFile.all[2..] {
     id = replay.history.current(output.name) else panic("it has been written")
     last_input = max(last_writes[:gauge], last_writes[:log])

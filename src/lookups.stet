@@ -9,14 +9,12 @@ import ./stamps { Stamp }
 // Where a name leads, with its links followed.
 pub data Destination { path: Text, stamp: Stamp }
 
-pub type Lookups {
-  pub readonly destinations: Map<Text, Destination> = Map(),  // By an input's name.
-  pub readonly listings: Map<(Text, Text), Listing> = Map(),  // By a run's folder and a PATH.
-  folders: List<Text> = [],                                   // Those that should be watched.
-  unreachable: List<Text> = [],                               // Those that can't be.
+pub data Lookups {
+  destinations: Map<Text, Destination> = Map(),  // By an input's name.
+  listings: Map<(Text, Text), Listing> = Map(),  // By a run's folder and a declared PATH.
+  folders: List<Text> = [],                      // Those that should be watched.
+  unreachable: List<Text> = [],                  // Those that can't be.
 }
-
-pub fn Lookups.empty() -> Lookups { Lookups {} }
 
 // `follow` takes a name and the moves since it was first given, and returns none if it leads to
 // nothing. `list` takes the folder that a run began in, and a PATH.

@@ -30,15 +30,15 @@ fn Reading.replacements_at(self, paths: [Text]) -> List<Replacement> {
   replacements
 }
 
-fn corrections_among(replacements: [Replacement]) -> List<Change> {
+fn corrections_among(take replacements: List<Replacement>) -> List<Change> {
   claim every change: Change {
     result.has(change)
       == any replacement in replacements { replacement.verdict == :correction(change) }
   }
 
   var changes = List<Change>()
-  for replacement in replacements {
-    if replacement.verdict is :correction(change) { changes.push(change) }
+  for replacement in take replacements {
+    if take replacement.verdict is :correction(change) { changes.push(change) }
   }
 
   changes
@@ -100,7 +100,7 @@ fn Reading.repeated_runs(self, successor: VersionId) -> List<RunId> {
 
 // A scratch file's name may be used again, by this run or another, with no effect on a result.
 fn Reading.is_scratch(self, path: Str, successor: VersionId) -> Bool {
-  @makers() == [@run]
+  @is_only_maker()
     and (@may_be_discarded(path) or (@may_have_made(successor) and @was_reworked(path)))
 }
 

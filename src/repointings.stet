@@ -4,18 +4,21 @@ part of inputs
 // What has happened at the input's own `paths` is judged as a replacement instead.
 fn Reading.names_that_lead_away(self, paths: [Text]) -> List<Text> {
   claim every name: Text {
-    result.has(name)
-      == (@read.names().has(name)
-        and @lookups.destinations.get(name) is some(destination)
-        and not paths.has(destination.path))
+    result.has(name) == (@read.names().has(name) and @leads_away(name, paths))
   }
 
-  var names = @read.names()
-  names.retain(name => {
-    @lookups.destinations.get(name) is some(destination) and not paths.has(destination.path)
-  })
+  // This is asked of every read, so it avoids the copies that `Read.names` makes.
+  var names = List<Text>()
+  if @read.given_names.is_empty() and @leads_away(@read.path, paths) { names.push(@read.path) }
+  for name in @read.given_names {
+    if @leads_away(name, paths) { names.push(name) }
+  }
 
   names
+}
+
+fn Reading.leads_away(self, name: Str, paths: [Text]) -> Bool {
+  @lookups.destinations.get(name) is some(destination) and not paths.has(destination.path)
 }
 
 fn Reading.repointings(self, diverted: [Text]) -> List<Change> {
@@ -44,7 +47,7 @@ fn Reading.repointings(self, diverted: [Text]) -> List<Change> {
 // Returns none if the name still leads to the input's file, or the run itself put a file over it,
 // or it's only the path of a scratch file.
 fn Reading.repointing(self, name: Str, destination: Destination) -> Change? {
-  is_scratch = @read.was_gone_at_end and @makers() == [@run]
+  is_scratch = @read.was_gone_at_end and @is_only_maker()
   if is_scratch and @read.given_names.is_empty() { return none }
   versions = @history.names[@read.path].versions
   position = versions.find(@read.version) else panic("it was at that path")

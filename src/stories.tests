@@ -9,7 +9,7 @@ import ./stamps { Stamp }
 
 pub const no_leader = Leader { pid: 0, start: 0, token: "" }
 
-pub data Story { history: History = History.new(), lookups: Lookups = Lookups.empty() }
+pub data Story { history: History = History.new(), lookups: Lookups = Lookups {} }
 
 // A file's stamp after a number of changes that kept its size and its time of modification.
 pub fn stamp_after(changes: Int) -> Stamp {
