@@ -243,14 +243,13 @@ proof fn edge_stays_behind(
     and has_edge(edges, node, to)
   claim ancestry.is_behind(child, to, least, barrier)
 
-  prove edges[node].has(to)
-
   if node < ancestry.contributions.size {
     // A version leads to its earlier contents, or to a contribution's last input.
     prove ancestry.are_version_edges(edges[node], node, least)
     if ancestry.keeps(node, to, least) {
       descends_further(ancestry, child, node, to, least, barrier)
     } else {
+      // It's among the inputs of a run that went into the version.
       prove any part in ancestry.contributions[node] { ancestry.covers(part, to, least) }
     }
   } else {
@@ -270,6 +269,7 @@ proof fn edge_stays_behind(
         // It's still among the same run's inputs.
         prove ancestry.covers(part, to, least)
       } else {
+        // It's a version that the run brought into the ancestor.
         prove ancestry.brings(part, to, least)
         descends_further(ancestry, child, ancestor, to, least, barrier)
       }
